@@ -1,0 +1,86 @@
+// The times of the week at which a rule may run.
+
+pub const seconds_per_day = 86_400
+pub const seconds_per_week = 7 * seconds_per_day
+
+pub type DaySecond = Int where 0 <= it < seconds_per_day
+
+// Counted from midnight at the start of Monday.
+pub type WeekSecond = Int where 0 <= it < seconds_per_week
+
+pub type Weekday = mon | tue | wed | thu | fri | sat | sun
+
+// Includes `from`, but not `to`.
+data Span { from: Int, to: Int } where 0 <= from < to <= seconds_per_week
+
+pub type Window { spans: List<Span> }
+
+pub fn Window.has(self, second: WeekSecond) -> Bool {
+  @spans.any(span => span.from <= second < span.to)
+}
+
+pub fn Window.is_empty(self) -> Bool {
+  claim result == every second: WeekSecond { not @has(second) }
+
+  prove if @spans.size > 0 { @has(@spans[0].from) }
+
+  @spans.is_empty()
+}
+
+pub fn always() -> Window { Window { spans: [Span { from: 0, to: seconds_per_week }] } }
+
+// Every day, from `from` until just before `to`. Unless `to` is later, that runs past midnight.
+pub fn daily(from: DaySecond, to: DaySecond) -> Window {
+  length = if from < to { to - from } else { to - from + seconds_per_day }
+  var spans = List<Span>()
+  for day in 0..7 { spans += wrapped(day * seconds_per_day + from, length) }
+  Window { spans }
+}
+
+// One second of every day.
+pub fn daily_at(second: DaySecond) -> Window { daily(second, (second + 1) % seconds_per_day) }
+
+pub fn on_days(days: [Weekday]) -> Window {
+  spans = Weekday.all.filter(day => days.has(day)).map(day => {
+    midnight = Int(day) * seconds_per_day
+    Span { from: midnight, to: midnight + seconds_per_day }
+  })
+
+  Window { spans }
+}
+
+// The times that are in both windows.
+pub fn Window.overlap(self, other: Window) -> Window {
+  claim every second: WeekSecond { result.has(second) == (@has(second) and other.has(second)) }
+
+  var spans = List<Span>()
+  for mine in @spans {
+    for theirs in other.spans {
+      from = max(mine.from, theirs.from)
+      to = min(mine.to, theirs.to)
+      if from < to { spans.push(Span { from, to }) }
+    }
+  }
+
+  Window { spans }
+}
+
+// The same window, moved later by `offset`, which may be negative.
+pub fn Window.shifted(self, offset: Duration) -> Window {
+  seconds = offset.seconds().floor_mod(seconds_per_week)
+  if self == always() { return self }
+  spans = @spans.flat_map(span => {
+    wrapped((span.from + seconds) % seconds_per_week, span.to - span.from)
+  })
+
+  Window { spans }
+}
+
+// Whatever runs past the end of Sunday continues on Monday.
+fn wrapped(from: WeekSecond, length: Int) -> List<Span> {
+  require 0 < length <= seconds_per_week
+
+  to = from + length
+  if to <= seconds_per_week { return [Span { from, to }] }
+  [Span { from, to: seconds_per_week }, Span { from: 0, to: to - seconds_per_week }]
+}
