@@ -1,0 +1,91 @@
+// Works out which of the two services' devices are the same thing.
+
+pub table Service | title: Str {
+  home_assistant  | "Home Assistant"
+  openhab         | "openHAB"
+}
+
+// Something that the maker gave to one piece of hardware, in a spelling that can be compared.
+pub type Identifier = address(Text) | serial(maker: Text, number: Text)
+
+pub type Kind = switchable | sensor
+
+// A thing that's on or off, as one service lists it. `key` is what that service's rules call it.
+pub data Listing { key: Text, name: Text, kind: Kind, identifiers: List<Identifier> = [] }
+
+pub type Device = single(Service, Listing) | linked(home_assistant: Listing, openhab: Listing)
+
+// Reads a MAC or Zigbee address, whatever its case and separators.
+pub fn address(text: Str) -> Identifier? {
+  digits = text.lower_ascii().trim_prefix("0x").replace(":", "").replace("-", "")
+  is_hex = digits.bytes.all(byte => byte.to_digit(16) is not none)
+  if digits.size is not 12 | 16 or not is_hex or is_placeholder(digits) { return none }
+  :address(digits)
+}
+
+// Two makers can use the same serial number, so it only counts along with the maker's name.
+pub fn serial(maker: Str, number: Str) -> Identifier? {
+  if maker.is_blank() or is_placeholder(number.trim().lower_ascii()) { return none }
+  :serial(maker.trim().lower_ascii(), number.trim())
+}
+
+// What devices report when they have no real identifier, such as "unknown" or a row of zeros.
+fn is_placeholder(text: Str) -> Bool {
+  not text.bytes.any(byte => byte.is_digit()) or text.bytes.all(byte => byte == text[0])
+}
+
+// A lamp with a built-in motion sensor has one address for both, so the kinds have to agree too.
+pub fn Listing.could_be(self, other: Listing) -> Bool {
+  claim result == (@kind == other.kind and share_an_identifier(self, other))
+
+  @kind == other.kind and @identifiers.any(identifier => other.identifiers.has(identifier))
+}
+
+spec fn share_an_identifier(a: Listing, b: Listing) -> Bool {
+  any identifier in a.identifiers { b.identifiers.has(identifier) }
+}
+
+// Returns the position in `theirs` of the listing that's the same device as `mine`. A double relay
+// has one address for two switches, and nothing says which is which, so each of the two listings
+// has to be the other's only match.
+fn partner(mine: Listing, ours: [Listing], theirs: [Listing]) -> Size? {
+  claim if result is some(at) { at < theirs.size and share_an_identifier(mine, theirs[at]) }
+
+  at = try theirs.find_where(other => mine.could_be(other))
+  is_only_match = theirs.count(other => mine.could_be(other)) == 1
+    and ours.count(other => other.could_be(theirs[at])) == 1
+  if is_only_match { at } else { none }
+}
+
+// Returns the home's devices. Each listing is in exactly one of them.
+pub fn link(home_assistant: [Listing], openhab: [Listing]) -> List<Device> {
+  claim every device in result {
+    if device is :linked(a, b) { share_an_identifier(a, b) }
+  }
+
+  var devices = List<Device>(), linked_positions = Set<Size>()
+  for listing in home_assistant {
+    if partner(listing, home_assistant, openhab) is some(at) {
+      devices.push(:linked(listing, openhab[at]))
+      linked_positions.add(at)
+    } else {
+      devices.push(:single(:home_assistant, listing))
+    }
+  }
+
+  for at, listing in openhab {
+    if not linked_positions.has(at) { devices.push(:single(:openhab, listing)) }
+  }
+
+  devices
+}
+
+pub fn Device.listing(self, service: Service) -> read Listing? {
+  match self {
+    :single(owner, listing) => if owner == service { listing } else { none }
+    :linked(home_assistant, openhab) => match service {
+      :home_assistant => home_assistant
+      :openhab => openhab
+    }
+  }
+}
