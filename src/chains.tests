@@ -1,0 +1,47 @@
+import ./shorthand
+
+// Returns the changes of each chain that begins with `cause`.
+fn chains(cause: Str, lines: [Str], max_steps: Int = 6) -> List<Text> {
+  var budget = Budget { left: 1000 }
+  Wiring(shorthand.parse(lines))
+    .chains_from(shorthand.cause(cause), max_steps, edit budget)
+    .map(chain => shorthand.effects(chain.steps))
+}
+
+test "a change sets off the rules that wait for it, and no others" {
+  lines: [Str] = ["a+ -> b+ c-", "b+ -> d+", "c+ -> e+", "d~ -> f~"]
+  expect chains("a+", lines) == ["b+", "c-", "b+ d+", "b+ d+ f+", "b+ d+ f-"]
+  expect chains("a+", lines, max_steps: 2) == ["b+", "c-", "b+ d+"]
+  expect chains("a-", lines).is_empty()
+}
+
+test "an order that changes nothing isn't a step" {
+  expect chains("a+", ["a+ -> b+", "b+ -> a+"]) == ["b+"]
+  expect chains("a+", ["a+ if b+ -> b+"]).is_empty()
+  expect chains("a+", ["a+ -> a~"]) == ["a-"]
+}
+
+test "a chain needs a time when all of its rules can run" {
+  expect chains("a+", ["a+ if 6..22 -> b+", "b+ if 22..6 -> c+"]) == ["b+"]
+  expect chains("a+", ["a+ if 6..22 -> 60s b+", "b+ if 22..6 -> c+"]) == ["b+", "b+ c+"]
+  expect chains("@22", ["@22 -> b+", "b+ if 6..22 -> c+", "b+ if 22..6 -> d+"]) == ["b+", "b+ d+"]
+}
+
+test "a chain's conditions have to agree with each other and with its changes" {
+  expect chains("a+", ["a+ if z+ -> b+", "b+ if z- -> c+"]) == ["b+"]
+  expect chains("a+", ["a+ -> b+", "b+ if a- -> c+"]) == ["b+"]
+  expect chains("a+", ["a+ -> z+ b+", "b+ if z- -> c+"]) == ["z+", "b+"]
+  expect chains("a+", ["a+ if z+ -> z- b+", "b+ if z- -> c+"]).has("b+ c+")
+}
+
+test "another rule can make a condition true, if its order lands in time" {
+  expect chains("a+", ["a+ -> 10s b+", "b+ if a- -> c+", "a+ -> 10s a-"]).has("b+ c+")
+  expect not chains("a+", ["a+ -> 10s b+", "b+ if a- -> c+", "a+ -> 11s a-"]).has("b+ c+")
+}
+
+test "a search stops when its budget is spent" {
+  wiring = Wiring(shorthand.parse(["a+ -> b+ c+ d+"]))
+  var enough = Budget { left: 3 }, too_little = Budget { left: 2 }
+  expect wiring.chains_from(shorthand.cause("a+"), 6, edit enough).size == 3
+  expect wiring.chains_from(shorthand.cause("a+"), 6, edit too_little) fails TooManyChains {}
+}

@@ -1,0 +1,77 @@
+// A short way for tests to write rules. Devices are the letters a to z, so "a+" is a turning on,
+// "a-" is a turning off and "a~" is a toggle, or as a trigger any change.
+//
+//   a+ -> b+ 300s b-          when a turns on, turn b on, and five minutes later off
+//   a+ 60s if c- -> b~        when a has been on for a minute, and c is off, toggle b
+//   @22 if 20..6 -> a-        at 22:00, if it's between 20:00 and 06:00, turn a off
+import ./devices
+import ./rules { Cause, DeviceState, Order, Rule, Step, Trigger }
+import ./week
+
+pub fn device_state(word: Str) -> DeviceState {
+  DeviceState { device: word[0] - 'a', state: if word[1] == '+' { :on } else { :off } }
+}
+
+fn number(text: Str) -> Int { text.to_int() else panic("expected a number") }
+
+pub fn cause(word: Str) -> Cause {
+  if word.strip_prefix("@") is some(hour) { return :clock(number(hour) * 3600) }
+  :change(device_state(word))
+}
+
+// Each rule is named after its line. They're in Home Assistant and openHAB by turns.
+pub fn parse(lines: [Str]) -> List<Rule> {
+  List.filled_by(lines.size, at => {
+    (head, some(actions)) = lines[at].cut_text(" -> ") else panic("expected an arrow")
+    (triggers, conditions) = head.cut_text(" if ")
+    service = if at % 2 == 0 { devices.Service.home_assistant } else { :openhab }
+    var rule = Rule { service, key: "rule{at}", name: lines[at] }
+    for word in triggers.words() { add_trigger(edit rule, word) }
+    for word in (conditions else "").words() { add_condition(edit rule, word) }
+    add_orders(edit rule, actions)
+    rule
+  })
+}
+
+fn add_trigger(edit rule: Rule, word: Str) {
+  if word[0].is_digit() {
+    for edit trigger in rule.triggers { trigger.hold = 1s * number(word.trim_suffix("s")) }
+  } else if word.ends_with("~") {
+    for sign in ["+", "-"] {
+      rule.triggers.push(Trigger { cause: cause(word.replace("~", sign)) })
+    }
+  } else {
+    rule.triggers.push(Trigger { cause: cause(word) })
+  }
+}
+
+fn add_condition(edit rule: Rule, word: Str) {
+  if word.cut_text("..") is (from, some(to)) {
+    rule.window = week.daily(number(from) * 3600, number(to) * 3600)
+  } else {
+    rule.needs.push(device_state(word))
+  }
+}
+
+fn add_orders(edit rule: Rule, actions: Str) {
+  var delay = 0s
+  for word in actions.words() {
+    if word[0].is_digit() {
+      delay += 1s * number(word.trim_suffix("s"))
+      continue
+    }
+
+    target = device_state(word)
+    command = if word.ends_with("~") { rules.Command.toggle } else { :turn(target.state) }
+    rule.orders.push(Order { device: target.device, command, delay })
+  }
+}
+
+// Writes the changes that steps make, as in "b+ a-".
+pub fn effects(steps: [Step]) -> Text {
+  steps
+    .map(step => {
+      "{Char(u8('a' + step.effect.device))}{if step.effect.state is :on { "+" } else { "-" }}"
+    })
+    .join(" ")
+}
