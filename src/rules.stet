@@ -66,6 +66,11 @@ pub data Step {
 
 pub fn Step.order(self) -> read Order { @rule.orders[@order_index] }
 
+pub fn Step.is_same(self, other: Step) -> Bool {
+  (@rule_id, @trigger, @order_index, @effect)
+    == (other.rule_id, other.trigger, other.order_index, other.effect)
+}
+
 pub fn steps_of(rules: [Rule]) -> List<Step> {
   var steps = List<Step>()
   for rule_id, listed in rules {

@@ -1,0 +1,69 @@
+// Finds rules that give one device opposite orders at the same moment, for the same cause.
+import ./chains { Budget, Chain }
+import ./rules { DeviceState, Step }
+import ./week { WeekSecond }
+
+// Orders that land this close together look like a flicker. Further apart, they look like a timer.
+const same_moment = 5s
+
+// Either the two chains race from their cause, or `first` is one step and `second` continues it,
+// and so undoes it.
+pub type Conflict { pub readonly first: Chain, pub readonly second: Chain }
+  claim are_opposed(@first.last(), @second.last())
+  claim can_run_together(@first.last(), @second.last())
+
+spec fn are_opposed(a: Step, b: Step) -> Bool {
+  a.rule_id != b.rule_id and a.effect.device == b.effect.device and a.effect.state != b.effect.state
+}
+
+spec fn can_run_together(a: Step, b: Step) -> Bool {
+  any second: WeekSecond { a.rule.window.has(second) and b.rule.window.has(second) }
+}
+
+pub fn Conflict.is_race(self) -> Bool { not @first.steps[0].is_same(@second.steps[0]) }
+
+// Each step once, with `first`'s before `second`'s.
+pub fn Conflict.steps(self) -> List<Step> {
+  if @is_race() { @first.steps + @second.steps } else { @second.steps }
+}
+
+// `chains` are all of those that begin with one cause.
+pub fn among(chains: [Chain], edit budget: Budget) -> List<Conflict> {
+  var ending_in = Map<DeviceState, List<Size>>(), conflicts = List<Conflict>()
+  for at, chain in chains {
+    effect = chain.last().effect
+    if ending_in.get(effect.opposite()) is some(opponents) {
+      for opponent in opponents {
+        budget.spend()
+        if between(chains[opponent], chain) is some(conflict) and conflict.is_at_its_source() {
+          conflicts.push(conflict)
+        }
+      }
+    }
+
+    ending_in.get_or_insert(effect, []).push(at)
+  }
+
+  conflicts
+}
+
+fn between(first: Chain, second: Chain) -> Conflict? {
+  one = first.last()
+  other = second.last()
+
+  // A rule that blinks a lamp by itself means to.
+  if one.rule_id == other.rule_id or one.effect != other.effect.opposite() { return none }
+  if (first.delay - second.delay).abs() > same_moment { return none }
+  if one.rule.window.overlap(other.rule.window).is_empty() { return none }
+  if first.window.overlap(second.window).is_empty() { return none }
+  if first.assumes.any(need => second.assumes.has(need.opposite())) { return none }
+  Conflict { first, second }
+}
+
+// If any other device is switched twice on the way, the trouble begins there, and this conflict
+// only follows from it.
+fn Conflict.is_at_its_source(self) -> Bool {
+  if not @is_race() and @first.steps.size > 1 { return false }
+  steps = @steps()
+  Set.of(steps.map(step => step.effect.device)).size == steps.size - 1
+}

@@ -1,0 +1,59 @@
+import ./chains { Wiring }
+import ./shorthand
+
+// Returns the changes of each conflict that begins with `cause`.
+fn found(cause: Str, lines: [Str]) -> List<Text> {
+  var budget = Budget { left: 1000 }
+  from_cause = Wiring(shorthand.parse(lines)).chains_from(shorthand.cause(cause), 6, edit budget)
+  among(from_cause, edit budget).map(conflict => {
+    "{if conflict.is_race() { "race" } else { "undo" }} {shorthand.effects(conflict.steps())}"
+  })
+}
+
+test "two rules race from one cause, directly or through another device" {
+  expect found("m+", ["m+ -> a+", "m+ -> a-"]) == ["race a+ a-"]
+  expect found("@22", ["@22 -> a+", "@22 -> a-"]) == ["race a+ a-"]
+  expect found("m+", ["m+ -> a+", "m+ -> b+", "b+ -> a-"]) == ["race a+ b+ a-"]
+  expect found("m+", ["m+ -> a+", "m- -> a-"]).is_empty()
+  expect found("m+", ["m+ -> a+", "m+ -> a+"]).is_empty()
+}
+
+test "two toggles cancel each other" {
+  expect found("m+", ["m+ -> a~", "m+ -> a~"]) == ["race a- a+", "race a+ a-"]
+}
+
+test "a rule undoes the order that set it off" {
+  expect found("m+", ["m+ -> a+", "a+ -> a-"]) == ["undo a+ a-"]
+  expect found("m+", ["m+ -> a+", "a+ -> b+", "b+ -> a-"]) == ["undo a+ b+ a-"]
+}
+
+test "a timer or a deliberate blink isn't a conflict" {
+  expect found("m+", ["m+ -> a+", "m+ -> 5s a-"]).size == 1
+  expect found("m+", ["m+ -> a+", "m+ -> 6s a-"]).is_empty()
+  expect found("m+", ["m+ -> a+", "a+ 300s -> a-"]).is_empty()
+  expect found("m+", ["m+ -> a+ 1s a-"]).is_empty()
+}
+
+test "rules whose windows can't overlap don't conflict" {
+  expect found("m+", ["m+ if 6..22 -> a+", "m+ if 21..6 -> a-"]).size == 1
+  expect found("m+", ["m+ if 6..22 -> a+", "m+ if 22..6 -> a-"]).is_empty()
+  expect found("m+", ["m+ if 6..22 -> a+", "m+ if 22..6 -> b+", "b+ -> a-"]).is_empty()
+  expect found("@12", ["@12 -> a+", "@12 if 22..6 -> a-"]).is_empty()
+
+  // A delay could carry this chain from one window into the other, but they still don't overlap.
+  expect found("m+", ["m+ if 6..22 -> 2s a+", "a+ if 22..6 -> a-"]).is_empty()
+}
+
+test "rules whose conditions exclude each other don't conflict" {
+  expect found("m+", ["m+ if z+ -> a+", "m+ if z- -> a-"]).is_empty()
+  expect found("m+", ["m+ if a- -> a+", "m+ if a+ -> a-"]).is_empty()
+  expect found("m+", ["m+ if z+ -> a+", "m+ if y- -> a-"]).size == 1
+}
+
+test "a conflict is found where it begins, and not again in what follows" {
+  expect found("m+", ["m+ -> a+", "m+ -> a-", "a+ -> b+", "a- -> b-"]) == ["race a+ a-"]
+  expect found("m+", ["m+ -> a~", "a+ -> b+", "a- -> b-"]).is_empty()
+
+  lines: [Str] = ["m+ -> n+", "n+ -> a+", "n+ -> a-"]
+  expect found("m+", lines).is_empty() and found("n+", lines).size == 1
+}
