@@ -13,21 +13,14 @@ pub type Chain {
 
 pub fn Chain.last(self) -> read Step { @steps.last() else panic("a chain has a step") }
 
-// Every step in the home, ready to be looked up.
-pub type Wiring {
-  by_cause: Map<Cause, List<Step>>,
-  by_cause_and_effect: Map<(Cause, DeviceState), List<Step>>,
-}
+// Every step in the home, by what sets it off.
+pub type Wiring { by_cause: Map<Cause, List<Step>> }
 
 pub fn Wiring.new(home_rules: [Rule]) -> Wiring {
-  var wiring = Wiring { by_cause: Map(), by_cause_and_effect: Map() }
-  for step in rules.steps_of(home_rules) {
-    wiring.by_cause.get_or_insert(step.trigger.cause, []).push(step)
-    wiring.by_cause_and_effect.get_or_insert((step.trigger.cause, step.effect), []).push(step)
-  }
-
-  wiring
+  Wiring { by_cause: rules.steps_of(home_rules).group_by(step => step.trigger.cause) }
 }
+
+fn Wiring.steps_from(self, cause: Cause) -> [Step] { @by_cause.get(cause) else [] }
 
 pub fn Wiring.causes(self) -> List<Cause> { @by_cause.keys() }
 
@@ -64,7 +57,7 @@ pub fn Wiring.chains_from(self, cause: Cause, max_steps: Int, edit budget: Budge
 
 fn Wiring.longer(self, chain: Chain, cause: Cause, edit budget: Budget) -> List<Chain> {
   var chains = List<Chain>()
-  for step in @by_cause.get(cause) else return chains {
+  for step in @steps_from(cause) {
     is_repeat = chain.steps.any(earlier => {
       earlier.rule_id == step.rule_id and earlier.effect.state == step.effect.state
     })
@@ -72,7 +65,7 @@ fn Wiring.longer(self, chain: Chain, cause: Cause, edit budget: Budget) -> List<
     if is_repeat { continue }
 
     budget.spend()
-    if @followed_by(chain, step) is some(longer) { chains.push(longer) }
+    if @followed_by(chain, step, edit budget) is some(longer) { chains.push(longer) }
   }
 
   chains
@@ -80,24 +73,27 @@ fn Wiring.longer(self, chain: Chain, cause: Cause, edit budget: Budget) -> List<
 
 // Returns none if the step can't happen there: its rule's window is closed, one of its conditions
 // is false, or its device is already as it orders, so that nothing changes.
-pub fn Wiring.followed_by(self, chain: Chain, step: Step) -> Chain? {
-  runs_at = chain.delay + step.trigger.hold
-  window = chain.window.overlap(step.rule.window.shifted(-runs_at))
+pub fn Wiring.followed_by(self, chain: Chain, step: Step, edit budget: Budget) -> Chain? {
+  window = chain.window.overlap(step.window_for_cause(chain.delay))
   if window.is_empty() { return none }
 
-  steps = chain.steps + [step]
-  var assumes = chain.assumes
+  var longer = Chain { ..copy chain, window, delay: chain.delay + step.delay }
+  longer.steps.push(step)
   for need in step.rule.needs {
-    known = last_known(steps, :triggered, need.device)
-    if not @may_be(need, runs_at, known, steps) { return none }
-    if known is none { assumes.push(need) }
+    if last_known(longer.steps, :triggered, need.device) is some(known) {
+      runs_at = chain.delay + step.trigger.hold
+      if not @may_be(longer, need, known, runs_at, edit budget) { return none }
+    } else {
+      longer.assumes.push(need)
+    }
   }
 
-  delay = chain.delay + step.delay
-  known = last_known(steps, :about_to_order, step.effect.device)
-  if not @may_be(step.effect.opposite(), delay, known, steps) { return none }
-
-  Chain { cause: chain.cause, steps, delay, window, assumes }
+  known = last_known(longer.steps, :about_to_order, step.effect.device) else return longer
+  if @may_be(longer, step.effect.opposite(), known, longer.delay, edit budget) {
+    longer
+  } else {
+    none
+  }
 }
 
 // How far a chain's last rule has got.
@@ -135,24 +131,47 @@ fn last_known(steps: [Step], stage: Stage, device: DeviceId) -> Known? {
   known
 }
 
-// A chain's changes also set off orders that aren't part of it, such as one that resets a relay. So
-// a device may be in a state if nothing says otherwise, or if such an order could have landed
-// since.
-fn Wiring.may_be(self, wanted: DeviceState, now: Duration, known: Known?, steps: [Step]) -> Bool {
-  latest = known else return true
-  if latest.state == wanted.state { return true }
+// A chain's changes also set off orders that aren't part of it, such as one that resets a relay,
+// and those set off others. So a device may be in a state that it wasn't last known to be in, if
+// such an order can have landed since.
+fn Wiring.may_be(
+  self,
+  chain: Chain,
+  wanted: DeviceState,
+  known: Known,
+  now: Duration,
+  edit budget: Budget,
+) -> Bool {
+  if known.state == wanted.state { return true }
 
-  var elapsed = 0s
-  for at, step in steps {
-    if @by_cause_and_effect.get((step.trigger.cause, wanted)) is some(others) {
-      for other in others {
-        is_accounted_for = other.rule_id == step.rule_id
-          and (other.order_index <= step.order_index or at == steps.size - 1)
-        if not is_accounted_for and latest.since <= elapsed + other.delay <= now { return true }
-      }
+  // Each step that may run, and when its cause happens.
+  var pending = Deque<(read Step, Duration)>(), elapsed = 0s
+  for at, step in chain.steps {
+    for other in @steps_from(step.trigger.cause) {
+      is_own = other.rule_id == step.rule_id
+      is_still_to_come = at == chain.steps.size - 1 and other.order_index > step.order_index
+      if is_own and (other.order_index == step.order_index or is_still_to_come) { continue }
+
+      // `known` already covers the rule's earlier orders.
+      if is_own and other.order_index < step.order_index and other.effect == wanted { continue }
+      pending.push_back((other, elapsed))
     }
 
     elapsed += step.delay
+  }
+
+  var followed = Set.of(chain.steps.map(step => step.trigger.cause))
+  while pending.pop_front() is some((step, caused_at)) {
+    budget.spend()
+    lands_at = caused_at + step.delay
+    is_wanted = step.effect == wanted and lands_at >= known.since
+    change = Cause.change(step.effect)
+    if lands_at > now or (followed.has(change) and not is_wanted) { continue }
+    if chain.window.overlap(step.window_for_cause(caused_at)).is_empty() { continue }
+    if is_wanted { return true }
+
+    followed.add(change)
+    for next in @steps_from(change) { pending.push_back((next, lands_at)) }
   }
 
   false

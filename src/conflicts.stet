@@ -60,10 +60,12 @@ fn between(first: Chain, second: Chain) -> Conflict? {
   Conflict { first, second }
 }
 
-// If any other device is switched twice on the way, the trouble begins there, and this conflict
-// only follows from it.
+// If both sides switch a device on their way, the trouble begins there, and this conflict only
+// follows from it.
 fn Conflict.is_at_its_source(self) -> Bool {
   if not @is_race() and @first.steps.size > 1 { return false }
-  steps = @steps()
-  Set.of(steps.map(step => step.effect.device)).size == steps.size - 1
+  others = if @is_race() { @second.steps[..] } else { @second.steps[1..] }
+  meetings =
+    @first.steps.sum(one => others.count(other => other.effect.device == one.effect.device))
+  meetings == 1
 }

@@ -57,3 +57,8 @@ test "a conflict is found where it begins, and not again in what follows" {
   lines: [Str] = ["m+ -> n+", "n+ -> a+", "n+ -> a-"]
   expect found("m+", lines).is_empty() and found("n+", lines).size == 1
 }
+
+test "a race counts even if one side switches a device twice on its way" {
+  lines: [Str] = ["m+ -> a-", "a- -> a+", "a+ -> c+", "m+ -> c-"]
+  expect found("m+", lines) == ["undo a- a+", "race c- a- a+ c+"]
+}

@@ -66,6 +66,11 @@ pub data Step {
 
 pub fn Step.order(self) -> read Order { @rule.orders[@order_index] }
 
+// When a chain has to begin for this step's rule to run, if the step comes `elapsed` into it.
+pub fn Step.window_for_cause(self, elapsed: Duration) -> Window {
+  @rule.window.shifted(-(elapsed + @trigger.hold))
+}
+
 pub fn Step.is_same(self, other: Step) -> Bool {
   (@rule_id, @trigger, @order_index, @effect)
     == (other.rule_id, other.trigger, other.order_index, other.effect)
