@@ -1,0 +1,129 @@
+// Looks in the services' recent histories for a finding actually happening.
+import time
+import zone { Zone }
+import ./chains { Chain }
+import ./problems { Finding, Problem }
+import ./rules { Cause, DeviceId, DeviceState, State, Step }
+import ./week { DaySecond, WeekSecond }
+
+// How far a step may be from when its rule says, allowing for slow radios and clouds.
+const slack = 10s
+
+// A device's state from some moment on. It's none if the service had lost touch with the device.
+pub data Sample { at: Moment, state: State? }
+
+// When each thing happened, oldest first.
+pub type History { zone: Zone, times: Map<Cause, List<Moment>> }
+
+pub fn History.new(zone: Zone) -> History { History { zone, times: Map() } }
+
+fn History.times_of(self, cause: Cause) -> [Moment] { @times.get(cause) else [] }
+
+fn History.has_changes(self, device: DeviceId) -> Bool {
+  State.all.any(state => @times.has(:change(DeviceState { device, state })))
+}
+
+// Only the first service that saw a device change is believed. If both were, one on and off that
+// they recorded a moment apart would read as on, off, on, off.
+pub fn History.record(edit self, device: DeviceId, samples: [Sample]) {
+  if @has_changes(device) { return }
+  var previous: State? = none
+  for sample in samples.sorted_by(each => each.at) {
+    if sample.state is some(state) and previous == state.opposite() {
+      @times.get_or_insert(:change(DeviceState { device, state }), []).push(sample.at)
+    }
+
+    previous = sample.state
+  }
+}
+
+// Records each time that the home's clock read `second`, on the days from `from` to `to`.
+pub fn History.record_clock(edit self, second: DaySecond, from: Moment, to: Moment) {
+  clock = time.TimeOfDay.from_ms_since_midnight(second * 1000)
+  days = @zone.to_local(from).date.through(@zone.to_local(to).date)
+  @times[:clock(second)] = days.flat_map(date => {
+    moments: List<Moment> = match @zone.to_moment(zone.LocalTime { date, time: clock }) {
+      :unique(moment) => [moment]
+      :ambiguous(first, again) => [first, again]
+      :skipped(_, _) => []
+    }
+
+    moments
+  })
+}
+
+fn History.week_second(self, moment: Moment) -> WeekSecond {
+  local = @zone.to_local(moment)
+  (local.date.weekday() - 1) * week.seconds_per_day + local.time.ms_since_midnight() / 1000
+}
+
+// `times` has the time of the finding's cause, and then that of each of its steps.
+pub data Sighting { finding: Finding, times: List<Moment> }
+
+// Returns the latest occurrence of the first of the problem's findings that the history shows.
+pub fn History.sighting(self, problem: Problem) -> Sighting? {
+  claim if result is some(seen) {
+    problem.findings.has(seen.finding)
+      and if seen.finding is :cycle(chain) { shows(self, chain.cause, chain.steps, seen.times) }
+  }
+
+  for finding in problem.findings {
+    if @latest(finding) is some(times) { return Sighting { finding, times } }
+  }
+
+  none
+}
+
+// The cause and then every step's change are in the history, each later than the one before.
+spec fn shows(history: History, cause: Cause, steps: [Step], times: [Moment]) -> Bool {
+  times.size == steps.size + 1
+    and history.times_of(cause).has(times[0])
+    and every i in 0..steps.size {
+      history.times_of(:change(steps[i].effect)).has(times[i + 1]) and times[i] < times[i + 1]
+    }
+}
+
+fn History.latest(self, finding: Finding) -> List<Moment>? {
+  claim if result is some(times) and finding is :cycle(chain) {
+    shows(self, chain.cause, chain.steps, times)
+  }
+
+  match finding {
+    :cycle(chain) => @runs_in_window(chain).last()
+    :conflict(conflict) => {
+      seconds = @runs_in_window(conflict.second)
+      if not conflict.is_race() { return seconds.last() }
+
+      // Both sides of a race have to follow from the same occurrence of its cause.
+      firsts = Map.of(@runs_in_window(conflict.first), run => (run[0], run))
+      second = try seconds.last_where(run => firsts.has(run[0]))
+      firsts[second[0]] + second[1..]
+    }
+  }
+}
+
+// What happens while the rules aren't allowed to run is someone else's doing.
+fn History.runs_in_window(self, chain: Chain) -> List<List<Moment>> {
+  @runs(chain.cause, chain.steps).filter(run => chain.window.has(@week_second(run[0])))
+}
+
+// For each occurrence of `cause` that all the steps followed, returns its time and theirs.
+fn History.runs(self, cause: Cause, steps: [Step]) -> List<List<Moment>> {
+  claim every run in result { shows(self, cause, steps, run) }
+
+  var runs = List<List<Moment>>()
+  if steps.is_empty() {
+    for start in @times_of(cause) { runs.push([start]) }
+    return runs
+  }
+
+  rests = @runs(:change(steps[0].effect), steps[1..])
+  for start in @times_of(cause) {
+    due = start + steps[0].delay
+    first_possible = rests.partition_point(rest => rest[0] <= start or rest[0] < due - slack)
+    rest = rests.get(first_possible) else break
+    if start < rest[0] <= due + slack { runs.push([start] + rest) }
+  }
+
+  runs
+}

@@ -1,0 +1,119 @@
+import ./shorthand
+
+// Midnight at the start of Monday 5 January 1970.
+const monday = Moment.epoch() + 96h
+
+// Records events such as "a+10", which is a turning on 10 s after midnight. Before its first event,
+// a device was the other way. "a?10" is a's service losing touch with it.
+fn history_of(events: Str) -> History {
+  var history = History(Zone.new_utc())
+  for device, words in events.words().list().group_by(word => word[0] - 'a') {
+    before = Sample { at: monday - 1h, state: shorthand.device_state(words[0]).state.opposite() }
+    samples = words.map(word => Sample {
+      at: monday + 1s * (word[2..].to_int() else panic("expected seconds")),
+      state: if word[1] == '?' { none } else { shorthand.device_state(word).state },
+    })
+
+    history.record(device, [before] + samples)
+  }
+
+  history
+}
+
+fn seen_in(history: History, lines: [Str]) -> List<Int>? {
+  sighting = try history.sighting(problems.search(shorthand.parse(lines)).problems[0])
+  sighting.times.map(at => (at - monday).seconds())
+}
+
+fn seen(lines: [Str], events: Str) -> List<Int>? { seen_in(history_of(events), lines) }
+
+const ring: [Str] = ["a+ -> b+", "b+ -> a-", "a- -> b-", "b- -> a+"]
+const flicker: [Str] = ["a+ -> a-", "a- -> a+"]
+
+test "a loop is observed when every step is there in order, from any of its steps" {
+  expect seen(ring, "a+1 b+2 a-3 b-4 a+5") == [1, 2, 3, 4, 5]
+  expect seen(ring, "a-1 b-2 a+3 b+4 a-5") == [1, 2, 3, 4, 5]
+  expect seen(flicker, "a+1 a-2 a+3 a-100 a+200 a-201 a+202") == [200, 201, 202]
+}
+
+test "a loop with a step missing, out of order, tied or late isn't observed" {
+  expect seen(ring, "a+1 b+2 a-3 b-4") is none
+  expect seen(ring, "a+1 a-2 b+3 b-4 a+5") is none
+  expect seen(ring, "a+1 b+2 a-2 b-4 a+5") is none
+  expect seen(ring, "a+1 b+2 a-3 b-13 a+14") is not none
+  expect seen(ring, "a+1 b+2 a-3 b-14 a+15") is none
+  expect seen(ring, "") is none
+}
+
+test "a step has to come about when its rule's delay says" {
+  slow: [Str] = ["a+ -> 60s a-", "a- 60s -> a+"]
+  expect seen(slow, "a+0 a-61 a+120") == [0, 61, 120]
+  expect seen(slow, "a+0 a-1 a+2") is none
+}
+
+test "what happens outside the rules' window isn't their doing" {
+  night: [Str] = ["a+ if 22..6 -> a-", "a- -> a+"]
+  expect seen(night, "a+43200 a-43201 a+43202") is none
+  expect seen(night, "a+80000 a-80001 a+80002") is not none
+}
+
+test "a repeated state, or one after a device was out of touch, isn't a change" {
+  expect seen(["a+ -> a- a+"], "a+1 a+2 a+3") is none
+  expect seen(flicker, "a+1 a-2 a?3 a+4") is none
+}
+
+test "one change that both services recorded isn't counted twice" {
+  var history = history_of("a+1 a-2")
+  history.record(0, [Sample { at: monday, state: :off }, Sample { at: monday + 3s, state: :on }])
+  expect seen_in(history, flicker) is none
+}
+
+test "both sides of a race have to follow the same cause, in either order" {
+  race: [Str] = ["m+ -> a+", "m+ -> a-"]
+  expect seen(race, "m+1 a+2 a-3") == [1, 2, 3]
+  expect seen(race, "m+1 a-2 a+3") == [1, 3, 2]
+  expect seen(race, "m+1 a+2 m-50 m+100 a-101") is none
+  expect seen(["m+ -> a+", "a+ -> a-"], "m+1 a+2 a-3") == [1, 2, 3]
+}
+
+test "a race at a time of day is looked for at that time" {
+  for (events, expected) in [("a+3601 a-3602", true), ("a+7201 a-7202", false)] {
+    var history = history_of(events)
+    history.record_clock(3600, monday, monday + 24h)
+    expect (seen_in(history, ["@1 -> a+", "@1 -> a-"]) is not none) == expected
+  }
+}
+
+type Gap = Int where 0 <= it <= 12
+type Flips = List<(Bool, Gap)> where it.size <= 12
+
+// Tries every way of picking the rest of a lap from the events after `at`.
+fn completes(events: [(Text, Int)], at: Int, lap: [Str]) -> Bool {
+  if lap.is_empty() { return true }
+  for next in at + 1..events.size {
+    is_next = events[next].0 == lap[0] and 0 < events[next].1 - events[at].1 <= 10
+    if is_next and completes(events, next, lap[1..]) { return true }
+  }
+
+  false
+}
+
+test "agrees with trying every choice of events" (flips: Flips) {
+  var events = List<(Text, Int)>(), is_on = [false, false], now = 0
+  for (is_b, gap) in flips {
+    at = if is_b { 1 } else { 0 }
+    is_on[at] = not is_on[at]
+    now += gap
+    events.push(("{if is_b { "b" } else { "a" }}{if is_on[at] { "+" } else { "-" }}", now))
+  }
+
+  laps: [Str] = ["a+", "b+", "a-", "b-", "a+", "b+", "a-", "b-"]
+  var expected = false
+  for at, (change, _) in events {
+    first = laps.find(change) else panic("the ring has every change")
+    if completes(events, at, laps[first + 1..first + 5]) { expected = true }
+  }
+
+  expect (seen(ring, events.map(((change, at)) => "{change}{at}").join(" ")) is not none)
+    == expected
+}
