@@ -89,3 +89,10 @@ pub fn Device.listing(self, service: Service) -> read Listing? {
     }
   }
 }
+
+// Where the services call a device different things, Home Assistant's name is used.
+pub fn Device.name(self) -> Str {
+  match self {
+    :single(_, listing) | :linked(listing, _) => listing.name
+  }
+}

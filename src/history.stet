@@ -12,10 +12,15 @@ const slack = 10s
 // A device's state from some moment on. It's none if the service had lost touch with the device.
 pub data Sample { at: Moment, state: State? }
 
-// When each thing happened, oldest first.
-pub type History { zone: Zone, times: Map<Cause, List<Moment>> }
+pub type History {
+  zone: Zone,
+  times: Map<Cause, List<Moment>>,  // when each thing happened, oldest first
+  recorded: Set<DeviceId>,          // the devices that some service has a history of
+}
 
-pub fn History.new(zone: Zone) -> History { History { zone, times: Map() } }
+pub fn History.new(zone: Zone) -> History { History { zone, times: Map(), recorded: Set() } }
+
+pub fn History.covers(self, device: DeviceId) -> Bool { @recorded.has(device) }
 
 fn History.times_of(self, cause: Cause) -> [Moment] { @times.get(cause) else [] }
 
@@ -27,6 +32,8 @@ fn History.has_changes(self, device: DeviceId) -> Bool {
 // they recorded a moment apart would read as on, off, on, off.
 pub fn History.record(edit self, device: DeviceId, samples: [Sample]) {
   if @has_changes(device) { return }
+  if samples.any(sample => sample.state is not none) { @recorded.add(device) }
+
   var previous: State? = none
   for sample in samples.sorted_by(each => each.at) {
     if sample.state is some(state) and previous == state.opposite() {

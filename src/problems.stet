@@ -1,7 +1,7 @@
 // Searches a home's rules for loops and conflicts.
 import ./chains { Budget, Chain, TooManyChains, Wiring }
 import ./conflicts { Conflict }
-import ./rules { Cause, Rule, RuleId, Step }
+import ./rules { Cause, DeviceId, Rule, RuleId, Step }
 
 // Enough for a change to pass through three devices, and back again the other way up.
 pub const longest_chain = 6
@@ -23,6 +23,14 @@ pub fn Finding.steps(self) -> List<Step> {
     :cycle(chain) => chain.steps
     :conflict(conflict) => conflict.steps()
   }
+}
+
+// The devices whose changes make up the finding, each once.
+pub fn Finding.devices(self) -> List<DeviceId> {
+  var involved = List<DeviceId>()
+  if @cause() is :change(change) { involved.push(change.device) }
+  for step in @steps() { involved.push_unique(step.effect.device) }
+  involved
 }
 
 // All the findings that involve just these rules. There are several if the rules name a group, and

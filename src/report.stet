@@ -1,0 +1,197 @@
+// Writes the report that the support team reads.
+import unicode
+import ./advice { Adviser }
+import ./devices { Service }
+import ./history { History, Sighting }
+import ./home { Home }
+import ./problems { Finding, Problem, Search }
+import ./rules { Cause, DeviceId }
+import ./wording { listed, quoted }
+
+// `history_failures` has the reason for each service whose history couldn't all be read.
+pub data Report {
+  home: Home,
+  search: Search,
+  history: History,
+  history_length: Duration,
+  history_failures: List<(Service, Text)> = [],
+}
+
+pub fn Report.text(self) -> Text {
+  caveats = @caveats()
+  var paragraphs: List<Text> = ["{@inventory()}\n{@verdict(is_complete: caveats.is_empty())}"]
+
+  // What was seen to happen matters most, and then what neither service could have shown.
+  adviser = Adviser(@search.problems)
+  ranked = @search.problems
+    .map(problem => (problem, @history.sighting(problem)))
+    .sorted_by(((problem, sighting)) => (sighting is none, @services_in(problem).size < 2))
+  for at, (problem, sighting) in ranked {
+    paragraphs.push(@explanation(at + 1, problem, sighting, adviser))
+  }
+
+  if not caveats.is_empty() {
+    paragraphs.push(paragraph("What couldn't be checked:", caveats))
+  }
+
+  paragraphs.join("\n\n") + "\n"
+}
+
+fn paragraph(heading: Str, lines: [Text]) -> Text { "{heading}\n  {lines.join("\n  ")}" }
+
+fn Report.inventory(self) -> Text {
+  counts = Service.all.map(service => {
+    device_count = @home.devices.count(device => device.listing(service) is not none)
+    rule_count = @home.rules.count(rule => rule.service == service)
+    "{service.title} has {device_count.with_noun("on/off device", "on/off devices")} and "
+      + "{rule_count.with_noun("enabled rule", "enabled rules")}."
+  })
+
+  shared = @home.devices.count(device => device is :linked(_, _))
+  "{counts.join(" ")} They share {shared.with_noun("device", "devices")}."
+}
+
+fn Report.verdict(self, is_complete: Bool) -> Text {
+  loops = @search.problems.count(problem => problem.is_loop())
+  conflicts = @search.problems.size - loops
+  if loops + conflicts > 0 {
+    "Found {loops.with_noun("loop", "loops")} and {conflicts.with_noun("conflict", "conflicts")}."
+  } else if is_complete {
+    "Found no loops or conflicts."
+  } else {
+    "Found no loops or conflicts in what could be checked."
+  }
+}
+
+fn Report.services_in(self, problem: Problem) -> List<Service> {
+  Service.all.filter(service => problem.rule_ids.any(id => @home.rules[id].service == service))
+}
+
+fn Report.explanation(
+  self,
+  number: Int,
+  problem: Problem,
+  sighting: Sighting?,
+  adviser: Adviser,
+) -> Text {
+  finding = if sighting is some(seen) { seen.finding } else { problem.findings[0] }
+  status = if sighting is none { "Possible" } else { "Observed" }
+  kind = if problem.is_loop() { "loop" } else { "conflict" }
+  place = if @services_in(problem) is [only] {
+    "within {only.title}"
+  } else {
+    "across both services"
+  }
+
+  var lines = finding.steps().map(step => wording.step(@home, step))
+  lines.push(@consequence(finding))
+  lines += finding.devices().filter_map(id => @link_sentence(id))
+
+  others = Set.of(problem.findings.flat_map(each => each.devices()))
+    .difference(Set.of(finding.devices()))
+    .map(id => wording.device(@home, id))
+  if not others.is_empty() {
+    lines.push("The same rules do this with {listed(others)} too.")
+  }
+
+  lines.push(if sighting is some(seen) { @evidence(seen) } else { @lack_of_evidence(finding) })
+  lines.push(suggestion(problem, adviser))
+  paragraph("{number}. {status} {kind} {place}", lines)
+}
+
+fn Report.consequence(self, finding: Finding) -> Text {
+  :conflict(conflict) = finding else return "That starts the same chain again."
+  device = wording.device(@home, conflict.first.last().effect.device)
+  if conflict.is_race() {
+    "So {device} is told to turn on and off at the same moment."
+  } else {
+    "So the first rule's order to {device} is undone at once."
+  }
+}
+
+fn Report.link_sentence(self, id: DeviceId) -> Text? {
+  :linked(ours, theirs) = @home.devices[id] else return none
+  shared = ours.identifiers.first_where(identifier => theirs.identifiers.has(identifier))
+    else panic("devices are only linked by an identifier")
+  reason = match shared {
+    :address(digits) => "the address {digits}"
+    :serial(_, number) => "the serial number {quoted(number)}"
+  }
+
+  "{quoted(ours.name)} is {quoted(theirs.name)} in openHAB, since both have {reason}."
+}
+
+fn Report.evidence(self, seen: Sighting) -> Text {
+  causes = [seen.finding.cause()] + seen.finding.steps().map(step => Cause.change(step.effect))
+  events = List
+    .filled_by(causes.size, at => (seen.times[at], causes[at]))
+    .sorted_by(((moment, _)) => moment)
+    .map(
+      ((moment, cause)) => "{@home.zone.format("%H:%M:%S", moment)} {wording.cause(@home, cause)}"
+    )
+  day = @home.zone.format("%Y-%m-%d (%Z)", seen.times[0])
+  "The history shows every step, starting on {day}:\n    {events.join("\n    ")}"
+}
+
+fn Report.lack_of_evidence(self, finding: Finding) -> Text {
+  unrecorded = finding.devices().filter(id => not @history.covers(id))
+  if unrecorded.is_empty() {
+    return "The history of the last {wording.duration(@history_length)} doesn't show every step in order."
+  }
+
+  names = listed(unrecorded.map(id => wording.device(@home, id)))
+  "No history could be found for {names}, so there's no telling whether this has happened."
+}
+
+fn suggestion(problem: Problem, adviser: Adviser) -> Text {
+  step = adviser.weakest_link(problem)
+  sentence = "Suggestion: disable {wording.rule(step.rule)} ({quoted(step.rule.key)})."
+  others = adviser.problem_count(step.rule_id) - 1
+  if others == 0 { return sentence }
+  "{sentence} It's also part of {others.with_noun("other problem", "other problems")}."
+}
+
+// Everything that could be hiding a problem.
+fn Report.caveats(self) -> List<Text> {
+  var lines = List<Text>()
+  if @search.max_steps < problems.longest_chain {
+    steps = @search.max_steps.with_noun("step", "steps")
+    lines.push("The rules are too tangled to follow chains of more than {steps}.")
+  }
+
+  for rule in @home.rules {
+    if rule.gaps.is_empty() { continue }
+    parts = Set.of(rule.gaps).map(gap => "the {gap.part} {quoted(gap.what)}")
+    lines.push("In {wording.rule(rule)}: {listed(parts)}.")
+  }
+
+  for (service, reason) in @history_failures {
+    lines.push("Some of {service.title}'s history couldn't be read: {reason}")
+  }
+
+  lines + @doubtful_pairs()
+}
+
+// Devices that might be one, which only matters if both services' rules use them.
+fn Report.doubtful_pairs(self) -> List<Text> {
+  used = @home.devices_in_rules()
+  var lines = List<Text>()
+  for first in used {
+    :single(:home_assistant, ours) = @home.devices[first] else continue
+    for second in used {
+      :single(:openhab, theirs) = @home.devices[second] else continue
+      reason = if ours.could_be(theirs) {
+        "the identifier that they share belongs to others too"
+      } else if unicode.name_key(ours.name) == unicode.name_key(theirs.name) {
+        "they only share a name"
+      } else {
+        continue
+      }
+
+      pair = "{quoted(ours.name)} in Home Assistant and {quoted(theirs.name)} in openHAB"
+      lines.push("{pair} were treated as different devices, since {reason}.")
+    }
+  }
+
+  lines
+}

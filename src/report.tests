@@ -1,0 +1,116 @@
+import zone { Zone }
+import ./devices { Device, Identifier, Listing }
+import ./history { Sample }
+import ./rules { Gap }
+import ./shorthand
+
+fn listing(name: Str, identifiers: List<Identifier> = []) -> Listing {
+  Listing { key: name, name, kind: :switchable, identifiers }
+}
+
+// In the shorthand, the lamp is a, the door b, the fans c and d, and the relays e and f.
+fn report_on(lines: [Str]) -> Report {
+  devices: List<Device> = [
+    :linked(listing("Lamp", [:serial("acme", "A17")]), listing("Bulb", [:serial("acme", "A17")])),
+    :single(:home_assistant, listing("Door")),
+    :single(:home_assistant, listing("Fan")),
+    :single(:openhab, listing("fan")),
+    :single(:home_assistant, listing("Left", [:address("0017880102ab")])),
+    :single(:openhab, listing("Relay 1", [:address("0017880102ab")])),
+  ]
+  home = Home { devices, rules: shorthand.parse(lines), zone: Zone.new_utc() }
+  Report {
+    home,
+    search: problems.search(home.rules),
+    history: History(home.zone),
+    history_length: 24h,
+  }
+}
+
+// The device is off at first, and then changes each second.
+fn flips(count: Int) -> List<Sample> {
+  List.filled_by(count + 1, at => Sample {
+    at: Moment.epoch() + 1s * at,
+    state: if at % 2 == 0 { :off } else { :on },
+  })
+}
+
+test "an observed loop is told step by step" {
+  var report = report_on(["a+ if b- 22..6 -> a-", "a- -> 2s a~"])
+  report.history.record(0, flips(3))
+  expect report.text() == """
+    Home Assistant has 4 on/off devices and 1 enabled rule. openHAB has 3 on/off devices and 1 enabled rule. They share 1 device.
+    Found 1 loop and 0 conflicts.
+
+    1. Observed loop across both services
+      When "Lamp" turns on, the Home Assistant rule "a+ if b- 22..6 -> a-" turns "Lamp" off, if "Door" is off and it's within the rule's time window.
+      When "Lamp" turns off, the openHAB rule "a- -> 2s a~" toggles "Lamp" on after 2 seconds.
+      That starts the same chain again.
+      "Lamp" is "Bulb" in openHAB, since both have the serial number "A17".
+      The history shows every step, starting on 1970-01-01 (UTC):
+        00:00:01 "Lamp" turns on
+        00:00:02 "Lamp" turns off
+        00:00:03 "Lamp" turns on
+      Suggestion: disable the openHAB rule "a- -> 2s a~" ("rule1").
+
+    """
+}
+
+test "a history that shows nothing is told apart from no history" {
+  var report = report_on(["a+ -> a-", "a- -> a+"])
+  expect report.text().contains(`No history could be found for "Lamp"`)
+
+  report.history.record(0, flips(2))
+  expect report.text().contains("1. Possible loop across both services")
+  expect report.text()
+    .contains("The history of the last 24 hours doesn't show every step in order.")
+}
+
+test "observed problems come first, and then those across both services" {
+  var report = report_on(["c~ -> c~", "@22 -> b+ e+", "@22 -> b- e-", "a~ -> a~"])
+  report.history.record(0, flips(3))
+  text = report.text()
+  expect text.lines().filter(line => line.get(1) == '.') == [
+    "1. Observed loop within openHAB",
+    "2. Possible conflict across both services",
+    "3. Possible loop within Home Assistant",
+  ]
+  expect text.contains("When the clock reaches 22:00, the openHAB rule")
+  expect text.contains(`So "Door" is told to turn on and off at the same moment.`)
+  expect text.contains(`The same rules do this with "Left" too.`)
+}
+
+test "a suggestion says how many other problems its rule is in" {
+  text = report_on(["b+ -> a+", "a+ -> a-", "c+ -> a+"]).text()
+  expect text.contains(`So the first rule's order to "Lamp" is undone at once.`)
+  expect text.count(`"a+ -> a-" ("rule1"). It's also part of 1 other problem.`) == 2
+}
+
+type Blindness = tangle | gap | namesake | double_relay
+
+test "a home isn't simply called fine if something could be hiding a problem" {
+  expect report_on(["b+ -> a+"]).text().ends_with("\nFound no loops or conflicts.\n")
+
+  var report = report_on(["b+ -> a+"])
+  caveat = match each(Blindness.all) {
+    :tangle => {
+      report.search.max_steps = 2
+      "The rules are too tangled to follow chains of more than 2 steps."
+    }
+    :gap => {
+      report.home.rules[0].gaps.push(Gap { part: :trigger, what: "sun" })
+      `In the Home Assistant rule "b+ -> a+": the trigger "sun".`
+    }
+    :namesake => {
+      report = report_on(["c+ -> c-", "d- -> d+"])
+      `"fan" in openHAB were treated as different devices, since they only share a name.`
+    }
+    :double_relay => {
+      report = report_on(["e+ -> e-", "f- -> f+"])
+      "since the identifier that they share belongs to others too."
+    }
+  }
+
+  expect report.text().contains("Found no loops or conflicts in what could be checked.")
+  expect report.text().contains(caveat)
+}

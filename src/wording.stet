@@ -1,0 +1,65 @@
+// Puts devices, rules and steps into plain words.
+import printf
+import ./home { Home }
+import ./rules { Cause, DeviceId, Rule, Step }
+import ./week
+
+// Anyone in the home can name a lamp, so a name mustn't be able to add a line or move the cursor.
+pub fn quoted(name: Str) -> Text { "\"{printf.replace_control_chars(name)}\"" }
+
+pub fn device(home: Home, id: DeviceId) -> Text { quoted(home.devices[id].name()) }
+
+pub fn rule(named: Rule) -> Text { "the {named.service.title} rule {quoted(named.name)}" }
+
+// As in "a, b and c".
+pub fn listed(items: [Text]) -> Text {
+  if items.size < 2 { return items.join("") }
+  "{items[..items.size - 1].join(", ")} and {items[items.size - 1]}"
+}
+
+pub fn duration(length: Duration) -> Text {
+  if length.ms() % 1000 != 0 { return "{length.float_seconds()} seconds" }
+  seconds = length.seconds()
+  var parts = List<Text>()
+  if seconds >= 3600 { parts.push((seconds / 3600).with_noun("hour", "hours")) }
+  if seconds / 60 % 60 > 0 {
+    parts.push((seconds / 60 % 60).with_noun("minute", "minutes"))
+  }
+
+  if seconds % 60 > 0 or seconds == 0 { parts.push((seconds % 60).with_noun("second", "seconds")) }
+  listed(parts)
+}
+
+fn clock(second: Int) -> Text {
+  minutes = "{(second / 3600).zero_pad(2)}:{(second / 60 % 60).zero_pad(2)}"
+  if second % 60 == 0 { minutes } else { "{minutes}:{(second % 60).zero_pad(2)}" }
+}
+
+pub fn cause(home: Home, what: Cause) -> Text {
+  match what {
+    :change(change) => "{device(home, change.device)} turns {change.state}"
+    :clock(second) => "the clock reaches {clock(second)}"
+  }
+}
+
+// As in: When "Door" turns on, the openHAB rule "Welcome" turns "Lamp" on after 2 seconds.
+pub fn step(home: Home, taken: Step) -> Text {
+  order = taken.order()
+  target = device(home, order.device)
+  action = match order.command {
+    :turn(state) => "turns {target} {state}"
+    :toggle => "toggles {target} {taken.effect.state}"
+  }
+
+  var sentence = "When {cause(home, taken.trigger.cause)}, {rule(taken.rule)} {action}"
+  if order.via is some(via) { sentence += " through {quoted(via)}" }
+  if taken.delay > 0s { sentence += " after {duration(taken.delay)}" }
+
+  var conditions = taken.rule.needs.map(need => "{device(home, need.device)} is {need.state}")
+  if taken.rule.window != week.always() { conditions.push("it's within the rule's time window") }
+  if taken.rule.gaps.any(gap => gap.part is :condition) {
+    conditions.push("a condition holds that couldn't be checked")
+  }
+
+  if conditions.is_empty() { "{sentence}." } else { "{sentence}, if {listed(conditions)}." }
+}
