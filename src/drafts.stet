@@ -1,0 +1,106 @@
+// Builds a rule a part at a time, turning one service's names into the home's devices.
+import time
+import ./devices { Device, Service }
+import ./rules { Command, DeviceId, DeviceState, Gap, Order, Part, Rule, State, Trigger }
+import ./week { DaySecond, Window }
+
+// `members` are the keys of devices or of other groups.
+pub data Group { name: Text, members: List<Text> }
+
+// What one service's keys stand for.
+pub type Directory { service: Service, ids: Map<Text, DeviceId>, groups: Map<Text, Group> }
+
+pub fn Directory.new(
+  service: Service,
+  devices: [Device],
+  take groups: Map<Text, Group>,
+) -> Directory {
+  var ids = Map<Text, DeviceId>()
+  for id, device in devices {
+    if device.listing(service) is some(listing) { ids[listing.key] = id }
+  }
+
+  Directory { service, ids, groups }
+}
+
+// Gives the device that has `key` a second key.
+pub fn Directory.add_alias(edit self, alias: Str, key: Str) {
+  @ids[alias] = @ids.get(key) else panic("an alias is for a listed device")
+}
+
+pub fn Directory.is_group(self, key: Str) -> Bool { @groups.has(key) }
+
+// Returns the device that has this key, or those in the group that has it. Groups may contain each
+// other, even in a circle.
+pub fn Directory.expand(self, key: Str) -> List<DeviceId> {
+  var found = Set<DeviceId>(), seen = Set<Text>(), pending = Deque<Text>()
+  pending.push_back(key)
+  while pending.pop_front() is some(next) {
+    if seen.has(next) { continue }
+    seen.add(next)
+    if @ids.get(next) is some(id) { found.add(id) }
+    if @groups.get(next) is some(group) {
+      for member in group.members { pending.push_back(member) }
+    }
+  }
+
+  found.keys()
+}
+
+// Whatever can't be added to the rule is noted as one of its gaps.
+pub type Draft { directory: read Directory, rule: Rule, delay: Duration }
+
+pub fn Directory.draft(self, key: Str, name: Str) -> Draft {
+  Draft { directory: self, rule: Rule { service: @service, key, name }, delay: 0s }
+}
+
+pub fn Draft.finish(take self) -> Rule { take @rule }
+
+pub fn Draft.skip(edit self, part: Part, what: Str) { @rule.gaps.push(Gap { part, what }) }
+
+// The rule runs when the device, or any device in the group, changes to one of `states`.
+pub fn Draft.watch_each(edit self, key: Str, states: [State], hold: Duration = 0s) {
+  watched = @directory.expand(key)
+  if watched.is_empty() or states.is_empty() { return @skip(:trigger, key) }
+  for device in watched {
+    for state in states {
+      @rule.triggers.push(Trigger { cause: :change(DeviceState { device, state }), hold })
+    }
+  }
+}
+
+// A group's own state can change when any member's does, but whether it does depends on the others.
+pub fn Draft.watch(edit self, key: Str, states: [State], hold: Duration = 0s) {
+  @watch_each(key, states, hold)
+  if @directory.expand(key).size > 1 { @skip(:condition, key) }
+}
+
+pub fn Draft.watch_clock(edit self, second: DaySecond) {
+  @rule.triggers.push(Trigger { cause: :clock(second) })
+}
+
+pub fn Draft.need(edit self, key: Str, state: State?) {
+  if @directory.ids.get(key) is some(device) and state is some(wanted) {
+    @rule.needs.push(DeviceState { device, state: wanted })
+  } else {
+    @skip(:condition, key)
+  }
+}
+
+pub fn Draft.restrict(edit self, window: Window) { @rule.window = @rule.window.overlap(window) }
+
+pub fn Draft.wait(edit self, delay: Duration) { @delay += delay }
+
+pub fn Draft.order(edit self, key: Str, command: Command, scene: Str? = none) {
+  targets = @directory.expand(key)
+  if targets.is_empty() { return @skip(:action, key) }
+  via: Text? = scene else @directory.groups.get(key)?.name
+  for device in targets {
+    @rule.orders.push(Order { device, command, delay: @delay, via })
+  }
+}
+
+// Reads HH:MM or HH:MM:SS.
+pub fn parse_clock(text: Str) -> DaySecond? {
+  (try time.TimeOfDay.parse(text)).ms_since_midnight() / 1000
+}
