@@ -1,0 +1,16 @@
+// How both services are called.
+import json { Json }
+import web
+
+// Home hubs are small computers, so they get few calls at once, and time to answer.
+pub const calls_at_once = 4
+
+// Every call only reads, so any of them can be tried again.
+pub fn patient(client: web.Client) -> web.Client {
+  web.Client { ..client, timeout: 60s, retry: web.Retry { max_attempts: 3 } }
+}
+
+// A lamp that really flickers has a far longer history than the client would accept by default.
+pub fn get<T: Json + Owned>(client: web.Client, path: Url) -> T {
+  client.request(path, web.Request { max_body: 1 << 30, decompress: true }).parse_json<T>()
+}

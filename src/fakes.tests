@@ -1,0 +1,32 @@
+// Stand-ins for the two services, and a home for them to serve.
+
+// In Home Assistant, a lamp and a motion sensor that openHAB has too, and a porch light that it
+// doesn't.
+pub const entities = `
+  [
+    {"entity_id": "light.hall", "state": "off", "attributes": {"friendly_name": "Hall lamp"}},
+    {"entity_id": "light.porch", "state": "off", "attributes": {"friendly_name": "Porch"}},
+    {"entity_id": "binary_sensor.motion", "state": "off", "attributes": {}},
+    {"entity_id": "sensor.warmth", "state": "20", "attributes": {"id": 7}},
+    {"entity_id": "light.downstairs", "state": "off",
+     "attributes": {"friendly_name": "Downstairs", "entity_id": ["light.hall", "light.porch"]}},
+    {"entity_id": "scene.film", "state": "unknown",
+     "attributes": {"friendly_name": "Film", "id": "s1", "entity_id": ["light.hall"]}},
+    {"entity_id": "automation.first", "state": "on",
+     "attributes": {"friendly_name": "Save energy", "id": "a1"}},
+    {"entity_id": "automation.disabled", "state": "off", "attributes": {"id": "a2"}}
+  ]
+  `
+
+pub const hardware = `
+  [
+    {"entity_id": "light.hall", "device_id": "d1", "area_id": "hall", "manufacturer": "Acme",
+     "serial_number": null, "connections": [["zigbee", "00:17:88:01:02:03:04:ab"]]},
+    {"entity_id": "light.porch", "device_id": null, "area_id": null, "manufacturer": null,
+     "serial_number": null, "connections": []},
+    {"entity_id": "binary_sensor.motion", "device_id": "d2", "area_id": "hall",
+     "manufacturer": "Acme", "serial_number": "M-42", "connections": []}
+  ]
+  `
+
+pub const film_scene = `{"entities": {"light.hall": {"state": "off"}, "light.porch": "on"}}`

@@ -1,0 +1,137 @@
+// Home Assistant's REST API.
+import error
+import json { Json, Tree }
+import tasks
+import tzdata
+import web
+import zone { Zone }
+import ./api
+import ./devices { Kind, Listing }
+import ./drafts { Group }
+
+pub type HomeAssistant { client: web.Client }
+
+pub fn connect() -> HomeAssistant {
+  client = web.from_env(url: "HOME_ASSISTANT_URL", bearer: "HOME_ASSISTANT_TOKEN")
+  HomeAssistant { client: api.patient(client) }
+}
+
+// Devices, groups, scenes and automations are all entities, told apart by the start of their ids.
+pub data Entity is Json { entity_id: Text, state: Text, attributes: Tree }
+
+pub fn domain(entity_id: Str) -> Str { entity_id.cut('.').0 }
+
+pub fn Entity.name(self) -> Str { @attributes.at("friendly_name").as_text() else @entity_id }
+
+// A scene lists its entities in the same way, but isn't a group.
+fn Entity.members(self) -> List<Text>? {
+  if domain(@entity_id) == "scene" { return none }
+  (try @attributes.at("entity_id").as_list()).filter_map(
+    member => member.as_text().map(id => copy id)
+  )
+}
+
+fn Entity.kind(self) -> Kind? {
+  if @members() is not none { return none }
+  match domain(@entity_id) {
+    "light" | "switch" | "fan" | "input_boolean" => :switchable
+    "binary_sensor" => :sensor
+    else => none
+  }
+}
+
+// What the registry says of the hardware behind an entity.
+pub data Hardware is Json {
+  entity_id: Text,
+  device_id: Text? = none,
+  area_id: Text? = none,
+  connections: List<(Text, Text)> = [],
+  manufacturer: Text? = none,
+  serial_number: Text? = none,
+}
+
+fn Hardware.identifiers(self) -> List<devices.Identifier> {
+  addresses = @connections.filter_map(((_, value)) => devices.address(value))
+  serial = devices.serial(@manufacturer else "", @serial_number else "") else return addresses
+  addresses + [serial]
+}
+
+// An enabled automation, or a scene. Only those that were made in Home Assistant's own editors have
+// a `config` that the API gives out.
+pub data Definition { entity_id: Text, name: Text, config: Tree? }
+
+pub data Snapshot {
+  zone: Zone,
+  entities: List<Entity>,
+  hardware: List<Hardware>,
+  scenes: List<Definition>,
+  automations: List<Definition>,
+}
+
+pub fn Snapshot.listings(self) -> List<Listing> {
+  identifiers = Map.of(@hardware, each => (each.entity_id, each.identifiers()))
+  @entities.filter_map(entity => Listing {
+    key: entity.entity_id,
+    name: entity.name(),
+    kind: try entity.kind(),
+    identifiers: identifiers.get(entity.entity_id) else [],
+  })
+}
+
+pub fn Snapshot.groups(self) -> Map<Text, Group> {
+  Map.of_pairs(@entities.filter_map(entity => {
+    (entity.entity_id, Group { name: entity.name(), members: try entity.members() })
+  }))
+}
+
+data Config is Json { time_zone: Text }
+
+pub fn HomeAssistant.snapshot(self) -> Snapshot {
+  config = api.get<Config>(@client, "/api/config")
+  zone = tzdata.load(config.time_zone) else fail error.other("its time zone isn't a known one")
+  entities = api.get<List<Entity>>(@client, "/api/states")
+  device_ids = entities.filter(entity => entity.kind() is not none).map(entity => entity.entity_id)
+  Snapshot {
+    zone,
+    hardware: device_ids.chunks(entities_per_template).list().flat_map(ids => @hardware(ids)),
+    scenes: @definitions(entities.filter(entity => domain(entity.entity_id) == "scene")),
+    automations: @definitions(entities.filter(entity => {
+      domain(entity.entity_id) == "automation" and entity.state == "on"
+    })),
+    entities,
+  }
+}
+
+fn HomeAssistant.definitions(self, entities: [Entity]) -> List<Definition> {
+  tasks.map(entities, max_tasks: api.calls_at_once, entity => {
+    Definition { entity_id: entity.entity_id, name: entity.name(), config: @config_of(entity) }
+  })
+}
+
+fn HomeAssistant.config_of(self, entity: Entity) -> Tree? {
+  id = try entity.attributes.at("id").as_text()
+  api.get<Tree>(
+    @client,
+    "/api/config/{domain(entity.entity_id)}/config/{id}",
+  ) catch error.Error { cause: :missing, .. } {
+    none
+  }
+}
+
+// The REST API has no route for the device registry, but a template can read it.
+const hardware_template = `[{% for e in entities %}{{ {"entity_id": e, "device_id": device_id(e), `
+  + `"area_id": area_id(e), "connections": (device_attr(e, "connections") or []) | list, `
+  + `"manufacturer": device_attr(e, "manufacturer"), `
+  + `"serial_number": device_attr(e, "serial_number")} | to_json }}`
+  + `{{ "" if loop.last else "," }}{% endfor %}]`
+
+// Home Assistant refuses to render more than 256 KB at once.
+const entities_per_template = 200
+
+data Variables is Json { entities: List<Text> }
+data Template is Json { template: Text, variables: Variables }
+
+fn HomeAssistant.hardware(self, entity_ids: [Text]) -> List<Hardware> {
+  body = Template { template: hardware_template, variables: Variables { entities: entity_ids } }
+  @client.post_json<List<Hardware>>("/api/template", json.encode(body), effect: :reads)
+}
