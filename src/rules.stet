@@ -34,7 +34,7 @@ pub fn Command.outcomes(self) -> List<State> {
 // `delay` counts from the start of the rule. `via` is the group or scene that the rule named.
 pub data Order { device: DeviceId, command: Command, delay: Duration = 0s, via: Text? = none }
 
-pub type Part = trigger | condition | action
+pub type Part = definition | trigger | condition | action
 
 // A part of a rule that this program can't interpret.
 pub data Gap { part: Part, what: Text }

@@ -69,9 +69,32 @@ fn add_orders(edit rule: Rule, actions: Str) {
 
 // Writes the changes that steps make, as in "b+ a-".
 pub fn effects(steps: [Step]) -> Text {
-  steps
-    .map(step => {
-      "{Char(u8('a' + step.effect.device))}{if step.effect.state is :on { "+" } else { "-" }}"
-    })
-    .join(" ")
+  steps.map(step => word_for(step.effect.device, :turn(step.effect.state))).join(" ")
+}
+
+// Writes a rule out, apart from its window. A hold or a delay follows a slash, and gaps are in
+// brackets.
+pub fn describe(rule: Rule) -> Text {
+  var words = rule.triggers.map(trigger => match trigger.cause {
+    :change(change) => word_for(change.device, :turn(change.state), trigger.hold)
+    :clock(second) => "@{second}"
+  })
+
+  if not rule.needs.is_empty() { words.push("if") }
+  words += rule.needs.map(need => word_for(need.device, :turn(need.state)))
+  words.push("->")
+  words += rule.orders.map(order => word_for(order.device, order.command, order.delay))
+  words += rule.gaps.map(gap => "[{gap.what}]")
+  words.join(" ")
+}
+
+fn word_for(device: Int, command: rules.Command, delay: Duration = 0s) -> Text {
+  sign = match command {
+    :turn(:on) => "+"
+    :turn(:off) => "-"
+    :toggle => "~"
+  }
+
+  word = "{Char(u8('a' + device))}{sign}"
+  if delay == 0s { word } else { "{word}/{delay}" }
 }

@@ -1,0 +1,290 @@
+// Reads Home Assistant's automations as rules. Many of their keys have an old and a new spelling,
+// and most values may be one item or a list.
+import json { Node }
+import ./devices { Device }
+import ./drafts { Directory, Draft }
+import ./home_assistant { Definition, Hardware, Snapshot, domain }
+import ./rules { Command, Rule, State }
+import ./week { Weekday }
+
+pub fn read(snapshot: Snapshot, devices: [Device]) -> List<Rule> {
+  directory = Directory(:home_assistant, devices, snapshot.groups())
+  snapshot.automations.map(automation => {
+    var draft = directory.draft(automation.entity_id, automation.name)
+    if automation.config is some(config) {
+      read_automation(edit draft, config.root(), snapshot)
+    } else {
+      draft.skip(:definition, automation.entity_id)
+    }
+
+    draft.finish()
+  })
+}
+
+fn read_automation(edit draft: Draft, config: Node, snapshot: Snapshot) {
+  if config.at("use_blueprint").at("path").as_text() is some(path) {
+    return draft.skip(:definition, path)
+  }
+
+  for trigger in enabled(either(config, "triggers", "trigger")) {
+    read_trigger(edit draft, trigger, snapshot)
+  }
+
+  for condition in enabled(either(config, "conditions", "condition")) {
+    read_condition(edit draft, condition, snapshot)
+  }
+
+  for action in enabled(either(config, "actions", "action")) {
+    // After a branch or a wait, there's no knowing when or whether the rest is carried out.
+    if not read_action(edit draft, action, snapshot) {
+      return draft.skip(:action, "{action_name(action)}, and all that follows it")
+    }
+  }
+}
+
+// ## Triggers
+
+fn read_trigger(edit draft: Draft, trigger: Node, snapshot: Snapshot) {
+  kind = either(trigger, "trigger", "platform").as_text() else "unknown"
+  hold = if trigger.at("for").has_value() { duration(trigger.at("for")) } else { 0s }
+  held_for = hold else return draft.skip(:trigger, kind)
+  match kind {
+    "state" if not trigger.at("attribute").has_value() => {
+      states = State.all.filter(state => accepts_change(trigger, state))
+      for id in entity_ids(trigger.at("entity_id")) { draft.watch(id, states, held_for) }
+    }
+    "time" if not trigger.at("weekday").has_value() => for at in one_or_many(trigger.at("at")) {
+      if clock(at) is some(second) { draft.watch_clock(second) } else { draft.skip(:trigger, kind) }
+    }
+    "device" => {
+      event = trigger.at("type").as_text() else kind
+      states = states_after(event) else return draft.skip(:trigger, event)
+      id = entity_of_device(trigger, snapshot) else return draft.skip(:trigger, event)
+      draft.watch(id, states, held_for)
+    }
+    else => draft.skip(:trigger, kind)
+  }
+}
+
+fn accepts_change(trigger: Node, state: State) -> Bool {
+  accepts(trigger.at("to"), trigger.at("not_to"), state)
+    and accepts(trigger.at("from"), trigger.at("not_from"), state.opposite())
+}
+
+fn accepts(allowed: Node, excluded: Node, state: State) -> Bool {
+  (not allowed.has_value() or texts(allowed).has(state.name))
+    and not texts(excluded).has(state.name)
+}
+
+fn states_after(device_event: Str) -> List<State>? {
+  match device_event {
+    "turned_on" | "motion" | "occupied" | "opened" => [:on]
+    "turned_off" | "no_motion" | "not_occupied" | "not_opened" => [:off]
+    "changed_states" => [:on, :off]
+    else => none
+  }
+}
+
+// ## Conditions
+
+fn read_condition(edit draft: Draft, condition: Node, snapshot: Snapshot) {
+  kind = condition.at("condition").as_text() else "template"
+  match kind {
+    "and" => for part in enabled(condition.at("conditions")) {
+      read_condition(edit draft, part, snapshot)
+    }
+    "state"
+        if not condition.at("attribute").has_value()
+          and condition.at("match").as_text() != "any" => {
+      state = if texts(condition.at("state")) is [only] { State.from_name(only) } else { none }
+      for id in entity_ids(condition.at("entity_id")) {
+        draft.need(id, state)
+        if condition.at("for").has_value() { draft.skip(:condition, id) }
+      }
+    }
+    "time" => read_time_condition(edit draft, condition)
+    "device" => {
+      question = condition.at("type").as_text() else kind
+      id = entity_of_device(condition, snapshot) else return draft.skip(:condition, question)
+      draft.need(id, state_asked_for(question))
+      if condition.at("for").has_value() { draft.skip(:condition, id) }
+    }
+    else => draft.skip(:condition, kind)
+  }
+}
+
+fn read_time_condition(edit draft: Draft, condition: Node) {
+  if condition.at("weekday").has_value() {
+    days = texts(condition.at("weekday")).filter_map(day => Weekday.from_name(day))
+    draft.restrict(week.on_days(days))
+  }
+
+  // A missing end is midnight.
+  from = if condition.at("after").has_value() { clock(condition.at("after")) } else { 0 }
+  to = if condition.at("before").has_value() { clock(condition.at("before")) } else { 0 }
+  (some(start), some(end)) = (from, to) else return draft.skip(:condition, "time")
+  draft.restrict(week.daily(start, end))
+}
+
+table state_asked_for(device_condition: Str) -> State? {
+  "is_on" or "is_motion" or "is_occupied" or "is_open" => :on
+  "is_off" or "is_no_motion" or "is_not_occupied" or "is_not_open" => :off
+  else => none
+}
+
+// ## Actions
+
+// Services that can't switch anything.
+const harmless_domains: [Str] = [
+  "logbook", "notify", "persistent_notification", "system_log", "tts",
+]
+
+// Returns false for an action that may hold up or skip those after it.
+fn read_action(edit draft: Draft, action: Node, snapshot: Snapshot) -> Bool {
+  if action.at("delay").has_value() {
+    draft.wait(duration(action.at("delay")) else return false)
+  } else if action.at("scene").as_text() is some(scene) {
+    apply_scene(edit draft, scene, snapshot)
+  } else if either(action, "action", "service").as_text() is some(service) {
+    read_call(edit draft, service, action, snapshot)
+  } else if action.at("device_id").has_value() and not action.at("condition").has_value() {
+    verb = action.at("type").as_text() else "device"
+    if command(verb, action) is some(given) and entity_of_device(action, snapshot) is some(id) {
+      draft.order(id, given)
+    } else {
+      draft.skip(:action, verb)
+    }
+  } else {
+    return false
+  }
+
+  true
+}
+
+fn action_name(action: Node) -> Text {
+  names = (action.as_object() else return "unknown").map(member => copy member.name)
+  names.first_where(name => name != "alias" and name != "enabled") else "unknown"
+}
+
+fn read_call(edit draft: Draft, service: Str, call: Node, snapshot: Snapshot) {
+  (service_domain, verb) = service.cut('.')
+  if harmless_domains.has(service_domain) { return }
+  given = command(verb else "", call.at("data")) else return draft.skip(:action, service)
+
+  var targets = List<Text>()
+  for place in [call.at("target"), call.at("data"), call] {
+    targets += entity_ids(place.at("entity_id"))
+    targets += snapshot.hardware
+      .filter(hardware => is_aimed_at(place, hardware))
+      .map(hardware => hardware.entity_id)
+      .filter(
+        id => domain(id) == service_domain
+          or (service_domain == "homeassistant" and domain(id) != "binary_sensor")
+      )
+  }
+
+  has_other_targets = ["floor_id", "label_id"].any(key => call.at("target").at(key).has_value())
+  if targets.is_empty() or has_other_targets { draft.skip(:action, service) }
+  for id in Set.of(targets) {
+    if domain(id) == "scene" {
+      apply_scene(edit draft, id, snapshot)
+    } else {
+      draft.order(id, given)
+    }
+  }
+}
+
+fn is_aimed_at(target: Node, hardware: Hardware) -> Bool {
+  texts(target.at("device_id")).any(id => id == hardware.device_id)
+    or texts(target.at("area_id")).any(id => id == hardware.area_id)
+}
+
+fn command(verb: Str, settings: Node) -> Command? {
+  is_dark = ["brightness", "brightness_pct"].any(key => settings.at(key).as_float() == 0.0)
+  match verb {
+    "turn_on" => :turn(if is_dark { :off } else { :on })
+    "turn_off" => :turn(:off)
+    "toggle" => :toggle
+    else => none
+  }
+}
+
+fn apply_scene(edit draft: Draft, id: Str, snapshot: Snapshot) {
+  scene =
+    snapshot.scenes.first_where(each => each.entity_id == id) else return draft.skip(:action, id)
+  config = scene.config else return draft.skip(:action, id)
+  for member in config.at("entities").as_object() else return draft.skip(:action, id) {
+    word = member.value.as_text() else member.value.at("state").as_text() else ""
+    if State.from_name(word) is some(state) {
+      draft.order(member.name, :turn(state), scene: scene.name)
+    } else {
+      draft.skip(:action, member.name)
+    }
+  }
+}
+
+// ## Values
+
+// A device's trigger, condition or action may name its entity by a number that only the registry
+// knows. Then it's the device's only entity of that domain, if it has just one.
+fn entity_of_device(part: Node, snapshot: Snapshot) -> Text? {
+  if part.at("entity_id").as_text() is some(id) and id.has('.') { return id }
+  device_id = try part.at("device_id").as_text()
+  candidates = snapshot.hardware.filter(hardware => {
+    hardware.device_id == device_id and domain(hardware.entity_id) == part.at("domain").as_text()
+  })
+
+  if candidates is [only] { only.entity_id } else { none }
+}
+
+fn either(object: Node, name: Str, old_name: Str) -> Node {
+  if object.at(name).has_value() { object.at(name) } else { object.at(old_name) }
+}
+
+fn one_or_many(value: Node) -> List<Node> {
+  if value.as_list() is some(items) { return items.list() }
+  if value.has_value() { [value] } else { [] }
+}
+
+fn enabled(parts: Node) -> List<Node> {
+  one_or_many(parts).filter(part => part.at("enabled").as_bool() != false)
+}
+
+fn texts(value: Node) -> List<Text> {
+  one_or_many(value).map(item => if item.as_text() is some(text) { copy text } else { item.json() })
+}
+
+fn entity_ids(value: Node) -> List<Text> {
+  texts(value).flat_map(text => text.split(',').map(id => id.trim().lower_ascii()))
+}
+
+fn clock(value: Node) -> week.DaySecond? { drafts.parse_clock(try value.as_text()) }
+
+// The first three are in the order of "HH:MM:SS".
+table Unit     | in_seconds: F64 {
+  hours        | 3600.0
+  minutes      | 60.0
+  seconds      | 1.0
+  milliseconds | 0.001
+  days         | 86_400.0
+}
+
+// Reads a number of seconds, "HH:MM", "HH:MM:SS" or an object such as {"minutes": 5}.
+fn duration(value: Node) -> Duration? {
+  var seconds = 0.0
+  if value.as_object() is some(members) {
+    for member in members {
+      seconds += (try number(member.value)) * (try Unit.from_name(member.name)).in_seconds
+    }
+  } else if value.as_text() is some(text) and text.count(":") is 1 | 2 {
+    for at, part in text.split(':').list() {
+      seconds += (try part.to_float()) * Unit.all[at].in_seconds
+    }
+  } else {
+    seconds = try number(value)
+  }
+
+  if seconds >= 0.0 { Duration.from_float_seconds(seconds) } else { none }
+}
+
+fn number(value: Node) -> F64? { value.as_float() else value.as_text()?.to_float() }

@@ -1,0 +1,85 @@
+import zone { Zone }
+import ./devices
+import ./fakes
+import ./home_assistant { Entity }
+import ./shorthand
+
+// In the shorthand, the hall lamp is a, the porch light b and the motion sensor c.
+fn rule_from(config: Str?) -> Rule {
+  automation = Definition {
+    entity_id: "automation.first",
+    name: "First",
+    config: config.map(text => json.parse(text).tree()),
+  }
+
+  snapshot = Snapshot {
+    zone: Zone.new_utc(),
+    entities: json.decode<List<Entity>>(fakes.entities),
+    hardware: json.decode<List<Hardware>>(fakes.hardware),
+    scenes: [
+      Definition {
+        entity_id: "scene.film",
+        name: "Film",
+        config: json.parse(fakes.film_scene).tree(),
+      },
+    ],
+    automations: [automation],
+  }
+
+  read(snapshot, devices.link(snapshot.listings(), []))[0]
+}
+
+fn part(key: Str, value: Str) -> Text { shorthand.describe(rule_from("\{\"{key}\": {value}\}")) }
+fn trigger(value: Str) -> Text { part("triggers", value) }
+fn condition(value: Str) -> Text { part("conditions", value) }
+fn action(value: Str) -> Text { part("actions", value) }
+
+test trigger {
+  `{"trigger": "state", "entity_id": "light.hall", "to": "on"}`                => "a+ ->"
+  `{"platform": "state", "entity_id": ["light.hall", "light.porch"], "from": "on"}` => "a- b- ->"
+  `{"trigger": "state", "entity_id": "light.hall", "to": null}`                => "a+ a- ->"
+  `{"trigger": "state", "entity_id": "light.hall", "not_to": "on", "for": "0:05"}` => "a-/300s ->"
+  `{"trigger": "state", "entity_id": "light.hall", "enabled": false}`          => "->"
+  `{"trigger": "state", "entity_id": "light.hall", "from": "unavailable"}`     => "-> [light.hall]"
+  `{"trigger": "state", "entity_id": "light.hall", "attribute": "brightness"}` => "-> [state]"
+  `{"trigger": "state", "entity_id": "light.hall", "for": "{{ x }}"}`          => "-> [state]"
+  `{"trigger": "time", "at": ["22:00:00", "input_datetime.bed"]}`              => "@79200 -> [time]"
+  `{"trigger": "device", "type": "motion", "device_id": "d2", "domain": "binary_sensor"}` => "c+ ->"
+  `{"trigger": "sun", "event": "sunset"}`                                      => "-> [sun]"
+}
+
+test condition {
+  `{"condition": "state", "entity_id": "light.porch", "state": "off"}`         => "if b- ->"
+  `{"condition": "state", "entity_id": "light.porch", "state": ["on", "off"]}` => "-> [light.porch]"
+  `{"condition": "device", "type": "is_on", "entity_id": "light.hall"}`        => "if a+ ->"
+  `{"condition": "and", "conditions": [{"condition": "sun"}, "{{ x }}"]}`      => "-> [sun] [template]"
+  `{"condition": "time", "after": "input_datetime.bed"}`                       => "-> [time]"
+}
+
+test "a time condition is a window" {
+  nights = `{"condition": {"condition": "time", "after": "22:00", "weekday": ["sat", "sun"]}}`
+  window = rule_from(nights).window
+  expect window == week.on_days([:sat, :sun]).overlap(week.daily(79_200, 0))
+  expect rule_from(`{"condition": {"condition": "time", "before": "06:00"}}`).window.has(21_599)
+}
+
+test action {
+  `{"action": "light.turn_on", "target": {"entity_id": "light.downstairs"}}` => "-> a+ b+"
+  `{"service": "light.toggle", "entity_id": "light.hall, light.porch"}` => "-> a~ b~"
+  `{"action": "light.turn_on", "data": {"entity_id": "light.hall", "brightness": 0}}` => "-> a-"
+  `{"action": "homeassistant.turn_off", "target": {"area_id": "hall"}}` => "-> a-"
+  `{"type": "turn_on", "device_id": "d1", "entity_id": "9f3c", "domain": "light"}` => "-> a+"
+  `{"action": "scene.turn_on", "target": {"entity_id": "scene.film"}}` => "-> a- b+"
+  `[{"delay": {"minutes": 1, "seconds": "1.5"}}, {"scene": "scene.film"}]` => "-> a-/61.5s b+/61.5s"
+  `{"action": "notify.phone"}`                                  => "->"
+  `{"scene": "scene.gone"}`                                     => "-> [scene.gone]"
+  `{"action": "script.evening"}`                                => "-> [script.evening]"
+  `{"action": "light.turn_on", "target": {"label_id": "cosy"}}` => "-> [light.turn_on]"
+  `[{"alias": "x", "choose": []}, {"scene": "scene.film"}]`     => "-> [choose, and all that follows it]"
+  `[{"delay": -1}, {"scene": "scene.film"}]`                    => "-> [delay, and all that follows it]"
+}
+
+test "an automation that can't be seen is all gap" {
+  expect shorthand.describe(rule_from(none)) == "-> [automation.first]"
+  expect part("use_blueprint", `{"path": "motion.yaml"}`) == "-> [motion.yaml]"
+}
