@@ -30,3 +30,30 @@ pub const hardware = `
   `
 
 pub const film_scene = `{"entities": {"light.hall": {"state": "off"}, "light.porch": "on"}}`
+
+// In openHAB, the lamp has a dimmer, a switch and a dial for its warmth. "Porch" is another device
+// than Home Assistant's.
+pub const things = `
+  [
+    {"UID": "zigbee:device:1", "configuration": {"zigbee_macaddress": "00178801020304AB"},
+     "properties": {}, "channels": [
+       {"uid": "zigbee:device:1:level", "channelTypeUID": "system:brightness",
+        "linkedItems": ["Bulb_Level", "Bulb"]},
+       {"uid": "zigbee:device:1:warmth", "channelTypeUID": "system:color-temperature",
+        "linkedItems": ["Bulb_Warmth"]}]},
+    {"UID": "acme:sensor:2", "properties": {"vendor": "ACME", "serialNumber": "M-42"},
+     "channels": [{"uid": "acme:sensor:2:motion", "linkedItems": ["Motion"]}]}
+  ]
+  `
+
+pub const items = `
+  [
+    {"name": "Bulb", "label": "Bulb 3", "type": "Switch", "groupNames": ["Lights"]},
+    {"name": "Bulb_Level", "type": "Dimmer", "groupNames": []},
+    {"name": "Bulb_Warmth", "type": "Dimmer", "groupNames": []},
+    {"name": "Porch", "label": "", "type": "Color", "groupNames": ["Lights", "Gone"]},
+    {"name": "Motion", "type": "Switch", "stateDescription": {"readOnly": true}},
+    {"name": "Warmth", "type": "Number:Temperature"},
+    {"name": "Lights", "label": "All lights", "type": "Group"}
+  ]
+  `

@@ -1,0 +1,172 @@
+// openHAB's REST API. Hardware is a Thing, and rules refer to the Items that its channels are
+// linked to.
+import error
+import json { Json, Tree }
+import tzdata
+import web
+import zone { Zone }
+import ./api
+import ./devices { Identifier, Kind, Listing }
+import ./drafts { Group }
+
+pub type OpenHab { client: web.Client }
+
+pub fn connect() -> OpenHab {
+  OpenHab { client: api.patient(web.from_env(url: "OPENHAB_URL", bearer: "OPENHAB_TOKEN")) }
+}
+
+pub data Thing {
+  properties: Map<Text, Text> = Map(),
+  configuration: Tree?,
+  channels: List<Channel> = [],
+}
+
+pub data Channel { uid: Text, channel_type: Text = "", linked_items: List<Text> = [] }
+
+pub data Item {
+  name: Text,
+  label: Text = "",
+  item_type: Text,
+  group_names: List<Text> = [],
+  state_description: StateDescription = StateDescription {},
+}
+
+pub data StateDescription { read_only: Bool = false }
+
+pub Thing is Json
+
+pub Channel is Json {
+  casing = :camel
+  channel_type as "channelTypeUID"
+}
+
+pub Item is Json {
+  casing = :camel
+  item_type as "type"
+}
+
+pub StateDescription is Json { casing = :camel }
+
+// A scene is a rule with no triggers.
+pub data Definition is Json {
+  uid: Text,
+  name: Text = "",
+  status: Status = Status {},
+  triggers: List<Module> = [],
+  conditions: List<Module> = [],
+  actions: List<Module> = [],
+}
+
+pub data Status { status_detail: Text = "" }
+pub data Module { module_type: Text, configuration: Tree }
+
+pub Status is Json { casing = :camel }
+pub Module is Json { module_type as "type" }
+
+pub fn Definition.is_enabled(self) -> Bool { @status.status_detail != "DISABLED" }
+
+pub fn Definition.title(self) -> Str {
+  if @name.is_blank() { @uid } else { @name }
+}
+
+// Older versions don't say which time zone they're in.
+pub data Snapshot { zone: Zone?, things: List<Thing>, items: List<Item>, rules: List<Definition> }
+
+data Root is Json { timezone: Text? = none }
+
+pub fn OpenHab.snapshot(self) -> Snapshot {
+  zone = api.get<Root>(@client, "/rest/").timezone.map(name => {
+    tzdata.load(name) else fail error.other("its time zone isn't a known one")
+  })
+
+  Snapshot {
+    zone,
+    things: api.get<List<Thing>>(@client, "/rest/things"),
+    items: api.get<List<Item>>(@client, "/rest/items"),
+    rules: api.get<List<Definition>>(@client, "/rest/rules"),
+  }
+}
+
+// Each binding has its own name for an address. Hue's has a dash and a number after it.
+fn Thing.identifiers(self) -> List<Identifier> {
+  addresses: List<Str?> = [
+    @properties.get("macAddress"),
+    @properties.get("uniqueId")?.cut('-').0,
+    @configuration?.at("macAddress").as_text(),
+    @configuration?.at("zigbee_macaddress").as_text(),
+  ]
+  found = addresses.filter_map(text => devices.address(try text))
+  maker = @properties.get("vendor") else ""
+  found + [devices.serial(maker, @properties.get("serialNumber") else "") else return found]
+}
+
+// A Dimmer for a lamp's warmth doesn't turn it on or off.
+fn Channel.is_color_temperature(self) -> Bool {
+  @channel_type.lower_ascii().replace("-", "").replace("_", "").contains("colortemp")
+}
+
+fn Item.title(self) -> Str {
+  if @label.is_blank() { @name } else { @label }
+}
+
+fn Item.kind(self) -> Kind? {
+  match @item_type {
+    "Switch" | "Dimmer" | "Color" => if @state_description.read_only {
+      :sensor
+    } else {
+      :switchable
+    }
+    "Contact" => :sensor
+    else => none
+  }
+}
+
+// Several items can be linked to one channel, as a lamp's switch and its dimmer often are. The
+// first is listed, and `aliases` gives its name for each of the others.
+pub data Catalog { listings: List<Listing>, aliases: Map<Text, Text> }
+
+pub fn Snapshot.catalog(self) -> Catalog {
+  var links = Map<Text, List<(Channel, List<Identifier>)>>()
+  for thing in @things {
+    identifiers = thing.identifiers()
+    for channel in thing.channels {
+      for name in channel.linked_items {
+        links.get_or_insert(name, []).push((channel, identifiers))
+      }
+    }
+  }
+
+  var catalog = Catalog { listings: [], aliases: Map() }, first_items = Map<Text, Text>()
+  for item in @items {
+    kind = item.kind() else continue
+    linked = links.get(item.name) else []
+    if linked is [(channel, _)] {
+      if channel.is_color_temperature() { continue }
+      if first_items.get(channel.uid) is some(first) {
+        catalog.aliases[item.name] = first
+        continue
+      }
+
+      first_items[channel.uid] = item.name
+    }
+
+    identifiers = linked.flat_map(((_, of_thing)) => of_thing)
+    catalog.listings.push(Listing { key: item.name, name: item.title(), kind, identifiers })
+  }
+
+  catalog
+}
+
+pub fn Snapshot.groups(self) -> Map<Text, Group> {
+  var groups = Map.of(@items.filter(item => item.item_type == "Group"), item => {
+    (item.name, Group { name: item.title(), members: [] })
+  })
+
+  for item in @items {
+    for name in item.group_names {
+      if edit groups.get(name) is some(group) { group.members.push(item.name) }
+    }
+  }
+
+  groups
+}

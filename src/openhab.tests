@@ -1,0 +1,47 @@
+import ./fakes
+
+fn fetch(root: Str) -> Snapshot {
+  bodies: [Str] = [root, fakes.things, fakes.items, `[{"uid": "r1"}]`]
+  service = OpenHab { client: web.Client { site: web.site("https://hub.example") } }
+  with Http = web.FakeHttp { replies: bodies.map(body => web.reply(200, body)) } {
+    service.snapshot()
+  }
+}
+
+test "the items on one channel are one device, with the identifiers of its thing" {
+  catalog = fetch(`{}`).catalog()
+  expect catalog.listings == [
+    Listing {
+      key: "Bulb",
+      name: "Bulb 3",
+      kind: :switchable,
+      identifiers: [:address("00178801020304ab")],
+    },
+    Listing { key: "Porch", name: "Porch", kind: :switchable },
+    Listing {
+      key: "Motion",
+      name: "Motion",
+      kind: :sensor,
+      identifiers: [:serial("acme", "M-42")],
+    },
+  ]
+  expect catalog.aliases == Map.of_pairs([("Bulb_Level", "Bulb")])
+}
+
+test "a group has the items that name it" {
+  expect fetch(`{}`).groups().values() == [Group { name: "All lights", members: ["Bulb", "Porch"] }]
+}
+
+test "an address is found under each binding's name for it" {
+  thing = each(
+    `{"properties": {"macAddress": "00:17:88:01:02:AB"}}`,
+    `{"properties": {"uniqueId": "00:17:88:01:02:ab-0b"}}`,
+    `{"configuration": {"macAddress": "0017880102ab"}}`,
+  )
+  expect json.decode<Thing>(thing).identifiers() == [:address("0017880102ab")]
+}
+
+test "a time zone may be missing, but not unknown" {
+  expect fetch(`{}`).zone is none and fetch(`{"timezone": "Europe/Berlin"}`).zone is not none
+  expect fetch(`{"timezone": "Mars/Olympus"}`) fails error.Error { .. }
+}
