@@ -8,6 +8,8 @@ import zone { Zone }
 import ./api
 import ./devices { Identifier, Kind, Listing }
 import ./drafts { Group }
+import ./rules { State }
+import ./week { DaySecond }
 
 pub type OpenHab { client: web.Client }
 
@@ -62,6 +64,24 @@ pub data Module { module_type: Text, configuration: Tree }
 
 pub Status is Json { casing = :camel }
 pub Module is Json { module_type as "type" }
+
+// openHAB's editor leaves a setting empty when it's cleared.
+pub fn Module.setting(self, name: Str) -> Str? {
+  text = try @configuration.at(name).as_text()
+  if text.is_empty() { none } else { text }
+}
+
+pub fn Module.item(self) -> Str {
+  @setting("itemName") else @setting("groupName") else @module_type
+}
+
+pub fn Module.clock(self, name: Str) -> DaySecond? { drafts.parse_clock(try @setting(name)) }
+
+pub fn Module.texts(self, name: Str) -> List<Text> {
+  (@configuration.at(name).as_list() else return []).filter_map(
+    item => item.as_text().map(text => copy text)
+  )
+}
 
 pub fn Definition.is_enabled(self) -> Bool { @status.status_detail != "DISABLED" }
 
@@ -169,4 +189,13 @@ pub fn Snapshot.groups(self) -> Map<Text, Group> {
   }
 
   groups
+}
+
+// Reads a state or a command: a word, a brightness, or a hue, saturation and brightness.
+pub fn state_of(text: Str) -> State? {
+  match text {
+    "ON" | "OPEN" => :on
+    "OFF" | "CLOSED" => :off
+    else => if (try (try text.split(',').last()).to_float()) > 0.0 { :on } else { :off }
+  }
 }

@@ -1,0 +1,123 @@
+// Reads openHAB's rules. Each part of one is a module, with a type and a configuration.
+import ./devices { Device }
+import ./drafts { Directory, Draft }
+import ./openhab { Module, Snapshot }
+import ./rules { Command, Rule, State }
+import ./week { Weekday, Window }
+
+// `clock_shift` is how far the home's clock is ahead of openHAB's.
+pub fn read(snapshot: Snapshot, devices: [Device], clock_shift: Duration) -> List<Rule> {
+  var directory = Directory(:openhab, devices, snapshot.groups())
+  for alias, key in snapshot.catalog().aliases { directory.add_alias(alias, key) }
+
+  snapshot.rules.filter(rule => rule.is_enabled() and not rule.triggers.is_empty()).map(rule => {
+    var draft = directory.draft(rule.uid, rule.title())
+    for trigger in rule.triggers { read_trigger(edit draft, trigger, clock_shift) }
+    for condition in rule.conditions { read_condition(edit draft, condition, clock_shift) }
+    for action in rule.actions {
+      // A script may sleep, so there's no knowing when the rest is carried out.
+      if action.module_type == "script.ScriptAction" {
+        draft.skip(:action, "{action.module_type}, and all that follows it")
+        break
+      }
+
+      if action.module_type == "core.RunRuleAction" {
+        run_scenes(edit draft, action, snapshot)
+      } else {
+        read_order(edit draft, action, scene: none)
+      }
+    }
+
+    draft.finish()
+  })
+}
+
+// A particular brightness isn't here, since a lamp can be on without having it.
+table exact_state(text: Str) -> State? {
+  "ON" or "OPEN"           => :on
+  "OFF" or "CLOSED" or "0" => :off
+  else                     => none
+}
+
+fn read_trigger(edit draft: Draft, trigger: Module, clock_shift: Duration) {
+  states = State.all.filter(state => {
+    allows(trigger.setting("state"), state)
+      and allows(trigger.setting("previousState"), state.opposite())
+  })
+
+  match trigger.module_type {
+    "core.ItemStateChangeTrigger" | "core.ItemStateUpdateTrigger" =>
+      draft.watch(trigger.item(), states)
+    "core.GroupStateChangeTrigger" | "core.GroupStateUpdateTrigger" =>
+      draft.watch_each(trigger.item(), states)
+    "timer.TimeOfDayTrigger" if trigger.clock("time") is some(second) => {
+      draft.watch_clock((second + clock_shift.seconds()).floor_mod(week.seconds_per_day))
+    }
+    else => draft.skip(:trigger, trigger.module_type)
+  }
+}
+
+fn allows(setting: Str?, state: State) -> Bool { exact_state(setting else return true) == state }
+
+fn read_condition(edit draft: Draft, condition: Module, clock_shift: Duration) {
+  if condition.module_type == "core.ItemStateCondition" {
+    draft.need(condition.item(), needed_state(condition))
+  } else if window(condition) is some(times) {
+    draft.restrict(times.shifted(clock_shift))
+  } else {
+    draft.skip(:condition, condition.module_type)
+  }
+}
+
+fn needed_state(condition: Module) -> State? {
+  state = try exact_state(try condition.setting("state"))
+  match try condition.setting("operator") {
+    "=" => state
+    "!=" => state.opposite()
+    else => none
+  }
+}
+
+fn window(condition: Module) -> Window? {
+  match condition.module_type {
+    "core.TimeOfDayCondition" => {
+      from = try condition.clock("startTime")
+      to = try condition.clock("endTime")
+
+      // To openHAB, equal times mean just that minute.
+      week.daily(from, if from == to { (from + 60) % week.seconds_per_day } else { to })
+    }
+    "timer.DayOfWeekCondition" => {
+      week.on_days(condition.texts("days").filter_map(day => Weekday.from_name(day.lower_ascii())))
+    }
+    else => none
+  }
+}
+
+// A rule that's run by another is read as a scene, unless it has conditions of its own.
+fn run_scenes(edit draft: Draft, action: Module, snapshot: Snapshot) {
+  for uid in action.texts("ruleUIDs") {
+    if snapshot.rules.first_where(rule => rule.uid == uid) is some(scene)
+        and scene.conditions.is_empty() {
+      if not scene.is_enabled() { continue }
+      for part in scene.actions { read_order(edit draft, part, scene.title()) }
+    } else {
+      draft.skip(:action, uid)
+    }
+  }
+}
+
+fn read_order(edit draft: Draft, action: Module, scene: Str?) {
+  if action.module_type != "core.ItemCommandAction" {
+    return draft.skip(:action, action.module_type)
+  }
+
+  given = command(action) else return draft.skip(:action, action.item())
+  draft.order(action.item(), given, scene)
+}
+
+// A scene's editor saves a brightness as a number, and a rule's saves it as text.
+fn command(action: Module) -> Command? {
+  value = action.configuration.at("command")
+  :turn(try openhab.state_of(value.as_text() else value.json()))
+}

@@ -1,0 +1,101 @@
+import json
+import ./devices
+import ./fakes
+import ./openhab { Definition, Item, Status, Thing }
+import ./shorthand
+
+const other_rules = `
+  [
+    {"uid": "film", "name": "Film", "actions": [
+      {"type": "core.ItemCommandAction", "configuration": {"itemName": "Bulb_Level", "command": 0}},
+      {"type": "core.ItemCommandAction", "configuration": {"itemName": "Porch", "command": "ON"}}]},
+    {"uid": "picky", "conditions": [{"type": "script.ScriptCondition", "configuration": {}}]},
+    {"uid": "again", "actions": [
+      {"type": "core.RunRuleAction", "configuration": {"ruleUIDs": ["again"]}}]}
+  ]
+  `
+
+// In the shorthand, the bulb is a, the porch light b and the motion sensor c.
+fn rules_from(definition: Definition, clock_shift: Duration = 0s) -> List<Rule> {
+  snapshot = Snapshot {
+    zone: none,
+    things: json.decode<List<Thing>>(fakes.things),
+    items: json.decode<List<Item>>(fakes.items),
+    rules: [definition] + json.decode<List<Definition>>(other_rules),
+  }
+
+  read(snapshot, devices.link([], snapshot.catalog().listings), clock_shift)
+}
+
+fn part(module_type: Str, configuration: Str) -> Module {
+  Module { module_type, configuration: json.parse(configuration).tree() }
+}
+
+fn at_one() -> Definition {
+  Definition { uid: "r1", triggers: [part("timer.TimeOfDayTrigger", `{"time": "01:00"}`)] }
+}
+
+fn described(definition: Definition) -> Text { shorthand.describe(rules_from(definition)[0]) }
+
+fn trigger(name: Str, configuration: Str) -> Text {
+  described(Definition { uid: "r1", triggers: [part("core.{name}Trigger", configuration)] })
+}
+
+fn condition(configuration: Str) -> Text {
+  conditions: List<Module> = [part("core.ItemStateCondition", configuration)]
+  described(Definition { ..at_one(), conditions }).trim_prefix("@3600 ")
+}
+
+fn action(name: Str, configuration: Str) -> Text {
+  actions: List<Module> = [part("core.{name}Action", configuration)]
+  described(Definition { ..at_one(), actions }).trim_prefix("@3600 -> ")
+}
+
+test trigger {
+  "ItemStateChange", `{"itemName": "Motion", "state": "ON"}`       => "c+ ->"
+  "ItemStateChange", `{"itemName": "Bulb", "previousState": "ON"}` => "a- ->"
+  "ItemStateUpdate", `{"itemName": "Bulb_Level", "state": ""}`     => "a+ a- ->"
+  "GroupStateChange", `{"groupName": "Lights", "state": "OFF"}`    => "a- b- ->"
+  "ItemStateChange", `{"itemName": "Bulb_Level", "state": "50"}`   => "-> [Bulb_Level]"
+  "ItemCommand", `{"itemName": "Bulb"}`                            => "-> [core.ItemCommandTrigger]"
+}
+
+test condition {
+  `{"itemName": "Porch", "operator": "=", "state": "ON"}`  => "if b+ ->"
+  `{"itemName": "Porch", "operator": "!=", "state": "ON"}` => "if b- ->"
+  `{"itemName": "Warmth", "operator": ">", "state": "0"}`  => "-> [Warmth]"
+}
+
+test action {
+  "ItemCommand", `{"itemName": "Lights", "command": "OFF"}`       => "a- b-"
+  "ItemCommand", `{"itemName": "Porch", "command": "120,100,40"}` => "b+"
+  "ItemCommand", `{"itemName": "Porch", "command": "120,100,0"}`  => "b-"
+  "ItemCommand", `{"itemName": "Porch", "command": "INCREASE"}`   => "[Porch]"
+  "ItemCommand", `{"itemName": "Bulb_Warmth", "command": "0"}`    => "[Bulb_Warmth]"
+  "RunRule", `{"ruleUIDs": ["film"]}`                             => "a- b+"
+  "RunRule", `{"ruleUIDs": ["picky", "gone", "again"]}`           => "[picky] [gone] [core.RunRuleAction]"
+}
+
+test "nothing after a script is read" {
+  actions: List<Module> = [
+    part("script.ScriptAction", `{}`),
+    part("core.RunRuleAction", `{"ruleUIDs": ["film"]}`),
+  ]
+  expect described(Definition { ..at_one(), actions })
+    == "@3600 -> [script.ScriptAction, and all that follows it]"
+}
+
+test "disabled rules and scenes aren't rules" {
+  expect rules_from(Definition { ..at_one(), status: Status { status_detail: "DISABLED" } })
+    .is_empty()
+}
+
+test "times are moved to the home's clock" {
+  conditions: List<Module> = [
+    part("core.TimeOfDayCondition", `{"startTime": "01:00", "endTime": "01:00"}`),
+    part("timer.DayOfWeekCondition", `{"days": ["MON"]}`),
+  ]
+  rule = rules_from(Definition { ..at_one(), conditions }, clock_shift: -2h)[0]
+  expect shorthand.describe(rule) == "@82800 ->"
+  expect rule.window == week.daily(82_800, 82_860).overlap(week.on_days([:sun]))
+}
