@@ -1,9 +1,71 @@
+// flicker [--hours N]
+//
+// HOME_ASSISTANT_URL and OPENHAB_URL say where the customer's two services are, and
+// HOME_ASSISTANT_TOKEN and OPENHAB_TOKEN give access to them.
 import cli
+import io
+import tasks
+import ./devices
+import ./history { History }
+import ./home { Home }
+import ./home_assistant { HomeAssistant }
+import ./home_assistant_rules
+import ./openhab { OpenHab }
+import ./openhab_rules
+import ./problems
+import ./report { Report }
 
-// Finds loops and conflicts in a home's rules, across Home Assistant and openHAB.
-data Options is cli.Cli {}
+// Finds loops and conflicts in a home's rules, across Home Assistant and openHAB. Set
+// HOME_ASSISTANT_URL, HOME_ASSISTANT_TOKEN, OPENHAB_URL and OPENHAB_TOKEN.
+data Options is cli.Cli {
+  hours: Hours = 24,  // how much recent history to check
+}
+
+type Hours = Int where it >= 1
+
+// 0 and 1 are for a report without and with problems.
+type Failure = bad_setting(LogLine) | no_report(LogLine)
+
+data Services { home_assistant: HomeAssistant, openhab: OpenHab }
+
+// Half a home could look fine when the whole isn't, so if either service fails, there's no report.
+fn read_home(services: Services, now: Moment) -> Home {
+  (ours, theirs) = tasks.all(
+    () => services.home_assistant.snapshot() catch e {
+      fail Failure.no_report("can't read Home Assistant: {e}")
+    },
+    () => services.openhab.snapshot() catch e { fail Failure.no_report("can't read openHAB: {e}") },
+  )
+
+  linked = devices.link(ours.listings(), theirs.catalog().listings)
+  their_zone = theirs.zone else ours.zone
+  clock_shift = 1s * (ours.zone.offset_at(now).seconds - their_zone.offset_at(now).seconds)
+  rules = home_assistant_rules.read(ours, linked) + openhab_rules.read(theirs, linked, clock_shift)
+  Home { devices: linked, rules, zone: ours.zone }
+}
+
+fn run(history_length: Duration) -> u8 {
+  services = Services {
+    home_assistant: home_assistant.connect(),
+    openhab: openhab.connect(),
+  } catch e {
+    fail Failure.bad_setting("{e}")
+  }
+
+  home = read_home(services, Clock.now())
+  search = problems.search(home.rules)
+  report = Report { home, search, history: History(home.zone), history_length }
+  io.write_stdout(report.text()) catch e { fail Failure.no_report("can't print the report: {e}") }
+
+  if search.problems.is_empty() { 0 } else { 1 }
+}
 
 fn main() -> u8 {
-  _ = cli.read<Options>("flicker") catch e { return cli.report(e) }
-  0
+  options = cli.read<Options>("flicker") catch e { return cli.report(e) }
+  run(1h * options.hours) catch failure {
+    match failure {
+      :bad_setting(message) => io.report(2, "flicker: {message}")
+      :no_report(message) => io.report(3, "flicker: {message}")
+    }
+  }
 }
