@@ -8,6 +8,8 @@ import zone { Zone }
 import ./api
 import ./devices { Kind, Listing }
 import ./drafts { Group }
+import ./history { Sample }
+import ./rules { State }
 
 pub type HomeAssistant { client: web.Client }
 
@@ -134,4 +136,20 @@ data Template is Json { template: Text, variables: Variables }
 fn HomeAssistant.hardware(self, entity_ids: [Text]) -> List<Hardware> {
   body = Template { template: hardware_template, variables: Variables { entities: entity_ids } }
   @client.post_json<List<Hardware>>("/api/template", json.encode(body), effect: :reads)
+}
+
+data Record is Json { state: Text, last_changed: Moment }
+
+// The first sample is the state at `from`. Without an `end_time`, only one day would be sent.
+pub fn HomeAssistant.samples(self, entity_id: Str, from: Moment, to: Moment) -> List<Sample> {
+  api.get<List<List<Record>>>(
+    @client,
+    "/api/history/period/{from}?end_time={to}&filter_entity_id={entity_id}&minimal_response&no_attributes",
+  )
+    .flat_map(records => {
+      records.map(record => Sample {
+        at: record.last_changed,
+        state: State.from_name(record.state),
+      })
+    })
 }

@@ -5,8 +5,9 @@
 import cli
 import io
 import tasks
-import ./devices
-import ./history { History }
+import ./api
+import ./devices { Service }
+import ./history { History, Sample }
 import ./home { Home }
 import ./home_assistant { HomeAssistant }
 import ./home_assistant_rules
@@ -44,6 +45,35 @@ fn read_home(services: Services, now: Moment) -> Home {
   Home { devices: linked, rules, zone: ours.zone }
 }
 
+fn Services.samples(self, service: Service, key: Str, from: Moment, to: Moment) -> List<Sample> {
+  match service {
+    :home_assistant => @home_assistant.samples(key, from, to)
+    :openhab => @openhab.samples(key, from, to)
+  }
+}
+
+// The problems are worth reporting without a history, so a failure here only goes in the report.
+fn add_history(edit report: Report, services: Services, now: Moment) {
+  from = now - report.history_length
+  findings = report.search.problems.flat_map(problem => problem.findings)
+  for cause in Set.of(findings.map(finding => finding.cause())) {
+    if cause is :clock(second) { report.history.record_clock(second, from, now) }
+  }
+
+  involved = Set.of(findings.flat_map(finding => finding.devices()))
+  for service in Service.all {
+    keys = involved.filter_map(id => (id, copy (try report.home.devices[id].listing(service)).key))
+    histories = tasks.map(keys, max_tasks: api.calls_at_once, ((id, key)) => {
+      (id, services.samples(service, key, from, now))
+    }) catch e {
+      report.history_failures.push((service, e.operator_message()))
+      continue
+    }
+
+    for (id, samples) in histories { report.history.record(id, samples) }
+  }
+}
+
 fn run(history_length: Duration) -> u8 {
   services = Services {
     home_assistant: home_assistant.connect(),
@@ -52,12 +82,18 @@ fn run(history_length: Duration) -> u8 {
     fail Failure.bad_setting("{e}")
   }
 
-  home = read_home(services, Clock.now())
+  now = Clock.now()
+  if history_length > now - Moment.epoch() {
+    fail Failure.bad_setting("--hours reaches back before 1970")
+  }
+
+  home = read_home(services, now)
   search = problems.search(home.rules)
-  report = Report { home, search, history: History(home.zone), history_length }
+  var report = Report { home, search, history: History(home.zone), history_length }
+  add_history(edit report, services, now)
   io.write_stdout(report.text()) catch e { fail Failure.no_report("can't print the report: {e}") }
 
-  if search.problems.is_empty() { 0 } else { 1 }
+  if report.search.problems.is_empty() { 0 } else { 1 }
 }
 
 fn main() -> u8 {

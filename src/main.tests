@@ -1,7 +1,7 @@
 // These tests run the real main against two fake services, on a simulated network and clock. Each
 // begins on 2027-03-01 at 09:00 UTC, which is 10:00 in the home.
 import server/scenarios {
-  Behavior, CommandResult, FakeResponse, PeerRequest, Peers, peer_address, run_command, set_peer,
+  Behavior, FakeResponse, PeerRequest, Peers, peer_address, run_command, set_peer,
   set_peer_behavior,
 }
 import ./fakes
@@ -25,11 +25,29 @@ const keep_lit = `
                  "configuration": {"itemName": "Bulb_Level", "command": "80"}}]}]
   `
 
+const flickering_lamp = `
+  [[{"entity_id": "light.hall", "state": "off", "last_changed": "2027-02-28T09:00:00+00:00"},
+    {"state": "on", "last_changed": "2027-02-28T20:15:01.204817+00:00"},
+    {"state": "off", "last_changed": "2027-02-28T20:15:01.911302+00:00"},
+    {"state": "on", "last_changed": "2027-02-28T20:15:03.040551+00:00"}]]
+  `
+
+// openHAB repeats a switch's old state at the moment that it changes.
+const flickering_bulb = `
+  {"data": [{"time": 1803805200000, "state": "OFF"},
+            {"time": 1803845701000, "state": "OFF"}, {"time": 1803845701000, "state": "ON"},
+            {"time": 1803845702000, "state": "ON"}, {"time": 1803845702000, "state": "OFF"},
+            {"time": 1803845703000, "state": "OFF"}, {"time": 1803845703000, "state": "ON"}]}
+  `
+
 shared type Hubs {
   automation: Text = save_energy,
   openhab_rules: Text = keep_lit,
   openhab_root: Text = `{}`,
   things: Text = fakes.things,
+  lamp_history: Text = "[]",
+  bulb_history: Text = `{"name": "Bulb", "data": []}`,
+  asked_from: Set<Text> = Set(),
 }
 
 Hubs is Peers {
@@ -48,6 +66,14 @@ Hubs is Peers {
       ["rest", "things"] => @things
       ["rest", "items"] => fakes.items
       ["rest", "rules"] => @openhab_rules
+      ["api", "history", "period", from] => {
+        @asked_from.add(from[..16])
+        if request.query["filter_entity_id"] == "light.hall" { @lamp_history } else { "[]" }
+      }
+      ["rest", "persistence", "items", item] => {
+        @asked_from.add(request.query["starttime"][..16])
+        if item == "Bulb" { @bulb_history } else { `{"data": []}` }
+      }
       else => return FakeResponse { status: 404 }
     }
 
@@ -73,6 +99,52 @@ test "a loop that's split between the services is found" {
   with_hubs(() => {
     run = run_command("")
     expect run.exit_code == 1 and run.stdout.contains("1. Possible loop across both services")
+  })
+}
+
+test "a loop that either history shows is observed" {
+  if each(true, false) {
+    Peers.lamp_history = flickering_lamp
+  } else {
+    Peers.bulb_history = flickering_bulb
+  }
+
+  with_hubs(() => {
+    run = run_command("")
+    expect run.exit_code == 1 and run.stdout.contains("1. Observed loop across both services")
+    expect run.stdout.contains(
+      "starting on 2027-02-28 (CET):\n    21:15:01 \"Hall lamp\" turns on\n"
+    )
+  })
+}
+
+test "two rules that clash at a time of day are observed at that time" {
+  Peers.automation =
+    `{"trigger": {"platform": "time", "at": "21:15"}, "action": {"scene": "scene.film"}}`
+  Peers.openhab_rules = keep_lit
+    .replace("core.ItemStateChangeTrigger", "timer.TimeOfDayTrigger")
+    .replace(`"itemName": "Bulb", "state": "OFF"`, `"time": "21:15"`)
+  Peers.lamp_history = flickering_lamp
+  with_hubs(() => {
+    expect run_command("").stdout.contains("1. Observed conflict across both services")
+  })
+}
+
+test "--hours says how far back both histories go" {
+  with_hubs(() => {
+    expect run_command("--hours 48").exit_code == 1
+    expect Peers.asked_from.keys() == ["2027-02-27T09:00"]
+    expect run_command("--hours 9223372036854775807").exit_code == 2
+  })
+}
+
+test "a history that can't be read is mentioned, and the loop is still reported" {
+  Peers.lamp_history = flickering_lamp
+  with_hubs(() => {
+    set_peer_behavior("assistant", Behavior { path: "/api/history", response: :status(500) })
+    run = run_command("")
+    expect run.exit_code == 1 and run.stdout.contains("1. Possible loop")
+    expect run.stdout.contains("Home Assistant's history couldn't be read: ")
   })
 }
 

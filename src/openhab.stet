@@ -2,12 +2,14 @@
 // linked to.
 import error
 import json { Json, Tree }
+import time
 import tzdata
 import web
 import zone { Zone }
 import ./api
 import ./devices { Identifier, Kind, Listing }
 import ./drafts { Group }
+import ./history { Sample }
 import ./rules { State }
 import ./week { DaySecond }
 
@@ -198,4 +200,17 @@ pub fn state_of(text: Str) -> State? {
     "OFF" | "CLOSED" => :off
     else => if (try (try text.split(',').last()).to_float()) > 0.0 { :on } else { :off }
   }
+}
+
+data Point is Json { time: time.UnixMilliseconds, state: Text }
+data Series { points: List<Point> = [] }
+
+Series is Json { points as "data" }
+
+// With `boundary`, the first sample is the state at `from`.
+pub fn OpenHab.samples(self, item: Str, from: Moment, to: Moment) -> List<Sample> {
+  api.get<Series>(
+    @client,
+    "/rest/persistence/items/{item}?starttime={from}&endtime={to}&boundary=true",
+  ).points.map(point => Sample { at: point.time.moment(), state: state_of(point.state) })
 }

@@ -1,4 +1,5 @@
 // Writes the report that the support team reads.
+import printf
 import unicode
 import ./advice { Adviser }
 import ./devices { Service }
@@ -8,7 +9,7 @@ import ./problems { Finding, Problem, Search }
 import ./rules { Cause, DeviceId }
 import ./wording { listed, quoted }
 
-// `history_failures` has the reason for each service whose history couldn't all be read.
+// `history_failures` has the reason for each service whose history couldn't be read.
 pub data Report {
   home: Home,
   search: Search,
@@ -166,7 +167,7 @@ fn Report.caveats(self) -> List<Text> {
   }
 
   for (service, reason) in @history_failures {
-    lines.push("Some of {service.title}'s history couldn't be read: {reason}")
+    lines.push("{service.title}'s history couldn't be read: {printf.replace_control_chars(reason)}")
   }
 
   lines + @doubtful_pairs()
