@@ -16,8 +16,7 @@ import ./openhab_rules
 import ./problems
 import ./report { Report }
 
-// Finds loops and conflicts in a home's rules, across Home Assistant and openHAB. Set
-// HOME_ASSISTANT_URL, HOME_ASSISTANT_TOKEN, OPENHAB_URL and OPENHAB_TOKEN.
+// Finds loops and conflicts in a home's rules, across Home Assistant and openHAB.
 data Options is cli.Cli {
   hours: Hours = 24,  // how much recent history to check
 }

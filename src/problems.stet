@@ -6,7 +6,7 @@ import ./rules { Cause, DeviceId, Rule, RuleId, Step }
 // Enough for a change to pass through three devices, and back again the other way up.
 pub const longest_chain = 6
 
-// A few seconds of searching.
+// The work allowed for each length of chain, which takes about a second.
 const allowance = 2_000_000
 
 pub type Finding = cycle(Chain) | conflict(Conflict)
@@ -42,33 +42,52 @@ pub fn Problem.is_loop(self) -> Bool { @findings[0] is :cycle(_) }
 // Every chain of up to `max_steps` steps was followed. Loops come before conflicts.
 pub data Search { problems: List<Problem>, max_steps: Int }
 
-// Where the rules are too tangled for the longest chains, this settles for shorter ones.
+// This goes one step deeper at a time, so that a tangle can't hide the short chains elsewhere. If
+// it runs out of work, it keeps all that it has found.
 pub fn search(home_rules: [Rule], work: Int = allowance) -> Search {
   wiring = Wiring(home_rules)
-  var found = Search { problems: [], max_steps: 0 }
-  for max_steps in 1..=longest_chain {
-    problems = find(wiring, max_steps, work) catch TooManyChains {} { break }
-    found = Search { problems, max_steps }
+  var found = Found { loops: Map(), conflicts: Map() }, max_steps = 0
+  for length in 1..=longest_chain {
+    found.add_chains(wiring, length, work) catch TooManyChains {} { break }
+    max_steps = length
   }
 
-  found
+  Search { problems: found.problems(), max_steps }
 }
 
-fn find(wiring: Wiring, max_steps: Int, work: Int) -> List<Problem> {
-  var budget = Budget { left: work }, loops = Grouped(), clashes = Grouped()
+type ByRules = Map<List<RuleId>, List<Finding>>
+data Found { loops: ByRules, conflicts: ByRules }
+
+// Adds the findings whose longest chain has `length` steps.
+fn Found.add_chains(edit self, wiring: Wiring, length: Int, work: Int) {
+  var budget = Budget { left: work }
   for cause in wiring.causes() {
-    from_cause = wiring.chains_from(cause, max_steps, edit budget)
+    from_cause = wiring.chains_from(cause, length, edit budget)
     for chain in from_cause {
-      if restarts_itself(wiring, chain, edit budget) { loops.add(:cycle(chain)) }
+      if chain.steps.size == length and restarts_itself(wiring, chain, edit budget) {
+        file(:cycle(chain), edit @loops)
+      }
     }
 
-    for conflict in conflicts.among(from_cause, edit budget) { clashes.add(:conflict(conflict)) }
+    for conflict in conflicts.among(from_cause, edit budget) {
+      if max(conflict.first.steps.size, conflict.second.steps.size) == length {
+        file(:conflict(conflict), edit @conflicts)
+      }
+    }
   }
+}
 
-  // A loop keeps undoing its own orders, which isn't worth reporting separately.
-  loop_problems = loops.problems()
-  loop_problems + clashes.problems().filter(conflict => {
-    not loop_problems.any(cycle => conflict.rule_ids.all(id => cycle.rule_ids.has(id)))
+fn file(take finding: Finding, edit by_rules: ByRules) {
+  rule_ids = Set.of(finding.steps().map(step => step.rule_id)).keys().sorted()
+  by_rules.get_or_insert(rule_ids, []).push(finding)
+}
+
+// A loop keeps undoing its own orders, which isn't worth reporting separately.
+fn Found.problems(self) -> List<Problem> {
+  loops = @loops.map((rule_ids, findings) => Problem { rule_ids, findings })
+  loops + @conflicts.filter_map((rule_ids, findings) => {
+    is_in_a_loop = loops.any(cycle => rule_ids.all(id => cycle.rule_ids.has(id)))
+    if is_in_a_loop { none } else { Problem { rule_ids, findings } }
   })
 }
 
@@ -82,17 +101,4 @@ fn restarts_itself(wiring: Wiring, chain: Chain, edit budget: Budget) -> Bool {
   }
 
   true
-}
-
-type Grouped { by_rules: Map<List<RuleId>, List<Finding>> }
-
-fn Grouped.new() -> Grouped { Grouped { by_rules: Map() } }
-
-fn Grouped.add(edit self, take finding: Finding) {
-  rule_ids = Set.of(finding.steps().map(step => step.rule_id)).keys().sorted()
-  @by_rules.get_or_insert(rule_ids, []).push(finding)
-}
-
-fn Grouped.problems(self) -> List<Problem> {
-  @by_rules.map((rule_ids, findings) => Problem { rule_ids, findings })
 }

@@ -56,6 +56,14 @@ test "a search that runs out of work keeps what it found, and says how far it go
   expect cut_short.max_steps == 2 and cut_short.problems.size == 1
 }
 
+test "a loop that was found just before the work ran out is kept" {
+  cut_short = search(
+    shorthand.parse(["a+ -> a-", "a- -> a+", "m+ -> b+ c+ d+", "b+ c+ d+ -> e+ f+"]),
+    work: 12,
+  )
+  expect cut_short.max_steps == 1 and cut_short.problems.size == 1
+}
+
 // ## Against a model that runs the rules
 
 type Lamp = a | b | c

@@ -1,0 +1,154 @@
+#!/usr/bin/env python3
+# Runs the built program, $PROGRAM, over a real socket, against one server on $PORT that stands in
+# for both services. It tries a small home, a very large one and a hopelessly tangled one.
+import datetime
+import http.server
+import json
+import os
+import subprocess
+import threading
+import time
+import urllib.parse
+
+UTC = datetime.timezone.utc
+an_hour_ago = datetime.datetime.now(UTC).replace(microsecond=0) - datetime.timedelta(hours=1)
+
+
+class Home:
+    """Lamps that both services have, and a group of them all in each."""
+
+    def __init__(self, lamps):
+        self.lamps = range(lamps)
+        self.automations = []
+        self.rules = []
+        self.flips = {}  # by entity
+
+    def automation(self, name, watched, state, target, order):
+        self.automations.append({
+            "alias": name,
+            "triggers": [{"trigger": "state", "entity_id": f"light.{watched}", "to": state}],
+            "actions": [{"action": f"light.turn_{order}", "target": {"entity_id": f"light.{target}"}}],
+        })
+
+    def rule(self, name, watched, state, target, order):
+        self.rules.append({
+            "uid": f"rule{len(self.rules)}",
+            "name": name,
+            "triggers": [{"type": "core.ItemStateChangeTrigger",
+                          "configuration": {"itemName": watched, "state": state.upper()}}],
+            "actions": [{"type": "core.ItemCommandAction",
+                         "configuration": {"itemName": target, "command": order.upper()}}],
+        })
+
+    def states(self):
+        lamps = [entity(f"light.lamp{n}", friendly_name=f"Lamp {n}") for n in self.lamps]
+        group = entity("light.all", friendly_name="All", entity_id=[each["entity_id"] for each in lamps])
+        automations = [entity(f"automation.a{n}", friendly_name=each["alias"], id=str(n))
+                       for n, each in enumerate(self.automations)]
+        return lamps + [group] + automations
+
+    def history(self, entity_id):
+        count = self.flips.get(entity_id, 0)
+        gap = datetime.timedelta(seconds=min(1, 3000 / (count + 1)))
+        return [[{"state": "on" if n % 2 else "off", "last_changed": (an_hour_ago + gap * n).isoformat()}
+                 for n in range(count + 1)]]
+
+    def answer(self, path, query):
+        match path:
+            case ["api", "config"]:
+                return {"time_zone": "Europe/Berlin"}
+            case ["api", "states"]:
+                return self.states()
+            case ["api", "config", "automation", "config", n]:
+                return self.automations[int(n)]
+            case ["api", "history", "period", _]:
+                return self.history(query["filter_entity_id"][0])
+            case ["rest"]:
+                return {"timezone": "Europe/Berlin"}
+            case ["rest", "things"]:
+                return [{"properties": {"macAddress": address(n)},
+                         "channels": [{"uid": f"bulb:{n}", "linkedItems": [f"lamp{n}"]}]}
+                        for n in self.lamps]
+            case ["rest", "items"]:
+                return [{"name": "all", "type": "Group"}] + [
+                    {"name": f"lamp{n}", "label": f"Bulb {n}", "type": "Switch", "groupNames": ["all"]}
+                    for n in self.lamps]
+            case ["rest", "rules"]:
+                return self.rules
+            case ["rest", "persistence", "items", _]:
+                return {"data": []}
+
+
+def entity(key, **attributes):
+    return {"entity_id": key, "state": "on", "attributes": attributes}
+
+
+def address(lamp):
+    return f"001788{lamp:06x}"
+
+
+class Services(http.server.BaseHTTPRequestHandler):
+    def do_GET(self):
+        url = urllib.parse.urlsplit(self.path)
+        self.reply(self.server.home.answer(url.path.strip("/").split("/"), urllib.parse.parse_qs(url.query)))
+
+    def do_POST(self):
+        request = json.loads(self.rfile.read(int(self.headers["Content-Length"])))
+        self.reply([{"entity_id": key, "connections": [["mac", address(int(key.removeprefix("light.lamp")))]]}
+                    for key in request["variables"]["entities"]])
+
+    def reply(self, value):
+        body = json.dumps(value).encode()
+        self.send_response(200)
+        self.send_header("Content-Length", str(len(body)))
+        self.end_headers()
+        self.wfile.write(body)
+
+    def log_message(self, *_):
+        pass
+
+
+server = http.server.ThreadingHTTPServer(("127.0.0.1", int(os.environ["PORT"])), Services)
+threading.Thread(target=server.serve_forever, daemon=True).start()
+
+
+def check(title, home, exit_code, *expected):
+    server.home = home
+    url = f"http://127.0.0.1:{server.server_port}"
+    settings = {"HOME_ASSISTANT_URL": url, "HOME_ASSISTANT_TOKEN": "placeholder",
+                "OPENHAB_URL": url, "OPENHAB_TOKEN": "placeholder"}
+    started = time.monotonic()
+    run = subprocess.run([os.environ["PROGRAM"]], env={**os.environ, **settings}, capture_output=True, text=True)
+    print(f"== {title}, in {time.monotonic() - started:.1f} s\n{run.stdout[:1500]}{run.stderr}")
+    assert run.returncode == exit_code, run.returncode
+    for text in expected:
+        assert text in run.stdout, text
+
+
+home = Home(3)
+home.automation("Save energy", "lamp1", "on", "all", "off")
+check("half a loop", home, 0, "Found no loops or conflicts.")
+
+home.rule("Keep lit", "lamp1", "off", "lamp1", "on")
+home.flips["light.lamp1"] = 3
+check("a small home", home, 1, "1. Observed loop across both services", 'disable the openHAB rule "Keep lit"')
+
+# Each lamp follows the one before it, and the first has flickered 400,000 times.
+home = Home(2000)
+for n in range(1, 1000):
+    home.automation(f"Follow {n}", f"lamp{n}", "on", f"lamp{n + 1}", "on")
+    home.rule(f"Follow {n}", f"lamp{n}", "off", f"lamp{n + 1}", "off")
+home.automation("Save energy", "lamp0", "on", "lamp0", "off")
+home.rule("Keep lit", "lamp0", "off", "lamp0", "on")
+home.flips["light.lamp0"] = 400_000
+check("a large home", home, 1, "They share 2,000 devices.", "Found 1 loop and 0 conflicts.", "1. Observed loop")
+
+home = Home(40)
+home.automation("Save energy", "all", "on", "all", "off")
+home.rule("Keep lit", "all", "off", "all", "on")
+check("a loop through a group", home, 1, "1. Possible loop across both services")
+
+for n in range(5):
+    home.automation(f"Save more {n}", "all", "on", "all", "off")
+    home.rule(f"Keep brighter {n}", "all", "off", "all", "on")
+check("a tangled home", home, 1, "too tangled")
