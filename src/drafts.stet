@@ -72,7 +72,7 @@ pub fn Draft.watch_each(edit self, key: Str, states: [State], hold: Duration = 0
 // A group's own state can change when any member's does, but whether it does depends on the others.
 pub fn Draft.watch(edit self, key: Str, states: [State], hold: Duration = 0s) {
   @watch_each(key, states, hold)
-  if @directory.expand(key).size > 1 { @skip(:condition, key) }
+  if @directory.expand(key).size > 1 { @skip(:condition, "the state of the rest of {key}") }
 }
 
 pub fn Draft.watch_clock(edit self, second: DaySecond) {

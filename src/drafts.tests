@@ -49,8 +49,13 @@ test "whatever can't be added is a gap" {
   draft.order("Gone", :toggle)
   rule = draft.finish()
   expect rule.triggers.size == 2 and rule.needs.is_empty() and rule.orders.is_empty()
-  expect rule.gaps.map(gap => "{gap.part} {gap.what}")
-    == ["trigger Thermostat", "condition Outer", "condition Inner", "condition Hall", "action Gone"]
+  expect rule.gaps.map(gap => "{gap.part} {gap.what}") == [
+    "trigger Thermostat",
+    "condition the state of the rest of Outer",
+    "condition Inner",
+    "condition Hall",
+    "action Gone",
+  ]
 }
 
 test parse_clock {

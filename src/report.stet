@@ -92,7 +92,7 @@ fn Report.explanation(
     .difference(Set.of(finding.devices()))
     .map(id => wording.device(@home, id))
   if not others.is_empty() {
-    lines.push("The same rules do this with {listed(others)} too.")
+    lines.push("The same rules do this with {wording.some_of(others)} too.")
   }
 
   lines.push(if sighting is some(seen) { @evidence(seen) } else { @lack_of_evidence(finding) })

@@ -17,6 +17,15 @@ pub fn listed(items: [Text]) -> Text {
   "{items[..items.size - 1].join(", ")} and {items[items.size - 1]}"
 }
 
+// As in "a, b, c, d, e and 12 others".
+pub fn some_of(items: [Text]) -> Text {
+  if items.size <= 6 {
+    listed(items)
+  } else {
+    "{items[..5].join(", ")} and {items.size - 5} others"
+  }
+}
+
 pub fn duration(length: Duration) -> Text {
   if length.ms() % 1000 != 0 { return "{length.float_seconds()} seconds" }
   seconds = length.seconds()

@@ -6,6 +6,12 @@ test duration {
   24h    => "24 hours"
 }
 
+test some_of {
+  ["a"]                               => "a"
+  ["a", "b", "c", "d", "e", "f"]      => "a, b, c, d, e and f"
+  ["a", "b", "c", "d", "e", "f", "g"] => "a, b, c, d, e and 2 others"
+}
+
 test clock {
   0      => "00:00"
   81_005 => "22:30:05"
