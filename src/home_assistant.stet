@@ -120,11 +120,12 @@ fn HomeAssistant.config_of(self, entity: Entity) -> Tree? {
   }
 }
 
-// The REST API has no route for the device registry, but a template can read it.
+// The REST API has no route for the device registry, but a template can read it. Some integrations
+// put numbers where text belongs, hence `string`.
 const hardware_template = `[{% for e in entities %}{{ {"entity_id": e, "device_id": device_id(e), `
   + `"area_id": area_id(e), "connections": (device_attr(e, "connections") or []) | list, `
-  + `"manufacturer": device_attr(e, "manufacturer"), `
-  + `"serial_number": device_attr(e, "serial_number")} | to_json }}`
+  + `"manufacturer": (device_attr(e, "manufacturer") or "") | string, `
+  + `"serial_number": (device_attr(e, "serial_number") or "") | string} | to_json }}`
   + `{{ "" if loop.last else "," }}{% endfor %}]`
 
 // Home Assistant refuses to render more than 256 KB at once.
