@@ -136,7 +136,8 @@ data Template is Json { template: Text, variables: Variables }
 
 fn HomeAssistant.hardware(self, entity_ids: [Text]) -> List<Hardware> {
   body = Template { template: hardware_template, variables: Variables { entities: entity_ids } }
-  @client.post_json<List<Hardware>>("/api/template", json.encode(body), effect: :reads)
+  call = web.Request { method: "POST", body: :json(json.encode(body)), effect: :reads }
+  @client.request("/api/template", call).parse_json<List<Hardware>>()
 }
 
 data Record is Json { state: Text, last_changed: Moment }

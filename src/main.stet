@@ -5,6 +5,7 @@
 import cli
 import io
 import tasks
+import web
 import ./api
 import ./devices { Service }
 import ./history { History, Sample }
@@ -15,6 +16,10 @@ import ./openhab { OpenHab }
 import ./openhab_rules
 import ./problems
 import ./report { Report }
+
+// Nothing in the customer's home is changed. Rendering a template is a POST, but it only reads.
+claim before web.Client.request(_, path, call) { call.method == "GET" or path == "/api/template" }
+claim never uses network except [web.Client.request]
 
 // Finds loops and conflicts in a home's rules, across Home Assistant and openHAB.
 data Options is cli.Cli {
