@@ -2,9 +2,12 @@
 
 ## Open questions
 - **Which two services?** SPEC.md doesn't say. We chose Home Assistant and openHAB, since each has
-  devices, groups, scenes, rules and a history behind a REST API and a token.
+  devices, groups, scenes, rules and a history behind a REST API and a token. The calls and
+  formats were written from memory of those APIs, and need a first try on real hubs.
 - **What is a step in a history?** openHAB doesn't record when a rule ran, so a step is a device
   changing state. Someone who flicks a switch in just the pattern of a loop looks like that loop.
+- **May a conflict be reported if a condition can't be read?** We say yes, and say so in that step,
+  even though the condition, such as "after sunset", might keep the two rules apart.
 
 ## What must always hold
 1. Two devices are treated as one only if they share an identifier, never because of their names.
@@ -13,3 +16,42 @@
 4. Disabling the suggested rule breaks the chain that it was suggested for.
 5. A home is never called fine on the strength of something that couldn't be read.
 6. Nothing in the customer's home is changed, and each token goes only to its own service.
+
+## Other rules
+### Devices
+- An identifier is a MAC or Zigbee address, or a maker's name with a serial number. Placeholders such
+  as all zeros don't count.
+- A sensor is never linked to something switchable, and each of two devices has to be the other's
+  only match. So the halves of a double relay stay apart.
+- Devices that stay apart despite a shared name or identifier are listed, if rules use both.
+- openHAB items on one channel are one device. A brightness of 0 is off, and any other is on.
+- Members of a group that aren't on/off devices are ignored.
+
+### Rules
+- Disabled rules are ignored.
+- A trigger on a group is taken to fire when any member changes.
+- Nothing is read after a branch, a wait or an openHAB script. An openHAB rule that's run by another
+  is read as a scene, one level deep, if it has no conditions.
+- Times are on Home Assistant's clock. openHAB's are moved by today's difference between the two time
+  zones, or not at all if it doesn't give its zone.
+
+### Problems
+- A chain has at most 6 steps, and no rule orders the same state twice in it. In a very tangled home
+  the search stops sooner, keeps what it found and says how far it got.
+- A loop has to be able to go round twice, really changing a device at each step. So two devices that
+  only mirror each other aren't one. A slow loop, with delays, is still a loop.
+- A conflict is two different rules giving one device opposite orders within 5 seconds, because of
+  the same change or the same time of day. Either they race, or one undoes the order that set it off.
+- A conflict isn't reported if it only follows from a race further up, or if all of its rules are in
+  one loop. The same rules acting on several devices are one problem.
+- Problems within one service are reported too. Observed ones come first, and then those across both.
+- The suggested rule is the one in the most problems, then the one with the fewest orders, and then
+  the latest in the chain.
+
+### History
+- Each step has to be later than the one before and within 10 seconds of when it's due, at a time
+  when the rules may run. A loop may be seen from any of its steps.
+- A device's changes come from Home Assistant, or from openHAB if Home Assistant shows none. The two
+  services' clocks are taken to be right.
+- Coming back from being unavailable isn't a change.
+- If a service's history can't be read, the report says so and goes on without it.
