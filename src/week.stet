@@ -22,8 +22,6 @@ pub fn Window.has(self, second: WeekSecond) -> Bool {
 pub fn Window.is_empty(self) -> Bool {
   claim result == every second: WeekSecond { not @has(second) }
 
-  prove if @spans.size > 0 { @has(@spans[0].from) }
-
   @spans.is_empty()
 }
 
