@@ -54,4 +54,5 @@
 - A device's changes come from Home Assistant, or from openHAB if Home Assistant shows none. The two
   services' clocks are taken to be right.
 - Coming back from being unavailable isn't a change.
+- A reply may be up to 128 MB, which is about two million changes of one device.
 - If a service's history can't be read, the report says so and goes on without it.

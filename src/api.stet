@@ -10,7 +10,10 @@ pub fn patient(client: web.Client) -> web.Client {
   web.Client { ..client, timeout: 60s, retry: web.Retry { max_attempts: 3 } }
 }
 
-// A lamp that really flickers has a far longer history than the client would accept by default.
+// A lamp that really flickers has a longer history than the client would accept by default. This
+// is room for about two million changes.
+const max_body = 128 << 20
+
 pub fn get<T: Json + Owned>(client: web.Client, path: Url) -> T {
-  client.request(path, web.Request { max_body: 1 << 30, decompress: true }).parse_json<T>()
+  client.request(path, web.Request { max_body, decompress: true }).parse_json<T>()
 }
