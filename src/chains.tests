@@ -39,6 +39,10 @@ test "another rule can make a condition true, if its order lands in time" {
   expect not chains("a+", ["a+ -> 10s b+", "b+ if a- -> c+", "a+ -> 11s a-"]).has("b+ c+")
 }
 
+test "a rule that can't run at the same time doesn't make a condition true" {
+  expect not chains("a+", ["a+ if 6..22 -> b+", "b+ if a- -> c+", "a+ if 22..6 -> a-"]).has("b+ c+")
+}
+
 test "a search stops when its budget is spent" {
   wiring = Wiring(shorthand.parse(["a+ -> b+ c+ d+"]))
   var enough = Budget { left: 3 }, too_little = Budget { left: 2 }

@@ -28,8 +28,6 @@ pub fn Directory.add_alias(edit self, alias: Str, key: Str) {
   @ids[alias] = @ids.get(key) else panic("an alias is for a listed device")
 }
 
-pub fn Directory.is_group(self, key: Str) -> Bool { @groups.has(key) }
-
 // Returns the device that has this key, or those in the group that has it. Groups may contain each
 // other, even in a circle.
 pub fn Directory.expand(self, key: Str) -> List<DeviceId> {

@@ -1,3 +1,4 @@
+import tzdata
 import ./shorthand
 
 // Midnight at the start of Monday 5 January 1970.
@@ -82,6 +83,14 @@ test "a race at a time of day is looked for at that time" {
     history.record_clock(3600, monday, monday + 24h)
     expect (seen_in(history, ["@1 -> a+", "@1 -> a-"]) is not none) == expected
   }
+}
+
+test "when the clocks change, 02:30 is skipped or comes twice" {
+  var history = History(tzdata.load("Europe/Berlin") else panic("a known zone"))
+  (day, count) = each(("2027-03-28", 0), ("2027-10-31", 2))
+  noon = time.parse("{day}T12:00:00Z") else panic("a valid time")
+  history.record_clock(9000, noon, noon)
+  expect history.times_of(:clock(9000)).size == count
 }
 
 type Gap = Int where 0 <= it <= 12

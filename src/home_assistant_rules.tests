@@ -35,6 +35,10 @@ fn condition(value: Str) -> Text { part("conditions", value) }
 fn action(value: Str) -> Text { part("actions", value) }
 
 test trigger {
+  `{"trigger": "device", "type": "turned_off", "entity_id": "light.hall"}`     => "a- ->"
+  `{"trigger": "device", "type": "changed_states", "entity_id": "light.hall"}` => "a+ a- ->"
+  `{"trigger": "device", "type": "tampered", "entity_id": "light.hall"}`       => "-> [tampered]"
+  `{"trigger": "device", "type": "opened", "device_id": "gone"}`               => "-> [opened]"
   `{"trigger": "state", "entity_id": "light.hall", "to": "on"}`                => "a+ ->"
   `{"platform": "state", "entity_id": ["light.hall", "light.porch"], "from": "on"}` => "a- b- ->"
   `{"trigger": "state", "entity_id": "light.hall", "to": null}`                => "a+ a- ->"
@@ -49,6 +53,7 @@ test trigger {
 }
 
 test condition {
+  `{"condition": "state", "entity_id": "light.hall", "state": "on", "for": 5}` => "if a+ -> [light.hall]"
   `{"condition": "state", "entity_id": "light.porch", "state": "off"}`         => "if b- ->"
   `{"condition": "state", "entity_id": "light.porch", "state": ["on", "off"]}` => "-> [light.porch]"
   `{"condition": "device", "type": "is_on", "entity_id": "light.hall"}`        => "if a+ ->"
