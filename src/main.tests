@@ -1,10 +1,11 @@
 // These tests run the real main against two fake services, on a simulated network and clock. Each
 // begins on 2027-03-01 at 09:00 UTC, which is 10:00 in the home.
 import server/scenarios {
-  Behavior, FakeResponse, PeerRequest, Peers, peer_address, run_command, set_peer,
+  Behavior, CommandResult, FakeResponse, PeerRequest, Peers, peer_address, run_command, set_peer,
   set_peer_behavior,
 }
 import ./fakes
+import ./flat { Automation }
 
 with scenarios
 
@@ -41,11 +42,15 @@ const flickering_bulb = `
   `
 
 shared type Hubs {
-  automation: Text = save_energy,
+  time_zone: Text = "Europe/Berlin",
+  entities: Text = fakes.entities,
+  hardware: Text = fakes.hardware,
+  automations: Map<Text, Text> = Map.of_pairs([("a1", save_energy)]),
   openhab_rules: Text = keep_lit,
   openhab_root: Text = `{}`,
   things: Text = fakes.things,
-  lamp_history: Text = "[]",
+  items: Text = fakes.items,
+  histories: Map<Text, Text> = Map(),
   bulb_history: Text = `{"name": "Bulb", "data": []}`,
   asked_from: Set<Text> = Set(),
 }
@@ -57,18 +62,18 @@ Hubs is Peers {
     expect request.route[0] == "GET" or request.route == ["POST", "api", "template"]
 
     body: Text = match request.route[1..] {
-      ["api", "config"] => `{"time_zone": "Europe/Berlin"}`
-      ["api", "states"] => fakes.entities
-      ["api", "template"] => fakes.hardware
+      ["api", "config"] => "\{\"time_zone\": \"{@time_zone}\"\}"
+      ["api", "states"] => @entities
+      ["api", "template"] => @hardware
       ["api", "config", "scene", "config", "s1"] => fakes.film_scene
-      ["api", "config", "automation", "config", "a1"] => @automation
+      ["api", "config", "automation", "config", id] => @automations[id]
       ["rest"] => @openhab_root
       ["rest", "things"] => @things
-      ["rest", "items"] => fakes.items
+      ["rest", "items"] => @items
       ["rest", "rules"] => @openhab_rules
       ["api", "history", "period", from] => {
         @asked_from.add(from[..16])
-        if request.query["filter_entity_id"] == "light.hall" { @lamp_history } else { "[]" }
+        @histories.get(request.query["filter_entity_id"]) else "[]"
       }
       ["rest", "persistence", "items", item] => {
         @asked_from.add(request.query["starttime"][..16])
@@ -104,7 +109,7 @@ test "a loop that's split between the services is found" {
 
 test "a loop that either history shows is observed" {
   if each(true, false) {
-    Peers.lamp_history = flickering_lamp
+    Peers.histories["light.hall"] = flickering_lamp
   } else {
     Peers.bulb_history = flickering_bulb
   }
@@ -119,12 +124,12 @@ test "a loop that either history shows is observed" {
 }
 
 test "two rules that clash at a time of day are observed at that time" {
-  Peers.automation =
+  Peers.automations["a1"] =
     `{"trigger": {"platform": "time", "at": "21:15"}, "action": {"scene": "scene.film"}}`
   Peers.openhab_rules = keep_lit
     .replace("core.ItemStateChangeTrigger", "timer.TimeOfDayTrigger")
     .replace(`"itemName": "Bulb", "state": "OFF"`, `"time": "21:15"`)
-  Peers.lamp_history = flickering_lamp
+  Peers.histories["light.hall"] = flickering_lamp
   with_hubs(() => {
     expect run_command("").stdout.contains("1. Observed conflict across both services")
   })
@@ -139,7 +144,7 @@ test "--hours says how far back both histories go" {
 }
 
 test "a history that can't be read is mentioned, and the loop is still reported" {
-  Peers.lamp_history = flickering_lamp
+  Peers.histories["light.hall"] = flickering_lamp
   with_hubs(() => {
     set_peer_behavior("assistant", Behavior { path: "/api/history", response: :status(500) })
     run = run_command("")
@@ -157,7 +162,7 @@ test "without a shared identifier, the two halves aren't joined" {
 }
 
 test "windows are compared on one clock" {
-  Peers.automation = `
+  Peers.automations["a1"] = `
     {"triggers": {"trigger": "state", "entity_id": "binary_sensor.motion", "to": "on"},
      "conditions": {"condition": "time", "after": "06:00", "before": "22:00"},
      "actions": {"scene": "scene.film"}}
@@ -212,5 +217,49 @@ test "a missing setting or a bad option exits with 2" {
     run = run_command("")
     expect run.exit_code == 2 and run.stderr.contains("HOME_ASSISTANT_URL")
     expect run_command("--hours 0").exit_code == 2
+  })
+}
+
+// ## In the flat
+
+// `events` are Home Assistant's history, as in "lamp on 12:00:00".
+fn run_in_flat(automations: [Automation], rules: [Text], events: [Str] = []) -> CommandResult {
+  Peers.entities = flat.entities(automations)
+  Peers.hardware = flat.hardware()
+  Peers.automations = Map.of(automations, each => (each.id(), each.config))
+  Peers.things = flat.things()
+  Peers.items = flat.items()
+  Peers.openhab_rules = "[{rules.join(",")}]"
+  Peers.histories = flat.histories(events)
+  run_command("")
+}
+
+fn in_flat(scene: fn()) {
+  Peers.time_zone = "UTC"
+  with_hubs(scene)
+}
+
+fn night_light(conditions: Str) -> Automation {
+  flat.automation("Night light", "motion on", "lamp on", conditions)
+}
+
+fn day_saver(conditions: Str) -> Text { flat.rule("Day saver", "lamp on", "lamp off", conditions) }
+
+fn is_all_clear(run: CommandResult) -> Bool {
+  run.exit_code == 0 and run.stdout.ends_with("\nFound no loops or conflicts.\n")
+}
+
+fn has_one_conflict(run: CommandResult, status: Str) -> Bool {
+  run.exit_code == 1
+    and run.stdout.contains("Found 0 loops and 1 conflict.\n\n1. {status} conflict across both")
+}
+
+test "a rule that undoes another is a conflict, if their hours overlap" {
+  evening = night_light(`{"condition": "time", "after": "18:00"}`)
+  undone: [Str] = ["motion on 18:30:00", "lamp on 18:30:01", "lamp off 18:30:02"]
+  in_flat(() => {
+    expect is_all_clear(run_in_flat([evening], [day_saver(flat.hours("09:00", "17:00"))]))
+    expect has_one_conflict(run_in_flat([evening], [day_saver("")]), "Possible")
+    expect has_one_conflict(run_in_flat([evening], [day_saver("")], undone), "Observed")
   })
 }

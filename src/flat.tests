@@ -1,0 +1,108 @@
+// Writes what the two services say about a flat, in which a test chooses the rules. Both have Lamp,
+// Plug, Motion and Away, with the same addresses. A change or an order is written as "lamp on".
+
+table Fixture | entity_id: Str         | title: Str | address: Str {
+  lamp        | "light.lamp"           | "Lamp"     | "001788000001"
+  plug        | "switch.plug"          | "Plug"     | "001788000002"
+  motion      | "binary_sensor.motion" | "Motion"   | "001788000003"
+  away        | "switch.away"          | "Away"     | "001788000004"
+}
+
+fn parse(words: Str) -> (Fixture, Str) {
+  (name, some(rest)) = words.cut(' ') else panic("expected a device and a state")
+  (Fixture.from_name(name) else panic("expected one of the flat's devices"), rest)
+}
+
+// Puts the values in place of $0, $1 and so on.
+pub fn fill(template: Str, values: [Str]) -> Text {
+  var text: Text = template
+  for at, value in values { text = text.replace("${at}", value) }
+  text
+}
+
+fn list(items: [Text]) -> Text { "[{items.join(",")}]" }
+
+// ## Home Assistant
+
+pub data Automation { name: Text, config: Text }
+
+pub fn Automation.id(self) -> Text { @name.lower_ascii().replace(" ", "_") }
+
+pub fn automation(name: Str, change: Str, order: Str, conditions: Str = "") -> Automation {
+  (watched, state) = parse(change)
+  (target, command) = parse(order)
+  template = `
+    {"triggers": [{"trigger": "state", "entity_id": "$0", "to": "$1"}],
+     "actions": [{"action": "homeassistant.turn_$2", "target": {"entity_id": "$3"}}],
+     "conditions": [$4]}
+    `
+  config = fill(template, [watched.entity_id, state, command, target.entity_id, conditions])
+  Automation { name, config }
+}
+
+pub fn entities(automations: [Automation]) -> Text {
+  template = `{"entity_id": "$0", "state": "on", "attributes": {"friendly_name": "$1", "id": "$2"}}`
+  list(
+    Fixture.all.map(each => fill(template, [each.entity_id, each.title, ""]))
+      + automations.map(each => fill(template, ["automation.{each.id()}", each.name, each.id()]))
+  )
+}
+
+pub fn hardware() -> Text {
+  template = `{"entity_id": "$0", "connections": [["mac", "$1"]]}`
+  list(Fixture.all.map(each => fill(template, [each.entity_id, each.address])))
+}
+
+// Takes events such as "lamp on 12:00:00". Before its first event, a device was the other way.
+pub fn histories(events: [Str]) -> Map<Text, Text> {
+  template = `{"state": "$0", "last_changed": "2027-02-28T$1+00:00"}`
+  var records = Map<Text, List<Text>>()
+  for event in events {
+    (fixture, rest) = parse(event)
+    (state, some(clock)) = rest.cut(' ') else panic("expected a state and a time")
+    before = fill(template, [if state == "on" { "off" } else { "on" }, "09:00:00"])
+    records.get_or_insert(fixture.entity_id, [before]).push(fill(template, [state, clock]))
+  }
+
+  Map.of_pairs(records.map((entity_id, of_device) => (entity_id, "[{list(of_device)}]")))
+}
+
+// ## openHAB
+
+pub fn rule(name: Str, change: Str, order: Str, conditions: Str = "") -> Text {
+  (watched, state) = parse(change)
+  (target, command) = parse(order)
+  template = `
+    {"uid": "$0", "name": "$0",
+     "triggers": [{"type": "core.ItemStateChangeTrigger",
+                   "configuration": {"itemName": "$1", "state": "$2"}}],
+     "actions": [{"type": "core.ItemCommandAction",
+                  "configuration": {"itemName": "$3", "command": "$4"}}],
+     "conditions": [$5]}
+    `
+  fill(template, [
+    name,
+    watched.title,
+    state.upper_ascii(),
+    target.title,
+    command.upper_ascii(),
+    conditions,
+  ])
+}
+
+pub fn hours(from: Str, to: Str) -> Text {
+  template =
+    `{"type": "core.TimeOfDayCondition", "configuration": {"startTime": "$0", "endTime": "$1"}}`
+  fill(template, [from, to])
+}
+
+pub fn things() -> Text {
+  template =
+    `{"properties": {"macAddress": "$0"}, "channels": [{"uid": "$1", "linkedItems": ["$1"]}]}`
+  list(Fixture.all.map(each => fill(template, [each.address, each.title])))
+}
+
+pub fn items() -> Text {
+  template = `{"name": "$0", "type": "Dimmer", "stateDescription": {"readOnly": $1}}`
+  list(Fixture.all.map(each => fill(template, [each.title, "{each is :motion}"])))
+}
