@@ -263,3 +263,65 @@ test "a rule that undoes another is a conflict, if their hours overlap" {
     expect has_one_conflict(run_in_flat([evening], [day_saver("")], undone), "Observed")
   })
 }
+
+const at_night = `
+  {"condition": "or", "conditions": [{"condition": "time", "after": "22:00"},
+                                     {"condition": "time", "before": "06:00"}]}
+  `
+const office_hours = `{"condition": "time", "after": "09:00", "before": "17:00"}`
+const after_sunset = `{"condition": "sun", "after": "sunset"}`
+
+fn joined(kind: Str, conditions: [Str]) -> Text {
+  flat.fill(`{"condition": "$0", "conditions": [$1]}`, [kind, conditions.join(",")])
+}
+
+test "a night rule and a day rule don't conflict" {
+  night = night_light(each(copy at_night, joined("not", [office_hours])))
+  in_flat(() => {
+    expect is_all_clear(run_in_flat([night], [day_saver(flat.hours("09:00", "17:00"))]))
+  })
+}
+
+test "a day rule that begins a minute before the night ends is a conflict" {
+  in_flat(() => {
+    run = run_in_flat([night_light(at_night)], [day_saver(flat.hours("05:59", "17:00"))])
+    expect has_one_conflict(run, "Possible") and not run.stdout.contains("couldn't be checked")
+    expect is_all_clear(
+      run_in_flat([night_light(at_night)], [day_saver(flat.hours("06:00", "17:00"))])
+    )
+  })
+}
+
+test "a `not` holds when none of its conditions does" {
+  weekend = `{"condition": "time", "weekday": ["sat", "sun"]}`
+  weeknights = night_light(joined("not", [weekend, office_hours]))
+  on_days = `{"type": "timer.DayOfWeekCondition", "configuration": {"days": [$0]}}`
+  in_flat(() => {
+    expect is_all_clear(
+      run_in_flat([weeknights], [day_saver(flat.fill(on_days, [`"SAT", "SUN"`]))])
+    )
+    run = run_in_flat([weeknights], [day_saver(flat.fill(on_days, [`"FRI"`]))])
+    expect has_one_conflict(run, "Possible")
+  })
+}
+
+const undone_at_dusk: [Str] = ["motion on 16:30:00", "lamp on 16:30:01", "lamp off 16:30:02"]
+
+fn is_left_in_doubt(run: CommandResult) -> Bool {
+  doubt = `The Home Assistant rule "Night light" and the openHAB rule "Day saver" conflict over `
+    + `"Lamp" if their times overlap.`
+  run.exit_code == 0
+    and run.stdout.contains("in what could be checked.\n\nWhat couldn't be checked:\n")
+    and run.stdout.count(doubt) == 1
+    and not run.stdout.contains("Suggestion")
+}
+
+test "only the history can show that sunset falls within a day rule's hours" {
+  dusk = night_light(after_sunset)
+  by_day = day_saver(flat.hours("09:00", "17:00"))
+  in_flat(() => {
+    expect is_left_in_doubt(run_in_flat([dusk], [by_day]))
+    expect has_one_conflict(run_in_flat([dusk], [by_day], undone_at_dusk), "Observed")
+    expect has_one_conflict(run_in_flat([dusk], [day_saver("")]), "Possible")
+  })
+}
