@@ -88,3 +88,62 @@ test "an automation that can't be seen is all gap" {
   expect shorthand.describe(rule_from(none)) == "-> [automation.first]"
   expect part("use_blueprint", `{"path": "motion.yaml"}`) == "-> [motion.yaml]"
 }
+
+// ## Times that are joined by `and`, `or` and `not`
+
+type Hour = Int where 0 <= it < 24
+type Join = all_of | any_of | none_of
+type Spelling = long | short
+
+type Times =
+  | time(after: Hour?, before: Hour?, days: List<Weekday>?)
+  | joined(Join, Spelling, List<Times>)
+
+fn Times.json(self) -> Text {
+  match self {
+    :time(after, before, days) => {
+      var members: List<Text> = [`"condition": "time"`]
+      if after is some(hour) { members.push("\"after\": \"{hour.zero_pad(2)}:00\"") }
+      if before is some(hour) { members.push("\"before\": \"{hour.zero_pad(2)}:00\"") }
+      if days is some(listed) {
+        members.push("\"weekday\": {json.encode(listed.map(day => copy day.name))}")
+      }
+
+      "\{{members.join(", ")}\}"
+    }
+    :joined(join, spelling, parts) => {
+      word = ["and", "or", "not"][Int(join)]
+      list = "[{parts.map(each => each.json()).join(", ")}]"
+      match spelling {
+        :long => "\{\"condition\": \"{word}\", \"conditions\": {list}\}"
+        :short => "\{\"{word}\": {list}\}"
+      }
+    }
+  }
+}
+
+// What Home Assistant would answer.
+fn Times.holds(self, day: Weekday, hour: Hour) -> Bool {
+  match self {
+    :time(after, before, days) => {
+      (from, to) = (after else 0, before else 0)
+      in_hours = if from < to { from <= hour < to } else { hour >= from or hour < to }
+      in_hours and (days?.has(day) else true)
+    }
+    :joined(:all_of, _, parts) => parts.all(each => each.holds(day, hour))
+    :joined(:any_of, _, parts) => parts.any(each => each.holds(day, hour))
+    :joined(:none_of, _, parts) => not parts.any(each => each.holds(day, hour))
+  }
+}
+
+test "however hours and weekdays are joined, the window is when they hold" (times: Times) {
+  rule = rule_from("\{\"conditions\": {times.json()}\}")
+  expect rule.gaps.is_empty()
+  for day in Weekday.all {
+    for hour in 0..24 {
+      start = (Int(day) * 24 + hour) * 3600
+      expect rule.window.has(start) == times.holds(day, hour)
+      expect rule.window.has(start + 3599) == times.holds(day, hour)
+    }
+  }
+}

@@ -325,3 +325,58 @@ test "only the history can show that sunset falls within a day rule's hours" {
     expect has_one_conflict(run_in_flat([dusk], [day_saver("")]), "Possible")
   })
 }
+
+const is_away = `{"condition": "state", "entity_id": "switch.away", "state": "on"}`
+const on_holidays = `{"type": "ephemeris.HolidayCondition", "configuration": {}}`
+
+const unreadable_times: [Str] = [
+  after_sunset,
+  `{"condition": "state", "entity_id": "sun.sun", "state": "below_horizon"}`,
+  `{"condition": "numeric_state", "entity_id": "sun.sun", "attribute": "elevation", "below": 4}`,
+  `{"condition": "time", "after": "input_datetime.bed"}`,
+  `{"condition": "time", "before": "sensor.dawn", "weekday": "sun"}`,
+  `{"or": [{"condition": "time", "after": "22:00"}, "{{ x }}"]}`,
+]
+
+test "no time that can't be read is taken to overlap another, however it's nested" {
+  time = each(unreadable_times)
+  nestings: List<Text> = [
+    time,
+    joined("not", [time]),
+    joined("and", [is_away, time]),
+    joined("or", [is_away, joined("and", [time, office_hours])]),
+  ]
+  in_flat(() => {
+    for nested in nestings {
+      for theirs in [flat.hours("09:00", "17:00"), copy on_holidays] {
+        expect is_left_in_doubt(run_in_flat([night_light(nested)], [day_saver(theirs)]))
+      }
+
+      expect has_one_conflict(run_in_flat([night_light(nested)], [day_saver("")]), "Possible")
+    }
+  })
+}
+
+test "a time that shares an `or` or a `not` with another condition isn't guessed at" {
+  mixed = night_light(joined(each("or", "not"), [office_hours, is_away]))
+  in_flat(() => {
+    expect is_left_in_doubt(run_in_flat([mixed], [day_saver(flat.hours("09:00", "17:00"))]))
+  })
+}
+
+test "openHAB's calendar isn't guessed at" {
+  calendar = on_holidays.replace("Holiday", each("Holiday", "Weekday", "Weekend", "Dayset"))
+  in_flat(() => {
+    expect is_left_in_doubt(run_in_flat([night_light(at_night)], [day_saver(calendar)]))
+    expect has_one_conflict(run_in_flat([night_light("")], [day_saver(calendar)]), "Possible")
+  })
+}
+
+test "a condition that can't be read, but isn't a time, still allows a conflict" {
+  unknown =
+    night_light(each(`"{{ x }}"`, joined("or", [is_away, is_away]), joined("not", [is_away])))
+  in_flat(() => {
+    run = run_in_flat([unknown], [day_saver(flat.hours("09:00", "17:00"))])
+    expect has_one_conflict(run, "Possible")
+  })
+}
