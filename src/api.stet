@@ -14,6 +14,19 @@ pub fn patient(client: web.Client) -> web.Client {
 // is room for about two million changes.
 const max_body = 128 << 20
 
+fn fetch(client: web.Client, path: Url) -> web.Response {
+  client.request(path, web.Request { max_body, decompress: true })
+}
+
 pub fn get<T: Json + Owned>(client: web.Client, path: Url) -> T {
-  client.request(path, web.Request { max_body, decompress: true }).parse_json<T>()
+  fetch(client, path).parse_json<T>()
+}
+
+// For JSON that may nest deeper than the 100 levels that `get` reads.
+pub fn get_tree(client: web.Client, path: Url) -> json.Tree {
+  response = fetch(client, path)
+  deepest = json.Options { max_depth: Int.max_value() }
+  json.parse_with(response.full_body(), deepest).tree() catch json.Error(e) {
+    fail response.body_error("{e}", :invalid)
+  }
 }

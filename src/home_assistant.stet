@@ -112,7 +112,7 @@ fn HomeAssistant.definitions(self, entities: [Entity]) -> List<Definition> {
 
 fn HomeAssistant.config_of(self, entity: Entity) -> Tree? {
   id = try entity.attributes.at("id").as_text()
-  api.get<Tree>(
+  api.get_tree(
     @client,
     "/api/config/{domain(entity.entity_id)}/config/{id}",
   ) catch error.Error { cause: :missing, .. } {

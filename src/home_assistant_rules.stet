@@ -5,7 +5,7 @@ import ./devices { Device }
 import ./drafts { Directory, Draft }
 import ./home_assistant { Definition, Hardware, Snapshot, domain }
 import ./rules { Command, Rule, State }
-import ./week { Weekday }
+import ./week { Weekday, Window }
 
 pub fn read(snapshot: Snapshot, devices: [Device]) -> List<Rule> {
   directory = Directory(:home_assistant, devices, snapshot.groups())
@@ -88,11 +88,10 @@ fn states_after(device_event: Str) -> List<State>? {
 // ## Conditions
 
 fn read_condition(edit draft: Draft, condition: Node, snapshot: Snapshot) {
-  kind = condition.at("condition").as_text() else "template"
+  kind = kind_of(condition)
   match kind {
-    "and" => for part in enabled(condition.at("conditions")) {
-      read_condition(edit draft, part, snapshot)
-    }
+    "and" => for part in parts_of(condition) { read_condition(edit draft, part, snapshot) }
+    "or" | "not" if window_of(condition) is some(window) => draft.restrict(window)
     "state"
         if not condition.at("attribute").has_value()
           and condition.at("match").as_text() != "any" => {
@@ -102,7 +101,10 @@ fn read_condition(edit draft: Draft, condition: Node, snapshot: Snapshot) {
         if condition.at("for").has_value() { draft.skip(:condition, id) }
       }
     }
-    "time" => read_time_condition(edit draft, condition)
+    "time" => {
+      draft.restrict(weekdays(condition))
+      draft.restrict(hours(condition) else return draft.skip(:condition, kind))
+    }
     "device" => {
       question = condition.at("type").as_text() else kind
       id = entity_of_device(condition, snapshot) else return draft.skip(:condition, question)
@@ -113,17 +115,45 @@ fn read_condition(edit draft: Draft, condition: Node, snapshot: Snapshot) {
   }
 }
 
-fn read_time_condition(edit draft: Draft, condition: Node) {
-  if condition.at("weekday").has_value() {
-    days = texts(condition.at("weekday")).filter_map(day => Weekday.from_name(day))
-    draft.restrict(week.on_days(days))
+const joins: [Str] = ["and", "or", "not"]
+
+// {"or": [...]} is short for {"condition": "or", "conditions": [...]}.
+fn kind_of(condition: Node) -> Str {
+  condition.at("condition").as_text()
+    else joins.first_where(join => condition.at(join).has_value())
+    else "template"
+}
+
+fn parts_of(condition: Node) -> List<Node> {
+  enabled(either(condition, "conditions", kind_of(condition)))
+}
+
+// Returns when a condition holds, if it has nothing in it but hours and weekdays.
+fn window_of(condition: Node) -> Window? {
+  kind = kind_of(condition)
+  if kind == "time" { return weekdays(condition).overlap(try hours(condition)) }
+  if not joins.has(kind) { return none }
+
+  // A `not` holds when none of its parts does, and an `or` holds the rest of the time.
+  var window = week.always()
+  for part in parts_of(condition) {
+    times = try window_of(part)
+    window = window.overlap(if kind == "and" { times } else { times.complement() })
   }
 
-  // A missing end is midnight.
-  from = if condition.at("after").has_value() { clock(condition.at("after")) } else { 0 }
-  to = if condition.at("before").has_value() { clock(condition.at("before")) } else { 0 }
-  (some(start), some(end)) = (from, to) else return draft.skip(:condition, "time")
-  draft.restrict(week.daily(start, end))
+  if kind == "or" { window.complement() } else { window }
+}
+
+fn weekdays(time: Node) -> Window {
+  if not time.at("weekday").has_value() { return week.always() }
+  week.on_days(texts(time.at("weekday")).filter_map(day => Weekday.from_name(day)))
+}
+
+// A missing end is midnight.
+fn hours(time: Node) -> Window? {
+  from = if time.at("after").has_value() { try clock(time.at("after")) } else { 0 }
+  to = if time.at("before").has_value() { try clock(time.at("before")) } else { 0 }
+  week.daily(from, to)
 }
 
 table state_asked_for(device_condition: Str) -> State? {

@@ -68,6 +68,14 @@ test "a time condition is a window" {
   expect rule_from(`{"condition": {"condition": "time", "before": "06:00"}}`).window.has(21_599)
 }
 
+test "a disabled condition is no part of an `or`" {
+  rule = rule_from(`
+    {"condition": {"or": [{"condition": "time", "before": "06:00"},
+                          {"condition": "sun", "enabled": false}]}}
+    `)
+  expect rule.gaps.is_empty() and rule.window.has(21_599) and not rule.window.has(21_600)
+}
+
 test action {
   `{"action": "light.turn_on", "target": {"entity_id": "light.downstairs"}}` => "-> a+ b+"
   `{"service": "light.toggle", "entity_id": "light.hall, light.porch"}` => "-> a~ b~"

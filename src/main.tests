@@ -305,6 +305,15 @@ test "a `not` holds when none of its conditions does" {
   })
 }
 
+test "times may be nested to any depth" {
+  nested = `{"condition": "not", "conditions": [`.repeat(501) + office_hours + "]}".repeat(501)
+  in_flat(() => {
+    expect is_all_clear(
+      run_in_flat([night_light(nested)], [day_saver(flat.hours("09:00", "17:00"))])
+    )
+  })
+}
+
 const undone_at_dusk: [Str] = ["motion on 16:30:00", "lamp on 16:30:01", "lamp off 16:30:02"]
 
 fn is_left_in_doubt(run: CommandResult) -> Bool {

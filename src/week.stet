@@ -63,6 +63,21 @@ pub fn Window.overlap(self, other: Window) -> Window {
   Window { spans }
 }
 
+// The times that aren't in the window.
+pub fn Window.complement(self) -> Window {
+  claim every second: WeekSecond { result.has(second) != @has(second) }
+
+  var rest = always()
+  for span in @spans {
+    var around = List<Span>()
+    if span.from > 0 { around.push(Span { from: 0, to: span.from }) }
+    if span.to < seconds_per_week { around.push(Span { from: span.to, to: seconds_per_week }) }
+    rest = rest.overlap(Window { spans: around })
+  }
+
+  rest
+}
+
 // The same window, moved later by `offset`, which may be negative.
 pub fn Window.shifted(self, offset: Duration) -> Window {
   seconds = offset.seconds().floor_mod(seconds_per_week)
