@@ -1,17 +1,13 @@
 # Notes
 
 ## Open questions
-- **Which two services?** SPEC.md doesn't say. We chose Home Assistant and openHAB, since each has
-  devices, groups, scenes, rules and a history behind a REST API and a token. The calls and
-  formats were written from memory of those APIs, and need a first try on real hubs.
-- **What is a step in a history?** openHAB doesn't record when a rule ran, so a step is a device
-  changing state. Someone who flicks a switch in just the pattern of a loop looks like that loop.
-- **May a conflict be reported if a condition can't be read?** We say yes, and say so in that step,
-  even though the condition, such as "after sunset", might keep the two rules apart.
+- **Is a time-of-day trigger a time limit?** We say yes. So "at 12:00, turn the lamp on" and "after
+  sunset, turn it off again" are only reported as a conflict if the history shows it.
 
 ## What must always hold
 1. Two devices are treated as one only if they share an identifier, never because of their names.
-2. Rules whose time windows can't overlap are never reported as a conflict.
+2. Rules whose time windows can't overlap are never reported as a conflict. Where the windows can't
+   be read, only the history can show that they overlap.
 3. A loop is called observed only if the history shows every step, in order.
 4. Disabling the suggested rule breaks the chain that it was suggested for.
 5. A home is never called fine on the strength of something that couldn't be read.
@@ -44,11 +40,16 @@
   the same change or the same time of day. Either they race, or one undoes the order that set it off.
 - A conflict isn't reported if it only follows from a race further up, or if all of its rules are in
   one loop. The same rules acting on several devices are one problem.
+- A condition that can't be read allows a loop, and allows a conflict unless it's a time limit. The
+  step's sentence mentions it. A template is never taken for a time limit, and nor is a window that
+  covers the whole week.
 - Problems within one service are reported too. Observed ones come first, and then those across both.
 - The suggested rule is the one in the most problems, then the one with the fewest orders, and then
   the latest in the chain.
 
 ### History
+- A step is a device changing state, since openHAB doesn't record when a rule ran. Someone who flicks
+  a switch in just the pattern of a loop looks like that loop.
 - Each step has to be later than the one before and within 10 seconds of when it's due, at a time
   when the rules may run. A loop may be seen from any of its steps.
 - A device's changes come from Home Assistant, or from openHAB if Home Assistant shows none. The two

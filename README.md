@@ -36,11 +36,18 @@ couldn't be read or the output was lost.
 ## What it understands
 It follows devices that are on or off: lights, switches, fans and two-state sensors.
 - **Triggers:** a device or a group changing, perhaps for some time, and a time of day.
-- **Conditions:** a device being on or off, hours of the day and days of the week.
+- **Conditions:** a device being on or off, hours of the day and days of the week. Hours and days may
+  be joined by `and`, `or` and `not`.
 - **Actions:** turning on, turning off and toggling devices, groups and areas, scenes, and delays.
 
 Other parts of a rule, such as scripts, templates, blueprints, branches and the sun, are listed at
 the end of the report under "What couldn't be checked". NOTES.md has the finer rules.
+
+Some time limits can't be read: the sun (also as the state of `sun.sun`), a time taken from an entity,
+openHAB's ephemeris conditions, and a time that shares an `or` or `not` with another kind of
+condition. If one of a conflict's rules has such a limit, and another has any time limit, it's only
+reported if the history shows every step. Otherwise it gets one line under "What couldn't be
+checked", and doesn't affect the count, the suggestions or the exit code.
 
 ## What's proved, and what's only tested
 | Proved | Only tested |

@@ -1,6 +1,6 @@
 // Finds rules that give one device opposite orders at the same moment, for the same cause.
 import ./chains { Budget, Chain }
-import ./rules { DeviceState, Step }
+import ./rules { DeviceId, DeviceState, Step }
 import ./week { WeekSecond }
 
 // Orders that land this close together look like a flicker. Further apart, they look like a timer.
@@ -21,6 +21,9 @@ spec fn can_run_together(a: Step, b: Step) -> Bool {
 }
 
 pub fn Conflict.is_race(self) -> Bool { not @first.steps[0].is_same(@second.steps[0]) }
+
+// The device that gets the opposite orders.
+pub fn Conflict.device(self) -> DeviceId { @first.last().effect.device }
 
 // Each step once, with `first`'s before `second`'s.
 pub fn Conflict.steps(self) -> List<Step> {

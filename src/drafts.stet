@@ -87,6 +87,9 @@ pub fn Draft.need(edit self, key: Str, state: State?) {
 
 pub fn Draft.restrict(edit self, window: Window) { @rule.window = @rule.window.overlap(window) }
 
+// The rule only runs at certain times, but there's no telling which.
+pub fn Draft.restrict_to_unread_times(edit self) { @rule.has_unread_times = true }
+
 pub fn Draft.wait(edit self, delay: Duration) { @delay += delay }
 
 pub fn Draft.order(edit self, key: Str, command: Command, scene: Str? = none) {

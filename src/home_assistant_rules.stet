@@ -32,6 +32,7 @@ fn read_automation(edit draft: Draft, config: Node, snapshot: Snapshot) {
 
   for condition in enabled(either(config, "conditions", "condition")) {
     read_condition(edit draft, condition, snapshot)
+    if hides_a_time(condition) { draft.restrict_to_unread_times() }
   }
 
   for action in enabled(either(config, "actions", "action")) {
@@ -142,6 +143,18 @@ fn window_of(condition: Node) -> Window? {
   }
 
   if kind == "or" { window.complement() } else { window }
+}
+
+// Whether a condition depends on the time in a way that can't be made a window.
+fn hides_a_time(condition: Node) -> Bool {
+  if kind_of(condition) == "and" { return parts_of(condition).any(part => hides_a_time(part)) }
+  mentions_a_time(condition) and window_of(condition) is none
+}
+
+fn mentions_a_time(condition: Node) -> Bool {
+  kind_of(condition) is "time" | "sun"
+    or entity_ids(condition.at("entity_id")).has("sun.sun")
+    or parts_of(condition).any(part => mentions_a_time(part))
 }
 
 fn weekdays(time: Node) -> Window {

@@ -95,9 +95,12 @@ fn run(history_length: Duration) -> u8 {
   search = problems.search(home.rules)
   var report = Report { home, search, history: History(home.zone), history_length }
   add_history(edit report, services, now)
-  io.write_stdout(report.text()) catch e { fail Failure.no_report("can't print the report: {e}") }
+  verdict = report.verdict()
+  io.write_stdout(report.text(verdict)) catch e {
+    fail Failure.no_report("can't print the report: {e}")
+  }
 
-  if report.search.problems.is_empty() { 0 } else { 1 }
+  if verdict.reported.is_empty() { 0 } else { 1 }
 }
 
 fn main() -> u8 {

@@ -66,7 +66,13 @@ fn read_condition(edit draft: Draft, condition: Module, clock_shift: Duration) {
     draft.restrict(times.shifted(clock_shift))
   } else {
     draft.skip(:condition, condition.module_type)
+    if is_about_time(condition) { draft.restrict_to_unread_times() }
   }
+}
+
+fn is_about_time(condition: Module) -> Bool {
+  condition.module_type == "core.TimeOfDayCondition"
+    or condition.module_type.starts_with("ephemeris.")
 }
 
 fn needed_state(condition: Module) -> State? {

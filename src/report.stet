@@ -7,6 +7,7 @@ import ./history { History, Sighting }
 import ./home { Home }
 import ./problems { Finding, Problem, Search }
 import ./rules { Cause, DeviceId }
+import ./verdict { Entry, Verdict }
 import ./wording { listed, quoted }
 
 // `history_failures` has the reason for each service whose history couldn't be read.
@@ -18,18 +19,21 @@ pub data Report {
   history_failures: List<(Service, Text)> = [],
 }
 
-pub fn Report.text(self) -> Text {
-  caveats = @caveats()
-  var paragraphs: List<Text> = ["{@inventory()}\n{@verdict(is_complete: caveats.is_empty())}"]
+pub fn Report.verdict(self) -> Verdict { Verdict(@search.problems, @history) }
+
+pub fn Report.text(self, verdict: Verdict) -> Text {
+  caveats = verdict.doubtful.map(problem => @doubt(problem)) + @caveats()
+  reported = verdict.reported.map(entry => entry.problem)
+  var paragraphs: List<Text> = [
+    "{@inventory()}\n{summary(reported, is_complete: caveats.is_empty())}",
+  ]
 
   // What was seen to happen matters most, and then what neither service could have shown.
-  adviser = Adviser(@search.problems)
-  ranked = @search.problems
-    .map(problem => (problem, @history.sighting(problem)))
-    .sorted_by(((problem, sighting)) => (sighting is none, @services_in(problem).size < 2))
-  for at, (problem, sighting) in ranked {
-    paragraphs.push(@explanation(at + 1, problem, sighting, adviser))
-  }
+  adviser = Adviser(reported)
+  ranked = verdict.reported.sorted_by(
+    entry => (entry.sighting is none, @services_in(entry.problem).size < 2)
+  )
+  for at, entry in ranked { paragraphs.push(@explanation(at + 1, entry, adviser)) }
 
   if not caveats.is_empty() {
     paragraphs.push(paragraph("What couldn't be checked:", caveats))
@@ -52,9 +56,9 @@ fn Report.inventory(self) -> Text {
   "{counts.join(" ")} They share {shared.with_noun("device", "devices")}."
 }
 
-fn Report.verdict(self, is_complete: Bool) -> Text {
-  loops = @search.problems.count(problem => problem.is_loop())
-  conflicts = @search.problems.size - loops
+fn summary(reported: [Problem], is_complete: Bool) -> Text {
+  loops = reported.count(problem => problem.is_loop())
+  conflicts = reported.size - loops
   if loops + conflicts > 0 {
     "Found {loops.with_noun("loop", "loops")} and {conflicts.with_noun("conflict", "conflicts")}."
   } else if is_complete {
@@ -68,14 +72,8 @@ fn Report.services_in(self, problem: Problem) -> List<Service> {
   Service.all.filter(service => problem.rule_ids.any(id => @home.rules[id].service == service))
 }
 
-fn Report.explanation(
-  self,
-  number: Int,
-  problem: Problem,
-  sighting: Sighting?,
-  adviser: Adviser,
-) -> Text {
-  finding = if sighting is some(seen) { seen.finding } else { problem.findings[0] }
+fn Report.explanation(self, number: Int, entry: Entry, adviser: Adviser) -> Text {
+  (problem, sighting, finding) = (entry.problem, entry.sighting, entry.finding())
   status = if sighting is none { "Possible" } else { "Observed" }
   kind = if problem.is_loop() { "loop" } else { "conflict" }
   place = if @services_in(problem) is [only] {
@@ -102,7 +100,7 @@ fn Report.explanation(
 
 fn Report.consequence(self, finding: Finding) -> Text {
   :conflict(conflict) = finding else return "That starts the same chain again."
-  device = wording.device(@home, conflict.first.last().effect.device)
+  device = wording.device(@home, conflict.device())
   if conflict.is_race() {
     "So {device} is told to turn on and off at the same moment."
   } else {
@@ -152,7 +150,18 @@ fn suggestion(problem: Problem, adviser: Adviser) -> Text {
   "{sentence} It's also part of {others.with_noun("other problem", "other problems")}."
 }
 
-// Everything that could be hiding a problem.
+fn Report.doubt(self, problem: Problem) -> Text {
+  names = listed(problem.rule_ids.map(id => wording.rule(@home.rules[id])))
+  contested = Set.of(problem.findings.filter_map(finding => {
+    :conflict(conflict) = finding else return none
+    conflict.device()
+  }))
+
+  over = wording.some_of(contested.map(id => wording.device(@home, id)))
+  "{names[..1].upper_ascii()}{names[1..]} conflict over {over} if their times overlap."
+}
+
+// Everything else that could be hiding a problem.
 fn Report.caveats(self) -> List<Text> {
   var lines = List<Text>()
   if @search.max_steps < problems.longest_chain {

@@ -27,6 +27,8 @@ fn report_on(lines: [Str]) -> Report {
   }
 }
 
+fn Report.printed(self) -> Text { @text(@verdict()) }
+
 // The device is off at first, and then changes each second.
 fn flips(count: Int) -> List<Sample> {
   List.filled_by(count + 1, at => Sample {
@@ -38,7 +40,7 @@ fn flips(count: Int) -> List<Sample> {
 test "an observed loop is told step by step" {
   var report = report_on(["a+ if b- 22..6 -> a-", "a- -> 2s a~"])
   report.history.record(0, flips(3))
-  expect report.text() == """
+  expect report.printed() == """
     Home Assistant has 4 on/off devices and 1 enabled rule. openHAB has 3 on/off devices and 1 enabled rule. They share 1 device.
     Found 1 loop and 0 conflicts.
 
@@ -58,18 +60,18 @@ test "an observed loop is told step by step" {
 
 test "a history that shows nothing is told apart from no history" {
   var report = report_on(["a+ -> a-", "a- -> a+"])
-  expect report.text().contains(`No history could be found for "Lamp"`)
+  expect report.printed().contains(`No history could be found for "Lamp"`)
 
   report.history.record(0, flips(2))
-  expect report.text().contains("1. Possible loop across both services")
-  expect report.text()
+  expect report.printed().contains("1. Possible loop across both services")
+  expect report.printed()
     .contains("The history of the last 24 hours doesn't show every step in order.")
 }
 
 test "observed problems come first, and then those across both services" {
   var report = report_on(["c~ -> c~", "@22 -> b+ e+", "@22 -> b- e-", "a~ -> a~"])
   report.history.record(0, flips(3))
-  text = report.text()
+  text = report.printed()
   expect text.lines().filter(line => line.get(1) == '.') == [
     "1. Observed loop within openHAB",
     "2. Possible conflict across both services",
@@ -81,15 +83,22 @@ test "observed problems come first, and then those across both services" {
 }
 
 test "a suggestion says how many other problems its rule is in" {
-  text = report_on(["b+ -> a+", "a+ -> a-", "c+ -> a+"]).text()
+  text = report_on(["b+ -> a+", "a+ -> a-", "c+ -> a+"]).printed()
   expect text.contains(`So the first rule's order to "Lamp" is undone at once.`)
   expect text.count(`"a+ -> a-" ("rule1"). It's also part of 1 other problem.`) == 2
+}
+
+test "a conflict that's left in doubt isn't counted, and doesn't sway a suggestion" {
+  text = report_on(["b+ if 9..17 -> a+ c+", "b+ -> a-", "b+ if sun -> c-"]).printed()
+  expect text.contains("Found 0 loops and 1 conflict.") and not text.contains("\n2.")
+  expect text.contains(`Suggestion: disable the openHAB rule "b+ -> a-" ("rule1").` + "\n")
+  expect text.contains(`"b+ if sun -> c-" conflict over "Fan" if their times overlap.`)
 }
 
 type Blindness = tangle | gap | namesake | double_relay
 
 test "a home isn't simply called fine if something could be hiding a problem" {
-  expect report_on(["b+ -> a+"]).text().ends_with("\nFound no loops or conflicts.\n")
+  expect report_on(["b+ -> a+"]).printed().ends_with("\nFound no loops or conflicts.\n")
 
   var report = report_on(["b+ -> a+"])
   caveat = match each(Blindness.all) {
@@ -111,6 +120,6 @@ test "a home isn't simply called fine if something could be hiding a problem" {
     }
   }
 
-  expect report.text().contains("Found no loops or conflicts in what could be checked.")
-  expect report.text().contains(caveat)
+  expect report.printed().contains("Found no loops or conflicts in what could be checked.")
+  expect report.printed().contains(caveat)
 }

@@ -39,13 +39,15 @@ pub type Part = definition | trigger | condition | action
 // A part of a rule that this program can't interpret.
 pub data Gap { part: Part, what: Text }
 
-// Any one trigger runs the rule, if it's inside `window` and all of `needs` hold.
+// Any one trigger runs the rule, if it's inside `window` and all of `needs` hold. With
+// `has_unread_times`, it only runs in some unknown part of `window`, such as after sunset.
 pub data Rule {
   service: Service,
   key: Text,
   name: Text,
   triggers: List<Trigger> = [],
   window: Window = week.always(),
+  has_unread_times: Bool = false,
   needs: List<DeviceState> = [],
   orders: List<Order> = [],
   gaps: List<Gap> = [],
@@ -69,6 +71,11 @@ pub fn Step.order(self) -> read Order { @rule.orders[@order_index] }
 // When a chain has to begin for this step's rule to run, if the step comes `elapsed` into it.
 pub fn Step.window_for_cause(self, elapsed: Duration) -> Window {
   @rule.window.shifted(-(elapsed + @trigger.hold))
+}
+
+// Whether there are times of the week at which this step can't happen.
+pub fn Step.has_time_limit(self) -> Bool {
+  @rule.has_unread_times or @trigger.cause is :clock(_) or not @rule.window.complement().is_empty()
 }
 
 pub fn Step.is_same(self, other: Step) -> Bool {

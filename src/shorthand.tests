@@ -4,6 +4,7 @@
 //   a+ -> b+ 300s b-          when a turns on, turn b on, and five minutes later off
 //   a+ 60s if c- -> b~        when a has been on for a minute, and c is off, toggle b
 //   @22 if 20..6 -> a-        at 22:00, if it's between 20:00 and 06:00, turn a off
+//   a+ if sun -> b+           when a turns on, at times that couldn't be read, turn b on
 import ./devices
 import ./rules { Cause, DeviceState, Order, Rule, Step, Trigger }
 import ./week
@@ -48,6 +49,8 @@ fn add_trigger(edit rule: Rule, word: Str) {
 fn add_condition(edit rule: Rule, word: Str) {
   if word.cut_text("..") is (from, some(to)) {
     rule.window = week.daily(number(from) * 3600, number(to) * 3600)
+  } else if word == "sun" {
+    rule.has_unread_times = true
   } else {
     rule.needs.push(device_state(word))
   }
