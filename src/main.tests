@@ -389,3 +389,66 @@ test "a condition that can't be read, but isn't a time, still allows a conflict"
     expect has_one_conflict(run, "Possible")
   })
 }
+
+fn dim(conditions: Str = "") -> Text { flat.rule("Dim", "lamp on", "lamp 50", conditions) }
+
+fn saver(conditions: Str = "") -> Automation {
+  flat.automation("Save energy", "lamp on", "lamp off", conditions)
+}
+
+fn has_one_loop(run: CommandResult, status: Str) -> Bool {
+  run.exit_code == 1
+    and run.stdout.contains(
+      "Found 1 loop and 0 conflicts.\n\n1. {status} loop across both services"
+    )
+}
+
+test "a loop is told with the rule that switches its lamp back" {
+  events: [Str] = ["lamp on 12:00:00", "lamp off 12:00:01", "lamp on 12:00:02"]
+  in_flat(() => {
+    run = run_in_flat([saver()], [dim()], events)
+    expect run.exit_code == 1 and run.stdout.lines()[1..].join("\n") == """
+      Found 1 loop and 0 conflicts.
+
+      1. Observed loop across both services
+        When "Lamp" turns on, the Home Assistant rule "Save energy" turns "Lamp" off.
+        When "Lamp" turns on, the openHAB rule "Dim" turns "Lamp" on.
+        That starts the same chain again.
+        "Lamp" is "Lamp" in openHAB, since both have the address 001788000001.
+        The history shows every step, starting on 2027-02-28 (UTC):
+          12:00:00 "Lamp" turns on
+          12:00:01 "Lamp" turns off
+          12:00:02 "Lamp" turns on
+        Suggestion: disable the openHAB rule "Dim" ("Dim").
+      """
+    expect has_one_loop(run_in_flat([saver()], [dim()], events[..2]), "Possible")
+  })
+}
+
+test "there's no loop if the rule that switches the lamp back can't run along with it" {
+  at_home = `
+    {"type": "core.ItemStateCondition",
+     "configuration": {"itemName": "Away", "operator": "=", "state": "OFF"}}
+    `
+  in_flat(() => {
+    expect is_all_clear(run_in_flat([saver(is_away)], [dim(at_home)]))
+    expect is_all_clear(run_in_flat([saver(at_night)], [dim(flat.hours("09:00", "17:00"))]))
+  })
+}
+
+test "a loop through two devices is told with the rules that switch each back" {
+  followers: List<Text> = [
+    flat.rule("Plug follows", "lamp on", "plug on"),
+    flat.rule("Lamp follows", "plug on", "lamp on"),
+  ]
+  savers: List<Automation> = [saver(), flat.automation("Save more", "plug on", "plug off")]
+  in_flat(() => {
+    run = run_in_flat(savers, followers)
+    expect has_one_loop(run, "Possible")
+    for name in ["Plug follows", "Lamp follows", "Save energy", "Save more"] {
+      expect run.stdout.count("rule \"{name}\" turns") == 1
+    }
+
+    expect is_all_clear(run_in_flat([], followers))
+  })
+}
