@@ -107,7 +107,7 @@ fn completes(events: [(Text, Int)], at: Int, lap: [Str]) -> Bool {
   false
 }
 
-test "agrees with trying every choice of events" (flips: Flips) {
+fn events_of(flips: Flips) -> List<(Text, Int)> {
   var events = List<(Text, Int)>(), is_on = [false, false], now = 0
   for (is_b, gap) in flips {
     at = if is_b { 1 } else { 0 }
@@ -116,6 +116,15 @@ test "agrees with trying every choice of events" (flips: Flips) {
     events.push(("{if is_b { "b" } else { "a" }}{if is_on[at] { "+" } else { "-" }}", now))
   }
 
+  events
+}
+
+fn is_seen(lines: [Str], events: [(Text, Int)]) -> Bool {
+  seen(lines, events.map(((change, at)) => "{change}{at}").join(" ")) is not none
+}
+
+test "agrees with trying every choice of events" (flips: Flips) {
+  events = events_of(flips)
   laps: [Str] = ["a+", "b+", "a-", "b-", "a+", "b+", "a-", "b-"]
   var expected = false
   for at, (change, _) in events {
@@ -123,6 +132,28 @@ test "agrees with trying every choice of events" (flips: Flips) {
     if completes(events, at, laps[first + 1..first + 5]) { expected = true }
   }
 
-  expect (seen(ring, events.map(((change, at)) => "{change}{at}").join(" ")) is not none)
-    == expected
+  expect is_seen(ring, events) == expected
+}
+
+// Each device turns the other on, and is then switched back by a rule of its own.
+const relay_race: [Str] = ["a+ -> b+", "b+ -> a+", "a+ -> a-", "b+ -> b-"]
+
+// When `change` happened, of the times that something at `cause` could have made it.
+fn following(events: [(Text, Int)], change: Str, cause: Int) -> List<Int> {
+  events.filter(((what, at)) => what == change and 0 < at - cause <= 10).map(((_, at)) => at)
+}
+
+test "a loop is observed when the orders that switch back follow their causes too" (flips: Flips) {
+  events = events_of(flips)
+  expected = [("a", "b"), ("b", "a")].any(((first, second)) => events.any(((change, start)) => {
+    change == "{first}+" and following(events, "{second}+", start).any(middle => {
+      not following(events, "{second}-", middle).is_empty()
+        and following(events, "{first}+", middle)
+          .any(end => { following(events, "{first}-", start).any(back => back < end) })
+    })
+  }))
+
+  // Changes at the same instant aren't in any order, so they may hide a lap, but never make one.
+  if is_seen(relay_race, events) { expect expected }
+  if expected and flips.all(((_, gap)) => gap > 0) { expect is_seen(relay_race, events) }
 }

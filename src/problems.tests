@@ -1,3 +1,4 @@
+import random
 import ./shorthand
 
 // Returns each problem's kind, and the positions of its rules.
@@ -130,4 +131,128 @@ test "with one rule for each change, a home has a loop exactly when it never set
 ) {
   single = Map.of(relays, relay => ((relay.when, relay.turns_on), relay)).values()
   expect has_loop(single) == can_flicker(single)
+}
+
+// ## Against a model with conditions, delays and any order of ties
+
+type Shift = day | night
+type Verb = on | off | toggle
+data Action { waits: Bool, lamp: Lamp, verb: Verb }
+type Actions = List<Action> where 1 <= it.size <= 2
+data Routine { when: (Lamp, Bool), needs: (Lamp, Bool)?, shift: Shift?, actions: Actions }
+
+fn word(lamp: Lamp, is_on: Bool) -> Text { "{lamp}{if is_on { "+" } else { "-" }}" }
+
+fn Routine.line(self) -> Text {
+  var words: List<Text> = [word(@when.0, @when.1), "if"]
+  if @needs is some((lamp, is_on)) { words.push(word(lamp, is_on)) }
+  if @shift is some(shift) {
+    words.push(if shift is :day { "6..22" } else { "22..6" })
+  }
+
+  words.push(" ->")
+  for action in @actions {
+    if action.waits { words.push("1s") }
+    words.push("{action.lamp}{["+", "-", "~"][Int(action.verb)]}")
+  }
+
+  words.join(" ")
+}
+
+// Most homes that are drawn have no loop, so a test draws many from each seed.
+fn draw_home(edit rng: random.Rng) -> List<Routine> {
+  List.filled_by(2 + rng.below(6), _ => Routine {
+    when: (Lamp.all[rng.below(2) * rng.below(3)], rng.below(3) > 0),
+    needs: if rng.below(4) == 0 {
+      (Lamp.all[2 - rng.below(2) * rng.below(3)], rng.below(2) == 0)
+    } else {
+      none
+    },
+    shift: Shift.all.get(rng.below(8)),
+    actions: List.filled_by(1 + rng.below(4) / 3, _ => Action {
+      waits: rng.below(5) == 0,
+      lamp: Lamp.all[rng.below(2) * rng.below(3)],
+      verb: Verb.all[rng.below(9) / 4],
+    }),
+  })
+}
+
+// A routine that's been set off: in how many seconds it goes on, its position, and the action that
+// it's come to, which is -1 until its condition has been tested.
+type Task = (Int, Int, Int)
+
+data World { is_on: [Bool; 3], tasks: List<Task>, changes_left: Int }
+
+fn World.flip(edit self, lamp: Lamp, routines: [Routine]) {
+  @is_on[Int(lamp)] = not @is_on[Int(lamp)]
+  @changes_left -= 1
+  for at, routine in routines {
+    if routine.when == (lamp, @is_on[Int(lamp)]) { @tasks.push((0, at, -1)) }
+  }
+}
+
+fn World.carry_out(edit self, task: Size, routines: [Routine]) {
+  (due, at, next) = @tasks.remove(task)
+  for edit other in @tasks { other.0 -= due }
+
+  routine = routines[at]
+  if routine.actions.get(next) is some(action) {
+    if action.verb is :toggle or @is_on[Int(action.lamp)] != (action.verb is :on) {
+      @flip(action.lamp, routines)
+    }
+  } else if routine.needs is some((lamp, is_on)) and @is_on[Int(lamp)] != is_on {
+    return
+  }
+
+  if routine.actions.get(next + 1) is some(action) {
+    @tasks.push((if action.waits { 1 } else { 0 }, at, next + 1))
+  }
+
+  @tasks.sort()
+}
+
+// Whether one flick of a switch can be followed by 30 changes.
+fn can_keep_going(home: [Routine]) -> Bool {
+  for shift in Shift.all {
+    routines = home.filter(routine => (routine.shift else shift) == shift)
+    var pending = List<World>(), seen = Set<World>()
+    for bits in 0..8 {
+      for lamp in Lamp.all {
+        is_on = [(bits & 1) != 0, (bits & 2) != 0, (bits & 4) != 0]
+        var world = World { is_on, tasks: [], changes_left: 31 }
+        world.flip(lamp, routines)
+        pending.push(world)
+      }
+    }
+
+    while pending.pop() is some(world) {
+      if world.changes_left == 0 { return true }
+      if not seen.add(world) { continue }
+      for at, task in world.tasks {
+        if task.0 > world.tasks[0].0 { break }
+        var next = world
+        next.carry_out(at, routines)
+        pending.push(next)
+      }
+    }
+  }
+
+  false
+}
+
+fn loops_of(home: [Routine]) -> List<Problem> {
+  lines = home.map(routine => routine.line())
+  search(shorthand.parse(lines.map(text => text[..]))).problems.filter(problem => problem.is_loop())
+}
+
+test "the rules that a loop names are enough to keep it going" (seed: u64) {
+  var rng = random.new(seed)
+  for _ in 0..10 {
+    home = draw_home(edit rng)
+    for problem in loops_of(home) {
+      named = problem.rule_ids.map(id => home[id])
+      stalled = if can_keep_going(named) { [] } else { named.map(routine => routine.line()) }
+      expect stalled.is_empty()
+    }
+  }
 }
