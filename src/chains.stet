@@ -28,9 +28,9 @@ pub fn Wiring.causes(self) -> List<Cause> { @by_cause.keys() }
 pub data Budget { left: Int }
 pub data TooManyChains {}
 
-pub fn Budget.spend(edit self) {
-  if @left <= 0 { fail TooManyChains {} }
-  @left -= 1
+pub fn Budget.spend(edit self, amount: Size = 1) {
+  if @left < amount { fail TooManyChains {} }
+  @left -= amount
 }
 
 // Returns the chains of up to `max_steps` steps that begin with `cause`, shortest first. A chain
