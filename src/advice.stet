@@ -1,5 +1,5 @@
 // Chooses the rule to disable for each problem.
-import ./problems { Problem }
+import ./problems { Finding, Problem }
 import ./rules { RuleId, Step }
 
 pub type Adviser { problem_counts: Map<RuleId, Int> }
@@ -15,10 +15,15 @@ pub fn Adviser.new(all: [Problem]) -> Adviser {
 
 pub fn Adviser.problem_count(self, rule_id: RuleId) -> Int { @problem_counts.get(rule_id) else 0 }
 
-// Returns the step whose rule is best disabled. That's the rule that's in the most problems, then
-// the one that the customer will miss least, as it gives the fewest orders, and then the latest.
-pub fn Adviser.weakest_link(self, problem: Problem) -> Step {
-  problem.findings[0].steps()
+// Returns the step whose rule is best disabled, of those that `told` can't do without. That's the
+// rule that's in the most problems, then the one that the customer will miss least, as it gives the
+// fewest orders, and then the latest.
+pub fn Adviser.weakest_link(self, problem: Problem, told: Finding) -> Step {
+  // The choice doesn't depend on which of a loop's steps it was seen from.
+  needed = rules.ids_in(told.links())
+  first_form = problem.findings.first_where(finding => rules.ids_in(finding.links()) == needed)
+    else panic("what's told is one of the problem's findings")
+  first_form.links()
       .reversed()
       .min_by(step => (-@problem_count(step.rule_id), step.rule.orders.size))
     else panic("a finding has a step")

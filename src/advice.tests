@@ -2,7 +2,7 @@ import ./shorthand
 
 fn suggestions(lines: [Str]) -> List<Text> {
   found = problems.search(shorthand.parse(lines)).problems
-  found.map(problem => Adviser(found).weakest_link(problem).rule.name)
+  found.map(problem => Adviser(found).weakest_link(problem, problem.findings[0]).rule.name)
 }
 
 test "the rule that's in the most problems goes first" {
@@ -13,6 +13,10 @@ test "the rule that's in the most problems goes first" {
 test "next is the rule that does least, and then the one that undoes the other" {
   expect suggestions(["m+ -> a+", "a+ -> a- x+"]) == ["m+ -> a+"]
   expect suggestions(["a+ -> a-", "m+ -> a+"]) == ["a+ -> a-"]
+}
+
+test "a rule that only switches a device back isn't suggested, as another might do that too" {
+  expect suggestions(["a+ -> a+ x+", "a+ -> a-", "a+ -> a-"]).all(name => name == "a+ -> a+ x+")
 }
 
 type Switch = a | b | c
@@ -27,7 +31,7 @@ test "every form of a problem needs the suggested rule" (lines: Lines) {
   found = problems.search(shorthand.parse(texts.map(text => text[..])), work: 5000).problems
   adviser = Adviser(found)
   for problem in found {
-    suggested = adviser.weakest_link(problem).rule.key
+    suggested = adviser.weakest_link(problem, problem.findings[0]).rule.key
     expect problem.findings.all(finding => finding.steps().any(step => step.rule.key == suggested))
   }
 }

@@ -13,14 +13,20 @@ pub type Chain {
 
 pub fn Chain.last(self) -> read Step { @steps.last() else panic("a chain has a step") }
 
-// Every step in the home, by what sets it off.
-pub type Wiring { by_cause: Map<Cause, List<Step>> }
+// Every step in the home, by what sets it off and by the change that it makes.
+pub type Wiring { by_cause: Map<Cause, List<Step>>, by_effect: Map<DeviceState, List<Step>> }
 
 pub fn Wiring.new(home_rules: [Rule]) -> Wiring {
-  Wiring { by_cause: rules.steps_of(home_rules).group_by(step => step.trigger.cause) }
+  steps = rules.steps_of(home_rules)
+  Wiring {
+    by_cause: steps.group_by(step => step.trigger.cause),
+    by_effect: steps.group_by(step => step.effect),
+  }
 }
 
 fn Wiring.steps_from(self, cause: Cause) -> [Step] { @by_cause.get(cause) else [] }
+
+pub fn Wiring.steps_to(self, change: DeviceState) -> [Step] { @by_effect.get(change) else [] }
 
 pub fn Wiring.causes(self) -> List<Cause> { @by_cause.keys() }
 
@@ -73,7 +79,7 @@ fn Wiring.longer(self, chain: Chain, cause: Cause, edit budget: Budget) -> List<
 
 // Returns none if the step can't happen there: its rule's window is closed, one of its conditions
 // is false, or its device is already as it orders, so that nothing changes.
-pub fn Wiring.followed_by(self, chain: Chain, step: Step, edit budget: Budget) -> Chain? {
+fn Wiring.followed_by(self, chain: Chain, step: Step, edit budget: Budget) -> Chain? {
   window = chain.window.overlap(step.window_for_cause(chain.delay))
   if window.is_empty() { return none }
 

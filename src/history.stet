@@ -2,6 +2,7 @@
 import time
 import zone { Zone }
 import ./chains { Chain }
+import ./laps { Lap }
 import ./problems { Finding, Problem }
 import ./rules { Cause, DeviceId, DeviceState, State, Step }
 import ./week { DaySecond, WeekSecond }
@@ -71,7 +72,7 @@ pub data Sighting { finding: Finding, times: List<Moment> }
 pub fn History.sighting(self, problem: Problem) -> Sighting? {
   claim if result is some(seen) {
     problem.findings.has(seen.finding)
-      and if seen.finding is :cycle(chain) { shows(self, chain.cause, chain.steps, seen.times) }
+      and if seen.finding is :cycle(lap) { shows(self, lap.chain.cause, lap.steps, seen.times) }
   }
 
   for finding in problem.findings {
@@ -81,22 +82,28 @@ pub fn History.sighting(self, problem: Problem) -> Sighting? {
   none
 }
 
-// The cause and then every step's change are in the history, each later than the one before.
+// The cause and every step's change are in the history, and each change is later than its own
+// cause.
 spec fn shows(history: History, cause: Cause, steps: [Step], times: [Moment]) -> Bool {
   times.size == steps.size + 1
     and history.times_of(cause).has(times[0])
     and every i in 0..steps.size {
-      history.times_of(:change(steps[i].effect)).has(times[i + 1]) and times[i] < times[i + 1]
+      history.times_of(:change(steps[i].effect)).has(times[i + 1]) and any j in 0..=i {
+        steps[i].trigger.cause == (if j == 0 { cause } else { :change(steps[j - 1].effect) })
+          and times[j] < times[i + 1]
+      }
     }
 }
 
 fn History.latest(self, finding: Finding) -> List<Moment>? {
-  claim if result is some(times) and finding is :cycle(chain) {
-    shows(self, chain.cause, chain.steps, times)
+  claim if result is some(times) and finding is :cycle(lap) {
+    shows(self, lap.chain.cause, lap.steps, times)
   }
 
   match finding {
-    :cycle(chain) => @runs_in_window(chain).last()
+    :cycle(lap) => @runs(lap.chain.cause, lap.steps).last_where(run => {
+      lap.window.has(@week_second(run[0])) and is_switched_back(lap, run)
+    })
     :conflict(conflict) => {
       seconds = @runs_in_window(conflict.second)
       if not conflict.is_race() { return seconds.last() }
@@ -114,23 +121,46 @@ fn History.runs_in_window(self, chain: Chain) -> List<List<Moment>> {
   @runs(chain.cause, chain.steps).filter(run => chain.window.has(@week_second(run[0])))
 }
 
-// For each occurrence of `cause` that all the steps followed, returns its time and theirs.
+// A lap ends by repeating the change that began it, so the step that undoes that has to come first.
+fn is_switched_back(lap: Lap, run: [Moment]) -> Bool {
+  undoing = lap.steps.find_where(step => step.effect == lap.chain.last().effect.opposite())
+    else panic("a lap switches each of its devices back")
+  run[undoing + 1] < run[lap.steps.size]
+}
+
+// For each occurrence of `cause` that all the steps followed, returns its time and theirs. Each
+// step is set off by `cause` or by an earlier step.
 fn History.runs(self, cause: Cause, steps: [Step]) -> List<List<Moment>> {
   claim every run in result { shows(self, cause, steps, run) }
 
-  var runs = List<List<Moment>>()
-  if steps.is_empty() {
-    for start in @times_of(cause) { runs.push([start]) }
-    return runs
+  events = [cause] + steps.map(step => Cause.change(step.effect))
+  sources = List.filled_by(steps.size, at => {
+    events[..=at].find(steps[at].trigger.cause) else panic("a step comes after its cause")
+  })
+
+  // Going backwards, keep just the times of each event from which the rest can follow.
+  var usable = events.map(event => copy @times_of(event))
+  for at, step in reverse steps {
+    usable[sources[at]] =
+      usable[sources[at]].filter(start => { first_after(start, step, usable[at + 1]) is not none })
   }
 
-  rests = @runs(:change(steps[0].effect), steps[1..])
-  for start in @times_of(cause) {
-    due = start + steps[0].delay
-    first_possible = rests.partition_point(rest => rest[0] <= start or rest[0] < due - slack)
-    rest = rests.get(first_possible) else break
-    if start < rest[0] <= due + slack { runs.push([start] + rest) }
-  }
+  usable[0].map(start => {
+    var run: List<Moment> = [start]
+    for at, step in steps {
+      run.push(
+        first_after(run[sources[at]], step, usable[at + 1]) else panic("the rest can follow")
+      )
+    }
 
-  runs
+    run
+  })
+}
+
+// Returns the first of `times` at which a step could have made its change, given when its cause
+// was.
+fn first_after(caused_at: Moment, step: Step, times: [Moment]) -> Moment? {
+  due = caused_at + step.delay
+  time = try times.get(times.partition_point(each => each <= caused_at or each < due - slack))
+  if caused_at < time <= due + slack { time } else { none }
 }

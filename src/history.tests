@@ -1,3 +1,4 @@
+import random
 import tzdata
 import ./shorthand
 
@@ -143,17 +144,48 @@ fn following(events: [(Text, Int)], change: Str, cause: Int) -> List<Int> {
   events.filter(((what, at)) => what == change and 0 < at - cause <= 10).map(((_, at)) => at)
 }
 
-test "a loop is observed when the orders that switch back follow their causes too" (flips: Flips) {
-  events = events_of(flips)
-  expected = [("a", "b"), ("b", "a")].any(((first, second)) => events.any(((change, start)) => {
+fn has_relay_lap(events: [(Text, Int)], first: Str, second: Str) -> Bool {
+  events.any(((change, start)) => {
     change == "{first}+" and following(events, "{second}+", start).any(middle => {
       not following(events, "{second}-", middle).is_empty()
         and following(events, "{first}+", middle)
           .any(end => { following(events, "{first}-", start).any(back => back < end) })
     })
-  }))
+  })
+}
 
-  // Changes at the same instant aren't in any order, so they may hide a lap, but never make one.
-  if is_seen(relay_race, events) { expect expected }
-  if expected and flips.all(((_, gap)) => gap > 0) { expect is_seen(relay_race, events) }
+test "a loop is observed when the orders that switch back follow their causes too" (
+  drawn: Flips,
+  seed: u64,
+) {
+  // Few of the drawn histories are busy enough to hold a lap.
+  var rng = random.new(seed)
+  busy = List.filled_by(8, _ => (rng.below(2) == 0, Gap(1 + rng.below(6))))
+  for flips in [drawn, busy] {
+    events = events_of(flips)
+    expected = has_relay_lap(events, "a", "b") or has_relay_lap(events, "b", "a")
+
+    // Changes at the same instant aren't in any order, so they may hide a lap, but never make one.
+    if is_seen(relay_race, events) { expect expected }
+    if expected and flips.all(((_, gap)) => gap > 0) { expect is_seen(relay_race, events) }
+  }
+}
+
+test "a loop isn't observed if one of its devices is never switched back" {
+  expect seen(relay_race, "b+0 a+1 b-1 b+2") is none
+  expect seen(relay_race, "a+0 b+1 a-2 a+3") is none
+  expect seen(relay_race, "a+0 b+1 a-2 a+3 b-4") == [0, 2, 1, 4, 3]
+}
+
+test "the order that switches a device back has to come when it's due, and before the lap ends" {
+  slow: [Str] = ["a+ -> 20s a+", "a+ -> 18s a-"]
+  expect seen(slow, "a+0 a-18 a+20") == [0, 18, 20]
+  expect seen(slow, "a+0 a-1 a+20") is none
+  expect seen(slow, "a+0 a-1 a+12 a-15") is none
+}
+
+test "what happens outside a helper's window isn't the loop's doing" {
+  night: [Str] = ["a+ -> a+", "a+ if 22..6 -> a-"]
+  expect seen(night, "a+43200 a-43201 a+43202") is none
+  expect seen(night, "a+80000 a-80001 a+80002") is not none
 }

@@ -1,28 +1,36 @@
 // Searches a home's rules for loops and conflicts.
-import ./chains { Budget, Chain, TooManyChains, Wiring }
+import ./chains { Budget, TooManyChains, Wiring }
 import ./conflicts { Conflict }
+import ./laps { Lap }
 import ./rules { Cause, DeviceId, Rule, RuleId, Step }
 
 // Enough for a change to pass through three devices, and back again the other way up.
 pub const longest_chain = 6
 
-// The work allowed for each length of chain, which takes about a second.
+// The work allowed for each length of chain, which takes about a second. As much again is allowed
+// for finding what the loops of that length need.
 const allowance = 2_000_000
 
-pub type Finding = cycle(Chain) | conflict(Conflict)
+pub type Finding = cycle(Lap) | conflict(Conflict)
 
 pub fn Finding.cause(self) -> Cause {
   match self {
-    :cycle(chain) => chain.cause
+    :cycle(lap) => lap.chain.cause
     :conflict(conflict) => conflict.first.cause
   }
 }
 
 pub fn Finding.steps(self) -> List<Step> {
   match self {
-    :cycle(chain) => chain.steps
+    :cycle(lap) => lap.steps
     :conflict(conflict) => conflict.steps()
   }
+}
+
+// The steps that it can't do without. Those that only switch a loop's devices back are left out,
+// since another rule might do that too.
+pub fn Finding.links(self) -> List<Step> {
+  if self is :cycle(lap) { lap.chain.steps } else { @steps() }
 }
 
 // The devices whose changes make up the finding, each once.
@@ -60,13 +68,12 @@ data Found { loops: ByRules, conflicts: ByRules }
 
 // Adds the findings whose longest chain has `length` steps.
 fn Found.add_chains(edit self, wiring: Wiring, length: Int, work: Int) {
-  var budget = Budget { left: work }
+  var budget = Budget { left: work }, lap_budget = Budget { left: work }
   for cause in wiring.causes() {
     from_cause = wiring.chains_from(cause, length, edit budget)
     for chain in from_cause {
-      if chain.steps.size == length and restarts_itself(wiring, chain, edit budget) {
-        file(:cycle(chain), edit @loops)
-      }
+      if chain.steps.size < length { continue }
+      for lap in laps.around(chain, wiring, edit lap_budget) { file(:cycle(lap), edit @loops) }
     }
 
     for conflict in conflicts.among(from_cause, edit budget) {
@@ -78,7 +85,7 @@ fn Found.add_chains(edit self, wiring: Wiring, length: Int, work: Int) {
 }
 
 fn file(take finding: Finding, edit by_rules: ByRules) {
-  rule_ids = Set.of(finding.steps().map(step => step.rule_id)).keys().sorted()
+  rule_ids = rules.ids_in(finding.steps())
   by_rules.get_or_insert(rule_ids, []).push(finding)
 }
 
@@ -89,16 +96,4 @@ fn Found.problems(self) -> List<Problem> {
     is_in_a_loop = loops.any(cycle => rule_ids.all(id => cycle.rule_ids.has(id)))
     if is_in_a_loop { none } else { Problem { rule_ids, findings } }
   })
-}
-
-// Coming back to its cause isn't enough. A chain stops there unless its devices have been switched
-// back and its conditions hold again, so it has to be able to go round a second time.
-fn restarts_itself(wiring: Wiring, chain: Chain, edit budget: Budget) -> Bool {
-  if chain.cause != :change(chain.last().effect) { return false }
-  var twice = chain
-  for step in chain.steps {
-    twice = wiring.followed_by(twice, step, edit budget) else return false
-  }
-
-  true
 }

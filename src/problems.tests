@@ -24,10 +24,11 @@ test "devices that only mirror each other settle down" {
 
 test "a loop can rely on orders that switch its devices back" {
   expect found(["a+ -> b+ a-", "b+ -> a+ b-"]) == ["loop [0, 1]"]
-  expect found(["a+ -> 9s b+", "b+ -> 9s a+", "a+ -> 8s a-", "b+ -> 8s b-"]) == ["loop [0, 1]"]
+  expect found(["a+ -> 9s b+", "b+ -> 9s a+", "a+ -> 8s a-", "b+ -> 8s b-"])
+    == ["loop [0, 1, 2, 3]"]
 
   // Here c is switched back by a rule that's two steps away from the loop.
-  expect found(["a+ -> c-", "c+ -> a+", "c+ -> a-", "a- -> c+"]).has("loop [2, 3]")
+  expect found(["a+ -> c-", "c+ -> a+", "c+ -> a-", "a- -> c+"]) == ["loop [0, 1, 2, 3]"]
 }
 
 test "windows, conditions and guard flags break a loop" {

@@ -94,7 +94,7 @@ fn Report.explanation(self, number: Int, entry: Entry, adviser: Adviser) -> Text
   }
 
   lines.push(if sighting is some(seen) { @evidence(seen) } else { @lack_of_evidence(finding) })
-  lines.push(suggestion(problem, adviser))
+  lines.push(suggestion(problem, finding, adviser))
   paragraph("{number}. {status} {kind} {place}", lines)
 }
 
@@ -142,8 +142,8 @@ fn Report.lack_of_evidence(self, finding: Finding) -> Text {
   "No history could be found for {names}, so there's no telling whether this has happened."
 }
 
-fn suggestion(problem: Problem, adviser: Adviser) -> Text {
-  step = adviser.weakest_link(problem)
+fn suggestion(problem: Problem, told: Finding, adviser: Adviser) -> Text {
+  step = adviser.weakest_link(problem, told)
   sentence = "Suggestion: disable {wording.rule(step.rule)} ({quoted(step.rule.key)})."
   others = adviser.problem_count(step.rule_id) - 1
   if others == 0 { return sentence }

@@ -83,6 +83,11 @@ pub fn Step.is_same(self, other: Step) -> Bool {
     == (other.rule_id, other.trigger, other.order_index, other.effect)
 }
 
+// The rules that the steps belong to, each once and in order.
+pub fn ids_in(steps: [Step]) -> List<RuleId> {
+  Set.of(steps.map(step => step.rule_id)).keys().sorted()
+}
+
 pub fn steps_of(rules: [Rule]) -> List<Step> {
   var steps = List<Step>()
   for rule_id, listed in rules {
