@@ -8,10 +8,11 @@
 1. Two devices are treated as one only if they share an identifier, never because of their names.
 2. Rules whose time windows can't overlap are never reported as a conflict. Where the windows can't
    be read, only the history can show that they overlap.
-3. A loop is called observed only if the history shows every step, in order.
-4. Disabling the suggested rule breaks the chain that it was suggested for.
-5. A home is never called fine on the strength of something that couldn't be read.
-6. Nothing in the customer's home is changed, and each token goes only to its own service.
+3. The rules that a loop's report names are enough to keep it going.
+4. A loop is called observed only if the history shows every step, in order.
+5. Disabling the suggested rule breaks the chain that it was suggested for.
+6. A home is never called fine on the strength of something that couldn't be read.
+7. Nothing in the customer's home is changed, and each token goes only to its own service.
 
 ## Other rules
 ### Devices
@@ -34,8 +35,14 @@
 ### Problems
 - A chain has at most 6 steps, and no rule orders the same state twice in it. In a very tangled home
   the search stops sooner, keeps what it found and says how far it got.
-- A loop has to be able to go round twice, really changing a device at each step. So two devices that
-  only mirror each other aren't one. A slow loop, with delays, is still a loop.
+- A loop's rules have to be able to go round forever by themselves, really changing a device at each
+  step, and their windows have to allow two laps. So two devices that only mirror each other aren't
+  one. A slow loop, with delays, is still a loop.
+- Other rules aren't taken to stop a loop, and nor is an order that takes longer than two laps, or
+  that reaches it through a device that it doesn't need. Orders that are due at one instant are tried
+  in two sequences, so a loop that needs some other is missed, though its race is usually reported.
+- A loop is told once, with as few rules as will do. Of equally few, those that the history shows are
+  named. A rule that could have stood in for one of them may still be in a conflict.
 - A conflict is two different rules giving one device opposite orders within 5 seconds, because of
   the same change or the same time of day. Either they race, or one undoes the order that set it off.
 - A conflict isn't reported if it only follows from a race further up, or if all of its rules are in
@@ -45,13 +52,14 @@
   covers the whole week.
 - Problems within one service are reported too. Observed ones come first, and then those across both.
 - The suggested rule is the one in the most problems, then the one with the fewest orders, and then
-  the latest in the chain.
+  the latest in the chain. It's never one that only switches a loop's device back.
 
 ### History
 - A step is a device changing state, since openHAB doesn't record when a rule ran. Someone who flicks
   a switch in just the pattern of a loop looks like that loop.
-- Each step has to be later than the one before and within 10 seconds of when it's due, at a time
-  when the rules may run. A loop may be seen from any of its steps.
+- Each step has to be later than its own cause and within 10 seconds of when it's due, at a time
+  when the rules may run. A loop may be seen from any step of its chain, and the device that it's seen
+  from has to be switched back before the last step.
 - A device's changes come from Home Assistant, or from openHAB if Home Assistant shows none. The two
   services' clocks are taken to be right.
 - Coming back from being unavailable isn't a change.

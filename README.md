@@ -29,6 +29,7 @@ through a tunnel.
         21:38:15 "Lamp 1" turns on
       Suggestion: disable the openHAB rule "Keep lit" ("rule0").
 
+A loop's steps include those that only switch a device back, or make a condition true again.
 A problem that the history doesn't show is called possible. The exit code is 0 if no problems were
 found, 1 if some were, 2 for a bad option or setting, and 3 if there's no report because a service
 couldn't be read or the output was lost.

@@ -47,6 +47,8 @@ pub data Problem { rule_ids: List<RuleId>, findings: List<Finding> }
 
 pub fn Problem.is_loop(self) -> Bool { @findings[0] is :cycle(_) }
 
+pub fn Problem.is_within(self, rule_ids: [RuleId]) -> Bool { @rule_ids.all(id => rule_ids.has(id)) }
+
 // Every chain of up to `max_steps` steps was followed. Loops come before conflicts.
 pub data Search { problems: List<Problem>, max_steps: Int }
 
@@ -89,11 +91,13 @@ fn file(take finding: Finding, edit by_rules: ByRules) {
   by_rules.get_or_insert(rule_ids, []).push(finding)
 }
 
-// A loop keeps undoing its own orders, which isn't worth reporting separately.
+// A loop keeps undoing its own orders, which isn't worth reporting separately. Which of its helpers
+// are named isn't known until the history is, so conflicts with those are left to the verdict.
 fn Found.problems(self) -> List<Problem> {
   loops = @loops.map((rule_ids, findings) => Problem { rule_ids, findings })
+  chains = Set.of(loops.flat_map(each => each.findings.map(lap => rules.ids_in(lap.links()))))
   loops + @conflicts.filter_map((rule_ids, findings) => {
-    is_in_a_loop = loops.any(cycle => rule_ids.all(id => cycle.rule_ids.has(id)))
-    if is_in_a_loop { none } else { Problem { rule_ids, findings } }
+    problem = Problem { rule_ids, findings }
+    if chains.any(chain => problem.is_within(chain)) { none } else { problem }
   })
 }

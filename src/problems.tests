@@ -28,7 +28,7 @@ test "a loop can rely on orders that switch its devices back" {
     == ["loop [0, 1, 2, 3]"]
 
   // Here c is switched back by a rule that's two steps away from the loop.
-  expect found(["a+ -> c-", "c+ -> a+", "c+ -> a-", "a- -> c+"]) == ["loop [0, 1, 2, 3]"]
+  expect found(["a+ -> c-", "c+ -> a+", "c+ -> a-", "a- -> c+"]).has("loop [0, 1, 2, 3]")
 }
 
 test "windows, conditions and guard flags break a loop" {

@@ -1,6 +1,7 @@
 // Decides which of the problems that the search found are reported, once the history is known.
 import ./history { History, Sighting }
 import ./problems { Finding, Problem }
+import ./rules { DeviceId, RuleId }
 
 pub data Entry { problem: Problem, sighting: Sighting? }
 
@@ -19,8 +20,13 @@ pub fn Verdict.new(found: [Problem], history: History) -> Verdict {
     }
   }
 
-  var reported = List<Entry>(), doubtful = List<Problem>()
+  loops = distinct_loops(found.filter(problem => problem.is_loop()), history)
+  var reported = loops, doubtful = List<Problem>()
   for problem in found {
+    if problem.is_loop() or loops.any(entry => problem.is_within(entry.problem.rule_ids)) {
+      continue
+    }
+
     sighting = history.sighting(problem)
     findings = problem.findings.filter(finding => sighting is not none or not is_doubtful(finding))
     if findings.is_empty() {
@@ -31,6 +37,28 @@ pub fn Verdict.new(found: [Problem], history: History) -> Verdict {
   }
 
   Verdict { reported, doubtful }
+}
+
+// If several rules could switch a loop's device back, the search found the loop once for each. One
+// is enough, and best of all is one that the history shows.
+fn distinct_loops(found: [Problem], history: History) -> List<Entry> {
+  entries = found.map(problem => Entry { problem, sighting: history.sighting(problem) })
+  var distinct = List<Entry>(), told = Set<Circuit>()
+  for entry in entries.sorted_by(each => each.sighting is none) {
+    circuits = entry.problem.findings.map(finding => circuit(finding))
+    if circuits.all(each => told.has(each)) { continue }
+    told.extend(circuits)
+    distinct.push(entry)
+  }
+
+  distinct
+}
+
+// The rules and changes of a loop's own chain, whichever step it's followed from.
+type Circuit = List<(RuleId, DeviceId, Bool)>
+
+fn circuit(finding: Finding) -> Circuit {
+  finding.links().map(step => (step.rule_id, step.effect.device, step.effect.state is :on)).sorted()
 }
 
 // One of a conflict's rules has a time limit that couldn't be read, and another has any at all.

@@ -1,4 +1,5 @@
 import zone { Zone }
+import ./history { Sample }
 import ./shorthand
 
 fn verdict_on(lines: [Str]) -> Verdict {
@@ -30,4 +31,40 @@ test "a loop isn't left in doubt" {
 test "a conflict is told in a form that isn't in doubt" {
   [entry] = verdict_on(["@12 m+ -> a+", "a+ if sun -> a-"]).reported else panic("one conflict")
   expect entry.finding().cause() == shorthand.cause("m+")
+}
+
+fn rules_reported(verdict: Verdict) -> List<List<RuleId>> {
+  verdict.reported.map(entry => entry.problem.rule_ids)
+}
+
+test "a loop is told with one of the rules that could switch it back, and the others conflict" {
+  expect rules_reported(verdict_on(["a+ -> a+", "a+ -> a-"])) == [[0, 1]]
+  expect rules_reported(verdict_on(["a+ -> a+", "a+ -> a-", "a+ -> a-"])) == [[0, 1], [0, 2]]
+  expect verdict_on(["a+ -> a+", "a+ -> a-", "a+ -> a-"]).reported
+      .map(each => each.problem.is_loop())
+    == [true, false]
+}
+
+test "a conflict is left out if its rules are all in one loop, even as helpers" {
+  expect rules_reported(verdict_on(["a+ -> c-", "c+ -> a+", "c+ -> a-", "a- -> c+"]))
+    == [[0, 1, 2, 3]]
+}
+
+test "loops that only share the rule that switches them back are both told" {
+  expect rules_reported(verdict_on(["a+ -> a+", "a+ -> a+", "a+ -> a-"])) == [[0, 2], [1, 2]]
+}
+
+test "of the rules that could switch a loop back, the one that the history shows is told" {
+  (hour, helper) = each((12, 1), (23, 2))
+  var history = History(Zone.new_utc())
+  history.record(0, List.filled_by(4, at => Sample {
+    at: Moment.epoch() + 1h * hour + 1s * at,
+    state: if at % 2 == 0 { :off } else { :on },
+  }))
+
+  home = shorthand.parse(["a+ -> a+", "a+ if 6..22 -> a-", "a+ if 22..6 -> a-"])
+  loops =
+    Verdict(problems.search(home).problems, history).reported.filter(each => each.problem.is_loop())
+  expect loops.map(each => (each.problem.rule_ids, each.sighting is not none))
+    == [([0, helper], true)]
 }
