@@ -49,3 +49,9 @@ test "a search stops when its budget is spent" {
   expect wiring.chains_from(shorthand.cause("a+"), 6, edit enough).size == 3
   expect wiring.chains_from(shorthand.cause("a+"), 6, edit too_little) fails TooManyChains {}
 }
+
+test "a rule whose conditions the chain rules out doesn't make a condition true" {
+  lines: [Str] = ["a+ if z- -> b+", "b+ if a- -> c+", "a+ if z+ -> a-"]
+  expect not chains("a+", lines).has("b+ c+")
+  expect chains("a+", ["a+ if z- -> z+ b+"] + lines[1..]).has("b+ c+")
+}
