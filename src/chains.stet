@@ -174,6 +174,7 @@ fn Wiring.may_be(
     change = Cause.change(step.effect)
     if lands_at > now or (followed.has(change) and not is_wanted) { continue }
     if chain.window.overlap(step.window_for_cause(caused_at)).is_empty() { continue }
+    if step.rule.needs.any(need => @rules_out(chain, need)) { continue }
     if is_wanted { return true }
 
     followed.add(change)
@@ -181,4 +182,9 @@ fn Wiring.may_be(
   }
 
   false
+}
+
+// The chain takes the opposite for granted, and no rule changes that.
+fn Wiring.rules_out(self, chain: Chain, need: DeviceState) -> Bool {
+  chain.assumes.has(need.opposite()) and @steps_to(need).is_empty()
 }

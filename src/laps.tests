@@ -26,7 +26,8 @@ test "a helper's own devices have to be switched back too" {
 }
 
 test "a helper has to be set off by the loop" {
-  expect laps_of("a+", ["a+ if z- -> a+", "a+ if z+ -> a-", "c+ -> c- a-", "c- -> c+"]).is_empty()
+  expect laps_of("a+", ["a+ if z- -> a+", "a+ if z+ -> a- z+", "c+ -> c- a-", "c- -> c+"])
+    .is_empty()
 }
 
 test "a condition that a lap makes false has to be made true again" {

@@ -34,7 +34,7 @@ test "a state that doesn't last doesn't fire a trigger that waits for it" {
 }
 
 test "conditions have to hold on every lap" {
-  expect not goes_on("a+", ["a+ if z- -> a+", "a+ if z+ -> a-"])
+  expect not goes_on("a+", ["a+ if z- -> a+", "a+ if z+ -> a- z+"])
   expect not goes_on("a- a+", ["a+ if z- -> a- z+", "a- -> a+"])
   expect goes_on("a- a+", ["a+ if z- -> a- z+", "a- -> a+", "z+ -> z-"])
 }
