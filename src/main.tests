@@ -452,3 +452,31 @@ test "a loop through two devices is told with the rules that switch each back" {
     expect is_all_clear(run_in_flat([], followers))
   })
 }
+
+test "a home isn't called fine if its lamp couldn't be matched" {
+  Peers.entities = `
+    [{"entity_id": "light.hall", "state": "off", "attributes": {"friendly_name": "Hall lamp"}},
+     {"entity_id": "automation.first", "state": "on", "attributes": {"id": "a1"}}]
+    `
+  Peers.automations["a1"] = save_energy.replace("light.downstairs", "light.hall")
+  Peers.items = `[{"name": "Lamp", "label": "Lamp in hall", "type": "Switch"}]`
+  Peers.openhab_rules = "[{flat.rule("Keep lit", "lamp off", "lamp on")}]"
+  Peers.hardware = `[{"entity_id": "light.hall"}]`
+  Peers.things = "[]"
+  with_hubs(() => {
+    run = run_command("")
+    expect run.exit_code == 0 and run.stdout.contains("They share 0 devices.")
+    expect run.stdout.lines()[1..].join("\n") == """
+      Found no loops or conflicts in what could be checked.
+
+      What couldn't be checked:
+        In Home Assistant, "Hall lamp" has no identifier, so it couldn't be matched.
+        In openHAB, "Lamp in hall" has no identifier, so it couldn't be matched.
+      """
+
+    Peers.hardware = `[{"entity_id": "light.hall", "connections": [["mac", "001788000001"]]}]`
+    Peers.things = flat.things()
+    linked = run_command("")
+    expect has_one_loop(linked, "Possible") and not linked.stdout.contains("couldn't be checked")
+  })
+}
