@@ -1,7 +1,7 @@
 import zone { Zone }
 import ./devices { Device, Identifier, Listing }
 import ./history { Sample }
-import ./rules { Gap }
+import ./rules { DeviceState, Gap }
 import ./shorthand
 
 fn listing(name: Str, identifiers: List<Identifier> = []) -> Listing {
@@ -122,4 +122,62 @@ test "a home isn't simply called fine if something could be hiding a problem" {
 
   expect report.printed().contains("Found no loops or conflicts in what could be checked.")
   expect report.printed().contains(caveat)
+}
+
+// ## Devices that have no identifier
+
+type Letter = Int where 0 <= it <= 2
+type Change = (Letter, Bool)
+type Relays = List<(Change, Change)> where it.size <= 6
+
+// Which services have an identifier for a device.
+type Marked = both | home_assistant | openhab | neither
+
+fn word(change: Change) -> Text {
+  "{Char(u8('a' + change.0))}{if change.1 { "+" } else { "-" }}"
+}
+
+// Both services have the same three devices, under different names.
+fn report_on_marked(relays: Relays, marks: [Marked; 3]) -> Report {
+  listings = Service.all.map(service => List.filled_by(3, at => {
+    is_marked = marks[at] is :both or marks[at].name == service.name
+    listing("{service.name} {at}", if is_marked { [:address("{at}")] } else { [] })
+  }))
+
+  linked = devices.link(listings[0], listings[1])
+  lines = relays.map(((cause, order)) => "{word(cause)} -> {word(order)}")
+  var home = Home {
+    devices: linked,
+    rules: shorthand.parse(lines.map(line => line[..])),
+    zone: Zone.new_utc(),
+  }
+
+  for at, (cause, order) in relays {
+    edit rule = home.rules[at]
+    ids = listings[Int(rule.service)].map(listed => {
+      linked.find_where(device => device.listing(rule.service) == listed) else panic("it's listed")
+    })
+
+    rule.triggers[0].cause =
+      :change(DeviceState { ..shorthand.device_state(word(cause)), device: ids[cause.0] })
+    rule.orders[0].device = ids[order.0]
+  }
+
+  Report {
+    home,
+    search: problems.search(home.rules),
+    history: History(home.zone),
+    history_length: 24h,
+  }
+}
+
+fn Report.is_all_clear(self) -> Bool { @printed().contains("Found no loops or conflicts.") }
+
+test "losing identifiers never turns a home with a problem into one that's called fine" (
+  relays: Relays,
+  marks: [Marked; 3],
+) {
+  if not report_on_marked(relays, [:both; 3]).is_all_clear() {
+    expect not report_on_marked(relays, marks).is_all_clear()
+  }
 }
