@@ -44,6 +44,9 @@ It follows devices that are on or off: lights, switches, fans and two-state sens
 Other parts of a rule, such as scripts, templates, blueprints, branches and the sun, are listed at
 the end of the report under "What couldn't be checked". NOTES.md has the finer rules.
 
+A device with no identifier can't be linked, so a problem through it may be missed. When each
+service's rules use some device that isn't linked, those with no identifier are listed there too.
+
 Some time limits can't be read: the sun (also as the state of `sun.sun`), a time taken from an entity,
 openHAB's ephemeris conditions, and a time that shares an `or` or `not` with another kind of
 condition. If one of a conflict's rules has such a limit, and another has any time limit, it's only

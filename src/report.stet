@@ -179,7 +179,27 @@ fn Report.caveats(self) -> List<Text> {
     lines.push("{service.title}'s history couldn't be read: {printf.replace_control_chars(reason)}")
   }
 
-  lines + @doubtful_pairs()
+  lines + @unidentified() + @doubtful_pairs()
+}
+
+// A device with no identifier could be any unlinked one that the other service's rules use.
+fn Report.unidentified(self) -> List<Text> {
+  used = @home.devices_in_rules()
+  var lines = List<Text>()
+  for service in Service.all {
+    unlinked = used.filter_map(id => {
+      if @home.devices[id] is :single(owner, listing) and owner == service { listing } else { none }
+    })
+
+    if unlinked.is_empty() { return [] }
+    names = unlinked.filter(each => each.identifiers.is_empty()).map(each => quoted(each.name))
+    if names.is_empty() { continue }
+    (have, they) = if names.size == 1 { ("has", "it") } else { ("have", "they") }
+    lack = "{wording.some_of(names)} {have} no identifier"
+    lines.push("In {service.title}, {lack}, so {they} couldn't be matched.")
+  }
+
+  lines
 }
 
 // Devices that might be one, which only matters if both services' rules use them.

@@ -126,6 +126,15 @@ test "a home isn't simply called fine if something could be hiding a problem" {
 
 // ## Devices that have no identifier
 
+test "unlinked devices with no identifier are named, if both services' rules use unlinked ones" {
+  text = report_on(["b+ if e+ -> c+", "f+ -> a+"]).printed()
+  expect text.count("identifier, so") == 1
+  expect text.contains(`In Home Assistant, "Door" and "Fan" have no identifier, so they couldn't`)
+
+  expect report_on(["b+ -> c+", "a+ -> a+"]).is_all_clear()
+  expect report_on(["a+ -> a+", "d+ -> a+"]).is_all_clear()
+}
+
 type Letter = Int where 0 <= it <= 2
 type Change = (Letter, Bool)
 type Relays = List<(Change, Change)> where it.size <= 6
