@@ -133,28 +133,49 @@ fn is_switched_back(lap: Lap, run: [Moment]) -> Bool {
 fn History.runs(self, cause: Cause, steps: [Step]) -> List<List<Moment>> {
   claim every run in result { shows(self, cause, steps, run) }
 
-  events = [cause] + steps.map(step => Cause.change(step.effect))
-  sources = List.filled_by(steps.size, at => {
-    events[..=at].find(steps[at].trigger.cause) else panic("a step comes after its cause")
-  })
-
   // Going backwards, keep just the times of each event from which the rest can follow.
-  var usable = events.map(event => copy @times_of(event))
+  var usable = List.filled_by(steps.size + 1, at => copy @times_of(event(cause, steps, at)))
   for at, step in reverse steps {
-    usable[sources[at]] =
-      usable[sources[at]].filter(start => { first_after(start, step, usable[at + 1]) is not none })
-  }
-
-  usable[0].map(start => {
-    var run: List<Moment> = [start]
-    for at, step in steps {
-      run.push(
-        first_after(run[sources[at]], step, usable[at + 1]) else panic("the rest can follow")
-      )
+    invariant usable.size == steps.size + 1
+    invariant every i in 0..usable.size {
+      every time in usable[i] { @times_of(event(cause, steps, i)).has(time) }
     }
 
-    run
-  })
+    from = source(cause, steps, at)
+    usable[from] =
+      usable[from].filter(start => first_after(start, step, usable[at + 1]) is not none)
+  }
+
+  var runs = List<List<Moment>>()
+  for start in usable[0] {
+    var run: List<Moment> = [start]
+    for at, step in steps {
+      invariant shows(self, cause, steps[..at], run)
+
+      caused_at = run[source(cause, steps, at)]
+      run.push(first_after(caused_at, step, usable[at + 1]) else panic("the rest can follow"))
+    }
+
+    runs.push(run)
+  }
+
+  runs
+}
+
+// A run's events are its cause, and then each step's change.
+fn event(cause: Cause, steps: [Step], at: Size) -> Cause {
+  if at == 0 { cause } else { :change(steps[at - 1].effect) }
+}
+
+// Returns the position of the event that sets off the step at `at`.
+fn source(cause: Cause, steps: [Step], at: Size) -> Size {
+  claim result <= at and event(cause, steps, result) == steps[at].trigger.cause
+
+  for earlier in 0..=at {
+    if event(cause, steps, earlier) == steps[at].trigger.cause { return earlier }
+  }
+
+  panic("a step comes after its cause")
 }
 
 // Returns the first of `times` at which a step could have made its change, given when its cause

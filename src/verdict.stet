@@ -1,9 +1,39 @@
 // Decides which of the problems that the search found are reported, once the history is known.
 import ./history { History, Sighting }
 import ./problems { Finding, Problem }
-import ./rules { DeviceId, RuleId }
+import ./rules { DeviceId, RuleId, Step }
+import ./week { WeekSecond }
 
-pub data Entry { problem: Problem, sighting: Sighting? }
+// A problem that's fit to report.
+pub type Entry { pub readonly problem: Problem, pub readonly sighting: Sighting? }
+  claim if @sighting is none {
+    every finding in @problem.findings {
+      if finding is :conflict(conflict) { guesses_no_times(conflict.steps()) }
+    }
+  }
+
+// If one rule's times couldn't be read, the others may run at any time.
+spec fn guesses_no_times(steps: [Step]) -> Bool {
+  every one in steps {
+    every other in steps {
+      if one.rule.has_unread_times and other.rule_id != one.rule_id { is_unlimited(other) }
+    }
+  }
+}
+
+spec fn is_unlimited(step: Step) -> Bool {
+  not step.rule.has_unread_times
+    and step.trigger.cause is :change(_)
+    and every second: WeekSecond { step.rule.window.has(second) }
+}
+
+// Returns none for a conflict that's left in doubt.
+fn entry_for(problem: Problem, history: History) -> Entry? {
+  if history.sighting(problem) is some(seen) { return Entry { problem, sighting: seen } }
+  findings = problem.findings.filter(finding => not is_doubtful(finding))
+  if findings.is_empty() { return none }
+  Entry { problem: Problem { rule_ids: problem.rule_ids, findings }, sighting: none }
+}
 
 // The form of the problem that the report tells.
 pub fn Entry.finding(self) -> read Finding {
@@ -14,12 +44,6 @@ pub fn Entry.finding(self) -> read Finding {
 pub data Verdict { reported: List<Entry>, doubtful: List<Problem> }
 
 pub fn Verdict.new(found: [Problem], history: History) -> Verdict {
-  claim every entry in result.reported {
-    if entry.sighting is none {
-      every finding in entry.problem.findings { not is_doubtful(finding) }
-    }
-  }
-
   loops = distinct_loops(found.filter(problem => problem.is_loop()), history)
   var reported = loops, doubtful = List<Problem>()
   for problem in found {
@@ -27,12 +51,10 @@ pub fn Verdict.new(found: [Problem], history: History) -> Verdict {
       continue
     }
 
-    sighting = history.sighting(problem)
-    findings = problem.findings.filter(finding => sighting is not none or not is_doubtful(finding))
-    if findings.is_empty() {
-      doubtful.push(problem)
+    if entry_for(problem, history) is some(entry) {
+      reported.push(entry)
     } else {
-      reported.push(Entry { problem: Problem { rule_ids: problem.rule_ids, findings }, sighting })
+      doubtful.push(problem)
     }
   }
 
@@ -42,7 +64,8 @@ pub fn Verdict.new(found: [Problem], history: History) -> Verdict {
 // If several rules could switch a loop's device back, the search found the loop once for each. One
 // is enough, and best of all is one that the history shows.
 fn distinct_loops(found: [Problem], history: History) -> List<Entry> {
-  entries = found.map(problem => Entry { problem, sighting: history.sighting(problem) })
+  entries =
+    found.map(problem => entry_for(problem, history) else panic("only a conflict is doubted"))
   var distinct = List<Entry>(), told = Set<Circuit>()
   for entry in entries.sorted_by(each => each.sighting is none) {
     circuits = entry.problem.findings.map(finding => circuit(finding))
