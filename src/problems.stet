@@ -7,9 +7,11 @@ import ./rules { Cause, DeviceId, Rule, RuleId, Step }
 // Enough for a change to pass through three devices, and back again the other way up.
 pub const longest_chain = 6
 
-// The work allowed for each length of chain, which takes about a second. As much again is allowed
-// for finding what the loops of that length need.
+// The work allowed for each length of chain, which takes about a second.
 const allowance = 2_000_000
+
+// Finding what the loops need gets about as long again, but counts its work in smaller units.
+const lap_work_ratio = 4
 
 pub type Finding = cycle(Lap) | conflict(Conflict)
 
@@ -70,7 +72,7 @@ data Found { loops: ByRules, conflicts: ByRules }
 
 // Adds the findings whose longest chain has `length` steps.
 fn Found.add_chains(edit self, wiring: Wiring, length: Int, work: Int) {
-  var budget = Budget { left: work }, lap_budget = Budget { left: work }
+  var budget = Budget { left: work }, lap_budget = Budget { left: work * lap_work_ratio }
   for cause in wiring.causes() {
     from_cause = wiring.chains_from(cause, length, edit budget)
     for chain in from_cause {

@@ -143,6 +143,17 @@ home.rule("Keep lit", "lamp0", "off", "lamp0", "on")
 home.flips["light.lamp0"] = 400_000
 check("a large home", home, 1, "They share 2,000 devices.", "Found 1 loop and 0 conflicts.", "1. Observed loop")
 
+# Now the rule that turns it on can't loop without the one that switches it back.
+home.rules.pop()
+home.rule("Dim", "lamp0", "on", "lamp0", "on")
+check("a large home whose loop needs a helper", home, 1, "Found 1 loop and 0 conflicts.",
+      "1. Observed loop across both services")
+
+home = Home(200)
+home.automation("Save energy", "all", "on", "all", "off")
+home.rule("Dim", "all", "on", "all", "on")
+check("a helper for a whole group", home, 1, "Found 1 loop and 0 conflicts.", "1. Possible loop across both services")
+
 home = Home(40)
 home.automation("Save energy", "all", "on", "all", "off")
 home.rule("Keep lit", "all", "off", "all", "on")
