@@ -58,11 +58,13 @@ checked", and doesn't affect the count, the suggestions or the exit code.
 |-|-|
 | Two devices are linked only if they share an identifier. | Reading the identifiers, and that devices are linked when they should be. |
 | A conflict's two opposing rules have time windows that overlap. | Reading the windows, and putting both services' on one clock. |
-| A loop is only found in the history if its cause and every step's change are there, each later than the last. | Turning the services' records into changes, the limits on each step's timing, and printing the result as "Observed". |
+| Unless it was found in the history, a conflict is never reported if one of its rules has a time limit that couldn't be read and another has any. | Recognizing such limits, finding a conflict in the history, and that the other conflicts are reported. |
+| A loop is only found in the history if its cause and every step's change are there, each later than its own cause. | That a loop has all the steps that it needs, turning the services' records into changes, the limits on each step's timing, and printing the result as "Observed". |
 | Every request is a GET, apart from the one that has Home Assistant render a template. | That each token goes only to its own service, which is also enforced at run time. |
 
-The search for loops and conflicts is only tested, partly against a model that runs the rules. So are
-the choice of rule to disable, the list of what couldn't be checked, and the handling of failures.
+The search for loops and conflicts is only tested, partly against models that run the rules. One of
+them checks that the rules that a loop names can keep going by themselves. The choice of rule to
+disable, the list of what couldn't be checked, and the handling of failures are only tested too.
 
 **It hasn't been run against a real Home Assistant or openHAB.** The clients were written without
 access to either, and are tested against fakes that share their beliefs about the two APIs.
