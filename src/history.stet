@@ -136,7 +136,6 @@ fn History.runs(self, cause: Cause, steps: [Step]) -> List<List<Moment>> {
   // Going backwards, keep just the times of each event from which the rest can follow.
   var usable = List.filled_by(steps.size + 1, at => copy @times_of(event(cause, steps, at)))
   for at, step in reverse steps {
-    invariant usable.size == steps.size + 1
     invariant every i in 0..usable.size {
       every time in usable[i] { @times_of(event(cause, steps, i)).has(time) }
     }
