@@ -44,8 +44,8 @@ pub fn Finding.devices(self) -> List<DeviceId> {
 }
 
 // All the findings that involve just these rules. There are several if the rules name a group, and
-// a loop has one for each step that it could begin with.
-pub data Problem { rule_ids: List<RuleId>, findings: List<Finding> }
+// a loop has one for each step that it could begin with. A tangle has very many, so they're shared.
+pub data Problem { rule_ids: List<RuleId>, findings: List<Frozen<Finding>> }
 
 pub fn Problem.is_loop(self) -> Bool { @findings[0] is :cycle(_) }
 
@@ -67,7 +67,7 @@ pub fn search(home_rules: [Rule], work: Int = allowance) -> Search {
   Search { problems: found.problems(), max_steps }
 }
 
-type ByRules = Map<List<RuleId>, List<Finding>>
+type ByRules = Map<List<RuleId>, List<Frozen<Finding>>>
 data Found { loops: ByRules, conflicts: ByRules }
 
 // Adds the findings whose longest chain has `length` steps.
@@ -90,7 +90,7 @@ fn Found.add_chains(edit self, wiring: Wiring, length: Int, work: Int) {
 
 fn file(take finding: Finding, edit by_rules: ByRules) {
   rule_ids = rules.ids_in(finding.steps())
-  by_rules.get_or_insert(rule_ids, []).push(finding)
+  by_rules.get_or_insert(rule_ids, []).push(Frozen.of(finding))
 }
 
 // A loop keeps undoing its own orders, which isn't worth reporting separately. Which of its helpers
