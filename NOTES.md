@@ -45,6 +45,8 @@
   named. A rule that could have stood in for one of them may still be in a conflict.
 - A conflict is two different rules giving one device opposite orders within 5 seconds, because of
   the same change or the same time of day. Either they race, or one undoes the order that set it off.
+- A conflict's step may rely on another rule to switch a device first. That rule isn't named, and is
+  taken to run unless its window or a condition that no rule changes plainly stops it.
 - A conflict isn't reported if it only follows from a race further up, or if all of its rules are in
   one loop. The same rules acting on several devices are one problem.
 - A condition that can't be read allows a loop, and allows a conflict unless it's a time limit. The
