@@ -25,20 +25,38 @@ pub fn Window.is_empty(self) -> Bool {
   @spans.is_empty()
 }
 
-pub fn always() -> Window { Window { spans: [Span { from: 0, to: seconds_per_week }] } }
+pub fn always() -> Window {
+  claim every second: WeekSecond { result.has(second) }
+
+  Window { spans: [Span { from: 0, to: seconds_per_week }] }
+}
 
 // Every day, from `from` until just before `to`. Unless `to` is later, that runs past midnight.
 pub fn daily(from: DaySecond, to: DaySecond) -> Window {
+  claim every second: WeekSecond { result.has(second) == is_between(second % 86_400, from, to) }
+
   length = if from < to { to - from } else { to - from + seconds_per_day }
   var spans = List<Span>()
   for day in 0..7 { spans += wrapped(day * seconds_per_day + from, length) }
   Window { spans }
 }
 
+spec fn is_between(clock: Int, from: Int, to: Int) -> Bool {
+  if from < to { from <= clock < to } else { clock >= from or clock < to }
+}
+
 // One second of every day.
-pub fn daily_at(second: DaySecond) -> Window { daily(second, (second + 1) % seconds_per_day) }
+pub fn daily_at(clock: DaySecond) -> Window {
+  claim every second: WeekSecond { result.has(second) == (second % 86_400 == clock) }
+
+  daily(clock, (clock + 1) % seconds_per_day)
+}
 
 pub fn on_days(days: [Weekday]) -> Window {
+  claim every second: WeekSecond {
+    result.has(second) == any day in days { Int(day) == second / 86_400 }
+  }
+
   spans = Weekday.all.filter(day => days.has(day)).map(day => {
     midnight = Int(day) * seconds_per_day
     Span { from: midnight, to: midnight + seconds_per_day }
@@ -80,6 +98,8 @@ pub fn Window.complement(self) -> Window {
 
 // The same window, moved later by `offset`, which may be negative.
 pub fn Window.shifted(self, offset: Duration) -> Window {
+  claim every second: WeekSecond { result.has(second) == @has(later(second, -offset.seconds())) }
+
   seconds = offset.seconds().floor_mod(seconds_per_week)
   if self == always() { return self }
   spans = @spans.flat_map(span => {
@@ -89,9 +109,15 @@ pub fn Window.shifted(self, offset: Duration) -> Window {
   Window { spans }
 }
 
+// The time of the week that comes some seconds after another.
+pub spec fn later(second: Int, seconds: Int) -> WeekSecond { (second + seconds).floor_mod(604_800) }
+
 // Whatever runs past the end of Sunday continues on Monday.
 fn wrapped(from: WeekSecond, length: Int) -> List<Span> {
   require 0 < length <= seconds_per_week
+  claim every second: WeekSecond {
+    result.any(span => span.from <= second < span.to) == (later(second, -from) < length)
+  }
 
   to = from + length
   if to <= seconds_per_week { return [Span { from, to }] }
