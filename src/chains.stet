@@ -1,6 +1,6 @@
 // Follows a cause from rule to rule, keeping only the chains whose steps can all happen.
 import ./rules { Cause, DeviceId, DeviceState, Rule, State, Step }
-import ./week { Window }
+import ./week { WeekSecond, Window }
 
 // Each step is set off by the change that the one before it made.
 pub type Chain {
@@ -10,11 +10,33 @@ pub type Chain {
   pub readonly window: Window,              // when the cause has to happen, for every rule to run
   pub readonly assumes: List<DeviceState>,  // what has to be so already
 }
+  claim every at, step in @steps { step.trigger.cause == event(@cause, @steps, at) }
+  claim @delay == duration_of(@steps)
+  claim every start: WeekSecond { @window.has(start) == can_begin_at(start, @cause, @steps) }
+
+// A chain's events are its cause, and then each step's change.
+pub spec fn event(cause: Cause, steps: [Step], at: Int) -> Cause {
+  if 0 < at <= steps.size { :change(steps[at - 1].effect) } else { cause }
+}
+
+pub spec fn duration_of(steps: [Step]) -> Duration {
+  last = steps.last() else return 0s
+  duration_of(steps[..steps.size - 1]) + last.delay
+}
+
+// The cause can happen at `start`, and every rule is then inside its window when its turn comes.
+pub spec fn can_begin_at(start: Int, cause: Cause, steps: [Step]) -> Bool {
+  (if cause is :clock(second) { start % 86_400 == second })
+    and every at, step in steps { rules.may_run(step, start, duration_of(steps[..at])) }
+}
 
 pub fn Chain.last(self) -> read Step { @steps.last() else panic("a chain has a step") }
 
 // Every step in the home, by what sets it off and by the change that it makes.
 pub type Wiring { by_cause: Map<Cause, List<Step>>, by_effect: Map<DeviceState, List<Step>> }
+  claim every cause, steps in @by_cause {
+    every step in steps { step.trigger.cause == cause }
+  }
 
 pub fn Wiring.new(home_rules: [Rule]) -> Wiring {
   steps = rules.steps_of(home_rules)
@@ -42,6 +64,10 @@ pub fn Budget.spend(edit self, amount: Size = 1) {
 // Returns the chains of up to `max_steps` steps that begin with `cause`, shortest first. A chain
 // ends where it repeats a change, and no rule gives the same order twice in it.
 pub fn Wiring.chains_from(self, cause: Cause, max_steps: Int, edit budget: Budget) -> List<Chain> {
+  claim if succeeds {
+    every chain in result { chain.cause == cause and not chain.steps.is_empty() }
+  }
+
   window = match cause {
     :change(_) => week.always()
     :clock(second) => week.daily_at(second)
@@ -62,6 +88,11 @@ pub fn Wiring.chains_from(self, cause: Cause, max_steps: Int, edit budget: Budge
 }
 
 fn Wiring.longer(self, chain: Chain, cause: Cause, edit budget: Budget) -> List<Chain> {
+  proved require cause == event(chain.cause, chain.steps, chain.steps.size)
+  claim if succeeds {
+    every each in result { each.cause == chain.cause and not each.steps.is_empty() }
+  }
+
   var chains = List<Chain>()
   for step in @steps_from(cause) {
     is_repeat = chain.steps.any(earlier => {
@@ -80,11 +111,21 @@ fn Wiring.longer(self, chain: Chain, cause: Cause, edit budget: Budget) -> List<
 // Returns none if the step can't happen there: its rule's window is closed, one of its conditions
 // is false, or its device is already as it orders, so that nothing changes.
 fn Wiring.followed_by(self, chain: Chain, step: Step, edit budget: Budget) -> Chain? {
+  proved require step.trigger.cause == event(chain.cause, chain.steps, chain.steps.size)
+  claim if succeeds and result is some(longer) {
+    longer.cause == chain.cause and longer.steps.size == chain.steps.size + 1
+  }
+
   window = chain.window.overlap(step.window_for_cause(chain.delay))
   if window.is_empty() { return none }
 
-  var longer = Chain { ..copy chain, window, delay: chain.delay + step.delay }
-  longer.steps.push(step)
+  var longer = Chain {
+    ..copy chain,
+    steps: chain.steps + [step],
+    window,
+    delay: chain.delay + step.delay,
+  }
+
   for need in step.rule.needs {
     if last_known(longer.steps, :triggered, need.device) is some(known) {
       runs_at = chain.delay + step.trigger.hold

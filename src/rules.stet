@@ -1,6 +1,6 @@
 // Automation rules, in one form for both services, with groups and scenes already expanded.
 import ./devices { Service }
-import ./week { DaySecond, Window }
+import ./week { DaySecond, WeekSecond, Window }
 
 pub type State = on | off
 
@@ -57,20 +57,34 @@ pub data Rule {
 pub type RuleId = Size
 
 // One way in which a rule turns a cause into a change: one of its triggers, with one of its orders.
-pub data Step {
-  rule_id: RuleId,
-  rule: Frozen<Rule>,
-  trigger: Trigger,
-  order_index: Size,
-  effect: DeviceState,
-  delay: Duration,  // from the cause to the effect
+pub type Step {
+  pub readonly rule_id: RuleId,
+  pub readonly rule: Frozen<Rule>,
+  pub readonly trigger: Trigger,
+  pub readonly order_index: Size,
+  pub readonly effect: DeviceState,
+  pub readonly delay: Duration,  // from the cause to the effect
 }
+  claim @rule.triggers.has(@trigger)
+  claim @rule.orders.get(@order_index) is some(order)
+    and order.device == @effect.device
+    and order.command != :turn(@effect.state.opposite())
+    and @delay == @trigger.hold + order.delay
 
 pub fn Step.order(self) -> read Order { @rule.orders[@order_index] }
 
 // When a chain has to begin for this step's rule to run, if the step comes `elapsed` into it.
 pub fn Step.window_for_cause(self, elapsed: Duration) -> Window {
+  claim every start: WeekSecond { result.has(start) == may_run(self, start, elapsed) }
+
   @rule.window.shifted(-(elapsed + @trigger.hold))
+}
+
+// The step's rule is inside its window when it runs, if its cause comes `elapsed` after `start`.
+pub spec fn may_run(step: Step, start: Int, elapsed: Duration) -> Bool {
+  step.rule.window.has(
+    week.later(start, (elapsed + step.trigger.hold).micros().ceil_div(1_000_000))
+  )
 }
 
 // Whether there are times of the week at which this step can't happen.
