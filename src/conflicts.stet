@@ -11,6 +11,8 @@ const same_moment = 5s
 pub type Conflict { pub readonly first: Chain, pub readonly second: Chain }
   claim are_opposed(@first.last(), @second.last())
   claim can_run_together(@first.last(), @second.last())
+  claim can_collide(@first, @second)
+  claim @first.steps.size == 1 or not @first.steps[0].is_same(@second.steps[0])
 
 spec fn are_opposed(a: Step, b: Step) -> Bool {
   a.rule_id != b.rule_id and a.effect.device == b.effect.device and a.effect.state != b.effect.state
@@ -20,6 +22,16 @@ spec fn can_run_together(a: Step, b: Step) -> Bool {
   any second: WeekSecond { a.rule.window.has(second) and b.rule.window.has(second) }
 }
 
+// At some time of the week, one cause sets off every rule of both chains, each inside its window,
+// and their last orders land within 5 seconds of each other.
+spec fn can_collide(a: Chain, b: Chain) -> Bool {
+  a.cause == b.cause
+    and -5s <= chains.duration_of(a.steps) - chains.duration_of(b.steps) <= 5s
+    and any start: WeekSecond {
+      chains.can_begin_at(start, a.cause, a.steps) and chains.can_begin_at(start, b.cause, b.steps)
+    }
+}
+
 pub fn Conflict.is_race(self) -> Bool { not @first.steps[0].is_same(@second.steps[0]) }
 
 // The device that gets the opposite orders.
@@ -27,18 +39,22 @@ pub fn Conflict.device(self) -> DeviceId { @first.last().effect.device }
 
 // Each step once, with `first`'s before `second`'s.
 pub fn Conflict.steps(self) -> List<Step> {
+  claim every step in @first.steps + @second.steps { result.any(told => told.is_same(step)) }
+
   if @is_race() { @first.steps + @second.steps } else { @second.steps }
 }
 
-// `chains` are all of those that begin with one cause.
-pub fn among(chains: [Chain], edit budget: Budget) -> List<Conflict> {
+// `from_cause` has all the chains that begin with one cause.
+pub fn among(from_cause: [Chain], edit budget: Budget) -> List<Conflict> {
+  proved require every chain in from_cause { chain.cause == from_cause[0].cause }
+
   var ending_in = Map<DeviceState, List<Size>>(), conflicts = List<Conflict>()
-  for at, chain in chains {
+  for at, chain in from_cause {
     effect = chain.last().effect
     if ending_in.get(effect.opposite()) is some(opponents) {
       for opponent in opponents {
         budget.spend()
-        if between(chains[opponent], chain) is some(conflict) and conflict.is_at_its_source() {
+        if between(from_cause[opponent], chain) is some(conflict) and conflict.is_at_its_source() {
           conflicts.push(conflict)
         }
       }
@@ -51,6 +67,8 @@ pub fn among(chains: [Chain], edit budget: Budget) -> List<Conflict> {
 }
 
 fn between(first: Chain, second: Chain) -> Conflict? {
+  proved require first.cause == second.cause
+
   one = first.last()
   other = second.last()
 
@@ -60,13 +78,15 @@ fn between(first: Chain, second: Chain) -> Conflict? {
   if one.rule.window.overlap(other.rule.window).is_empty() { return none }
   if first.window.overlap(second.window).is_empty() { return none }
   if first.assumes.any(need => second.assumes.has(need.opposite())) { return none }
+
+  // Chains that begin with the same step only part further on, and are compared from there.
+  if first.steps.size > 1 and first.steps[0].is_same(second.steps[0]) { return none }
   Conflict { first, second }
 }
 
 // If both sides switch a device on their way, the trouble begins there, and this conflict only
 // follows from it.
 fn Conflict.is_at_its_source(self) -> Bool {
-  if not @is_race() and @first.steps.size > 1 { return false }
   others = if @is_race() { @second.steps[..] } else { @second.steps[1..] }
   meetings =
     @first.steps.sum(one => others.count(other => other.effect.device == one.effect.device))
