@@ -4,7 +4,7 @@
 import ./chains { Budget, Chain, Wiring }
 import ./rehearsal
 import ./rules { Cause, DeviceState, RuleId, Step }
-import ./week { Window }
+import ./week { WeekSecond, Window }
 
 // One time round a loop. `steps` has the chain's own and those that it needs, each after the one
 // that sets it off. The last is the chain's last.
@@ -13,11 +13,70 @@ pub type Lap {
   pub readonly steps: List<Step>,
   pub readonly window: Window,  // when the chain's cause has to happen, for every rule to run
 }
+  claim comes_back(@chain)
+  claim @steps.last() == @chain.steps.last() and every link in @chain.steps { @steps.has(link) }
+
+  // Every device is switched back, and every condition that's upset is made true again.
+  claim every step in @steps { brings_about(@steps, step.effect.opposite()) }
+  claim every step in @steps {
+    every need in step.rule.needs {
+      if is_upset(need, @steps, @chain.delay) { brings_about(@steps, need) }
+    }
+  }
+
+  claim every start: WeekSecond {
+    @window.has(start) == can_run_from(start, @chain.cause, @steps)
+  }
+
+  // There's time for two laps.
+  claim any start: WeekSecond {
+    @window.has(start) and @window.has(week.later(start, @chain.delay.micros().ceil_div(1_000_000)))
+  }
+
+spec fn comes_back(chain: Chain) -> Bool {
+  chain.steps.last() is some(last) and chain.cause == :change(last.effect)
+}
+
+pub spec fn brings_about(steps: [Step], change: DeviceState) -> Bool {
+  opaque
+
+  any step in steps { step.effect == change }
+}
+
+// One of the rules needs the opposite, or may order it within two laps.
+spec fn is_upset(need: DeviceState, steps: [Step], lap_time: Duration) -> Bool {
+  any step in steps {
+    step.rule.needs.has(need.opposite()) or any order in step.rule.orders {
+      order.device == need.device
+        and order.command != :turn(need.state)
+        and step.trigger.hold + order.delay <= lap_time * 2
+    }
+  }
+}
+
+// If `cause` happens at `start`, each step is set off by it or by an earlier step, and its rule is
+// then inside its window.
+spec fn can_run_from(start: Int, cause: Cause, steps: [Step]) -> Bool {
+  every at, step in steps {
+    first_due(step.trigger.cause, cause, steps[..at]) is some(elapsed)
+      and rules.may_run(step, start, elapsed)
+  }
+}
+
+// How long after `cause` an event comes, by the first of the steps that brings it about.
+spec fn first_due(event: Cause, cause: Cause, steps: [Step]) -> Duration? {
+  last = steps.last() else return if event == cause { 0s } else { none }
+  earlier = steps[..steps.size - 1]
+  if first_due(event, cause, earlier) is some(elapsed) { return elapsed }
+  if event != :change(last.effect) { return none }
+  (try first_due(last.trigger.cause, cause, earlier)) + last.delay
+}
 
 // Returns a lap for each of the smallest sets of rules that can keep `chain` going.
 pub fn around(chain: Chain, wiring: Wiring, edit budget: Budget) -> List<Lap> {
   var laps = List<Lap>(), enough = List<List<RuleId>>(), pending = Deque<List<Step>>()
-  if chain.cause == :change(chain.last().effect) { pending.push_back(chain.steps) }
+  if chain.cause != :change(chain.last().effect) { return [] }
+  pending.push_back(chain.steps)
   while pending.pop_front() is some(steps) {
     budget.spend(steps.size)
     rule_ids = rules.ids_in(steps)
@@ -47,13 +106,17 @@ type Progress = complete(Lap) | needs_one_of(List<Step>)
 
 // `steps` are the chain's, and then the helpers that have been chosen so far.
 fn assess(steps: [Step], chain: Chain, wiring: Wiring, edit budget: Budget) -> Progress {
+  proved require comes_back(chain) and chain.steps.is_prefix_of(steps)
+
   // Only the latest helper can lack a cause, since that's seen to before anything else.
   if steps[steps.size - 1].trigger.cause is :change(cause) and not makes(steps, cause) {
     return :needs_one_of(ways_to(cause, steps, chain, wiring, edit budget))
   }
 
   helpers = steps[chain.steps.size..]
-  lap = arrange(chain, helpers) else return :needs_one_of([])
+  ordered = arrange(chain, helpers) else return :needs_one_of([])
+  window = window_for(chain.cause, ordered)
+  if window.overlap(window.shifted(-chain.delay)).is_empty() { return :needs_one_of([]) }
 
   // Starting with the change that's hardest to come by finds a dead end soonest.
   upset = upset_needs(steps, chain)
@@ -61,18 +124,34 @@ fn assess(steps: [Step], chain: Chain, wiring: Wiring, edit budget: Budget) -> P
     .filter(change => not makes(steps, change))
     .map(change => ways_to(change, steps, chain, wiring, edit budget))
   if ways.min_by(each => each.size) is some(fewest) { return :needs_one_of(fewest) }
-  if rehearsal.keeps_going(chain, helpers, edit budget) { return :complete(lap) }
+  prove every step in steps { makes(steps, step.effect.opposite()) }
+  prove every need in upset { makes(steps, need) }
+  prove every step: Step { ordered.has(step) == steps.has(step) }
+  prove every change: DeviceState { brings_about(ordered, change) == brings_about(steps, change) }
+  if rehearsal.keeps_going(chain, helpers, edit budget) {
+    return :complete(Lap { chain, steps: ordered, window })
+  }
 
   // A condition that's made false twice in a lap may take a second rule to put it right.
   mended_once = upset.filter(need => helpers.count(helper => helper.effect == need) == 1)
   :needs_one_of(mended_once.flat_map(need => ways_to(need, steps, chain, wiring, edit budget)))
 }
 
-fn makes(steps: [Step], change: DeviceState) -> Bool { steps.any(step => step.effect == change) }
+fn makes(steps: [Step], change: DeviceState) -> Bool {
+  claim result == brings_about(steps, change)
+
+  steps.any(step => step.effect == change)
+}
 
 // The conditions that can't simply be left to hold, since one of the rules needs or orders the
 // opposite.
 fn upset_needs(steps: [Step], chain: Chain) -> List<DeviceState> {
+  claim every step in steps {
+    every need in step.rule.needs {
+      if is_upset(need, steps, chain.delay) { result.has(need) }
+    }
+  }
+
   Set.of(steps.flat_map(step => step.rule.needs)).keys().filter(need => steps.any(step => {
     step.rule.needs.has(need.opposite()) or step.rule.orders.any(order => {
       order.device == need.device
@@ -106,13 +185,31 @@ fn ways_to(
   indirect + ready
 }
 
-// Returns none if some helper doesn't follow from the chain, or there's no time when the rules can
-// all run for two laps.
-fn arrange(chain: Chain, take helpers: List<Step>) -> Lap? {
+// Puts each helper after the step that sets it off. Returns none if one doesn't follow from the
+// chain.
+fn arrange(chain: Chain, take helpers: List<Step>) -> List<Step>? {
+  claim if result is some(ordered) { ordered.last() == chain.steps.last() }
+  claim if result is some(ordered) {
+    every step: Step {
+      ordered.has(step) == (chain.steps.has(step) or (old helpers).has(step))
+    }
+  }
+
   var ordered = List<Step>()
-  for link in chain.steps {
+  for done, link in chain.steps {
+    invariant ordered.last() == chain.steps[..done].last()
+    invariant every step: Step {
+      (ordered.has(step) or helpers.has(step))
+        == (chain.steps[..done].has(step) or (old helpers).has(step))
+    }
+
     var causes: List<Cause> = [link.trigger.cause]
     while helpers.find_where(helper => causes.has(helper.trigger.cause)) is some(at) {
+      invariant every step: Step {
+        (ordered.has(step) or helpers.has(step))
+          == (chain.steps[..done].has(step) or (old helpers).has(step))
+      }
+
       causes.push(:change(helpers[at].effect))
       ordered.push(helpers.remove(at))
     }
@@ -120,15 +217,24 @@ fn arrange(chain: Chain, take helpers: List<Step>) -> Lap? {
     ordered.push(link)
   }
 
-  if not helpers.is_empty() { return none }
+  if helpers.is_empty() { ordered } else { none }
+}
 
-  var window = week.always(), elapsed = Map.of_pairs([(chain.cause, 0s)])
-  for step in ordered {
+// Returns when `cause` has to happen, for every step's rule to run.
+fn window_for(cause: Cause, steps: [Step]) -> Window {
+  claim every start: WeekSecond { result.has(start) == can_run_from(start, cause, steps) }
+
+  var window = week.always(), elapsed = Map.of_pairs([(cause, 0s)])
+  for at, step in steps {
+    invariant every event: Cause { elapsed.get(event) == first_due(event, cause, steps[..at]) }
+    invariant every start: WeekSecond {
+      window.has(start) == can_run_from(start, cause, steps[..at])
+    }
+
     caused_at = elapsed[step.trigger.cause]
     window = window.overlap(step.window_for_cause(caused_at))
     _ = elapsed.get_or_insert(:change(step.effect), caused_at + step.delay)
   }
 
-  if window.overlap(window.shifted(-chain.delay)).is_empty() { return none }
-  Lap { chain, steps: ordered, window }
+  window
 }
