@@ -12,8 +12,13 @@ pub type Lap {
   pub readonly chain: Chain,
   pub readonly steps: List<Step>,
   pub readonly window: Window,  // when the chain's cause has to happen, for every rule to run
+  helpers: ProofOnly<List<Step>>,
 }
   claim comes_back(@chain)
+
+  // The steps that are told are all that it took to keep the loop going when its rules were run.
+  claim rehearsal.can_go_on(@chain, @helpers)
+  claim every helper in @helpers { @steps.has(helper) }
   claim @steps.last() == @chain.steps.last() and every link in @chain.steps { @steps.has(link) }
 
   // Every device is switched back, and every condition that's upset is made true again.
@@ -129,7 +134,7 @@ fn assess(steps: [Step], chain: Chain, wiring: Wiring, edit budget: Budget) -> P
   prove every step: Step { ordered.has(step) == steps.has(step) }
   prove every change: DeviceState { brings_about(ordered, change) == brings_about(steps, change) }
   if rehearsal.keeps_going(chain, helpers, edit budget) {
-    return :complete(Lap { chain, steps: ordered, window })
+    return :complete(Lap { chain, steps: ordered, window, helpers: proof_only(helpers) })
   }
 
   // A condition that's made false twice in a lap may take a second rule to put it right.

@@ -8,9 +8,54 @@ pub fn is_in_time(delay: Duration, chain: Chain) -> Bool { delay <= chain.delay 
 // Whether the rules can take `chain` round forever, from some state, with each of the helpers
 // making its change again and again. Windows are left to the caller.
 pub fn keeps_going(chain: Chain, helpers: [Step], edit budget: Budget) -> Bool {
-  steps = chain.steps + helpers
-  play = Play { chain, steps, scripts: scripts_for(chain, steps) }
-  Turns.all.any(turns => play.goes_on(turns, edit budget))
+  claim if succeeds and result { can_go_on(chain, helpers) }
+
+  play = Play(chain, helpers)
+  for turns in Turns.all {
+    if play.goes_on(turns, edit budget) { return true }
+  }
+
+  false
+}
+
+// Running the rules of just these steps comes back to a scene that it was in before.
+pub spec fn can_go_on(chain: Chain, helpers: [Step]) -> Bool {
+  opaque
+
+  helpers.size <= Size.max_items()
+    and Play(chain, helpers) returns _
+    and any record: Record { repeats(Play(chain, helpers), record) }
+}
+
+// Each turn of a play: the scene that it began in, and the step that made its change in it.
+spec data Record { turns: Turns, scenes: List<Scene>, made: List<Size?>, repeats_from: Int }
+
+// The chain never stalls, and the last turn leads back to an earlier scene, so the turns since then
+// come round forever. Every step makes its change in one of them.
+spec fn repeats(play: Play, record: Record) -> Bool {
+  0 <= record.repeats_from < record.scenes.size
+    and is_played(
+      play,
+      record.turns,
+      record.scenes,
+      record.made,
+      record.scenes[record.repeats_from],
+    )
+    and every step in 0..play.steps.size {
+      any turn in record.repeats_from..record.made.size { record.made[turn] == step }
+    }
+}
+
+// From the opening, each turn leads to the next scene, and the last to `now`.
+spec fn is_played(play: Play, turns: Turns, scenes: [Scene], made: [Size?], now: Scene) -> Bool {
+  made.size == scenes.size
+    and play.opening() returns _
+    and play.opening() == (scenes.first() else now)
+    and every turn, scene in scenes {
+      scene.runs.any(run => run.leads)
+        and play.after(scene, turns) returns _
+        and play.after(scene, turns) == (scenes.get(turn + 1) else now, made[turn])
+    }
 }
 
 // ## What the rules do
@@ -26,6 +71,11 @@ data Script { trigger: Trigger, cues: List<Cue> }
 
 // `steps` begins with the chain's own.
 data Play { chain: read Chain, steps: List<Step>, scripts: List<Script> }
+
+fn Play.new(chain: Chain, helpers: [Step]) -> Play {
+  steps = chain.steps + helpers
+  Play { chain, steps, scripts: scripts_for(chain, steps) }
+}
 
 fn scripts_for(chain: Chain, steps: [Step]) -> List<Script> {
   // A rule may name a large group, so this leaves out the devices that the steps have no use for.
@@ -85,22 +135,58 @@ fn Play.cue(self, run: Run) -> read Cue { @scripts[run.script].cues[run.next] }
 
 // There are only so many scenes, so a loop that goes on forever comes back to one of them.
 fn Play.goes_on(self, turns: Turns, edit budget: Budget) -> Bool {
-  var scene = Scene { known: [], runs: [], link: 0 }
-  @change(edit scene, @chain.last().effect, passes_lead: true)
+  claim if succeeds and result {
+    any record: Record { repeats(self, record) }
+  }
+
+  var scene = @opening()
+  spec var scenes = List<Scene>()
+  spec var made = List<Size?>()
 
   // The turn at which each scene came, and at which each step last made its change.
   var seen_at = Map<Scene, Int>(), made_at = List.filled(@steps.size, -1)
   while scene.runs.any(run => run.leads) {
+    invariant is_played(self, turns, scenes, made, scene)
+    invariant seen_at.size == scenes.size and made_at.size == @steps.size
+    invariant every seen, turn in seen_at { 0 <= turn < scenes.size and scenes[turn] == seen }
+    invariant every step, turn in made_at {
+      turn == -1 or (0 <= turn < made.size and made[turn] == step)
+    }
+
     budget.spend(scene.runs.size)
-    if seen_at.get(scene) is some(earlier) { return made_at.all(turn => turn >= earlier) }
+    if seen_at.get(scene) is some(earlier) {
+      prove if made_at.all(turn => turn >= earlier) {
+        repeats(self, Record { turns, scenes, made, repeats_from: earlier })
+      }
+
+      return made_at.all(turn => turn >= earlier)
+    }
+
     turn = seen_at.size
     seen_at[scene] = turn
+    spec scenes = scenes + [scene]
 
-    run = @next_run(edit scene, turns)
-    if @take_cue(edit scene, run) is some(step) { made_at[step] = turn }
+    (next, maker) = @after(scene, turns)
+    spec made = made + [maker]
+    if maker is some(step) { made_at[step] = turn }
+    scene = next
   }
 
   false
+}
+
+// The chain's last step has just made its change.
+fn Play.opening(self) -> Scene {
+  var scene = Scene { known: [], runs: [], link: 0 }
+  @change(edit scene, @chain.last().effect, passes_lead: true)
+  scene
+}
+
+// Takes one turn. Returns the next scene, and the position of the step that made its change.
+fn Play.after(self, take scene: Scene, turns: Turns) -> (Scene, Size?) {
+  run = @next_run(edit scene, turns)
+  step = @take_cue(edit scene, run)
+  (scene, step)
 }
 
 // Moves the clock on to the next cue, and removes the run whose turn it is. Conditions are tested
