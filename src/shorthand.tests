@@ -5,6 +5,7 @@
 //   a+ 60s if c- -> b~        when a has been on for a minute, and c is off, toggle b
 //   @22 if 20..6 -> a-        at 22:00, if it's between 20:00 and 06:00, turn a off
 //   a+ if sun -> b+           when a turns on, at times that couldn't be read, turn b on
+import random
 import ./devices
 import ./rules { Cause, DeviceState, Order, Rule, Step, Trigger }
 import ./week
@@ -100,4 +101,27 @@ fn word_for(device: Int, command: rules.Command, delay: Duration = 0s) -> Text {
 
   word = "{Char(u8('a' + device))}{sign}"
   if delay == 0s { word } else { "{word}/{delay}" }
+}
+
+// Draws a home of three devices. Its rules favor the first two, so that they often make a loop.
+pub fn draw(edit rng: random.Rng) -> List<Rule> {
+  lines = List.filled_by(2 + rng.below(4), _ => {
+    var line = draw_word(edit rng, "++-~")
+    if rng.below(6) == 0 { line += " {draw_word(edit rng, "+-")}" }
+    if rng.below(6) == 0 { line += " {1 + rng.below(2)}s" }
+    if rng.below(4) == 0 { line += " if {draw_word(edit rng, "+-")}" }
+    line += " ->"
+    for _ in 0..=rng.below(4) / 3 {
+      if rng.below(4) == 0 { line += " {1 + rng.below(2)}s" }
+      line += " {draw_word(edit rng, "+++---~")}"
+    }
+
+    line
+  })
+
+  parse(lines.map(line => line[..]))
+}
+
+fn draw_word(edit rng: random.Rng, signs: Str) -> Text {
+  "{Char("aaabbc"[rng.below(6)])}{Char(signs[rng.below(signs.size)])}"
 }
