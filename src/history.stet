@@ -142,7 +142,7 @@ fn History.runs(self, cause: Cause, steps: [Step]) -> List<List<Moment>> {
 
     from = source(cause, steps, at)
     usable[from] =
-      usable[from].filter(start => first_after(start, step, usable[at + 1]) is not none)
+      usable[from].filter(start => @first_after(start, step, usable[at + 1]) is not none)
   }
 
   var runs = List<List<Moment>>()
@@ -152,7 +152,7 @@ fn History.runs(self, cause: Cause, steps: [Step]) -> List<List<Moment>> {
       invariant shows(self, cause, steps[..at], run)
 
       caused_at = run[source(cause, steps, at)]
-      run.push(first_after(caused_at, step, usable[at + 1]) else panic("the rest can follow"))
+      run.push(@first_after(caused_at, step, usable[at + 1]) else panic("the rest can follow"))
     }
 
     runs.push(run)
@@ -178,9 +178,10 @@ fn source(cause: Cause, steps: [Step], at: Size) -> Size {
 }
 
 // Returns the first of `times` at which a step could have made its change, given when its cause
-// was.
-fn first_after(caused_at: Moment, step: Step, times: [Moment]) -> Moment? {
+// was. A chain that's running late may find that the step's window has closed.
+fn History.first_after(self, caused_at: Moment, step: Step, times: [Moment]) -> Moment? {
   due = caused_at + step.delay
   time = try times.get(times.partition_point(each => each <= caused_at or each < due - slack))
-  if caused_at < time <= due + slack { time } else { none }
+  if not (caused_at < time <= due + slack) { return none }
+  if step.rule.window.has(@week_second(caused_at + step.trigger.hold)) { time } else { none }
 }

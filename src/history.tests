@@ -189,3 +189,14 @@ test "what happens outside a helper's window isn't the loop's doing" {
   expect seen(night, "a+43200 a-43201 a+43202") is none
   expect seen(night, "a+80000 a-80001 a+80002") is not none
 }
+
+// The night ends at 21600.
+test "a rule whose window has closed by the time of its cause didn't make the change" {
+  night: [Str] = ["a+ if 22..6 -> a-", "a- if 22..6 -> a+"]
+  expect seen(night, "a+21597 a-21599 a+21601") is not none
+  expect seen(night, "a+21599 a-21600 a+21601") is none
+
+  undone: [Str] = ["m+ if sun -> a+", "a+ if 22..6 -> a-"]
+  expect seen(undone, "m+21598 a+21599 a-21606") is not none
+  expect seen(undone, "m+21599 a+21605 a-21606") is none
+}
