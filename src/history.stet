@@ -145,20 +145,33 @@ fn History.runs(self, cause: Cause, steps: [Step]) -> List<List<Moment>> {
       usable[from].filter(start => @first_after(start, step, usable[at + 1]) is not none)
   }
 
-  var runs = List<List<Moment>>()
-  for start in usable[0] {
+  usable[0].filter_map(start => {
     var run: List<Moment> = [start]
     for at, step in steps {
       invariant shows(self, cause, steps[..at], run)
 
+      // Two steps may make the same change, and each needs an occurrence of its own.
       caused_at = run[source(cause, steps, at)]
-      run.push(@first_after(caused_at, step, usable[at + 1]) else panic("the rest can follow"))
+      var time = try @first_after(caused_at, step, usable[at + 1])
+      while is_counted(time, cause, steps, run) {
+        rest = usable[at + 1][usable[at + 1].partition_point(each => each <= time)..]
+        time = try @first_after(caused_at, step, rest)
+      }
+
+      run.push(time)
     }
 
-    runs.push(run)
+    run
+  })
+}
+
+// Whether a run already has its next event at `time`.
+fn is_counted(time: Moment, cause: Cause, steps: [Step], run: [Moment]) -> Bool {
+  for at, earlier in run {
+    if earlier == time and event(cause, steps, at) == event(cause, steps, run.size) { return true }
   }
 
-  runs
+  false
 }
 
 // A run's events are its cause, and then each step's change.

@@ -200,3 +200,9 @@ test "a rule whose window has closed by the time of its cause didn't make the ch
   expect seen(undone, "m+21598 a+21599 a-21606") is not none
   expect seen(undone, "m+21599 a+21605 a-21606") is none
 }
+
+test "one change in the history isn't counted for two steps" {
+  twice: [Str] = ["a+ if z- -> z+ 2s a-", "a- if z- -> z+ 2s a+", "a+ -> 1s z-", "a- -> 1s z-"]
+  expect seen(twice, "a+0 a-1 z+2 z-3 a+4") is none
+  expect seen(twice, "z+0 a+1 z-2 a-3 z+4 z-5 a+6") == [1, 2, 3, 4, 5, 6]
+}
