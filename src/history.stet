@@ -1,7 +1,7 @@
 // Looks in the services' recent histories for a finding actually happening.
 import time
 import zone { Zone }
-import ./chains { Chain }
+import ./chains
 import ./laps { Lap }
 import ./problems { Finding, Problem }
 import ./rules { Cause, DeviceId, DeviceState, State, Step }
@@ -32,17 +32,43 @@ fn History.has_changes(self, device: DeviceId) -> Bool {
 // Only the first service that saw a device change is believed. If both were, one on and off that
 // they recorded a moment apart would read as on, off, on, off.
 pub fn History.record(edit self, device: DeviceId, samples: [Sample]) {
+  claim every cause: Cause {
+    every time in @times_of(cause) {
+      (old self).times_of(cause).has(time)
+        or (cause is :change(change)
+          and change.device == device
+          and changes_to(change.state, time, samples))
+    }
+  }
+
   if @has_changes(device) { return }
   if samples.any(sample => sample.state is not none) { @recorded.add(device) }
 
   var previous: State? = none
-  for sample in samples.sorted_by(each => each.at) {
+  sorted = samples.sorted_by(each => each.at)
+  for at, sample in sorted {
+    invariant previous == sorted[..at].last()?.state
+    invariant every cause: Cause {
+      every time in @times_of(cause) {
+        (old self).times_of(cause).has(time)
+          or (cause is :change(change)
+            and change.device == device
+            and changes_to(change.state, time, samples))
+      }
+    }
+
     if sample.state is some(state) and previous == state.opposite() {
       @times.get_or_insert(:change(DeviceState { device, state }), []).push(sample.at)
     }
 
     previous = sample.state
   }
+}
+
+// One sample has the state at that time, and another that's no later has the opposite.
+spec fn changes_to(state: State, time: Moment, samples: [Sample]) -> Bool {
+  samples.has(Sample { at: time, state })
+    and any before in samples { before.at <= time and before.state == state.opposite() }
 }
 
 // Records each time that the home's clock read `second`, on the days from `from` to `to`.
@@ -70,10 +96,7 @@ pub data Sighting { finding: Finding, times: List<Moment> }
 
 // Returns the latest occurrence of the first of the problem's findings that the history shows.
 pub fn History.sighting(self, problem: Problem) -> Sighting? {
-  claim if result is some(seen) {
-    problem.findings.has(seen.finding)
-      and if seen.finding is :cycle(lap) { shows(self, lap.chain.cause, lap.steps, seen.times) }
-  }
+  claim if result is some(seen) { problem.findings.has(seen.finding) and shows(self, seen) }
 
   for finding in problem.findings {
     if @latest(finding) is some(times) { return Sighting { finding, times } }
@@ -82,56 +105,84 @@ pub fn History.sighting(self, problem: Problem) -> Sighting? {
   none
 }
 
-// The cause and every step's change are in the history, and each change is later than its own
-// cause.
-spec fn shows(history: History, cause: Cause, steps: [Step], times: [Moment]) -> Bool {
+// ## What it takes for a history to show something
+
+// Both sides of a race have to follow from one occurrence of its cause.
+pub spec fn shows(history: History, seen: Sighting) -> Bool {
+  opaque
+
+  match seen.finding {
+    :conflict(conflict) => has_run(history, conflict.first.cause, conflict.steps(), seen.times)
+    :cycle(lap) =>
+      has_run(history, lap.chain.cause, lap.steps, seen.times) and goes_back(lap, seen.times)
+  }
+}
+
+// The device that a loop is seen from is switched back between the cause and the last step.
+spec fn goes_back(lap: Lap, times: [Moment]) -> Bool {
+  times.size == lap.steps.size + 1 and any at, step in lap.steps {
+    lap.chain.cause == :change(step.effect.opposite())
+      and times[0] < times[at + 1] < times[lap.steps.size]
+  }
+}
+
+// The cause and every step's change are in the history, no change is counted twice, and each step
+// answers its own cause.
+spec fn has_run(history: History, cause: Cause, steps: [Step], times: [Moment]) -> Bool {
   times.size == steps.size + 1
-    and history.times_of(cause).has(times[0])
-    and every i in 0..steps.size {
-      history.times_of(:change(steps[i].effect)).has(times[i + 1]) and any j in 0..=i {
-        steps[i].trigger.cause == (if j == 0 { cause } else { :change(steps[j - 1].effect) })
-          and times[j] < times[i + 1]
+    and (every at, time in times { history.times_of(chains.event(cause, steps, at)).has(time) })
+    and (every at, time in times {
+      every earlier in 0..at {
+        times[earlier] != time
+          or chains.event(cause, steps, earlier) != chains.event(cause, steps, at)
+      }
+    })
+    and every at, step in steps {
+      any earlier in 0..=at {
+        step.trigger.cause == chains.event(cause, steps, earlier)
+          and answers(history, step, times[earlier], times[at + 1])
       }
     }
 }
 
+// The change is later than its cause and within 10 seconds of when it's due, and the rule was
+// inside its window.
+spec fn answers(history: History, step: Step, caused_at: Moment, time: Moment) -> Bool {
+  caused_at < time
+    and caused_at + step.delay - 10s <= time <= caused_at + step.delay + 10s
+    and step.rule.window.has(history.week_second(caused_at + step.trigger.hold))
+}
+
+// ## Looking for it
+
+// What happens while the rules aren't allowed to run is someone else's doing.
 fn History.latest(self, finding: Finding) -> List<Moment>? {
-  claim if result is some(times) and finding is :cycle(lap) {
-    shows(self, lap.chain.cause, lap.steps, times)
-  }
+  claim if result is some(times) { shows(self, Sighting { finding, times }) }
 
   match finding {
     :cycle(lap) => @runs(lap.chain.cause, lap.steps).last_where(run => {
       lap.window.has(@week_second(run[0])) and is_switched_back(lap, run)
     })
-    :conflict(conflict) => {
-      seconds = @runs_in_window(conflict.second)
-      if not conflict.is_race() { return seconds.last() }
-
-      // Both sides of a race have to follow from the same occurrence of its cause.
-      firsts = Map.of(@runs_in_window(conflict.first), run => (run[0], run))
-      second = try seconds.last_where(run => firsts.has(run[0]))
-      firsts[second[0]] + second[1..]
-    }
+    :conflict(conflict) => @runs(conflict.first.cause, conflict.steps()).last_where(run => {
+      start = @week_second(run[0])
+      conflict.first.window.has(start) and conflict.second.window.has(start)
+    })
   }
-}
-
-// What happens while the rules aren't allowed to run is someone else's doing.
-fn History.runs_in_window(self, chain: Chain) -> List<List<Moment>> {
-  @runs(chain.cause, chain.steps).filter(run => chain.window.has(@week_second(run[0])))
 }
 
 // A lap ends by repeating the change that began it, so the step that undoes that has to come first.
 fn is_switched_back(lap: Lap, run: [Moment]) -> Bool {
+  claim if result and run.size == lap.steps.size + 1 { goes_back(lap, run) }
+
   undoing = lap.steps.find_where(step => step.effect == lap.chain.last().effect.opposite())
     else panic("a lap switches each of its devices back")
-  run[undoing + 1] < run[lap.steps.size]
+  run[0] < run[undoing + 1] < run[lap.steps.size]
 }
 
 // For each occurrence of `cause` that all the steps followed, returns its time and theirs. Each
 // step is set off by `cause` or by an earlier step.
 fn History.runs(self, cause: Cause, steps: [Step]) -> List<List<Moment>> {
-  claim every run in result { shows(self, cause, steps, run) }
+  claim every run in result { has_run(self, cause, steps, run) }
 
   // Going backwards, keep just the times of each event from which the rest can follow.
   var usable = List.filled_by(steps.size + 1, at => copy @times_of(event(cause, steps, at)))
@@ -145,28 +196,51 @@ fn History.runs(self, cause: Cause, steps: [Step]) -> List<List<Moment>> {
       usable[from].filter(start => @first_after(start, step, usable[at + 1]) is not none)
   }
 
-  usable[0].filter_map(start => {
-    var run: List<Moment> = [start]
-    for at, step in steps {
-      invariant shows(self, cause, steps[..at], run)
+  usable[0].filter_map(start => @run_from(start, cause, steps, usable))
+}
 
-      // Two steps may make the same change, and each needs an occurrence of its own.
-      caused_at = run[source(cause, steps, at)]
-      var time = try @first_after(caused_at, step, usable[at + 1])
-      while is_counted(time, cause, steps, run) {
-        rest = usable[at + 1][usable[at + 1].partition_point(each => each <= time)..]
-        time = try @first_after(caused_at, step, rest)
-      }
+// Takes the first of each event's usable times that will do.
+fn History.run_from(
+  self,
+  start: Moment,
+  cause: Cause,
+  steps: [Step],
+  usable: [List<Moment>],
+) -> List<Moment>? {
+  proved require @times_of(cause).has(start)
+  proved require every at, times in usable {
+    every time in times { @times_of(chains.event(cause, steps, at)).has(time) }
+  }
 
-      run.push(time)
+  claim if result is some(run) { has_run(self, cause, steps, run) }
+
+  var run: List<Moment> = [start]
+  for at, step in steps {
+    invariant has_run(self, cause, steps[..at], run)
+
+    caused_at = run[source(cause, steps, at)]
+    times = usable[at + 1]
+    var time = try @first_after(caused_at, step, times)
+
+    // Two steps may make the same change, and each needs an occurrence of its own.
+    while is_counted(time, cause, steps, run) {
+      invariant times.has(time) and answers(self, step, caused_at, time)
+
+      time = try @first_after(caused_at, step, times[times.partition_point(each => each <= time)..])
     }
 
-    run
-  })
+    run.push(time)
+  }
+
+  run
 }
 
 // Whether a run already has its next event at `time`.
 fn is_counted(time: Moment, cause: Cause, steps: [Step], run: [Moment]) -> Bool {
+  claim result == any at, earlier in run {
+    earlier == time and chains.event(cause, steps, at) == chains.event(cause, steps, run.size)
+  }
+
   for at, earlier in run {
     if earlier == time and event(cause, steps, at) == event(cause, steps, run.size) { return true }
   }
@@ -193,8 +267,10 @@ fn source(cause: Cause, steps: [Step], at: Size) -> Size {
 // Returns the first of `times` at which a step could have made its change, given when its cause
 // was. A chain that's running late may find that the step's window has closed.
 fn History.first_after(self, caused_at: Moment, step: Step, times: [Moment]) -> Moment? {
+  claim if result is some(time) { times.has(time) and answers(self, step, caused_at, time) }
+
   due = caused_at + step.delay
   time = try times.get(times.partition_point(each => each <= caused_at or each < due - slack))
-  if not (caused_at < time <= due + slack) { return none }
+  if time <= caused_at or not (due - slack <= time <= due + slack) { return none }
   if step.rule.window.has(@week_second(caused_at + step.trigger.hold)) { time } else { none }
 }

@@ -206,3 +206,29 @@ test "one change in the history isn't counted for two steps" {
   expect seen(twice, "a+0 a-1 z+2 z-3 a+4") is none
   expect seen(twice, "z+0 a+1 z-2 a-3 z+4 z-5 a+6") == [1, 2, 3, 4, 5, 6]
 }
+
+test "a conflict is observed just when each of its steps follows its cause" (flips: Flips) {
+  events = events_of(flips)
+  starts = events.filter(((change, _)) => change == "b+").map(((_, at)) => at)
+  has_race = starts.any(start => {
+    not following(events, "a+", start).is_empty() and not following(events, "a-", start).is_empty()
+  })
+
+  has_undoing = starts.any(start => {
+    following(events, "a+", start).any(on => not following(events, "a-", on).is_empty())
+  })
+
+  expect is_seen(["b+ -> a+", "b+ -> a-"], events) == has_race
+  expect is_seen(["b+ -> a+", "a+ -> a-"], events) == has_undoing
+}
+
+test "a moment's place in the week is by the home's clock" {
+  history = History(tzdata.load("Europe/Berlin") else panic("a known zone"))
+  (utc, day, hour) = each(
+    ("2027-01-03T23:00:07Z", 0, 0),
+    ("2027-07-07T10:00:07Z", 2, 12),
+    ("2027-01-10T22:00:07Z", 6, 23),
+  )
+  moment = time.parse(utc) else panic("a valid time")
+  expect history.week_second(moment) == (day * 24 + hour) * 3600 + 7
+}
