@@ -7,7 +7,7 @@ import ./history { History, Sighting }
 import ./home { Home }
 import ./problems { Finding, Problem, Search }
 import ./rules { Cause, DeviceId }
-import ./verdict { Entry, Verdict }
+import ./verdict { Entry, Verdict, rests_on }
 import ./wording { listed, quoted }
 
 // `history_failures` has the reason for each service whose history couldn't be read.
@@ -22,6 +22,8 @@ pub data Report {
 pub fn Report.verdict(self) -> Verdict { Verdict(@search.problems, @history) }
 
 pub fn Report.text(self, verdict: Verdict) -> Text {
+  proved require every entry in verdict.reported { rests_on(entry, @history) }
+
   caveats = verdict.doubtful.map(problem => @doubt(problem)) + @caveats()
   reported = verdict.reported.map(entry => entry.problem)
   var paragraphs: List<Text> = [
@@ -73,6 +75,16 @@ fn Report.services_in(self, problem: Problem) -> List<Service> {
 }
 
 fn Report.explanation(self, number: Int, entry: Entry, adviser: Adviser) -> Text {
+  proved require rests_on(entry, @history)
+  claim result.starts_with("{number}. Observed") == (entry.sighting is not none)
+  claim if result.starts_with("{number}. Observed") {
+    entry.sighting is some(seen)
+      and seen.finding == entry.finding()
+      and history.shows(@history, seen)
+  }
+
+  claim every step in entry.finding().steps() { result.contains(wording.step(@home, step)) }
+
   (problem, sighting, finding) = (entry.problem, entry.sighting, entry.finding())
   status = if sighting is none { "Possible" } else { "Observed" }
   kind = if problem.is_loop() { "loop" } else { "conflict" }

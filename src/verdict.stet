@@ -12,8 +12,17 @@ pub type Entry { pub readonly problem: Problem, pub readonly sighting: Sighting?
     }
   }
 
+// If the entry counts as observed, the history shows one of its own findings.
+pub spec fn rests_on(entry: Entry, recent: History) -> Bool {
+  if entry.sighting is some(seen) {
+    entry.problem.findings.has(seen.finding) and history.shows(recent, seen)
+  }
+}
+
 // If one rule's times couldn't be read, the others may run at any time.
 spec fn guesses_no_times(steps: [Step]) -> Bool {
+  opaque
+
   every one in steps {
     every other in steps {
       if one.rule.has_unread_times and other.rule_id != one.rule_id { is_unlimited(other) }
@@ -29,6 +38,8 @@ spec fn is_unlimited(step: Step) -> Bool {
 
 // Returns none for a conflict that's left in doubt.
 fn entry_for(problem: Problem, history: History) -> Entry? {
+  claim if result is some(entry) { rests_on(entry, history) }
+
   if history.sighting(problem) is some(seen) { return Entry { problem, sighting: seen } }
   findings = problem.findings.filter(finding => not is_doubtful(finding))
   if findings.is_empty() { return none }
@@ -37,6 +48,12 @@ fn entry_for(problem: Problem, history: History) -> Entry? {
 
 // The form of the problem that the report tells.
 pub fn Entry.finding(self) -> read Finding {
+  claim if @sighting is some(seen) {
+    result == seen.finding
+  } else if result is :conflict(conflict) {
+    guesses_no_times(conflict.steps())
+  }
+
   if @sighting is some(seen) { seen.finding } else { @problem.findings[0] }
 }
 
@@ -44,6 +61,8 @@ pub fn Entry.finding(self) -> read Finding {
 pub data Verdict { reported: List<Entry>, doubtful: List<Problem> }
 
 pub fn Verdict.new(found: [Problem], history: History) -> Verdict {
+  claim every entry in result.reported { rests_on(entry, history) }
+
   loops = distinct_loops(found.filter(problem => problem.is_loop()), history)
   var reported = loops, doubtful = List<Problem>()
   for problem in found {
@@ -64,6 +83,8 @@ pub fn Verdict.new(found: [Problem], history: History) -> Verdict {
 // If several rules could switch a loop's device back, the search found the loop once for each. One
 // is enough, and best of all is one that the history shows.
 fn distinct_loops(found: [Problem], history: History) -> List<Entry> {
+  claim every entry in result { rests_on(entry, history) }
+
   entries =
     found.map(problem => entry_for(problem, history) else panic("only a conflict is doubted"))
   var distinct = List<Entry>(), told = Set<Circuit>()
@@ -86,6 +107,8 @@ fn circuit(finding: Finding) -> Circuit {
 
 // One of a conflict's rules has a time limit that couldn't be read, and another has any at all.
 fn is_doubtful(finding: Finding) -> Bool {
+  claim result == (finding is :conflict(conflict) and not guesses_no_times(conflict.steps()))
+
   :conflict(conflict) = finding else return false
   steps = conflict.steps()
   steps.any(one => {
