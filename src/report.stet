@@ -6,7 +6,7 @@ import ./devices { Service }
 import ./history { History, Sighting }
 import ./home { Home }
 import ./problems { Finding, Problem, Search }
-import ./rules { Cause, DeviceId }
+import ./rules { Cause, DeviceId, Rule }
 import ./verdict { Entry, Verdict, rests_on }
 import ./wording { listed, quoted }
 
@@ -83,6 +83,10 @@ fn Report.explanation(self, number: Int, entry: Entry, adviser: Adviser) -> Text
       and history.shows(@history, seen)
   }
 
+  claim any step in entry.finding().steps() {
+    advice.is_link(step, entry.finding()) and result.contains(disabling(step.rule))
+  }
+
   claim every step in entry.finding().steps() { result.contains(wording.step(@home, step)) }
 
   (problem, sighting, finding) = (entry.problem, entry.sighting, entry.finding())
@@ -155,11 +159,19 @@ fn Report.lack_of_evidence(self, finding: Finding) -> Text {
 }
 
 fn suggestion(problem: Problem, told: Finding, adviser: Adviser) -> Text {
+  claim any step in told.steps() {
+    advice.is_link(step, told) and result.starts_with(disabling(step.rule))
+  }
+
   step = adviser.weakest_link(problem, told)
-  sentence = "Suggestion: disable {wording.rule(step.rule)} ({quoted(step.rule.key)})."
+  sentence = disabling(step.rule)
   others = adviser.problem_count(step.rule_id) - 1
   if others == 0 { return sentence }
   "{sentence} It's also part of {others.with_noun("other problem", "other problems")}."
+}
+
+fn disabling(rule: Rule) -> Text {
+  "Suggestion: disable {wording.rule(rule)} ({quoted(rule.key)})."
 }
 
 fn Report.doubt(self, problem: Problem) -> Text {

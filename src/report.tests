@@ -1,3 +1,4 @@
+import random
 import zone { Zone }
 import ./devices { Device, Identifier, Listing }
 import ./history { Sample }
@@ -188,5 +189,36 @@ test "losing identifiers never turns a home with a problem into one that's calle
 ) {
   if not report_on_marked(relays, [:both; 3]).is_all_clear() {
     expect not report_on_marked(relays, marks).is_all_clear()
+  }
+}
+
+// ## Following the suggestions
+
+// Which rule makes each change of a finding's chains, whichever step a loop is followed from.
+fn links_of(finding: Finding, home: [Rule]) -> Set<(Text, Cause, DeviceState)> {
+  Set.of(finding.links().map(step => (home[step.rule_id].key, step.trigger.cause, step.effect)))
+}
+
+test "once the rule that a report suggests is disabled, that chain is gone" (seed: u64) {
+  var rng = random.new(seed), report = report_on([])
+  for _ in 0..5 {
+    report.home.rules = shorthand.draw(edit rng)
+    report.search = problems.search(report.home.rules, work: 2000)
+    report.history = History(report.home.zone)
+    for device in 0..rng.below(4) { report.history.record(device, flips(rng.below(8))) }
+
+    verdict = report.verdict()
+    adviser = Adviser(verdict.reported.map(entry => entry.problem))
+    for entry in verdict.reported {
+      (_, some(suggested)) = report.explanation(1, entry, adviser).cut_text("Suggestion: ")
+        else panic("every problem has a suggestion")
+      left = report.home.rules.filter(rule => not suggested.contains("(\"{rule.key}\")"))
+      expect left.size == report.home.rules.size - 1
+
+      told = links_of(entry.finding(), report.home.rules)
+      for problem in problems.search(left, work: 2000).problems {
+        expect problem.findings.all(finding => links_of(finding, left) != told)
+      }
+    }
   }
 }
