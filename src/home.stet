@@ -8,15 +8,29 @@ pub data Home { devices: List<Device>, rules: List<Rule>, zone: Zone }
 
 // The devices that some rule watches, tests or switches.
 pub fn Home.devices_in_rules(self) -> List<DeviceId> {
-  var used = Set<DeviceId>()
-  for rule in @rules {
-    for trigger in rule.triggers {
-      if trigger.cause is :change(change) { used.add(change.device) }
-    }
+  claim every id: DeviceId { result.has(id) == is_used(self, id) }
 
-    used.extend(rule.needs.map(need => need.device))
-    used.extend(rule.orders.map(order => order.device))
-  }
+  Set.of(@rules.flat_map(rule => devices_in(rule))).keys().sorted()
+}
 
-  used.keys().sorted()
+fn devices_in(rule: Rule) -> List<DeviceId> {
+  claim every id: DeviceId { result.has(id) == mentions(rule, id) }
+
+  watched = rule.triggers.filter_map(trigger => {
+    if trigger.cause is :change(change) { change.device } else { none }
+  })
+
+  watched + rule.needs.map(need => need.device) + rule.orders.map(order => order.device)
+}
+
+pub spec fn is_used(home: Home, id: Int) -> Bool {
+  opaque
+
+  any rule in home.rules { mentions(rule, id) }
+}
+
+spec fn mentions(rule: Rule, id: Int) -> Bool {
+  (any trigger in rule.triggers { trigger.cause is :change(change) and change.device == id })
+    or (any need in rule.needs { need.device == id })
+    or any order in rule.orders { order.device == id }
 }

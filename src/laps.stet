@@ -83,6 +83,9 @@ pub fn around(chain: Chain, wiring: Wiring, edit budget: Budget) -> List<Lap> {
   if chain.cause != :change(chain.last().effect) { return [] }
   pending.push_back(chain.steps)
   while pending.pop_front() is some(steps) {
+    // Helpers are only ever added after the chain's own steps.
+    invariant every each in pending { chain.steps.is_prefix_of(each) }
+
     budget.spend(steps.size)
     rule_ids = rules.ids_in(steps)
     if enough.any(found => found == rule_ids or found.size < rule_ids.size) { continue }
@@ -95,6 +98,8 @@ pub fn around(chain: Chain, wiring: Wiring, edit budget: Budget) -> List<Lap> {
 
       // Steps that need no new rule go first, so the sets of rules are tried smallest first.
       :needs_one_of(helpers) => for helper in helpers {
+        invariant every each in pending { chain.steps.is_prefix_of(each) }
+
         if rule_ids.has(helper.rule_id) {
           pending.push_front(steps + [helper])
         } else {

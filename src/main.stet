@@ -79,6 +79,10 @@ fn add_history(edit report: Report, services: Services, now: Moment) {
 }
 
 fn run(history_length: Duration) -> u8 {
+  claim before io.write_stdout(_) {
+    HomeAssistant.snapshot returned _ and OpenHab.snapshot returned _
+  }
+
   services = Services {
     home_assistant: home_assistant.connect(),
     openhab: openhab.connect(),

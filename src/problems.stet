@@ -57,6 +57,8 @@ pub data Search { problems: List<Problem>, max_steps: Int }
 // This goes one step deeper at a time, so that a tangle can't hide the short chains elsewhere. If
 // it runs out of work, it keeps all that it has found.
 pub fn search(home_rules: [Rule], work: Int = allowance) -> Search {
+  claim if result.max_steps >= 6 { Found.add_chains never failed }
+
   wiring = Wiring(home_rules)
   var found = Found { loops: Map(), conflicts: Map() }, max_steps = 0
   for length in 1..=longest_chain {

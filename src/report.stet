@@ -2,9 +2,9 @@
 import printf
 import unicode
 import ./advice { Adviser }
-import ./devices { Service }
+import ./devices { Listing, Service }
 import ./history { History, Sighting }
-import ./home { Home }
+import ./home { Home, is_used }
 import ./problems { Finding, Problem, Search }
 import ./rules { Cause, DeviceId, Rule }
 import ./verdict { Entry, Verdict, rests_on }
@@ -23,25 +23,90 @@ pub fn Report.verdict(self) -> Verdict { Verdict(@search.problems, @history) }
 
 pub fn Report.text(self, verdict: Verdict) -> Text {
   proved require every entry in verdict.reported { rests_on(entry, @history) }
+  proved require if verdict.reported.is_empty() and verdict.doubtful.is_empty() {
+    @search.problems.is_empty()
+  }
+
+  claim if result.starts_with("{@inventory()}\n{all_clear}") {
+    @search.problems.is_empty() and has_no_blind_spot(self)
+  }
 
   caveats = verdict.doubtful.map(problem => @doubt(problem)) + @caveats()
   reported = verdict.reported.map(entry => entry.problem)
-  var paragraphs: List<Text> = [
-    "{@inventory()}\n{summary(reported, is_complete: caveats.is_empty())}",
-  ]
+  inventory = "{@inventory()}\n"
+  headline = summary(reported, is_complete: caveats.is_empty())
+  var text = "{inventory}{headline}\n"
 
   // What was seen to happen matters most, and then what neither service could have shown.
   adviser = Adviser(reported)
   ranked = verdict.reported.sorted_by(
     entry => (entry.sighting is none, @services_in(entry.problem).size < 2)
   )
-  for at, entry in ranked { paragraphs.push(@explanation(at + 1, entry, adviser)) }
+  for at, entry in ranked {
+    invariant text.starts_with(inventory + headline)
 
-  if not caveats.is_empty() {
-    paragraphs.push(paragraph("What couldn't be checked:", caveats))
+    text += "\n{@explanation(at + 1, entry, adviser)}\n"
   }
 
-  paragraphs.join("\n\n") + "\n"
+  if not caveats.is_empty() {
+    text += "\n{paragraph("What couldn't be checked:", caveats)}\n"
+  }
+
+  proof same_start(text, inventory, headline, all_clear)
+  text
+}
+
+proof fn same_start(text: [u8], head: [u8], longer: [u8], shorter: [u8]) {
+  require text.starts_with(head + longer), shorter.size <= longer.size
+  claim text.starts_with(head + shorter) == longer.starts_with(shorter)
+}
+
+// Every chain was followed, all of every rule and history was read, and the devices that the rules
+// use are either linked or known to be different.
+spec fn has_no_blind_spot(report: Report) -> Bool {
+  report.search.max_steps >= 6
+    and report.history_failures.is_empty()
+    and (every rule in report.home.rules { rule.gaps.is_empty() })
+    and are_identified(report.home)
+    and are_told_apart(report.home)
+}
+
+// The listing of a device that rules use, if only that service has it.
+spec fn loose(home: Home, id: Int, service: Service) -> Listing? {
+  if home.devices.get(id) is some(:single(owner, listing))
+      and owner == service
+      and is_used(home, id) {
+    listing
+  } else {
+    none
+  }
+}
+
+spec fn are_identified(home: Home) -> Bool {
+  opaque
+
+  every first in 0..home.devices.size {
+    every second in 0..home.devices.size {
+      if loose(home, first, :home_assistant) is some(ours)
+          and loose(home, second, :openhab) is some(theirs) {
+        not ours.identifiers.is_empty() and not theirs.identifiers.is_empty()
+      }
+    }
+  }
+}
+
+spec fn are_told_apart(home: Home) -> Bool {
+  opaque
+
+  every first in 0..home.devices.size {
+    every second in 0..home.devices.size { not could_be_one(home, first, second) }
+  }
+}
+
+spec fn could_be_one(home: Home, first: Int, second: Int) -> Bool {
+  loose(home, first, :home_assistant) is some(ours)
+    and loose(home, second, :openhab) is some(theirs)
+    and ours.could_be(theirs)
 }
 
 fn paragraph(heading: Str, lines: [Text]) -> Text { "{heading}\n  {lines.join("\n  ")}" }
@@ -58,13 +123,18 @@ fn Report.inventory(self) -> Text {
   "{counts.join(" ")} They share {shared.with_noun("device", "devices")}."
 }
 
+const all_clear = "Found no loops or conflicts."
+
 fn summary(reported: [Problem], is_complete: Bool) -> Text {
+  claim result.size >= all_clear.size
+  claim result.starts_with(all_clear) == (reported.is_empty() and is_complete)
+
   loops = reported.count(problem => problem.is_loop())
   conflicts = reported.size - loops
   if loops + conflicts > 0 {
     "Found {loops.with_noun("loop", "loops")} and {conflicts.with_noun("conflict", "conflicts")}."
   } else if is_complete {
-    "Found no loops or conflicts."
+    all_clear
   } else {
     "Found no loops or conflicts in what could be checked."
   }
@@ -187,33 +257,53 @@ fn Report.doubt(self, problem: Problem) -> Text {
 
 // Everything else that could be hiding a problem.
 fn Report.caveats(self) -> List<Text> {
+  claim if result.is_empty() { has_no_blind_spot(self) }
+
   var lines = List<Text>()
   if @search.max_steps < problems.longest_chain {
     steps = @search.max_steps.with_noun("step", "steps")
     lines.push("The rules are too tangled to follow chains of more than {steps}.")
   }
 
-  for rule in @home.rules {
+  for done, rule in @home.rules {
+    invariant if lines.is_empty() {
+      @search.max_steps >= 6 and every earlier in @home.rules[..done] { earlier.gaps.is_empty() }
+    }
+
     if rule.gaps.is_empty() { continue }
     parts = Set.of(rule.gaps).map(gap => "the {gap.part} {quoted(gap.what)}")
     lines.push("In {wording.rule(rule)}: {listed(parts)}.")
   }
 
-  for (service, reason) in @history_failures {
-    lines.push("{service.title}'s history couldn't be read: {printf.replace_control_chars(reason)}")
-  }
+  lines += @history_failures.map(((service, reason)) => {
+    "{service.title}'s history couldn't be read: {printf.replace_control_chars(reason)}"
+  })
 
   lines + @unidentified() + @doubtful_pairs()
 }
 
 // A device with no identifier could be any unlinked one that the other service's rules use.
 fn Report.unidentified(self) -> List<Text> {
+  claim if result.is_empty() { are_identified(@home) }
+
   used = @home.devices_in_rules()
   var lines = List<Text>()
-  for service in Service.all {
+  for done, service in Service.all {
+    invariant if lines.is_empty() {
+      every earlier in Service.all[..done] {
+        every id in 0..@home.devices.size {
+          if loose(@home, id, earlier) is some(listing) { not listing.identifiers.is_empty() }
+        }
+      }
+    }
+
     unlinked = used.filter_map(id => {
       if @home.devices[id] is :single(owner, listing) and owner == service { listing } else { none }
     })
+
+    prove every id in 0..@home.devices.size {
+      if loose(@home, id, service) is some(listing) { unlinked.has(listing) }
+    }
 
     if unlinked.is_empty() { return [] }
     names = unlinked.filter(each => each.identifiers.is_empty()).map(each => quoted(each.name))
@@ -228,11 +318,25 @@ fn Report.unidentified(self) -> List<Text> {
 
 // Devices that might be one, which only matters if both services' rules use them.
 fn Report.doubtful_pairs(self) -> List<Text> {
+  claim if result.is_empty() { are_told_apart(@home) }
+
   used = @home.devices_in_rules()
   var lines = List<Text>()
-  for first in used {
+  for done, first in used {
+    invariant if lines.is_empty() {
+      every one in used[..done] {
+        every other in used { not could_be_one(@home, one, other) }
+      }
+    }
+
     :single(:home_assistant, ours) = @home.devices[first] else continue
-    for second in used {
+    for tried, second in used {
+      invariant if lines.is_empty() {
+        (every one in used[..done] {
+          every other in used { not could_be_one(@home, one, other) }
+        }) and every other in used[..tried] { not could_be_one(@home, first, other) }
+      }
+
       :single(:openhab, theirs) = @home.devices[second] else continue
       reason = if ours.could_be(theirs) {
         "the identifier that they share belongs to others too"

@@ -38,7 +38,9 @@ spec fn is_unlimited(step: Step) -> Bool {
 
 // Returns none for a conflict that's left in doubt.
 fn entry_for(problem: Problem, history: History) -> Entry? {
-  claim if result is some(entry) { rests_on(entry, history) }
+  claim if result is some(entry) {
+    rests_on(entry, history) and not entry.problem.findings.is_empty()
+  }
 
   if history.sighting(problem) is some(seen) { return Entry { problem, sighting: seen } }
   findings = problem.findings.filter(finding => not is_doubtful(finding))
@@ -62,6 +64,7 @@ pub data Verdict { reported: List<Entry>, doubtful: List<Problem> }
 
 pub fn Verdict.new(found: [Problem], history: History) -> Verdict {
   claim every entry in result.reported { rests_on(entry, history) }
+  claim if result.reported.is_empty() and result.doubtful.is_empty() { found.is_empty() }
 
   loops = distinct_loops(found.filter(problem => problem.is_loop()), history)
   var reported = loops, doubtful = List<Problem>()
@@ -84,11 +87,14 @@ pub fn Verdict.new(found: [Problem], history: History) -> Verdict {
 // is enough, and best of all is one that the history shows.
 fn distinct_loops(found: [Problem], history: History) -> List<Entry> {
   claim every entry in result { rests_on(entry, history) }
+  claim result.is_empty() == found.is_empty()
 
   entries =
     found.map(problem => entry_for(problem, history) else panic("only a conflict is doubted"))
   var distinct = List<Entry>(), told = Set<Circuit>()
-  for entry in entries.sorted_by(each => each.sighting is none) {
+  for at, entry in entries.sorted_by(each => each.sighting is none) {
+    invariant if distinct.is_empty() { at == 0 and told.is_empty() }
+
     circuits = entry.problem.findings.map(finding => circuit(finding))
     if circuits.all(each => told.has(each)) { continue }
     told.extend(circuits)

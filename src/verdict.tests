@@ -1,3 +1,4 @@
+import random
 import zone { Zone }
 import ./history { Sample }
 import ./shorthand
@@ -67,4 +68,22 @@ test "of the rules that could switch a loop back, the one that the history shows
     Verdict(problems.search(home).problems, history).reported.filter(each => each.problem.is_loop())
   expect loops.map(each => (each.problem.rule_ids, each.sighting is not none))
     == [([0, helper], true)]
+}
+
+// A search that found nothing would keep every claim, so this plants a problem for it to find.
+test "a plain loop or conflict is reported, whatever other rules the home has" (seed: u64) {
+  var rng = random.new(seed)
+  (first, second, is_loop) = each(
+    ("a+ -> a-", "a- if 9..17 -> 60s a+", true),
+    ("a+ if c- -> a-", "a- 2s -> a~", true),
+    ("a+ if 6..22 -> b+", "a+ if 21..6 -> 5s b-", false),
+    ("@9 -> b+", "b+ if c+ -> b-", false),
+  )
+  home = shorthand.parse([first, second]) + shorthand.draw(edit rng)
+  verdict = Verdict(problems.search(home, work: 2000).problems, History(Zone.new_utc()))
+  expect verdict.reported.any(entry => {
+    entry.problem.rule_ids.has(0)
+      and entry.problem.rule_ids.has(1)
+      and (entry.problem.is_loop() or not is_loop)
+  })
 }
