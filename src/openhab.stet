@@ -79,10 +79,11 @@ pub fn Module.item(self) -> Str {
 
 pub fn Module.clock(self, name: Str) -> DaySecond? { drafts.parse_clock(try @setting(name)) }
 
-pub fn Module.texts(self, name: Str) -> List<Text> {
-  (@configuration.at(name).as_list() else return []).filter_map(
-    item => item.as_text().map(text => copy text)
-  )
+// Returns none unless the setting is a list that has nothing but text.
+pub fn Module.texts(self, name: Str) -> List<Text>? {
+  var texts = List<Text>()
+  for item in try @configuration.at(name).as_list() { texts.push(try item.as_text()) }
+  texts
 }
 
 pub fn Definition.is_enabled(self) -> Bool { @status.status_detail != "DISABLED" }

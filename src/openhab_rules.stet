@@ -3,7 +3,7 @@ import ./devices { Device }
 import ./drafts { Directory, Draft }
 import ./openhab { Module, Snapshot }
 import ./rules { Command, Rule, State }
-import ./week { Weekday, Window }
+import ./week { Window }
 
 // `clock_shift` is how far the home's clock is ahead of openHAB's.
 pub fn read(snapshot: Snapshot, devices: [Device], clock_shift: Duration) -> List<Rule> {
@@ -71,7 +71,7 @@ fn read_condition(edit draft: Draft, condition: Module, clock_shift: Duration) {
 }
 
 fn is_about_time(condition: Module) -> Bool {
-  condition.module_type == "core.TimeOfDayCondition"
+  condition.module_type is "core.TimeOfDayCondition" | "timer.DayOfWeekCondition"
     or condition.module_type.starts_with("ephemeris.")
 }
 
@@ -94,7 +94,7 @@ fn window(condition: Module) -> Window? {
       week.daily(from, if from == to { (from + 60) % week.seconds_per_day } else { to })
     }
     "timer.DayOfWeekCondition" => {
-      week.on_days(condition.texts("days").filter_map(day => Weekday.from_name(day.lower_ascii())))
+      week.on_named_days((try condition.texts("days")).map(day => day.lower_ascii()))
     }
     else => none
   }
@@ -102,7 +102,7 @@ fn window(condition: Module) -> Window? {
 
 // A rule that's run by another is read as a scene, unless it has conditions of its own.
 fn run_scenes(edit draft: Draft, action: Module, snapshot: Snapshot) {
-  for uid in action.texts("ruleUIDs") {
+  for uid in action.texts("ruleUIDs") else return draft.skip(:action, action.module_type) {
     if snapshot.rules.first_where(rule => rule.uid == uid) is some(scene)
         and scene.conditions.is_empty() {
       if not scene.is_enabled() { continue }

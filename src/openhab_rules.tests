@@ -3,6 +3,7 @@ import ./devices
 import ./fakes
 import ./openhab { Definition, Item, Status, Thing }
 import ./shorthand
+import ./spoiling
 
 const other_rules = `
   [
@@ -98,4 +99,43 @@ test "times are moved to the home's clock" {
   rule = rules_from(Definition { ..at_one(), conditions }, clock_shift: -2h)[0]
   expect shorthand.describe(rule) == "@82800 ->"
   expect rule.window == week.daily(82_800, 82_860).overlap(week.on_days([:sun]))
+}
+
+// It has each part that's understood, and none does another's job.
+const sample = `
+  {"uid": "r1",
+   "triggers": [
+     {"type": "core.ItemStateChangeTrigger",
+      "configuration": {"itemName": "Motion", "state": "ON", "previousState": "OFF"}},
+     {"type": "core.GroupStateChangeTrigger", "configuration": {"groupName": "Lights"}},
+     {"type": "timer.TimeOfDayTrigger", "configuration": {"time": "01:00"}}],
+   "conditions": [
+     {"type": "core.ItemStateCondition",
+      "configuration": {"itemName": "Porch", "operator": "=", "state": "ON"}},
+     {"type": "core.TimeOfDayCondition", "configuration": {"startTime": "01:00", "endTime": "05:00"}},
+     {"type": "timer.DayOfWeekCondition", "configuration": {"days": ["SAT", "SUN"]}}],
+   "actions": [
+     {"type": "core.ItemCommandAction", "configuration": {"itemName": "Bulb", "command": "ON"}},
+     {"type": "core.RunRuleAction", "configuration": {"ruleUIDs": ["film"]}}]}
+  `
+
+test "whatever part of a rule can't be read, nothing is lost without a gap" {
+  whole = rules_from(json.decode<Definition>(sample))[0]
+  expect whole.gaps.is_empty()
+
+  // If a rule can't even be decoded, there's no report.
+  versions = spoiling.spoiled(json.parse(sample).tree().root(), each(spoiling.junk))
+  hiding = versions.filter(text => {
+    definition = json.try_decode<Definition>(text) else return false
+    spoiling.hides_something(rules_from(definition)[0], whole)
+  })
+
+  expect hiding.is_empty()
+}
+
+test "days that can't be read are a time limit, and don't stop the rule" {
+  days = each(`{"days": "MON"}`, `{"days": ["MON", "Tuesday"]}`, `{"days": [1]}`, `{}`)
+  conditions: List<Module> = [part("timer.DayOfWeekCondition", days)]
+  rule = rules_from(Definition { ..at_one(), conditions })[0]
+  expect rule.has_unread_times and rule.window == week.always() and rule.gaps.size == 1
 }

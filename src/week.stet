@@ -65,6 +65,12 @@ pub fn on_days(days: [Weekday]) -> Window {
   Window { spans }
 }
 
+// Returns none if one of the names isn't a day's, such as "mon".
+pub fn on_named_days(names: [Text]) -> Window? {
+  days = names.filter_map(name => Weekday.from_name(name))
+  if days.size == names.size { on_days(days) } else { none }
+}
+
 // The times that are in both windows.
 pub fn Window.overlap(self, other: Window) -> Window {
   claim every second: WeekSecond { result.has(second) == (@has(second) and other.has(second)) }
