@@ -5,7 +5,7 @@ import ./devices { Device }
 import ./drafts { Directory, Draft }
 import ./home_assistant { Definition, Hardware, Snapshot, domain }
 import ./rules { Command, Rule, State }
-import ./week { Weekday, Window }
+import ./week { Window }
 
 pub fn read(snapshot: Snapshot, devices: [Device]) -> List<Rule> {
   directory = Directory(:home_assistant, devices, snapshot.groups())
@@ -26,21 +26,33 @@ fn read_automation(edit draft: Draft, config: Node, snapshot: Snapshot) {
     return draft.skip(:definition, path)
   }
 
-  for trigger in enabled(either(config, "triggers", "trigger")) {
-    read_trigger(edit draft, trigger, snapshot)
+  triggers = either(config, "triggers", "trigger")
+  conditions = either(config, "conditions", "condition")
+  actions = either(config, "actions", "action")
+  sections = [triggers, conditions, actions]
+  if not sections.any(section => section.has_value()) { draft.skip(:definition, "unknown") }
+  if sections.any(section => enabled(section).any(part => may_be_disabled(part))) {
+    draft.skip(:definition, "enabled")
   }
 
-  for condition in enabled(either(config, "conditions", "condition")) {
+  for trigger in enabled(triggers) { read_trigger(edit draft, trigger, snapshot) }
+  for condition in enabled(conditions) {
     read_condition(edit draft, condition, snapshot)
     if hides_a_time(condition) { draft.restrict_to_unread_times() }
   }
 
-  for action in enabled(either(config, "actions", "action")) {
+  for action in enabled(actions) {
     // After a branch or a wait, there's no knowing when or whether the rest is carried out.
     if not read_action(edit draft, action, snapshot) {
       return draft.skip(:action, "{action_name(action)}, and all that follows it")
     }
   }
+}
+
+// Whether a template decides if a part, or a condition within it, is enabled. It's taken to be.
+fn may_be_disabled(part: Node) -> Bool {
+  (part.at("enabled").has_value() and part.at("enabled").as_bool() is none)
+    or parts_of(part).any(inner => may_be_disabled(inner))
 }
 
 // ## Triggers
@@ -102,9 +114,8 @@ fn read_condition(edit draft: Draft, condition: Node, snapshot: Snapshot) {
         if condition.at("for").has_value() { draft.skip(:condition, id) }
       }
     }
-    "time" => {
-      draft.restrict(weekdays(condition))
-      draft.restrict(hours(condition) else return draft.skip(:condition, kind))
+    "time" => for limit in [weekdays(condition), hours(condition)] {
+      if limit is some(window) { draft.restrict(window) } else { draft.skip(:condition, kind) }
     }
     "device" => {
       question = condition.at("type").as_text() else kind
@@ -132,7 +143,10 @@ fn parts_of(condition: Node) -> List<Node> {
 // Returns when a condition holds, if it has nothing in it but hours and weekdays.
 fn window_of(condition: Node) -> Window? {
   kind = kind_of(condition)
-  if kind == "time" { return weekdays(condition).overlap(try hours(condition)) }
+  if kind == "time" {
+    return (try weekdays(condition)).overlap(try hours(condition))
+  }
+
   if not joins.has(kind) { return none }
 
   // A `not` holds when none of its parts does, and an `or` holds the rest of the time.
@@ -157,9 +171,9 @@ fn mentions_a_time(condition: Node) -> Bool {
     or parts_of(condition).any(part => mentions_a_time(part))
 }
 
-fn weekdays(time: Node) -> Window {
+fn weekdays(time: Node) -> Window? {
   if not time.at("weekday").has_value() { return week.always() }
-  week.on_days(texts(time.at("weekday")).filter_map(day => Weekday.from_name(day)))
+  week.on_named_days(texts(time.at("weekday")))
 }
 
 // A missing end is midnight.
@@ -215,7 +229,8 @@ fn read_call(edit draft: Draft, service: Str, call: Node, snapshot: Snapshot) {
   given = command(verb else "", call.at("data")) else return draft.skip(:action, service)
 
   var targets = List<Text>()
-  for place in [call.at("target"), call.at("data"), call] {
+  places = [call.at("target"), call.at("data"), call]
+  for place in places {
     targets += entity_ids(place.at("entity_id"))
     targets += snapshot.hardware
       .filter(hardware => is_aimed_at(place, hardware))
@@ -226,8 +241,10 @@ fn read_call(edit draft: Draft, service: Str, call: Node, snapshot: Snapshot) {
       )
   }
 
-  has_other_targets = ["floor_id", "label_id"].any(key => call.at("target").at(key).has_value())
-  if targets.is_empty() or has_other_targets { draft.skip(:action, service) }
+  is_partly_read = places.any(place => has_unread_settings(place, snapshot))
+    or has_other_targets(call.at("target"))
+  if targets.is_empty() or is_partly_read { draft.skip(:action, service) }
+
   for id in Set.of(targets) {
     if domain(id) == "scene" {
       apply_scene(edit draft, id, snapshot)
@@ -237,13 +254,29 @@ fn read_call(edit draft: Draft, service: Str, call: Node, snapshot: Snapshot) {
   }
 }
 
+fn has_other_targets(target: Node) -> Bool {
+  members = target.as_object() else return false
+  members.any(member => member.name is not "entity_id" | "device_id" | "area_id")
+}
+
+// Whether part of a call may name targets that we can't find, or a brightness that could be 0.
+fn has_unread_settings(place: Node, snapshot: Snapshot) -> Bool {
+  (place.has_value() and place.as_object() is none)
+    or ["floor_id", "label_id", "data_template"].any(key => place.at(key).has_value())
+    or texts(place.at("device_id")).any(id => snapshot.hardware.all(each => each.device_id != id))
+    or texts(place.at("area_id")).any(id => snapshot.hardware.all(each => each.area_id != id))
+    or brightness_keys.any(key => place.at(key).has_value() and number(place.at(key)) is none)
+}
+
 fn is_aimed_at(target: Node, hardware: Hardware) -> Bool {
   texts(target.at("device_id")).any(id => id == hardware.device_id)
     or texts(target.at("area_id")).any(id => id == hardware.area_id)
 }
 
+const brightness_keys: [Str] = ["brightness", "brightness_pct"]
+
 fn command(verb: Str, settings: Node) -> Command? {
-  is_dark = ["brightness", "brightness_pct"].any(key => settings.at(key).as_float() == 0.0)
+  is_dark = brightness_keys.any(key => number(settings.at(key)) == 0.0)
   match verb {
     "turn_on" => :turn(if is_dark { :off } else { :on })
     "turn_off" => :turn(:off)

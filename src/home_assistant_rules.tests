@@ -3,6 +3,8 @@ import ./devices
 import ./fakes
 import ./home_assistant { Entity }
 import ./shorthand
+import ./spoiling
+import ./week { Weekday }
 
 // In the shorthand, the hall lamp is a, the porch light b and the motion sensor c.
 fn rule_from(config: Str?) -> Rule {
@@ -80,6 +82,7 @@ test action {
   `{"action": "light.turn_on", "target": {"entity_id": "light.downstairs"}}` => "-> a+ b+"
   `{"service": "light.toggle", "entity_id": "light.hall, light.porch"}` => "-> a~ b~"
   `{"action": "light.turn_on", "data": {"entity_id": "light.hall", "brightness": 0}}` => "-> a-"
+  `{"action": "light.turn_on", "data": {"entity_id": "light.hall", "brightness": "0"}}` => "-> a-"
   `{"action": "homeassistant.turn_off", "target": {"area_id": "hall"}}` => "-> a-"
   `{"type": "turn_on", "device_id": "d1", "entity_id": "9f3c", "domain": "light"}` => "-> a+"
   `{"action": "scene.turn_on", "target": {"entity_id": "scene.film"}}` => "-> a- b+"
@@ -154,4 +157,58 @@ test "however hours and weekdays are joined, the window is when they hold" (time
       expect rule.window.has(start + 3599) == times.holds(day, hour)
     }
   }
+}
+
+// ## What can't be read
+
+// Between them these have each part that's understood, and none does another's job.
+const many_triggers = `
+  {"triggers": [{"trigger": "state", "entity_id": ["light.hall", "light.porch"], "to": ["on"],
+                 "from": "off", "for": {"minutes": 1}},
+                {"trigger": "time", "at": ["07:00", "08:00"], "enabled": true},
+                {"trigger": "device", "type": "motion", "device_id": "d2", "domain": "binary_sensor"}],
+   "actions": [{"delay": "0:01"}, {"scene": "scene.film"},
+               {"type": "toggle", "device_id": "d1", "domain": "light"}]}
+  `
+
+const many_conditions = `
+  {"trigger": {"platform": "state", "entity_id": "light.hall", "not_to": "on"},
+   "condition": [{"condition": "time", "after": "06:00", "before": "22:00", "weekday": ["sat", "sun"]},
+                 {"condition": "state", "entity_id": "light.porch", "state": "on"},
+                 {"condition": "device", "type": "is_off", "entity_id": "light.hall"},
+                 {"condition": "state", "entity_id": "light.hall", "state": "on", "enabled": false}],
+   "action": {"service": "light.turn_on", "entity_id": "light.hall", "data": {"brightness": 0}}}
+  `
+
+const many_targets = `
+  {"triggers": {"trigger": "time", "at": "07:00"},
+   "conditions": {"or": [{"condition": "time", "weekday": "mon"},
+                         {"not": [{"and": [{"condition": "time", "after": "06:00"}]}]}]},
+   "actions": [{"action": "light.turn_off", "target": {"entity_id": "light.porch", "area_id": "hall"}},
+               {"action": "light.turn_on", "target": {"entity_id": "light.porch", "device_id": ["d1"]}},
+               {"action": "light.toggle", "target": {"entity_id": "light.hall"},
+                "data": {"entity_id": "light.porch"}},
+               {"delay": 5, "enabled": false}]}
+  `
+
+test "whatever part of an automation can't be read, nothing is lost without a gap" {
+  (sample, stand_in) = (each(many_triggers, many_conditions, many_targets), each(spoiling.junk))
+  whole = rule_from(sample)
+  expect whole.gaps.is_empty()
+  var versions = spoiling.spoiled(json.parse(sample).tree().root(), stand_in)
+
+  // A call's data may have any other setting, such as a color, so that version is a sound one.
+  versions.retain(text => not text.contains(`"data": {"new"`))
+  expect versions.filter(text => spoiling.hides_something(rule_from(text), whole)).is_empty()
+}
+
+test "a call that can only be read in part keeps that part, and has a gap" {
+  rest = each(
+    `"target": {"area_id": "{{ room }}"}`,
+    `"data": {"label_id": "cosy"}`,
+    `"data": {"brightness_pct": "{{ level }}"}`,
+    `"data_template": {"brightness": "{{ level }}"}`,
+  )
+  call = `{"action": "light.turn_on", "entity_id": "light.hall", ` + rest + "\}"
+  expect action(call) == "-> a+ [light.turn_on]"
 }
