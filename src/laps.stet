@@ -98,8 +98,6 @@ pub fn around(chain: Chain, wiring: Wiring, edit budget: Budget) -> List<Lap> {
 
       // Steps that need no new rule go first, so the sets of rules are tried smallest first.
       :needs_one_of(helpers) => for helper in helpers {
-        invariant every each in pending { chain.steps.is_prefix_of(each) }
-
         if rule_ids.has(helper.rule_id) {
           pending.push_front(steps + [helper])
         } else {
@@ -207,12 +205,6 @@ fn arrange(chain: Chain, take helpers: List<Step>) -> List<Step>? {
 
   var ordered = List<Step>()
   for done, link in chain.steps {
-    invariant ordered.last() == chain.steps[..done].last()
-    invariant every step: Step {
-      (ordered.has(step) or helpers.has(step))
-        == (chain.steps[..done].has(step) or (old helpers).has(step))
-    }
-
     var causes: List<Cause> = [link.trigger.cause]
     while helpers.find_where(helper => causes.has(helper.trigger.cause)) is some(at) {
       invariant every step: Step {

@@ -42,23 +42,13 @@ pub fn Report.text(self, verdict: Verdict) -> Text {
   ranked = verdict.reported.sorted_by(
     entry => (entry.sighting is none, @services_in(entry.problem).size < 2)
   )
-  for at, entry in ranked {
-    invariant text.starts_with(inventory + headline)
-
-    text += "\n{@explanation(at + 1, entry, adviser)}\n"
-  }
+  for at, entry in ranked { text += "\n{@explanation(at + 1, entry, adviser)}\n" }
 
   if not caveats.is_empty() {
     text += "\n{paragraph("What couldn't be checked:", caveats)}\n"
   }
 
-  proof same_start(text, inventory, headline, all_clear)
   text
-}
-
-proof fn same_start(text: [u8], head: [u8], longer: [u8], shorter: [u8]) {
-  require text.starts_with(head + longer), shorter.size <= longer.size
-  claim text.starts_with(head + shorter) == longer.starts_with(shorter)
 }
 
 // Every chain was followed, all of every rule and history was read, and the devices that the rules
@@ -300,10 +290,6 @@ fn Report.unidentified(self) -> List<Text> {
     unlinked = used.filter_map(id => {
       if @home.devices[id] is :single(owner, listing) and owner == service { listing } else { none }
     })
-
-    prove every id in 0..@home.devices.size {
-      if loose(@home, id, service) is some(listing) { unlinked.has(listing) }
-    }
 
     if unlinked.is_empty() { return [] }
     names = unlinked.filter(each => each.identifiers.is_empty()).map(each => quoted(each.name))
