@@ -11,8 +11,8 @@ import ./week { WeekSecond, Window }
 pub type Lap {
   pub readonly chain: Chain,
   pub readonly steps: List<Step>,
-  pub readonly window: Window,  // when the chain's cause has to happen, for every rule to run
-  helpers: ProofOnly<List<Step>>,
+  pub readonly window: Window,     // when the chain's cause has to happen, for every rule to run
+  helpers: ProofOnly<List<Step>>,  // the steps that aren't the chain's own
 }
   claim comes_back(@chain)
 
@@ -42,7 +42,7 @@ spec fn comes_back(chain: Chain) -> Bool {
   chain.steps.last() is some(last) and chain.cause == :change(last.effect)
 }
 
-pub spec fn brings_about(steps: [Step], change: DeviceState) -> Bool {
+spec fn brings_about(steps: [Step], change: DeviceState) -> Bool {
   opaque
 
   any step in steps { step.effect == change }
@@ -132,6 +132,7 @@ fn assess(steps: [Step], chain: Chain, wiring: Wiring, edit budget: Budget) -> P
     .filter(change => not makes(steps, change))
     .map(change => ways_to(change, steps, chain, wiring, edit budget))
   if ways.min_by(each => each.size) is some(fewest) { return :needs_one_of(fewest) }
+
   prove every step in steps { makes(steps, step.effect.opposite()) }
   prove every need in upset { makes(steps, need) }
   prove every step: Step { ordered.has(step) == steps.has(step) }

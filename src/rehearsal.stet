@@ -18,46 +18,6 @@ pub fn keeps_going(chain: Chain, helpers: [Step], edit budget: Budget) -> Bool {
   false
 }
 
-// Running the rules of just these steps comes back to a scene that it was in before.
-pub spec fn can_go_on(chain: Chain, helpers: [Step]) -> Bool {
-  opaque
-
-  helpers.size <= Size.max_items()
-    and Play(chain, helpers) returns _
-    and any record: Record { repeats(Play(chain, helpers), record) }
-}
-
-// Each turn of a play: the scene that it began in, and the step that made its change in it.
-spec data Record { turns: Turns, scenes: List<Scene>, made: List<Size?>, repeats_from: Int }
-
-// The chain never stalls, and the last turn leads back to an earlier scene, so the turns since then
-// come round forever. Every step makes its change in one of them.
-spec fn repeats(play: Play, record: Record) -> Bool {
-  0 <= record.repeats_from < record.scenes.size
-    and is_played(
-      play,
-      record.turns,
-      record.scenes,
-      record.made,
-      record.scenes[record.repeats_from],
-    )
-    and every step in 0..play.steps.size {
-      any turn in record.repeats_from..record.made.size { record.made[turn] == step }
-    }
-}
-
-// From the opening, each turn leads to the next scene, and the last to `now`.
-spec fn is_played(play: Play, turns: Turns, scenes: [Scene], made: [Size?], now: Scene) -> Bool {
-  made.size == scenes.size
-    and play.opening() returns _
-    and play.opening() == (scenes.first() else now)
-    and every turn, scene in scenes {
-      scene.runs.any(run => run.leads)
-        and play.after(scene, turns) returns _
-        and play.after(scene, turns) == (scenes.get(turn + 1) else now, made[turn])
-    }
-}
-
 // ## What the rules do
 
 type Act = check(List<DeviceState>) | order(DeviceId, Command)
@@ -264,4 +224,46 @@ fn Play.change(self, edit scene: Scene, change: DeviceState, passes_lead: Bool) 
 
   // Two runs that are in lockstep count as one, or a tangle's would multiply without end.
   for run in started.sorted_by(each => not each.leads) { scene.runs.push_unique(run) }
+}
+
+// ## What it means to go on
+
+// Running the rules of just these steps comes back to a scene that it was in before.
+pub spec fn can_go_on(chain: Chain, helpers: [Step]) -> Bool {
+  opaque
+
+  helpers.size <= Size.max_items()
+    and Play(chain, helpers) returns _
+    and any record: Record { repeats(Play(chain, helpers), record) }
+}
+
+// Each turn of a play: the scene that it began in, and the step that made its change in it.
+spec data Record { turns: Turns, scenes: List<Scene>, made: List<Size?>, repeats_from: Int }
+
+// The chain never stalls, and the last turn leads back to an earlier scene, so the turns since then
+// come round forever. Every step makes its change in one of them.
+spec fn repeats(play: Play, record: Record) -> Bool {
+  0 <= record.repeats_from < record.scenes.size
+    and is_played(
+      play,
+      record.turns,
+      record.scenes,
+      record.made,
+      record.scenes[record.repeats_from],
+    )
+    and every step in 0..play.steps.size {
+      any turn in record.repeats_from..record.made.size { record.made[turn] == step }
+    }
+}
+
+// From the opening, each turn leads to the next scene, and the last to `now`.
+spec fn is_played(play: Play, turns: Turns, scenes: [Scene], made: [Size?], now: Scene) -> Bool {
+  made.size == scenes.size
+    and play.opening() returns _
+    and play.opening() == (scenes.first() else now)
+    and every turn, scene in scenes {
+      scene.runs.any(run => run.leads)
+        and play.after(scene, turns) returns _
+        and play.after(scene, turns) == (scenes.get(turn + 1) else now, made[turn])
+    }
 }

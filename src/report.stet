@@ -51,54 +51,6 @@ pub fn Report.text(self, verdict: Verdict) -> Text {
   text
 }
 
-// Every chain was followed, all of every rule and history was read, and the devices that the rules
-// use are either linked or known to be different.
-spec fn has_no_blind_spot(report: Report) -> Bool {
-  report.search.max_steps >= 6
-    and report.history_failures.is_empty()
-    and (every rule in report.home.rules { rule.gaps.is_empty() })
-    and are_identified(report.home)
-    and are_told_apart(report.home)
-}
-
-// The listing of a device that rules use, if only that service has it.
-spec fn loose(home: Home, id: Int, service: Service) -> Listing? {
-  if home.devices.get(id) is some(:single(owner, listing))
-      and owner == service
-      and is_used(home, id) {
-    listing
-  } else {
-    none
-  }
-}
-
-spec fn are_identified(home: Home) -> Bool {
-  opaque
-
-  every first in 0..home.devices.size {
-    every second in 0..home.devices.size {
-      if loose(home, first, :home_assistant) is some(ours)
-          and loose(home, second, :openhab) is some(theirs) {
-        not ours.identifiers.is_empty() and not theirs.identifiers.is_empty()
-      }
-    }
-  }
-}
-
-spec fn are_told_apart(home: Home) -> Bool {
-  opaque
-
-  every first in 0..home.devices.size {
-    every second in 0..home.devices.size { not could_be_one(home, first, second) }
-  }
-}
-
-spec fn could_be_one(home: Home, first: Int, second: Int) -> Bool {
-  loose(home, first, :home_assistant) is some(ours)
-    and loose(home, second, :openhab) is some(theirs)
-    and ours.could_be(theirs)
-}
-
 fn paragraph(heading: Str, lines: [Text]) -> Text { "{heading}\n  {lines.join("\n  ")}" }
 
 fn Report.inventory(self) -> Text {
@@ -282,7 +234,9 @@ fn Report.unidentified(self) -> List<Text> {
     invariant if lines.is_empty() {
       every earlier in Service.all[..done] {
         every id in 0..@home.devices.size {
-          if loose(@home, id, earlier) is some(listing) { not listing.identifiers.is_empty() }
+          if unlinked_listing(@home, id, earlier) is some(listing) {
+            not listing.identifiers.is_empty()
+          }
         }
       }
     }
@@ -338,4 +292,54 @@ fn Report.doubtful_pairs(self) -> List<Text> {
   }
 
   lines
+}
+
+// ## What an all-clear promises
+
+// Every chain was followed, all of every rule and history was read, and the devices that the rules
+// use are linked or have identifiers that tell them apart.
+spec fn has_no_blind_spot(report: Report) -> Bool {
+  report.search.max_steps >= 6
+    and report.history_failures.is_empty()
+    and (every rule in report.home.rules { rule.gaps.is_empty() })
+    and are_identified(report.home)
+    and are_told_apart(report.home)
+}
+
+// The listing of a device that rules use, if only that service has it.
+spec fn unlinked_listing(home: Home, id: Int, service: Service) -> Listing? {
+  if home.devices.get(id) is some(:single(owner, listing))
+      and owner == service
+      and is_used(home, id) {
+    listing
+  } else {
+    none
+  }
+}
+
+spec fn are_identified(home: Home) -> Bool {
+  opaque
+
+  every first in 0..home.devices.size {
+    every second in 0..home.devices.size {
+      if unlinked_listing(home, first, :home_assistant) is some(ours)
+          and unlinked_listing(home, second, :openhab) is some(theirs) {
+        not ours.identifiers.is_empty() and not theirs.identifiers.is_empty()
+      }
+    }
+  }
+}
+
+spec fn are_told_apart(home: Home) -> Bool {
+  opaque
+
+  every first in 0..home.devices.size {
+    every second in 0..home.devices.size { not could_be_one(home, first, second) }
+  }
+}
+
+spec fn could_be_one(home: Home, first: Int, second: Int) -> Bool {
+  unlinked_listing(home, first, :home_assistant) is some(ours)
+    and unlinked_listing(home, second, :openhab) is some(theirs)
+    and ours.could_be(theirs)
 }
