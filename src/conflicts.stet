@@ -10,7 +10,9 @@ const same_moment = 5s
 // and so undoes it.
 pub type Conflict { pub readonly first: Chain, pub readonly second: Chain }
   claim are_opposed(@first.last(), @second.last())
-  claim can_run_together(@first.last(), @second.last())
+  claim every a in @first.steps + @second.steps {
+    every b in @first.steps + @second.steps { can_run_together(a, b) }
+  }
   claim can_collide(@first, @second)
   claim @first.steps.size == 1 or not @first.steps[0].is_same(@second.steps[0])
 
@@ -75,13 +77,26 @@ fn between(first: Chain, second: Chain) -> Conflict? {
   // A rule that blinks a lamp by itself means to.
   if one.rule_id == other.rule_id or one.effect != other.effect.opposite() { return none }
   if (first.delay - second.delay).abs() > same_moment { return none }
-  if one.rule.window.overlap(other.rule.window).is_empty() { return none }
   if first.window.overlap(second.window).is_empty() { return none }
   if first.assumes.any(need => second.assumes.has(need.opposite())) { return none }
 
   // Chains that begin with the same step only part further on, and are compared from there.
   if first.steps.size > 1 and first.steps[0].is_same(second.steps[0]) { return none }
+
+  // A delay can carry a chain from one window into the next, but they still don't overlap.
+  if not (all_meet(first, first) and all_meet(first, second) and all_meet(second, second)) {
+    return none
+  }
+
   Conflict { first, second }
+}
+
+fn all_meet(one: Chain, other: Chain) -> Bool {
+  claim result == every a in one.steps {
+    every b in other.steps { can_run_together(a, b) }
+  }
+
+  one.steps.all(a => other.steps.all(b => a.rule.window.meets(b.rule.window)))
 }
 
 // If both sides switch a device on their way, the trouble begins there, and this conflict only

@@ -44,6 +44,14 @@ test "rules whose windows can't overlap don't conflict" {
   expect found("m+", ["m+ if 6..22 -> 2s a+", "a+ if 22..6 -> a-"]).is_empty()
 }
 
+test "nor do they if they come earlier in the chains, whatever delay lies between them" {
+  for (night, count) in [("22..6", 0), ("21..6", 1)] {
+    line = "b+ if {night} -> c+"
+    expect found("m+", ["m+ if 6..22 -> a+", "m+ -> 2s b+", line, "c+ -> a-"]).size == count
+    expect found("m+", ["m+ -> a+", "m+ if 6..22 -> 2s b+", line, "c+ -> a-"]).size == count
+  }
+}
+
 test "rules whose conditions exclude each other don't conflict" {
   expect found("m+", ["m+ if z+ -> a+", "m+ if z- -> a-"]).is_empty()
   expect found("m+", ["m+ if a- -> a+", "m+ if a+ -> a-"]).is_empty()

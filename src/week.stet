@@ -87,6 +87,13 @@ pub fn Window.overlap(self, other: Window) -> Window {
   Window { spans }
 }
 
+// Whether some time is in both windows.
+pub fn Window.meets(self, other: Window) -> Bool {
+  claim result == any second: WeekSecond { @has(second) and other.has(second) }
+
+  @spans.any(mine => other.spans.any(theirs => mine.from < theirs.to and theirs.from < mine.to))
+}
+
 // The times that aren't in the window.
 pub fn Window.complement(self) -> Window {
   claim every second: WeekSecond { result.has(second) != @has(second) }
