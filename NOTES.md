@@ -3,6 +3,11 @@
 ## Open questions
 - **Is a time-of-day trigger a time limit?** We say yes. So "at 12:00, turn the lamp on" and "after
   sunset, turn it off again" are only reported as a conflict if the history shows it.
+- **Do windows have to overlap if a delay joins them?** We say yes, for any two of a conflict's rules.
+  So a day rule whose delayed order sets off a night rule is in no conflict with it, though that
+  can really happen as the day ends. It can still be in a loop with it.
+- **May a home be called fine if openHAB doesn't give its time zone?** We say yes, and take it to be
+  Home Assistant's. If it isn't, windows that seem to be apart may overlap.
 
 ## What must always hold
 1. Two devices are treated as one only if they share an identifier, never because of their names.
@@ -29,6 +34,10 @@
 - A trigger on a group is taken to fire when any member changes.
 - Nothing is read after a branch, a wait or an openHAB script. An openHAB rule that's run by another
   is read as a scene, one level deep, if it has no conditions.
+- A call that can only be read in part keeps that part, and is listed as unchecked. That covers an
+  area or a device with no on/off entity, and a brightness from a template, which is taken to be on.
+- A part whose `enabled` is a template is taken to be enabled, and is listed as unchecked.
+- A list of days that has anything else in it is a time limit that can't be read.
 - Times are on Home Assistant's clock. openHAB's are moved by today's difference between the two time
   zones, or not at all if it doesn't give its zone.
 
@@ -59,9 +68,9 @@
 ### History
 - A step is a device changing state, since openHAB doesn't record when a rule ran. Someone who flicks
   a switch in just the pattern of a loop looks like that loop.
-- Each step has to be later than its own cause and within 10 seconds of when it's due, at a time
-  when the rules may run. A loop may be seen from any step of its chain, and the device that it's seen
-  from has to be switched back before the last step.
+- A sighting has to begin at a time when all of its rules could run. A step that comes late may still
+  find the next rule's window closed, and then there's no sighting.
+- A loop may be seen from any step of its chain.
 - A device's changes come from Home Assistant, or from openHAB if Home Assistant shows none. The two
   services' clocks are taken to be right.
 - Coming back from being unavailable isn't a change.
