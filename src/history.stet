@@ -73,6 +73,10 @@ spec fn changes_to(state: State, time: Moment, samples: [Sample]) -> Bool {
 
 // Records each time that the home's clock read `second`, on the days from `from` to `to`.
 pub fn History.record_clock(edit self, second: DaySecond, from: Moment, to: Moment) {
+  claim every change: DeviceState {
+    @times_of(:change(change)) == (old self).times_of(:change(change))
+  }
+
   clock = time.TimeOfDay.from_ms_since_midnight(second * 1000)
   days = @zone.to_local(from).date.through(@zone.to_local(to).date)
   @times[:clock(second)] = days.flat_map(date => {

@@ -33,6 +33,8 @@ data Script { trigger: Trigger, cues: List<Cue> }
 data Play { chain: read Chain, steps: List<Step>, scripts: List<Script> }
 
 fn Play.new(chain: Chain, helpers: [Step]) -> Play {
+  claim result.steps == chain.steps + helpers
+
   steps = chain.steps + helpers
   Play { chain, steps, scripts: scripts_for(chain, steps) }
 }

@@ -14,6 +14,8 @@ pub type DeviceId = Size
 pub data DeviceState { device: DeviceId, state: State }
 
 pub fn DeviceState.opposite(self) -> DeviceState {
+  claim result.device == @device and result.state != @state
+
   DeviceState { device: @device, state: @state.opposite() }
 }
 
