@@ -425,6 +425,22 @@ test "a loop is told with the rule that switches its lamp back" {
   })
 }
 
+test "a loop isn't observed if the history shows that one of its rules didn't run" {
+  keep_lamp_lit = flat.rule("Keep lit", "lamp off", "lamp on")
+  var timer = saver()
+  timer.config = timer.config.replace(`"to": "on"`, `"to": "on", "for": "0:10"`)
+  lap: [Str] = ["lamp on 12:00:00", "lamp off 12:10:00", "lamp on 12:10:01"]
+  cut_short = lap + ["lamp off 12:02:00", "lamp on 12:07:00"]
+  flicker: [Str] = ["lamp on 12:00:00", "lamp off 12:00:01", "lamp on 12:00:02"]
+  in_flat(() => {
+    expect has_one_loop(run_in_flat([timer], [keep_lamp_lit], lap), "Observed")
+    expect has_one_loop(run_in_flat([timer], [keep_lamp_lit], cut_short), "Possible")
+
+    (away, status) = each(("away on 11:00:00", "Observed"), ("away off 11:00:00", "Possible"))
+    expect has_one_loop(run_in_flat([saver(is_away)], [keep_lamp_lit], flicker + [away]), status)
+  })
+}
+
 test "there's no loop if the rule that switches the lamp back can't run along with it" {
   at_home = `
     {"type": "core.ItemStateCondition",
