@@ -5,23 +5,25 @@ import ./chains
 import ./laps { Lap }
 import ./problems { Finding, Problem }
 import ./rules { Cause, DeviceId, DeviceState, State, Step }
+import ./timeline { Sample, Timeline }
 import ./week { DaySecond, WeekSecond }
 
 // How far a step may be from when its rule says, allowing for slow radios and clouds.
 const slack = 10s
 
-// A device's state from some moment on. It's none if the service had lost touch with the device.
-pub data Sample { at: Moment, state: State? }
-
 pub type History {
   zone: Zone,
-  times: Map<Cause, List<Moment>>,  // when each thing happened, oldest first
-  recorded: Set<DeviceId>,          // the devices that some service has a history of
+  times: Map<Cause, List<Moment>>,     // when each thing happened, oldest first
+  timelines: Map<DeviceId, Timeline>,  // for the devices that some service has a history of
 }
 
-pub fn History.new(zone: Zone) -> History { History { zone, times: Map(), recorded: Set() } }
+pub fn History.new(zone: Zone) -> History { History { zone, times: Map(), timelines: Map() } }
 
-pub fn History.covers(self, device: DeviceId) -> Bool { @recorded.has(device) }
+pub fn History.covers(self, device: DeviceId) -> Bool { @timelines.has(device) }
+
+spec fn samples_of(history: History, device: DeviceId) -> [Sample] {
+  if history.timelines.get(device) is some(known) { known.samples } else { [] }
+}
 
 fn History.times_of(self, cause: Cause) -> [Moment] { @times.get(cause) else [] }
 
@@ -42,10 +44,10 @@ pub fn History.record(edit self, device: DeviceId, samples: [Sample]) {
   }
 
   if @has_changes(device) { return }
-  if samples.any(sample => sample.state is not none) { @recorded.add(device) }
 
   var previous: State? = none
-  sorted = samples.sorted_by(each => each.at)
+  states = Timeline(samples)
+  sorted = states.samples
   for at, sample in sorted {
     invariant previous == sorted[..at].last()?.state
     invariant every cause: Cause {
@@ -63,6 +65,9 @@ pub fn History.record(edit self, device: DeviceId, samples: [Sample]) {
 
     previous = sample.state
   }
+
+  is_first = not @covers(device) and samples.any(sample => sample.state is not none)
+  if is_first or @has_changes(device) { @timelines[device] = states }
 }
 
 // One sample has the state at that time, and another that's no later has the opposite.
@@ -149,12 +154,30 @@ spec fn has_run(history: History, cause: Cause, steps: [Step], times: [Moment]) 
     }
 }
 
-// The change is later than its cause and within 10 seconds of when it's due, and the rule was
-// inside its window.
+// The change is later than its cause and within 10 seconds of when it's due, and the rule could
+// have run.
 spec fn answers(history: History, step: Step, caused_at: Moment, time: Moment) -> Bool {
   caused_at < time
     and caused_at + step.delay - 10s <= time <= caused_at + step.delay + 10s
     and step.rule.window.has(history.week_second(caused_at + step.trigger.hold))
+    and not shows_no_run(history, step, caused_at)
+}
+
+// The trigger's state didn't last, or a condition was false, even allowing 10 seconds either way.
+spec fn shows_no_run(history: History, step: Step, caused_at: Moment) -> Bool {
+  opaque
+
+  (from, to) = (caused_at + step.trigger.hold - 10s, caused_at + step.trigger.hold + 10s)
+  (step.trigger.cause is :change(change)
+      and timeline.is_interrupted(
+        samples_of(history, change.device),
+        change.state,
+        caused_at,
+        from,
+      ))
+    or any need in step.rule.needs {
+      timeline.is_steady(samples_of(history, need.device), need.state.opposite(), from, to)
+    }
 }
 
 // ## Looking for it

@@ -8,8 +8,8 @@ import zone { Zone }
 import ./api
 import ./devices { Kind, Listing }
 import ./drafts { Group }
-import ./history { Sample }
 import ./rules { State }
+import ./timeline { Sample }
 
 pub type HomeAssistant { client: web.Client }
 

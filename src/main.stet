@@ -8,7 +8,7 @@ import tasks
 import web
 import ./api
 import ./devices { Service }
-import ./history { History, Sample }
+import ./history { History }
 import ./home { Home }
 import ./home_assistant { HomeAssistant }
 import ./home_assistant_rules
@@ -16,6 +16,7 @@ import ./openhab { OpenHab }
 import ./openhab_rules
 import ./problems
 import ./report { Report }
+import ./timeline { Sample }
 
 // Nothing in the customer's home is changed. Rendering a template is a POST, but it only reads.
 claim before web.Client.request(_, path, call) { call.method == "GET" or path == "/api/template" }

@@ -9,8 +9,8 @@ import zone { Zone }
 import ./api
 import ./devices { Identifier, Kind, Listing }
 import ./drafts { Group }
-import ./history { Sample }
 import ./rules { State }
+import ./timeline { Sample }
 import ./week { DaySecond }
 
 pub type OpenHab { client: web.Client }

@@ -1,9 +1,9 @@
 import random
 import zone { Zone }
 import ./devices { Device, Identifier, Listing }
-import ./history { Sample }
 import ./rules { DeviceState, Gap }
 import ./shorthand
+import ./timeline { Sample }
 
 fn listing(name: Str, identifiers: List<Identifier> = []) -> Listing {
   Listing { key: name, name, kind: :switchable, identifiers }

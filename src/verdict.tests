@@ -1,7 +1,7 @@
 import random
 import zone { Zone }
-import ./history { Sample }
 import ./shorthand
+import ./timeline { Sample }
 
 fn verdict_on(lines: [Str]) -> Verdict {
   Verdict(problems.search(shorthand.parse(lines)).problems, History(Zone.new_utc()))
