@@ -70,6 +70,9 @@
   a switch in just the pattern of a loop looks like that loop.
 - A sighting has to begin at a time when all of its rules could run. A step that comes late may still
   find the next rule's window closed, and then there's no sighting.
+- A step doesn't count if the history shows that its trigger's state didn't last, or that one of its
+  rule's conditions was false, allowing 10 seconds either way. A device with no history rules nothing
+  out, and nor does a condition that can't be read.
 - A loop may be seen from any step of its chain.
 - A device's changes come from Home Assistant, or from openHAB if Home Assistant shows none. The two
   services' clocks are taken to be right.

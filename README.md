@@ -65,7 +65,7 @@ services is only tested, and so is finding every problem that there is.
 | Unless the history shows that very conflict, it's never reported if one of its rules has a time limit that couldn't be read and another has any. | Recognizing such limits. |
 | **Loops.** A loop's steps include all of its chain's. They switch each device back, restore each condition that their rules upset within two laps, and have time to go round twice. | That it names as few rules as will do. |
 | Each loop is checked on every run, by rehearsing just its rules. It's only kept if the rehearsal comes back to an earlier state, with every step making its change on the way. | That a turn of the rehearsal does what a service would. Two separate models run the rules to test that. |
-| **History.** A problem is headed "Observed" only if its cause and every step's change are in the history. Each is later than its own cause and within 10 seconds of when it's due, with its rule inside its window, and no change counts twice. The device that a loop is seen from is switched back before the last step. | That what's there is found, a moment's place in the week, when the clock reached a time of day, and the list of times that's printed. |
+| **History.** A problem is headed "Observed" only if its cause and every step's change are in the history. Each is later than its own cause and within 10 seconds of when it's due, with its rule inside its window, and no change counts twice. No step counts if the samples show that its trigger's state didn't last, or that a condition was false. The device that a loop is seen from is switched back before the last step. | That what's there is found, a moment's place in the week, when the clock reached a time of day, and the list of times that's printed. |
 | A device's change is only recorded if one of its samples has that state, and one that's no later has the opposite. | Fetching the right device's samples, and ignoring repeats and returns from being unavailable. |
 | **Suggestions.** Each problem's paragraph has a sentence for every step, and suggests a rule whose order is a link of its chain, and not just a helper. | The sentences' wording, putting the paragraphs into the report, the choice among the links, and that a new search without that rule no longer finds the chain. |
 | **All-clear.** The summary is the plain "Found no loops or conflicts." only if the search found none and wasn't cut short, no rule has a part that's marked as unread, and no history failed. If both services' rules use unlinked devices, each of those has an identifier, and none could be one of the other service's. | That whatever can't be read is marked, which is tried by spoiling each value of some sample rules. Also the warning about shared names, and the exit code. |

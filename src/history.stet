@@ -299,5 +299,23 @@ fn History.first_after(self, caused_at: Moment, step: Step, times: [Moment]) -> 
   due = caused_at + step.delay
   time = try times.get(times.partition_point(each => each <= caused_at or each < due - slack))
   if time <= caused_at or not (due - slack <= time <= due + slack) { return none }
-  if step.rule.window.has(@week_second(caused_at + step.trigger.hold)) { time } else { none }
+  is_open = step.rule.window.has(@week_second(caused_at + step.trigger.hold))
+  if is_open and not @rules_out(step, caused_at) { time } else { none }
+}
+
+// A device with no history rules nothing out.
+fn History.rules_out(self, step: Step, caused_at: Moment) -> Bool {
+  claim result == shows_no_run(self, step, caused_at)
+
+  runs_at = caused_at + step.trigger.hold
+  if step.trigger.cause is :change(change)
+      and @timelines.get(change.device) is some(watched)
+      and watched.leaves(change.state, caused_at, runs_at - slack) {
+    return true
+  }
+
+  step.rule.needs.any(need => {
+    @timelines.get(need.device) is some(tested)
+      and tested.stays(need.state.opposite(), runs_at - slack, runs_at + slack)
+  })
 }

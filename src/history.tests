@@ -201,6 +201,27 @@ test "a rule whose window has closed by the time of its cause didn't make the ch
   expect seen(undone, "m+21599 a+21605 a-21606") is none
 }
 
+test "a trigger's state has to last, until 10 seconds before its rule is due" {
+  timer: [Str] = ["a+ 60s -> a-", "a- -> a+"]
+  expect seen(timer, "a+0 a-50 a+51") == [0, 50, 51]
+  expect seen(timer, "a+0 a-20 a+40 a-60 a+61") is none
+  expect seen(timer, "a+0 a?20 a+40 a-60 a+61") is none
+}
+
+test "a condition only rules a step out if it was false for 10 seconds either side" {
+  guarded: [Str] = ["a+ if z+ -> a-", "a- -> a+"]
+  (guard, expected) = each(
+    ("", true),
+    ("z+0", true),
+    ("z-90", false),
+    ("z-91", true),
+    ("z+110", true),
+    ("z+111", false),
+    ("z-0 z?50", true),
+  )
+  expect (seen(guarded, "a+100 a-101 a+102 {guard}") is not none) == expected
+}
+
 test "one change in the history isn't counted for two steps" {
   twice: [Str] = ["a+ if z- -> z+ 2s a-", "a- if z- -> z+ 2s a+", "a+ -> 1s z-", "a- -> 1s z-"]
   expect seen(twice, "a+0 a-1 z+2 z-3 a+4") is none

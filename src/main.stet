@@ -65,7 +65,7 @@ fn add_history(edit report: Report, services: Services, now: Moment) {
     if cause is :clock(second) { report.history.record_clock(second, from, now) }
   }
 
-  involved = Set.of(findings.flat_map(finding => finding.devices()))
+  involved = Set.of(findings.flat_map(finding => finding.devices() + finding.tested_devices()))
   for service in Service.all {
     keys = involved.filter_map(id => (id, copy (try report.home.devices[id].listing(service)).key))
     histories = tasks.map(keys, max_tasks: api.calls_at_once, ((id, key)) => {

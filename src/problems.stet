@@ -43,6 +43,11 @@ pub fn Finding.devices(self) -> List<DeviceId> {
   involved
 }
 
+// The devices in its rules' conditions.
+pub fn Finding.tested_devices(self) -> List<DeviceId> {
+  @steps().flat_map(step => step.rule.needs.map(need => need.device))
+}
+
 // All the findings that involve just these rules. There are several if the rules name a group, and
 // a loop has one for each step that it could begin with. A tangle has very many, so they're shared.
 pub data Problem { rule_ids: List<RuleId>, findings: List<Frozen<Finding>> }

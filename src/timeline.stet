@@ -15,6 +15,31 @@ pub fn Timeline.new(samples: [Sample]) -> Timeline {
   Timeline { samples: samples.sorted_by(each => each.at) }
 }
 
+fn Timeline.count_until(self, moment: Moment) -> Size {
+  claim result <= @samples.size
+  claim every at, sample in @samples { (at < result) == (sample.at <= moment) }
+
+  @samples.partition_point(sample => sample.at <= moment)
+}
+
+pub fn Timeline.leaves(self, state: State, from: Moment, to: Moment) -> Bool {
+  claim result == is_interrupted(@samples, state, from, to)
+
+  for at in @count_until(from)..@count_until(to) {
+    if @samples[at].state != state { return @samples[at].at < to }
+  }
+
+  false
+}
+
+pub fn Timeline.stays(self, state: State, from: Moment, to: Moment) -> Bool {
+  proved require from <= to
+  claim result == is_steady(@samples, state, from, to)
+
+  begun = @count_until(from)
+  begun > 0 and @samples[begun - 1..@count_until(to)].all(sample => sample.state == state)
+}
+
 // At some moment between the two, the device was seen not to be in that state.
 pub spec fn is_interrupted(samples: [Sample], state: State, from: Moment, to: Moment) -> Bool {
   any sample in samples { from < sample.at < to and sample.state != state }
