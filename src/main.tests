@@ -452,6 +452,24 @@ test "there's no loop if the rule that switches the lamp back can't run along wi
   })
 }
 
+test "an automation that ignores its trigger while it waits doesn't keep a loop going" {
+  (mode, is_loop) = each(
+    ("", false),
+    (`"mode": "single",`, false),
+    (`"mode": "restart",`, true),
+    (`"mode": "parallel",`, true),
+  )
+  config = `
+    {$0 "triggers": {"trigger": "state", "entity_id": "light.lamp", "to": "on"},
+     "actions": [{"action": "light.turn_off", "entity_id": "light.lamp"}, {"delay": 300}]}
+    `
+  throttled = Automation { name: "Save energy", config: flat.fill(config, [mode]) }
+  in_flat(() => {
+    run = run_in_flat([throttled], [flat.rule("Keep lit", "lamp off", "lamp on")])
+    expect if is_loop { has_one_loop(run, "Possible") } else { has_one_conflict(run, "Possible") }
+  })
+}
+
 test "a loop through two devices is told with the rules that switch each back" {
   followers: List<Text> = [
     flat.rule("Plug follows", "lamp on", "plug on"),
