@@ -1,6 +1,6 @@
 import random
 import ./problems
-import ./rules { Rule }
+import ./rules { Mode, Rule }
 import ./shorthand
 
 // Returns the rules and the changes of each lap of the chain whose changes are given, as in "b+
@@ -62,6 +62,9 @@ test "there's a lap for each choice of helper, but none with more rules than it 
 // order that it's come to, which is -1 until its conditions have been tested.
 type Task = (Int, Int, Int, Int)
 
+// In place of an order, this marks the time until a rule in single mode may run again.
+const busy = 99
+
 data World { is_on: [Bool; 3], tasks: List<Task> }
 
 // A rule really changing a device.
@@ -94,7 +97,16 @@ fn World.carry_out(edit self, task: Size, home: [Rule], longest: Duration) -> De
   for edit other in @tasks { other.0 -= due }
 
   rule = home[id]
-  if next < 0 and rule.needs.any(need => @state_of(need.device) != need) { return none }
+  if next < 0 {
+    if rule.needs.any(need => @state_of(need.device) != need) { return none }
+    if @tasks.any(other => other.1 == id and other.3 == busy) { return none }
+    match rule.mode {
+      :parallel => {}
+      :restart => @tasks.retain(other => other.1 != id or other.3 < 0 or other.0 == 0)
+      :single(length) => @tasks.push((length.seconds(), id, at, busy))
+    }
+  }
+
   if rule.orders.get(next + 1) is some(order) and rule.triggers[at].hold + order.delay <= longest {
     wait = order.delay - (rule.orders.get(next)?.delay else 0s)
     @tasks.push((wait.seconds(), id, at, next + 1))
@@ -193,15 +205,29 @@ test "the model tells rules that go on from those that stop" {
   expect go_on_forever(rules.steps_of(home), home, 1s) == expected
 }
 
+fn expect_loops_to_go_on(home: [Rule], edit rng: random.Rng) {
+  for problem in problems.search(home, work: 2000).problems {
+    :cycle(lap) = problem.findings[rng.below(problem.findings.size)].value else continue
+    answer = go_on_forever(lap.steps, home, lap.chain.delay)
+    stalled = if answer == false { problem.rule_ids } else { [] }
+    expect stalled.map(id => "{home[id].name} ({home[id].mode})").is_empty()
+  }
+}
+
 test "every step that a loop is told with can happen forever, with no other rules" (seed: u64) {
   var rng = random.new(seed)
+  for _ in 0..20 { expect_loops_to_go_on(shorthand.draw(edit rng), edit rng) }
+}
+
+test "that holds whatever the rules do when they're set off in the middle of a run" (seed: u64) {
+  var rng = random.new(seed)
   for _ in 0..20 {
-    home = shorthand.draw(edit rng)
-    for problem in problems.search(home, work: 2000).problems {
-      :cycle(lap) = problem.findings[rng.below(problem.findings.size)].value else continue
-      answer = go_on_forever(lap.steps, home, lap.chain.delay)
-      stalled = if answer == false { problem.rule_ids } else { [] }
-      expect stalled.map(id => home[id].name).is_empty()
+    var home = shorthand.draw(edit rng)
+    for edit rule in home {
+      modes: List<Mode> = [:parallel, :restart, :single(1s * (1 + rng.below(3)))]
+      rule.mode = modes[rng.below(3)]
     }
+
+    expect_loops_to_go_on(home, edit rng)
   }
 }

@@ -41,6 +41,10 @@ pub type Part = definition | trigger | condition | action
 // A part of a rule that this program can't interpret.
 pub data Gap { part: Part, what: Text }
 
+// What a rule does if it's set off while an earlier run is waiting. It may run again beside that
+// one, cancel it, or do nothing until some time after that one began.
+pub type Mode = parallel | restart | single(Duration)
+
 // Any one trigger runs the rule, if it's inside `window` and all of `needs` hold. With
 // `has_unread_times`, it only runs in some unknown part of `window`, such as after sunset.
 pub data Rule {
@@ -52,6 +56,7 @@ pub data Rule {
   has_unread_times: Bool = false,
   needs: List<DeviceState> = [],
   orders: List<Order> = [],
+  mode: Mode = :parallel,
   gaps: List<Gap> = [],
 }
 

@@ -5,6 +5,8 @@
 //   a+ 60s if c- -> b~        when a has been on for a minute, and c is off, toggle b
 //   @22 if 20..6 -> a-        at 22:00, if it's between 20:00 and 06:00, turn a off
 //   a+ if sun -> b+           when a turns on, at times that couldn't be read, turn b on
+//   a+ -> b+ 60s single       when a turns on, turn b on, and then don't run for a minute
+//   a+ -> 60s b+ restart      a minute after a last turned on, turn b on
 import random
 import ./devices
 import ./rules { Cause, DeviceState, Order, Rule, Step, Trigger }
@@ -62,6 +64,11 @@ fn add_orders(edit rule: Rule, actions: Str) {
   for word in actions.words() {
     if word[0].is_digit() {
       delay += 1s * number(word.trim_suffix("s"))
+      continue
+    }
+
+    if word is "single" | "restart" {
+      rule.mode = if word == "single" { :single(delay) } else { :restart }
       continue
     }
 
