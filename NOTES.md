@@ -37,6 +37,9 @@
 - A call that can only be read in part keeps that part, and is listed as unchecked. That covers an
   area or a device with no on/off entity, and a brightness from a template, which is taken to be on.
 - A part whose `enabled` is a template is taken to be enabled, and is listed as unchecked.
+- An automation in `single` mode ignores its triggers until 2 seconds before its delays end, and one in
+  `restart` mode drops the orders that it was waiting to give. That can break a loop, but it isn't
+  taken to prevent a conflict. `queued` is read as `parallel`.
 - A list of days that has anything else in it is a time limit that can't be read.
 - Times are on Home Assistant's clock. openHAB's are moved by today's difference between the two time
   zones, or not at all if it doesn't give its zone.

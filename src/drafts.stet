@@ -92,6 +92,20 @@ pub fn Draft.restrict_to_unread_times(edit self) { @rule.has_unread_times = true
 
 pub fn Draft.wait(edit self, delay: Duration) { @delay += delay }
 
+// Devices take a moment to answer, so a run that's this near its end may be over by the time that
+// the next trigger comes.
+const lag = 2s
+
+// A trigger does nothing until the delays so far have passed.
+pub fn Draft.run_one_at_a_time(edit self) {
+  if @delay > lag { @rule.mode = :single(@delay - lag) }
+}
+
+// A trigger cancels a run that's in one of the delays so far.
+pub fn Draft.restart_when_triggered(edit self) {
+  if @delay > 0s { @rule.mode = :restart }
+}
+
 pub fn Draft.order(edit self, key: Str, command: Command, scene: Str? = none) {
   targets = @directory.expand(key)
   if targets.is_empty() { return @skip(:action, key) }

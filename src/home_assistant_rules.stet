@@ -44,8 +44,15 @@ fn read_automation(edit draft: Draft, config: Node, snapshot: Snapshot) {
   for action in enabled(actions) {
     // After a branch or a wait, there's no knowing when or whether the rest is carried out.
     if not read_action(edit draft, action, snapshot) {
-      return draft.skip(:action, "{action_name(action)}, and all that follows it")
+      draft.skip(:action, "{action_name(action)}, and all that follows it")
+      break
     }
+  }
+
+  match config.at("mode").as_text() else "single" {
+    "single" => draft.run_one_at_a_time()
+    "restart" => draft.restart_when_triggered()
+    else => {}
   }
 }
 

@@ -95,6 +95,18 @@ test action {
   `[{"delay": -1}, {"scene": "scene.film"}]`                    => "-> [delay, and all that follows it]"
 }
 
+fn mode(name: Str, delay: Int) -> rules.Mode {
+  rule_from("\{\"mode\": {name}, \"actions\": \{\"delay\": {delay}\}\}").mode
+}
+
+test mode {
+  "null", 60     => :single(58s)
+  `"single"`, 2  => :parallel
+  `"restart"`, 1 => :restart
+  `"restart"`, 0 => :parallel
+  `"queued"`, 60 => :parallel
+}
+
 test "an automation that can't be seen is all gap" {
   expect shorthand.describe(rule_from(none)) == "-> [automation.first]"
   expect part("use_blueprint", `{"path": "motion.yaml"}`) == "-> [motion.yaml]"

@@ -38,6 +38,11 @@ test "windows, conditions and guard flags break a loop" {
   expect found(["a+ if z- -> 10s a-", "a- -> 10s a+"]) == ["loop [0, 1]"]
 }
 
+test "a rule that's still busy when its turn comes breaks a loop" {
+  expect found(["a+ -> a- 60s single", "a- -> 59s a+"]) == ["conflict [0, 1]"]
+  expect found(["a+ -> a- 60s single", "a- -> 60s a+"]) == ["loop [0, 1]"]
+}
+
 test "the same rules fighting over several lamps are one problem" {
   problems = search(shorthand.parse(["m+ -> a+ b+ c+", "m+ -> a- b- c-"])).problems
   expect problems.map(problem => problem.findings.size) == [3]

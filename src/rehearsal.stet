@@ -1,6 +1,6 @@
 // Runs a loop's rules, and no others, to find out whether they can keep it going.
 import ./chains { Budget, Chain }
-import ./rules { Cause, Command, DeviceId, DeviceState, State, Step, Trigger }
+import ./rules { Cause, Command, DeviceId, DeviceState, Mode, RuleId, State, Step, Trigger }
 
 // An order that takes longer than two laps is a timer. It neither keeps a loop going nor stops it.
 pub fn is_in_time(delay: Duration, chain: Chain) -> Bool { delay <= chain.delay * 2 }
@@ -27,7 +27,7 @@ type Act = check(List<DeviceState>) | order(DeviceId, Command)
 data Cue { delay: Duration, act: Act, steps: List<Size> = [] }
 
 // What one rule does about one of its triggers.
-data Script { trigger: Trigger, cues: List<Cue> }
+data Script { rule_id: RuleId, mode: Mode, trigger: Trigger, cues: List<Cue> }
 
 // `steps` begins with the chain's own.
 data Play { chain: read Chain, steps: List<Step>, scripts: List<Script> }
@@ -48,7 +48,7 @@ fn scripts_for(chain: Chain, steps: [Step]) -> List<Script> {
     triggers = rule.triggers.filter(each => each.cause is :change(to) and devices.has(to.device))
     for trigger in Set.of(triggers) {
       var cues = List<Cue>()
-      if trigger.hold > 0s or not rule.needs.is_empty() {
+      if trigger.hold > 0s or not rule.needs.is_empty() or rule.mode is not :parallel {
         cues.push(Cue { delay: trigger.hold, act: :check(rule.needs) })
       }
 
@@ -69,7 +69,9 @@ fn scripts_for(chain: Chain, steps: [Step]) -> List<Script> {
       }
 
       cues.retain(cue => is_in_time(cue.delay, chain))
-      if not cues.is_empty() { scripts.push(Script { trigger, cues }) }
+      if not cues.is_empty() {
+        scripts.push(Script { rule_id, mode: rule.mode, trigger, cues })
+      }
     }
   }
 
@@ -86,8 +88,9 @@ type Turns = first_come | chain_last
 data Run { script: Size, next: Size, wait: Duration, leads: Bool }
 
 // A device isn't `known` until it matters, and is then taken to be as the rule would have it.
-// `link` is the position of the chain's next step.
-data Scene { known: List<DeviceState>, runs: List<Run>, link: Size }
+// `link` is the position of the chain's next step. `busy` has the rules that ignore their triggers,
+// and for how much longer.
+data Scene { known: List<DeviceState>, runs: List<Run>, link: Size, busy: List<(RuleId, Duration)> }
 
 fn Scene.set(edit self, now: DeviceState) {
   if @known.find(now.opposite()) is some(at) { @known[at] = now } else { @known.push_unique(now) }
@@ -139,7 +142,7 @@ fn Play.goes_on(self, turns: Turns, edit budget: Budget) -> Bool {
 
 // The chain's last step has just made its change.
 fn Play.opening(self) -> Scene {
-  var scene = Scene { known: [], runs: [], link: 0 }
+  var scene = Scene { known: [], runs: [], link: 0, busy: [] }
   @change(edit scene, @chain.last().effect, passes_lead: true)
   scene
 }
@@ -162,6 +165,12 @@ fn Play.next_run(self, edit scene: Scene, turns: Turns) -> Run {
 
   run = scene.runs.remove(at)
   for edit other in scene.runs { other.wait -= run.wait }
+  scene.busy = scene.busy.filter_map(((id, left)) => if left > run.wait {
+    (id, left - run.wait)
+  } else {
+    none
+  })
+
   run
 }
 
@@ -185,7 +194,7 @@ fn Play.take_cue(self, edit scene: Scene, run: Run) -> Size? {
         scene.set(need)
       }
 
-      @carry_on(edit scene, run)
+      @begin(edit scene, run)
       none
     }
     :order(device, command) => {
@@ -201,6 +210,23 @@ fn Play.take_cue(self, edit scene: Scene, run: Run) -> Size? {
       cue.steps.first_where(at => @steps[at].effect == effect)
     }
   }
+}
+
+// The run's conditions hold, so it goes ahead if its rule's mode allows.
+fn Play.begin(self, edit scene: Scene, run: Run) {
+  script = @scripts[run.script]
+  match script.mode {
+    :parallel => {}
+    :restart => scene.runs.retain(other => {
+      @scripts[other.script].rule_id != script.rule_id or other.next == 0 or other.wait == 0s
+    })
+    :single(length) => {
+      if scene.busy.any(((id, _)) => id == script.rule_id) { return }
+      scene.busy.push((script.rule_id, length))
+    }
+  }
+
+  @carry_on(edit scene, run)
 }
 
 fn Play.carry_on(self, edit scene: Scene, run: Run) {

@@ -44,6 +44,12 @@ test "a loop may need its own step to come before the others, or after them" {
   expect goes_on("b+ a+", ["a+ -> b+", "b+ -> b- a+", "a+ -> c+", "c+ if b- -> a- c-"])
 }
 
+test "a rule that restarts never gives the order that it was waiting to" {
+  lap: [Str] = ["a+ -> 9s a+", "a+ -> a-", "b+ -> b-"]
+  expect goes_on("a+", lap + ["a+ -> 12s b+"]) and goes_on("a+", lap + ["a+ -> 8s b+ restart"])
+  expect not goes_on("a+", lap + ["a+ -> 12s b+ restart"])
+}
+
 test "a timer that will stop a loop doesn't hide it" {
   expect goes_on("a- a+", ["a+ if z- -> 1s a- 300s z+", "a- -> a+"])
 }
