@@ -31,6 +31,11 @@ test "a loop can rely on orders that switch its devices back" {
   expect found(["a+ -> c-", "c+ -> a+", "c+ -> a-", "a- -> c+"]).has("loop [0, 1, 2, 3]")
 }
 
+test "two rules that pass a pulse back and forth are a loop" {
+  expect found(["a+ -> 10s b+ 1s b-", "b+ -> 10s a+ 1s a-"]) == ["loop [0, 1]"]
+  expect found(["m+ a- -> a- a+"]) == ["loop [0]"]
+}
+
 test "windows, conditions and guard flags break a loop" {
   expect found(["a+ if 6..22 -> a-", "a- if 22..6 -> a+"]).is_empty()
   expect found(["a+ if z+ -> a-", "a- if z- -> a+"]).is_empty()
