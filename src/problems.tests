@@ -144,6 +144,29 @@ test "with one rule for each change, a home has a loop exactly when it never set
   expect has_loop(single) == can_flicker(single)
 }
 
+// ## Planted loops
+
+// Each device turns the other on after an even number of seconds. Each is switched back an odd
+// number of seconds after either turns on, and so between any two of its own turns, if that's
+// within a lap.
+test "a loop is found wherever in the lap its devices are switched back" (seed: u64) {
+  var rng = random.new(seed)
+  delays = [2 + 2 * rng.below(4), 2 + 2 * rng.below(4)]
+  var lines: List<Text> = ["a+ -> {delays[0]}s b+", "b+ -> {delays[1]}s a+"]
+  for device in ["a", "b"] {
+    (from, wait) = (rng.below(2), 1 + 2 * rng.below((delays[0] + delays[1]) / 2))
+    if rng.below(2) == 0 and wait > delays[from] and lines[from].ends_with("+") {
+      lines[from] += " {wait - delays[from]}s {device}-"
+    } else {
+      lines.push("{["a", "b"][from]}+ -> {wait}s {device}-")
+    }
+  }
+
+  is_found = found(lines.map(text => text[..])).any(problem => problem.starts_with("loop"))
+  missed = if is_found { [] } else { lines }
+  expect missed.is_empty()
+}
+
 // ## Against a model with conditions, delays and any order of ties
 
 type Shift = day | night
