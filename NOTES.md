@@ -50,6 +50,8 @@
 - A loop's rules have to be able to go round forever by themselves, really changing a device at each
   step, and their windows have to allow two laps. So two devices that only mirror each other aren't
   one. A slow loop, with delays, is still a loop.
+- A loop may be started by one device changing, or by it changing and changing straight back. One that
+  takes more to start, or whose rules have to be in several laps at once, may be missed.
 - Other rules aren't taken to stop a loop, and nor is an order that takes longer than two laps, or
   that reaches it through a device that it doesn't need. Orders that are due at one instant are tried
   in two sequences, so a loop that needs some other is missed, though its race is usually reported.

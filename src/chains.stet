@@ -9,6 +9,9 @@ pub type Chain {
   pub readonly delay: Duration,             // from the cause to the last change
   pub readonly window: Window,              // when the cause has to happen, for every rule to run
   pub readonly assumes: List<DeviceState>,  // what has to be so already
+
+  // It comes back to its cause, but only an order from an earlier lap switches that device back.
+  pub readonly needs_lap_before: Bool = false,
 }
   claim every at, step in @steps { step.trigger.cause == event(@cause, @steps, at) }
   claim @delay == duration_of(@steps)
@@ -136,11 +139,12 @@ fn Wiring.followed_by(self, chain: Chain, step: Step, edit budget: Budget) -> Ch
   }
 
   known = last_known(longer.steps, :about_to_order, step.effect.device) else return longer
-  if @may_be(longer, step.effect.opposite(), known, longer.delay, edit budget) {
-    longer
-  } else {
-    none
-  }
+  before = step.effect.opposite()
+  if @may_be(longer, before, known, longer.delay, edit budget) { return longer }
+
+  longer.needs_lap_before = chain.cause == :change(step.effect)
+    and @may_be(longer, before, known, longer.delay, edit budget, lap: :next)
+  if longer.needs_lap_before { longer } else { none }
 }
 
 // How far a chain's last rule has got.
@@ -178,6 +182,9 @@ fn last_known(steps: [Step], stage: Stage, device: DeviceId) -> Known? {
   known
 }
 
+// In a chain that comes back to its cause, orders that are too late for one lap land in the next.
+type WhichLap = first | next
+
 // A chain's changes also set off orders that aren't part of it, such as one that resets a relay,
 // and those set off others. So a device may be in a state that it wasn't last known to be in, if
 // such an order can have landed since.
@@ -188,15 +195,18 @@ fn Wiring.may_be(
   known: Known,
   now: Duration,
   edit budget: Budget,
+  lap: WhichLap = :first,
 ) -> Bool {
   if known.state == wanted.state { return true }
 
-  // Each step that may run, and when its cause happens.
-  var pending = Deque<(read Step, Duration)>(), elapsed = 0s
+  // Each step that the first lap may run, and when its cause happens.
+  var pending = Deque<(read Step, Duration)>()
+  var elapsed = if lap is :first { 0s } else { -chain.delay }
   for at, step in chain.steps {
     for other in @steps_from(step.trigger.cause) {
       is_own = other.rule_id == step.rule_id
-      is_still_to_come = at == chain.steps.size - 1 and other.order_index > step.order_index
+      is_still_to_come =
+        lap is :first and at == chain.steps.size - 1 and other.order_index > step.order_index
       if is_own and (other.order_index == step.order_index or is_still_to_come) { continue }
 
       // `known` already covers the rule's earlier orders.

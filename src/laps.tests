@@ -120,16 +120,18 @@ fn World.carry_out(edit self, task: Size, home: [Rule], longest: Duration) -> De
 
 data Move { from: Size, to: Size, deed: Deed? }
 
-// Returns what can follow from flicking one switch, as far as `limit` worlds, and whether that's
-// all. A service lets up to `copies` runs of a rule go on in lockstep.
+// Returns what can follow from flicking one switch, and perhaps straight back, as far as `limit`
+// worlds, and whether that's all. A service lets up to `copies` runs of a rule go on in lockstep.
 fn moves_of(home: [Rule], longest: Duration, copies: Size, limit: Int) -> (List<Move>, Bool) {
   var worlds = List<World>(), positions = Map<World, Size>(), moves = List<Move>(), from = 0
   for bits in 0..8 {
     for device in 0..3 {
       var world = World { is_on: [(bits & 1) != 0, (bits & 2) != 0, (bits & 4) != 0], tasks: [] }
-      world.flip(device, home)
-      world.tasks.sort()
-      worlds.push(world)
+      for _ in 0..2 {
+        world.flip(device, home)
+        world.tasks.sort()
+        worlds.push(world)
+      }
     }
   }
 

@@ -245,7 +245,7 @@ fn World.carry_out(edit self, task: Size, routines: [Routine]) {
   @tasks.sort()
 }
 
-// Whether one flick of a switch can be followed by 30 changes.
+// Whether flicking one switch, or flicking it and straight back, can lead to 31 changes.
 fn can_keep_going(home: [Routine]) -> Bool {
   for shift in Shift.all {
     routines = home.filter(routine => (routine.shift else shift) == shift)
@@ -254,8 +254,10 @@ fn can_keep_going(home: [Routine]) -> Bool {
       for lamp in Lamp.all {
         is_on = [(bits & 1) != 0, (bits & 2) != 0, (bits & 4) != 0]
         var world = World { is_on, tasks: [], changes_left: 31 }
-        world.flip(lamp, routines)
-        pending.push(world)
+        for _ in 0..2 {
+          world.flip(lamp, routines)
+          pending.push(world)
+        }
       }
     }
 

@@ -140,10 +140,13 @@ fn Play.goes_on(self, turns: Turns, edit budget: Budget) -> Bool {
   false
 }
 
-// The chain's last step has just made its change.
+// The chain's last step has just made its change. If it would take an earlier lap to switch that
+// back, someone else does so, this once.
 fn Play.opening(self) -> Scene {
   var scene = Scene { known: [], runs: [], link: 0, busy: [] }
-  @change(edit scene, @chain.last().effect, passes_lead: true)
+  change = @chain.last().effect
+  @change(edit scene, change, passes_lead: true)
+  if @chain.needs_lap_before { @change(edit scene, change.opposite(), passes_lead: false) }
   scene
 }
 
