@@ -66,6 +66,11 @@ test "a conflict is found where it begins, and not again in what follows" {
   expect found("m+", lines).is_empty() and found("n+", lines).size == 1
 }
 
+test "a race counts if its sides passed through one device, but at different times" {
+  lines: [Str] = ["m+ -> b+ 60s b-", "b+ -> 60s a+", "b- -> a-"]
+  expect found("m+", lines) == ["race b+ a+ b- a-"]
+}
+
 test "a race counts even if one side switches a device twice on its way" {
   lines: [Str] = ["m+ -> a-", "a- -> a+", "a+ -> c+", "m+ -> c-"]
   expect found("m+", lines) == ["undo a- a+", "race c- a- a+ c+"]
