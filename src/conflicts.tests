@@ -75,3 +75,26 @@ test "a race counts even if one side switches a device twice on its way" {
   lines: [Str] = ["m+ -> a-", "a- -> a+", "a+ -> c+", "m+ -> c-"]
   expect found("m+", lines) == ["undo a- a+", "race c- a- a+ c+"]
 }
+
+type Wait = Int where 0 <= it <= 12
+
+// Two rules switch b, and two more pass each of its changes on to a.
+test "opposite orders that land together are reported once, where they first do" (
+  waits: [Wait; 4],
+) {
+  lines: List<Text> = [
+    "m+ -> {waits[0]}s b+",
+    "m+ -> {waits[1]}s b-",
+    "b+ -> {waits[2]}s a+",
+    "b- -> {waits[3]}s a-",
+  ]
+  expected: List<Text> = if (waits[0] - waits[1]).abs() <= 5 {
+    ["race b+ b-"]
+  } else if (waits[0] + waits[2] - waits[1] - waits[3]).abs() <= 5 {
+    ["race b+ a+ b- a-"]
+  } else {
+    []
+  }
+
+  expect found("m+", lines.map(line => line[..])) == expected
+}
