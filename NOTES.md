@@ -61,8 +61,9 @@
   the same change or the same time of day. Either they race, or one undoes the order that set it off.
 - A conflict's step may rely on another rule to switch a device first. That rule isn't named, and is
   taken to run unless its window or a condition that no rule changes plainly stops it.
-- A conflict isn't reported if it only follows from a race further up, or if all of its rules are in
-  one loop. The same rules acting on several devices are one problem.
+- A conflict isn't reported if it only follows from a race or a blink further up, if both of its sides
+  go on from the same change, or if all of its rules are in one loop. The same rules acting on several
+  devices are one problem.
 - A condition that can't be read allows a loop, and allows a conflict unless it's a time limit. The
   step's sentence mentions it. A template is never taken for a time limit, and nor is a window that
   covers the whole week.

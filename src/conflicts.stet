@@ -99,11 +99,28 @@ fn all_meet(one: Chain, other: Chain) -> Bool {
   one.steps.all(a => other.steps.all(b => a.rule.window.meets(b.rule.window)))
 }
 
-// If both sides switch a device on their way, the trouble begins there, and this conflict only
-// follows from it.
+// If both sides switch a device at the same moment on their way, the trouble begins there, and this
+// conflict only follows from it. If both go on from the same change, only the earlier makes it.
 fn Conflict.is_at_its_source(self) -> Bool {
-  others = if @is_race() { @second.steps[..] } else { @second.steps[1..] }
-  meetings =
-    @first.steps.sum(one => others.count(other => other.effect.device == one.effect.device))
+  (ours, theirs) = (landings(@first), landings(@second))
+  others = if @is_race() { theirs[..] } else { theirs[1..] }
+  meetings = ours.sum(one => others.count(other => {
+    (one.change.device == other.change.device and (one.delay - other.delay).abs() <= same_moment)
+      or (one.change == other.change and not one.is_last and not other.is_last)
+  }))
+
   meetings == 1
+}
+
+// `delay` counts from the chain's cause.
+data Landing { change: DeviceState, delay: Duration, is_last: Bool }
+
+fn landings(chain: Chain) -> List<Landing> {
+  var all = List<Landing>(), delay = 0s
+  for at, step in chain.steps {
+    delay += step.delay
+    all.push(Landing { change: step.effect, delay, is_last: at == chain.steps.size - 1 })
+  }
+
+  all
 }

@@ -69,6 +69,11 @@ test "a conflict is found where it begins, and not again in what follows" {
 test "a race counts if its sides passed through one device, but at different times" {
   lines: [Str] = ["m+ -> b+ 60s b-", "b+ -> 60s a+", "b- -> a-"]
   expect found("m+", lines) == ["race b+ a+ b- a-"]
+  expect found("m+", ["m+ -> a+", "a+ 60s -> a-", "m+ -> 60s a+"]) == ["race a+ a+ a-"]
+}
+
+test "two sides don't both go on from one change" {
+  expect found("m+", ["m+ -> b+", "m+ -> 60s b+", "b+ -> 60s a+", "b+ -> a-"]).is_empty()
 }
 
 test "a race counts even if one side switches a device twice on its way" {
