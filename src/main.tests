@@ -514,3 +514,38 @@ test "a home isn't called fine if its lamp couldn't be matched" {
     expect has_one_loop(linked, "Possible") and not linked.stdout.contains("couldn't be checked")
   })
 }
+
+test "a home isn't called fine unless its identifiers show that two devices are different" {
+  (ours, theirs, item, caveat) = each(
+    (
+      `"connections": [["mac", "001788000001"]]`,
+      `"macAddress": "001788000001"`,
+      "Contact",
+      "since only one of them can be switched.",
+    ),
+    (
+      `"connections": [["mac", "001788000001"]]`,
+      `"vendor": "Acme", "serialNumber": "A17"`,
+      "Switch",
+      `"Hall lamp" in Home Assistant couldn't be compared with "Lamp" in openHAB`,
+    ),
+    (
+      `"manufacturer": "Acme Ltd", "serial_number": "a-17"`,
+      `"vendor": "Acme", "serialNumber": "A17"`,
+      "Switch",
+      "since their identifiers are only alike.",
+    ),
+  )
+  Peers.automations["a1"] = save_energy.replace("light.downstairs", "light.hall")
+  Peers.hardware = flat.fill(`[{"entity_id": "light.hall", $0}]`, [ours])
+  Peers.things = flat.fill(
+    `[{"properties": {$0}, "channels": [{"uid": "c1", "linkedItems": ["Lamp"]}]}]`,
+    [theirs],
+  )
+  Peers.items = flat.fill(`[{"name": "Lamp", "type": "$0"}]`, [item])
+  Peers.openhab_rules = "[{flat.rule("Keep lit", "lamp off", "lamp on")}]"
+  with_hubs(() => {
+    run = run_command("")
+    expect not is_all_clear(run) and run.stdout.contains(caveat)
+  })
+}
