@@ -45,6 +45,25 @@ spec fn share_an_identifier(a: Listing, b: Listing) -> Bool {
   any identifier in a.identifiers { b.identifiers.has(identifier) }
 }
 
+// The letters and digits of an address or a serial number, however a service spells it.
+pub fn Identifier.code(self) -> List<u8> {
+  text = match self {
+    :address(digits) | :serial(_, digits) => digits.lower_ascii()
+  }
+
+  text.bytes.filter(byte => byte.is_digit() or byte.is_letter())
+}
+
+// Both have an address, or both a serial number, and none of one's is like any of the other's.
+pub spec fn are_distinct(a: Listing, b: Listing) -> Bool {
+  (any mine in a.identifiers {
+    any theirs in b.identifiers { (mine is :address(_)) == (theirs is :address(_)) }
+  })
+    and every mine in a.identifiers {
+      every theirs in b.identifiers { mine.code() != theirs.code() }
+    }
+}
+
 // Returns the position in `theirs` of the listing that's the same device as `mine`. A double relay
 // has one address for two switches, and nothing says which is which, so each of the two listings
 // has to be the other's only match.

@@ -341,5 +341,7 @@ spec fn are_told_apart(home: Home) -> Bool {
 spec fn could_be_one(home: Home, first: Int, second: Int) -> Bool {
   unlinked_listing(home, first, :home_assistant) is some(ours)
     and unlinked_listing(home, second, :openhab) is some(theirs)
-    and ours.could_be(theirs)
+    and not ours.identifiers.is_empty()
+    and not theirs.identifiers.is_empty()
+    and not devices.are_distinct(ours, theirs)
 }
