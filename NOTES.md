@@ -25,7 +25,9 @@
   as all zeros don't count.
 - A sensor is never linked to something switchable, and each of two devices has to be the other's
   only match. So the halves of a double relay stay apart.
-- Devices that stay apart despite a shared name or identifier are listed, if rules use both.
+- Two unlinked devices are listed if rules use both, and they share a name or an identifier, or have
+  identifiers that differ only in the maker, case or punctuation. So are two of which one has only an
+  address, and the other only a serial number.
 - openHAB items on one channel are one device. A brightness of 0 is off, and any other is on.
 - Members of a group that aren't on/off devices are ignored.
 

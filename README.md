@@ -45,7 +45,8 @@ Other parts of a rule, such as scripts, templates, blueprints, branches and the 
 the end of the report under "What couldn't be checked". NOTES.md has the finer rules.
 
 A device with no identifier can't be linked, so a problem through it may be missed. When each
-service's rules use some device that isn't linked, those with no identifier are listed there too.
+service's rules use some device that isn't linked, those with no identifier are listed there too, and
+so are any that their identifiers don't tell apart.
 
 Some time limits can't be read: the sun (also as the state of `sun.sun`), a time taken from an entity,
 openHAB's ephemeris conditions, and a time that shares an `or` or `not` with another kind of
@@ -68,7 +69,7 @@ services is only tested, and so is finding every problem that there is.
 | **History.** A problem is headed "Observed" only if its cause and every step's change are in the history. Each is later than its own cause and within 10 seconds of when it's due, with its rule inside its window, and no change counts twice. No step counts if the samples show that its trigger's state didn't last, or that a condition was false. The device that a loop is seen from is switched back before the last step. | That what's there is found, a moment's place in the week, when the clock reached a time of day, and the list of times that's printed. |
 | A device's change is only recorded if one of its samples has that state, and one that's no later has the opposite. | Fetching the right device's samples, and ignoring repeats and returns from being unavailable. |
 | **Suggestions.** Each problem's paragraph has a sentence for every step, and suggests a rule whose order is a link of its chain, and not just a helper. | The sentences' wording, putting the paragraphs into the report, the choice among the links, and that a new search without that rule no longer finds the chain. |
-| **All-clear.** The summary is the plain "Found no loops or conflicts." only if the search found none and wasn't cut short, no rule has a part that's marked as unread, and no history failed. If both services' rules use unlinked devices, each of those has an identifier, and none could be one of the other service's. | That whatever can't be read is marked, which is tried by spoiling each value of some sample rules. Also the warning about shared names, and the exit code. |
+| **All-clear.** The summary is the plain "Found no loops or conflicts." only if the search found none and wasn't cut short, no rule has a part that's marked as unread, and no history failed. If both services' rules use unlinked devices, each of those has an address or a serial number that differs from the same sort of identifier on each of the other service's. | That whatever can't be read is marked, which is tried by spoiling each value of some sample rules. Also the warning about shared names, and the exit code. |
 | No report is printed unless the calls that read the two services both succeeded. | That they fail when one of their requests does. |
 | **Access.** Every request is a GET, apart from the one that has Home Assistant render a template. | That each token goes only to its own service, which is also enforced at run time. |
 

@@ -35,7 +35,7 @@ fn is_placeholder(text: Str) -> Bool {
 }
 
 // A lamp with a built-in motion sensor has one address for both, so the kinds have to agree too.
-pub fn Listing.could_be(self, other: Listing) -> Bool {
+fn Listing.could_be(self, other: Listing) -> Bool {
   claim result == (@kind == other.kind and share_an_identifier(self, other))
 
   @kind == other.kind and @identifiers.any(identifier => other.identifiers.has(identifier))
@@ -45,8 +45,29 @@ spec fn share_an_identifier(a: Listing, b: Listing) -> Bool {
   any identifier in a.identifiers { b.identifiers.has(identifier) }
 }
 
+// What two listings' identifiers say, if they weren't enough to link them.
+pub type Comparison = shared | shared_across_kinds | alike | incomparable | distinct
+
+pub fn Listing.compare(self, other: Listing) -> Comparison {
+  claim (result is :distinct) == are_distinct(self, other)
+
+  if @identifiers.any(mine => other.identifiers.has(mine)) {
+    return if @kind == other.kind { :shared } else { :shared_across_kinds }
+  }
+
+  if @identifiers.any(mine => other.identifiers.any(theirs => mine.code() == theirs.code())) {
+    return :alike
+  }
+
+  is_comparable = @identifiers.any(mine => {
+    other.identifiers.any(theirs => (mine is :address(_)) == (theirs is :address(_)))
+  })
+
+  if is_comparable { :distinct } else { :incomparable }
+}
+
 // The letters and digits of an address or a serial number, however a service spells it.
-pub fn Identifier.code(self) -> List<u8> {
+fn Identifier.code(self) -> List<u8> {
   text = match self {
     :address(digits) | :serial(_, digits) => digits.lower_ascii()
   }

@@ -47,6 +47,18 @@ test "a lamp isn't mistaken for the sensor that's built into it" {
   expect link([sensor, bulb], [bulb]) == [:single(:home_assistant, sensor), :linked(bulb, bulb)]
 }
 
+test "listings are only distinct if they have identifiers of one sort, and none that are alike" {
+  (theirs, expected) = each<(List<Identifier>, Comparison)>(
+    ([second], :distinct),
+    ([:serial("acme", "A17"), second], :distinct),
+    ([:serial("acme", "00:17:88:01:02:03"), second], :alike),
+    ([:serial("acme", "A17")], :incomparable),
+    ([], :incomparable),
+    ([second, first], :shared),
+  )
+  expect lamp("ours", [first]).compare(lamp("theirs", theirs)) == expected
+}
+
 type Chip = Int where 0 <= it <= 5
 type Chips = List<Chip> where it.size <= 2
 

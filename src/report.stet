@@ -261,9 +261,9 @@ fn Report.doubtful_pairs(self) -> List<Text> {
   claim if result.is_empty() { are_told_apart(@home) }
 
   used = @home.devices_in_rules()
-  var lines = List<Text>()
+  var lines = List<Text>(), incomparable = List<(DeviceId, DeviceId)>()
   for done, first in used {
-    invariant if lines.is_empty() {
+    invariant if lines.is_empty() and incomparable.is_empty() {
       every one in used[..done] {
         every other in used { not could_be_one(@home, one, other) }
       }
@@ -271,19 +271,24 @@ fn Report.doubtful_pairs(self) -> List<Text> {
 
     :single(:home_assistant, ours) = @home.devices[first] else continue
     for tried, second in used {
-      invariant if lines.is_empty() {
+      invariant if lines.is_empty() and incomparable.is_empty() {
         (every one in used[..done] {
           every other in used { not could_be_one(@home, one, other) }
         }) and every other in used[..tried] { not could_be_one(@home, first, other) }
       }
 
       :single(:openhab, theirs) = @home.devices[second] else continue
-      reason = if ours.could_be(theirs) {
-        "the identifier that they share belongs to others too"
-      } else if unicode.name_key(ours.name) == unicode.name_key(theirs.name) {
-        "they only share a name"
-      } else {
-        continue
+      reason = match ours.compare(theirs) {
+        :shared => "the identifier that they share belongs to others too"
+        :shared_across_kinds => "only one of them can be switched"
+        :alike => "their identifiers are only alike"
+        _ if unicode.name_key(ours.name) == unicode.name_key(theirs.name) =>
+          "they only share a name"
+        :incomparable if not ours.identifiers.is_empty() and not theirs.identifiers.is_empty() => {
+          incomparable.push((first, second))
+          continue
+        }
+        :incomparable | :distinct => continue
       }
 
       pair = "{quoted(ours.name)} in Home Assistant and {quoted(theirs.name)} in openHAB"
@@ -291,7 +296,16 @@ fn Report.doubtful_pairs(self) -> List<Text> {
     }
   }
 
+  if not incomparable.is_empty() { lines.push(@lack_of_comparison(incomparable)) }
   lines
+}
+
+// There may be very many such pairs, so they share a line.
+fn Report.lack_of_comparison(self, pairs: [(DeviceId, DeviceId)]) -> Text {
+  ours = Set.of(pairs.map(pair => pair.0)).map(id => wording.device(@home, id))
+  theirs = Set.of(pairs.map(pair => pair.1)).map(id => wording.device(@home, id))
+  "{wording.some_of(ours)} in Home Assistant couldn't be compared with {wording.some_of(theirs)} in "
+    + "openHAB, since one side has only an address and the other only a serial number."
 }
 
 // ## What an all-clear promises
