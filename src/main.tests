@@ -487,6 +487,21 @@ test "a loop through two devices is told with the rules that switch each back" {
   })
 }
 
+test "an order to a group doesn't reach members that can't obey it" {
+  in_flat(() => {
+    (call, rule) = each(
+      ("homeassistant.turn_off", flat.rule("Welcome", "motion off", "lamp on")),
+      ("light.turn_off", flat.rule("Charge", "away on", "plug on")),
+    )
+    config = `
+      {"triggers": {"trigger": "state", "entity_id": "switch.away", "to": "on"},
+       "actions": {"action": "$0", "entity_id": "group.all"}}
+      `
+    leaving = Automation { name: "Leaving", config: flat.fill(config, [call]) }
+    expect is_all_clear(run_in_flat([leaving], [rule]))
+  })
+}
+
 test "a home isn't called fine if its lamp couldn't be matched" {
   Peers.entities = `
     [{"entity_id": "light.hall", "state": "off", "attributes": {"friendly_name": "Hall lamp"}},
