@@ -1,6 +1,6 @@
 // Builds a rule a part at a time, turning one service's names into the home's devices.
 import time
-import ./devices { Device, Service }
+import ./devices { Device, Listing, Service }
 import ./rules { Command, DeviceId, DeviceState, Gap, Order, Part, Rule, State, Trigger }
 import ./week { DaySecond, Window }
 
@@ -8,19 +8,26 @@ import ./week { DaySecond, Window }
 pub data Group { name: Text, members: List<Text> }
 
 // What one service's keys stand for.
-pub type Directory { service: Service, ids: Map<Text, DeviceId>, groups: Map<Text, Group> }
+pub type Directory {
+  service: Service,
+  listings: Map<DeviceId, Listing>,
+  ids: Map<Text, DeviceId>,
+  groups: Map<Text, Group>,
+}
 
 pub fn Directory.new(
   service: Service,
   devices: [Device],
   take groups: Map<Text, Group>,
 ) -> Directory {
-  var ids = Map<Text, DeviceId>()
+  var listings = Map<DeviceId, Listing>(), ids = Map<Text, DeviceId>()
   for id, device in devices {
-    if device.listing(service) is some(listing) { ids[listing.key] = id }
+    listing = device.listing(service) else continue
+    listings[id] = listing
+    ids[listing.key] = id
   }
 
-  Directory { service, ids, groups }
+  Directory { service, listings, ids, groups }
 }
 
 // Gives the device that has `key` a second key.
@@ -47,6 +54,10 @@ pub fn Directory.expand(self, key: Str) -> List<DeviceId> {
 
 // Whatever can't be added to the rule is noted as one of its gaps.
 pub type Draft { directory: read Directory, rule: Rule, delay: Duration }
+  // No rule switches a sensor.
+  claim every order in @rule.orders {
+    @directory.listings.get(order.device) is some(listing) and listing.kind is :switchable
+  }
 
 pub fn Directory.draft(self, key: Str, name: Str) -> Draft {
   Draft { directory: self, rule: Rule { service: @service, key, name }, delay: 0s }

@@ -7,7 +7,7 @@ import ./spoiling
 import ./week { Weekday }
 
 // In the shorthand, the hall lamp is a, the porch light b and the motion sensor c.
-fn rule_from(config: Str?) -> Rule {
+fn rule_from(config: Str?, entities: Str = fakes.entities) -> Rule {
   automation = Definition {
     entity_id: "automation.first",
     name: "First",
@@ -16,7 +16,7 @@ fn rule_from(config: Str?) -> Rule {
 
   snapshot = Snapshot {
     zone: Zone.new_utc(),
-    entities: json.decode<List<Entity>>(fakes.entities),
+    entities: json.decode<List<Entity>>(entities),
     hardware: json.decode<List<Hardware>>(fakes.hardware),
     scenes: [
       Definition {
@@ -223,4 +223,33 @@ test "a call that can only be read in part keeps that part, and has a gap" {
   )
   call = `{"action": "light.turn_on", "entity_id": "light.hall", ` + rest + "\}"
   expect action(call) == "-> a+ [light.turn_on]"
+}
+
+// ## Which devices a call reaches
+
+const mixed_entities = `
+  [{"entity_id": "light.a", "state": "on", "attributes": {}},
+   {"entity_id": "switch.b", "state": "on", "attributes": {}},
+   {"entity_id": "fan.c", "state": "on", "attributes": {}},
+   {"entity_id": "binary_sensor.d", "state": "on", "attributes": {}},
+   {"entity_id": "light.group", "state": "on", "attributes": {"entity_id": ["light.a"]}},
+   {"entity_id": "group.all", "state": "on",
+    "attributes": {"entity_id": ["light.group", "switch.b", "fan.c", "binary_sensor.d"]}}]
+  `
+
+test "a call reaches just the devices that its service can switch" {
+  (service, obeying) = each(("light", "a"), ("switch", "b"), ("fan", "c"), ("homeassistant", "abc"))
+  (target, named) = each(
+    ("light.a", "a"),
+    ("switch.b", "b"),
+    ("binary_sensor.d", "d"),
+    ("light.group", "a"),
+    ("group.all", "abcd"),
+    ("scene.film", ""),
+  )
+  call = "\{\"action\": \"{service}.turn_off\", \"entity_id\": \"{target}\"\}"
+  rule = rule_from("\{\"actions\": {call}\}", entities: mixed_entities)
+  reached = rule.orders.map(order => u8('a' + order.device)).sorted()
+  expect reached == named.bytes.filter(letter => obeying.has(letter))
+  expect rule.gaps.is_empty() == not reached.is_empty()
 }
