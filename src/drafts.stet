@@ -117,8 +117,14 @@ pub fn Draft.restart_when_triggered(edit self) {
   if @delay > 0s { @rule.mode = :restart }
 }
 
-pub fn Draft.order(edit self, key: Str, command: Command, scene: Str? = none) {
-  targets = @directory.expand(key)
+// The order reaches the devices that can be switched, of those whose keys begin with `prefix`.
+pub fn Draft.order(edit self, key: Str, command: Command, scene: Str? = none, prefix: Str = "") {
+  targets = @directory.expand(key).filter(id => {
+    @directory.listings.get(id) is some(listing)
+      and listing.kind is :switchable
+      and listing.key.starts_with(prefix)
+  })
+
   if targets.is_empty() { return @skip(:action, key) }
   via: Text? = scene else @directory.groups.get(key)?.name
   for device in targets {

@@ -253,10 +253,13 @@ fn read_call(edit draft: Draft, service: Str, call: Node, snapshot: Snapshot) {
   if targets.is_empty() or is_partly_read { draft.skip(:action, service) }
 
   for id in Set.of(targets) {
-    if domain(id) == "scene" {
+    if domain(id) == "scene" and service is "scene.turn_on" | "homeassistant.turn_on" {
       apply_scene(edit draft, id, snapshot)
-    } else {
+    } else if service_domain == "homeassistant" or service_domain == domain(id) {
       draft.order(id, given)
+    } else {
+      // A domain's own service passes over whatever else is in a mixed group.
+      draft.order(id, given, prefix: "{service_domain}.")
     }
   }
 }
