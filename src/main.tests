@@ -276,7 +276,9 @@ fn joined(kind: Str, conditions: [Str]) -> Text {
 }
 
 test "a night rule and a day rule don't conflict" {
-  night = night_light(each(copy at_night, joined("not", [office_hours])))
+  night = night_light(
+    each(copy at_night, joined("not", [office_hours]), "\{\"condition\": [{at_night}]\}")
+  )
   in_flat(() => {
     expect is_all_clear(run_in_flat([night], [day_saver(flat.hours("09:00", "17:00"))]))
   })
