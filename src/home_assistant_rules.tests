@@ -116,7 +116,7 @@ test "an automation that can't be seen is all gap" {
 
 type Hour = Int where 0 <= it < 24
 type Join = all_of | any_of | none_of
-type Spelling = long | short
+type Spelling = long | short | bare
 
 type Times =
   | time(after: Hour?, before: Hour?, days: List<Weekday>?)
@@ -139,7 +139,8 @@ fn Times.json(self) -> Text {
       list = "[{parts.map(each => each.json()).join(", ")}]"
       match spelling {
         :long => "\{\"condition\": \"{word}\", \"conditions\": {list}\}"
-        :short => "\{\"{word}\": {list}\}"
+        :bare if join is :all_of => "\{\"condition\": {list}\}"
+        :short | :bare => "\{\"{word}\": {list}\}"
       }
     }
   }

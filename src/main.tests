@@ -355,6 +355,7 @@ test "no time that can't be read is taken to overlap another, however it's neste
     time,
     joined("not", [time]),
     joined("and", [is_away, time]),
+    "\{\"condition\": [{time}]\}",
     joined("or", [is_away, joined("and", [time, office_hours])]),
   ]
   in_flat(() => {
