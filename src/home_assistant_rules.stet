@@ -136,14 +136,17 @@ fn read_condition(edit draft: Draft, condition: Node, snapshot: Snapshot) {
 
 const joins: [Str] = ["and", "or", "not"]
 
-// {"or": [...]} is short for {"condition": "or", "conditions": [...]}.
+// {"or": [...]} is short for {"condition": "or", "conditions": [...]}, and
+// {"condition": [...]} is short for an `and`.
 fn kind_of(condition: Node) -> Str {
+  if condition.at("condition").as_list() is not none { return "and" }
   condition.at("condition").as_text()
     else joins.first_where(join => condition.at(join).has_value())
     else "template"
 }
 
 fn parts_of(condition: Node) -> List<Node> {
+  if condition.at("condition").as_list() is not none { return enabled(condition.at("condition")) }
   enabled(either(condition, "conditions", kind_of(condition)))
 }
 
