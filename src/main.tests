@@ -490,6 +490,19 @@ test "a loop through two devices is told with the rules that switch each back" {
   })
 }
 
+test "an order that waits for a script isn't taken to be given at once" {
+  config = `
+    {"triggers": {"trigger": "state", "entity_id": "binary_sensor.motion", "to": "on"},
+     "actions": [{"action": "script.wait_ten_minutes"},
+                 {"action": "light.turn_off", "entity_id": "light.lamp"}]}
+    `
+  in_flat(() => {
+    timer = Automation { name: "Timer", config }
+    run = run_in_flat([timer], [flat.rule("Welcome", "motion on", "lamp on")])
+    expect run.exit_code == 0 and run.stdout.contains("wait_ten_minutes, and all that follows it")
+  })
+}
+
 test "an order to a group doesn't reach members that can't obey it" {
   in_flat(() => {
     (call, rule) = each(

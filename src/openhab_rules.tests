@@ -10,6 +10,10 @@ const other_rules = `
     {"uid": "film", "name": "Film", "actions": [
       {"type": "core.ItemCommandAction", "configuration": {"itemName": "Bulb_Level", "command": 0}},
       {"type": "core.ItemCommandAction", "configuration": {"itemName": "Porch", "command": "ON"}}]},
+    {"uid": "slow", "actions": [
+      {"type": "core.ItemCommandAction", "configuration": {"itemName": "Bulb", "command": "ON"}},
+      {"type": "script.ScriptAction", "configuration": {}},
+      {"type": "core.ItemCommandAction", "configuration": {"itemName": "Bulb", "command": "OFF"}}]},
     {"uid": "picky", "conditions": [{"type": "script.ScriptCondition", "configuration": {}}]},
     {"uid": "again", "actions": [
       {"type": "core.RunRuleAction", "configuration": {"ruleUIDs": ["again"]}}]}
@@ -84,6 +88,11 @@ test "nothing after a script is read" {
   ]
   expect described(Definition { ..at_one(), actions })
     == "@3600 -> [script.ScriptAction, and all that follows it]"
+}
+
+test "nor is it if the script is in a rule that another runs" {
+  expect action("RunRule", `{"ruleUIDs": ["slow"]}`)
+    == "a+ [script.ScriptAction, and all that follows it]"
 }
 
 test "disabled rules and scenes aren't rules" {
