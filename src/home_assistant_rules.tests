@@ -95,6 +95,21 @@ test action {
   `[{"delay": -1}, {"scene": "scene.film"}]`                    => "-> [delay, and all that follows it]"
 }
 
+test "an order is only read if nothing before it can hold it up" {
+  (service, can_wait) = each(
+    ("script.evening", true),
+    ("automation.trigger", true),
+    (`{{ service }}`, true),
+    ("script.turn_on", false),
+    ("script.turn_off", false),
+    ("script.toggle", false),
+    ("cover.open_cover", false),
+  )
+  key = each("action", "service")
+  rule = rule_from("\{\"actions\": [\{\"{key}\": \"{service}\"\}, \{\"scene\": \"scene.film\"\}]\}")
+  expect rule.orders.is_empty() == can_wait and not rule.gaps.is_empty()
+}
+
 fn mode(name: Str, delay: Int) -> rules.Mode {
   rule_from("\{\"mode\": {name}, \"actions\": \{\"delay\": {delay}\}\}").mode
 }

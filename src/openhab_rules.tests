@@ -95,6 +95,31 @@ test "nor is it if the script is in a rule that another runs" {
     == "a+ [script.ScriptAction, and all that follows it]"
 }
 
+type Act = order | script | run_scene | run_scripted | run_scripted_and_scene
+
+test "the orders that are read are those before the first script" (acts: List<Act>) {
+  actions = acts.map(act => match act {
+    :order => part("core.ItemCommandAction", `{"itemName": "Porch", "command": "ON"}`)
+    :script => part("script.ScriptAction", `{}`)
+    :run_scene => part("core.RunRuleAction", `{"ruleUIDs": ["film"]}`)
+    :run_scripted => part("core.RunRuleAction", `{"ruleUIDs": ["slow"]}`)
+    :run_scripted_and_scene => part("core.RunRuleAction", `{"ruleUIDs": ["slow", "film"]}`)
+  })
+
+  var expected = 0
+  for act in acts {
+    expected += match act {
+      :script => 0
+      :run_scene => 2
+      else => 1
+    }
+
+    if act is not :order | :run_scene { break }
+  }
+
+  expect rules_from(Definition { ..at_one(), actions })[0].orders.size == expected
+}
+
 test "disabled rules and scenes aren't rules" {
   expect rules_from(Definition { ..at_one(), status: Status { status_detail: "DISABLED" } })
     .is_empty()
