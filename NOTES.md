@@ -36,8 +36,8 @@
 - A trigger on a group is taken to fire when any member changes.
 - An order never reaches a sensor, and a call such as `light.turn_off` only reaches lights. One that
   reaches nothing is listed as unchecked.
-- Nothing is read after a branch, a wait or an openHAB script. An openHAB rule that's run by another
-  is read as a scene, one level deep, if it has no conditions.
+- Nothing is read after a branch, a wait, or a script that the rule waits for. An openHAB rule that's
+  run by another is read as a scene, one level deep, if it has no conditions.
 - A call that can only be read in part keeps that part, and is listed as unchecked. That covers an
   area or a device with no on/off entity, and a brightness from a template, which is taken to be on.
 - A part whose `enabled` is a template is taken to be enabled, and is listed as unchecked.

@@ -42,7 +42,8 @@ fn read_automation(edit draft: Draft, config: Node, snapshot: Snapshot) {
   }
 
   for action in enabled(actions) {
-    // After a branch or a wait, there's no knowing when or whether the rest is carried out.
+    // After a branch, a wait or a script, there's no knowing when or whether the rest is carried
+    // out.
     if not read_action(edit draft, action, snapshot) {
       draft.skip(:action, "{action_name(action)}, and all that follows it")
       break
@@ -213,6 +214,7 @@ fn read_action(edit draft: Draft, action: Node, snapshot: Snapshot) -> Bool {
   } else if action.at("scene").as_text() is some(scene) {
     apply_scene(edit draft, scene, snapshot)
   } else if either(action, "action", "service").as_text() is some(service) {
+    if may_wait(service) { return false }
     read_call(edit draft, service, action, snapshot)
   } else if action.at("device_id").has_value() and not action.at("condition").has_value() {
     verb = action.at("type").as_text() else "device"
@@ -228,7 +230,16 @@ fn read_action(edit draft: Draft, action: Node, snapshot: Snapshot) -> Bool {
   true
 }
 
+// A script that's called by its own name is waited for, and a template could name one.
+fn may_wait(service: Str) -> Bool {
+  (service_domain, verb) = service.cut('.')
+  (service_domain == "script" and (verb else "") is not "turn_on" | "turn_off" | "toggle")
+    or service == "automation.trigger"
+    or service_domain.has('{')
+}
+
 fn action_name(action: Node) -> Text {
+  if either(action, "action", "service").as_text() is some(service) { return service }
   names = (action.as_object() else return "unknown").map(member => copy member.name)
   names.first_where(name => name != "alias" and name != "enabled") else "unknown"
 }

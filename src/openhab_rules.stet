@@ -14,18 +14,8 @@ pub fn read(snapshot: Snapshot, devices: [Device], clock_shift: Duration) -> Lis
     var draft = directory.draft(rule.uid, rule.title())
     for trigger in rule.triggers { read_trigger(edit draft, trigger, clock_shift) }
     for condition in rule.conditions { read_condition(edit draft, condition, clock_shift) }
-    for action in rule.actions {
-      // A script may sleep, so there's no knowing when the rest is carried out.
-      if action.module_type == "script.ScriptAction" {
-        draft.skip(:action, "{action.module_type}, and all that follows it")
-        break
-      }
-
-      if action.module_type == "core.RunRuleAction" {
-        run_scenes(edit draft, action, snapshot)
-      } else {
-        read_order(edit draft, action, scene: none)
-      }
+    read_actions(edit draft, rule.actions, snapshot, scene: none) catch MayWait {} {
+      draft.skip(:action, "{script}, and all that follows it")
     }
 
     draft.finish()
@@ -100,13 +90,30 @@ fn window(condition: Module) -> Window? {
   }
 }
 
+const script = "script.ScriptAction"
+
+// A script may sleep, so there's no knowing when the rest of the rule is carried out.
+data MayWait {}
+
+fn read_actions(edit draft: Draft, actions: [Module], snapshot: Snapshot, scene: Str?)
+    fails MayWait {
+  for action in actions {
+    if action.module_type == script { fail MayWait {} }
+    if action.module_type == "core.RunRuleAction" and scene is none {
+      run_scenes(edit draft, action, snapshot)
+    } else {
+      read_order(edit draft, action, scene)
+    }
+  }
+}
+
 // A rule that's run by another is read as a scene, unless it has conditions of its own.
 fn run_scenes(edit draft: Draft, action: Module, snapshot: Snapshot) {
   for uid in action.texts("ruleUIDs") else return draft.skip(:action, action.module_type) {
     if snapshot.rules.first_where(rule => rule.uid == uid) is some(scene)
         and scene.conditions.is_empty() {
       if not scene.is_enabled() { continue }
-      for part in scene.actions { read_order(edit draft, part, scene.title()) }
+      read_actions(edit draft, scene.actions, snapshot, scene.title())
     } else {
       draft.skip(:action, uid)
     }
