@@ -503,6 +503,22 @@ test "an order that waits for a script isn't taken to be given at once" {
   })
 }
 
+// The plug stays off, but each order to it is an update, so the lamp blinks forever.
+test "a home isn't called fine if a rule is set off by updates that change nothing" {
+  blink = `
+    {"uid": "Blink",
+     "triggers": [{"type": "core.ItemStateUpdateTrigger",
+                   "configuration": {"itemName": "Plug", "state": "OFF"}}],
+     "actions": [
+       {"type": "core.ItemCommandAction", "configuration": {"itemName": "Lamp", "command": "ON"}},
+       {"type": "core.ItemCommandAction", "configuration": {"itemName": "Lamp", "command": "OFF"}}]}
+    `
+  in_flat(() => {
+    run = run_in_flat([], [blink, flat.rule("Plug follows", "lamp off", "plug off")])
+    expect not is_all_clear(run) and run.stdout.contains("updates that don't change Plug")
+  })
+}
+
 test "an order to a group doesn't reach members that can't obey it" {
   in_flat(() => {
     (call, rule) = each(
