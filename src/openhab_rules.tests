@@ -81,6 +81,22 @@ test action {
   "RunRule", `{"ruleUIDs": ["picky", "gone", "again"]}`           => "[picky] [gone] [core.RunRuleAction]"
 }
 
+test "a trigger that has no gap fires just when openHAB's would" {
+  (scope, event) = (each("Item", "Group"), each("StateChange", "StateUpdate", "Command"))
+  wanted = each<State?>(none, :on, :off)
+  word = wanted?.name.upper_ascii() else ""
+  settings = "\{\"{scope.lower_ascii()}Name\": \"Bulb\", \"state\": \"{word}\"\}"
+  triggers: List<Module> = [part("core.{scope}{event}Trigger", settings)]
+  rule = rules_from(Definition { uid: "r1", triggers })[0]
+
+  // An order finds the bulb in one state, and leaves it in the same or the other.
+  (before, after) = (each(State.all), each(State.all))
+  fires = (wanted else after) == after and (before != after or event != "StateChange")
+  is_watched = rule.triggers.any(each => each.cause is :change(to) and to.state == after)
+  if rule.gaps.is_empty() { expect fires == (before != after and is_watched) }
+  if event == "StateChange" { expect rule.gaps.is_empty() }
+}
+
 test "nothing after a script is read" {
   actions: List<Module> = [
     part("script.ScriptAction", `{}`),
