@@ -34,6 +34,7 @@
 ### Rules
 - Disabled rules are ignored.
 - A trigger on a group is taken to fire when any member changes.
+- openHAB's "was updated" trigger is read as a change, and its other updates are listed as unchecked.
 - An order never reaches a sensor, and a call such as `light.turn_off` only reaches lights. One that
   reaches nothing is listed as unchecked.
 - Nothing is read after a branch, a wait, or a script that the rule waits for. An openHAB rule that's

@@ -45,6 +45,10 @@ fn read_trigger(edit draft: Draft, trigger: Module, clock_shift: Duration) {
     }
     else => draft.skip(:trigger, trigger.module_type)
   }
+
+  if trigger.module_type is "core.ItemStateUpdateTrigger" | "core.GroupStateUpdateTrigger" {
+    draft.skip(:trigger, "updates that don't change {trigger.item()}")
+  }
 }
 
 fn allows(setting: Str?, state: State) -> Bool { exact_state(setting else return true) == state }

@@ -59,7 +59,7 @@ fn action(name: Str, configuration: Str) -> Text {
 test trigger {
   "ItemStateChange", `{"itemName": "Motion", "state": "ON"}`       => "c+ ->"
   "ItemStateChange", `{"itemName": "Bulb", "previousState": "ON"}` => "a- ->"
-  "ItemStateUpdate", `{"itemName": "Bulb_Level", "state": ""}`     => "a+ a- ->"
+  "ItemStateUpdate", `{"itemName": "Bulb_Level", "state": ""}`     => "a+ a- -> [updates that don't change Bulb_Level]"
   "GroupStateChange", `{"groupName": "Lights", "state": "OFF"}`    => "a- b- ->"
   "ItemStateChange", `{"itemName": "Bulb_Level", "state": "50"}`   => "-> [Bulb_Level]"
   "ItemCommand", `{"itemName": "Bulb"}`                            => "-> [core.ItemCommandTrigger]"
