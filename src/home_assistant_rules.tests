@@ -230,6 +230,13 @@ test "whatever part of an automation can't be read, nothing is lost without a ga
   expect versions.filter(text => spoiling.hides_something(rule_from(text), whole)).is_empty()
 }
 
+test "turning on isn't simply on if its settings may turn the device off" {
+  call = `{"action": "homeassistant.turn_on", "entity_id": "light.hall", "data": `
+  expect action(call + `{"percentage": 0}}`) == "-> a-"
+  expect action(call + `{"brightness_step_pct": -25}}`) == "-> a+ [homeassistant.turn_on]"
+  expect action(call + `{"brightness": 9, "rgb_color": [9, 0, 0], "transition": 2}}`) == "-> a+"
+}
+
 test "a call that can only be read in part keeps that part, and has a gap" {
   rest = each(
     `"target": {"area_id": "{{ room }}"}`,
