@@ -223,10 +223,7 @@ test "whatever part of an automation can't be read, nothing is lost without a ga
   (sample, stand_in) = (each(many_triggers, many_conditions, many_targets), each(spoiling.junk))
   whole = rule_from(sample)
   expect whole.gaps.is_empty()
-  var versions = spoiling.spoiled(json.parse(sample).tree().root(), stand_in)
-
-  // A call's data may have any other setting, such as a color, so that version is a sound one.
-  versions.retain(text => not text.contains(`"data": {"new"`))
+  versions = spoiling.spoiled(json.parse(sample).tree().root(), stand_in)
   expect versions.filter(text => spoiling.hides_something(rule_from(text), whole)).is_empty()
 }
 
