@@ -40,7 +40,8 @@
 - Nothing is read after a branch, a wait, or a script that the rule waits for. An openHAB rule that's
   run by another is read as a scene, one level deep, if it has no conditions.
 - A call that can only be read in part keeps that part, and is listed as unchecked. That covers an
-  area or a device with no on/off entity, and a brightness from a template, which is taken to be on.
+  area or a device with no on/off entity, and a brightness from a template, a step in brightness or
+  an unknown setting, with which turning on is taken to be on. A fan at 0% is off.
 - A part whose `enabled` is a template is taken to be enabled, and is listed as unchecked.
 - An automation in `single` mode ignores its triggers until 2 seconds before its delays end, and one in
   `restart` mode drops the orders that it was waiting to give. That can break a loop, but it isn't

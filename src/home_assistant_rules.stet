@@ -263,7 +263,8 @@ fn read_call(edit draft: Draft, service: Str, call: Node, snapshot: Snapshot) {
   }
 
   is_partly_read = places.any(place => has_unread_settings(place, snapshot))
-    or has_other_targets(call.at("target"))
+    or has_other_keys(call.at("target"), target_keys)
+    or has_other_keys(call.at("data"), target_keys + level_keys + harmless_keys)
   if targets.is_empty() or is_partly_read { draft.skip(:action, service) }
 
   for id in Set.of(targets) {
@@ -278,18 +279,29 @@ fn read_call(edit draft: Draft, service: Str, call: Node, snapshot: Snapshot) {
   }
 }
 
-fn has_other_targets(target: Node) -> Bool {
-  members = target.as_object() else return false
-  members.any(member => member.name is not "entity_id" | "device_id" | "area_id")
+const target_keys: [Str] = ["entity_id", "device_id", "area_id"]
+
+// Setting one of these to 0 turns a device off.
+const level_keys: [Str] = ["brightness", "brightness_pct", "percentage"]
+
+// Settings that have no say in whether a device ends up on or off.
+const harmless_keys: [Str] = [
+  "color_name", "color_temp", "color_temp_kelvin", "effect", "hs_color", "kelvin", "preset_mode",
+  "rgb_color", "rgbw_color", "rgbww_color", "transition", "xy_color",
+]
+
+fn has_other_keys(object: Node, known: [Str]) -> Bool {
+  members = object.as_object() else return false
+  members.any(member => not known.has(member.name))
 }
 
-// Whether part of a call may name targets that we can't find, or a brightness that could be 0.
+// Whether part of a call may name targets that we can't find, or a level that could be 0.
 fn has_unread_settings(place: Node, snapshot: Snapshot) -> Bool {
   (place.has_value() and place.as_object() is none)
     or ["floor_id", "label_id", "data_template"].any(key => place.at(key).has_value())
     or texts(place.at("device_id")).any(id => snapshot.hardware.all(each => each.device_id != id))
     or texts(place.at("area_id")).any(id => snapshot.hardware.all(each => each.area_id != id))
-    or brightness_keys.any(key => place.at(key).has_value() and number(place.at(key)) is none)
+    or level_keys.any(key => place.at(key).has_value() and number(place.at(key)) is none)
 }
 
 fn is_aimed_at(target: Node, hardware: Hardware) -> Bool {
@@ -297,12 +309,10 @@ fn is_aimed_at(target: Node, hardware: Hardware) -> Bool {
     or texts(target.at("area_id")).any(id => id == hardware.area_id)
 }
 
-const brightness_keys: [Str] = ["brightness", "brightness_pct"]
-
 fn command(verb: Str, settings: Node) -> Command? {
-  is_dark = brightness_keys.any(key => number(settings.at(key)) == 0.0)
+  is_zero = level_keys.any(key => number(settings.at(key)) == 0.0)
   match verb {
-    "turn_on" => :turn(if is_dark { :off } else { :on })
+    "turn_on" => :turn(if is_zero { :off } else { :on })
     "turn_off" => :turn(:off)
     "toggle" => :toggle
     else => none
