@@ -1,5 +1,6 @@
 // These tests run the real main against two fake services, on a simulated network and clock. Each
 // begins on 2027-03-01 at 09:00 UTC, which is 10:00 in the home.
+import json
 import server/scenarios {
   Behavior, CommandResult, FakeResponse, PeerRequest, Peers, peer_address, run_command, set_peer,
   set_peer_behavior,
@@ -64,7 +65,7 @@ Hubs is Peers {
     body: Text = match request.route[1..] {
       ["api", "config"] => "\{\"time_zone\": \"{@time_zone}\"\}"
       ["api", "states"] => @entities
-      ["api", "template"] => @hardware
+      ["api", "template"] => rows_asked_for(@hardware, request.body)
       ["api", "config", "scene", "config", "s1"] => fakes.film_scene
       ["api", "config", "automation", "config", id] => @automations[id]
       ["rest"] => @openhab_root
@@ -84,6 +85,12 @@ Hubs is Peers {
 
     FakeResponse { body }
   }
+}
+
+// The template only renders the entities that it's given.
+fn rows_asked_for(hardware: Str, request: Str) -> Text {
+  rows = json.try_decode<List<json.Tree>>(hardware) else panic("expected a list")
+  json.encode(rows.filter(row => request.contains(row.at("entity_id").json())))
 }
 
 with Peers = Hubs {}
@@ -517,6 +524,17 @@ test "a home isn't called fine if a rule is set off by updates that change nothi
     run = run_in_flat([], [blink, flat.rule("Plug follows", "lamp off", "plug off")])
     expect not is_all_clear(run) and run.stdout.contains("updates that don't change Plug")
   })
+}
+
+test "an order to an area reaches the members of a group that's in it" {
+  Peers.automations["a1"] =
+    save_energy.replace(`"entity_id": "light.downstairs"`, `"area_id": "hall"`)
+  Peers.hardware = `
+    [{"entity_id": "light.hall", "connections": [["zigbee", "00178801020304ab"]]},
+     {"entity_id": "light.porch", "area_id": "hall"},
+     {"entity_id": "light.downstairs", "area_id": "hall"}]
+    `
+  with_hubs(() => { expect has_one_loop(run_command(""), "Possible") })
 }
 
 test "an order to a group doesn't reach members that can't obey it" {
