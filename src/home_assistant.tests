@@ -40,6 +40,14 @@ test "a snapshot has the on/off devices, the groups, the scenes and the enabled 
   expect snapshot.automations is [only] and only.config is not none
 }
 
+test "the registry is asked about everything that a rule's order can name" {
+  var http = replies(200)
+  snapshot = fetch(edit http)
+  asked = json.decode<Template>(http.sent[2].body).variables.entities
+  nameable = snapshot.listings().map(listing => listing.key) + snapshot.groups().keys()
+  expect asked.sorted() == nameable.sorted()
+}
+
 test "an automation that the API doesn't have is kept, but any other refusal is a failure" {
   var missing = replies(404), refused = replies(401)
   expect fetch(edit missing).automations is [only] and only.config is none
