@@ -92,10 +92,14 @@ pub fn HomeAssistant.snapshot(self) -> Snapshot {
   config = api.get<Config>(@client, "/api/config")
   zone = tzdata.load(config.time_zone) else fail error.other("its time zone isn't a known one")
   entities = api.get<List<Entity>>(@client, "/api/states")
-  device_ids = entities.filter(entity => entity.kind() is not none).map(entity => entity.entity_id)
+
+  // A group has no hardware, but it may be in an area.
+  located = entities
+    .filter(entity => entity.kind() is not none or entity.members() is not none)
+    .map(entity => entity.entity_id)
   Snapshot {
     zone,
-    hardware: device_ids.chunks(entities_per_template).list().flat_map(ids => @hardware(ids)),
+    hardware: located.chunks(entities_per_template).list().flat_map(ids => @hardware(ids)),
     scenes: @definitions(entities.filter(entity => domain(entity.entity_id) == "scene")),
     automations: @definitions(entities.filter(entity => {
       domain(entity.entity_id) == "automation" and entity.state == "on"

@@ -95,6 +95,7 @@ class Services(http.server.BaseHTTPRequestHandler):
     def do_POST(self):
         request = json.loads(self.rfile.read(int(self.headers["Content-Length"])))
         self.reply([{"entity_id": key, "connections": [["mac", address(int(key.removeprefix("light.lamp")))]]}
+                    if key != "light.all" else {"entity_id": key}
                     for key in request["variables"]["entities"]])
 
     def reply(self, value):
