@@ -537,6 +537,21 @@ test "an order to an area reaches the members of a group that's in it" {
   with_hubs(() => { expect has_one_loop(run_command(""), "Possible") })
 }
 
+test "a home isn't called fine if its lamp's switch is linked to a button too" {
+  Peers.automations["a1"] = `{"triggers": [], "actions": []}`
+  Peers.things = `
+    [{"channels": [{"uid": "bulb", "linkedItems": ["Lamp", "Plug"]}]},
+     {"channels": [{"uid": "button", "linkedItems": ["Lamp"]}]}]
+    `
+  Peers.items = flat.items()
+  Peers.openhab_rules =
+    "[{flat.rule("Saver", "lamp on", "lamp off")}, {flat.rule("Keep lit", "plug off", "plug on")}]"
+  with_hubs(() => {
+    run = run_command("")
+    expect not is_all_clear(run) and run.stdout.contains("Lamp, which shares one of its channels")
+  })
+}
+
 test "an order to a group doesn't reach members that can't obey it" {
   in_flat(() => {
     (call, rule) = each(
