@@ -189,3 +189,39 @@ test "days that can't be read are a time limit, and don't stop the rule" {
   rule = rules_from(Definition { ..at_one(), conditions })[0]
   expect rule.has_unread_times and rule.window == week.always() and rule.gaps.size == 1
 }
+
+// For each of three items, which of three channels it's linked to.
+type Links = [[Bool; 3]; 3]
+
+test "rules that use items on one channel use one device, or else one has a gap" (links: Links) {
+  names: List<Text> = ["A", "B", "C"]
+  channels = List.filled_by(3, at => openhab.Channel {
+    uid: "{at}",
+    linked_items: names.filter(name => links[name[0] - 'A'][at]),
+  })
+
+  snapshot = Snapshot {
+    zone: none,
+    things: [Thing { configuration: none, channels }],
+    items: names.map(name => Item { name, item_type: "Switch" }),
+    rules: names.map(name => Definition {
+      ..at_one(),
+      actions: [part("core.ItemCommandAction", "\{\"itemName\": \"{name}\", \"command\": 1\}")],
+    }),
+  }
+
+  read_rules = read(snapshot, devices.link([], snapshot.catalog().listings), 0s)
+  for first, one in read_rules {
+    var is_alone = true
+    for second, other in read_rules {
+      if first == second or not [0, 1, 2].any(at => links[first][at] and links[second][at]) {
+        continue
+      }
+
+      is_alone = false
+      expect one.orders == other.orders or not (one.gaps + other.gaps).is_empty()
+    }
+
+    if is_alone { expect one.gaps.is_empty() }
+  }
+}
