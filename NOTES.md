@@ -28,7 +28,9 @@
 - Two unlinked devices are listed if rules use both, and they share a name or an identifier, or have
   identifiers that differ only in the maker, case or punctuation. So are two of which one has only an
   address, and the other only a serial number.
-- openHAB items on one channel are one device. A brightness of 0 is off, and any other is on.
+- openHAB items on one channel are one device. An item with several channels is a device of its own,
+  and if another item shares one of them, the rules that use it are listed as unchecked.
+- A brightness of 0 is off, and any other is on.
 - Members of a group that aren't on/off devices are ignored.
 
 ### Rules

@@ -1,6 +1,7 @@
 // Builds a rule a part at a time, turning one service's names into the home's devices.
 import time
 import ./devices { Device, Listing, Service }
+import ./home
 import ./rules { Command, DeviceId, DeviceState, Gap, Order, Part, Rule, State, Trigger }
 import ./week { DaySecond, Window }
 
@@ -64,6 +65,11 @@ pub fn Directory.draft(self, key: Str, name: Str) -> Draft {
 }
 
 pub fn Draft.finish(take self) -> Rule { take @rule }
+
+// The keys of the devices that the rule has so far, each once.
+pub fn Draft.keys_used(self) -> List<Text> {
+  Set.of(home.devices_in(@rule)).map(id => @directory.listings[id].key)
+}
 
 pub fn Draft.skip(edit self, part: Part, what: Str) { @rule.gaps.push(Gap { part, what }) }
 

@@ -13,7 +13,7 @@ pub fn Home.devices_in_rules(self) -> List<DeviceId> {
   Set.of(@rules.flat_map(rule => devices_in(rule))).keys().sorted()
 }
 
-fn devices_in(rule: Rule) -> List<DeviceId> {
+pub fn devices_in(rule: Rule) -> List<DeviceId> {
   claim every id: DeviceId { result.has(id) == mentions(rule, id) }
 
   watched = rule.triggers.filter_map(trigger => {

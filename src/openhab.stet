@@ -145,8 +145,9 @@ fn Item.kind(self) -> Kind? {
 }
 
 // Several items can be linked to one channel, as a lamp's switch and its dimmer often are. The
-// first is listed, and `aliases` gives its name for each of the others.
-pub data Catalog { listings: List<Listing>, aliases: Map<Text, Text> }
+// first is listed, and `aliases` gives its name for each of the others. An item with several
+// channels is a device of its own, and it's `entangled` if another item has one of them too.
+pub data Catalog { listings: List<Listing>, aliases: Map<Text, Text>, entangled: Set<Text> }
 
 pub fn Snapshot.catalog(self) -> Catalog {
   var links = Map<Text, List<(Channel, List<Identifier>)>>()
@@ -159,7 +160,8 @@ pub fn Snapshot.catalog(self) -> Catalog {
     }
   }
 
-  var catalog = Catalog { listings: [], aliases: Map() }, first_items = Map<Text, Text>()
+  var catalog = Catalog { listings: [], aliases: Map(), entangled: Set() }
+  var first_items = Map<Text, Text>()
   for item in @items {
     kind = item.kind() else continue
     linked = links.get(item.name) else []
@@ -171,6 +173,8 @@ pub fn Snapshot.catalog(self) -> Catalog {
       }
 
       first_items[channel.uid] = item.name
+    } else if linked.any(((channel, _)) => channel.linked_items.size > 1) {
+      catalog.entangled.add(item.name)
     }
 
     identifiers = linked.flat_map(((_, of_thing)) => of_thing)

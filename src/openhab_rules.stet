@@ -8,7 +8,8 @@ import ./week { Window }
 // `clock_shift` is how far the home's clock is ahead of openHAB's.
 pub fn read(snapshot: Snapshot, devices: [Device], clock_shift: Duration) -> List<Rule> {
   var directory = Directory(:openhab, devices, snapshot.groups())
-  for alias, key in snapshot.catalog().aliases { directory.add_alias(alias, key) }
+  catalog = snapshot.catalog()
+  for alias, key in catalog.aliases { directory.add_alias(alias, key) }
 
   snapshot.rules.filter(rule => rule.is_enabled() and not rule.triggers.is_empty()).map(rule => {
     var draft = directory.draft(rule.uid, rule.title())
@@ -16,6 +17,12 @@ pub fn read(snapshot: Snapshot, devices: [Device], clock_shift: Duration) -> Lis
     for condition in rule.conditions { read_condition(edit draft, condition, clock_shift) }
     read_actions(edit draft, rule.actions, snapshot, scene: none) catch MayWait {} {
       draft.skip(:action, "{script}, and all that follows it")
+    }
+
+    for key in draft.keys_used() {
+      if catalog.entangled.has(key) {
+        draft.skip(:definition, "{key}, which shares one of its channels with another item")
+      }
     }
 
     draft.finish()
