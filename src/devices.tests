@@ -17,11 +17,12 @@ test address {
 }
 
 test serial {
-  " Acme", "A17 "   => :serial("acme", "A17")
-  "", "A17"         => none
-  "Acme", "Unknown" => none
-  "Acme", "000000"  => none
-  "Acme", ""        => none
+  " Acme", "A17 "     => :serial("acme", "A17")
+  "", "A17"           => none
+  "Acme", "Unknown"   => none
+  "Acme", "000000"    => none
+  "Acme", "0000-0000" => none
+  "Acme", ""          => none
 }
 
 test "a shared identifier links devices, whatever they're called" {
