@@ -25,6 +25,14 @@ test serial {
   "Acme", ""          => none
 }
 
+type Mark = Int where 0 <= it < 4
+
+test "no punctuation makes a placeholder into a serial number" (marks: List<Mark>) {
+  (prefix, filler) = each(("", "0"), ("", "1"), ("", "F"), ("0x", "0"), ("SN", "0"))
+  number = prefix + marks.map(mark => filler + ["", "-", ":", "."][mark]).join("")
+  expect serial("Acme", number) is none and serial("Acme", number + "27") is not none
+}
+
 test "a shared identifier links devices, whatever they're called" {
   ours = lamp("light.hall", [second, first])
   theirs = Listing { ..lamp("Bulb3", [first]), name: "Bulb 3" }
