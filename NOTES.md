@@ -21,8 +21,8 @@
 
 ## Other rules
 ### Devices
-- An identifier is a MAC or Zigbee address, or a maker's name with a serial number. Placeholders such
-  as all zeros don't count.
+- An identifier is a MAC or Zigbee address, or a maker's name with a serial number. A placeholder
+  doesn't count, which is one with no digit but 0, or just one character over and over.
 - A sensor is never linked to something switchable, and each of two devices has to be the other's
   only match. So the halves of a double relay stay apart.
 - Two unlinked devices are listed if rules use both, and they share a name or an identifier, or have

@@ -25,13 +25,18 @@ pub fn address(text: Str) -> Identifier? {
 
 // Two makers can use the same serial number, so it only counts along with the maker's name.
 pub fn serial(maker: Str, number: Str) -> Identifier? {
-  if maker.is_blank() or is_placeholder(number.trim().lower_ascii()) { return none }
+  if maker.is_blank() or is_placeholder(number) { return none }
   :serial(maker.trim().lower_ascii(), number.trim())
 }
 
 // What devices report when they have no real identifier, such as "unknown" or a row of zeros.
 fn is_placeholder(text: Str) -> Bool {
-  not text.bytes.any(byte => byte.is_digit()) or text.bytes.all(byte => byte == text[0])
+  code = letters_and_digits(text)
+  not code.any(byte => byte is '1'..='9') or code.all(byte => byte == code[0])
+}
+
+fn letters_and_digits(text: Str) -> List<u8> {
+  text.lower_ascii().bytes.filter(byte => byte.is_digit() or byte.is_letter())
 }
 
 // A lamp with a built-in motion sensor has one address for both, so the kinds have to agree too.
@@ -66,13 +71,11 @@ pub fn Listing.compare(self, other: Listing) -> Comparison {
   if is_comparable { :distinct } else { :incomparable }
 }
 
-// The letters and digits of an address or a serial number, however a service spells it.
+// What's left of an address or a serial number, however a service spells it.
 fn Identifier.code(self) -> List<u8> {
-  text = match self {
-    :address(digits) | :serial(_, digits) => digits.lower_ascii()
+  match self {
+    :address(text) | :serial(_, text) => letters_and_digits(text)
   }
-
-  text.bytes.filter(byte => byte.is_digit() or byte.is_letter())
 }
 
 // Both have an address, or both a serial number, and none of one's is like any of the other's.
