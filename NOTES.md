@@ -1,6 +1,15 @@
 # Notes
 
 ## Open questions
+- **Are two devices that mirror each other a loop?** We say no, and call the home fine without reading
+  its history. But if one is flicked on and off faster than the other answers, the two changes can
+  chase each other forever. Reporting that would flag every such pair.
+- **Is a fight over brightness a problem?** We say no, and follow only on and off. So rules that keep
+  setting a lamp to 30% and 80% are called fine, though it flickers.
+- **Must a conflict's orders have one cause?** We say yes. So "at 21:55, turn the lamp on for five
+  minutes" and "at 22:00, turn it on" are called fine, though they collide every night.
+- **Is a template, a schedule or a time-of-day sensor a time limit?** We say no. So a rule that one of
+  them keeps to the night is reported as a possible conflict with a day rule.
 - **Is a time-of-day trigger a time limit?** We say yes. So "at 12:00, turn the lamp on" and "after
   sunset, turn it off again" are only reported as a conflict if the history shows it.
 - **Do windows have to overlap if a delay joins them?** We say yes, for any two of a conflict's rules.
@@ -8,6 +17,9 @@
   can really happen as the day ends. It can still be in a loop with it.
 - **May a home be called fine if openHAB doesn't give its time zone?** We say yes, and take it to be
   Home Assistant's. If it isn't, windows that seem to be apart may overlap.
+- **Should a search that was cut short exit with 0?** We say yes, if it found nothing, and the report
+  says how far it got. Rules that tie each of 150 lights to all the others stop it before it finds
+  even a plain loop elsewhere.
 
 ## What must always hold
 1. Two devices are treated as one only if they share an identifier, never because of their names.
@@ -59,7 +71,7 @@
   step, and their windows have to allow two laps. So two devices that only mirror each other aren't
   one. A slow loop, with delays, is still a loop.
 - A loop may be started by one device changing, or by it changing and changing straight back. One that
-  takes more to start, or whose rules have to be in several laps at once, may be missed.
+  takes more to start, or that has several laps under way at once, may be missed with no warning.
 - Other rules aren't taken to stop a loop, and nor is an order that takes longer than two laps, or
   that reaches it through a device that it doesn't need. Orders that are due at one instant are tried
   in two sequences, so a loop that needs some other is missed, though its race is usually reported.
@@ -69,6 +81,8 @@
   the same change or the same time of day. Either they race, or one undoes the order that set it off.
 - A conflict's step may rely on another rule to switch a device first. That rule isn't named, and is
   taken to run unless its window or a condition that no rule changes plainly stops it.
+- A conflict's trigger that waits for a state to last is taken to fire, even if a rule's timer would
+  usually end that state first.
 - A conflict isn't reported if it only follows from a race or a blink further up, if both of its sides
   go on from the same change, or if all of its rules are in one loop. The same rules acting on several
   devices are one problem.
@@ -92,4 +106,5 @@
   services' clocks are taken to be right.
 - Coming back from being unavailable isn't a change.
 - A reply may be up to 128 MB, which is about two million changes of one device.
-- If a service's history can't be read, the report says so and goes on without it.
+- If a service can't give one device's history, the report says so and goes on without any of that
+  service's.

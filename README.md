@@ -56,20 +56,21 @@ checked", and doesn't affect the count, the suggestions or the exit code.
 
 ## What's proved, and what's only tested
 The proofs are about the rules, identifiers and samples as they were read. Reading them from the two
-services is only tested, and so is finding every problem that there is.
+services is only tested, and so is finding every problem that there is. The search is known to miss
+some intricate loops, and NOTES.md begins with other flickers that still get an all-clear.
 
 | Proved | Only tested |
 |-|-|
-| **Devices.** Two are linked only if they share an identifier. | That they're linked when they should be, and that a rule's names lead to the right ones. |
+| **Devices.** Two are linked only if they share an identifier. No rule is read as switching a sensor. | That they're linked when they should be, and that a rule's names lead to the right ones. |
 | **Windows.** One that's built from hours or days, or is combined, inverted or shifted, has exactly the times that it should. | Turning a condition into those calls, and the shift between the services' clocks. |
 | **Conflicts.** Any two of a conflict's rules have windows that overlap. At some time of the week, one cause sets off both chains with every rule inside its window, and two rules' opposite orders land within 5 seconds. | That the chains' other conditions can hold together. |
 | Unless the history shows that very conflict, it's never reported if one of its rules has a time limit that couldn't be read and another has any. | Recognizing such limits. |
 | **Loops.** A loop's steps include all of its chain's. They switch each device back, restore each condition that their rules upset within two laps, and have time to go round twice. | That it names as few rules as will do. |
-| Each loop is checked on every run, by rehearsing just its rules. It's only kept if the rehearsal comes back to an earlier state, with every step making its change on the way. | That a turn of the rehearsal does what a service would. Two separate models run the rules to test that. |
-| **History.** A problem is headed "Observed" only if its cause and every step's change are in the history. Each is later than its own cause and within 10 seconds of when it's due, with its rule inside its window, and no change counts twice. No step counts if the samples show that its trigger's state didn't last, or that a condition was false. The device that a loop is seen from is switched back before the last step. | That what's there is found, a moment's place in the week, when the clock reached a time of day, and the list of times that's printed. |
-| A device's change is only recorded if one of its samples has that state, and one that's no later has the opposite. | Fetching the right device's samples, and ignoring repeats and returns from being unavailable. |
+| Each loop is checked on every run, by rehearsing just its rules. It's only kept if the rehearsal comes back to an earlier state, with every step making its change on the way. | That a turn of the rehearsal does what a service would, in each automation's mode. Separate models run the rules to test that. |
+| **History.** A problem is headed "Observed" only if its cause and every step's change are in the history. Each is later than its own cause and within 10 seconds of when it's due, with its rule inside its window, and no change counts twice. No step counts if the samples show that its trigger's state didn't last, or that a condition was false, allowing 10 seconds either way. The device that a loop is seen from is switched back before the last step. | That what's there is found, a moment's place in the week, when the clock reached a time of day, and the list of times that's printed. |
+| A device's change is only recorded if one of its samples has that state, and one that's no later has the opposite. | Fetching and keeping the right device's samples, and ignoring repeats and returns from being unavailable. |
 | **Suggestions.** Each problem's paragraph has a sentence for every step, and suggests a rule whose order is a link of its chain, and not just a helper. | The sentences' wording, putting the paragraphs into the report, the choice among the links, and that a new search without that rule no longer finds the chain. |
-| **All-clear.** The summary is the plain "Found no loops or conflicts." only if the search found none and wasn't cut short, no rule has a part that's marked as unread, and no history failed. If both services' rules use unlinked devices, each of those has an address or a serial number that differs from the same sort of identifier on each of the other service's. | That whatever can't be read is marked, which is tried by spoiling each value of some sample rules. Also the warning about shared names, and the exit code. |
+| **All-clear.** The summary is the plain "Found no loops or conflicts." only if the search found none and wasn't cut short, no rule has a part that's marked as unread, and no history failed. If both services' rules use unlinked devices, each of those has an address or a serial number that differs from the same sort of identifier on each of the other service's. | That whatever can't be read is marked, which is tried by spoiling each value of some sample rules. Also the warning about shared names, ignoring an identifier's case and punctuation, and the exit code. |
 | No report is printed unless the calls that read the two services both succeeded. | That they fail when one of their requests does. |
 | **Access.** Every request is a GET, apart from the one that has Home Assistant render a template. | That each token goes only to its own service, which is also enforced at run time. |
 
