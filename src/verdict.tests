@@ -80,10 +80,20 @@ test "a plain loop or conflict is reported, whatever other rules the home has" (
     ("@9 -> b+", "b+ if c+ -> b-", false),
   )
   home = shorthand.parse([first, second]) + shorthand.draw(edit rng)
-  verdict = Verdict(problems.search(home, work: 2000).problems, History(Zone.new_utc()))
+
+  // A small allowance keeps this quick, but a few homes need the real one to get two steps deep.
+  var search = problems.search(home, work: 2000)
+  if search.max_steps < 2 { search = problems.search(home) }
+  verdict = Verdict(search.problems, History(Zone.new_utc()))
   expect verdict.reported.any(entry => {
     entry.problem.rule_ids.has(0)
       and entry.problem.rule_ids.has(1)
       and (entry.problem.is_loop() or not is_loop)
   })
+}
+
+test "a plain loop is reported beside rules that take much work to rehearse" {
+  busy: [Str] = ["b~ 1s if a+ -> a+ b+", "a~ -> 2s a+", "c~ a- 1s -> c+ 2s a~", "a~ -> 1s c-"]
+  verdict = verdict_on(["a+ if c- -> a-", "a- 2s -> a~", "c~ 2s -> b~"] + busy)
+  expect verdict.reported.any(entry => entry.problem.is_loop() and entry.problem.rule_ids == [0, 1])
 }
