@@ -52,7 +52,8 @@ shared type Hubs {
   things: Text = fakes.things,
   items: Text = fakes.items,
   histories: Map<Text, Text> = Map(),
-  bulb_history: Text = `{"name": "Bulb", "data": []}`,
+  item_histories: Map<Text, Text> = Map(),
+  lost_histories: Set<Text> = Set(),  // the entities and items for which the answer is 404
   asked_from: Set<Text> = Set(),
 }
 
@@ -74,11 +75,14 @@ Hubs is Peers {
       ["rest", "rules"] => @openhab_rules
       ["api", "history", "period", from] => {
         @asked_from.add(from[..16])
-        @histories.get(request.query["filter_entity_id"]) else "[]"
+        entity_id = request.query["filter_entity_id"]
+        if @lost_histories.has(entity_id) { return FakeResponse { status: 404 } }
+        @histories.get(entity_id) else "[]"
       }
       ["rest", "persistence", "items", item] => {
         @asked_from.add(request.query["starttime"][..16])
-        if item == "Bulb" { @bulb_history } else { `{"data": []}` }
+        if @lost_histories.has(item) { return FakeResponse { status: 404 } }
+        @item_histories.get(item) else `{"data": []}`
       }
       else => return FakeResponse { status: 404 }
     }
@@ -118,7 +122,7 @@ test "a loop that either history shows is observed" {
   if each(true, false) {
     Peers.histories["light.hall"] = flickering_lamp
   } else {
-    Peers.bulb_history = flickering_bulb
+    Peers.item_histories["Bulb"] = flickering_bulb
   }
 
   with_hubs(() => {
@@ -627,5 +631,39 @@ test "a home isn't called fine unless its identifiers show that two devices are 
   with_hubs(() => {
     run = run_command("")
     expect not is_all_clear(run) and run.stdout.contains(caveat)
+  })
+}
+
+// ## Histories that can't be read
+
+// The lines under "What couldn't be checked" that have all of `words`.
+fn caveats_with(run: CommandResult, words: [Str]) -> List<Text> {
+  (_, caveats) = run.stdout.cut_text("\nWhat couldn't be checked:\n")
+  (caveats else "").lines()
+    .filter(line => words.all(word => line.contains(word)))
+    .map(line => copy line)
+}
+
+// One loop flickers the lamp, and another the plug.
+fn run_two_loops(events: [Str] = []) -> CommandResult {
+  run_in_flat(
+    [saver(), flat.automation("Save more", "plug on", "plug off")],
+    [flat.rule("Keep lit", "lamp off", "lamp on"), flat.rule("Keep on", "plug off", "plug on")],
+    events,
+  )
+}
+
+fn has_loop_of(run: CommandResult, status: Str, device: Str) -> Bool {
+  run.stdout.contains("{status} loop across both services\n  When \"{device}\"")
+}
+
+test "one history that fails doesn't lose the others" {
+  Peers.item_histories["Lamp"] = flickering_bulb
+  Peers.lost_histories.add("Plug")
+  in_flat(() => {
+    run = run_two_loops()
+    expect run.exit_code == 1
+    expect has_loop_of(run, "Observed", "Lamp") and has_loop_of(run, "Possible", "Plug")
+    expect caveats_with(run, ["openHAB", `"Plug"`]) is [line] and not line.contains("Lamp")
   })
 }
