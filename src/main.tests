@@ -667,3 +667,26 @@ test "one history that fails doesn't lose the others" {
     expect caveats_with(run, ["openHAB", `"Plug"`]) is [line] and not line.contains("Lamp")
   })
 }
+
+test "whichever histories fail, the rest are used, and just the failed ones are named" {
+  events: [Str] = [
+    "lamp on 12:00:00", "lamp off 12:00:01", "lamp on 12:00:02",
+    "plug on 12:00:00", "plug off 12:00:01", "plug on 12:00:02",
+  ]
+  devices: [(Str, Str)] = [("Lamp", "light.lamp"), ("Plug", "switch.plug")]
+  for (item, entity_id) in devices {
+    Peers.item_histories[item] = flickering_bulb
+    if each(false, true) { Peers.lost_histories.add(item) }
+    if each(false, true) { Peers.lost_histories.add(entity_id) }
+  }
+
+  in_flat(() => {
+    run = run_two_loops(events)
+    for (item, entity_id) in devices {
+      (ours, theirs) = (Peers.lost_histories.has(entity_id), Peers.lost_histories.has(item))
+      expect has_loop_of(run, if ours and theirs { "Possible" } else { "Observed" }, item)
+      expect caveats_with(run, ["Home Assistant", "\"{item}\""]).is_empty() == not ours
+      expect caveats_with(run, ["openHAB", "\"{item}\""]).is_empty() == not theirs
+    }
+  })
+}
