@@ -106,5 +106,5 @@
   services' clocks are taken to be right.
 - Coming back from being unavailable isn't a change.
 - A reply may be up to 128 MB, which is about two million changes of one device.
-- If a service can't give one device's history, the report says so and goes on without any of that
-  service's.
+- Every history that can be read is used. Each service with failures gets one line, which names the
+  devices and gives the first reason.

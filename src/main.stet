@@ -15,7 +15,7 @@ import ./home_assistant_rules
 import ./openhab { OpenHab }
 import ./openhab_rules
 import ./problems
-import ./report { Report }
+import ./report { HistoryFailure, Report }
 import ./timeline { Sample }
 
 // Nothing in the customer's home is changed. Rendering a template is a POST, but it only reads.
@@ -50,11 +50,18 @@ fn read_home(services: Services, now: Moment) -> Home {
   Home { devices: linked, rules, zone: ours.zone }
 }
 
-fn Services.samples(self, service: Service, key: Str, from: Moment, to: Moment) -> List<Sample> {
-  match service {
+// A failure is returned as a value, so that it doesn't cancel the requests for other devices.
+type HistoryReply = samples(List<Sample>) | failed(Text)
+
+fn Services.history(self, service: Service, key: Str, from: Moment, to: Moment) -> HistoryReply {
+  samples = match service {
     :home_assistant => @home_assistant.samples(key, from, to)
     :openhab => @openhab.samples(key, from, to)
+  } catch e {
+    return :failed(e.operator_message())
   }
+
+  :samples(samples)
 }
 
 // The problems are worth reporting without a history, so a failure here only goes in the report.
@@ -68,14 +75,16 @@ fn add_history(edit report: Report, services: Services, now: Moment) {
   involved = Set.of(findings.flat_map(finding => finding.devices() + finding.tested_devices()))
   for service in Service.all {
     keys = involved.filter_map(id => (id, copy (try report.home.devices[id].listing(service)).key))
-    histories = tasks.map(keys, max_tasks: api.calls_at_once, ((id, key)) => {
-      (id, services.samples(service, key, from, now))
-    }) catch e {
-      report.history_failures.push((service, e.operator_message()))
-      continue
-    }
+    replies = tasks.map(keys, max_tasks: api.calls_at_once, ((id, key)) => {
+      (id, services.history(service, key, from, now))
+    })
 
-    for (id, samples) in histories { report.history.record(id, samples) }
+    for (device, reply) in replies {
+      match reply {
+        :samples(samples) => report.history.record(device, samples)
+        :failed(reason) => report.history_failures.push(HistoryFailure { service, device, reason })
+      }
+    }
   }
 }
 

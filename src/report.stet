@@ -10,13 +10,14 @@ import ./rules { Cause, DeviceId, Rule }
 import ./verdict { Entry, Verdict, rests_on }
 import ./wording { listed, quoted }
 
-// `history_failures` has the reason for each service whose history couldn't be read.
+pub data HistoryFailure { service: Service, device: DeviceId, reason: Text }
+
 pub data Report {
   home: Home,
   search: Search,
   history: History,
   history_length: Duration,
-  history_failures: List<(Service, Text)> = [],
+  history_failures: List<HistoryFailure> = [],
 }
 
 pub fn Report.verdict(self) -> Verdict { Verdict(@search.problems, @history) }
@@ -217,11 +218,19 @@ fn Report.caveats(self) -> List<Text> {
     lines.push("In {wording.rule(rule)}: {listed(parts)}.")
   }
 
-  lines += @history_failures.map(((service, reason)) => {
-    "{service.title}'s history couldn't be read: {printf.replace_control_chars(reason)}"
-  })
+  lines + @unread_histories() + @unidentified() + @doubtful_pairs()
+}
 
-  lines + @unidentified() + @doubtful_pairs()
+// A service that's down fails for every device, so each service gets one line, with its first
+// reason.
+fn Report.unread_histories(self) -> List<Text> {
+  claim if result.is_empty() { @history_failures.is_empty() }
+
+  @history_failures.group_by(failure => failure.service).map((service, failures) => {
+    names = wording.some_of(failures.map(failure => wording.device(@home, failure.device)))
+    reason = printf.replace_control_chars(failures[0].reason)
+    "For {names}, {service.title}'s history couldn't be read: {reason}"
+  })
 }
 
 // A device with no identifier could be any unlinked one that the other service's rules use.
