@@ -348,6 +348,38 @@ test "only the history can show that sunset falls within a day rule's hours" {
   })
 }
 
+fn state_is(entity_id: Str, state: Str) -> Text {
+  flat.fill(`{"condition": "state", "entity_id": "$0", "state": "$1"}`, [entity_id, state])
+}
+
+fn template(text: Str) -> Text {
+  flat.fill(`{"condition": "template", "value_template": "$0"}`, [text])
+}
+
+test "a schedule, a time-of-day sensor or a template may keep a rule to the night" {
+  limit = each(
+    state_is("schedule.night", "on"),
+    state_is("binary_sensor.night", "on"),
+    template(`{{ now().hour >= 22 }}`),
+  )
+  by_day = day_saver(flat.hours("09:00", "17:00"))
+  in_flat(() => {
+    expect is_left_in_doubt(run_in_flat([night_light(limit)], [by_day]))
+    expect has_one_conflict(run_in_flat([night_light(limit)], [by_day], undone_at_dusk), "Observed")
+
+    with_guest = night_light(template(`{{ is_state('person.guest', 'home') }}`))
+    expect has_one_conflict(run_in_flat([with_guest], [by_day]), "Possible")
+  })
+}
+
+test "a time-of-day sensor's state is still a condition" {
+  automations: List<Automation> = [
+    flat.automation("Keep lit", "lamp off", "lamp on", state_is("binary_sensor.night", "on")),
+    flat.automation("Save", "lamp on", "lamp off", state_is("binary_sensor.night", "off")),
+  ]
+  in_flat(() => { expect is_all_clear(run_in_flat(automations, [])) })
+}
+
 const is_away = `{"condition": "state", "entity_id": "switch.away", "state": "on"}`
 const on_holidays = `{"type": "ephemeris.HolidayCondition", "configuration": {}}`
 
