@@ -273,3 +273,68 @@ test "a call reaches just the devices that its service can switch" {
   expect reached == named.bytes.filter(letter => obeying.has(letter))
   expect rule.gaps.is_empty() == not reached.is_empty()
 }
+
+// ## Which conditions are time limits that can't be read
+
+const timely_entities = `
+  [{"entity_id": "schedule.night", "state": "on", "attributes": {}},
+   {"entity_id": "binary_sensor.night", "state": "on", "attributes": {"after": "a", "before": "b"}},
+   {"entity_id": "binary_sensor.after", "state": "on", "attributes": {"after": "a"}},
+   {"entity_id": "binary_sensor.before", "state": "on", "attributes": {"before": "b"}},
+   {"entity_id": "switch.schedule", "state": "on", "attributes": {"after": "a", "before": "b"}}]
+  `
+
+// Something that a condition may ask about: an entity, or a template's text.
+table Subject  | text: Str                                    | is_time: Bool {
+  sun          | "sun.sun"                                    | true
+  schedule     | "schedule.night"                             | true
+  time_of_day  | "binary_sensor.night"                        | true
+  only_after   | "binary_sensor.after"                        | false
+  only_before  | "binary_sensor.before"                       | false
+  not_a_sensor | "switch.schedule"                            | false
+  now          | `{{ now().hour >= 22 }}`                     | true
+  today_at     | `{{ x > today_at('22:00') }}`                | true
+  sun_state    | `{{ is_state('sun.sun', 'below_horizon') }}` | true
+  snow         | `{{ is_state('weather.now', 'snow') }}`      | false
+}
+
+const entity_conditions: [Str] = [
+  `{"condition": "state", "entity_id": "$0", "state": "on"}`,
+  `{"condition": "state", "entity_id": ["switch.schedule", "$0"], "state": "off", "match": "any"}`,
+  `{"condition": "device", "type": "is_on", "entity_id": "$0", "alias": "now()"}`,
+]
+
+const template_conditions: [Str] = [
+  `"$0"`,
+  `{"condition": "$0"}`,
+  `{"condition": "template", "value_template": "$0", "alias": "now()"}`,
+  `{"condition": "numeric_state", "entity_id": "sensor.x", "value_template": "$0", "above": 0}`,
+]
+
+type Question = about(Subject, spelling: u8) | nested(Join, List<Question>)
+
+fn Question.json(self) -> Text {
+  match self {
+    :about(subject, spelling) => {
+      forms = if subject.text.has('{') { template_conditions } else { entity_conditions }
+      forms[spelling % forms.size].replace("$0", subject.text)
+    }
+    :nested(join, parts) => {
+      "\{\"{["and", "or", "not"][Int(join)]}\": [{parts.map(each => each.json()).join(", ")}]\}"
+    }
+  }
+}
+
+fn Question.is_about_time(self) -> Bool {
+  match self {
+    :about(subject, _) => subject.is_time
+    :nested(_, parts) => parts.any(each => each.is_about_time())
+  }
+}
+
+test "a rule has unread times just if a condition asks the time, however it's put" (
+  question: Question,
+) {
+  rule = rule_from("\{\"conditions\": {question.json()}\}", entities: timely_entities)
+  expect rule.has_unread_times == question.is_about_time()
+}
