@@ -8,10 +8,6 @@
   setting a lamp to 30% and 80% are called fine, though it flickers.
 - **Must a conflict's orders have one cause?** We say yes. So "at 21:55, turn the lamp on for five
   minutes" and "at 22:00, turn it on" are called fine, though they collide every night.
-- **Is a template, a schedule or a time-of-day sensor a time limit?** We say no. So a rule that one of
-  them keeps to the night is reported as a possible conflict with a day rule.
-- **Is a time-of-day trigger a time limit?** We say yes. So "at 12:00, turn the lamp on" and "after
-  sunset, turn it off again" are only reported as a conflict if the history shows it.
 - **Do windows have to overlap if a delay joins them?** We say yes, for any two of a conflict's rules.
   So a day rule whose delayed order sets off a night rule is in no conflict with it, though that
   can really happen as the day ends. It can still be in a loop with it.
@@ -87,8 +83,8 @@
   go on from the same change, or if all of its rules are in one loop. The same rules acting on several
   devices are one problem.
 - A condition that can't be read allows a loop, and allows a conflict unless it's a time limit. The
-  step's sentence mentions it. A template is never taken for a time limit, and nor is a window that
-  covers the whole week.
+  step's sentence mentions it. A time-of-day trigger is a time limit, and a window that covers the
+  whole week isn't.
 - Problems within one service are reported too. Observed ones come first, and then those across both.
 - The suggested rule is the one in the most problems, then the one with the fewest orders, and then
   the latest in the chain. It's never one that only switches a loop's device back.

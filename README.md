@@ -48,11 +48,19 @@ A device with no identifier can't be linked, so a problem through it may be miss
 service's rules use some device that isn't linked, those with no identifier are listed there too, and
 so are any that their identifiers don't tell apart.
 
-Some time limits can't be read: the sun (also as the state of `sun.sun`), a time taken from an entity,
-openHAB's ephemeris conditions, and a time that shares an `or` or `not` with another kind of
-condition. If one of a conflict's rules has such a limit, and another has any time limit, it's only
-reported if the history shows every step. Otherwise it gets one line under "What couldn't be
-checked", and doesn't affect the count, the suggestions or the exit code.
+Some time limits can't be read:
+- the sun, also as the state of `sun.sun`
+- the state of a `schedule` entity
+- the state of a time-of-day sensor, which is a binary sensor with both `after` and `before`
+  attributes. Its state counts as an ordinary condition too.
+- a template whose text has `now(`, `today_at(` or `sun.sun`. No other template is taken for a time
+  limit, so a rule that one keeps to the night can still be reported as a conflict with a day rule.
+- a time taken from an entity, and openHAB's ephemeris conditions
+- a time that shares an `or` or `not` with another kind of condition
+
+If one of a conflict's rules has such a limit, and another has any time limit, it's only reported if
+the history shows every step. Otherwise it gets one line under "What couldn't be checked", and
+doesn't affect the count, the suggestions or the exit code.
 
 ## What's proved, and what's only tested
 The proofs are about the rules, identifiers and samples as they were read. Reading them from the two

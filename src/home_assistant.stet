@@ -86,6 +86,18 @@ pub fn Snapshot.groups(self) -> Map<Text, Group> {
   }))
 }
 
+// Whether an entity is the sun, a schedule or a time-of-day sensor.
+pub fn Snapshot.follows_the_time(self, entity_id: Str) -> Bool {
+  match domain(entity_id) {
+    "schedule" => true
+    "binary_sensor" => @entities.any(entity => {
+      entity.entity_id == entity_id
+        and ["after", "before"].all(name => entity.attributes.at(name).has_value())
+    })
+    else => entity_id == "sun.sun"
+  }
+}
+
 data Config is Json { time_zone: Text }
 
 pub fn HomeAssistant.snapshot(self) -> Snapshot {

@@ -38,7 +38,7 @@ fn read_automation(edit draft: Draft, config: Node, snapshot: Snapshot) {
   for trigger in enabled(triggers) { read_trigger(edit draft, trigger, snapshot) }
   for condition in enabled(conditions) {
     read_condition(edit draft, condition, snapshot)
-    if hides_a_time(condition) { draft.restrict_to_unread_times() }
+    if hides_a_time(condition, snapshot) { draft.restrict_to_unread_times() }
   }
 
   for action in enabled(actions) {
@@ -171,15 +171,25 @@ fn window_of(condition: Node) -> Window? {
 }
 
 // Whether a condition depends on the time in a way that can't be made a window.
-fn hides_a_time(condition: Node) -> Bool {
-  if kind_of(condition) == "and" { return parts_of(condition).any(part => hides_a_time(part)) }
-  mentions_a_time(condition) and window_of(condition) is none
+fn hides_a_time(condition: Node, snapshot: Snapshot) -> Bool {
+  if kind_of(condition) == "and" {
+    return parts_of(condition).any(part => hides_a_time(part, snapshot))
+  }
+
+  mentions_a_time(condition, snapshot) and window_of(condition) is none
 }
 
-fn mentions_a_time(condition: Node) -> Bool {
+fn mentions_a_time(condition: Node, snapshot: Snapshot) -> Bool {
+  // A template may stand in for the whole condition, or for its kind.
+  templates = [condition, condition.at("condition"), condition.at("value_template")]
   kind_of(condition) is "time" | "sun"
-    or entity_ids(condition.at("entity_id")).has("sun.sun")
-    or parts_of(condition).any(part => mentions_a_time(part))
+    or entity_ids(condition.at("entity_id")).any(id => snapshot.follows_the_time(id))
+    or templates.any(template => asks_the_time(template.as_text() else ""))
+    or parts_of(condition).any(part => mentions_a_time(part, snapshot))
+}
+
+fn asks_the_time(template: Str) -> Bool {
+  ["now(", "today_at(", "sun.sun"].any(word => template.contains(word))
 }
 
 fn weekdays(time: Node) -> Window? {
