@@ -15,10 +15,11 @@ an_hour_ago = datetime.datetime.now(UTC).replace(microsecond=0) - datetime.timed
 
 
 class Home:
-    """Lamps that both services have, and a group of them all in each."""
+    """Lamps that both services have, and in each a group of all but the first `ungrouped`."""
 
-    def __init__(self, lamps):
+    def __init__(self, lamps, ungrouped=0):
         self.lamps = range(lamps)
+        self.grouped = self.lamps[ungrouped:]
         self.automations = []
         self.rules = []
         self.flips = {}  # by entity
@@ -42,7 +43,7 @@ class Home:
 
     def states(self):
         lamps = [entity(f"light.lamp{n}", friendly_name=f"Lamp {n}") for n in self.lamps]
-        group = entity("light.all", friendly_name="All", entity_id=[each["entity_id"] for each in lamps])
+        group = entity("light.all", friendly_name="All", entity_id=[f"light.lamp{n}" for n in self.grouped])
         automations = [entity(f"automation.a{n}", friendly_name=each["alias"], id=str(n))
                        for n, each in enumerate(self.automations)]
         return lamps + [group] + automations
@@ -71,7 +72,8 @@ class Home:
                         for n in self.lamps]
             case ["rest", "items"]:
                 return [{"name": "all", "type": "Group"}] + [
-                    {"name": f"lamp{n}", "label": f"Bulb {n}", "type": "Switch", "groupNames": ["all"]}
+                    {"name": f"lamp{n}", "label": f"Bulb {n}", "type": "Switch",
+                     "groupNames": ["all"] if n in self.grouped else []}
                     for n in self.lamps]
             case ["rest", "rules"]:
                 return self.rules
@@ -124,6 +126,7 @@ def check(title, home, exit_code, *expected):
     assert run.returncode == exit_code, run.returncode
     for text in expected:
         assert text in run.stdout, text
+    return run.stdout
 
 
 home = Home(3)
@@ -164,3 +167,16 @@ for n in range(5):
     home.automation(f"Save more {n}", "all", "on", "all", "off")
     home.rule(f"Keep brighter {n}", "all", "off", "all", "on")
 check("a tangled home", home, 1, "too tangled")
+
+for lights in [80, 150]:
+    home = Home(lights + 1, ungrouped=1)
+    home.automation("All on", "all", "on", "all", "on")
+    home.automation("All off", "all", "off", "all", "off")
+    home.automation("Save", "lamp0", "on", "lamp0", "off")
+    home.rule("Keep lit", "lamp0", "off", "lamp0", "on")
+    report = check(f"a plain loop beside {lights} lights that are kept in step", home, 1,
+                   "Found 1 loop and 0 conflicts.", "1. Possible loop across both services",
+                   'rule "Save" turns', 'rule "Keep lit" turns')
+    [tangle] = [line for line in report.splitlines() if "too tangled" in line]
+    assert '"All on"' in tangle and '"All off"' in tangle, tangle
+    assert '"Save"' not in tangle and '"Keep lit"' not in tangle, tangle
