@@ -76,6 +76,23 @@ test "a loop that was found just before the work ran out is kept" {
   expect cut_short.max_steps == 1 and cut_short.problems.size == 1
 }
 
+// The same rules, on the devices d, e and f.
+fn next_door(home: [Rule]) -> List<Rule> {
+  lines = home.map(rule => rule.name.replace("a", "d").replace("b", "e").replace("c", "f"))
+  shorthand.parse(lines.map(line => line[..]))
+}
+
+test "however little work is allowed, rules on other devices change nothing that's found" (
+  seed: u64,
+) {
+  var rng = random.new(seed)
+  (ours, theirs) = (shorthand.draw(edit rng), next_door(shorthand.draw(edit rng)))
+  work = rng.below(300)
+  expected = search(ours, work).problems.map(problem => problem.rule_ids)
+  together = search(ours + theirs, work).problems.map(problem => problem.rule_ids)
+  expect together.filter(rule_ids => rule_ids[0] < ours.size) == expected
+}
+
 // ## Against a model that runs the rules
 
 type Lamp = a | b | c
