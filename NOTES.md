@@ -13,9 +13,6 @@
   can really happen as the day ends. It can still be in a loop with it.
 - **May a home be called fine if openHAB doesn't give its time zone?** We say yes, and take it to be
   Home Assistant's. If it isn't, windows that seem to be apart may overlap.
-- **Should a search that was cut short exit with 0?** We say yes, if it found nothing, and the report
-  says how far it got. Rules that tie each of 150 lights to all the others stop it before it finds
-  even a plain loop elsewhere.
 
 ## What must always hold
 1. Two devices are treated as one only if they share an identifier, never because of their names.
@@ -61,8 +58,10 @@
   zones, or not at all if it doesn't give its zone.
 
 ### Problems
-- A chain has at most 6 steps, and no rule orders the same state twice in it. In a very tangled home
-  the search stops sooner, keeps what it found and says how far it got.
+- A chain has at most 6 steps, and no rule orders the same state twice in it.
+- Among very tangled rules the search stops sooner, and keeps what it found. That only affects the
+  rules that share a device with them, directly or through other rules. A line names those rules,
+  busiest first, and says how far the search got. If nothing was found, the exit code is still 0.
 - A loop's rules have to be able to go round forever by themselves, really changing a device at each
   step, and their windows have to allow two laps. So two devices that only mirror each other aren't
   one. A slow loop, with delays, is still a loop.

@@ -1,5 +1,5 @@
 // Follows a cause from rule to rule, keeping only the chains whose steps can all happen.
-import ./rules { Cause, DeviceId, DeviceState, Rule, State, Step }
+import ./rules { Cause, DeviceId, DeviceState, State, Step }
 import ./week { WeekSecond, Window }
 
 // Each step is set off by the change that the one before it made.
@@ -35,14 +35,13 @@ pub spec fn can_begin_at(start: Int, cause: Cause, steps: [Step]) -> Bool {
 
 pub fn Chain.last(self) -> read Step { @steps.last() else panic("a chain has a step") }
 
-// Every step in the home, by what sets it off and by the change that it makes.
+// Every step of some rules, by what sets it off and by the change that it makes.
 pub type Wiring { by_cause: Map<Cause, List<Step>>, by_effect: Map<DeviceState, List<Step>> }
   claim every cause, steps in @by_cause {
     every step in steps { step.trigger.cause == cause }
   }
 
-pub fn Wiring.new(home_rules: [Rule]) -> Wiring {
-  steps = rules.steps_of(home_rules)
+pub fn Wiring.new(steps: [Step]) -> Wiring {
   Wiring {
     by_cause: steps.group_by(step => step.trigger.cause),
     by_effect: steps.group_by(step => step.effect),

@@ -3,7 +3,7 @@ import ./shorthand
 // Returns the changes of each chain that begins with `cause`.
 fn chains(cause: Str, lines: [Str], max_steps: Int = 6) -> List<Text> {
   var budget = Budget { left: 1000 }
-  Wiring(shorthand.parse(lines))
+  Wiring(rules.steps_of(shorthand.parse(lines)))
     .chains_from(shorthand.cause(cause), max_steps, edit budget)
     .map(chain => shorthand.effects(chain.steps))
 }
@@ -44,7 +44,7 @@ test "a rule that can't run at the same time doesn't make a condition true" {
 }
 
 test "a search stops when its budget is spent" {
-  wiring = Wiring(shorthand.parse(["a+ -> b+ c+ d+"]))
+  wiring = Wiring(rules.steps_of(shorthand.parse(["a+ -> b+ c+ d+"])))
   var enough = Budget { left: 3 }, too_little = Budget { left: 2 }
   expect wiring.chains_from(shorthand.cause("a+"), 6, edit enough).size == 3
   expect wiring.chains_from(shorthand.cause("a+"), 6, edit too_little) fails TooManyChains {}

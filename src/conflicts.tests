@@ -4,7 +4,8 @@ import ./shorthand
 // Returns the changes of each conflict that begins with `cause`.
 fn found(cause: Str, lines: [Str]) -> List<Text> {
   var budget = Budget { left: 1000 }
-  from_cause = Wiring(shorthand.parse(lines)).chains_from(shorthand.cause(cause), 6, edit budget)
+  wiring = Wiring(rules.steps_of(shorthand.parse(lines)))
+  from_cause = wiring.chains_from(shorthand.cause(cause), 6, edit budget)
   among(from_cause, edit budget).map(conflict => {
     "{if conflict.is_race() { "race" } else { "undo" }} {shorthand.effects(conflict.steps())}"
   })

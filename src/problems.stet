@@ -1,13 +1,14 @@
 // Searches a home's rules for loops and conflicts.
 import ./chains { Budget, TooManyChains, Wiring }
+import ./clusters
 import ./conflicts { Conflict }
 import ./laps { Lap }
 import ./rules { Cause, DeviceId, Rule, RuleId, Step }
 
 // Enough for a change to pass through three devices, and back again the other way up.
-pub const longest_chain = 6
+const longest_chain = 6
 
-// The work allowed for each length of chain, which takes about a second.
+// The work allowed for each length of chain in each cluster of rules, which takes about a second.
 const allowance = 2_000_000
 
 // Finding what the loops need gets about as long again, but counts its work in smaller units.
@@ -35,6 +36,14 @@ pub fn Finding.links(self) -> List<Step> {
   if self is :cycle(lap) { lap.chain.steps } else { @steps() }
 }
 
+// How many steps its longest chain has.
+fn Finding.length(self) -> Size {
+  match self {
+    :cycle(lap) => lap.chain.steps.size
+    :conflict(conflict) => max(conflict.first.steps.size, conflict.second.steps.size)
+  }
+}
+
 // The devices whose changes make up the finding, each once.
 pub fn Finding.devices(self) -> List<DeviceId> {
   var involved = List<DeviceId>()
@@ -56,22 +65,53 @@ pub fn Problem.is_loop(self) -> Bool { @findings[0] is :cycle(_) }
 
 pub fn Problem.is_within(self, rule_ids: [RuleId]) -> Bool { @rule_ids.all(id => rule_ids.has(id)) }
 
-// Every chain of up to `max_steps` steps was followed. Loops come before conflicts.
-pub data Search { problems: List<Problem>, max_steps: Int }
+// A cluster of rules in which only the chains of up to `max_steps` steps were all followed. Those
+// with the most steps come first.
+pub data Tangle { rule_ids: List<RuleId>, max_steps: Int }
 
-// This goes one step deeper at a time, so that a tangle can't hide the short chains elsewhere. If
-// it runs out of work, it keeps all that it has found.
+// Loops come before conflicts.
+pub data Search { problems: List<Problem>, tangles: List<Tangle> }
+
+// Each cluster has its own allowance, and is searched one step deeper at a time, so that a tangle
+// can hide only its own longer chains. If the work runs out, all that was found is kept.
 pub fn search(home_rules: [Rule], work: Int = allowance) -> Search {
-  claim if result.max_steps >= 6 { Found.add_chains never failed }
+  claim if result.tangles.is_empty() { longest_chain >= 6 and Found.add_chains never failed }
 
-  wiring = Wiring(home_rules)
-  var found = Found { loops: Map(), conflicts: Map() }, max_steps = 0
-  for length in 1..=longest_chain {
-    found.add_chains(wiring, length, work) catch TooManyChains {} { break }
-    max_steps = length
+  var found = Found { loops: Map(), conflicts: Map() }, tangles = List<Tangle>()
+  for steps in clusters.of(home_rules) {
+    wiring = Wiring(steps)
+    for length in 1..=longest_chain {
+      found.add_chains(wiring, length, work) catch TooManyChains {} {
+        tangles.push(Tangle { rule_ids: busiest_first(steps), max_steps: length - 1 })
+        break
+      }
+    }
   }
 
-  Search { problems: found.problems(), max_steps }
+  Search { problems: in_order(found.problems(), home_rules), tangles }
+}
+
+fn busiest_first(steps: [Step]) -> List<RuleId> {
+  var counts = Map<RuleId, Int>()
+  for step in steps { counts.increment(step.rule_id) }
+  counts.keys().sorted_by(id => -counts[id])
+}
+
+// Whichever cluster they're in, shorter problems come first, and then those whose cause is the
+// earlier among the rules' triggers.
+fn in_order(take problems: List<Problem>, home_rules: [Rule]) -> List<Problem> {
+  var positions = Map<Cause, Size>()
+  for rule in home_rules {
+    if rule.orders.is_empty() { continue }
+    for trigger in rule.triggers { _ = positions.get_or_insert(trigger.cause, positions.size) }
+  }
+
+  problems.sort_by(problem => {
+    first = problem.findings[0]
+    (not problem.is_loop(), first.length(), positions[first.cause()])
+  })
+
+  problems
 }
 
 type ByRules = Map<List<RuleId>, List<Frozen<Finding>>>
@@ -88,9 +128,8 @@ fn Found.add_chains(edit self, wiring: Wiring, length: Int, work: Int) {
     }
 
     for conflict in conflicts.among(from_cause, edit budget) {
-      if max(conflict.first.steps.size, conflict.second.steps.size) == length {
-        file(:conflict(conflict), edit @conflicts)
-      }
+      finding = Finding.conflict(conflict)
+      if finding.length() == length { file(finding, edit @conflicts) }
     }
   }
 }

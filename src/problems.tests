@@ -63,17 +63,24 @@ test "loops of six steps are found, and longer ones aren't" {
 
 test "a search that runs out of work keeps what it found, and says how far it got" {
   home = shorthand.parse(["m+ -> a+", "m+ -> a-", "a+ -> b+", "b+ -> c+"])
-  expect search(home).max_steps == 6
+  expect search(home).tangles.is_empty()
   cut_short = search(home, work: 7)
-  expect cut_short.max_steps == 2 and cut_short.problems.size == 1
+  expect cut_short.tangles == [Tangle { rule_ids: [0, 1, 2, 3], max_steps: 2 }]
+  expect cut_short.problems.size == 1
 }
 
 test "a loop that was found just before the work ran out is kept" {
   cut_short = search(
-    shorthand.parse(["a+ -> a-", "a- -> a+", "m+ -> b+ c+ d+", "b+ c+ d+ -> e+ f+"]),
+    shorthand.parse(["a+ -> a-", "a- -> a+", "m+ -> b+ c+ d+", "b+ c+ d+ if a+ -> e+ f+"]),
     work: 12,
   )
-  expect cut_short.max_steps == 1 and cut_short.problems.size == 1
+  expect cut_short.tangles == [Tangle { rule_ids: [3, 2, 0, 1], max_steps: 1 }]
+  expect cut_short.problems.size == 1
+}
+
+test "shorter problems come first, whichever cluster they're in" {
+  expect found(["a+ -> a-", "a- -> a+", "b~ -> b- b+", "c~ -> c- c+", "a+ -> b+"])[..3]
+    == ["loop [2]", "loop [3]", "loop [0, 1]"]
 }
 
 // The same rules, on the devices d, e and f.

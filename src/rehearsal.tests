@@ -5,7 +5,7 @@ import ./shorthand
 fn goes_on(changes: Str, lines: [Str]) -> Bool {
   home = shorthand.parse(lines)
   var budget = Budget { left: 10_000 }
-  chain = Wiring(home)
+  chain = Wiring(rules.steps_of(home))
       .chains_from(shorthand.cause(changes[changes.size - 2..]), 6, edit budget)
       .first_where(each => shorthand.effects(each.steps) == changes)
     else panic("expected that chain")

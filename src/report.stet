@@ -202,15 +202,16 @@ fn Report.doubt(self, problem: Problem) -> Text {
 fn Report.caveats(self) -> List<Text> {
   claim if result.is_empty() { has_no_blind_spot(self) }
 
-  var lines = List<Text>()
-  if @search.max_steps < problems.longest_chain {
-    steps = @search.max_steps.with_noun("step", "steps")
-    lines.push("The rules are too tangled to follow chains of more than {steps}.")
-  }
+  var lines = @search.tangles.map(tangle => {
+    steps = tangle.max_steps.with_noun("step", "steps")
+    names = wording.some_of(tangle.rule_ids.map(id => wording.rule(@home.rules[id])))
+    "The rules are too tangled to follow chains of more than {steps} through {names}."
+  })
 
   for done, rule in @home.rules {
     invariant if lines.is_empty() {
-      @search.max_steps >= 6 and every earlier in @home.rules[..done] { earlier.gaps.is_empty() }
+      @search.tangles.is_empty()
+        and every earlier in @home.rules[..done] { earlier.gaps.is_empty() }
     }
 
     if rule.gaps.is_empty() { continue }
@@ -322,7 +323,7 @@ fn Report.lack_of_comparison(self, pairs: [(DeviceId, DeviceId)]) -> Text {
 // Every chain was followed, all of every rule and history was read, and the devices that the rules
 // use are linked or have identifiers that tell them apart.
 spec fn has_no_blind_spot(report: Report) -> Bool {
-  report.search.max_steps >= 6
+  report.search.tangles.is_empty()
     and report.history_failures.is_empty()
     and (every rule in report.home.rules { rule.gaps.is_empty() })
     and are_identified(report.home)

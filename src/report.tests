@@ -104,8 +104,9 @@ test "a home isn't simply called fine if something could be hiding a problem" {
   var report = report_on(["b+ -> a+"])
   caveat = match each(Blindness.all) {
     :tangle => {
-      report.search.max_steps = 2
-      "The rules are too tangled to follow chains of more than 2 steps."
+      report.search.tangles.push(problems.Tangle { rule_ids: [0], max_steps: 2 })
+      "The rules are too tangled to follow chains of more than 2 steps through the Home Assistant "
+        + `rule "b+ -> a+".`
     }
     :gap => {
       report.home.rules[0].gaps.push(Gap { part: :trigger, what: "sun" })

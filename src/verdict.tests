@@ -83,7 +83,7 @@ test "a plain loop or conflict is reported, whatever other rules the home has" (
 
   // A small allowance keeps this quick, but a few homes need the real one to get two steps deep.
   var search = problems.search(home, work: 2000)
-  if search.max_steps < 2 { search = problems.search(home) }
+  if search.tangles.any(tangle => tangle.max_steps < 2) { search = problems.search(home) }
   verdict = Verdict(search.problems, History(Zone.new_utc()))
   expect verdict.reported.any(entry => {
     entry.problem.rule_ids.has(0)
