@@ -107,6 +107,16 @@ pub fn hours(from: Str, to: Str) -> Text {
   fill(template, [from, to])
 }
 
+pub fn days(name: Str) -> Text {
+  fill(`{"type": "timer.DayOfWeekCondition", "configuration": {"days": ["$0"]}}`, [name])
+}
+
+pub fn timed_rule(name: Str, clock: Str, order: Str, conditions: Str = "") -> Text {
+  rule(name, "away on", order, conditions)
+    .replace("core.ItemStateChangeTrigger", "timer.TimeOfDayTrigger")
+    .replace(`"itemName": "Away", "state": "ON"`, "\"time\": \"{clock}\"")
+}
+
 pub fn things() -> Text {
   template =
     `{"properties": {"macAddress": "$0"}, "channels": [{"uid": "$1", "linkedItems": ["$1"]}]}`

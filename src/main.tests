@@ -722,3 +722,48 @@ test "whichever histories fail, the rest are used, and just the failed ones are 
     }
   })
 }
+
+// ## Orders from different times of day
+
+// Turns the lamp on at 21:55, and off again after a delay.
+fn goodnight(seconds: Int, conditions: Str = "") -> Automation {
+  config = `
+    {"triggers": {"trigger": "time", "at": "21:55"}, "conditions": [$1],
+     "actions": [{"action": "light.turn_on", "entity_id": "light.lamp"}, {"delay": $0},
+                 {"action": "light.turn_off", "entity_id": "light.lamp"}]}
+    `
+  Automation { name: "Goodnight", config: flat.fill(config, ["{seconds}", conditions]) }
+}
+
+fn at_ten(conditions: Str = "") -> Text { flat.timed_rule("Ten", "22:00", "lamp on", conditions) }
+
+test "orders from different times of day conflict if they land together" {
+  on_mondays = goodnight(300, `{"condition": "time", "weekday": "mon"}`)
+  in_flat(() => {
+    expect has_one_conflict(run_in_flat([goodnight(300)], [at_ten()]), "Possible")
+    expect has_one_conflict(run_in_flat([goodnight(304)], [at_ten()]), "Possible")
+    expect is_all_clear(run_in_flat([goodnight(306)], [at_ten()]))
+    expect has_one_conflict(run_in_flat([on_mondays], [at_ten(flat.days("MON"))]), "Possible")
+    expect is_all_clear(run_in_flat([on_mondays], [at_ten(flat.days("TUE"))]))
+  })
+}
+
+test "such a conflict is observed with both of its times" {
+  events: [Str] = ["lamp on 21:55:01", "lamp off 22:00:01", "lamp on 22:00:02"]
+  in_flat(() => {
+    expect has_one_conflict(run_in_flat([goodnight(300)], [at_ten()], events[..2]), "Possible")
+    expect run_in_flat([goodnight(300)], [at_ten()], events).stdout.lines()[3..].join("\n") == """
+      1. Observed conflict across both services
+        When the clock reaches 21:55, the Home Assistant rule "Goodnight" turns "Lamp" off after 5 minutes.
+        When the clock reaches 22:00, the openHAB rule "Ten" turns "Lamp" on.
+        So "Lamp" is told to turn on and off at the same moment.
+        "Lamp" is "Lamp" in openHAB, since both have the address 001788000001.
+        The history shows every step, starting on 2027-02-28 (UTC):
+          21:55:00 the clock reaches 21:55
+          22:00:00 the clock reaches 22:00
+          22:00:01 "Lamp" turns off
+          22:00:02 "Lamp" turns on
+        Suggestion: disable the openHAB rule "Ten" ("Ten").
+      """
+  })
+}
