@@ -1,5 +1,6 @@
 import random
 import ./shorthand
+import ./week { Weekday }
 
 // Returns each problem's kind, and the positions of its rules.
 fn found(lines: [Str]) -> List<Text> {
@@ -314,5 +315,48 @@ test "the rules that a loop names are enough to keep it going" (seed: u64) {
       stalled = if can_keep_going(named) { [] } else { named.map(routine => routine.line()) }
       expect stalled.is_empty()
     }
+  }
+}
+
+// ## Against a calendar
+
+// A rule that runs at a time of day on some days, and gives its order up to two days later. The
+// times are near to a few whole hours, so that orders often land close together.
+data Alarm { clock: Int, days: List<Weekday>, delay: Duration }
+
+fn draw_alarm(edit rng: random.Rng) -> Alarm {
+  Alarm {
+    clock: (rng.below(3) * 28_800 + rng.below(9) - 4).floor_mod(86_400),
+    days: Weekday.all.filter(_ => rng.below(3) == 0),
+    delay: 8h * rng.below(7) + 500ms * rng.below(12),
+  }
+}
+
+fn Alarm.rule(self, line: Str) -> Rule {
+  var rule = copy shorthand.parse([line])[0]
+  rule.triggers[0].cause = :clock(@clock)
+  rule.window = week.on_days(@days)
+  rule.orders[0].delay = @delay
+  rule
+}
+
+// When its orders land, in three weeks of running.
+fn Alarm.landings(self) -> List<Duration> {
+  List
+    .filled_by(21, day => day)
+    .filter(day => @days.has(Weekday.all[day % 7]))
+    .map(day => 24h * day + 1s * @clock + @delay)
+}
+
+test "timed rules conflict just if their orders ever land together, and they share a day" (
+  seed: u64,
+) {
+  var rng = random.new(seed)
+  for _ in 0..20 {
+    (one, other) = (draw_alarm(edit rng), draw_alarm(edit rng))
+    collide = one.landings().any(on => other.landings().any(off => (on - off).abs() <= 5s))
+    share_a_day = one.days.any(day => other.days.has(day))
+    result = search([one.rule("@0 -> a+"), other.rule("@0 -> a-")])
+    expect result.problems.size == if collide and share_a_day { 1 } else { 0 }
   }
 }
