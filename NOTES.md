@@ -6,8 +6,6 @@
   chase each other forever. Reporting that would flag every such pair.
 - **Is a fight over brightness a problem?** We say no, and follow only on and off. So rules that keep
   setting a lamp to 30% and 80% are called fine, though it flickers.
-- **Must a conflict's orders have one cause?** We say yes. So "at 21:55, turn the lamp on for five
-  minutes" and "at 22:00, turn it on" are called fine, though they collide every night.
 - **Do windows have to overlap if a delay joins them?** We say yes, for any two of a conflict's rules.
   So a day rule whose delayed order sets off a night rule is in no conflict with it, though that
   can really happen as the day ends. It can still be in a loop with it.
@@ -73,7 +71,10 @@
 - A loop is told once, with as few rules as will do. Of equally few, those that the history shows are
   named. A rule that could have stood in for one of them may still be in a conflict.
 - A conflict is two different rules giving one device opposite orders within 5 seconds, because of
-  the same change or the same time of day. Either they race, or one undoes the order that set it off.
+  the same change, or of times of day, which may differ. Either they race, or one undoes the order that
+  set it off.
+- Chains with opposite conditions don't conflict, unless one begins at an earlier time of day and its
+  own rules order what the other needs in between.
 - A conflict's step may rely on another rule to switch a device first. That rule isn't named, and is
   taken to run unless its window or a condition that no rule changes plainly stops it.
 - A conflict's trigger that waits for a state to last is taken to fire, even if a rule's timer would

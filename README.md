@@ -71,7 +71,7 @@ some intricate loops, and NOTES.md begins with other flickers that still get an 
 |-|-|
 | **Devices.** Two are linked only if they share an identifier. No rule is read as switching a sensor. | That they're linked when they should be, and that a rule's names lead to the right ones. |
 | **Windows.** One that's built from hours or days, or is combined, inverted or shifted, has exactly the times that it should. | Turning a condition into those calls, and the shift between the services' clocks. |
-| **Conflicts.** Any two of a conflict's rules have windows that overlap. At some time of the week, one cause sets off both chains with every rule inside its window, and two rules' opposite orders land within 5 seconds. | That the chains' other conditions can hold together. |
+| **Conflicts.** Any two of a conflict's rules have windows that overlap. At some time of the week, one cause or two times of day set off both chains with every rule inside its window, and two rules' opposite orders land within 5 seconds. | That the chains' other conditions can hold together. |
 | Unless the history shows that very conflict, it's never reported if one of its rules has a time limit that couldn't be read and another has any. | Recognizing such limits. |
 | **Loops.** A loop's steps include all of its chain's. They switch each device back, restore each condition that their rules upset within two laps, and have time to go round twice. | That it names as few rules as will do. |
 | Each loop is checked on every run, by rehearsing just its rules. It's only kept if the rehearsal comes back to an earlier state, with every step making its change on the way. | That a turn of the rehearsal does what a service would, in each automation's mode. Separate models run the rules to test that. |

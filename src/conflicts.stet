@@ -1,4 +1,5 @@
-// Finds rules that give one device opposite orders at the same moment, for the same cause.
+// Finds rules that give one device opposite orders at the same moment, either for the same cause or
+// from two times of day.
 import ./chains { Budget, Chain }
 import ./rules { DeviceId, DeviceState, Step }
 import ./week { WeekSecond }
@@ -6,15 +7,19 @@ import ./week { WeekSecond }
 // Orders that land this close together look like a flicker. Further apart, they look like a timer.
 const same_moment = 5s
 
-// Either the two chains race from their cause, or `first` is one step and `second` continues it,
-// and so undoes it.
-pub type Conflict { pub readonly first: Chain, pub readonly second: Chain }
+// Either the two chains race, or `first` is one step and `second` continues it, and so undoes it.
+pub type Conflict {
+  pub readonly first: Chain,
+  pub readonly second: Chain,
+  // from `first`'s time of day to `second`'s, or 0s if they have one cause
+  pub readonly lag: Duration,
+}
   claim are_opposed(@first.last(), @second.last())
   claim every a in @first.steps + @second.steps {
     every b in @first.steps + @second.steps { can_run_together(a, b) }
   }
-  claim can_collide(@first, @second)
-  claim @first.steps.size == 1 or not @first.steps[0].is_same(@second.steps[0])
+  claim can_collide(@first, @second, @lag)
+  claim @lag != 0s or @first.steps.size == 1 or not @first.steps[0].is_same(@second.steps[0])
 
 spec fn are_opposed(a: Step, b: Step) -> Bool {
   a.rule_id != b.rule_id and a.effect.device == b.effect.device and a.effect.state != b.effect.state
@@ -24,17 +29,24 @@ spec fn can_run_together(a: Step, b: Step) -> Bool {
   any second: WeekSecond { a.rule.window.has(second) and b.rule.window.has(second) }
 }
 
-// At some time of the week, one cause sets off every rule of both chains, each inside its window,
-// and their last orders land within 5 seconds of each other.
-spec fn can_collide(a: Chain, b: Chain) -> Bool {
-  a.cause == b.cause
-    and -5s <= chains.duration_of(a.steps) - chains.duration_of(b.steps) <= 5s
+// At some time of the week, one cause or two times of day set off every rule of both chains, each
+// inside its window, and their last orders land within 5 seconds of each other.
+spec fn can_collide(a: Chain, b: Chain, lag: Duration) -> Bool {
+  (if lag == 0s { a.cause == b.cause } else { a.cause is :clock(_) and b.cause is :clock(_) })
+    and -5s <= chains.duration_of(a.steps) - chains.duration_of(b.steps) - lag <= 5s
     and any start: WeekSecond {
-      chains.can_begin_at(start, a.cause, a.steps) and chains.can_begin_at(start, b.cause, b.steps)
+      chains.can_begin_at(start, a.cause, a.steps)
+        and chains.can_begin_at(
+          week.later(start, lag.micros().ceil_div(1_000_000)),
+          b.cause,
+          b.steps,
+        )
     }
 }
 
-pub fn Conflict.is_race(self) -> Bool { not @first.steps[0].is_same(@second.steps[0]) }
+pub fn Conflict.is_race(self) -> Bool {
+  @lag != 0s or not @first.steps[0].is_same(@second.steps[0])
+}
 
 // The device that gets the opposite orders.
 pub fn Conflict.device(self) -> DeviceId { @first.last().effect.device }
@@ -56,7 +68,7 @@ pub fn among(from_cause: [Chain], edit budget: Budget) -> List<Conflict> {
     if ending_in.get(effect.opposite()) is some(opponents) {
       for opponent in opponents {
         budget.spend()
-        if between(from_cause[opponent], chain) is some(conflict) and conflict.is_at_its_source() {
+        if between(from_cause[opponent], chain, lag: 0s) is some(conflict) {
           conflicts.push(conflict)
         }
       }
@@ -68,27 +80,71 @@ pub fn among(from_cause: [Chain], edit budget: Budget) -> List<Conflict> {
   conflicts
 }
 
-fn between(first: Chain, second: Chain) -> Conflict? {
-  proved require first.cause == second.cause
+// Returns the conflicts between chains that begin at different times, of those that begin at a time
+// of day.
+pub fn across_times(timed: [Chain], edit budget: Budget) -> List<Conflict> {
+  proved require every chain in timed { chain.cause is :clock(_) }
+
+  // The chains so far, by their last change and the second of the day at which it lands.
+  var ending_in = Map<(DeviceState, Int), List<Size>>(), conflicts = List<Conflict>()
+  for at, chain in timed {
+    :clock(start) = chain.cause else panic("the chains are timed")
+    (effect, lands_at) = (chain.last().effect, start + chain.delay.seconds())
+    for gap in -same_moment.seconds()..=same_moment.seconds() {
+      ending = (effect.opposite(), (lands_at + gap).floor_mod(week.seconds_per_day))
+      for opponent in ending_in.get(ending) else continue {
+        lag = 1s * (timed[opponent].delay.seconds() - chain.delay.seconds() - gap)
+        if lag == 0s { continue }
+
+        budget.spend()
+        (first, second) = if lag > 0s { (opponent, at) } else { (at, opponent) }
+        if between(timed[first], timed[second], lag.abs()) is some(conflict) {
+          conflicts.push(conflict)
+        }
+      }
+    }
+
+    ending_in.get_or_insert((effect, lands_at.floor_mod(week.seconds_per_day)), []).push(at)
+  }
+
+  conflicts
+}
+
+fn between(first: Chain, second: Chain, lag: Duration) -> Conflict? {
+  proved require if lag == 0s {
+    first.cause == second.cause
+  } else {
+    first.cause is :clock(_) and second.cause is :clock(_)
+  }
 
   one = first.last()
   other = second.last()
 
   // A rule that blinks a lamp by itself means to.
   if one.rule_id == other.rule_id or one.effect != other.effect.opposite() { return none }
-  if (first.delay - second.delay).abs() > same_moment { return none }
-  if first.window.overlap(second.window).is_empty() { return none }
-  if first.assumes.any(need => second.assumes.has(need.opposite())) { return none }
+  if (first.delay - second.delay - lag).abs() > same_moment { return none }
+  if not first.window.meets(second.window.shifted(-lag)) { return none }
+  if exclude_each_other(first, second, lag) { return none }
 
   // Chains that begin with the same step only part further on, and are compared from there.
-  if first.steps.size > 1 and first.steps[0].is_same(second.steps[0]) { return none }
+  if lag == 0s and first.steps.size > 1 and first.steps[0].is_same(second.steps[0]) { return none }
 
   // A delay can carry a chain from one window into the next, but they still don't overlap.
   if not (all_meet(first, first) and all_meet(first, second) and all_meet(second, second)) {
     return none
   }
 
-  Conflict { first, second }
+  conflict = Conflict { first, second, lag }
+  if conflict.is_at_its_source() { conflict } else { none }
+}
+
+// The chains need opposite things, and the first has no head start in which its own rules could
+// bring about what the second needs.
+fn exclude_each_other(first: Chain, second: Chain, lag: Duration) -> Bool {
+  second.assumes.any(need => {
+    first.assumes.has(need.opposite())
+      and not (lag > 0s and first.steps.any(step => step.may_order(need, limit: lag)))
+  })
 }
 
 fn all_meet(one: Chain, other: Chain) -> Bool {
@@ -102,7 +158,7 @@ fn all_meet(one: Chain, other: Chain) -> Bool {
 // If both sides switch a device at the same moment on their way, the trouble begins there, and this
 // conflict only follows from it. If both go on from the same change, only the earlier makes it.
 fn Conflict.is_at_its_source(self) -> Bool {
-  (ours, theirs) = (landings(@first), landings(@second))
+  (ours, theirs) = (landings(@first, start: 0s), landings(@second, start: @lag))
   others = if @is_race() { theirs[..] } else { theirs[1..] }
   meetings = ours.sum(one => others.count(other => {
     (one.change.device == other.change.device and (one.delay - other.delay).abs() <= same_moment)
@@ -112,11 +168,11 @@ fn Conflict.is_at_its_source(self) -> Bool {
   meetings == 1
 }
 
-// `delay` counts from the chain's cause.
+// `delay` counts from the first chain's cause.
 data Landing { change: DeviceState, delay: Duration, is_last: Bool }
 
-fn landings(chain: Chain) -> List<Landing> {
-  var all = List<Landing>(), delay = 0s
+fn landings(chain: Chain, start: Duration) -> List<Landing> {
+  var all = List<Landing>(), delay = start
   for at, step in chain.steps {
     delay += step.delay
     all.push(Landing { change: step.effect, delay, is_last: at == chain.steps.size - 1 })

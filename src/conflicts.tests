@@ -82,6 +82,30 @@ test "a race counts even if one side switches a device twice on its way" {
   expect found("m+", lines) == ["undo a- a+", "race c- a- a+ c+"]
 }
 
+// Returns the changes of each conflict between two times of day.
+fn found_across_times(lines: [Str]) -> List<Text> {
+  var budget = Budget { left: 1000 }
+  wiring = Wiring(rules.steps_of(shorthand.parse(lines)))
+  timed = wiring.causes()
+    .filter(cause => cause is :clock(_))
+    .flat_map(cause => wiring.chains_from(cause, 6, edit budget))
+  across_times(timed, edit budget).map(conflict => shorthand.effects(conflict.steps()))
+}
+
+test "chains from two times of day conflict by the usual rules, and the earlier is told first" {
+  expect found_across_times(["@0 -> a+", "@23 -> b+", "b+ 3600s -> a-"]) == ["b+ a- a+"]
+  expect found_across_times(["@21 -> 3600s a-", "@22 -> a+", "a+ -> b+", "a- -> b-"]) == ["a- a+"]
+  expect found_across_times(["@22 -> a-", "@22 -> a+"]).is_empty()
+  expect found_across_times(["@21 @22 -> a+ 3600s a-"]).is_empty()
+  expect found_across_times(["@21 if 6..22 -> 3600s a-", "@22 if 22..6 -> a+"]).is_empty()
+}
+
+test "their conditions exclude each other, unless the earlier rule sees to the later one's" {
+  expect found_across_times(["@21 if z- -> 3600s a-", "@22 if z+ -> a+"]).is_empty()
+  expect found_across_times(["@21 if z- -> 3600s a- 1s z+", "@22 if z+ -> a+"]).is_empty()
+  expect found_across_times(["@21 if z- -> z+ 3600s a-", "@22 if z+ -> a+"]) == ["a- a+"]
+}
+
 type Wait = Int where 0 <= it <= 12
 
 // Two rules switch b, and two more pass each of its changes on to a.

@@ -1,7 +1,8 @@
 // Looks in the services' recent histories for a finding actually happening.
 import time
 import zone { Zone }
-import ./chains
+import ./chains { Chain }
+import ./conflicts { Conflict }
 import ./laps { Lap }
 import ./problems { Finding, Problem }
 import ./rules { Cause, DeviceId, DeviceState, State, Step }
@@ -100,7 +101,7 @@ fn History.week_second(self, moment: Moment) -> WeekSecond {
   (local.date.weekday() - 1) * week.seconds_per_day + local.time.ms_since_midnight() / 1000
 }
 
-// `times` has the time of the finding's cause, and then that of each of its steps.
+// `times` has the time of each of the finding's events.
 pub data Sighting { finding: Finding, times: List<Moment> }
 
 // Returns the latest occurrence of the first of the problem's findings that the history shows.
@@ -116,11 +117,15 @@ pub fn History.sighting(self, problem: Problem) -> Sighting? {
 
 // ## What it takes for a history to show something
 
-// Both sides of a race have to follow from one occurrence of its cause.
+// Both sides of a race have to follow from one occurrence of its cause, or from two times of day
+// that are just its lag apart.
 pub spec fn shows(history: History, seen: Sighting) -> Bool {
   opaque
 
   match seen.finding {
+    :conflict(conflict) if conflict.lag != 0s => have_both_run(
+      history, conflict.first, conflict.second, seen.times,
+    ) and seen.times[conflict.first.steps.size + 1] == seen.times[0] + conflict.lag
     :conflict(conflict) => has_run(history, conflict.first.cause, conflict.steps(), seen.times)
     :cycle(lap) =>
       has_run(history, lap.chain.cause, lap.steps, seen.times) and goes_back(lap, seen.times)
@@ -132,6 +137,24 @@ spec fn goes_back(lap: Lap, times: [Moment]) -> Bool {
   times.size == lap.steps.size + 1 and any at, step in lap.steps {
     lap.chain.cause == :change(step.effect.opposite())
       and times[0] < times[at + 1] < times[lap.steps.size]
+  }
+}
+
+// `times` has a run of the first chain and then one of the second, and no change counts for both.
+spec fn have_both_run(history: History, first: Chain, second: Chain, times: [Moment]) -> Bool {
+  split = first.steps.size + 1
+  split < times.size
+    and has_run(history, first.cause, first.steps, times[..split])
+    and has_run(history, second.cause, second.steps, times[split..])
+    and share_nothing(first, times[..split], second, times[split..])
+}
+
+spec fn share_nothing(first: Chain, one: [Moment], second: Chain, other: [Moment]) -> Bool {
+  every i, mine in one {
+    every j, theirs in other {
+      mine != theirs
+        or chains.event(first.cause, first.steps, i) != chains.event(second.cause, second.steps, j)
+    }
   }
 }
 
@@ -190,11 +213,50 @@ fn History.latest(self, finding: Finding) -> List<Moment>? {
     :cycle(lap) => @runs(lap.chain.cause, lap.steps).last_where(run => {
       lap.window.has(@week_second(run[0])) and is_switched_back(lap, run)
     })
+    :conflict(conflict) if conflict.lag != 0s => @latest_collision(conflict)
     :conflict(conflict) => @runs(conflict.first.cause, conflict.steps()).last_where(run => {
       start = @week_second(run[0])
       conflict.first.window.has(start) and conflict.second.window.has(start)
     })
   }
+}
+
+// On a night when the clocks change, the two times may be further apart than usual, or closer.
+fn History.latest_collision(self, conflict: Conflict) -> List<Moment>? {
+  claim if result is some(times) {
+    have_both_run(self, conflict.first, conflict.second, times)
+      and times[conflict.first.steps.size + 1] == times[0] + conflict.lag
+  }
+
+  others = @runs_of(conflict.second)
+  for _, one in reverse @runs_of(conflict.first) {
+    other = others.first_where(run => run[0] == one[0] + conflict.lag) else continue
+    if are_separate(conflict.first, one, conflict.second, other) { return one + other }
+  }
+
+  none
+}
+
+fn are_separate(first: Chain, one: [Moment], second: Chain, other: [Moment]) -> Bool {
+  claim if result { share_nothing(first, one, second, other) }
+
+  for i, mine in one {
+    for j, theirs in other {
+      if mine == theirs
+          and event(first.cause, first.steps, i) == event(second.cause, second.steps, j) {
+        return false
+      }
+    }
+  }
+
+  true
+}
+
+// The runs of a chain that begin at a time when all of its rules could run, oldest first.
+fn History.runs_of(self, chain: Chain) -> List<List<Moment>> {
+  claim every run in result { has_run(self, chain.cause, chain.steps, run) }
+
+  @runs(chain.cause, chain.steps).filter(run => chain.window.has(@week_second(run[0])))
 }
 
 // A lap ends by repeating the change that began it, so the step that undoes that has to come first.

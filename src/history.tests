@@ -86,6 +86,24 @@ test "a race at a time of day is looked for at that time" {
   }
 }
 
+fn seen_with_clocks(lines: [Str], events: Str) -> List<Int>? {
+  var history = history_of(events)
+  for hour in [1, 2] { history.record_clock(hour * 3600, monday, monday + 48h) }
+  seen_in(history, lines)
+}
+
+test "a race from two times of day needs both of its sides on the same night" {
+  race: [Str] = ["@1 -> 3600s a-", "@2 -> a+"]
+  expect seen_with_clocks(race, "a-7201 a+7202") == [3600, 7201, 7200, 7202]
+  expect seen_with_clocks(race, "a-7201 a+93602") is none
+}
+
+test "nor does one change count for both of its sides" {
+  race: [Str] = ["@1 -> 3594s a+", "a+ -> 6s a-", "@2 -> a+"]
+  expect seen_with_clocks(race, "a+7195 a-7201 a+7202") is not none
+  expect seen_with_clocks(race, "a+7201 a-7207") is none
+}
+
 test "when the clocks change, 02:30 is skipped or comes twice" {
   var history = History(tzdata.load("Europe/Berlin") else panic("a known zone"))
   (day, count) = each(("2027-03-28", 0), ("2027-10-31", 2))

@@ -68,8 +68,8 @@ fn Services.history(self, service: Service, key: Str, from: Moment, to: Moment) 
 fn add_history(edit report: Report, services: Services, now: Moment) {
   from = now - report.history_length
   findings = report.search.problems.flat_map(problem => problem.findings)
-  for cause in Set.of(findings.map(finding => finding.cause())) {
-    if cause is :clock(second) { report.history.record_clock(second, from, now) }
+  for event in Set.of(findings.flat_map(finding => finding.events())) {
+    if event is :clock(second) { report.history.record_clock(second, from, now) }
   }
 
   involved = Set.of(findings.flat_map(finding => finding.devices() + finding.tested_devices()))

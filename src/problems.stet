@@ -1,5 +1,5 @@
 // Searches a home's rules for loops and conflicts.
-import ./chains { Budget, TooManyChains, Wiring }
+import ./chains { Budget, Chain, TooManyChains, Wiring }
 import ./clusters
 import ./conflicts { Conflict }
 import ./laps { Lap }
@@ -44,11 +44,27 @@ fn Finding.length(self) -> Size {
   }
 }
 
+// All that happens in it: each cause, followed by the changes that it leads to.
+pub fn Finding.events(self) -> List<Cause> {
+  if self is :conflict(conflict) and conflict.lag != 0s {
+    return events_of(conflict.first.cause, conflict.first.steps)
+      + events_of(conflict.second.cause, conflict.second.steps)
+  }
+
+  events_of(@cause(), @steps())
+}
+
+fn events_of(cause: Cause, steps: [Step]) -> List<Cause> {
+  [cause] + steps.map(step => Cause.change(step.effect))
+}
+
 // The devices whose changes make up the finding, each once.
 pub fn Finding.devices(self) -> List<DeviceId> {
   var involved = List<DeviceId>()
-  if @cause() is :change(change) { involved.push(change.device) }
-  for step in @steps() { involved.push_unique(step.effect.device) }
+  for event in @events() {
+    if event is :change(change) { involved.push_unique(change.device) }
+  }
+
   involved
 }
 
@@ -120,6 +136,7 @@ data Found { loops: ByRules, conflicts: ByRules }
 // Adds the findings whose longest chain has `length` steps.
 fn Found.add_chains(edit self, wiring: Wiring, length: Int, work: Int) {
   var budget = Budget { left: work }, lap_budget = Budget { left: work * lap_work_ratio }
+  var timed = List<Chain>()
   for cause in wiring.causes() {
     from_cause = wiring.chains_from(cause, length, edit budget)
     for chain in from_cause {
@@ -127,10 +144,17 @@ fn Found.add_chains(edit self, wiring: Wiring, length: Int, work: Int) {
       for lap in laps.around(chain, wiring, edit lap_budget) { file(:cycle(lap), edit @loops) }
     }
 
-    for conflict in conflicts.among(from_cause, edit budget) {
-      finding = Finding.conflict(conflict)
-      if finding.length() == length { file(finding, edit @conflicts) }
-    }
+    @add_conflicts(conflicts.among(from_cause, edit budget), length)
+    if cause is :clock(_) { timed += from_cause }
+  }
+
+  @add_conflicts(conflicts.across_times(timed, edit budget), length)
+}
+
+fn Found.add_conflicts(edit self, take found: List<Conflict>, length: Int) {
+  for conflict in take found {
+    finding = Finding.conflict(conflict)
+    if finding.length() == length { file(finding, edit @conflicts) }
   }
 }
 

@@ -6,7 +6,7 @@ import ./devices { Listing, Service }
 import ./history { History, Sighting }
 import ./home { Home, is_used }
 import ./problems { Finding, Problem, Search }
-import ./rules { Cause, DeviceId, Rule }
+import ./rules { DeviceId, Rule }
 import ./verdict { Entry, Verdict, rests_on }
 import ./wording { listed, quoted }
 
@@ -150,7 +150,7 @@ fn Report.link_sentence(self, id: DeviceId) -> Text? {
 }
 
 fn Report.evidence(self, seen: Sighting) -> Text {
-  causes = [seen.finding.cause()] + seen.finding.steps().map(step => Cause.change(step.effect))
+  causes = seen.finding.events()
   events = List
     .filled_by(causes.size, at => (seen.times[at], causes[at]))
     .sorted_by(((moment, _)) => moment)

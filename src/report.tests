@@ -1,7 +1,7 @@
 import random
 import zone { Zone }
 import ./devices { Device, Identifier, Listing }
-import ./rules { DeviceState, Gap }
+import ./rules { Cause, DeviceState, Gap }
 import ./shorthand
 import ./timeline { Sample }
 

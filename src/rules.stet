@@ -99,6 +99,15 @@ pub fn Step.has_time_limit(self) -> Bool {
   @rule.has_unread_times or @trigger.cause is :clock(_) or not @rule.window.complement().is_empty()
 }
 
+// Whether one of its rule's orders may make a change, at most `limit` after the step's cause.
+pub fn Step.may_order(self, change: DeviceState, limit: Duration) -> Bool {
+  @rule.orders.any(order => {
+    order.device == change.device
+      and order.command != :turn(change.state.opposite())
+      and @trigger.hold + order.delay <= limit
+  })
+}
+
 pub fn Step.is_same(self, other: Step) -> Bool {
   (@rule_id, @trigger, @order_index, @effect)
     == (other.rule_id, other.trigger, other.order_index, other.effect)

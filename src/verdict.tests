@@ -18,6 +18,7 @@ test "a time that can't be read leaves a conflict in doubt, if another rule has 
   expect counts(["m+ if sun -> a+", "m+ if sun -> a-"]) == (0, 1)
   expect counts(["m+ if sun -> b+", "b+ -> a+", "m+ if 9..17 -> a-"]) == (0, 1)
   expect counts(["@12 -> a+", "a+ if sun -> a-"]) == (0, 1)
+  expect counts(["@12 -> 3600s a+", "@13 if sun -> a-"]) == (0, 1)
 }
 
 test "a conflict is reported if only one of its rules has time limits" {
