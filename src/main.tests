@@ -767,3 +767,28 @@ test "such a conflict is observed with both of its times" {
       """
   })
 }
+
+// ## Homes that get a line in place of the all-clear
+
+// Nothing is reported, and just one line under "What couldn't be checked" has all of `words`.
+fn has_just_a_line(run: CommandResult, words: [Str]) -> Bool {
+  run.exit_code == 0
+    and run.stdout.contains("\nFound no loops or conflicts in what could be checked.\n")
+    and caveats_with(run, words).size == 1
+    and not run.stdout.contains("Suggestion")
+}
+
+test "a delay may carry a clash from one rule's window into another's" {
+  var day = flat.automation(
+    "Day",
+    "motion on",
+    "lamp on",
+    `{"condition": "time", "after": "06:00", "before": "22:00"}`,
+  )
+  day.config = day.config.replace(`"actions": [`, `"actions": [{"delay": 600}, `)
+  night = flat.rule("Night", "lamp on", "lamp off", flat.hours("22:00", "06:00"))
+  in_flat(() => {
+    expect has_just_a_line(run_in_flat([day], [night]), [`"Day"`, `"Night"`, `"Lamp"`, "delay"])
+    expect is_all_clear(run_in_flat([day], [night.replace("22:00", "22:30")]))
+  })
+}
