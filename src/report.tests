@@ -126,6 +126,45 @@ test "a home isn't simply called fine if something could be hiding a problem" {
   expect report.printed().contains(caveat)
 }
 
+// ## Delays that cross from one window into another
+
+type Hour = Int where 0 <= it < 24
+data Hours { from: Hour, to: Hour }
+
+fn Hours.has(self, hour: Int) -> Bool {
+  if @from < @to { @from <= hour % 24 < @to } else { hour % 24 >= @from or hour % 24 < @to }
+}
+
+// How the second rule comes to give the opposite order, just as the first one's lands.
+type Clash = undoing | held_trigger | later_time
+
+test "a home is called fine just if no order ever meets its opposite, whatever the windows" (
+  first: Hours,
+  second: Hours,
+  start: Hour,
+  wait: Hour,
+) {
+  (clash, seconds) = (each(Clash.all), wait * 3600)
+  (cause, answer) = match clash {
+    :undoing => ("b+", "a+")
+    :held_trigger => ("b+", "b+ {seconds}s")
+    :later_time => ("@{start}", "@{(start + wait) % 24}")
+  }
+
+  report = report_on([
+    "{cause} if {first.from}..{first.to} -> {seconds}s a+",
+    "{answer} if {second.from}..{second.to} -> a-",
+  ])
+  hours = List.filled_by(24, hour => hour)
+  collide = hours.any(hour => {
+    (clash is not :later_time or hour == start) and first.has(hour) and second.has(hour + wait)
+  })
+
+  overlap = hours.any(hour => first.has(hour) and second.has(hour))
+  expect report.is_all_clear() == not collide
+  expect report.verdict().reported.size == if collide and overlap { 1 } else { 0 }
+}
+
 // ## Devices that have no identifier
 
 test "unlinked devices with no identifier are named, if both services' rules use unlinked ones" {
