@@ -6,9 +6,6 @@
   chase each other forever. Reporting that would flag every such pair.
 - **Is a fight over brightness a problem?** We say no, and follow only on and off. So rules that keep
   setting a lamp to 30% and 80% are called fine, though it flickers.
-- **Do windows have to overlap if a delay joins them?** We say yes, for any two of a conflict's rules.
-  So a day rule whose delayed order sets off a night rule is in no conflict with it, though that
-  can really happen as the day ends. It can still be in a loop with it.
 - **May a home be called fine if openHAB doesn't give its time zone?** We say yes, and take it to be
   Home Assistant's. If it isn't, windows that seem to be apart may overlap.
 
@@ -75,6 +72,8 @@
   set it off.
 - Chains with opposite conditions don't conflict, unless one begins at an earlier time of day and its
   own rules order what the other needs in between.
+- Every two of a conflict's rules need windows that overlap. If only a delay carries a clash from one
+  window into another, it gets a line under "What couldn't be checked". It can still be part of a loop.
 - A conflict's step may rely on another rule to switch a device first. That rule isn't named, and is
   taken to run unless its window or a condition that no rule changes plainly stops it.
 - A conflict's trigger that waits for a state to last is taken to fire, even if a rule's timer would

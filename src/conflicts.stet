@@ -1,7 +1,7 @@
 // Finds rules that give one device opposite orders at the same moment, either for the same cause or
 // from two times of day.
 import ./chains { Budget, Chain }
-import ./rules { DeviceId, DeviceState, Step }
+import ./rules { DeviceId, DeviceState, RuleId, Step }
 import ./week { WeekSecond }
 
 // Orders that land this close together look like a flicker. Further apart, they look like a timer.
@@ -44,8 +44,10 @@ spec fn can_collide(a: Chain, b: Chain, lag: Duration) -> Bool {
     }
 }
 
-pub fn Conflict.is_race(self) -> Bool {
-  @lag != 0s or not @first.steps[0].is_same(@second.steps[0])
+pub fn Conflict.is_race(self) -> Bool { are_racing(@first, @second, @lag) }
+
+fn are_racing(first: Chain, second: Chain, lag: Duration) -> Bool {
+  lag != 0s or not first.steps[0].is_same(second.steps[0])
 }
 
 // The device that gets the opposite orders.
@@ -58,35 +60,37 @@ pub fn Conflict.steps(self) -> List<Step> {
   if @is_race() { @first.steps + @second.steps } else { @second.steps }
 }
 
+// Rules whose windows don't overlap are never a conflict. But a delay may still carry one's order
+// into another's window, where it meets the opposite.
+pub type Clash = conflict(Conflict) | carryover(rule_ids: List<RuleId>, device: DeviceId)
+
 // `from_cause` has all the chains that begin with one cause.
-pub fn among(from_cause: [Chain], edit budget: Budget) -> List<Conflict> {
+pub fn among(from_cause: [Chain], edit budget: Budget) -> List<Clash> {
   proved require every chain in from_cause { chain.cause == from_cause[0].cause }
 
-  var ending_in = Map<DeviceState, List<Size>>(), conflicts = List<Conflict>()
+  var ending_in = Map<DeviceState, List<Size>>(), clashes = List<Clash>()
   for at, chain in from_cause {
     effect = chain.last().effect
     if ending_in.get(effect.opposite()) is some(opponents) {
       for opponent in opponents {
         budget.spend()
-        if between(from_cause[opponent], chain, lag: 0s) is some(conflict) {
-          conflicts.push(conflict)
-        }
+        if between(from_cause[opponent], chain, lag: 0s) is some(clash) { clashes.push(clash) }
       }
     }
 
     ending_in.get_or_insert(effect, []).push(at)
   }
 
-  conflicts
+  clashes
 }
 
-// Returns the conflicts between chains that begin at different times, of those that begin at a time
+// Returns the clashes between chains that begin at different times, of those that begin at a time
 // of day.
-pub fn across_times(timed: [Chain], edit budget: Budget) -> List<Conflict> {
+pub fn across_times(timed: [Chain], edit budget: Budget) -> List<Clash> {
   proved require every chain in timed { chain.cause is :clock(_) }
 
   // The chains so far, by their last change and the second of the day at which it lands.
-  var ending_in = Map<(DeviceState, Int), List<Size>>(), conflicts = List<Conflict>()
+  var ending_in = Map<(DeviceState, Int), List<Size>>(), clashes = List<Clash>()
   for at, chain in timed {
     :clock(start) = chain.cause else panic("the chains are timed")
     (effect, lands_at) = (chain.last().effect, start + chain.delay.seconds())
@@ -98,19 +102,17 @@ pub fn across_times(timed: [Chain], edit budget: Budget) -> List<Conflict> {
 
         budget.spend()
         (first, second) = if lag > 0s { (opponent, at) } else { (at, opponent) }
-        if between(timed[first], timed[second], lag.abs()) is some(conflict) {
-          conflicts.push(conflict)
-        }
+        if between(timed[first], timed[second], lag.abs()) is some(clash) { clashes.push(clash) }
       }
     }
 
     ending_in.get_or_insert((effect, lands_at.floor_mod(week.seconds_per_day)), []).push(at)
   }
 
-  conflicts
+  clashes
 }
 
-fn between(first: Chain, second: Chain, lag: Duration) -> Conflict? {
+fn between(first: Chain, second: Chain, lag: Duration) -> Clash? {
   proved require if lag == 0s {
     first.cause == second.cause
   } else {
@@ -128,14 +130,13 @@ fn between(first: Chain, second: Chain, lag: Duration) -> Conflict? {
 
   // Chains that begin with the same step only part further on, and are compared from there.
   if lag == 0s and first.steps.size > 1 and first.steps[0].is_same(second.steps[0]) { return none }
+  if not is_at_its_source(first, second, lag) { return none }
 
-  // A delay can carry a chain from one window into the next, but they still don't overlap.
-  if not (all_meet(first, first) and all_meet(first, second) and all_meet(second, second)) {
-    return none
+  if all_meet(first, first) and all_meet(first, second) and all_meet(second, second) {
+    :conflict(Conflict { first, second, lag })
+  } else {
+    :carryover(rules.ids_in(first.steps + second.steps), one.effect.device)
   }
-
-  conflict = Conflict { first, second, lag }
-  if conflict.is_at_its_source() { conflict } else { none }
 }
 
 // The chains need opposite things, and the first has no head start in which its own rules could
@@ -156,10 +157,10 @@ fn all_meet(one: Chain, other: Chain) -> Bool {
 }
 
 // If both sides switch a device at the same moment on their way, the trouble begins there, and this
-// conflict only follows from it. If both go on from the same change, only the earlier makes it.
-fn Conflict.is_at_its_source(self) -> Bool {
-  (ours, theirs) = (landings(@first, start: 0s), landings(@second, start: @lag))
-  others = if @is_race() { theirs[..] } else { theirs[1..] }
+// clash only follows from it. If both go on from the same change, only the earlier makes it.
+fn is_at_its_source(first: Chain, second: Chain, lag: Duration) -> Bool {
+  (ours, theirs) = (landings(first, start: 0s), landings(second, start: lag))
+  others = if are_racing(first, second, lag) { theirs[..] } else { theirs[1..] }
   meetings = ours.sum(one => others.count(other => {
     (one.change.device == other.change.device and (one.delay - other.delay).abs() <= same_moment)
       or (one.change == other.change and not one.is_last and not other.is_last)

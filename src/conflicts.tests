@@ -1,12 +1,16 @@
 import ./chains { Wiring }
 import ./shorthand
 
+fn conflicts_in(clashes: [Clash]) -> List<Conflict> {
+  clashes.filter_map(clash => if clash is :conflict(conflict) { copy conflict } else { none })
+}
+
 // Returns the changes of each conflict that begins with `cause`.
 fn found(cause: Str, lines: [Str]) -> List<Text> {
   var budget = Budget { left: 1000 }
   wiring = Wiring(rules.steps_of(shorthand.parse(lines)))
   from_cause = wiring.chains_from(shorthand.cause(cause), 6, edit budget)
-  among(from_cause, edit budget).map(conflict => {
+  conflicts_in(among(from_cause, edit budget)).map(conflict => {
     "{if conflict.is_race() { "race" } else { "undo" }} {shorthand.effects(conflict.steps())}"
   })
 }
@@ -89,7 +93,8 @@ fn found_across_times(lines: [Str]) -> List<Text> {
   timed = wiring.causes()
     .filter(cause => cause is :clock(_))
     .flat_map(cause => wiring.chains_from(cause, 6, edit budget))
-  across_times(timed, edit budget).map(conflict => shorthand.effects(conflict.steps()))
+  conflicts_in(across_times(timed, edit budget))
+    .map(conflict => shorthand.effects(conflict.steps()))
 }
 
 test "chains from two times of day conflict by the usual rules, and the earlier is told first" {

@@ -1,7 +1,7 @@
 // Searches a home's rules for loops and conflicts.
 import ./chains { Budget, Chain, TooManyChains, Wiring }
 import ./clusters
-import ./conflicts { Conflict }
+import ./conflicts { Clash, Conflict }
 import ./laps { Lap }
 import ./rules { Cause, DeviceId, Rule, RuleId, Step }
 
@@ -85,15 +85,18 @@ pub fn Problem.is_within(self, rule_ids: [RuleId]) -> Bool { @rule_ids.all(id =>
 // with the most steps come first.
 pub data Tangle { rule_ids: List<RuleId>, max_steps: Int }
 
+// Rules that clash only as a delay carries an order from one window into another, and over what.
+pub type Carryovers = Map<List<RuleId>, Set<DeviceId>>
+
 // Loops come before conflicts.
-pub data Search { problems: List<Problem>, tangles: List<Tangle> }
+pub data Search { problems: List<Problem>, carryovers: Carryovers, tangles: List<Tangle> }
 
 // Each cluster has its own allowance, and is searched one step deeper at a time, so that a tangle
 // can hide only its own longer chains. If the work runs out, all that was found is kept.
 pub fn search(home_rules: [Rule], work: Int = allowance) -> Search {
   claim if result.tangles.is_empty() { longest_chain >= 6 and Found.add_chains never failed }
 
-  var found = Found { loops: Map(), conflicts: Map() }, tangles = List<Tangle>()
+  var found = Found {}, tangles = List<Tangle>()
   for steps in clusters.of(home_rules) {
     wiring = Wiring(steps)
     for length in 1..=longest_chain {
@@ -104,7 +107,7 @@ pub fn search(home_rules: [Rule], work: Int = allowance) -> Search {
     }
   }
 
-  Search { problems: in_order(found.problems(), home_rules), tangles }
+  Search { problems: in_order(found.problems(), home_rules), carryovers: found.carryovers, tangles }
 }
 
 fn busiest_first(steps: [Step]) -> List<RuleId> {
@@ -131,7 +134,7 @@ fn in_order(take problems: List<Problem>, home_rules: [Rule]) -> List<Problem> {
 }
 
 type ByRules = Map<List<RuleId>, List<Frozen<Finding>>>
-data Found { loops: ByRules, conflicts: ByRules }
+data Found { loops: ByRules = Map(), conflicts: ByRules = Map(), carryovers: Carryovers = Map() }
 
 // Adds the findings whose longest chain has `length` steps.
 fn Found.add_chains(edit self, wiring: Wiring, length: Int, work: Int) {
@@ -144,17 +147,22 @@ fn Found.add_chains(edit self, wiring: Wiring, length: Int, work: Int) {
       for lap in laps.around(chain, wiring, edit lap_budget) { file(:cycle(lap), edit @loops) }
     }
 
-    @add_conflicts(conflicts.among(from_cause, edit budget), length)
+    @add_clashes(conflicts.among(from_cause, edit budget), length)
     if cause is :clock(_) { timed += from_cause }
   }
 
-  @add_conflicts(conflicts.across_times(timed, edit budget), length)
+  @add_clashes(conflicts.across_times(timed, edit budget), length)
 }
 
-fn Found.add_conflicts(edit self, take found: List<Conflict>, length: Int) {
-  for conflict in take found {
-    finding = Finding.conflict(conflict)
-    if finding.length() == length { file(finding, edit @conflicts) }
+fn Found.add_clashes(edit self, take clashes: List<Clash>, length: Int) {
+  for clash in take clashes {
+    match take clash {
+      :conflict(conflict) => {
+        finding = Finding.conflict(conflict)
+        if finding.length() == length { file(finding, edit @conflicts) }
+      }
+      :carryover(rule_ids, device) => _ = @carryovers.get_or_insert(rule_ids, Set()).add(device)
+    }
   }
 }
 

@@ -6,7 +6,7 @@ import ./devices { Listing, Service }
 import ./history { History, Sighting }
 import ./home { Home, is_used }
 import ./problems { Finding, Problem, Search }
-import ./rules { DeviceId, Rule }
+import ./rules { DeviceId, Rule, RuleId }
 import ./verdict { Entry, Verdict, rests_on }
 import ./wording { listed, quoted }
 
@@ -188,14 +188,22 @@ fn disabling(rule: Rule) -> Text {
 }
 
 fn Report.doubt(self, problem: Problem) -> Text {
-  names = listed(problem.rule_ids.map(id => wording.rule(@home.rules[id])))
   contested = Set.of(problem.findings.filter_map(finding => {
     :conflict(conflict) = finding else return none
     conflict.device()
   }))
 
-  over = wording.some_of(contested.map(id => wording.device(@home, id)))
-  "{names[..1].upper_ascii()}{names[1..]} conflict over {over} if their times overlap."
+  "{@subject(problem.rule_ids)} conflict over {@some_devices(contested)} if their times overlap."
+}
+
+// Names the rules, to begin a sentence.
+fn Report.subject(self, rule_ids: [RuleId]) -> Text {
+  names = listed(rule_ids.map(id => wording.rule(@home.rules[id])))
+  "{names[..1].upper_ascii()}{names[1..]}"
+}
+
+fn Report.some_devices(self, ids: Set<DeviceId>) -> Text {
+  wording.some_of(ids.map(id => wording.device(@home, id)))
 }
 
 // Everything else that could be hiding a problem.
@@ -219,7 +227,16 @@ fn Report.caveats(self) -> List<Text> {
     lines.push("In {wording.rule(rule)}: {listed(parts)}.")
   }
 
-  lines + @unread_histories() + @unidentified() + @doubtful_pairs()
+  lines + @carryovers() + @unread_histories() + @unidentified() + @doubtful_pairs()
+}
+
+fn Report.carryovers(self) -> List<Text> {
+  claim if result.is_empty() { @search.carryovers.is_empty() }
+
+  @search.carryovers.map((rule_ids, contested) => {
+    "{@subject(rule_ids)} may clash over {@some_devices(contested)} when a delay runs from one "
+      + "rule's time window into another's, though the windows don't overlap."
+  })
 }
 
 // A service that's down fails for every device, so each service gets one line, with its first
@@ -228,7 +245,7 @@ fn Report.unread_histories(self) -> List<Text> {
   claim if result.is_empty() { @history_failures.is_empty() }
 
   @history_failures.group_by(failure => failure.service).map((service, failures) => {
-    names = wording.some_of(failures.map(failure => wording.device(@home, failure.device)))
+    names = @some_devices(Set.of(failures.map(failure => failure.device)))
     reason = printf.replace_control_chars(failures[0].reason)
     "For {names}, {service.title}'s history couldn't be read: {reason}"
   })
@@ -320,10 +337,11 @@ fn Report.lack_of_comparison(self, pairs: [(DeviceId, DeviceId)]) -> Text {
 
 // ## What an all-clear promises
 
-// Every chain was followed, all of every rule and history was read, and the devices that the rules
-// use are linked or have identifiers that tell them apart.
+// Every chain was followed and none clashed, all of every rule and history was read, and the
+// devices that the rules use are linked or have identifiers that tell them apart.
 spec fn has_no_blind_spot(report: Report) -> Bool {
   report.search.tangles.is_empty()
+    and report.search.carryovers.is_empty()
     and report.history_failures.is_empty()
     and (every rule in report.home.rules { rule.gaps.is_empty() })
     and are_identified(report.home)
