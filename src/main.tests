@@ -792,3 +792,30 @@ test "a delay may carry a clash from one rule's window into another's" {
     expect is_all_clear(run_in_flat([day], [night.replace("22:00", "22:30")]))
   })
 }
+
+// `watched` is the entity whose every change sets it off, or else it's Motion turning on.
+fn dimmer(action: Str, watched: Str?) -> Automation {
+  trigger = if watched is some(id) { "\"{id}\"" } else { `"binary_sensor.motion", "to": "on"` }
+  config = `{"triggers": {"trigger": "state", "entity_id": $0}, "actions": $1}`
+  Automation { name: "Dim", config: flat.fill(config, [trigger, action]) }
+}
+
+const to_30_percent =
+  `{"action": "light.turn_on", "entity_id": "light.lamp", "data": {"brightness_pct": 30}}`
+
+fn brightener(change: Str, level: Str) -> Text {
+  flat.rule("Bright", change, "lamp {level}").replace(`, "state": "ANY"`, "")
+}
+
+const brightness_fight: [Str] = [`"Dim"`, `"Bright"`, `"Lamp"`, "brightness isn't followed"]
+
+test "rules may fight over a lamp's brightness, if its changes set one of them off" {
+  dim_it = dimmer(to_30_percent, watched: "light.lamp")
+  in_flat(() => {
+    expect has_just_a_line(run_in_flat([dim_it], [brightener("lamp any", "80")]), brightness_fight)
+    expect is_all_clear(run_in_flat([dim_it], [brightener("lamp any", "30")]))
+    expect is_all_clear(
+      run_in_flat([dimmer(to_30_percent, watched: none)], [brightener("motion on", "80")])
+    )
+  })
+}
