@@ -1,6 +1,7 @@
 // Writes what the two services say about a flat, in which a test chooses the rules. Both have Lamp,
-// Plug, Motion and Away, with the same addresses, and Home Assistant has a group of them all, and a
-// schedule and a time-of-day sensor for the night. A change or an order is written as "lamp on".
+// Plug, Motion and Away, with the same addresses, and Home Assistant has a group of them all, a
+// scene, and a schedule and a time-of-day sensor for the night. A change or an order is written as
+// "lamp on".
 
 table Fixture | entity_id: Str         | title: Str | address: Str {
   lamp        | "light.lamp"           | "Lamp"     | "001788000001"
@@ -41,7 +42,8 @@ pub fn automation(name: Str, change: Str, order: Str, conditions: Str = "") -> A
   Automation { name, config }
 }
 
-const night_helpers = `
+const extras = `
+  {"entity_id": "scene.film", "state": "unknown", "attributes": {"id": "s1"}},
   {"entity_id": "schedule.night", "state": "off", "attributes": {}},
   {"entity_id": "binary_sensor.night", "state": "off",
    "attributes": {"after": "2027-03-01T22:00:00+00:00", "before": "2027-03-02T06:00:00+00:00"}}
@@ -54,7 +56,7 @@ pub fn entities(automations: [Automation]) -> Text {
     fill(`{"entity_id": "group.all", "state": "on", "attributes": {"entity_id": $0}}`, [members])
   list(
     Fixture.all.map(each => fill(template, [each.entity_id, each.title, ""]))
-      + [group, night_helpers]
+      + [group, extras]
       + automations.map(each => fill(template, ["automation.{each.id()}", each.name, each.id()]))
   )
 }

@@ -47,6 +47,7 @@ shared type Hubs {
   entities: Text = fakes.entities,
   hardware: Text = fakes.hardware,
   automations: Map<Text, Text> = Map.of_pairs([("a1", save_energy)]),
+  scene: Text = fakes.film_scene,
   openhab_rules: Text = keep_lit,
   openhab_root: Text = `{}`,
   things: Text = fakes.things,
@@ -67,7 +68,7 @@ Hubs is Peers {
       ["api", "config"] => "\{\"time_zone\": \"{@time_zone}\"\}"
       ["api", "states"] => @entities
       ["api", "template"] => rows_asked_for(@hardware, request.body)
-      ["api", "config", "scene", "config", "s1"] => fakes.film_scene
+      ["api", "config", "scene", "config", "s1"] => @scene
       ["api", "config", "automation", "config", id] => @automations[id]
       ["rest"] => @openhab_root
       ["rest", "things"] => @things
@@ -817,5 +818,41 @@ test "rules may fight over a lamp's brightness, if its changes set one of them o
     expect is_all_clear(
       run_in_flat([dimmer(to_30_percent, watched: none)], [brightener("motion on", "80")])
     )
+  })
+}
+
+// Each of these sets the lamp to 30%.
+const ways_to_dim: [Str] = [
+  to_30_percent,
+  `{"action": "light.turn_on", "entity_id": "light.lamp", "data": {"brightness": 77}}`,
+  `{"action": "light.turn_on", "entity_id": "group.all", "data": {"brightness": "76"}}`,
+  `{"type": "turn_on", "device_id": "d", "entity_id": "light.lamp", "brightness_pct": 30}`,
+  `{"scene": "scene.film"}`,
+]
+
+test "however a brightness is set, there's a line just if it differs and a rule sees the change" {
+  Peers.scene = `{"entities": {"light.lamp": {"state": "on", "brightness": 77}}}`
+  action = each(ways_to_dim)
+  (watched, change, is_seen) = each<(Str?, Str, Bool)>(
+    ("light.lamp", "motion on", true),
+    (none, "lamp any", true),
+    ("switch.plug", "lamp on", false),
+  )
+  levels: [(Str, Bool)] = [
+    ("80", true),
+    ("30,30,0.4", true),
+    ("30", false),
+    ("80,80,30.2", false),
+    ("on", false),
+  ]
+  in_flat(() => {
+    for (level, differs) in levels {
+      run = run_in_flat([dimmer(action, watched)], [brightener(change, level)])
+      expect if is_seen and differs {
+        has_just_a_line(run, brightness_fight)
+      } else {
+        is_all_clear(run)
+      }
+    }
   })
 }
