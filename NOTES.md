@@ -4,8 +4,6 @@
 - **Are two devices that mirror each other a loop?** We say no, and call the home fine without reading
   its history. But if one is flicked on and off faster than the other answers, the two changes can
   chase each other forever. Reporting that would flag every such pair.
-- **Is a fight over brightness a problem?** We say no, and follow only on and off. So rules that keep
-  setting a lamp to 30% and 80% are called fine, though it flickers.
 - **May a home be called fine if openHAB doesn't give its time zone?** We say yes, and take it to be
   Home Assistant's. If it isn't, windows that seem to be apart may overlap.
 
@@ -74,6 +72,10 @@
   own rules order what the other needs in between.
 - Every two of a conflict's rules need windows that overlap. If only a delay carries a clash from one
   window into another, it gets a line under "What couldn't be checked". It can still be part of a loop.
+- If any change of a device triggers a rule that sets its brightness, and another rule sets a different
+  one, both above 0, that gets a line too, whatever their conditions. "Any change" is a trigger on both
+  turning on and turning off. Brightnesses are compared to the nearest percent, and a fan's speed in
+  Home Assistant isn't one.
 - A conflict's step may rely on another rule to switch a device first. That rule isn't named, and is
   taken to run unless its window or a condition that no rule changes plainly stops it.
 - A conflict's trigger that waits for a state to last is taken to fire, even if a rule's timer would

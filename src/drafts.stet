@@ -2,7 +2,9 @@
 import time
 import ./devices { Device, Listing, Service }
 import ./home
-import ./rules { Command, DeviceId, DeviceState, Gap, Order, Part, Rule, State, Trigger }
+import ./rules {
+  Brightness, Command, DeviceId, DeviceState, Gap, Order, Part, Rule, State, Trigger,
+}
 import ./week { DaySecond, Window }
 
 // `members` are the keys of devices or of other groups.
@@ -124,7 +126,14 @@ pub fn Draft.restart_when_triggered(edit self) {
 }
 
 // The order reaches the devices that can be switched, of those whose keys begin with `prefix`.
-pub fn Draft.order(edit self, key: Str, command: Command, scene: Str? = none, prefix: Str = "") {
+pub fn Draft.order(
+  edit self,
+  key: Str,
+  command: Command,
+  brightness: Brightness? = none,
+  scene: Str? = none,
+  prefix: Str = "",
+) {
   targets = @directory.expand(key).filter(id => {
     @directory.listings.get(id) is some(listing)
       and listing.kind is :switchable
@@ -134,8 +143,13 @@ pub fn Draft.order(edit self, key: Str, command: Command, scene: Str? = none, pr
   if targets.is_empty() { return @skip(:action, key) }
   via: Text? = scene else @directory.groups.get(key)?.name
   for device in targets {
-    @rule.orders.push(Order { device, command, delay: @delay, via })
+    @rule.orders.push(Order { device, command, delay: @delay, via, brightness })
   }
+}
+
+// Returns none for 0, which is off. Both services take more than full brightness for full.
+pub fn brightness(percent: F64) -> Brightness? {
+  if percent > 0.0 { percent.round().to_int_clamped(0, 100) } else { none }
 }
 
 // Reads HH:MM or HH:MM:SS.

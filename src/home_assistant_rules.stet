@@ -4,7 +4,7 @@ import json { Node }
 import ./devices { Device }
 import ./drafts { Directory, Draft }
 import ./home_assistant { Definition, Hardware, Snapshot, domain }
-import ./rules { Command, Rule, State }
+import ./rules { Brightness, Command, Rule, State }
 import ./week { Window }
 
 pub fn read(snapshot: Snapshot, devices: [Device]) -> List<Rule> {
@@ -229,7 +229,7 @@ fn read_action(edit draft: Draft, action: Node, snapshot: Snapshot) -> Bool {
   } else if action.at("device_id").has_value() and not action.at("condition").has_value() {
     verb = action.at("type").as_text() else "device"
     if command(verb, action) is some(given) and entity_of_device(action, snapshot) is some(id) {
-      draft.order(id, given)
+      draft.order(id, given, brightness(given, action))
     } else {
       draft.skip(:action, verb)
     }
@@ -277,14 +277,15 @@ fn read_call(edit draft: Draft, service: Str, call: Node, snapshot: Snapshot) {
     or has_other_keys(call.at("data"), target_keys + level_keys + harmless_keys)
   if targets.is_empty() or is_partly_read { draft.skip(:action, service) }
 
+  level = brightness(given, call.at("data"))
   for id in Set.of(targets) {
     if domain(id) == "scene" and service is "scene.turn_on" | "homeassistant.turn_on" {
       apply_scene(edit draft, id, snapshot)
     } else if service_domain == "homeassistant" or service_domain == domain(id) {
-      draft.order(id, given)
+      draft.order(id, given, level)
     } else {
       // A domain's own service passes over whatever else is in a mixed group.
-      draft.order(id, given, prefix: "{service_domain}.")
+      draft.order(id, given, level, prefix: "{service_domain}.")
     }
   }
 }
@@ -329,6 +330,14 @@ fn command(verb: Str, settings: Node) -> Command? {
   }
 }
 
+fn brightness(given: Command, settings: Node) -> Brightness? {
+  if given == :turn(:off) { return none }
+  drafts.brightness(
+    number(settings.at("brightness_pct"))
+      else (try number(settings.at("brightness"))) / 255.0 * 100.0
+  )
+}
+
 fn apply_scene(edit draft: Draft, id: Str, snapshot: Snapshot) {
   scene =
     snapshot.scenes.first_where(each => each.entity_id == id) else return draft.skip(:action, id)
@@ -336,7 +345,8 @@ fn apply_scene(edit draft: Draft, id: Str, snapshot: Snapshot) {
   for member in config.at("entities").as_object() else return draft.skip(:action, id) {
     word = member.value.as_text() else member.value.at("state").as_text() else ""
     if State.from_name(word) is some(state) {
-      draft.order(member.name, :turn(state), scene: scene.name)
+      given = Command.turn(state)
+      draft.order(member.name, given, brightness(given, member.value), scene: scene.name)
     } else {
       draft.skip(:action, member.name)
     }

@@ -203,9 +203,12 @@ pub fn state_of(text: Str) -> State? {
   match text {
     "ON" | "OPEN" => :on
     "OFF" | "CLOSED" => :off
-    else => if (try (try text.split(',').last()).to_float()) > 0.0 { :on } else { :off }
+    else => if (try percent_in(text)) > 0.0 { :on } else { :off }
   }
 }
+
+// The brightness in a state or a command, if it has one.
+pub fn percent_in(text: Str) -> F64? { (try text.split(',').last()).to_float() }
 
 data Point is Json { time: time.UnixMilliseconds, state: Text }
 data Series { points: List<Point> = [] }

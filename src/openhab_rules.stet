@@ -2,7 +2,7 @@
 import ./devices { Device }
 import ./drafts { Directory, Draft }
 import ./openhab { Module, Snapshot }
-import ./rules { Command, Rule, State }
+import ./rules { Rule, State }
 import ./week { Window }
 
 // `clock_shift` is how far the home's clock is ahead of openHAB's.
@@ -136,12 +136,15 @@ fn read_order(edit draft: Draft, action: Module, scene: Str?) {
     return draft.skip(:action, action.module_type)
   }
 
-  given = command(action) else return draft.skip(:action, action.item())
-  draft.order(action.item(), given, scene)
-}
-
-// A scene's editor saves a brightness as a number, and a rule's saves it as text.
-fn command(action: Module) -> Command? {
+  // A scene's editor saves a brightness as a number, and a rule's saves it as text.
   value = action.configuration.at("command")
-  :turn(try openhab.state_of(value.as_text() else value.json()))
+  command = value.as_text() else value.json()
+  state = openhab.state_of(command) else return draft.skip(:action, action.item())
+  brightness = if openhab.percent_in(command) is some(percent) {
+    drafts.brightness(percent)
+  } else {
+    none
+  }
+
+  draft.order(action.item(), :turn(state), brightness, scene)
 }

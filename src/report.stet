@@ -2,6 +2,7 @@
 import printf
 import unicode
 import ./advice { Adviser }
+import ./brightness
 import ./devices { Listing, Service }
 import ./history { History, Sighting }
 import ./home { Home, is_used }
@@ -227,7 +228,8 @@ fn Report.caveats(self) -> List<Text> {
     lines.push("In {wording.rule(rule)}: {listed(parts)}.")
   }
 
-  lines + @carryovers() + @unread_histories() + @unidentified() + @doubtful_pairs()
+  lines += @carryovers() + @brightness_fights()
+  lines + @unread_histories() + @unidentified() + @doubtful_pairs()
 }
 
 fn Report.carryovers(self) -> List<Text> {
@@ -236,6 +238,13 @@ fn Report.carryovers(self) -> List<Text> {
   @search.carryovers.map((rule_ids, contested) => {
     "{@subject(rule_ids)} may clash over {@some_devices(contested)} when a delay runs from one "
       + "rule's time window into another's, though the windows don't overlap."
+  })
+}
+
+fn Report.brightness_fights(self) -> List<Text> {
+  brightness.fights(@home.rules).map((rule_ids, contested) => {
+    "{@subject(rule_ids)} may fight over how bright to make {@some_devices(contested)}, but "
+      + "brightness isn't followed."
   })
 }
 

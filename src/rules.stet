@@ -33,8 +33,16 @@ pub fn Command.outcomes(self) -> List<State> {
   }
 }
 
-// `delay` counts from the start of the rule. `via` is the group or scene that the rule named.
-pub data Order { device: DeviceId, command: Command, delay: Duration = 0s, via: Text? = none }
+// To the nearest percent, since the services count it in different steps.
+pub type Brightness = Int where 0 <= it <= 100
+
+pub data Order {
+  device: DeviceId,
+  command: Command,
+  delay: Duration = 0s,            // from the start of the rule
+  via: Text? = none,               // the group or scene that the rule named
+  brightness: Brightness? = none,  // what it sets, if it turns the device on
+}
 
 pub type Part = definition | trigger | condition | action
 
