@@ -248,6 +248,7 @@ fn run_in_flat(automations: [Automation], rules: [Text], events: [Str] = []) -> 
 
 fn in_flat(scene: fn()) {
   Peers.time_zone = "UTC"
+  Peers.openhab_root = `{"timezone": "UTC"}`
   with_hubs(scene)
 }
 
@@ -854,5 +855,28 @@ test "however a brightness is set, there's a line just if it differs and a rule 
         is_all_clear(run)
       }
     }
+  })
+}
+
+// ## openHAB's time zone
+
+// On one clock, the lamp is turned on by night and off by day.
+fn run_night_and_day() -> CommandResult {
+  run_in_flat(
+    [night_light(`{"condition": "time", "after": "17:00", "before": "09:00"}`)],
+    [flat.rule("Day saver", "motion on", "lamp off", flat.hours("09:00", "17:00"))],
+  )
+}
+
+test "the report says which time zone was assumed, if openHAB's rules need one" {
+  in_flat(() => {
+    expect is_all_clear(run_night_and_day())
+
+    Peers.openhab_root = `{}`
+    expect has_just_a_line(run_night_and_day(), ["openHAB", "UTC", "assumed"])
+    expect is_all_clear(run_in_flat([night_light(at_night)], []))
+
+    Peers.time_zone = "Europe/Berlin"
+    expect has_just_a_line(run_night_and_day(), ["openHAB", "Europe/Berlin", "assumed"])
   })
 }
