@@ -880,3 +880,25 @@ test "the report says which time zone was assumed, if openHAB's rules need one" 
     expect has_just_a_line(run_night_and_day(), ["openHAB", "Europe/Berlin", "assumed"])
   })
 }
+
+test "with no time zone, a home is called fine just if it would be in every zone" {
+  mondays = night_light(`{"condition": "time", "weekday": "mon", "after": "20:00"}`)
+  by_day = day_saver(flat.hours("09:00", "17:00"))
+  (ours, theirs) = each(
+    (mondays, by_day),
+    (mondays, day_saver(flat.days("TUE"))),
+    (goodnight(300), flat.timed_rule("Seven", "07:00", "lamp on")),
+    (mondays, flat.rule("Charge", "away on", "plug on")),
+    (mondays, by_day.replace(`"triggers"`, `"status": {"statusDetail": "DISABLED"}, "triggers"`)),
+  )
+  in_flat(() => {
+    var is_fine_anywhere = true
+    for name in ["UTC", "Asia/Tokyo", "America/Chicago"] {
+      Peers.openhab_root = flat.fill(`{"timezone": "$0"}`, [name])
+      if not is_all_clear(run_in_flat([ours], [theirs])) { is_fine_anywhere = false }
+    }
+
+    Peers.openhab_root = `{}`
+    expect is_all_clear(run_in_flat([ours], [theirs])) == is_fine_anywhere
+  })
+}
