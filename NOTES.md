@@ -4,8 +4,6 @@
 - **Are two devices that mirror each other a loop?** We say no, and call the home fine without reading
   its history. But if one is flicked on and off faster than the other answers, the two changes can
   chase each other forever. Reporting that would flag every such pair.
-- **May a home be called fine if openHAB doesn't give its time zone?** We say yes, and take it to be
-  Home Assistant's. If it isn't, windows that seem to be apart may overlap.
 
 ## What must always hold
 1. Two devices are treated as one only if they share an identifier, never because of their names.
@@ -48,7 +46,8 @@
   taken to prevent a conflict. `queued` is read as `parallel`.
 - A list of days that has anything else in it is a time limit that can't be read.
 - Times are on Home Assistant's clock. openHAB's are moved by today's difference between the two time
-  zones, or not at all if it doesn't give its zone.
+  zones. If it gives no zone, Home Assistant's is assumed, and a line says so if one of its enabled
+  rules has hours, days or a time of day.
 
 ### Problems
 - A chain has at most 6 steps, and no rule orders the same state twice in it.

@@ -3,8 +3,14 @@ import zone { Zone }
 import ./devices { Device }
 import ./rules { DeviceId, Rule }
 
-// The rules' times are on the clock of `zone`.
-pub data Home { devices: List<Device>, rules: List<Rule>, zone: Zone }
+// The rules' times are on the clock of `zone`. If openHAB gave no zone, it's taken to be in that
+// one.
+pub data Home {
+  devices: List<Device>,
+  rules: List<Rule>,
+  zone: Zone,
+  is_openhab_zone_assumed: Bool = false,
+}
 
 // The devices that some rule watches, tests or switches.
 pub fn Home.devices_in_rules(self) -> List<DeviceId> {

@@ -47,7 +47,7 @@ fn read_home(services: Services, now: Moment) -> Home {
   their_zone = theirs.zone else ours.zone
   clock_shift = 1s * (ours.zone.offset_at(now).seconds - their_zone.offset_at(now).seconds)
   rules = home_assistant_rules.read(ours, linked) + openhab_rules.read(theirs, linked, clock_shift)
-  Home { devices: linked, rules, zone: ours.zone }
+  Home { devices: linked, rules, zone: ours.zone, is_openhab_zone_assumed: theirs.zone is none }
 }
 
 // A failure is returned as a value, so that it doesn't cancel the requests for other devices.

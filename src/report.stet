@@ -9,6 +9,7 @@ import ./home { Home, is_used }
 import ./problems { Finding, Problem, Search }
 import ./rules { DeviceId, Rule, RuleId }
 import ./verdict { Entry, Verdict, rests_on }
+import ./week { WeekSecond }
 import ./wording { listed, quoted }
 
 pub data HistoryFailure { service: Service, device: DeviceId, reason: Text }
@@ -228,7 +229,7 @@ fn Report.caveats(self) -> List<Text> {
     lines.push("In {wording.rule(rule)}: {listed(parts)}.")
   }
 
-  lines += @carryovers() + @brightness_fights()
+  lines += @carryovers() + @brightness_fights() + @assumed_zone()
   lines + @unread_histories() + @unidentified() + @doubtful_pairs()
 }
 
@@ -246,6 +247,15 @@ fn Report.brightness_fights(self) -> List<Text> {
     "{@subject(rule_ids)} may fight over how bright to make {@some_devices(contested)}, but "
       + "brightness isn't followed."
   })
+}
+
+fn Report.assumed_zone(self) -> List<Text> {
+  claim if result.is_empty() { guesses_no_zone(@home) }
+
+  is_needed = @home.rules.any(rule => rule.service is :openhab and rule.uses_the_clock())
+  if not (@home.is_openhab_zone_assumed and is_needed) { return [] }
+  name = @home.zone.name() else panic("Home Assistant's zone was found by its name")
+  ["openHAB gave no known time zone, so {name} was assumed for its rules, as in Home Assistant."]
 }
 
 // A service that's down fails for every device, so each service gets one line, with its first
@@ -346,15 +356,29 @@ fn Report.lack_of_comparison(self, pairs: [(DeviceId, DeviceId)]) -> Text {
 
 // ## What an all-clear promises
 
-// Every chain was followed and none clashed, all of every rule and history was read, and the
-// devices that the rules use are linked or have identifiers that tell them apart.
+// Every chain was followed and none clashed, all of every rule and history was read, no time rests
+// on a guess, and the devices that the rules use are linked or have identifiers that tell them
+// apart.
 spec fn has_no_blind_spot(report: Report) -> Bool {
   report.search.tangles.is_empty()
     and report.search.carryovers.is_empty()
     and report.history_failures.is_empty()
     and (every rule in report.home.rules { rule.gaps.is_empty() })
+    and guesses_no_zone(report.home)
     and are_identified(report.home)
     and are_told_apart(report.home)
+}
+
+// openHAB gave its zone, or else its rules are the same at every time of the week.
+spec fn guesses_no_zone(home: Home) -> Bool {
+  opaque
+
+  every rule in home.rules {
+    if home.is_openhab_zone_assumed and rule.service is :openhab {
+      (every second: WeekSecond { rule.window.has(second) })
+        and every trigger in rule.triggers { trigger.cause is :change(_) }
+    }
+  }
 }
 
 // The listing of a device that rules use, if only that service has it.

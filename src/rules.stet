@@ -68,6 +68,13 @@ pub data Rule {
   gaps: List<Gap> = [],
 }
 
+// Whether it has hours, days or a time of day.
+pub fn Rule.uses_the_clock(self) -> Bool {
+  @has_unread_times
+    or @window != week.always()
+    or @triggers.any(trigger => trigger.cause is :clock(_))
+}
+
 // A position in the home's list of rules.
 pub type RuleId = Size
 
