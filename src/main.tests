@@ -902,3 +902,23 @@ test "with no time zone, a home is called fine just if it would be in every zone
     expect is_all_clear(run_in_flat([ours], [theirs])) == is_fine_anywhere
   })
 }
+
+// ## Odd values
+
+test "openHAB's zone may be an offset, and an unknown one counts as none" {
+  in_flat(() => {
+    Peers.openhab_root = `{"timezone": "GMT+01:00"}`
+    expect has_one_conflict(run_night_and_day(), "Possible")
+
+    Peers.openhab_root = `{"timezone": "Nowhere/Land"}`
+    expect has_just_a_line(run_night_and_day(), ["openHAB", "UTC", "assumed"])
+  })
+}
+
+test "a connection that isn't text is ignored" {
+  in_flat(() => {
+    usual = run_night_and_day()
+    Peers.hardware = Peers.hardware.replace(`[["mac"`, `[["zwave", 7], ["mac"`)
+    expect run_command("") == usual and usual.stdout.contains("They share 4 devices.")
+  })
+}
