@@ -922,3 +922,16 @@ test "a connection that isn't text is ignored" {
     expect run_command("") == usual and usual.stdout.contains("They share 4 devices.")
   })
 }
+
+test "no odd value in a zone or beside an identifier costs the report, or the link" {
+  odd = each("7", "123456789012", "1.5", "true", "null", "[]", "[7]", `{"a": 1}`, `""`, `"GMT+é"`)
+  in_flat(() => {
+    _ = run_in_flat([saver()], [flat.rule("Keep lit", "lamp off", "lamp on")])
+    Peers.openhab_root = flat.fill(`{"timezone": $0}`, [odd])
+    connections = flat.fill(`[$0, ["mac", $0], [$0, "x"], ["mac", "x", $0], ["mac"`, [odd])
+    Peers.hardware = Peers.hardware.replace(`[["mac"`, connections)
+    properties = flat.fill(`{"vendor": $0, "nodeId": $0, "macAddress"`, [odd])
+    Peers.things = Peers.things.replace(`{"macAddress"`, properties)
+    expect has_one_loop(run_command(""), "Possible")
+  })
+}

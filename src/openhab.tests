@@ -45,3 +45,17 @@ test "a time zone may be missing, but not unknown" {
   expect fetch(`{}`).zone is none and fetch(`{"timezone": "Europe/Berlin"}`).zone is not none
   expect fetch(`{"timezone": "Mars/Olympus"}`) fails error.Error { .. }
 }
+
+type OffsetMinutes = Int where -18 * 60 <= it <= 18 * 60
+
+test "an offset is read however Java spells it" (minutes: OffsetMinutes) {
+  (prefix, sign) = (each("GMT", "UTC", "UT", ""), if minutes < 0 { "-" } else { "+" })
+  (hours, rest) = (minutes.abs() / 60, (minutes.abs() % 60).zero_pad(2))
+  padded = hours.zero_pad(2)
+  var spellings: List<Text> = ["{padded}:{rest}", "{padded}:{rest}:00", "{padded}{rest}"]
+  if minutes % 60 == 0 { spellings += ["{hours}", padded] }
+  for digits in spellings {
+    zone = fetch("\{\"timezone\": \"{prefix}{sign}{digits}\"\}").zone
+    expect zone.map(each => Int(each.offset_at(Moment.epoch()).seconds)) == minutes * 60
+  }
+}
