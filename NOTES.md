@@ -19,6 +19,7 @@
 ### Devices
 - An identifier is a MAC or Zigbee address, or a maker's name with a serial number. A placeholder
   doesn't count, which is one with no digit but 0, or just one character over and over.
+- A device's connection in Home Assistant, or a thing's property in openHAB, is ignored if it isn't text.
 - A sensor is never linked to something switchable, and each of two devices has to be the other's
   only match. So the halves of a double relay stay apart.
 - Two unlinked devices are listed if rules use both, and they share a name or an identifier, or have
@@ -46,8 +47,8 @@
   taken to prevent a conflict. `queued` is read as `parallel`.
 - A list of days that has anything else in it is a time limit that can't be read.
 - Times are on Home Assistant's clock. openHAB's are moved by today's difference between the two time
-  zones. If it gives no zone, Home Assistant's is assumed, and a line says so if one of its enabled
-  rules has hours, days or a time of day.
+  zones. Its zone may be an offset, such as `GMT+01:00`. If it gives none, or an unknown one, Home
+  Assistant's is assumed, and a line says so if one of its enabled rules has hours, days or a time of day.
 
 ### Problems
 - A chain has at most 6 steps, and no rule orders the same state twice in it.

@@ -47,15 +47,21 @@ pub data Hardware is Json {
   entity_id: Text,
   device_id: Text? = none,
   area_id: Text? = none,
-  connections: List<(Text, Text)> = [],
+  connections: List<Tree> = [],
   manufacturer: Text? = none,
   serial_number: Text? = none,
 }
 
 fn Hardware.identifiers(self) -> List<devices.Identifier> {
-  addresses = @connections.filter_map(((_, value)) => devices.address(value))
+  addresses = @connections.filter_map(connection => address_in(connection))
   serial = devices.serial(@manufacturer else "", @serial_number else "") else return addresses
   addresses + [serial]
+}
+
+// A connection should be a kind and a value, both text, but an integration can put anything there.
+fn address_in(connection: Tree) -> devices.Identifier? {
+  [kind, value] = (try connection.root().as_list()).list() else return none
+  if kind.as_text() is none { none } else { devices.address(try value.as_text()) }
 }
 
 // An enabled automation, or a scene. Only those that were made in Home Assistant's own editors have

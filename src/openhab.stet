@@ -1,11 +1,10 @@
 // openHAB's REST API. Hardware is a Thing, and rules refer to the Items that its channels are
 // linked to.
-import error
 import json { Json, Tree }
 import time
 import tzdata
 import web
-import zone { Zone }
+import zone { Offset, Zone }
 import ./api
 import ./devices { Identifier, Kind, Listing }
 import ./drafts { Group }
@@ -20,7 +19,7 @@ pub fn connect() -> OpenHab {
 }
 
 pub data Thing {
-  properties: Map<Text, Text> = Map(),
+  properties: Map<Text, Tree> = Map(),
   configuration: Tree?,
   channels: List<Channel> = [],
 }
@@ -92,35 +91,53 @@ pub fn Definition.title(self) -> Str {
   if @name.is_blank() { @uid } else { @name }
 }
 
-// Older versions don't say which time zone they're in.
+// Older versions don't say which time zone they're in, and one that isn't known counts as none.
 pub data Snapshot { zone: Zone?, things: List<Thing>, items: List<Item>, rules: List<Definition> }
 
-data Root is Json { timezone: Text? = none }
+data Root is Json { timezone: Tree? }
 
 pub fn OpenHab.snapshot(self) -> Snapshot {
-  zone = api.get<Root>(@client, "/rest/").timezone.map(name => {
-    tzdata.load(name) else fail error.other("its time zone isn't a known one")
-  })
-
+  root = api.get<Root>(@client, "/rest/")
+  name = root.timezone?.root().as_text() else ""
   Snapshot {
-    zone,
+    zone: tzdata.load(name) else fixed_zone(name),
     things: api.get<List<Thing>>(@client, "/rest/things"),
     items: api.get<List<Item>>(@client, "/rest/items"),
     rules: api.get<List<Definition>>(@client, "/rest/rules"),
   }
 }
 
+// Reads one of Java's names for a fixed offset, such as GMT+01:00, UTC-5, +0530 or Z.
+fn fixed_zone(name: Str) -> Zone? {
+  if name is "Z" | "UT" { return Zone.new_utc() }
+  offset = ["GMT", "UTC", "UT"].filter_map(prefix => name.strip_prefix(prefix)).first() else name
+  if not offset.is_ascii() or offset.get(0) is not some('+' | '-') { return none }
+
+  digits = offset[1..]
+  clock = match digits.size {
+    1 | 2 => "{digits.pad_start(2, '0')}:00"
+    4 if not digits.has(':') => "{digits[..2]}:{digits[2..]}"
+    else => digits.pad_start(5, '0')
+  }
+
+  seconds = (try drafts.parse_clock(clock)) * (if offset[0] == '-' { -1 } else { 1 })
+  if seconds.abs() > 18 * 3600 { return none }
+  Zone.from_changes(Offset { seconds, name }, [])
+}
+
+fn Thing.property(self, name: Str) -> Str? { (try @properties.get(name)).root().as_text() }
+
 // Each binding has its own name for an address. Hue's has a dash and a number after it.
 fn Thing.identifiers(self) -> List<Identifier> {
   addresses: List<Str?> = [
-    @properties.get("macAddress"),
-    @properties.get("uniqueId")?.cut('-').0,
+    @property("macAddress"),
+    @property("uniqueId")?.cut('-').0,
     @configuration?.at("macAddress").as_text(),
     @configuration?.at("zigbee_macaddress").as_text(),
   ]
   found = addresses.filter_map(text => devices.address(try text))
-  maker = @properties.get("vendor") else ""
-  found + [devices.serial(maker, @properties.get("serialNumber") else "") else return found]
+  maker = @property("vendor") else ""
+  found + [devices.serial(maker, @property("serialNumber") else "") else return found]
 }
 
 // A Dimmer for a lamp's warmth doesn't turn it on or off.

@@ -41,9 +41,10 @@ test "an address is found under each binding's name for it" {
   expect json.decode<Thing>(thing).identifiers() == [:address("0017880102ab")]
 }
 
-test "a time zone may be missing, but not unknown" {
+test "a time zone that's missing or unknown is none" {
   expect fetch(`{}`).zone is none and fetch(`{"timezone": "Europe/Berlin"}`).zone is not none
-  expect fetch(`{"timezone": "Mars/Olympus"}`) fails error.Error { .. }
+  name = each("Mars/Olympus", "GMT+", "GMT+18:01", "GMT+01:60", "GMT01:00", "GMT+-1", "CET+01:00")
+  expect fetch("\{\"timezone\": \"{name}\"\}").zone is none
 }
 
 type OffsetMinutes = Int where -18 * 60 <= it <= 18 * 60
