@@ -935,3 +935,64 @@ test "no odd value in a zone or beside an identifier costs the report, or the li
     expect has_one_loop(run_command(""), "Possible")
   })
 }
+
+// ## Devices that copy each other
+
+// Home Assistant makes Plug follow Lamp, and openHAB makes Lamp follow Plug.
+fn run_mirrored(events: [Str]) -> CommandResult {
+  run_in_flat(
+    [
+      flat.automation("Plug on", "lamp on", "plug on"),
+      flat.automation("Plug off", "lamp off", "plug off"),
+    ],
+    [flat.rule("Lamp on", "plug on", "lamp on"), flat.rule("Lamp off", "plug off", "lamp off")],
+    events,
+  )
+}
+
+const chase: [Str] = [
+  "lamp on 12:00:00", "lamp off 12:00:01", "plug on 12:00:02", "plug off 12:00:03",
+  "lamp on 12:00:04", "lamp off 12:00:05",
+]
+
+test "mirrored devices are a loop if the history shows them chasing each other" {
+  in_flat(() => {
+    run = run_mirrored(chase)
+    expect run.exit_code == 1 and run.stdout.lines()[1..].join("\n") == """
+      Found 1 loop and 0 conflicts.
+
+      1. Observed loop across both services
+        When "Lamp" turns on, the Home Assistant rule "Plug on" turns "Plug" on.
+        When "Plug" turns on, the openHAB rule "Lamp on" turns "Lamp" on.
+        When "Lamp" turns off, the Home Assistant rule "Plug off" turns "Plug" off.
+        When "Plug" turns off, the openHAB rule "Lamp off" turns "Lamp" off.
+        So after a quick flick, the "on" and the "off" chase each other round.
+        "Lamp" is "Lamp" in openHAB, since both have the address 001788000001.
+        "Plug" is "Plug" in openHAB, since both have the address 001788000002.
+        The history shows every step, starting on 2027-02-28 (UTC):
+          12:00:00 "Lamp" turns on
+          12:00:01 "Lamp" turns off
+          12:00:02 "Plug" turns on
+          12:00:03 "Plug" turns off
+          12:00:04 "Lamp" turns on
+          12:00:05 "Lamp" turns off
+        Suggestion: disable the openHAB rule "Lamp off" ("Lamp off").
+      """
+  })
+}
+
+test "otherwise they're fine, unless one has no history" {
+  in_flat(() => {
+    expect is_all_clear(run_mirrored(chase[..5]))
+    expect is_all_clear(run_mirrored([
+      "lamp on 12:00:00", "plug on 12:00:01", "lamp off 12:05:00", "plug off 12:05:01",
+    ]))
+    for events in [chase[..0], chase[..2]] {
+      expect has_just_a_line(run_mirrored(events), [
+        `"Lamp"`,
+        `"Plug"`,
+        "chase couldn't be ruled out",
+      ])
+    }
+  })
+}
