@@ -1,7 +1,7 @@
 import random
 import zone { Zone }
 import ./devices { Device, Identifier, Listing }
-import ./rules { Cause, DeviceState, Gap }
+import ./rules { Cause, DeviceState, Gap, State }
 import ./shorthand
 import ./timeline { Sample }
 
@@ -163,6 +163,79 @@ test "a home is called fine just if no order ever meets its opposite, whatever t
   overlap = hours.any(hour => first.has(hour) and second.has(hour))
   expect report.is_all_clear() == not collide
   expect report.verdict().reported.size == if collide and overlap { 1 } else { 0 }
+}
+
+// ## Devices that copy each other
+
+// The next device in a ring takes `lag` seconds to copy this one, and its rules may wait first. An
+// inverted device is on while the first is off.
+data Member { lag: Lag, waits: Bool, is_inverted: Bool }
+type Lag = Int where 1 <= it <= 9
+type Ring = List<Member> where 1 <= it.size <= 4
+
+const ring_devices: [DeviceId] = [0, 1, 2, 4]
+
+fn Member.wait(self) -> Int {
+  if @waits { 30 } else { 0 }
+}
+
+fn ring_rules(ring: Ring) -> List<Rule> {
+  var lines = List<Text>()
+  for is_on in [true, false] {
+    for at, member in ring {
+      (cause, order) = (ring_word(ring, at, is_on), ring_word(ring, (at + 1) % ring.size, is_on))
+      lines.push("{cause} -> {member.wait()}s {order}")
+    }
+  }
+
+  shorthand.parse(lines.map(line => line[..]))
+}
+
+fn is_in_step(ring: Ring, at: Int) -> Bool { at == 0 or not ring[at].is_inverted }
+
+fn ring_word(ring: Ring, at: Int, is_on: Bool) -> Text {
+  "{Char(u8('a' + ring_devices[at]))}{if is_on == is_in_step(ring, at) { "+" } else { "-" }}"
+}
+
+// Switches the first device on, and off again after `flick`. Returns each device's samples, and
+// whether orders were still under way after 40 changes.
+fn flick_ring(ring: Ring, flick: Duration) -> (List<List<Sample>>, Bool) {
+  start = Moment.epoch() + 1h
+  var samples = List.filled_by(ring.size, at => {
+    List.filled(1, Sample {
+      at: Moment.epoch(),
+      state: if is_in_step(ring, at) { :off } else { :on },
+    })
+  })
+
+  var orders: List<(Moment, Int, Bool)> = [(start, 0, true), (start + flick, 0, false)]
+  while not orders.is_empty() and samples.sum(each => each.size) < 40 {
+    (now, at, is_on) = orders.remove(0)
+    state: State = if is_on == is_in_step(ring, at) { :on } else { :off }
+    if samples[at].last()?.state == state { continue }
+    samples[at].push(Sample { at: now, state })
+    orders.push((now + 1s * (ring[at].lag + ring[at].wait()), (at + 1) % ring.size, is_on))
+    orders.sort()
+  }
+
+  (samples, not orders.is_empty())
+}
+
+test "a ring of copies is one observed loop if a flick never settles, and is fine if it does" (
+  ring: Ring,
+  seconds: u8,
+) {
+  (samples, never_settles) = flick_ring(ring, 1s * (seconds % 64) + 500ms)
+  var report = report_on([])
+  report.home.rules = ring_rules(ring)
+  report.search = problems.search(report.home.rules)
+  for at, of_device in samples {
+    expect not report.is_all_clear() and report.verdict().reported.is_empty()
+    report.history.record(ring_devices[at], of_device)
+  }
+
+  expect report.printed().contains("1 loop and 0 conflicts.\n\n1. Observed loop") == never_settles
+  expect report.is_all_clear() == not never_settles
 }
 
 // ## Devices that have no identifier
