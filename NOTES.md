@@ -1,9 +1,9 @@
 # Notes
 
 ## Open questions
-- **Are two devices that mirror each other a loop?** We say no, and call the home fine without reading
-  its history. But if one is flicked on and off faster than the other answers, the two changes can
-  chase each other forever. Reporting that would flag every such pair.
+- **Is a chase a loop if its own rules would soon stop it?** We say no, even if the history shows one
+  round of each change, since a loop's rules have to be enough to keep it going (rule 3). Such devices
+  get no line when they have no history either. "Chases" below says which these are.
 
 ## What must always hold
 1. Two devices are treated as one only if they share an identifier, never because of their names.
@@ -56,8 +56,8 @@
   rules that share a device with them, directly or through other rules. A line names those rules,
   busiest first, and says how far the search got. If nothing was found, the exit code is still 0.
 - A loop's rules have to be able to go round forever by themselves, really changing a device at each
-  step, and their windows have to allow two laps. So two devices that only mirror each other aren't
-  one. A slow loop, with delays, is still a loop.
+  step, and their windows have to allow two laps. Devices that only copy each other are a chase
+  instead. A slow loop, with delays, is still a loop.
 - A loop may be started by one device changing, or by it changing and changing straight back. One that
   takes more to start, or that has several laps under way at once, may be missed with no warning.
 - Other rules aren't taken to stop a loop, and nor is an order that takes longer than two laps, or
@@ -89,6 +89,19 @@
 - Problems within one service are reported too. Observed ones come first, and then those across both.
 - The suggested rule is the one in the most problems, then the one with the fewest orders, and then
   the latest in the chain. It's never one that only switches a loop's device back.
+
+### Chases
+- A chase goes round up to 6 devices, whose rules pass on both the "on" and the "off" by the same route.
+  A copy may be the other way up, but not a toggle. One device is enough, as when a rule orders a group
+  that its own trigger is in.
+- It's never a possible loop. It's an observed one if the history shows both changes going all the way
+  round, each from any of the devices, and each round begins before the other ends. If one of the
+  devices has no history, a line says that a chase couldn't be ruled out.
+- A chase isn't told if its devices are all in chases that are, and those round more devices go first.
+- A lap is taken to last at most its delays and 10 seconds a step, for the quicker of the two changes.
+  Rules can't keep a chase going if their windows don't allow two laps, if the slower change's delays
+  are longer than two laps, if one is in `single` mode and busy for more than a lap, or if they upset
+  one of their own conditions and don't put it right within two laps.
 
 ### History
 - A step is a device changing state, since openHAB doesn't record when a rule ran. Someone who flicks

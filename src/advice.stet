@@ -38,6 +38,7 @@ pub fn Adviser.weakest_link(self, problem: Problem, told: Finding) -> Step {
 pub spec fn is_link(step: Step, finding: Finding) -> Bool {
   match finding {
     :cycle(lap) => lap.chain.steps.has(step)
+    :chase(chase) => chase.first.steps.has(step) or chase.second.steps.has(step)
     :conflict(conflict) => conflict.first.steps.has(step) or conflict.second.steps.has(step)
   }
 }

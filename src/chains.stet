@@ -33,7 +33,38 @@ pub spec fn can_begin_at(start: Int, cause: Cause, steps: [Step]) -> Bool {
     and every at, step in steps { rules.may_run(step, start, duration_of(steps[..at])) }
 }
 
+pub spec fn comes_back(chain: Chain) -> Bool {
+  chain.steps.last() is some(last) and chain.cause == :change(last.effect)
+}
+
 pub fn Chain.last(self) -> read Step { @steps.last() else panic("a chain has a step") }
+
+// A chain that has no steps yet.
+fn Chain.new(cause: Cause) -> Chain {
+  window = match cause {
+    :change(_) => week.always()
+    :clock(second) => week.daily_at(second)
+  }
+
+  Chain { cause, steps: [], delay: 0s, window, assumes: [] }
+}
+
+// No rule orders the same state twice in a chain.
+fn Chain.would_repeat(self, step: Step) -> Bool {
+  @steps.any(
+    earlier => earlier.rule_id == step.rule_id and earlier.effect.state == step.effect.state
+  )
+}
+
+// Returns none if the step's window is closed by then.
+fn Chain.then(self, step: Step) -> Chain? {
+  proved require step.trigger.cause == event(@cause, @steps, @steps.size)
+  claim if result is some(longer) { longer.cause == @cause and longer.steps == @steps + [step] }
+
+  window = @window.overlap(step.window_for_cause(@delay))
+  if window.is_empty() { return none }
+  Chain { ..copy self, steps: @steps + [step], window, delay: @delay + step.delay }
+}
 
 // Every step of some rules, by what sets it off and by the change that it makes.
 pub type Wiring { by_cause: Map<Cause, List<Step>>, by_effect: Map<DeviceState, List<Step>> }
@@ -70,13 +101,7 @@ pub fn Wiring.chains_from(self, cause: Cause, max_steps: Int, edit budget: Budge
     every chain in result { chain.cause == cause and not chain.steps.is_empty() }
   }
 
-  window = match cause {
-    :change(_) => week.always()
-    :clock(second) => week.daily_at(second)
-  }
-
-  start = Chain { cause, steps: [], delay: 0s, window, assumes: [] }
-  var chains = @longer(start, cause, edit budget), next = 0
+  var chains = @longer(Chain(cause), cause, edit budget), next = 0
   while next < chains.size and chains[next].steps.size < max_steps {
     change = Cause.change(chains[next].last().effect)
     if not chains[next].steps.any(step => step.trigger.cause == change) {
@@ -97,11 +122,7 @@ fn Wiring.longer(self, chain: Chain, cause: Cause, edit budget: Budget) -> List<
 
   var chains = List<Chain>()
   for step in @steps_from(cause) {
-    is_repeat = chain.steps.any(earlier => {
-      earlier.rule_id == step.rule_id and earlier.effect.state == step.effect.state
-    })
-
-    if is_repeat { continue }
+    if chain.would_repeat(step) { continue }
 
     budget.spend()
     if @followed_by(chain, step, edit budget) is some(longer) { chains.push(longer) }
@@ -118,16 +139,7 @@ fn Wiring.followed_by(self, chain: Chain, step: Step, edit budget: Budget) -> Ch
     longer.cause == chain.cause and longer.steps.size == chain.steps.size + 1
   }
 
-  window = chain.window.overlap(step.window_for_cause(chain.delay))
-  if window.is_empty() { return none }
-
-  var longer = Chain {
-    ..copy chain,
-    steps: chain.steps + [step],
-    window,
-    delay: chain.delay + step.delay,
-  }
-
+  var longer = try chain.then(step)
   for need in step.rule.needs {
     if last_known(longer.steps, :triggered, need.device) is some(known) {
       runs_at = chain.delay + step.trigger.hold
@@ -144,6 +156,36 @@ fn Wiring.followed_by(self, chain: Chain, step: Step, edit budget: Budget) -> Ch
   longer.needs_lap_before = chain.cause == :change(step.effect)
     and @may_be(longer, before, known, longer.delay, edit budget, lap: :next)
   if longer.needs_lap_before { longer } else { none }
+}
+
+// Returns the chains that go from `cause` round `length` devices and back to it. They take no
+// account of the devices' states, since another chain may be switching those back.
+pub fn Wiring.rings_from(self, cause: Cause, length: Int, edit budget: Budget) -> List<Chain> {
+  claim if succeeds {
+    every ring in result { comes_back(ring) }
+  }
+
+  var rings = List<Chain>(), pending: List<(Chain, Cause)> = [(Chain(cause), cause)]
+  while pending.pop() is some((chain, latest)) {
+    invariant every (each, end) in pending {
+      each.cause == cause and end == event(cause, each.steps, each.steps.size)
+    }
+
+    for step in @steps_from(latest) {
+      if chain.would_repeat(step) { continue }
+
+      budget.spend()
+      if chain.steps.any(earlier => earlier.effect.device == step.effect.device) { continue }
+      change = Cause.change(step.effect)
+      if chain.steps.size + 1 < length {
+        pending.push((chain.then(step) else continue, change))
+      } else if change == cause {
+        rings.push(chain.then(step) else continue)
+      }
+    }
+  }
+
+  rings
 }
 
 // How far a chain's last rule has got.

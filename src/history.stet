@@ -2,15 +2,13 @@
 import time
 import zone { Zone }
 import ./chains { Chain }
+import ./chases { Chase }
 import ./conflicts { Conflict }
 import ./laps { Lap }
 import ./problems { Finding, Problem }
-import ./rules { Cause, DeviceId, DeviceState, State, Step }
+import ./rules { Cause, DeviceId, DeviceState, State, Step, slack }
 import ./timeline { Sample, Timeline }
 import ./week { DaySecond, WeekSecond }
-
-// How far a step may be from when its rule says, allowing for slow radios and clouds.
-const slack = 10s
 
 pub type History {
   zone: Zone,
@@ -129,7 +127,15 @@ pub spec fn shows(history: History, seen: Sighting) -> Bool {
     :conflict(conflict) => has_run(history, conflict.first.cause, conflict.steps(), seen.times)
     :cycle(lap) =>
       has_run(history, lap.chain.cause, lap.steps, seen.times) and goes_back(lap, seen.times)
+    :chase(chase) =>
+      have_both_run(history, chase.first, chase.second, seen.times) and overlap(chase, seen.times)
   }
+}
+
+// Each of a chase's two rounds begins before the other ends.
+spec fn overlap(chase: Chase, times: [Moment]) -> Bool {
+  split = chase.first.steps.size + 1
+  split < times.size and times[0] < times[times.size - 1] and times[split] < times[split - 1]
 }
 
 // The device that a loop is seen from is switched back between the cause and the last step.
@@ -213,12 +219,32 @@ fn History.latest(self, finding: Finding) -> List<Moment>? {
     :cycle(lap) => @runs(lap.chain.cause, lap.steps).last_where(run => {
       lap.window.has(@week_second(run[0])) and is_switched_back(lap, run)
     })
+    // Rounds that don't overlap when they're read as quick may still do so when they're read as
+    // slow.
+    :chase(chase) => @latest_chase(chase, :quick) else @latest_chase(chase, :slow)
     :conflict(conflict) if conflict.lag != 0s => @latest_collision(conflict)
     :conflict(conflict) => @runs(conflict.first.cause, conflict.steps()).last_where(run => {
       start = @week_second(run[0])
       conflict.first.window.has(start) and conflict.second.window.has(start)
     })
   }
+}
+
+fn History.latest_chase(self, chase: Chase, pace: Pace) -> List<Moment>? {
+  claim if result is some(times) {
+    have_both_run(self, chase.first, chase.second, times) and overlap(chase, times)
+  }
+
+  others = @runs_of(chase.second, pace)
+  for _, one in reverse @runs_of(chase.first, pace) {
+    // Of the rounds that begin before this one ends, the last to begin is the last to end.
+    ends_at = one[one.size - 1]
+    other = others[..others.partition_point(run => run[0] < ends_at)].last() else continue
+    is_overlapping = other[0] < ends_at and one[0] < other[other.size - 1]
+    if is_overlapping and are_separate(chase.first, one, chase.second, other) { return one + other }
+  }
+
+  none
 }
 
 // On a night when the clocks change, the two times may be further apart than usual, or closer.
@@ -253,10 +279,10 @@ fn are_separate(first: Chain, one: [Moment], second: Chain, other: [Moment]) -> 
 }
 
 // The runs of a chain that begin at a time when all of its rules could run, oldest first.
-fn History.runs_of(self, chain: Chain) -> List<List<Moment>> {
+fn History.runs_of(self, chain: Chain, pace: Pace = :quick) -> List<List<Moment>> {
   claim every run in result { has_run(self, chain.cause, chain.steps, run) }
 
-  @runs(chain.cause, chain.steps).filter(run => chain.window.has(@week_second(run[0])))
+  @runs(chain.cause, chain.steps, pace).filter(run => chain.window.has(@week_second(run[0])))
 }
 
 // A lap ends by repeating the change that began it, so the step that undoes that has to come first.
@@ -268,9 +294,12 @@ fn is_switched_back(lap: Lap, run: [Moment]) -> Bool {
   run[0] < run[undoing + 1] < run[lap.steps.size]
 }
 
+// Whether a step is matched with the first change that could be its own, or with the last.
+type Pace = quick | slow
+
 // For each occurrence of `cause` that all the steps followed, returns its time and theirs. Each
 // step is set off by `cause` or by an earlier step.
-fn History.runs(self, cause: Cause, steps: [Step]) -> List<List<Moment>> {
+fn History.runs(self, cause: Cause, steps: [Step], pace: Pace = :quick) -> List<List<Moment>> {
   claim every run in result { has_run(self, cause, steps, run) }
 
   // Going backwards, keep just the times of each event from which the rest can follow.
@@ -285,16 +314,17 @@ fn History.runs(self, cause: Cause, steps: [Step]) -> List<List<Moment>> {
       usable[from].filter(start => @first_after(start, step, usable[at + 1]) is not none)
   }
 
-  usable[0].filter_map(start => @run_from(start, cause, steps, usable))
+  usable[0].filter_map(start => @run_from(start, cause, steps, usable, pace))
 }
 
-// Takes the first of each event's usable times that will do.
+// Takes one of each event's usable times that will do.
 fn History.run_from(
   self,
   start: Moment,
   cause: Cause,
   steps: [Step],
   usable: [List<Moment>],
+  pace: Pace,
 ) -> List<Moment>? {
   proved require @times_of(cause).has(start)
   proved require every at, times in usable {
@@ -308,7 +338,14 @@ fn History.run_from(
     invariant has_run(self, cause, steps[..at], run)
 
     caused_at = run[source(cause, steps, at)]
-    times = usable[at + 1]
+    times = match pace {
+      :quick => usable[at + 1][..]
+      :slow => {
+        too_late = usable[at + 1].partition_point(each => each <= caused_at + step.delay + slack)
+        usable[at + 1][..too_late].last_items(1)
+      }
+    }
+
     var time = try @first_after(caused_at, step, times)
 
     // Two steps may make the same change, and each needs an occurrence of its own.

@@ -271,3 +271,46 @@ test "a moment's place in the week is by the home's clock" {
   moment = time.parse(utc) else panic("a valid time")
   expect history.week_second(moment) == (day * 24 + hour) * 3600 + 7
 }
+
+// ## Chases
+
+const mirrored: [Str] = ["a+ -> b+", "b+ -> a+", "a- -> b-", "b- -> a-"]
+
+fn chase_seen(events: Str) -> List<Int>? {
+  chase = problems.search(shorthand.parse(mirrored)).chases[0]
+  (try history_of(events).sighting(chase)).times.map(at => (at - monday).seconds())
+}
+
+test chase_seen {
+  "a+0 a-1 b+2 b-3 a+4 a-5"                 => [0, 2, 4, 1, 3, 5]
+  "b-0 b+1 a-2 a+3 b-4 b+5"                 => [1, 3, 5, 0, 2, 4]
+  "a+0 b-1 b+2 a-3 a+4 b-5"                 => [0, 2, 4, 1, 3, 5]
+  "a+0 a-1 b+2 b-3 a+4 a-13"                => [0, 2, 4, 1, 3, 13]
+  "b+21 b-25 a+29 b+31 b-31 b+34 a-40 b-43" => [21, 29, 34, 31, 40, 43]
+  "a+0 a-1 b+2 b-3 a+4 a-14"                => none
+  "a+0 b+1 a-2 a+3 a-100 b-101 a+102 a-103" => none
+}
+
+// When each round of a change, from either device to the other and back, could begin and end.
+fn rounds(events: [(Text, Int)], sign: Str) -> List<(Int, Int)> {
+  events.filter(((change, _)) => change.ends_with(sign)).flat_map(((change, start)) => {
+    following(events, "{if change[0] == 'a' { "b" } else { "a" }}{sign}", start)
+      .flat_map(middle => following(events, change, middle))
+      .map(end => (start, end))
+  })
+}
+
+test "a chase is observed just when an on and an off both go round, at overlapping times" (
+  seed: u64,
+) {
+  var rng = random.new(seed)
+  for _ in 0..20 {
+    events = events_of(List.filled_by(12, _ => (rng.below(2) == 0, Gap(rng.below(7)))))
+    expected = rounds(events, "+").any(on => {
+      rounds(events, "-").any(off => on.0 < off.1 and off.0 < on.1)
+    })
+
+    words = events.map(((change, at)) => "{change}{at}").join(" ")
+    expect (words, chase_seen(words) is not none) == (words, expected)
+  }
+}

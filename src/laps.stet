@@ -1,7 +1,7 @@
 // Finds what a chain that comes back to its cause needs in order to keep going. Its devices have to
 // be switched back and its conditions have to hold again, and so do those of the steps that see to
 // it.
-import ./chains { Budget, Chain, Wiring }
+import ./chains { Budget, Chain, Wiring, comes_back }
 import ./rehearsal
 import ./rules { Cause, DeviceState, RuleId, Step }
 import ./week { WeekSecond, Window }
@@ -37,10 +37,6 @@ pub type Lap {
   claim any start: WeekSecond {
     @window.has(start) and @window.has(week.later(start, @chain.delay.micros().ceil_div(1_000_000)))
   }
-
-spec fn comes_back(chain: Chain) -> Bool {
-  chain.steps.last() is some(last) and chain.cause == :change(last.effect)
-}
 
 spec fn brings_about(steps: [Step], change: DeviceState) -> Bool {
   opaque

@@ -67,7 +67,7 @@ fn Services.history(self, service: Service, key: Str, from: Moment, to: Moment) 
 // The problems are worth reporting without a history, so a failure here only goes in the report.
 fn add_history(edit report: Report, services: Services, now: Moment) {
   from = now - report.history_length
-  findings = report.search.problems.flat_map(problem => problem.findings)
+  findings = (report.search.problems + report.search.chases).flat_map(problem => problem.findings)
   for event in Set.of(findings.flat_map(finding => finding.events())) {
     if event is :clock(second) { report.history.record_clock(second, from, now) }
   }

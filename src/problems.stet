@@ -1,5 +1,6 @@
 // Searches a home's rules for loops and conflicts.
 import ./chains { Budget, Chain, TooManyChains, Wiring }
+import ./chases { Chase }
 import ./clusters
 import ./conflicts { Clash, Conflict }
 import ./laps { Lap }
@@ -14,11 +15,12 @@ const allowance = 2_000_000
 // Finding what the loops need gets about as long again, but counts its work in smaller units.
 const lap_work_ratio = 4
 
-pub type Finding = cycle(Lap) | conflict(Conflict)
+pub type Finding = cycle(Lap) | chase(Chase) | conflict(Conflict)
 
 pub fn Finding.cause(self) -> Cause {
   match self {
     :cycle(lap) => lap.chain.cause
+    :chase(chase) => chase.first.cause
     :conflict(conflict) => conflict.first.cause
   }
 }
@@ -26,6 +28,7 @@ pub fn Finding.cause(self) -> Cause {
 pub fn Finding.steps(self) -> List<Step> {
   match self {
     :cycle(lap) => lap.steps
+    :chase(chase) => chase.steps()
     :conflict(conflict) => conflict.steps()
   }
 }
@@ -40,18 +43,22 @@ pub fn Finding.links(self) -> List<Step> {
 fn Finding.length(self) -> Size {
   match self {
     :cycle(lap) => lap.chain.steps.size
+    :chase(chase) => chase.first.steps.size
     :conflict(conflict) => max(conflict.first.steps.size, conflict.second.steps.size)
   }
 }
 
 // All that happens in it: each cause, followed by the changes that it leads to.
 pub fn Finding.events(self) -> List<Cause> {
-  if self is :conflict(conflict) and conflict.lag != 0s {
-    return events_of(conflict.first.cause, conflict.first.steps)
-      + events_of(conflict.second.cause, conflict.second.steps)
+  match self {
+    :chase(chase) => events_of_both(chase.first, chase.second)
+    :conflict(conflict) if conflict.lag != 0s => events_of_both(conflict.first, conflict.second)
+    :cycle(_) | :conflict(_) => events_of(@cause(), @steps())
   }
+}
 
-  events_of(@cause(), @steps())
+fn events_of_both(first: Chain, second: Chain) -> List<Cause> {
+  events_of(first.cause, first.steps) + events_of(second.cause, second.steps)
 }
 
 fn events_of(cause: Cause, steps: [Step]) -> List<Cause> {
@@ -60,6 +67,10 @@ fn events_of(cause: Cause, steps: [Step]) -> List<Cause> {
 
 // The devices whose changes make up the finding, each once.
 pub fn Finding.devices(self) -> List<DeviceId> {
+  claim every event in @events() {
+    if event is :change(change) { result.has(change.device) }
+  }
+
   var involved = List<DeviceId>()
   for event in @events() {
     if event is :change(change) { involved.push_unique(change.device) }
@@ -77,7 +88,10 @@ pub fn Finding.tested_devices(self) -> List<DeviceId> {
 // a loop has one for each step that it could begin with. A tangle has very many, so they're shared.
 pub data Problem { rule_ids: List<RuleId>, findings: List<Frozen<Finding>> }
 
-pub fn Problem.is_loop(self) -> Bool { @findings[0] is :cycle(_) }
+pub fn Problem.is_loop(self) -> Bool { @findings[0] is not :conflict(_) }
+
+// The devices of all its findings.
+pub fn Problem.devices(self) -> Set<DeviceId> { Set.of(@findings.flat_map(each => each.devices())) }
 
 pub fn Problem.is_within(self, rule_ids: [RuleId]) -> Bool { @rule_ids.all(id => rule_ids.has(id)) }
 
@@ -88,8 +102,14 @@ pub data Tangle { rule_ids: List<RuleId>, max_steps: Int }
 // Rules that clash only as a delay carries an order from one window into another, and over what.
 pub type Carryovers = Map<List<RuleId>, Set<DeviceId>>
 
-// Loops come before conflicts.
-pub data Search { problems: List<Problem>, carryovers: Carryovers, tangles: List<Tangle> }
+// In `problems`, loops come before conflicts. `chases` are only problems if the history shows them,
+// and those that go round the most devices come first.
+pub data Search {
+  problems: List<Problem>,
+  chases: List<Problem>,
+  carryovers: Carryovers,
+  tangles: List<Tangle>,
+}
 
 // Each cluster has its own allowance, and is searched one step deeper at a time, so that a tangle
 // can hide only its own longer chains. If the work runs out, all that was found is kept.
@@ -98,16 +118,21 @@ pub fn search(home_rules: [Rule], work: Int = allowance) -> Search {
 
   var found = Found {}, tangles = List<Tangle>()
   for steps in clusters.of(home_rules) {
-    wiring = Wiring(steps)
+    (wiring, copying) = (Wiring(steps), chases.copying(steps))
     for length in 1..=longest_chain {
-      found.add_chains(wiring, length, work) catch TooManyChains {} {
+      found.add_chains(wiring, copying, length, work) catch TooManyChains {} {
         tangles.push(Tangle { rule_ids: busiest_first(steps), max_steps: length - 1 })
         break
       }
     }
   }
 
-  Search { problems: in_order(found.problems(), home_rules), carryovers: found.carryovers, tangles }
+  Search {
+    problems: in_order(found.problems(), home_rules),
+    chases: as_problems(found.chases).sorted_by(problem => -problem.findings[0].length()),
+    carryovers: found.carryovers,
+    tangles,
+  }
 }
 
 fn busiest_first(steps: [Step]) -> List<RuleId> {
@@ -134,10 +159,16 @@ fn in_order(take problems: List<Problem>, home_rules: [Rule]) -> List<Problem> {
 }
 
 type ByRules = Map<List<RuleId>, List<Frozen<Finding>>>
-data Found { loops: ByRules = Map(), conflicts: ByRules = Map(), carryovers: Carryovers = Map() }
+
+data Found {
+  loops: ByRules = Map(),
+  chases: ByRules = Map(),
+  conflicts: ByRules = Map(),
+  carryovers: Carryovers = Map(),
+}
 
 // Adds the findings whose longest chain has `length` steps.
-fn Found.add_chains(edit self, wiring: Wiring, length: Int, work: Int) {
+fn Found.add_chains(edit self, wiring: Wiring, copying: Wiring, length: Int, work: Int) {
   var budget = Budget { left: work }, lap_budget = Budget { left: work * lap_work_ratio }
   var timed = List<Chain>()
   for cause in wiring.causes() {
@@ -152,6 +183,10 @@ fn Found.add_chains(edit self, wiring: Wiring, length: Int, work: Int) {
   }
 
   @add_clashes(conflicts.across_times(timed, edit budget), length)
+
+  // Chases get an allowance of their own, so as to take none from the rest.
+  budget.left = work
+  for chase in chases.around(copying, length, edit budget) { file(:chase(chase), edit @chases) }
 }
 
 fn Found.add_clashes(edit self, take clashes: List<Clash>, length: Int) {
@@ -171,13 +206,15 @@ fn file(take finding: Finding, edit by_rules: ByRules) {
   by_rules.get_or_insert(rule_ids, []).push(Frozen.of(finding))
 }
 
+fn as_problems(by_rules: ByRules) -> List<Problem> {
+  by_rules.map((rule_ids, findings) => Problem { rule_ids, findings })
+}
+
 // A loop keeps undoing its own orders, which isn't worth reporting separately. Which of its helpers
 // are named isn't known until the history is, so conflicts with those are left to the verdict.
 fn Found.problems(self) -> List<Problem> {
-  loops = @loops.map((rule_ids, findings) => Problem { rule_ids, findings })
+  loops = as_problems(@loops)
   chains = Set.of(loops.flat_map(each => each.findings.map(lap => rules.ids_in(lap.links()))))
-  loops + @conflicts.filter_map((rule_ids, findings) => {
-    problem = Problem { rule_ids, findings }
-    if chains.any(chain => problem.is_within(chain)) { none } else { problem }
-  })
+  loops
+    + as_problems(@conflicts).filter(problem => not chains.any(chain => problem.is_within(chain)))
 }

@@ -22,7 +22,7 @@ pub data Report {
   history_failures: List<HistoryFailure> = [],
 }
 
-pub fn Report.verdict(self) -> Verdict { Verdict(@search.problems, @history) }
+pub fn Report.verdict(self) -> Verdict { Verdict(@search, @history) }
 
 pub fn Report.text(self, verdict: Verdict) -> Text {
   proved require every entry in verdict.reported { rests_on(entry, @history) }
@@ -117,9 +117,8 @@ fn Report.explanation(self, number: Int, entry: Entry, adviser: Adviser) -> Text
   lines.push(@consequence(finding))
   lines += finding.devices().filter_map(id => @link_sentence(id))
 
-  others = Set.of(problem.findings.flat_map(each => each.devices()))
-    .difference(Set.of(finding.devices()))
-    .map(id => wording.device(@home, id))
+  others =
+    problem.devices().difference(Set.of(finding.devices())).map(id => wording.device(@home, id))
   if not others.is_empty() {
     lines.push("The same rules do this with {wording.some_of(others)} too.")
   }
@@ -130,6 +129,10 @@ fn Report.explanation(self, number: Int, entry: Entry, adviser: Adviser) -> Text
 }
 
 fn Report.consequence(self, finding: Finding) -> Text {
+  if finding is :chase(_) {
+    return `So after a quick flick, the "on" and the "off" chase each other round.`
+  }
+
   :conflict(conflict) = finding else return "That starts the same chain again."
   device = wording.device(@home, conflict.device())
   if conflict.is_race() {
@@ -159,7 +162,7 @@ fn Report.evidence(self, seen: Sighting) -> Text {
     .map(
       ((moment, cause)) => "{@home.zone.format("%H:%M:%S", moment)} {wording.cause(@home, cause)}"
     )
-  day = @home.zone.format("%Y-%m-%d (%Z)", seen.times[0])
+  day = @home.zone.format("%Y-%m-%d (%Z)", seen.times.min() else panic("a sighting has a cause"))
   "The history shows every step, starting on {day}:\n    {events.join("\n    ")}"
 }
 
@@ -229,8 +232,34 @@ fn Report.caveats(self) -> List<Text> {
     lines.push("In {wording.rule(rule)}: {listed(parts)}.")
   }
 
-  lines += @carryovers() + @brightness_fights() + @assumed_zone()
+  lines += @unrecorded_chases() + @carryovers() + @brightness_fights() + @assumed_zone()
   lines + @unread_histories() + @unidentified() + @doubtful_pairs()
+}
+
+// Many sets of rules may join the same devices, so each line has a device that no earlier one has.
+fn Report.unrecorded_chases(self) -> List<Text> {
+  claim if result.is_empty() { records_every_chase(self) }
+
+  var lines = List<Text>(), named = Set<DeviceId>()
+  for done, problem in @search.chases {
+    invariant if lines.is_empty() {
+      named.is_empty()
+        and every earlier in @search.chases[..done] { is_recorded(earlier, @history) }
+    }
+
+    devices = problem.devices()
+    unrecorded = devices.keys().filter(id => not @history.covers(id))
+    if unrecorded.all(id => named.has(id)) { continue }
+
+    named.extend(unrecorded)
+    whom = if devices.size == 1 { "itself" } else { "each other" }
+    lines.push(
+      "A chase couldn't be ruled out, since rules make {@some_devices(devices)} copy {whom}, and no "
+        + "history could be found for {@some_devices(Set.of(unrecorded))}."
+    )
+  }
+
+  lines
 }
 
 fn Report.carryovers(self) -> List<Text> {
@@ -363,10 +392,25 @@ spec fn has_no_blind_spot(report: Report) -> Bool {
   report.search.tangles.is_empty()
     and report.search.carryovers.is_empty()
     and report.history_failures.is_empty()
+    and records_every_chase(report)
     and (every rule in report.home.rules { rule.gaps.is_empty() })
     and guesses_no_zone(report.home)
     and are_identified(report.home)
     and are_told_apart(report.home)
+}
+
+spec fn records_every_chase(report: Report) -> Bool {
+  opaque
+
+  every problem in report.search.chases { is_recorded(problem, report.history) }
+}
+
+spec fn is_recorded(problem: Problem, recent: History) -> Bool {
+  every finding in problem.findings {
+    every event in finding.events() {
+      if event is :change(change) { recent.covers(change.device) }
+    }
+  }
 }
 
 // openHAB gave its zone, or else its rules are the same at every time of the week.

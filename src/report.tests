@@ -238,6 +238,17 @@ test "a ring of copies is one observed loop if a flick never settles, and is fin
   expect report.is_all_clear() == not never_settles
 }
 
+test "devices that copy each other are told once, however many rules do the copying" {
+  mirrored: [Str] = ["a+ -> b+", "b+ -> a+", "a- -> b-", "b- -> a-"]
+  var report = report_on(mirrored + mirrored + ["a+ -> a+", "a- -> a-"])
+  expect report.printed().count("A chase couldn't be ruled out") == 1
+
+  ring: Ring = List.filled(2, Member { lag: 2, waits: false, is_inverted: false })
+  for device, samples in flick_ring(ring, 1s).0 { report.history.record(device, samples) }
+  expect report.printed().contains("Found 1 loop and 0 conflicts.")
+  expect report.printed().count("  When ") == 4
+}
+
 // ## Devices that have no identifier
 
 test "unlinked devices with no identifier are named, if both services' rules use unlinked ones" {

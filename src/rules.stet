@@ -78,6 +78,9 @@ pub fn Rule.uses_the_clock(self) -> Bool {
 // A position in the home's list of rules.
 pub type RuleId = Size
 
+// How far a step may be from when its rule says, allowing for slow radios and clouds.
+pub const slack = 10s
+
 // One way in which a rule turns a cause into a change: one of its triggers, with one of its orders.
 pub type Step {
   pub readonly rule_id: RuleId,

@@ -1,16 +1,23 @@
 // Decides which of the problems that the search found are reported, once the history is known.
 import ./history { History, Sighting }
-import ./problems { Finding, Problem }
+import ./problems { Finding, Problem, Search }
 import ./rules { DeviceId, RuleId, Step }
 import ./week { WeekSecond }
 
 // A problem that's fit to report.
 pub type Entry { pub readonly problem: Problem, pub readonly sighting: Sighting? }
   claim if @sighting is none {
-    every finding in @problem.findings {
-      if finding is :conflict(conflict) { guesses_no_times(conflict.steps()) }
-    }
+    every finding in @problem.findings { needs_no_history(finding) }
   }
+
+// Devices that copy each other are never a possible loop.
+spec fn needs_no_history(finding: Finding) -> Bool {
+  match finding {
+    :cycle(_) => true
+    :chase(_) => false
+    :conflict(conflict) => guesses_no_times(conflict.steps())
+  }
+}
 
 // If the entry counts as observed, the history shows one of its own findings.
 pub spec fn rests_on(entry: Entry, recent: History) -> Bool {
@@ -36,7 +43,7 @@ spec fn is_unlimited(step: Step) -> Bool {
     and every second: WeekSecond { step.rule.window.has(second) }
 }
 
-// Returns none for a conflict that's left in doubt.
+// Returns none for a chase or a conflict that's left in doubt.
 fn entry_for(problem: Problem, history: History) -> Entry? {
   claim if result is some(entry) {
     rests_on(entry, history) and not entry.problem.findings.is_empty()
@@ -50,11 +57,7 @@ fn entry_for(problem: Problem, history: History) -> Entry? {
 
 // The form of the problem that the report tells.
 pub fn Entry.finding(self) -> read Finding {
-  claim if @sighting is some(seen) {
-    result == seen.finding
-  } else if result is :conflict(conflict) {
-    guesses_no_times(conflict.steps())
-  }
+  claim if @sighting is some(seen) { result == seen.finding } else { needs_no_history(result) }
 
   if @sighting is some(seen) { seen.finding } else { @problem.findings[0] }
 }
@@ -62,13 +65,14 @@ pub fn Entry.finding(self) -> read Finding {
 // `doubtful` has the conflicts that only happen if times that couldn't be read overlap.
 pub data Verdict { reported: List<Entry>, doubtful: List<Problem> }
 
-pub fn Verdict.new(found: [Problem], history: History) -> Verdict {
+pub fn Verdict.new(search: Search, history: History) -> Verdict {
   claim every entry in result.reported { rests_on(entry, history) }
-  claim if result.reported.is_empty() and result.doubtful.is_empty() { found.is_empty() }
+  claim if result.reported.is_empty() and result.doubtful.is_empty() { search.problems.is_empty() }
 
-  loops = distinct_loops(found.filter(problem => problem.is_loop()), history)
+  loops = distinct_loops(search.problems.filter(problem => problem.is_loop()), history)
+    + observed_chases(search.chases, history)
   var reported = loops, doubtful = List<Problem>()
-  for problem in found {
+  for problem in search.problems {
     if problem.is_loop() or loops.any(entry => problem.is_within(entry.problem.rule_ids)) {
       continue
     }
@@ -90,7 +94,7 @@ fn distinct_loops(found: [Problem], history: History) -> List<Entry> {
   claim result.is_empty() == found.is_empty()
 
   entries =
-    found.map(problem => entry_for(problem, history) else panic("only a conflict is doubted"))
+    found.map(problem => entry_for(problem, history) else panic("a plain loop is never doubted"))
   var distinct = List<Entry>(), told = Set<Circuit>()
   for at, entry in entries.sorted_by(each => each.sighting is none) {
     invariant if distinct.is_empty() { at == 0 and told.is_empty() }
@@ -104,6 +108,21 @@ fn distinct_loops(found: [Problem], history: History) -> List<Entry> {
   distinct
 }
 
+// Devices that copy each other are one loop, however many rules do the copying.
+fn observed_chases(found: [Problem], history: History) -> List<Entry> {
+  claim every entry in result { rests_on(entry, history) }
+
+  var observed = List<Entry>(), told = Set<DeviceId>()
+  for problem in found {
+    devices = problem.devices()
+    if told.has_all(devices) { continue }
+    observed.push(entry_for(problem, history) else continue)
+    told.add_all(devices)
+  }
+
+  observed
+}
+
 // The rules and changes of a loop's own chain, whichever step it's followed from.
 type Circuit = List<(RuleId, DeviceId, Bool)>
 
@@ -111,11 +130,12 @@ fn circuit(finding: Finding) -> Circuit {
   finding.links().map(step => (step.rule_id, step.effect.device, step.effect.state is :on)).sorted()
 }
 
-// One of a conflict's rules has a time limit that couldn't be read, and another has any at all.
+// It's a chase, or one of a conflict's rules has a time limit that couldn't be read, and another
+// has any at all.
 fn is_doubtful(finding: Finding) -> Bool {
-  claim result == (finding is :conflict(conflict) and not guesses_no_times(conflict.steps()))
+  claim result == not needs_no_history(finding)
 
-  :conflict(conflict) = finding else return false
+  :conflict(conflict) = finding else return finding is :chase(_)
   steps = conflict.steps()
   steps.any(one => {
     one.rule.has_unread_times

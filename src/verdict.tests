@@ -4,7 +4,7 @@ import ./shorthand
 import ./timeline { Sample }
 
 fn verdict_on(lines: [Str]) -> Verdict {
-  Verdict(problems.search(shorthand.parse(lines)).problems, History(Zone.new_utc()))
+  Verdict(problems.search(shorthand.parse(lines)), History(Zone.new_utc()))
 }
 
 // Returns how many problems are reported, and how many are left in doubt.
@@ -65,8 +65,7 @@ test "of the rules that could switch a loop back, the one that the history shows
   }))
 
   home = shorthand.parse(["a+ -> a+", "a+ if 6..22 -> a-", "a+ if 22..6 -> a-"])
-  loops =
-    Verdict(problems.search(home).problems, history).reported.filter(each => each.problem.is_loop())
+  loops = Verdict(problems.search(home), history).reported.filter(each => each.problem.is_loop())
   expect loops.map(each => (each.problem.rule_ids, each.sighting is not none))
     == [([0, helper], true)]
 }
@@ -85,7 +84,7 @@ test "a plain loop or conflict is reported, whatever other rules the home has" (
   // A small allowance keeps this quick, but a few homes need the real one to get two steps deep.
   var search = problems.search(home, work: 2000)
   if search.tangles.any(tangle => tangle.max_steps < 2) { search = problems.search(home) }
-  verdict = Verdict(search.problems, History(Zone.new_utc()))
+  verdict = Verdict(search, History(Zone.new_utc()))
   expect verdict.reported.any(entry => {
     entry.problem.rule_ids.has(0)
       and entry.problem.rule_ids.has(1)
