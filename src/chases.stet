@@ -18,7 +18,7 @@ spec fn undoes(one: Chain, other: Chain) -> Bool {
 pub fn Chase.steps(self) -> List<Step> { @first.steps + @second.steps }
 
 // Keeps the steps that copy a change, where the opposite change is copied too.
-pub fn copying(steps: [Step]) -> Wiring {
+fn copying(steps: [Step]) -> Wiring {
   hops = Set.of(steps.filter_map(step => hop(step)))
   Wiring(
     steps.filter(
@@ -34,7 +34,8 @@ fn hop(step: Step) -> (DeviceState, DeviceState)? {
 }
 
 // Returns the chases that go round `length` devices.
-pub fn around(wiring: Wiring, length: Int, edit budget: Budget) -> List<Chase> {
+pub fn among(steps: [Step], length: Int, edit budget: Budget) -> List<Chase> {
+  wiring = copying(steps)
   var by_route = Map<List<DeviceState>, List<Chain>>()
   for cause in wiring.causes() {
     invariant are_filed(by_route)

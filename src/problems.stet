@@ -118,9 +118,9 @@ pub fn search(home_rules: [Rule], work: Int = allowance) -> Search {
 
   var found = Found {}, tangles = List<Tangle>()
   for steps in clusters.of(home_rules) {
-    (wiring, copying) = (Wiring(steps), chases.copying(steps))
+    wiring = Wiring(steps)
     for length in 1..=longest_chain {
-      found.add_chains(wiring, copying, length, work) catch TooManyChains {} {
+      found.add_chains(steps, wiring, length, work) catch TooManyChains {} {
         tangles.push(Tangle { rule_ids: busiest_first(steps), max_steps: length - 1 })
         break
       }
@@ -168,7 +168,7 @@ data Found {
 }
 
 // Adds the findings whose longest chain has `length` steps.
-fn Found.add_chains(edit self, wiring: Wiring, copying: Wiring, length: Int, work: Int) {
+fn Found.add_chains(edit self, steps: [Step], wiring: Wiring, length: Int, work: Int) {
   var budget = Budget { left: work }, lap_budget = Budget { left: work * lap_work_ratio }
   var timed = List<Chain>()
   for cause in wiring.causes() {
@@ -186,7 +186,7 @@ fn Found.add_chains(edit self, wiring: Wiring, copying: Wiring, length: Int, wor
 
   // Chases get an allowance of their own, so as to take none from the rest.
   budget.left = work
-  for chase in chases.around(copying, length, edit budget) { file(:chase(chase), edit @chases) }
+  for chase in chases.among(steps, length, edit budget) { file(:chase(chase), edit @chases) }
 }
 
 fn Found.add_clashes(edit self, take clashes: List<Clash>, length: Int) {
