@@ -31,6 +31,14 @@ class Home:
             "actions": [{"action": f"light.turn_{order}", "target": {"entity_id": f"light.{target}"}}],
         })
 
+    def timer(self, name, minute, seconds, target, order):
+        self.automations.append({
+            "alias": name,
+            "triggers": [{"trigger": "time", "at": f"{minute // 60:02}:{minute % 60:02}"}],
+            "actions": [{"delay": seconds},
+                        {"action": f"light.turn_{order}", "target": {"entity_id": f"light.{target}"}}],
+        })
+
     def rule(self, name, watched, state, target, order):
         self.rules.append({
             "uid": f"rule{len(self.rules)}",
@@ -180,3 +188,20 @@ for lights in [80, 150]:
     [tangle] = [line for line in report.splitlines() if "too tangled" in line]
     assert '"All on"' in tangle and '"All off"' in tangle, tangle
     assert '"Save"' not in tangle and '"Keep lit"' not in tangle, tangle
+
+# The lamps copy each other in pairs. Only the first pair has changed, 400,000 times.
+home = Home(1000)
+for n in range(0, 1000, 2):
+    for state in ["on", "off"]:
+        home.automation(f"Copy {n} {state}", f"lamp{n}", state, f"lamp{n + 1}", state)
+        home.rule(f"Copy back {n} {state}", f"lamp{n + 1}", state, f"lamp{n}", state)
+home.flips = {"light.lamp0": 200_000, "light.lamp1": 200_000}
+report = check("a large home with one chase", home, 1, "Found 1 loop and 0 conflicts.", "chase each other")
+assert "couldn't be checked" not in report
+
+# A rule for every other minute switches 200 lamps, and only the last one's order meets another's.
+home = Home(200)
+for n in range(720):
+    home.timer(f"Timer {n}", n * 2, 180 if n == 719 else 60, "all", "off" if n % 2 else "on")
+report = check("a whole day of timers", home, 1, "Found 0 loops and 1 conflict.", "23:58", "00:00")
+assert "couldn't be checked" not in report
