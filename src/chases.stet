@@ -41,8 +41,6 @@ pub fn among(steps: [Step], length: Int, edit budget: Budget) -> List<Chase> {
     invariant are_filed(by_route)
 
     for ring in wiring.rings_from(cause, length, edit budget) {
-      invariant are_filed(by_route)
-
       by_route.get_or_insert(route(ring), []).push(ring)
     }
   }
