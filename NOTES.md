@@ -98,6 +98,7 @@
   round, each from any of the devices, and each round begins before the other ends. If one of the
   devices has no history, a line says that a chase couldn't be ruled out.
 - A chase isn't told if its devices are all in chases that are, and those round more devices go first.
+  Nor is it told if some of its rules are an observed loop by themselves.
 - A lap is taken to last at most its delays and 10 seconds a step, for the quicker of the two changes.
   Rules can't keep a chase going if their windows don't allow two laps, if the slower change's delays
   are longer than two laps, if one is in `single` mode and busy for more than a lap, or if they upset

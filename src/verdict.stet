@@ -69,8 +69,8 @@ pub fn Verdict.new(search: Search, history: History) -> Verdict {
   claim every entry in result.reported { rests_on(entry, history) }
   claim if result.reported.is_empty() and result.doubtful.is_empty() { search.problems.is_empty() }
 
-  loops = distinct_loops(search.problems.filter(problem => problem.is_loop()), history)
-    + observed_chases(search.chases, history)
+  plain = distinct_loops(search.problems.filter(problem => problem.is_loop()), history)
+  loops = plain + observed_chases(search.chases, plain, history)
   var reported = loops, doubtful = List<Problem>()
   for problem in search.problems {
     if problem.is_loop() or loops.any(entry => problem.is_within(entry.problem.rule_ids)) {
@@ -108,14 +108,18 @@ fn distinct_loops(found: [Problem], history: History) -> List<Entry> {
   distinct
 }
 
-// Devices that copy each other are one loop, however many rules do the copying.
-fn observed_chases(found: [Problem], history: History) -> List<Entry> {
+// Devices that copy each other are one loop, however many rules do the copying. If some of those
+// rules were seen to loop by themselves, that explains the history already.
+fn observed_chases(found: [Problem], plain: [Entry], history: History) -> List<Entry> {
   claim every entry in result { rests_on(entry, history) }
 
   var observed = List<Entry>(), told = Set<DeviceId>()
   for problem in found {
     devices = problem.devices()
-    if told.has_all(devices) { continue }
+    is_explained =
+      plain.any(entry => entry.sighting is not none and entry.problem.is_within(problem.rule_ids))
+    if is_explained or told.has_all(devices) { continue }
+
     observed.push(entry_for(problem, history) else continue)
     told.add_all(devices)
   }

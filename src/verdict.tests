@@ -70,6 +70,24 @@ test "of the rules that could switch a loop back, the one that the history shows
     == [([0, helper], true)]
 }
 
+test "a chase isn't told if some of its rules are an observed loop by themselves" {
+  var history = History(Zone.new_utc())
+  for device in [0, 1] {
+    history.record(device, List.filled_by(9, at => Sample {
+      at: Moment.epoch() + 2s * at + 1s * device,
+      state: if at % 2 == 0 { :off } else { :on },
+    }))
+  }
+
+  (on, back, told) = each<(Str, Str, List<RuleId>)>(
+    ("a+ -> b+", "b+ -> a+", [0, 1, 2, 3]),
+    ("a+ -> b+ a-", "b+ -> a+ b-", [0, 1]),
+  )
+  search = problems.search(shorthand.parse([on, back, "a- -> b-", "b- -> a-"]))
+  loops = Verdict(search, history).reported.filter(entry => entry.problem.is_loop())
+  expect loops.map(entry => entry.problem.rule_ids) == [told]
+}
+
 // A search that found nothing would keep every claim, so this plants a problem for it to find.
 test "a plain loop or conflict is reported, whatever other rules the home has" (seed: u64) {
   var rng = random.new(seed)
