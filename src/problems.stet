@@ -50,6 +50,10 @@ fn Finding.length(self) -> Size {
 
 // All that happens in it: each cause, followed by the changes that it leads to.
 pub fn Finding.events(self) -> List<Cause> {
+  claim if self is :chase(chase) {
+    every step in chase.first.steps + chase.second.steps { result.has(:change(step.effect)) }
+  }
+
   match self {
     :chase(chase) => events_of_both(chase.first, chase.second)
     :conflict(conflict) if conflict.lag != 0s => events_of_both(conflict.first, conflict.second)
@@ -62,6 +66,8 @@ fn events_of_both(first: Chain, second: Chain) -> List<Cause> {
 }
 
 fn events_of(cause: Cause, steps: [Step]) -> List<Cause> {
+  claim every step in steps { result.has(:change(step.effect)) }
+
   [cause] + steps.map(step => Cause.change(step.effect))
 }
 
