@@ -19,7 +19,8 @@
 ### Devices
 - An identifier is a MAC or Zigbee address, or a maker's name with a serial number. A placeholder
   doesn't count, which is one with no digit but 0, or just one character over and over.
-- A device's connection in Home Assistant, or a thing's property in openHAB, is ignored if it isn't text.
+- A device's connection in Home Assistant, or a thing's property in openHAB, is ignored if it isn't
+  text.
 - A sensor is never linked to something switchable, and each of two devices has to be the other's
   only match. So the halves of a double relay stay apart.
 - Two unlinked devices are listed if rules use both, and they share a name or an identifier, or have
@@ -48,7 +49,8 @@
 - A list of days that has anything else in it is a time limit that can't be read.
 - Times are on Home Assistant's clock. openHAB's are moved by today's difference between the two time
   zones. Its zone may be an offset, such as `GMT+01:00`. If it gives none, or an unknown one, Home
-  Assistant's is assumed, and a line says so if one of its enabled rules has hours, days or a time of day.
+  Assistant's is assumed, and a line says so if one of its enabled rules has hours, days or a time
+  of day.
 
 ### Problems
 - A chain has at most 6 steps, and no rule orders the same state twice in it.
@@ -118,4 +120,5 @@
 - Coming back from being unavailable isn't a change.
 - A reply may be up to 128 MB, which is about two million changes of one device.
 - Every history that can be read is used. Each service with failures gets one line, which names the
-  devices and gives the first reason.
+  devices and gives the first reason. Each device is asked for even if the service has stopped
+  answering, which can take three minutes for every four devices.

@@ -32,9 +32,10 @@ through a tunnel.
 A loop's steps include those that only switch a device back, or make a condition true again.
 A problem that the history doesn't show is called possible. Devices that only copy each other are
 never a possible loop, but they're an observed one if the history shows an "on" and an "off" chasing
-each other round them. The exit code is 0 if no problems were
-found, 1 if some were, 2 for a bad option or setting, and 3 if there's no report because a service
-couldn't be read or the output was lost.
+each other round them.
+
+The exit code is 0 if no problems were found, 1 if some were, 2 for a bad option or setting, and 3 if
+there's no report because a service couldn't be read or the output was lost.
 
 ## What it understands
 It follows devices that are on or off: lights, switches, fans and two-state sensors.
@@ -46,7 +47,8 @@ It follows devices that are on or off: lights, switches, fans and two-state sens
 Other parts of a rule, such as scripts, templates, blueprints, branches and the sun, are listed at
 the end of the report under "What couldn't be checked". NOTES.md has the finer rules.
 
-These get a line there too, which doesn't affect the count, the suggestions or the exit code:
+These also get a line under that heading, which doesn't affect the count, the suggestions or the exit
+code:
 - devices that copy each other, if one of them has no history
 - a clash that a delay carries from one rule's window into another's, though the windows don't overlap
 - rules that may fight over a brightness
@@ -85,7 +87,7 @@ some intricate loops, which NOTES.md describes.
 | **Loops,** apart from chases. A loop's steps include all of its chain's. They switch each device back, restore each condition that their rules upset within two laps, and have time to go round twice. | That it names as few rules as will do. |
 | Each such loop is checked on every run, by rehearsing just its rules. It's only kept if the rehearsal comes back to an earlier state, with every step making its change on the way. | That a turn of the rehearsal does what a service would, in each automation's mode. Separate models run the rules to test that. |
 | **Chases.** A chase is two chains that come back to their causes and make opposite changes. It's never reported unless the history shows both, each beginning before the other ends. | That its rules could keep it going, which isn't rehearsed, and that the same devices are told once. |
-| **History.** A problem is headed "Observed" only if its causes and every step's change are in the history. Each is later than its own cause and within 10 seconds of when it's due, with its rule inside its window, and no change counts twice. No step counts if the samples show that its trigger's state didn't last, or that a condition was false, allowing 10 seconds either way. Except in a chase, the device that a loop is seen from is switched back before the last step. A conflict's two times of day are as far apart as they are for its orders to collide. | That what's there is found, a moment's place in the week, when the clock reached a time of day, and the list of times that's printed. |
+| **History.** A problem is headed "Observed" only if its causes and every step's change are in the history. Each is later than its own cause and within 10 seconds of when it's due, with its rule inside its window, and no change counts twice. No step counts if the samples show that its trigger's state didn't last, or that a condition was false, allowing 10 seconds either way. Except in a chase, the device that a loop is seen from is switched back before the last step. If a conflict begins at two times of day, they're from the same collision, and not from different ones. | That what's there is found, a moment's place in the week, when the clock reached a time of day, and the list of times that's printed. |
 | A device's change is only recorded if one of its samples has that state, and one that's no later has the opposite. | Fetching and keeping the right device's samples, and ignoring repeats and returns from being unavailable. |
 | **Suggestions.** Each problem's paragraph has a sentence for every step, and suggests a rule whose order is a link of its chain, and not just a helper. | The sentences' wording, putting the paragraphs into the report, the choice among the links, and that a new search without that rule no longer finds the chain. |
 | **All-clear.** The summary is the plain "Found no loops or conflicts." only if the search found none and wasn't cut short, no rule has a part that's marked as unread, and no history failed. The search found no clash that's carried between windows, and every device of a chase that it found has a history. If openHAB's zone is marked as assumed, none of its rules has a window or a time of day. If both services' rules use unlinked devices, each of those has an address or a serial number that differs from the same sort of identifier on each of the other service's. | That whatever can't be read is marked, which is tried by spoiling each value of some sample rules. Also the warnings about brightness and shared names, that a tangle costs no other rules their search, ignoring an identifier's case and punctuation, and the exit code. |
