@@ -1,9 +1,9 @@
 # Notes
 
 ## Open questions
-- **Is a chase a loop if its own rules would soon stop it?** We say no, even if the history shows one
-  round of each change, since a loop's rules have to be enough to keep it going (rule 3). Such devices
-  get no line when they have no history either. "Chases" below says which these are.
+- **Does a `trigger` condition inside a script see the automation's trigger?** We say yes, as the
+  ticket's words do. We believe that a real Home Assistant doesn't pass the trigger on, so that such a
+  condition always fails there, but we had none to try.
 
 ## What must always hold
 1. Two devices are treated as one only if they share an identifier, never because of their names.
@@ -12,8 +12,11 @@
 3. The rules that a loop's report names are enough to keep it going.
 4. A loop is called observed only if the history shows every step, in order.
 5. Disabling the suggested rule breaks the chain that it was suggested for.
-6. A home is never called fine on the strength of something that couldn't be read.
+6. A home is never called fine on the strength of something that couldn't be read, such as part of a
+   branch or a script that it reaches.
 7. Nothing in the customer's home is changed, and each token goes only to its own service.
+8. No problem depends on one run of a rule taking two branches that exclude each other.
+9. A branch that's kept to certain hours never conflicts with a rule whose window can't overlap them.
 
 ## Other rules
 ### Devices
@@ -37,7 +40,8 @@
 - openHAB's "was updated" trigger is read as a change, and its other updates are listed as unchecked.
 - An order never reaches a sensor, and a call such as `light.turn_off` only reaches lights. One that
   reaches nothing is listed as unchecked.
-- Nothing is read after a branch, a wait, or a script that the rule waits for. An openHAB rule that's
+- A wait, a `repeat`, a `parallel`, an unknown step, or a waited-for script that can't be read hides
+  what comes after it, in the runs that reach it. So does a script in openHAB. An openHAB rule that's
   run by another is read as a scene, one level deep, if it has no conditions.
 - A call that can only be read in part keeps that part, and is listed as unchecked. That covers an
   area or a device with no on/off entity, and a brightness from a template, a step in brightness or
@@ -45,15 +49,48 @@
 - A part whose `enabled` is a template is taken to be enabled, and is listed as unchecked.
 - An automation in `single` mode ignores its triggers until 2 seconds before its delays end, and one in
   `restart` mode drops the orders that it was waiting to give. That can break a loop, but it isn't
-  taken to prevent a conflict. `queued` is read as `parallel`.
+  taken to prevent a conflict. `queued` is read as `parallel`. The delays are those of the way that
+  the run takes, with those of the scripts that it waits for.
 - A list of days that has anything else in it is a time limit that can't be read.
 - Times are on Home Assistant's clock. openHAB's are moved by today's difference between the two time
   zones. Its zone may be an offset, such as `GMT+01:00`. If it gives none, or an unknown one, Home
   Assistant's is assumed, and a line says so if one of its enabled rules has hours, days or a time
   of day.
 
+### Branches
+- `if` takes `then` or `else`, and `choose` takes its first option whose conditions all hold, or else
+  `default`. What follows comes after that branch's delays. A condition as a step ends its own list of
+  steps if it fails, and `stop` ends the automation or script that it's in.
+- A `trigger` condition holds if it has the id of the trigger that fired. A trigger with no id has its
+  position, counting from 0 and counting disabled ones. Where a rule has such a condition, two
+  triggers with different ids are two runs, even if one change fires both.
+- The conditions on the way to an order count for it as a rule's own do, and for no other order. Each
+  is tested when it's reached, and sees the orders that its run has given so far.
+- After a delay, a condition may find that a device has changed since the chain last saw it. One that
+  the chain itself switched is taken to stay so, unless some rule can switch it back. A loop never
+  relies on such a change from outside.
+- A condition that can't be read may go either way, but only one way in a run, wherever it's repeated.
+  If it's a time limit, both ways have one that can't be read.
+- An `or` or a `not` of anything but times and triggers is listed as unchecked. In a branch, the
+  devices in it are followed all the same, so that a condition and its `not` exclude each other.
+- What no run can reach isn't read, and so isn't listed.
+- A rule with too many ways through it keeps those that were followed, and a line names it.
+
+### Scripts
+- A script that's called by its name is waited for, and one that's started by `script.turn_on` isn't.
+  Any other way to start or stop one, such as `script.toggle`, is listed as unchecked.
+- A script's mode works as an automation's does, across all the rules of a loop that call it. What
+  follows a call that's ignored is still taken to come after the script's delays. An automation that
+  restarts ends the scripts that it's waiting for, but not those that it started.
+- A script is only fetched if an enabled automation reaches it. If its definition is missing or is a
+  blueprint, or it calls itself, it's named as unchecked. Any other failure to fetch it means no report.
+- A script that calls itself, even through others, keeps the orders that come before that call.
+- A script's orders belong to each automation that reaches it. It's never counted or suggested.
+
 ### Problems
-- A chain has at most 6 steps, and no rule orders the same state twice in it.
+- A chain has at most 6 steps. No rule orders the same state twice in it, unless those are different
+  orders, for triggers that it tells apart by their ids.
+- A step's sentence names the script that holds its order, and gives the conditions of one way to it.
 - Among very tangled rules the search stops sooner, and keeps what it found. That only affects the
   rules that share a device with them, directly or through other rules. A line names those rules,
   busiest first, and says how far the search got. If nothing was found, the exit code is still 0.
@@ -71,9 +108,11 @@
   the same change, or of times of day, which may differ. Either they race, or one undoes the order that
   set it off.
 - Chains with opposite conditions don't conflict, unless one begins at an earlier time of day and its
-  own rules order what the other needs in between.
+  own rules order what the other needs in between, or one is a branch's condition and either chain's
+  rules may order it before it's tested.
 - Every two of a conflict's rules need windows that overlap. If only a delay carries a clash from one
-  window into another, it gets a line under "What couldn't be checked". It can still be part of a loop.
+  window into another, it gets a line under "What couldn't be checked", unless the same rules conflict
+  over that device by other branches. It can still be part of a loop.
 - If any change of a device triggers a rule that sets its brightness, and another rule sets a different
   one, both above 0, that gets a line too, whatever their conditions. "Any change" is a trigger on both
   turning on and turning off. Brightnesses are compared to the nearest percent, and a fan's speed in
@@ -89,8 +128,9 @@
   step's sentence mentions it. A time-of-day trigger is a time limit, and a window that covers the
   whole week isn't.
 - Problems within one service are reported too. Observed ones come first, and then those across both.
-- The suggested rule is the one in the most problems, then the one with the fewest orders, and then
-  the latest in the chain. It's never one that only switches a loop's device back.
+- The suggested rule is the one in the most problems, then the one with the fewest orders in all its
+  branches and scripts, and then the latest in the chain. It's never one that only switches a loop's
+  device back.
 
 ### Chases
 - A chase goes round up to 6 devices, whose rules pass on both the "on" and the "off" by the same route.
@@ -101,6 +141,8 @@
   devices has no history, a line says that a chase couldn't be ruled out.
 - A chase isn't told if its devices are all in chases that are, and those round more devices go first.
   Nor is it told if some of its rules are an observed loop by themselves.
+- A chase that its own rules would stop is no loop, even if the history shows one round of each change,
+  and it gets no line.
 - A lap is taken to last at most its delays and 10 seconds a step, for the quicker of the two changes.
   Rules can't keep a chase going if their windows don't allow two laps, if the slower change's delays
   are longer than two laps, if one is in `single` mode and busy for more than a lap, or if they upset
