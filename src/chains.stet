@@ -212,7 +212,7 @@ fn last_known(steps: [Step], stage: Stage, device: DeviceId) -> Known? {
     earlier_orders = step.rule.orders[..step.order_index]
     if earlier_orders.last_where(order => order.device == device) is some(order) {
       known = match order.command {
-        :turn(state) => Known { state, since: runs_at + order.delay }
+        :turn(state) => Known { state, since: runs_at + order.ways[0].delay }
         :toggle => none
       }
     }

@@ -5,6 +5,7 @@ import ./home
 import ./rules {
   Brightness, Command, DeviceId, DeviceState, Gap, Order, Part, Rule, State, Trigger,
 }
+import ./ways { Way }
 import ./week { DaySecond, Window }
 
 // `members` are the keys of devices or of other groups.
@@ -143,7 +144,7 @@ pub fn Draft.order(
   if targets.is_empty() { return @skip(:action, key) }
   via: Text? = scene else @directory.groups.get(key)?.name
   for device in targets {
-    @rule.orders.push(Order { device, command, delay: @delay, via, brightness })
+    @rule.orders.push(Order { device, command, ways: [Way { delay: @delay }], via, brightness })
   }
 }
 

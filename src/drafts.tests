@@ -33,9 +33,9 @@ test "orders remember their delay, and the group or scene that they came through
   draft.order("Desk", :turn(:off), scene: "Film")
   expect draft.finish().orders == [
     Order { device: 0, command: :toggle },
-    Order { device: 2, command: :turn(:on), delay: 2s, via: "The study" },
-    Order { device: 0, command: :turn(:on), delay: 2s, via: "The study" },
-    Order { device: 2, command: :turn(:off), delay: 2s, via: "Film" },
+    Order { device: 2, command: :turn(:on), ways: [Way { delay: 2s }], via: "The study" },
+    Order { device: 0, command: :turn(:on), ways: [Way { delay: 2s }], via: "The study" },
+    Order { device: 2, command: :turn(:off), ways: [Way { delay: 2s }], via: "Film" },
   ]
 }
 

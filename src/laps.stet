@@ -50,7 +50,7 @@ spec fn is_upset(need: DeviceState, steps: [Step], lap_time: Duration) -> Bool {
     step.rule.needs.has(need.opposite()) or any order in step.rule.orders {
       order.device == need.device
         and order.command != :turn(need.state)
-        and step.trigger.hold + order.delay <= lap_time * 2
+        and any way in order.ways { step.trigger.hold + way.delay <= lap_time * 2 }
     }
   }
 }
@@ -161,7 +161,7 @@ fn upset_needs(steps: [Step], chain: Chain) -> List<DeviceState> {
     step.rule.needs.has(need.opposite()) or step.rule.orders.any(order => {
       order.device == need.device
         and order.command != :turn(need.state)
-        and rehearsal.is_in_time(step.trigger.hold + order.delay, chain)
+        and order.ways.any(way => rehearsal.is_in_time(step.trigger.hold + way.delay, chain))
     })
   }))
 }

@@ -107,8 +107,9 @@ fn World.carry_out(edit self, task: Size, home: [Rule], longest: Duration) -> De
     }
   }
 
-  if rule.orders.get(next + 1) is some(order) and rule.triggers[at].hold + order.delay <= longest {
-    wait = order.delay - (rule.orders.get(next)?.delay else 0s)
+  if rule.orders.get(next + 1) is some(order)
+      and rule.triggers[at].hold + order.ways[0].delay <= longest {
+    wait = order.ways[0].delay - (rule.orders.get(next)?.ways[0].delay else 0s)
     @tasks.push((wait.seconds(), id, at, next + 1))
   }
 

@@ -336,7 +336,7 @@ fn Alarm.rule(self, line: Str) -> Rule {
   var rule = copy shorthand.parse([line])[0]
   rule.triggers[0].cause = :clock(@clock)
   rule.window = week.on_days(@days)
-  rule.orders[0].delay = @delay
+  rule.orders[0].ways[0].delay = @delay
   rule
 }
 

@@ -55,7 +55,7 @@ fn scripts_for(chain: Chain, steps: [Step]) -> List<Script> {
       for index, order in rule.orders {
         if not devices.has(order.device) { continue }
         var cue = Cue {
-          delay: trigger.hold + order.delay,
+          delay: trigger.hold + order.ways[0].delay,
           act: :order(order.device, order.command),
         }
 

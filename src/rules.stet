@@ -1,5 +1,6 @@
 // Automation rules, in one form for both services, with groups and scenes already expanded.
 import ./devices { Service }
+import ./ways { Way }
 import ./week { DaySecond, WeekSecond, Window }
 
 pub type State = on | off
@@ -39,7 +40,7 @@ pub type Brightness = Int where 0 <= it <= 100
 pub data Order {
   device: DeviceId,
   command: Command,
-  delay: Duration = 0s,            // from the start of the rule
+  ways: List<Way> = [Way {}],      // a run gives it if it comes by any of these
   via: Text? = none,               // the group or scene that the rule named
   brightness: Brightness? = none,  // what it sets, if it turns the device on
 }
@@ -81,12 +82,14 @@ pub type RuleId = Size
 // How far a step may be from when its rule says, allowing for slow radios and clouds.
 pub const slack = 10s
 
-// One way in which a rule turns a cause into a change: one of its triggers, with one of its orders.
+// One way in which a rule turns a cause into a change: one of its triggers, with one of its orders
+// and one of the ways to that.
 pub type Step {
   pub readonly rule_id: RuleId,
   pub readonly rule: Frozen<Rule>,
   pub readonly trigger: Trigger,
   pub readonly order_index: Size,
+  pub readonly way_index: Size,
   pub readonly effect: DeviceState,
   pub readonly delay: Duration,  // from the cause to the effect
 }
@@ -94,9 +97,12 @@ pub type Step {
   claim @rule.orders.get(@order_index) is some(order)
     and order.device == @effect.device
     and order.command != :turn(@effect.state.opposite())
-    and @delay == @trigger.hold + order.delay
+    and order.ways.get(@way_index) is some(way)
+    and @delay == @trigger.hold + way.delay
 
 pub fn Step.order(self) -> read Order { @rule.orders[@order_index] }
+
+pub fn Step.way(self) -> read Way { @rule.orders[@order_index].ways[@way_index] }
 
 // When a chain has to begin for this step's rule to run, if the step comes `elapsed` into it.
 pub fn Step.window_for_cause(self, elapsed: Duration) -> Window {
@@ -122,13 +128,13 @@ pub fn Step.may_order(self, change: DeviceState, limit: Duration) -> Bool {
   @rule.orders.any(order => {
     order.device == change.device
       and order.command != :turn(change.state.opposite())
-      and @trigger.hold + order.delay <= limit
+      and order.ways.any(way => @trigger.hold + way.delay <= limit)
   })
 }
 
 pub fn Step.is_same(self, other: Step) -> Bool {
-  (@rule_id, @trigger, @order_index, @effect)
-    == (other.rule_id, other.trigger, other.order_index, other.effect)
+  (@rule_id, @trigger, @order_index, @way_index, @effect)
+    == (other.rule_id, other.trigger, other.order_index, other.way_index, other.effect)
 }
 
 // The rules that the steps belong to, each once and in order.
@@ -142,10 +148,12 @@ pub fn steps_of(rules: [Rule]) -> List<Step> {
     rule = Frozen.of(listed)
     for trigger in Set.of(rule.triggers) {
       for order_index, order in rule.orders {
-        for state in order.command.outcomes() {
-          effect = DeviceState { device: order.device, state }
-          delay = trigger.hold + order.delay
-          steps.push(Step { rule_id, rule, trigger, order_index, effect, delay })
+        for way_index, way in order.ways {
+          for state in order.command.outcomes() {
+            effect = DeviceState { device: order.device, state }
+            delay = trigger.hold + way.delay
+            steps.push(Step { rule_id, rule, trigger, order_index, way_index, effect, delay })
+          }
         }
       }
     }

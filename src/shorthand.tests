@@ -10,6 +10,7 @@
 import random
 import ./devices
 import ./rules { Cause, DeviceState, Order, Rule, Step, Trigger }
+import ./ways { Way }
 import ./week
 
 pub fn device_state(word: Str) -> DeviceState {
@@ -74,7 +75,7 @@ fn add_orders(edit rule: Rule, actions: Str) {
 
     target = device_state(word)
     command = if word.ends_with("~") { rules.Command.toggle } else { :turn(target.state) }
-    rule.orders.push(Order { device: target.device, command, delay })
+    rule.orders.push(Order { device: target.device, command, ways: [Way { delay }] })
   }
 }
 
@@ -94,7 +95,9 @@ pub fn describe(rule: Rule) -> Text {
   if not rule.needs.is_empty() { words.push("if") }
   words += rule.needs.map(need => word_for(need.device, :turn(need.state)))
   words.push("->")
-  words += rule.orders.map(order => word_for(order.device, order.command, order.delay))
+  words += rule.orders.flat_map(
+    order => order.ways.map(way => word_for(order.device, order.command, way.delay))
+  )
   words += rule.gaps.map(gap => "[{gap.what}]")
   words.join(" ")
 }
