@@ -1,11 +1,11 @@
 // Builds a rule a part at a time, turning one service's names into the home's devices.
 import time
+import ./branches { Flow }
 import ./devices { Device, Listing, Service }
 import ./home
 import ./rules {
   Brightness, Command, DeviceId, DeviceState, Gap, Order, Part, Rule, State, Trigger,
 }
-import ./ways { Way }
 import ./week { DaySecond, Window }
 
 // `members` are the keys of devices or of other groups.
@@ -57,14 +57,14 @@ pub fn Directory.expand(self, key: Str) -> List<DeviceId> {
 }
 
 // Whatever can't be added to the rule is noted as one of its gaps.
-pub type Draft { directory: read Directory, rule: Rule, delay: Duration }
+pub type Draft { directory: read Directory, rule: Rule, pub flow: Flow }
   // No rule switches a sensor.
   claim every order in @rule.orders {
     @directory.listings.get(order.device) is some(listing) and listing.kind is :switchable
   }
 
 pub fn Directory.draft(self, key: Str, name: Str) -> Draft {
-  Draft { directory: self, rule: Rule { service: @service, key, name }, delay: 0s }
+  Draft { directory: self, rule: Rule { service: @service, key, name }, flow: Flow() }
 }
 
 pub fn Draft.finish(take self) -> Rule { take @rule }
@@ -110,20 +110,19 @@ pub fn Draft.restrict(edit self, window: Window) { @rule.window = @rule.window.o
 // The rule only runs at certain times, but there's no telling which.
 pub fn Draft.restrict_to_unread_times(edit self) { @rule.has_unread_times = true }
 
-pub fn Draft.wait(edit self, delay: Duration) { @delay += delay }
-
 // Devices take a moment to answer, so a run that's this near its end may be over by the time that
 // the next trigger comes.
 const lag = 2s
 
 // A trigger does nothing until the delays so far have passed.
 pub fn Draft.run_one_at_a_time(edit self) {
-  if @delay > lag { @rule.mode = :single(@delay - lag) }
+  delay = @flow.ends().map(end => end.delay).min() else return
+  if delay > lag { @rule.mode = :single(delay - lag) }
 }
 
 // A trigger cancels a run that's in one of the delays so far.
 pub fn Draft.restart_when_triggered(edit self) {
-  if @delay > 0s { @rule.mode = :restart }
+  if @flow.ends().any(end => end.delay > 0s) { @rule.mode = :restart }
 }
 
 // The order reaches the devices that can be switched, of those whose keys begin with `prefix`.
@@ -144,7 +143,7 @@ pub fn Draft.order(
   if targets.is_empty() { return @skip(:action, key) }
   via: Text? = scene else @directory.groups.get(key)?.name
   for device in targets {
-    @rule.orders.push(Order { device, command, ways: [Way { delay: @delay }], via, brightness })
+    @rule.orders.push(Order { device, command, ways: @flow.ways, via, brightness })
   }
 }
 

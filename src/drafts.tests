@@ -1,4 +1,5 @@
 import ./devices { Listing }
+import ./ways { Way }
 
 fn lamp(key: Str) -> Listing { Listing { key, name: key, kind: :switchable } }
 
@@ -28,7 +29,7 @@ test "orders remember their delay, and the group or scene that they came through
   names = directory()
   var draft = names.draft("r1", "Evening")
   draft.order("Hall", :toggle)
-  draft.wait(2s)
+  draft.flow.wait(2s)
   draft.order("Inner", :turn(:on))
   draft.order("Desk", :turn(:off), scene: "Film")
   expect draft.finish().orders == [

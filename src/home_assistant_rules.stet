@@ -220,7 +220,7 @@ const harmless_domains: [Str] = [
 // Returns false for an action that may hold up or skip those after it.
 fn read_action(edit draft: Draft, action: Node, snapshot: Snapshot) -> Bool {
   if action.at("delay").has_value() {
-    draft.wait(duration(action.at("delay")) else return false)
+    draft.flow.wait(duration(action.at("delay")) else return false)
   } else if action.at("scene").as_text() is some(scene) {
     apply_scene(edit draft, scene, snapshot)
   } else if either(action, "action", "service").as_text() is some(service) {

@@ -7,10 +7,13 @@
 //   a+ if sun -> b+           when a turns on, at times that couldn't be read, turn b on
 //   a+ -> b+ 60s single       when a turns on, turn b on, and then don't run for a minute
 //   a+ -> 60s b+ restart      a minute after a last turned on, turn b on
+//   a+ -> ( g+ T ? b+ : c+ )  if g is on and the template T holds, turn b on, and else c
+//   a+ -> ?6..22 b+ stop      go on only by day, turn b on, and stop
 import random
+import ./branches { Condition, Flow }
 import ./devices
 import ./rules { Cause, DeviceState, Order, Rule, Step, Trigger }
-import ./ways { Way }
+import ./ways { Question, Test }
 import ./week
 
 pub fn device_state(word: Str) -> DeviceState {
@@ -61,22 +64,56 @@ fn add_condition(edit rule: Rule, word: Str) {
 }
 
 fn add_orders(edit rule: Rule, actions: Str) {
-  var delay = 0s
-  for word in actions.words() {
-    if word[0].is_digit() {
-      delay += 1s * number(word.trim_suffix("s"))
-      continue
-    }
+  var flow = Flow(), words = actions.words().list().reversed()
+  add_steps(edit rule, edit flow, edit words)
+  delay = flow.ends().map(end => end.delay).min() else panic("a run ends")
+  if actions.ends_with("single") { rule.mode = :single(delay) }
+  if actions.ends_with("restart") { rule.mode = :restart }
+}
 
-    if word is "single" | "restart" {
-      rule.mode = if word == "single" { :single(delay) } else { :restart }
-      continue
+// Takes `words` from the back, up to the end of a list of steps.
+fn add_steps(edit rule: Rule, edit flow: Flow, edit words: List<Str>) {
+  var fork = flow.fork()
+  while words.pop() is some(word) and word is not ":" | ")" | "single" | "restart" {
+    is_reached = flow.reaches_next()
+    if word == "(" {
+      add_branch(edit rule, edit flow, edit words)
+    } else if word == "stop" {
+      flow.stop()
+    } else if word.strip_prefix("?") is some(asked) {
+      fork.leave_early(flow.test(condition(asked), rule.orders))
+    } else if word[0].is_digit() {
+      flow.wait(1s * number(word.trim_suffix("s")))
+    } else if is_reached {
+      target = device_state(word)
+      command = if word.ends_with("~") { rules.Command.toggle } else { :turn(target.state) }
+      rule.orders.push(Order { device: target.device, command, ways: flow.ways })
     }
-
-    target = device_state(word)
-    command = if word.ends_with("~") { rules.Command.toggle } else { :turn(target.state) }
-    rule.orders.push(Order { device: target.device, command, ways: [Way { delay }] })
   }
+
+  flow.join(fork)
+}
+
+fn add_branch(edit rule: Rule, edit flow: Flow, edit words: List<Str>) {
+  var parts = List<Condition>(), fork = flow.fork()
+  while words.pop() is some(word) and word != "?" { parts.push(condition(word)) }
+  others = flow.test(:all(parts), rule.orders)
+  add_steps(edit rule, edit flow, edit words)
+  flow.turn_to(others, edit fork)
+  add_steps(edit rule, edit flow, edit words)
+  flow.join(fork)
+}
+
+fn condition(word: Str) -> Condition {
+  question: Question = if word.cut_text("..") is (from, some(to)) {
+    :hours(week.daily(number(from) * 3600, number(to) * 3600))
+  } else if word is "sun" | "T" | "U" {
+    :unread(word, true)
+  } else {
+    :state(device_state(word), 0)
+  }
+
+  :test(Test { question, has_unread_times: word == "sun" })
 }
 
 // Writes the changes that steps make, as in "b+ a-".
@@ -84,8 +121,8 @@ pub fn effects(steps: [Step]) -> Text {
   steps.map(step => word_for(step.effect.device, :turn(step.effect.state))).join(" ")
 }
 
-// Writes a rule out, apart from its window. A hold or a delay follows a slash, and gaps are in
-// brackets.
+// Writes a rule out, apart from its window. A hold or a delay follows a slash, each way's tests
+// are in parentheses, and gaps are in brackets.
 pub fn describe(rule: Rule) -> Text {
   var words = rule.triggers.map(trigger => match trigger.cause {
     :change(change) => word_for(change.device, :turn(change.state), trigger.hold)
@@ -95,11 +132,24 @@ pub fn describe(rule: Rule) -> Text {
   if not rule.needs.is_empty() { words.push("if") }
   words += rule.needs.map(need => word_for(need.device, :turn(need.state)))
   words.push("->")
-  words += rule.orders.flat_map(
-    order => order.ways.map(way => word_for(order.device, order.command, way.delay))
-  )
+  for order in rule.orders {
+    for way in order.ways {
+      tests = way.tests.map(test => word_for_test(test)).join(" ")
+      word = word_for(order.device, order.command, way.delay)
+      words.push(if tests.is_empty() { word } else { "{word}({tests})" })
+    }
+  }
+
   words += rule.gaps.map(gap => "[{gap.what}]")
   words.join(" ")
+}
+
+fn word_for_test(test: Test) -> Text {
+  match test.question {
+    :state(need, _) => word_for(need.device, :turn(need.state), test.delay)
+    :hours(_) => "hours"
+    :unread(words, holds) => if holds { words } else { "!{words}" }
+  }
 }
 
 fn word_for(device: Int, command: rules.Command, delay: Duration = 0s) -> Text {
