@@ -1,5 +1,6 @@
 // Follows a cause from rule to rule, keeping only the chains whose steps can all happen.
 import ./rules { Cause, DeviceId, DeviceState, State, Step }
+import ./ways { Point, Test }
 import ./week { WeekSecond, Window }
 
 // Each step is set off by the change that the one before it made.
@@ -12,6 +13,9 @@ pub type Chain {
 
   // It comes back to its cause, but only an order from an earlier lap switches that device back.
   pub readonly needs_lap_before: Bool = false,
+
+  // The steps in branches that it relies on to switch a device, which aren't its own.
+  leans_on: List<Step> = [],
 }
   claim every at, step in @steps { step.trigger.cause == event(@cause, @steps, at) }
   claim @delay == duration_of(@steps)
@@ -54,6 +58,17 @@ fn Chain.would_repeat(self, step: Step) -> Bool {
   @steps.any(
     earlier => earlier.rule_id == step.rule_id and earlier.effect.state == step.effect.state
   )
+}
+
+// Whether a step needs a run to take a branch that this chain needs it not to.
+fn Chain.bars(self, step: Step) -> Bool {
+  step.is_in_branch()
+    and (@steps.any(own => own.excludes(step)) or @leans_on.any(helper => helper.excludes(step)))
+}
+
+// Whether two chains from one cause need some run to take branches that exclude each other.
+pub fn Chain.parts_from(self, other: Chain) -> Bool {
+  other.steps.any(step => @bars(step)) or other.leans_on.any(step => @bars(step))
 }
 
 // Returns none if the step's window is closed by then.
@@ -139,23 +154,53 @@ fn Wiring.followed_by(self, chain: Chain, step: Step, edit budget: Budget) -> Ch
     longer.cause == chain.cause and longer.steps.size == chain.steps.size + 1
   }
 
+  if chain.bars(step) { return none }
   var longer = try chain.then(step)
   for need in step.rule.needs {
     if last_known(longer.steps, :triggered, need.device) is some(known) {
-      runs_at = chain.delay + step.trigger.hold
-      if not @may_be(longer, need, known, runs_at, edit budget) { return none }
+      longer.leans_on += try @help_for(longer, need, known, :triggered, edit budget)
     } else {
       longer.assumes.push(need)
     }
   }
 
-  known = last_known(longer.steps, :about_to_order, step.effect.device) else return longer
-  before = step.effect.opposite()
-  if @may_be(longer, before, known, longer.delay, edit budget) { return longer }
+  for test in step.way().tests {
+    need = test.need() else continue
+    stage = Stage.at(test.point())
+    if last_known(longer.steps, stage, need.device) is some(known) {
+      if @may_have_changed(need, known, test, tested_at: longer.time_of(stage)) { continue }
+      longer.leans_on += try @help_for(longer, need, known, stage, edit budget)
+    } else {
+      longer.assumes.push(need)
+    }
+  }
 
-  longer.needs_lap_before = chain.cause == :change(step.effect)
-    and @may_be(longer, before, known, longer.delay, edit budget, lap: :next)
-  if longer.needs_lap_before { longer } else { none }
+  stage = Stage.at(step.point())
+  known = last_known(longer.steps, stage, step.effect.device) else return longer
+  before = step.effect.opposite()
+  if @help_for(longer, before, known, stage, edit budget) is some(helpers) {
+    longer.leans_on += helpers
+    return longer
+  }
+
+  if chain.cause != :change(step.effect) { return none }
+  longer.leans_on += try @help_for(longer, before, known, stage, edit budget, lap: :next)
+  longer.needs_lap_before = true
+  longer
+}
+
+// A rule that waits before it tests a device expects that to change by itself. But one that the
+// chain has switched stays so, unless some rule can switch it back.
+fn Wiring.may_have_changed(
+  self,
+  need: DeviceState,
+  known: Known,
+  test: Test,
+  tested_at: Duration,
+) -> Bool {
+  test.delay > 0s
+    and known.since < tested_at
+    and not (known.is_ordered and @steps_to(need).is_empty())
 }
 
 // Returns the chains that go from `cause` round `length` devices and back to it. They take no
@@ -189,10 +234,17 @@ pub fn Wiring.rings_from(self, cause: Cause, length: Int, edit budget: Budget) -
 }
 
 // How far a chain's last rule has got.
-type Stage = triggered | about_to_order
+type Stage = triggered | at(Point)
 
-// `since` counts from the chain's cause.
-data Known { state: State, since: Duration }
+// How long after the chain's cause its last rule gets that far.
+fn Chain.time_of(self, stage: Stage) -> Duration {
+  runs_at = @delay - @last().way().delay
+  if stage is :at((delay, _)) { runs_at + delay } else { runs_at }
+}
+
+// `since` counts from the chain's cause. Unless one of its rules ordered the state, it was only
+// seen.
+data Known { state: State, since: Duration, is_ordered: Bool }
 
 // Returns the latest that the steps' own triggers, conditions and orders tell us about a device.
 fn last_known(steps: [Step], stage: Stage, device: DeviceId) -> Known? {
@@ -200,20 +252,33 @@ fn last_known(steps: [Step], stage: Stage, device: DeviceId) -> Known? {
   for at, step in steps {
     runs_at = elapsed + step.trigger.hold
     if step.trigger.cause is :change(change) and change.device == device {
-      known = Known { state: change.state, since: runs_at }
+      known = Known { state: change.state, since: runs_at, is_ordered: at > 0 }
     }
 
-    if at == steps.size - 1 and stage is :triggered { break }
+    reached = if at < steps.size - 1 { Stage.at(step.point()) } else { stage }
+    :at(limit) = reached else break
 
     if step.rule.needs.first_where(need => need.device == device) is some(need) {
-      known = Known { state: need.state, since: runs_at }
+      known = seen(need.state, runs_at, known)
     }
 
-    earlier_orders = step.rule.orders[..step.order_index]
-    if earlier_orders.last_where(order => order.device == device) is some(order) {
-      known = match order.command {
-        :turn(state) => Known { state, since: runs_at + order.ways[0].delay }
-        :toggle => none
+    var latest: Point = (0s, -1)
+    for test in step.way().tests {
+      if test.need() is some(need) and need.device == device and latest < test.point() < limit {
+        latest = test.point()
+        known = seen(need.state, runs_at + test.delay, known)
+      }
+    }
+
+    for index, order in step.rule.orders {
+      if order.device != device { continue }
+      for way in order.ways {
+        if not (latest < way.point_of(index) < limit and step.must_take(way)) { continue }
+        latest = way.point_of(index)
+        known = match order.command {
+          :turn(state) => Known { state, since: runs_at + way.delay, is_ordered: true }
+          :toggle => none
+        }
       }
     }
 
@@ -223,57 +288,73 @@ fn last_known(steps: [Step], stage: Stage, device: DeviceId) -> Known? {
   known
 }
 
+fn seen(state: State, since: Duration, before: Known?) -> Known {
+  is_ordered = before is some(earlier) and earlier.is_ordered and earlier.state == state
+  Known { state, since, is_ordered }
+}
+
 // In a chain that comes back to its cause, orders that are too late for one lap land in the next.
 type WhichLap = first | next
 
 // A chain's changes also set off orders that aren't part of it, such as one that resets a relay,
 // and those set off others. So a device may be in a state that it wasn't last known to be in, if
-// such an order can have landed since.
-fn Wiring.may_be(
+// such an order can have landed since. Returns the steps in branches that this takes, or none if
+// the device can't be in that state.
+fn Wiring.help_for(
   self,
   chain: Chain,
   wanted: DeviceState,
   known: Known,
-  now: Duration,
+  stage: Stage,
   edit budget: Budget,
   lap: WhichLap = :first,
-) -> Bool {
-  if known.state == wanted.state { return true }
+) -> List<Step>? {
+  if known.state == wanted.state { return [] }
+  now = chain.time_of(stage)
+  limit = if stage is :at(point) { point } else { chain.last().point() }
 
-  // Each step that the first lap may run, and when its cause happens.
-  var pending = Deque<(read Step, Duration)>()
+  // Each step that the first lap may run, when its cause happens, and the branches that lead to
+  // that.
+  var pending = Deque<(read Step, Duration, List<Step>)>()
   var elapsed = if lap is :first { 0s } else { -chain.delay }
   for at, step in chain.steps {
     for other in @steps_from(step.trigger.cause) {
-      is_own = other.rule_id == step.rule_id
-      is_still_to_come =
-        lap is :first and at == chain.steps.size - 1 and other.order_index > step.order_index
-      if is_own and (other.order_index == step.order_index or is_still_to_come) { continue }
+      if other.rule_id == step.rule_id {
+        is_under_way = lap is :first and at == chain.steps.size - 1
+        if other.order_index == step.order_index or (is_under_way and other.point() > limit) {
+          continue
+        }
 
-      // `known` already covers the rule's earlier orders.
-      if is_own and other.order_index < step.order_index and other.effect == wanted { continue }
-      pending.push_back((other, elapsed))
+        // `known` already covers the earlier orders that the run is sure to give, and a run's own
+        // order can't be what lets it start.
+        if other.point() < step.point() and other.effect == wanted {
+          if step.must_take(other.way()) or (is_under_way and stage is :triggered) { continue }
+        }
+      }
+
+      pending.push_back((other, elapsed, []))
     }
 
     elapsed += step.delay
   }
 
   var followed = Set.of(chain.steps.map(step => step.trigger.cause))
-  while pending.pop_front() is some((step, caused_at)) {
+  while pending.pop_front() is some((step, caused_at, branches)) {
     budget.spend()
     lands_at = caused_at + step.delay
     is_wanted = step.effect == wanted and lands_at >= known.since
     change = Cause.change(step.effect)
     if lands_at > now or (followed.has(change) and not is_wanted) { continue }
     if chain.window.overlap(step.window_for_cause(caused_at)).is_empty() { continue }
-    if step.rule.needs.any(need => @rules_out(chain, need)) { continue }
-    if is_wanted { return true }
+    if step.needs().any(need => @rules_out(chain, need)) or chain.bars(step) { continue }
+    taken = if step.is_in_branch() { branches + [step] } else { branches }
+    if is_wanted { return taken }
 
     followed.add(change)
-    for next in @steps_from(change) { pending.push_back((next, lands_at)) }
+    for next in @steps_from(change) { pending.push_back((next, lands_at, taken)) }
   }
 
-  false
+  none
 }
 
 // The chain takes the opposite for granted, and no rule changes that.

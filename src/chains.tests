@@ -55,3 +55,38 @@ test "a rule whose conditions the chain rules out doesn't make a condition true"
   expect not chains("a+", lines).has("b+ c+")
   expect chains("a+", ["a+ if z- -> z+ b+"] + lines[1..]).has("b+ c+")
 }
+
+// ## Branches
+
+test "a branch's conditions count for its own orders, and for no others" {
+  expect chains("a+", ["a+ if z+ -> b+", "b+ -> ( z- ? c+ : d+ ) e+"]) == ["b+", "b+ d+", "b+ e+"]
+  expect chains("a+", ["a+ -> ( z- ? b+ : ) c+", "b+ c+ if z+ -> d+"]) == ["b+", "c+", "c+ d+"]
+  expect chains("a+", ["a+ -> ( a- ? b+ : c+ )"]) == ["c+"]
+}
+
+test "a branch's hours are tested after its delay" {
+  expect chains("@21", ["@21 -> ( 22..6 ? a+ : ) 3600s ( 22..6 ? b+ : c+ )"]) == ["b+"]
+}
+
+test "a condition sees the orders that its run is sure to have given, and those that it may have" {
+  expect chains("a+", ["a+ -> z+ ( z+ ? b+ : c+ )"]) == ["z+", "b+"]
+  expect chains("a+", ["a+ if z- -> ( T ? z+ : ) ( z+ ? b+ : c+ )"]) == ["z+", "b+", "c+"]
+  expect chains("a+", ["a+ if z- -> ( T ? z+ : ?z+ b+ )"]) == ["z+"]
+  expect not chains("a+", ["a+ -> z- b+", "b+ if z+ -> ( T ? z+ : ) c+"]).has("b+ c+")
+  expect chains("a+", ["a+ -> ( T ? z+ : b+ )", "b+ if z- -> c+"]).has("b+ c+")
+}
+
+test "after a delay, a device may have changed, unless only the chain can switch it" {
+  expect chains("a+", ["a+ -> 300s ?a- b+"]) == ["b+"]
+  expect chains("a+", ["a+ -> z+ 300s ?z- b+"]) == ["z+"]
+  expect chains("a+", ["a+ -> z+ 300s ?z- b+", "m+ -> z-"]) == ["z+", "b+"]
+}
+
+test "a chain doesn't rely on a branch that one of its runs can't take too" {
+  expect not chains("a+", ["a+ -> ( T ? a- : b+ )", "b+ if a- -> c+"]).has("b+ c+")
+  expect chains("a+", ["a+ -> ( T ? b+ a- : )", "b+ if a- -> c+"]).has("b+ c+")
+
+  both: [Str] = ["a+ if y- z- -> b+", "b+ if y+ z+ -> c+"]
+  expect not chains("a+", both + ["a+ -> ( T ? y+ : z+ )"]).has("b+ c+")
+  expect chains("a+", both + ["a+ -> ( T ? y+ : ) ( U ? : z+ )"]).has("b+ c+")
+}

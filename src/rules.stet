@@ -1,6 +1,6 @@
 // Automation rules, in one form for both services, with groups and scenes already expanded.
 import ./devices { Service }
-import ./ways { Way }
+import ./ways { Point, Test, Way }
 import ./week { DaySecond, WeekSecond, Window }
 
 pub type State = on | off
@@ -76,6 +76,33 @@ pub fn Rule.uses_the_clock(self) -> Bool {
     or @triggers.any(trigger => trigger.cause is :clock(_))
 }
 
+// Returns all that's known of a run that `trigger` began and that takes `way`, or none if there can
+// be no such run.
+pub fn Rule.run_by(self, trigger: Trigger, way: Way) -> Way? {
+  var given = @needs.map(need => Test { question: :state(need, 0) })
+  if trigger.cause is :change(change) { given.push(Test { question: :state(change, 0) }) }
+  given.push(Test { question: :hours(@window) })
+  run = try way.passing(given)
+  if run.tests.all(test => @can_pass(run, test)) { run } else { none }
+}
+
+// A run that has just seen or ordered one state can't find the other, unless an order in between
+// may have brought that about.
+fn Rule.can_pass(self, run: Way, test: Test) -> Bool {
+  :state(need, after) = test.question else return true
+  for index, order in reverse @orders[..after] {
+    if order.device != need.device { continue }
+    if run.denies(Test { question: :state(need, index + 1), delay: test.delay }) { return false }
+
+    open = order.ways.filter(way => way.delay == test.delay and not run.parts_from(way))
+    if open.is_empty() { continue }
+    if order.command != :turn(need.state.opposite()) { return true }
+    if open.any(way => run.implies(way)) { return false }
+  }
+
+  not run.denies(Test { question: :state(need, 0), delay: test.delay })
+}
+
 // A position in the home's list of rules.
 pub type RuleId = Size
 
@@ -104,18 +131,66 @@ pub fn Step.order(self) -> read Order { @rule.orders[@order_index] }
 
 pub fn Step.way(self) -> read Way { @rule.orders[@order_index].ways[@way_index] }
 
+pub fn Step.point(self) -> Point { @way().point_of(@order_index) }
+
+// Whether it takes more than its rule's own conditions to come to its order.
+pub fn Step.is_in_branch(self) -> Bool { not @way().tests.is_empty() }
+
+// The states that its rule's conditions ask for, and then those on its way.
+pub fn Step.needs(self) -> List<DeviceState> { @rule.needs + @way().needs() }
+
+// Whether the step's run can take another of its rule's ways too.
+pub fn Step.may_take(self, other: Way) -> Bool {
+  other.tests.is_empty()
+    or (@way().passing(other.tests) is some(both) and @rule.run_by(@trigger, both) is not none)
+}
+
+// Whether the step's run is sure to.
+pub fn Step.must_take(self, other: Way) -> Bool {
+  other.tests.is_empty() or (@rule.run_by(@trigger, @way()) is some(run) and run.implies(other))
+}
+
+// If one cause sets off both steps, they're in one run, which can't take both of their ways.
+pub fn Step.excludes(self, other: Step) -> Bool {
+  @rule_id == other.rule_id and @trigger == other.trigger and not @may_take(other.way())
+}
+
 // When a chain has to begin for this step's rule to run, if the step comes `elapsed` into it.
 pub fn Step.window_for_cause(self, elapsed: Duration) -> Window {
   claim every start: WeekSecond { result.has(start) == may_run(self, start, elapsed) }
 
-  @rule.window.shifted(-(elapsed + @trigger.hold))
+  var window = @rule.window.shifted(-(elapsed + @trigger.hold))
+  for test in @way().tests {
+    hours = test.hours() else continue
+    window = window.overlap(hours.shifted(-(elapsed + @trigger.hold + test.delay)))
+  }
+
+  window
 }
 
-// The step's rule is inside its window when it runs, if its cause comes `elapsed` after `start`.
+// The hours that the step is kept to, at each point of its run at which the time is tested.
+pub fn Step.windows(self) -> List<Window> {
+  var windows: List<Window> = [@rule.window]
+  for test in @way().tests {
+    hours = test.hours() else continue
+    windows.push(if test.delay == 0s { hours.overlap(@rule.window) } else { copy hours })
+  }
+
+  windows
+}
+
+// The step's rule is inside its window when it runs, and inside each branch's hours when it comes
+// to them, if its cause comes `elapsed` after `start`.
 pub spec fn may_run(step: Step, start: Int, elapsed: Duration) -> Bool {
-  step.rule.window.has(
-    week.later(start, (elapsed + step.trigger.hold).micros().ceil_div(1_000_000))
-  )
+  is_open(step.rule.window, start, elapsed + step.trigger.hold) and every test in step.way().tests {
+    if test.question is :hours(hours) {
+      is_open(hours, start, elapsed + step.trigger.hold + test.delay)
+    }
+  }
+}
+
+spec fn is_open(window: Window, start: Int, elapsed: Duration) -> Bool {
+  window.has(week.later(start, elapsed.micros().ceil_div(1_000_000)))
 }
 
 // Whether there are times of the week at which this step can't happen.
@@ -123,12 +198,12 @@ pub fn Step.has_time_limit(self) -> Bool {
   @rule.has_unread_times or @trigger.cause is :clock(_) or not @rule.window.complement().is_empty()
 }
 
-// Whether one of its rule's orders may make a change, at most `limit` after the step's cause.
+// Whether one of its run's orders may make a change, at most `limit` after the step's cause.
 pub fn Step.may_order(self, change: DeviceState, limit: Duration) -> Bool {
   @rule.orders.any(order => {
     order.device == change.device
       and order.command != :turn(change.state.opposite())
-      and order.ways.any(way => @trigger.hold + way.delay <= limit)
+      and order.ways.any(way => @trigger.hold + way.delay <= limit and @may_take(way))
   })
 }
 
@@ -149,6 +224,7 @@ pub fn steps_of(rules: [Rule]) -> List<Step> {
     for trigger in Set.of(rule.triggers) {
       for order_index, order in rule.orders {
         for way_index, way in order.ways {
+          if not way.tests.is_empty() and rule.run_by(trigger, way) is none { continue }
           for state in order.command.outcomes() {
             effect = DeviceState { device: order.device, state }
             delay = trigger.hold + way.delay

@@ -27,6 +27,17 @@ pub fn Test.need(self) -> DeviceState? {
   if @question is :state(need, _) { need } else { none }
 }
 
+pub fn Test.hours(self) -> read Window? {
+  if @question is :hours(window) { window } else { none }
+}
+
+// When something happens in a run, and its rank among all that happens at that instant.
+pub type Point = (Duration, Int)
+
+pub fn Test.point(self) -> Point {
+  (@delay, if @question is :state(_, after) { 2 * after } else { 0 })
+}
+
 // Whether the two ask about the same thing at the same point, whatever answers they want.
 pub fn Test.asks_like(self, other: Test) -> Bool {
   @delay == other.delay and match @question {
@@ -57,6 +68,11 @@ pub fn Test.denies(self, other: Test) -> Bool {
 // A run that the trigger with this id began, and that passes all the tests, comes to the action
 // `delay` after its start. No two of the tests ask alike.
 pub data Way { trigger_id: Size = 0, delay: Duration = 0s, tests: List<Test> = [] }
+
+// Where the rule's order at this position comes, in a run that takes this way to it.
+pub fn Way.point_of(self, order_index: Size) -> Point { (@delay, 2 * order_index + 1) }
+
+pub fn Way.needs(self) -> List<DeviceState> { @tests.filter_map(test => test.need()) }
 
 pub fn Way.ensures(self, test: Test) -> Bool { @tests.any(mine => mine.implies(test)) }
 
