@@ -43,6 +43,17 @@ pub spec fn comes_back(chain: Chain) -> Bool {
 
 pub fn Chain.last(self) -> read Step { @steps.last() else panic("a chain has a step") }
 
+// Each step, with when it's set off if the chain's cause comes at `start`.
+pub fn Chain.timed(self, start: Duration) -> List<(read Step, Duration)> {
+  var all = List<(read Step, Duration)>(), caused_at = start
+  for step in @steps {
+    all.push((step, caused_at))
+    caused_at += step.delay
+  }
+
+  all
+}
+
 // A chain that has no steps yet.
 fn Chain.new(cause: Cause) -> Chain {
   window = match cause {
@@ -60,6 +71,8 @@ fn Chain.would_repeat(self, step: Step) -> Bool {
   )
 }
 
+pub fn Chain.has_branches(self) -> Bool { @steps.any(step => step.is_in_branch()) }
+
 // Whether a step needs a run to take a branch that this chain needs it not to.
 fn Chain.bars(self, step: Step) -> Bool {
   step.is_in_branch()
@@ -68,6 +81,12 @@ fn Chain.bars(self, step: Step) -> Bool {
 
 // Whether two chains from one cause need some run to take branches that exclude each other.
 pub fn Chain.parts_from(self, other: Chain) -> Bool {
+  claim if not result {
+    every a in @steps {
+      every b in other.steps { not rules.split_a_run(a, b) }
+    }
+  }
+
   other.steps.any(step => @bars(step)) or other.leans_on.any(step => @bars(step))
 }
 

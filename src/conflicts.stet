@@ -2,7 +2,8 @@
 // from two times of day.
 import ./chains { Budget, Chain }
 import ./rules { DeviceId, DeviceState, RuleId, Step }
-import ./week { WeekSecond }
+import ./ways
+import ./week { WeekSecond, Window }
 
 // Orders that land this close together look like a flicker. Further apart, they look like a timer.
 const same_moment = 5s
@@ -18,6 +19,12 @@ pub type Conflict {
   claim every a in @first.steps + @second.steps {
     every b in @first.steps + @second.steps { can_run_together(a, b) }
   }
+  claim every a in @first.steps + @second.steps {
+    every b in @first.steps + @second.steps { a.is_same(b) or share_hours(a, b) }
+  }
+  claim every a in @first.steps {
+    every b in @second.steps { @lag != 0s or not rules.split_a_run(a, b) }
+  }
   claim can_collide(@first, @second, @lag)
   claim @lag != 0s or @first.steps.size == 1 or not @first.steps[0].is_same(@second.steps[0])
 
@@ -27,6 +34,21 @@ spec fn are_opposed(a: Step, b: Step) -> Bool {
 
 spec fn can_run_together(a: Step, b: Step) -> Bool {
   any second: WeekSecond { a.rule.window.has(second) and b.rule.window.has(second) }
+}
+
+// The hours of each branch on the way to `a` overlap the window of `b`'s rule, and of its branches.
+spec fn share_hours(a: Step, b: Step) -> Bool {
+  every ours in a.way().tests {
+    if ours.question is :hours(hours) {
+      overlap(hours, b.rule.window) and every theirs in b.way().tests {
+        if theirs.question is :hours(others) { overlap(hours, others) }
+      }
+    }
+  }
+}
+
+spec fn overlap(one: Window, other: Window) -> Bool {
+  any second: WeekSecond { one.has(second) and other.has(second) }
 }
 
 // At some time of the week, one cause or two times of day set off every rule of both chains, each
@@ -126,7 +148,8 @@ fn between(first: Chain, second: Chain, lag: Duration) -> Clash? {
   if one.rule_id == other.rule_id or one.effect != other.effect.opposite() { return none }
   if (first.delay - second.delay - lag).abs() > same_moment { return none }
   if not first.window.meets(second.window.shifted(-lag)) { return none }
-  if exclude_each_other(first, second, lag) { return none }
+  if lag == 0s and first.parts_from(second) { return none }
+  if exclude_each_other(first, second, lag) or disagree(first, second, lag) { return none }
 
   // Chains that begin with the same step only part further on, and are compared from there.
   if lag == 0s and first.steps.size > 1 and first.steps[0].is_same(second.steps[0]) { return none }
@@ -140,20 +163,90 @@ fn between(first: Chain, second: Chain, lag: Duration) -> Clash? {
 }
 
 // The chains need opposite things, and the first has no head start in which its own rules could
-// bring about what the second needs.
+// bring about what the second needs. Nor does a branch ask late enough for them to.
 fn exclude_each_other(first: Chain, second: Chain, lag: Duration) -> Bool {
   second.assumes.any(need => {
     first.assumes.has(need.opposite())
       and not (lag > 0s and first.steps.any(step => step.may_order(need, limit: lag)))
+      and not is_ordered_in_time(need, second.timed(lag), first.timed(0s))
+      and not is_ordered_in_time(need.opposite(), first.timed(0s), second.timed(lag))
   })
 }
 
-fn all_meet(one: Chain, other: Chain) -> Bool {
-  claim result == every a in one.steps {
-    every b in other.steps { can_run_together(a, b) }
+type Timed = (read Step, Duration)
+
+// Whether one of the runs of either chain may order a state before a branch of `ours` tests for it.
+fn is_ordered_in_time(need: DeviceState, ours: [Timed], theirs: [Timed]) -> Bool {
+  ours.any(((step, caused_at)) => step.way().tests.any(test => {
+    :state(asked, after) = test.question else return false
+    tested_at = caused_at + step.trigger.hold + test.delay
+    asked == need and (ours + theirs).any(((other, other_at)) => {
+      comes_first = other_at < tested_at or (other.rule_id == step.rule_id and after > 0)
+      comes_first and other.may_order(need, limit: tested_at - other_at)
+    })
+  }))
+}
+
+// A state that a chain needs from one time to another, and that none of its rules has ordered.
+data Reading { state: DeviceState, from: Duration, to: Duration, is_delayed: Bool }
+
+// A branch that's reached after a delay may find that a device has changed, but then the other
+// chain can't find at that same moment that it hasn't.
+fn disagree(first: Chain, second: Chain, lag: Duration) -> Bool {
+  if not (first.has_branches() or second.has_branches()) { return false }
+  theirs = readings(second, start: lag)
+  readings(first, start: 0s).any(one => theirs.any(other => {
+    one.state == other.state.opposite()
+      and (one.is_delayed or other.is_delayed)
+      and max(one.from, other.from) <= min(one.to, other.to)
+  }))
+}
+
+fn readings(chain: Chain, start: Duration) -> List<Reading> {
+  var all = List<Reading>()
+  timed = chain.timed(start)
+  if chain.cause is :change(state) {
+    all.push(Reading {
+      state,
+      from: start,
+      to: start + chain.steps[0].trigger.hold,
+      is_delayed: false,
+    })
   }
 
-  one.steps.all(a => other.steps.all(b => a.rule.window.meets(b.rule.window)))
+  for at, (step, caused_at) in timed {
+    own = step.rule.needs.map(need => ways.Test { question: :state(need, 0) })
+    for test in own + step.way().tests {
+      :state(state, 0) = test.question else continue
+      time = caused_at + step.trigger.hold + test.delay
+      if timed[..at].any(((earlier, since)) => earlier.may_order(state, time - since)) { continue }
+      all.push(Reading { state, from: time, to: time, is_delayed: test.delay > 0s })
+    }
+  }
+
+  all
+}
+
+fn all_meet(one: Chain, other: Chain) -> Bool {
+  claim if result {
+    every a in one.steps {
+      every b in other.steps {
+        can_run_together(a, b) and (a.is_same(b) or (share_hours(a, b) and share_hours(b, a)))
+      }
+    }
+  }
+
+  one.steps.all(a => other.steps.all(b => {
+    a.rule.window.meets(b.rule.window) and (a.is_same(b) or branches_meet(a, b))
+  }))
+}
+
+fn branches_meet(a: Step, b: Step) -> Bool {
+  claim if result { share_hours(a, b) and share_hours(b, a) }
+
+  if not (a.is_in_branch() or b.is_in_branch()) { return true }
+  theirs = b.windows()
+  a.windows().all(one => theirs.all(other => one.meets(other)))
 }
 
 // If both sides switch a device at the same moment on their way, the trouble begins there, and this

@@ -133,3 +133,62 @@ test "opposite orders that land together are reported once, where they first do"
 
   expect found("m+", lines.map(line => line[..])) == expected
 }
+
+// ## Branches
+
+const passing_on: [Str] = ["b+ -> a+", "c+ -> a-"]
+
+// Whether a run of these actions can turn on both b and c, which then race over a.
+fn can_race(actions: Str) -> Bool {
+  rule = "m+ -> {actions}"
+  not found("m+", passing_on + [rule[..]]).is_empty()
+}
+
+test can_race {
+  "( g+ ? b+ : c+ )"                   => false
+  "( T ? b+ : c+ )"                    => false
+  "( 6..22 ? b+ : c+ )"                => false
+  "( g+ ? b+ g- : 1s c+ )"             => false
+  "( T ? b+ stop : ) c+"               => false
+  "( T ? b+ : ) 2s ( T ? : c+ )"       => false
+  "( T ? b+ : ) ( U ? : c+ )"          => true
+  "( g+ ? b+ : ) c+"                   => true
+  "( g+ h+ ? b+ : c+ )"                => false
+  "( g+ ? b+ : ) ( g- ? c+ : )"        => false
+  "( g+ ? b+ g- : ) ( g- ? c+ : )"     => true
+  "( g+ ? b+ : g- ) ( g- ? c+ : )"     => false
+  "( g+ ? b+ : ) g- 1s ( g- ? c+ : )"  => true
+  "( T ? b+ g+ : ) ( g- ? c+ : )"      => false
+  "( T ? 1s b+ : 2s ) ( T ? : 1s ) c+" => true
+}
+
+test "nor does one side of a conflict rely on a branch that the other side's run doesn't take" {
+  others: [Str] = ["m+ if z- -> b+", "b+ if z+ -> a-"]
+  expect found("m+", others + ["m+ -> ( T ? z+ : a+ )"]).is_empty()
+  expect found("m+", others + ["m+ -> ( T ? z+ a+ : )"]).size == 1
+}
+
+test "two runs of one rule may take opposite branches" {
+  expect found("m+", ["m+ -> n+", "m+ n+ -> ( T ? b+ : c- )", "b+ -> a+", "c- -> a-"]).size == 2
+}
+
+test "a branch's hours have to overlap the other rule's, even if a delay lies between them" {
+  expect found("m+", ["m+ -> ( 6..22 ? a+ : b+ )", "m+ if 22..6 -> a-"]).is_empty()
+  expect found("m+", ["m+ -> ( 6..22 ? b+ : a+ )", "m+ if 22..6 -> a-"]).size == 1
+  expect found("m+", ["m+ -> 60s ?22..6 a+", "m+ if 6..22 -> 60s a-"]).is_empty()
+  expect found("m+", ["m+ if 20..21 -> 7200s ?22..6 a+", "a+ -> a-"]).size == 1
+}
+
+test "opposite conditions in a branch exclude a conflict, unless an order comes between them" {
+  expect found("m+", ["m+ -> 2s ?z+ a+", "m+ if z- -> a-"]).is_empty()
+  expect found("m+", ["m+ -> 2s ?z+ a+", "m+ if z- -> z+ a-"]).size == 1
+  expect found("m+", ["m+ -> ?z+ a+", "m+ if z- -> z+ a-"]).is_empty()
+}
+
+test "a device that changes during a delay does so for both chains" {
+  timer = "m+ -> 60s ?m- a-"
+  expect found("m+", [timer, "m+ -> 60s a+"]).size == 1
+  expect found("m+", [timer, "m+ -> 60s ?m+ a+"]).is_empty()
+  expect found("m+", [timer, "m+ 60s -> a+"]).is_empty()
+  expect found("m+", ["m+ -> 60s ?a+ a-", "a- if a- -> a+"]).size == 1
+}

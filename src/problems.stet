@@ -136,7 +136,7 @@ pub fn search(home_rules: [Rule], work: Int = allowance) -> Search {
   Search {
     problems: in_order(found.problems(), home_rules),
     chases: as_problems(found.chases).sorted_by(problem => -problem.findings[0].length()),
-    carryovers: found.carryovers,
+    carryovers: found.carryovers_alone(),
     tangles,
   }
 }
@@ -223,4 +223,16 @@ fn Found.problems(self) -> List<Problem> {
   chains = Set.of(loops.flat_map(each => each.findings.map(lap => rules.ids_in(lap.links()))))
   loops
     + as_problems(@conflicts).filter(problem => not chains.any(chain => problem.is_within(chain)))
+}
+
+// Rules may conflict by one branch and only carry a clash over by another, which is one problem.
+fn Found.carryovers_alone(self) -> Carryovers {
+  Map.of_pairs(@carryovers.filter_map((rule_ids, devices) => {
+    findings = @conflicts.get(rule_ids) else return (copy rule_ids, copy devices)
+    left = devices.filter(device => {
+      not findings.any(each => each is :conflict(conflict) and conflict.device() == device)
+    })
+
+    if left.is_empty() { none } else { (copy rule_ids, left) }
+  }))
 }

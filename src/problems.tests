@@ -360,3 +360,12 @@ test "timed rules conflict just if their orders ever land together, and they sha
     expect result.problems.size == if collide and share_a_day { 1 } else { 0 }
   }
 }
+
+// ## Branches
+
+test "rules that conflict by one branch aren't also said to carry a clash over by another" {
+  night = "a+ if 22..6 -> a-"
+  expect search(shorthand.parse(["m+ -> ( 6..22 ? 60s a+ : )", night])).carryovers.size == 1
+  both = search(shorthand.parse(["m+ -> ( 6..22 ? 60s a+ : a+ )", night]))
+  expect both.problems.size == 1 and both.carryovers.is_empty()
+}

@@ -141,8 +141,9 @@ pub fn Step.needs(self) -> List<DeviceState> { @rule.needs + @way().needs() }
 
 // Whether the step's run can take another of its rule's ways too.
 pub fn Step.may_take(self, other: Way) -> Bool {
-  other.tests.is_empty()
-    or (@way().passing(other.tests) is some(both) and @rule.run_by(@trigger, both) is not none)
+  if other.tests.is_empty() { return true }
+  if @way().parts_from(other) { return false }
+  @way().passing(other.tests) is some(both) and @rule.run_by(@trigger, both) is not none
 }
 
 // Whether the step's run is sure to.
@@ -152,7 +153,16 @@ pub fn Step.must_take(self, other: Way) -> Bool {
 
 // If one cause sets off both steps, they're in one run, which can't take both of their ways.
 pub fn Step.excludes(self, other: Step) -> Bool {
+  claim if split_a_run(self, other) { result and other.is_in_branch() }
+
   @rule_id == other.rule_id and @trigger == other.trigger and not @may_take(other.way())
+}
+
+// The steps are in one run, and need opposite answers to a question that it only asks once.
+pub spec fn split_a_run(a: Step, b: Step) -> Bool {
+  a.rule_id == b.rule_id and a.trigger == b.trigger and any ours in a.way().tests {
+    any theirs in b.way().tests { ways.contradict(ours, theirs) }
+  }
 }
 
 // When a chain has to begin for this step's rule to run, if the step comes `elapsed` into it.

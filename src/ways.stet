@@ -1,6 +1,6 @@
 // The ways by which a run of a rule can come to one of its actions, through its branches.
 import ./rules { DeviceState }
-import ./week { Window }
+import ./week { WeekSecond, Window }
 
 // A run may switch a device between two questions about it at one instant. Then the second comes
 // `after` that many of the rule's orders, and otherwise that's 0.
@@ -57,12 +57,25 @@ fn Test.implies(self, other: Test) -> Bool {
 }
 
 pub fn Test.denies(self, other: Test) -> Bool {
+  claim result == contradict(self, other)
+
   if not @asks_like(other) { return false }
   if @question is :hours(mine) and other.question is :hours(theirs) {
     return not mine.meets(theirs)
   }
 
   @question != other.question
+}
+
+// They ask the same thing at the same point of a run, and no answer passes both.
+pub spec fn contradict(one: Test, other: Test) -> Bool {
+  one.delay == other.delay and match one.question {
+    :state(need, after) => other.question == :state(need.opposite(), after)
+    :unread(words, holds) =>
+      other.question is :unread(same, theirs) and same == words and theirs != holds
+    :hours(ours) => other.question is :hours(theirs)
+      and every second: WeekSecond { not (ours.has(second) and theirs.has(second)) }
+  }
 }
 
 // A run that the trigger with this id began, and that passes all the tests, comes to the action
