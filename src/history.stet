@@ -8,6 +8,7 @@ import ./laps { Lap }
 import ./problems { Finding, Problem }
 import ./rules { Cause, DeviceId, DeviceState, State, Step, slack }
 import ./timeline { Sample, Timeline }
+import ./ways { Test }
 import ./week { DaySecond, WeekSecond }
 
 pub type History {
@@ -184,12 +185,32 @@ spec fn has_run(history: History, cause: Cause, steps: [Step], times: [Moment]) 
 }
 
 // The change is later than its cause and within 10 seconds of when it's due, and the rule could
-// have run.
+// have run and taken the step's way.
 spec fn answers(history: History, step: Step, caused_at: Moment, time: Moment) -> Bool {
   caused_at < time
     and caused_at + step.delay - 10s <= time <= caused_at + step.delay + 10s
     and step.rule.window.has(history.week_second(caused_at + step.trigger.hold))
     and not shows_no_run(history, step, caused_at)
+    and every test in step.way().tests {
+      not shows_failure(history, test, caused_at + step.trigger.hold + test.delay)
+    }
+}
+
+// When a branch's condition was reached, it was outside its hours, or its device was the other way
+// for 10 seconds on either side.
+spec fn shows_failure(history: History, test: Test, at: Moment) -> Bool {
+  opaque
+
+  match test.question {
+    :state(need, _) => timeline.is_steady(
+      samples_of(history, need.device),
+      need.state.opposite(),
+      at - 10s,
+      at + 10s,
+    )
+    :hours(hours) => not hours.has(history.week_second(at))
+    :unread(_, _) => false
+  }
 }
 
 // The trigger's state didn't last, or a condition was false, even allowing 10 seconds either way.
@@ -398,7 +419,9 @@ fn History.first_after(self, caused_at: Moment, step: Step, times: [Moment]) -> 
   due = caused_at + step.delay
   time = try times.get(times.partition_point(each => each <= caused_at or each < due - slack))
   if time <= caused_at or not (due - slack <= time <= due + slack) { return none }
-  is_open = step.rule.window.has(@week_second(caused_at + step.trigger.hold))
+  runs_at = caused_at + step.trigger.hold
+  is_open = step.rule.window.has(@week_second(runs_at))
+    and not step.way().tests.any(test => @fails_at(test, runs_at + test.delay))
   if is_open and not @rules_out(step, caused_at) { time } else { none }
 }
 
@@ -413,8 +436,20 @@ fn History.rules_out(self, step: Step, caused_at: Moment) -> Bool {
     return true
   }
 
-  step.rule.needs.any(need => {
-    @timelines.get(need.device) is some(tested)
-      and tested.stays(need.state.opposite(), runs_at - slack, runs_at + slack)
-  })
+  step.rule.needs.any(need => @denies(need, runs_at))
+}
+
+fn History.fails_at(self, test: Test, at: Moment) -> Bool {
+  claim result == shows_failure(self, test, at)
+
+  match test.question {
+    :state(need, _) => @denies(need, at)
+    :hours(hours) => not hours.has(@week_second(at))
+    :unread(_, _) => false
+  }
+}
+
+fn History.denies(self, need: DeviceState, at: Moment) -> Bool {
+  @timelines.get(need.device) is some(tested)
+    and tested.stays(need.state.opposite(), at - slack, at + slack)
 }

@@ -240,6 +240,19 @@ test "a condition only rules a step out if it was false for 10 seconds either si
   expect (seen(guarded, "a+100 a-101 a+102 {guard}") is not none) == expected
 }
 
+test "a branch's condition is looked up at the time that it's reached, and only for its own order" {
+  (guard, expected) = each(("z+90 z-200", false), ("z+300 z-500", true), ("", true))
+  events = "m+100 a+400 a-401 {guard}"
+  expect (seen(["m+ -> 300s ?z+ a+", "a+ -> a-"], events) is not none) == expected
+  expect seen(["m+ -> 300s ( z+ ? b+ : ) a+", "a+ -> a-"], events) is not none
+}
+
+test "a branch's hours may have ended by the time that a late run reaches them" {
+  night: [Str] = ["m+ -> b+", "b+ -> 60s ?22..6 a+", "m+ -> 60s a-"]
+  expect seen(night, "m+21530 b+21539 a-21590 a+21599") is not none
+  expect seen(night, "m+21531 b+21540 a-21591 a+21600") is none
+}
+
 test "one change in the history isn't counted for two steps" {
   twice: [Str] = ["a+ if z- -> z+ 2s a-", "a- if z- -> z+ 2s a+", "a+ -> 1s z-", "a- -> 1s z-"]
   expect seen(twice, "a+0 a-1 z+2 z-3 a+4") is none

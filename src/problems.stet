@@ -85,9 +85,9 @@ pub fn Finding.devices(self) -> List<DeviceId> {
   involved
 }
 
-// The devices in its rules' conditions.
+// The devices in its rules' conditions, and in those of the branches that it takes.
 pub fn Finding.tested_devices(self) -> List<DeviceId> {
-  @steps().flat_map(step => step.rule.needs.map(need => need.device))
+  @steps().flat_map(step => step.needs().map(need => need.device))
 }
 
 // All the findings that involve just these rules. There are several if the rules name a group, and

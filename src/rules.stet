@@ -205,7 +205,14 @@ spec fn is_open(window: Window, start: Int, elapsed: Duration) -> Bool {
 
 // Whether there are times of the week at which this step can't happen.
 pub fn Step.has_time_limit(self) -> Bool {
-  @rule.has_unread_times or @trigger.cause is :clock(_) or not @rule.window.complement().is_empty()
+  @rule.has_unread_times
+    or @trigger.cause is :clock(_)
+    or not @rule.window.complement().is_empty()
+    or @way().tests.any(test => test.is_time_limit())
+}
+
+pub fn Step.has_unread_times(self) -> Bool {
+  @rule.has_unread_times or @way().tests.any(test => test.has_unread_times)
 }
 
 // Whether one of its run's orders may make a change, at most `limit` after the step's cause.

@@ -2,6 +2,7 @@
 import ./history { History, Sighting }
 import ./problems { Finding, Problem, Search }
 import ./rules { DeviceId, RuleId, Step }
+import ./ways { Test }
 import ./week { WeekSecond }
 
 // A problem that's fit to report.
@@ -26,13 +27,20 @@ pub spec fn rests_on(entry: Entry, recent: History) -> Bool {
   }
 }
 
-// If one rule's times couldn't be read, the others may run at any time.
+// If one step's times couldn't be read, the other rules' steps may come at any time. Nor do two
+// branches of its own rule have different time limits.
 spec fn guesses_no_times(steps: [Step]) -> Bool {
   opaque
 
   every one in steps {
     every other in steps {
-      if one.rule.has_unread_times and other.rule_id != one.rule_id { is_unlimited(other) }
+      if one.rule.has_unread_times or any test in one.way().tests { test.has_unread_times } {
+        if other.rule_id != one.rule_id {
+          is_unlimited(other)
+        } else {
+          limits_no_more(one, other) or limits_no_more(other, one)
+        }
+      }
     }
   }
 }
@@ -41,7 +49,16 @@ spec fn is_unlimited(step: Step) -> Bool {
   not step.rule.has_unread_times
     and step.trigger.cause is :change(_)
     and every second: WeekSecond { step.rule.window.has(second) }
+    and every test in step.way().tests { not has_a_time(test) }
 }
+
+spec fn limits_no_more(step: Step, other: Step) -> Bool {
+  every test in step.way().tests {
+    if has_a_time(test) { other.way().tests.has(test) }
+  }
+}
+
+spec fn has_a_time(test: Test) -> Bool { test.has_unread_times or test.question is :hours(_) }
 
 // Returns none for a chase or a conflict that's left in doubt.
 fn entry_for(problem: Problem, history: History) -> Entry? {
@@ -134,15 +151,27 @@ fn circuit(finding: Finding) -> Circuit {
   finding.links().map(step => (step.rule_id, step.effect.device, step.effect.state is :on)).sorted()
 }
 
-// It's a chase, or one of a conflict's rules has a time limit that couldn't be read, and another
+// It's a chase, or one of a conflict's steps has a time limit that couldn't be read, and another
 // has any at all.
 fn is_doubtful(finding: Finding) -> Bool {
   claim result == not needs_no_history(finding)
 
   :conflict(conflict) = finding else return finding is :chase(_)
   steps = conflict.steps()
-  steps.any(one => {
-    one.rule.has_unread_times
-      and steps.any(other => other.rule_id != one.rule_id and other.has_time_limit())
-  })
+  steps.any(
+    one => one.has_unread_times() and steps.any(other => {
+      if other.rule_id != one.rule_id {
+        other.has_time_limit()
+      } else {
+        adds_a_limit(one, other) and adds_a_limit(other, one)
+      }
+    })
+  )
+}
+
+// Whether a step's way has a time limit that another of its rule's doesn't.
+fn adds_a_limit(step: Step, other: Step) -> Bool {
+  claim result == not limits_no_more(step, other)
+
+  step.way().tests.any(test => test.is_time_limit() and not other.way().tests.has(test))
 }

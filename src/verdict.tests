@@ -115,3 +115,18 @@ test "a plain loop is reported beside rules that take much work to rehearse" {
   verdict = verdict_on(["a+ if c- -> a-", "a- 2s -> a~", "c~ 2s -> b~"] + busy)
   expect verdict.reported.any(entry => entry.problem.is_loop() and entry.problem.rule_ids == [0, 1])
 }
+
+test "a branch's time limits count for its own orders, and one that can't be read for both sides" {
+  by_day = "m+ if 9..17 -> a-"
+  expect counts(["m+ -> ( sun ? a+ : )", by_day]) == (0, 1)
+  expect counts(["m+ -> ( sun ? : a+ )", by_day]) == (0, 1)
+  expect counts(["m+ -> ( sun ? b+ : ) a+", by_day]) == (1, 0)
+  expect counts(["m+ -> ( sun g+ ? : a+ )", by_day]) == (1, 0)
+  expect counts(["m+ if sun -> a+", "m+ -> ( 9..17 ? a- : )"]) == (0, 1)
+}
+
+test "nor are the times of two branches of one rule taken to overlap" {
+  passing_on: [Str] = ["b+ -> a+", "c+ -> a-"]
+  expect counts(passing_on + ["m+ -> ( sun ? b+ : ) ( 9..17 ? c+ : )"]) == (0, 1)
+  expect counts(passing_on + ["m+ -> ( sun ? b+ ( 9..17 ? c+ : ) : )"]) == (1, 0)
+}

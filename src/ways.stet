@@ -31,6 +31,8 @@ pub fn Test.hours(self) -> read Window? {
   if @question is :hours(window) { window } else { none }
 }
 
+pub fn Test.is_time_limit(self) -> Bool { @has_unread_times or @question is :hours(_) }
+
 // When something happens in a run, and its rank among all that happens at that instant.
 pub type Point = (Duration, Int)
 
