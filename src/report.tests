@@ -59,6 +59,15 @@ test "an observed loop is told step by step" {
     """
 }
 
+test "a step's sentence has the conditions of the branch that it takes, and no others" {
+  text = report_on(["b+ -> ( c+ ? e+ : ) ( T ? : ?22..6 60s ?b- a+ )", "a+ -> a-"]).printed()
+  expect text.contains(
+    `turns "Lamp" on after 1 minute, if a condition fails that couldn't be checked ("T"), it's `
+      + `within the branch's time window (from 22:00 to 06:00) and "Door" is off 1 minute into the `
+      + "run.\n"
+  )
+}
+
 test "a history that shows nothing is told apart from no history" {
   var report = report_on(["a+ -> a-", "a- -> a+"])
   expect report.printed().contains(`No history could be found for "Lamp"`)

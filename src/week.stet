@@ -71,6 +71,22 @@ pub fn on_named_days(names: [Text]) -> Window? {
   if days.size == names.size { on_days(days) } else { none }
 }
 
+// The window's hours on one day, in order and as seconds from midnight.
+pub fn Window.hours_on(self, day: Weekday) -> List<(Int, Int)> {
+  midnight = Int(day) * seconds_per_day
+  var hours = List<(Int, Int)>()
+  for span in @overlap(on_days([day])).spans.sorted_by(each => each.from) {
+    (from, to) = (span.from - midnight, span.to - midnight)
+    if edit hours.last() is some(last) and last.1 >= from {
+      last.1 = max(last.1, to)
+    } else {
+      hours.push((from, to))
+    }
+  }
+
+  hours
+}
+
 // The times that are in both windows.
 pub fn Window.overlap(self, other: Window) -> Window {
   claim every second: WeekSecond { result.has(second) == (@has(second) and other.has(second)) }

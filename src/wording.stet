@@ -2,7 +2,8 @@
 import printf
 import ./home { Home }
 import ./rules { Cause, DeviceId, Rule, Step }
-import ./week
+import ./ways { Test }
+import ./week { Weekday, Window }
 
 // Anyone in the home can name a lamp, so a name mustn't be able to add a line or move the cursor.
 pub fn quoted(name: Str) -> Text { "\"{printf.replace_control_chars(name)}\"" }
@@ -44,6 +45,40 @@ fn clock(second: Int) -> Text {
   if second % 60 == 0 { minutes } else { "{minutes}:{(second % 60).zero_pad(2)}" }
 }
 
+// As in "from 22:00 to 06:00 on Sat and Sun".
+fn times(window: Window) -> Text {
+  by_hours = Weekday.all.group_by(day => window.hours_on(day))
+  by_hours
+    .filter_map((hours, days) => {
+      names = listed(days.map(day => "{day.name[..1].upper_ascii()}{day.name[1..]}"))
+      if hours.is_empty() { return none }
+      if hours == [(0, week.seconds_per_day)] { return "on {names}" }
+      if days.size == 7 { hours_of_a_day(hours) } else { "{hours_of_a_day(hours)} on {names}" }
+    })
+    .join(", or ")
+}
+
+// Hours that run through midnight are written as one stretch, as they are in a rule.
+fn hours_of_a_day(take hours: List<(Int, Int)>) -> Text {
+  last = hours.size - 1
+  if last > 0 and hours[0].0 == 0 and hours[last].1 == week.seconds_per_day {
+    hours[last].1 = hours[0].1
+    _ = hours.remove(0)
+  }
+
+  hours.map(((from, to)) => "from {clock(from)} to {clock(to)}").join(" or ")
+}
+
+fn branch_condition(home: Home, test: Test) -> Text {
+  words = match test.question {
+    :state(need, _) => "{device(home, need.device)} is {need.state}"
+    :hours(window) => "it's within the branch's time window ({times(window)})"
+    :unread(what, holds) => "a condition {if holds { "holds" } else { "fails" }} that couldn't be checked ({quoted(what)})"
+  }
+
+  if test.delay > 0s { "{words} {duration(test.delay)} into the run" } else { words }
+}
+
 pub fn cause(home: Home, what: Cause) -> Text {
   match what {
     :change(change) => "{device(home, change.device)} turns {change.state}"
@@ -70,5 +105,6 @@ pub fn step(home: Home, taken: Step) -> Text {
     conditions.push("a condition holds that couldn't be checked")
   }
 
+  for test in taken.way().tests { conditions.push_unique(branch_condition(home, test)) }
   if conditions.is_empty() { "{sentence}." } else { "{sentence}, if {listed(conditions)}." }
 }
