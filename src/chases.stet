@@ -95,7 +95,7 @@ fn could_go_on(first: Chain, second: Chain) -> Bool {
     and max(first.delay, second.delay) <= lap_time * 2
     and steps.all(step => {
       (if step.rule.mode is :single(busy) { busy <= lap_time } else { true })
-        and step.rule.needs.all(need => can_keep_holding(need, steps, lap_time * 2))
+        and step.needs().all(need => can_keep_holding(need, steps, lap_time * 2))
     })
 }
 
@@ -104,7 +104,7 @@ fn longest_lap(ring: Chain) -> Duration { ring.delay + rules.slack * ring.steps.
 // Nothing upsets a condition, or else one of the rules puts it right in time.
 fn can_keep_holding(need: DeviceState, steps: [Step], limit: Duration) -> Bool {
   is_upset = steps.any(step => {
-    step.rule.needs.has(need.opposite()) or step.may_order(need.opposite(), limit)
+    step.needs().has(need.opposite()) or step.must_order(need.opposite(), limit)
   })
 
   not is_upset or steps.any(step => step.may_order(need, limit))

@@ -44,5 +44,10 @@ test can_chase {
   "a+ -> 300s b+ single", "a- 300s -> b-"      => true
   "a+ -> b+", "a- -> 300s b-"                  => false
   "a+ -> b+ 20s single", "a- -> b-"            => true
+  "a+ -> ?z+ b+", "a- -> ?z+ b-"               => true
+  "a+ -> ?z+ b+", "a- -> ?z- b-"               => false
+  "a+ if z- -> ( T ? z+ : ) b+", "a- -> b-"    => true
+  "a+ if z- -> ( T ? z+ b+ : )", "a- -> b-"    => false
+  "a~ -> ( a+ ? b+ : b- )", "m+ -> n+"         => true
   "a+ -> b+ 21s single", "a- -> b-"            => false
 }

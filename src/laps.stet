@@ -21,10 +21,15 @@ pub type Lap {
   claim every helper in @helpers { @steps.has(helper) }
   claim @steps.last() == @chain.steps.last() and every link in @chain.steps { @steps.has(link) }
 
+  // No run has to take both sides of a branch.
+  claim every a in @steps {
+    every b in @steps { not rules.split_a_run(a, b) }
+  }
+
   // Every device is switched back, and every condition that's upset is made true again.
   claim every step in @steps { brings_about(@steps, step.effect.opposite()) }
   claim every step in @steps {
-    every need in step.rule.needs {
+    every need in step.needs() {
       if is_upset(need, @steps, @chain.delay) { brings_about(@steps, need) }
     }
   }
@@ -44,13 +49,14 @@ spec fn brings_about(steps: [Step], change: DeviceState) -> Bool {
   any step in steps { step.effect == change }
 }
 
-// One of the rules needs the opposite, or may order it within two laps.
+// One of the steps needs the opposite, or its run is sure to give an order within two laps that may
+// bring that about.
 spec fn is_upset(need: DeviceState, steps: [Step], lap_time: Duration) -> Bool {
   any step in steps {
-    step.rule.needs.has(need.opposite()) or any order in step.rule.orders {
-      order.device == need.device
-        and order.command != :turn(need.state)
-        and any way in order.ways { step.trigger.hold + way.delay <= lap_time * 2 }
+    step.needs().has(need.opposite()) or any order in step.rule.orders {
+      order.device == need.device and order.command != :turn(need.state) and any way in order.ways {
+        step.trigger.hold + way.delay <= lap_time * 2 and step.must_take(way)
+      }
     }
   }
 }
@@ -73,9 +79,10 @@ spec fn first_due(event: Cause, cause: Cause, steps: [Step]) -> Duration? {
   (try first_due(last.trigger.cause, cause, earlier)) + last.delay
 }
 
-// Returns a lap for each of the smallest sets of rules that can keep `chain` going.
+// Returns a lap for each of the smallest sets of rules that can keep `chain` going, and for
+// each choice of their branches, since the history may show just one.
 pub fn around(chain: Chain, wiring: Wiring, edit budget: Budget) -> List<Lap> {
-  var laps = List<Lap>(), enough = List<List<RuleId>>(), pending = Deque<List<Step>>()
+  var laps = List<Lap>(), enough = List<(List<RuleId>, List<Step>)>(), pending = Deque<List<Step>>()
   if chain.cause != :change(chain.last().effect) { return [] }
   pending.push_back(chain.steps)
   while pending.pop_front() is some(steps) {
@@ -84,11 +91,16 @@ pub fn around(chain: Chain, wiring: Wiring, edit budget: Budget) -> List<Lap> {
 
     budget.spend(steps.size)
     rule_ids = rules.ids_in(steps)
-    if enough.any(found => found == rule_ids or found.size < rule_ids.size) { continue }
+    is_needless = enough.any(((found, branches)) => {
+      found.size < rule_ids.size
+        or (found == rule_ids and branches.all(one => steps.any(step => step.is_same(one))))
+    })
+
+    if is_needless { continue }
 
     match assess(steps, chain, wiring, edit budget) {
       :complete(lap) => {
-        enough.push(rule_ids)
+        enough.push((rule_ids, steps.filter(step => step.is_in_branch())))
         laps.push(lap)
       }
 
@@ -117,6 +129,7 @@ fn assess(steps: [Step], chain: Chain, wiring: Wiring, edit budget: Budget) -> P
     return :needs_one_of(ways_to(cause, steps, chain, wiring, edit budget))
   }
 
+  if steps.any(a => steps.any(b => a.excludes(b))) { return :needs_one_of([]) }
   helpers = steps[chain.steps.size..]
   ordered = arrange(chain, helpers) else return :needs_one_of([])
   window = window_for(chain.cause, ordered)
@@ -139,7 +152,15 @@ fn assess(steps: [Step], chain: Chain, wiring: Wiring, edit budget: Budget) -> P
 
   // A condition that's made false twice in a lap may take a second rule to put it right.
   mended_once = upset.filter(need => helpers.count(helper => helper.effect == need) == 1)
-  :needs_one_of(mended_once.flat_map(need => ways_to(need, steps, chain, wiring, edit budget)))
+
+  // And some other branch may have upset one that the steps' own ways leave alone.
+  unmended = Set.of(steps.flat_map(step => step.needs())).keys().filter(need => {
+    not makes(steps, need) and steps.any(step => step.may_order(need.opposite(), chain.delay * 2))
+  })
+
+  :needs_one_of(
+    (mended_once + unmended).flat_map(need => ways_to(need, steps, chain, wiring, edit budget))
+  )
 }
 
 fn makes(steps: [Step], change: DeviceState) -> Bool {
@@ -152,18 +173,16 @@ fn makes(steps: [Step], change: DeviceState) -> Bool {
 // opposite.
 fn upset_needs(steps: [Step], chain: Chain) -> List<DeviceState> {
   claim every step in steps {
-    every need in step.rule.needs {
+    every need in step.needs() {
       if is_upset(need, steps, chain.delay) { result.has(need) }
     }
   }
 
-  Set.of(steps.flat_map(step => step.rule.needs)).keys().filter(need => steps.any(step => {
-    step.rule.needs.has(need.opposite()) or step.rule.orders.any(order => {
-      order.device == need.device
-        and order.command != :turn(need.state)
-        and order.ways.any(way => rehearsal.is_in_time(step.trigger.hold + way.delay, chain))
-    })
-  }))
+  needs = steps.flat_map(step => step.needs())
+  Set.of(needs).keys().filter(need => {
+    needs.has(need.opposite())
+      or steps.any(step => step.must_order(need.opposite(), chain.delay * 2))
+  })
 }
 
 // Returns the further steps that could make a change, with the likeliest last.
@@ -186,7 +205,7 @@ fn ways_to(
   }
 
   // A rule that the steps already set off has no need of its other triggers, which may be many.
-  indirect.retain(way => ready.all(other => other.rule_id != way.rule_id))
+  indirect.retain(way => ready.all(other => other.rule_id != way.rule_id or other.is_in_branch()))
   indirect + ready
 }
 

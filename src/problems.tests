@@ -369,3 +369,39 @@ test "rules that conflict by one branch aren't also said to carry a clash over b
   both = search(shorthand.parse(["m+ -> ( 6..22 ? 60s a+ : a+ )", night]))
   expect both.problems.size == 1 and both.carryovers.is_empty()
 }
+
+// Whether these actions, run when a turns on, keep a flickering with a rule that turns it back on.
+fn flickers(actions: Str, needs: Str) -> Bool {
+  (ours, theirs) = ("a+ -> {actions}", "a- if {needs} -> a+")
+  found([ours, theirs]).has("loop [0, 1]")
+}
+
+test flickers {
+  "( g+ h+ ? b+ : a- )", "g+"       => true
+  "( g+ h+ ? b+ : a- )", "g+ h+"    => false
+  "( 6..22 ? a- : )", "22..6"       => false
+  "( g+ ? z- : a- )", "z+"          => true
+  "( g+ ? z- : ) a-", "z+"          => true
+  "( g+ ? z- : ) a-", "z+ g+"       => false
+  "( T ? z- : z- ) a-", "z+"        => false
+  "( T ? a+ : z- ) a-", "z+"        => true
+  "( 6..22 ? z- : ) a-", "z+"       => true
+  "( 6..22 ? z- : ) a-", "z+ 9..17" => false
+  "( T ? z- : z- ) z+ a-", "z+"     => true
+  "( y+ ? z- : ) y+ a-", "z+"       => false
+  "?z- z+ a-", ""                   => false
+  "?z- z+ a- z-", ""                => true
+  "300s ?m- a-", ""                 => true
+  "?m+ 300s ?m- a-", ""             => false
+}
+
+test "a loop's helper has to be in a branch that the same run takes" {
+  for (actions, is_loop) in [("( T ? b+ : a- )", false), ("( T ? b+ a- : )", true)] {
+    rule = "a+ -> {actions}"
+    expect found([rule, "b+ -> b- 1s a+"]).has("loop [0, 1]") == is_loop
+  }
+}
+
+test "a toggle is given once, however many of the ways to it hold" {
+  expect found(["a~ -> ( g+ h+ ? : a~ )"]) == ["loop [0]"]
+}

@@ -1,6 +1,8 @@
 // Runs a loop's rules, and no others, to find out whether they can keep it going.
+import ./backdrops { Backdrop }
 import ./chains { Budget, Chain }
-import ./rules { Cause, Command, DeviceId, DeviceState, Mode, RuleId, State, Step, Trigger }
+import ./rules { Cause, Command, DeviceId, DeviceState, Mode, Rule, RuleId, State, Step, Trigger }
+import ./ways { Point, Test, Way }
 
 // An order that takes longer than two laps is a timer. It neither keeps a loop going nor stops it.
 pub fn is_in_time(delay: Duration, chain: Chain) -> Bool { delay <= chain.delay * 2 }
@@ -10,9 +12,19 @@ pub fn is_in_time(delay: Duration, chain: Chain) -> Bool { delay <= chain.delay 
 pub fn keeps_going(chain: Chain, helpers: [Step], edit budget: Budget) -> Bool {
   claim if succeeds and result { can_go_on(chain, helpers) }
 
-  play = Play(chain, helpers)
-  for turns in Turns.all {
-    if play.goes_on(turns, edit budget) { return true }
+  steps = chain.steps + helpers
+  var pending: List<Way> = [Backdrop(chain, steps, Way {}).least_answers() else return false]
+  while pending.pop() is some(answers) {
+    play = Play(chain, helpers, answers)
+    budget.spend(play.work)
+    if play.other_answers is some(others) {
+      pending += others
+      continue
+    }
+
+    for turns in Turns.all {
+      if play.goes_on(turns, edit budget) { return true }
+    }
   }
 
   false
@@ -20,62 +32,107 @@ pub fn keeps_going(chain: Chain, helpers: [Step], edit budget: Budget) -> Bool {
 
 // ## What the rules do
 
-type Act = check(List<DeviceState>) | order(DeviceId, Command)
+// A branch's `test` finds its device to be as `expected`, if nothing is known of it yet.
+type Act = check(List<DeviceState>) | test(Test, expected: DeviceState) | order(DeviceId, Command)
 
-// `delay` counts from the rule's cause. `steps` are the positions of the play's steps that this cue
-// stands for, of which a toggle may have two.
-data Cue { delay: Duration, act: Act, steps: List<Size> = [] }
+// `point` counts from the rule's cause. The cue is passed over unless the run has come by one of
+// its `ways`. `steps` are the positions of the play's steps that it stands for, or is a test of.
+data Cue { point: Point, act: Act, ways: List<Way> = [Way {}], steps: List<Size> = [] }
+
+fn Cue.delay(self) -> Duration { @point.0 }
 
 // What one rule does about one of its triggers.
-data Script { rule_id: RuleId, mode: Mode, trigger: Trigger, cues: List<Cue> }
+data Role { rule_id: RuleId, mode: Mode, trigger: Trigger, cues: List<Cue> }
 
-// `steps` begins with the chain's own.
-data Play { chain: read Chain, steps: List<Step>, scripts: List<Script> }
+// `steps` begins with the chain's own. If its branches ask for more answers than it was given, it
+// can't be run, and `other_answers` are worth trying instead. `work` is what those branches cost.
+data Play {
+  chain: read Chain,
+  steps: List<Step>,
+  roles: List<Role>,
+  other_answers: List<Way>?,
+  work: Size,
+}
 
-fn Play.new(chain: Chain, helpers: [Step]) -> Play {
+fn Play.new(chain: Chain, helpers: [Step], answers: Way) -> Play {
   claim result.steps == chain.steps + helpers
 
   steps = chain.steps + helpers
-  Play { chain, steps, scripts: scripts_for(chain, steps) }
+  var backdrop = Backdrop(chain, steps, answers)
+  roles = roles_for(chain, steps, edit backdrop)
+  other_answers = if backdrop.open.is_empty() { none } else { backdrop.next_answers() }
+  work = backdrop.work
+  Play { chain, steps, roles, other_answers, work }
 }
 
-fn scripts_for(chain: Chain, steps: [Step]) -> List<Script> {
-  // A rule may name a large group, so this leaves out the devices that the steps have no use for.
-  devices = steps.flat_map(step => step.rule.needs.map(need => need.device) + [step.effect.device])
-
-  var scripts = List<Script>()
+fn roles_for(chain: Chain, steps: [Step], edit backdrop: Backdrop) -> List<Role> {
+  var roles = List<Role>()
   for rule_id, rule in Map.of(steps, step => (step.rule_id, step.rule)) {
-    triggers = rule.triggers.filter(each => each.cause is :change(to) and devices.has(to.device))
+    triggers = rule.triggers.filter(each => {
+      each.cause is :change(to) and backdrop.devices.has(to.device)
+    })
+
     for trigger in Set.of(triggers) {
-      var cues = List<Cue>()
+      var role = Role { rule_id, mode: rule.mode, trigger, cues: [] }
       if trigger.hold > 0s or not rule.needs.is_empty() or rule.mode is not :parallel {
-        cues.push(Cue { delay: trigger.hold, act: :check(rule.needs) })
+        role.cues.push(Cue { point: (trigger.hold, -1), act: :check(rule.needs) })
       }
 
-      for index, order in rule.orders {
-        if not devices.has(order.device) { continue }
-        var cue = Cue {
-          delay: trigger.hold + order.ways[0].delay,
-          act: :order(order.device, order.command),
-        }
-
-        for at, step in steps {
-          if (step.rule_id, step.trigger, step.order_index) == (rule_id, trigger, index) {
-            cue.steps.push(at)
-          }
-        }
-
-        cues.push(cue)
-      }
-
-      cues.retain(cue => is_in_time(cue.delay, chain))
-      if not cues.is_empty() {
-        scripts.push(Script { rule_id, mode: rule.mode, trigger, cues })
-      }
+      role.add_orders(rule, chain, steps, edit backdrop)
+      role.add_tests(role.cues.flat_map(cue => copy cue.ways), steps)
+      role.cues.retain(cue => is_in_time(cue.delay(), chain))
+      role.cues.sort_by(cue => cue.point)
+      if not role.cues.is_empty() { roles.push(role) }
     }
   }
 
-  scripts
+  roles
+}
+
+fn Role.add_orders(edit self, rule: Rule, chain: Chain, steps: [Step], edit backdrop: Backdrop) {
+  for index, order in rule.orders {
+    if not backdrop.devices.has(order.device) { continue }
+    ways = order.ways
+      .filter(way => is_in_time(@trigger.hold + way.delay, chain))
+      .filter_map(way => backdrop.resolve(way, rule, @rule_id, @trigger))
+    for delay in Set.of(ways.map(way => way.delay)) {
+      alike = ways.filter(way => way.delay == delay)
+      @cues.push(Cue {
+        point: (@trigger.hold + delay, alike[0].point_of(index).1),
+        act: :order(order.device, order.command),
+        steps: @positions(steps, step => step.order_index == index and step.way().delay == delay),
+        ways: alike,
+      })
+    }
+  }
+}
+
+// Each question is asked once, and the steps get the answers that they need if they can.
+fn Role.add_tests(edit self, ways: [Way], steps: [Step]) {
+  for way in ways {
+    for test in way.tests {
+      if @cues.any(cue => cue.act is :test(asked, _) and asked.asks_like(test)) { continue }
+      need = test.need() else panic("the backdrop answers every other test")
+      askers = @positions(steps, step => step.way().tests.any(each => each.asks_like(test)))
+      wishes = askers.flat_map(at => {
+        steps[at].way().tests.filter(each => each.asks_like(test)).filter_map(each => each.need())
+      }) + steps.flat_map(step => step.needs() + [step.effect.opposite()])
+
+      expected = wishes.first_where(wish => wish.device == need.device) else need.opposite()
+      point = (@trigger.hold + test.delay, test.point().1)
+      @cues.push(Cue { point, act: :test(test, expected), steps: askers })
+    }
+  }
+}
+
+// The positions of some of the steps that are this role's.
+fn Role.positions(self, steps: [Step], is_wanted: fn(Step) -> Bool) -> List<Size> {
+  var found = List<Size>()
+  for at, step in steps {
+    if (step.rule_id, step.trigger) == (@rule_id, @trigger) and is_wanted(step) { found.push(at) }
+  }
+
+  found
 }
 
 // ## Running them
@@ -83,9 +140,11 @@ fn scripts_for(chain: Chain, steps: [Step]) -> List<Script> {
 // What's due at one instant could happen in far too many orders to try them all.
 type Turns = first_come | chain_last
 
-// A script that's been set off, and comes to its cue `next` after `wait`. The one that `leads` is
-// to take the chain's next step.
-data Run { script: Size, next: Size, wait: Duration, leads: Bool }
+// A role that's been set off, and comes to its cue `next` after `wait`. The one that `leads` is
+// to take the chain's next step. `found` has the tests that it has passed.
+data Run { role: Size, next: Size, wait: Duration, leads: Bool, found: Way = Way {} }
+
+fn Run.came_by(self, way: Way) -> Bool { way.tests.all(test => @found.ensures(test)) }
 
 // A device isn't `known` until it matters, and is then taken to be as the rule would have it.
 // `link` is the position of the chain's next step. `busy` has the rules that ignore their triggers,
@@ -96,7 +155,7 @@ fn Scene.set(edit self, now: DeviceState) {
   if @known.find(now.opposite()) is some(at) { @known[at] = now } else { @known.push_unique(now) }
 }
 
-fn Play.cue(self, run: Run) -> read Cue { @scripts[run.script].cues[run.next] }
+fn Play.cue(self, run: Run) -> read Cue { @roles[run.role].cues[run.next] }
 
 // There are only so many scenes, so a loop that goes on forever comes back to one of them.
 fn Play.goes_on(self, turns: Turns, edit budget: Budget) -> Bool {
@@ -182,6 +241,7 @@ fn Play.is_blocked(self, scene: Scene, run: Run) -> Bool {
   cue = @cue(run)
   match cue.act {
     :check(needs) => needs.any(need => scene.known.has(need.opposite()))
+    :test(_, expected) => not cue.steps.is_empty() and scene.known.has(expected.opposite())
     :order(_, _) =>
       not cue.steps.is_empty() and cue.steps.all(at => scene.known.has(@steps[at].effect))
   }
@@ -200,32 +260,45 @@ fn Play.take_cue(self, edit scene: Scene, run: Run) -> Size? {
       @begin(edit scene, run)
       none
     }
+    :test(test, expected) => {
+      actual = if scene.known.has(expected.opposite()) { expected.opposite() } else { expected }
+      scene.set(actual)
+      var later = copy run
+      later.found.tests.push(if test.need() == actual { copy test } else { test.opposite() })
+      @carry_on(edit scene, later)
+      none
+    }
+    :order(_, _) if not cue.ways.any(way => run.came_by(way)) => {
+      @carry_on(edit scene, run)
+      none
+    }
     :order(device, command) => {
-      passes_lead = run.leads and cue.steps.has(scene.link)
+      steps = cue.steps.filter(at => not @steps[at].way().tests.any(test => run.found.denies(test)))
+      passes_lead = run.leads and steps.has(scene.link)
       @carry_on(edit scene, Run { ..run, leads: run.leads and not passes_lead })
 
       // A toggle does as its step says, if it can.
-      effects = cue.steps.map(at => @steps[at].effect)
+      effects = steps.map(at => @steps[at].effect)
         + command.outcomes().map(state => DeviceState { device, state })
       effect = try effects.first_where(each => not scene.known.has(each))
       if passes_lead { scene.link = (scene.link + 1) % @chain.steps.size }
       @change(edit scene, effect, passes_lead)
-      cue.steps.first_where(at => @steps[at].effect == effect)
+      steps.first_where(at => @steps[at].effect == effect)
     }
   }
 }
 
 // The run's conditions hold, so it goes ahead if its rule's mode allows.
 fn Play.begin(self, edit scene: Scene, run: Run) {
-  script = @scripts[run.script]
-  match script.mode {
+  role = @roles[run.role]
+  match role.mode {
     :parallel => {}
     :restart => scene.runs.retain(other => {
-      @scripts[other.script].rule_id != script.rule_id or other.next == 0 or other.wait == 0s
+      @roles[other.role].rule_id != role.rule_id or other.next == 0 or other.wait == 0s
     })
     :single(length) => {
-      if scene.busy.any(((id, _)) => id == script.rule_id) { return }
-      scene.busy.push((script.rule_id, length))
+      if scene.busy.any(((id, _)) => id == role.rule_id) { return }
+      scene.busy.push((role.rule_id, length))
     }
   }
 
@@ -233,8 +306,8 @@ fn Play.begin(self, edit scene: Scene, run: Run) {
 }
 
 fn Play.carry_on(self, edit scene: Scene, run: Run) {
-  next = @scripts[run.script].cues.get(run.next + 1) else return
-  scene.runs.push_unique(Run { ..run, next: run.next + 1, wait: next.delay - @cue(run).delay })
+  next = @roles[run.role].cues.get(run.next + 1) else return
+  scene.runs.push_unique(Run { ..run, next: run.next + 1, wait: next.delay() - @cue(run).delay() })
 }
 
 fn Play.change(self, edit scene: Scene, change: DeviceState, passes_lead: Bool) {
@@ -242,15 +315,15 @@ fn Play.change(self, edit scene: Scene, change: DeviceState, passes_lead: Bool) 
 
   // A trigger that was waiting for the other state to last doesn't fire.
   scene.runs.retain(run => {
-    trigger = @scripts[run.script].trigger
+    trigger = @roles[run.role].trigger
     run.next > 0 or trigger.hold == 0s or trigger.cause != Cause.change(change.opposite())
   })
 
   var started = List<Run>()
-  for at, script in @scripts {
-    if script.trigger.cause != Cause.change(change) { continue }
-    leads = passes_lead and script.cues.any(cue => cue.steps.has(scene.link))
-    started.push(Run { script: at, next: 0, wait: script.cues[0].delay, leads })
+  for at, role in @roles {
+    if role.trigger.cause != Cause.change(change) { continue }
+    leads = passes_lead and role.cues.any(cue => cue.steps.has(scene.link))
+    started.push(Run { role: at, next: 0, wait: role.cues[0].delay(), leads })
   }
 
   // Two runs that are in lockstep count as one, or a tangle's would multiply without end.
@@ -259,13 +332,16 @@ fn Play.change(self, edit scene: Scene, change: DeviceState, passes_lead: Bool) 
 
 // ## What it means to go on
 
-// Running the rules of just these steps comes back to a scene that it was in before.
+// With some answers to all that its branches ask, running the rules of just these steps comes back
+// to a scene that it was in before.
 pub spec fn can_go_on(chain: Chain, helpers: [Step]) -> Bool {
   opaque
 
-  helpers.size <= Size.max_items()
-    and Play(chain, helpers) returns _
-    and any record: Record { repeats(Play(chain, helpers), record) }
+  helpers.size <= Size.max_items() and any answers: Way {
+    Play(chain, helpers, answers) returns _
+      and Play(chain, helpers, answers).other_answers is none
+      and any record: Record { repeats(Play(chain, helpers, answers), record) }
+  }
 }
 
 // Each turn of a play: the scene that it began in, and the step that made its change in it.

@@ -224,6 +224,15 @@ pub fn Step.may_order(self, change: DeviceState, limit: Duration) -> Bool {
   })
 }
 
+// Whether its run is sure to give an order by then that may make the change.
+pub fn Step.must_order(self, change: DeviceState, limit: Duration) -> Bool {
+  @rule.orders.any(order => {
+    order.device == change.device
+      and order.command != :turn(change.state.opposite())
+      and order.ways.any(way => @trigger.hold + way.delay <= limit and @must_take(way))
+  })
+}
+
 pub fn Step.is_same(self, other: Step) -> Bool {
   (@rule_id, @trigger, @order_index, @way_index, @effect)
     == (other.rule_id, other.trigger, other.order_index, other.way_index, other.effect)

@@ -1,0 +1,122 @@
+// A loop's rules may have branches that ask about things which the loop leaves alone: the hour,
+// another device, or a condition that can't be read. A rehearsal needs one answer to each of these.
+import ./chains { Chain }
+import ./rules { Cause, DeviceId, Rule, RuleId, Step, Trigger }
+import ./ways { Test, Way }
+
+// The rehearsal follows the states of `devices`, and takes everything else from `answers`. `open`
+// has the tests that were met on some way, but have no answer yet.
+pub type Backdrop {
+  chain: read Chain,
+  steps: [Step],
+  pub readonly devices: List<DeviceId>,
+  answers: Way,
+  pub readonly open: List<Test> = [],
+  pub readonly work: Size = 0,
+}
+
+pub fn Backdrop.new(chain: Chain, steps: [Step], take answers: Way) -> Backdrop {
+  Backdrop { chain, steps, devices: followed_devices(steps), answers }
+}
+
+// A rule may name a large group, so this leaves out the devices that the steps have no use for. But
+// if the rules switch one that decides what they do to the others, that's kept.
+fn followed_devices(steps: [Step]) -> List<DeviceId> {
+  needed = steps.flat_map(step => step.needs().map(need => need.device) + [step.effect.device])
+  var deciding = Set<DeviceId>()
+  for step in steps {
+    for order in step.rule.orders {
+      if not needed.has(order.device) { continue }
+      for way in order.ways { deciding.extend(way.needs().map(need => need.device)) }
+    }
+  }
+
+  needed + deciding.keys().filter(device => {
+    steps.any(step => step.rule.orders.any(order => order.device == device))
+  })
+}
+
+// The answers that the steps' own ways need, or none if they disagree.
+pub fn Backdrop.least_answers(self) -> Way? {
+  Way {}.passing(@steps.flat_map(step => {
+    step.way().tests.filter_map(test => @as_fixed(test, step.rule_id, step.trigger))
+  }))
+}
+
+// Returns a way with just the tests that are left to the rehearsal, or none if no run takes it.
+pub fn Backdrop.resolve(
+  edit self,
+  way: Way,
+  rule: Rule,
+  rule_id: RuleId,
+  trigger: Trigger,
+) -> Way? {
+  if way.tests.is_empty() { return way }
+  @work += way.tests.size
+  _ = try rule.run_by(trigger, way)
+
+  var left = Way { ..way, tests: [] }, unanswered = List<Test>()
+  for test in way.tests {
+    if @as_fixed(test, rule_id, trigger) is some(fixed) {
+      if @answers.denies(fixed) { return none }
+      if not @answers.ensures(fixed) { unanswered.push(fixed) }
+    } else if test.point() != (0s, 0) or trigger.cause != Cause.change(test.need() else continue) {
+      left.tests.push(test)
+    }
+  }
+
+  for test in unanswered { @open.push_unique(test) }
+  left
+}
+
+// Puts a test so that it can be compared with those of other runs, with its hours counted from the
+// chain's cause. Returns none for a device that the rehearsal follows.
+fn Backdrop.as_fixed(self, test: Test, rule_id: RuleId, trigger: Trigger) -> Test? {
+  Test {
+    question: match test.question {
+      :state(need, _) => if @devices.has(need.device) { return none } else { :state(need, 0) }
+      :hours(hours) => :hours(hours.shifted(-(@due(trigger.cause) + trigger.hold + test.delay)))
+      :unread(words, holds) => :unread("{rule_id} {trigger} {words}", holds)
+    },
+  }
+}
+
+// How long after the chain's cause the steps bring something about. Whatever they don't is taken to
+// come along with that cause.
+fn Backdrop.due(self, cause: Cause) -> Duration {
+  var elapsed = Map.of_pairs([(@chain.cause, 0s)])
+  for _ in @steps {
+    for step in @steps {
+      caused_at = elapsed.get(step.trigger.cause) else continue
+      _ = elapsed.get_or_insert(:change(step.effect), caused_at + step.delay)
+    }
+  }
+
+  elapsed.get(cause) else 0s
+}
+
+// Returns the answers to try next, with the likeliest last. What isn't one of the loop's steps can
+// only get in its way, so a test is simply failed unless that would open some other way.
+pub fn Backdrop.next_answers(self) -> List<Way> {
+  harmless = @open.filter(test => {
+    test.hours() is none and not @open.any(other => other.denies(test))
+  })
+
+  choices: List<List<Test>> = if harmless.is_empty() {
+    [[@open[0]], [@open[0].opposite()]]
+  } else {
+    [harmless.map(test => test.opposite())]
+  }
+
+  choices.filter_map(tests => @answers.passing(tests)).filter(each => @allows_two_laps(each))
+}
+
+fn Backdrop.allows_two_laps(self, answers: Way) -> Bool {
+  var window =
+    copy answers.tests.first_where(test => test.hours() is not none)?.hours() else return true
+  for step in @steps {
+    window = window.overlap(step.window_for_cause(@due(step.trigger.cause)))
+  }
+
+  window.meets(window.shifted(-@chain.delay))
+}
