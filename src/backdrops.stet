@@ -25,15 +25,19 @@ fn followed_devices(steps: [Step]) -> List<DeviceId> {
   needed = steps.flat_map(step => step.needs().map(need => need.device) + [step.effect.device])
   var deciding = Set<DeviceId>()
   for step in steps {
+    if step.rule.mode is :single(ends) { deciding.extend(tested_in(ends)) }
     for order in step.rule.orders {
-      if not needed.has(order.device) { continue }
-      for way in order.ways { deciding.extend(way.needs().map(need => need.device)) }
+      if needed.has(order.device) { deciding.extend(tested_in(order.ways)) }
     }
   }
 
   needed + deciding.keys().filter(device => {
     steps.any(step => step.rule.orders.any(order => order.device == device))
   })
+}
+
+fn tested_in(ways: [Way]) -> List<DeviceId> {
+  ways.flat_map(way => way.needs().map(need => need.device))
 }
 
 // The answers that the steps' own ways need, or none if they disagree.

@@ -49,5 +49,7 @@ test can_chase {
   "a+ if z- -> ( T ? z+ : ) b+", "a- -> b-"    => true
   "a+ if z- -> ( T ? z+ b+ : )", "a- -> b-"    => false
   "a~ -> ( a+ ? b+ : b- )", "m+ -> n+"         => true
+  "a+ -> ( z+ ? b+ : 60s ) single", "a- -> b-" => true
+  "a+ -> ( z+ ? b+ 60s : ) single", "a- -> b-" => false
   "a+ -> b+ 21s single", "a- -> b-"            => false
 }

@@ -6,6 +6,7 @@ import ./home
 import ./rules {
   Brightness, Command, DeviceId, DeviceState, Gap, Order, Part, Rule, State, Trigger,
 }
+import ./ways { Way }
 import ./week { DaySecond, Window }
 
 // `members` are the keys of devices or of other groups.
@@ -116,8 +117,9 @@ const lag = 2s
 
 // A trigger does nothing until the delays so far have passed.
 pub fn Draft.run_one_at_a_time(edit self) {
-  delay = @flow.ends().map(end => end.delay).min() else return
-  if delay > lag { @rule.mode = :single(delay - lag) }
+  ends = @flow.ends()
+  if ends.all(end => end.delay <= lag) { return }
+  @rule.mode = :single(ends.map(end => Way { ..end, delay: end.delay - lag }))
 }
 
 // A trigger cancels a run that's in one of the delays so far.

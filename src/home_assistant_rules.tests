@@ -4,6 +4,7 @@ import ./fakes
 import ./home_assistant { Entity }
 import ./shorthand
 import ./spoiling
+import ./ways { Way }
 import ./week { Weekday }
 
 // In the shorthand, the hall lamp is a, the porch light b and the motion sensor c.
@@ -115,7 +116,7 @@ fn mode(name: Str, delay: Int) -> rules.Mode {
 }
 
 test mode {
-  "null", 60     => :single(58s)
+  "null", 60     => :single([Way { delay: 58s, trigger_id: 0, tests: [] }])
   `"single"`, 2  => :parallel
   `"restart"`, 1 => :restart
   `"restart"`, 0 => :parallel

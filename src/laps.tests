@@ -2,6 +2,7 @@ import random
 import ./problems
 import ./rules { Mode, Rule }
 import ./shorthand
+import ./ways { Way }
 
 // Returns the rules and the changes of each lap of the chain whose changes are given, as in "b+
 // a+".
@@ -103,7 +104,7 @@ fn World.carry_out(edit self, task: Size, home: [Rule], longest: Duration) -> De
     match rule.mode {
       :parallel => {}
       :restart => @tasks.retain(other => other.1 != id or other.3 < 0 or other.0 == 0)
-      :single(length) => @tasks.push((length.seconds(), id, at, busy))
+      :single(ends) => @tasks.push((ends[0].delay.seconds(), id, at, busy))
     }
   }
 
@@ -208,12 +209,20 @@ test "the model tells rules that go on from those that stop" {
   expect go_on_forever(rules.steps_of(home), home, 1s) == expected
 }
 
+fn mode_of(rule: Rule) -> Text {
+  match rule.mode {
+    :parallel => "parallel"
+    :restart => "restart"
+    :single(ends) => "single for {ends[0].delay}"
+  }
+}
+
 fn expect_loops_to_go_on(home: [Rule], edit rng: random.Rng) {
   for problem in problems.search(home, work: 2000).problems {
     :cycle(lap) = problem.findings[rng.below(problem.findings.size)].value else continue
     answer = go_on_forever(lap.steps, home, lap.chain.delay)
     stalled = if answer == false { problem.rule_ids } else { [] }
-    expect stalled.map(id => "{home[id].name} ({home[id].mode})").is_empty()
+    expect stalled.map(id => "{home[id].name} ({mode_of(home[id])})").is_empty()
   }
 }
 
@@ -227,7 +236,7 @@ test "that holds whatever the rules do when they're set off in the middle of a r
   for _ in 0..20 {
     var home = shorthand.draw(edit rng)
     for edit rule in home {
-      modes: List<Mode> = [:parallel, :restart, :single(1s * (1 + rng.below(3)))]
+      modes: List<Mode> = [:parallel, :restart, :single([Way { delay: 1s * (1 + rng.below(3)) }])]
       rule.mode = modes[rng.below(3)]
     }
 

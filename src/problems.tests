@@ -377,22 +377,30 @@ fn flickers(actions: Str, needs: Str) -> Bool {
 }
 
 test flickers {
-  "( g+ h+ ? b+ : a- )", "g+"       => true
-  "( g+ h+ ? b+ : a- )", "g+ h+"    => false
-  "( 6..22 ? a- : )", "22..6"       => false
-  "( g+ ? z- : a- )", "z+"          => true
-  "( g+ ? z- : ) a-", "z+"          => true
-  "( g+ ? z- : ) a-", "z+ g+"       => false
-  "( T ? z- : z- ) a-", "z+"        => false
-  "( T ? a+ : z- ) a-", "z+"        => true
-  "( 6..22 ? z- : ) a-", "z+"       => true
-  "( 6..22 ? z- : ) a-", "z+ 9..17" => false
-  "( T ? z- : z- ) z+ a-", "z+"     => true
-  "( y+ ? z- : ) y+ a-", "z+"       => false
-  "?z- z+ a-", ""                   => false
-  "?z- z+ a- z-", ""                => true
-  "300s ?m- a-", ""                 => true
-  "?m+ 300s ?m- a-", ""             => false
+  "( g+ h+ ? b+ : a- )", "g+"             => true
+  "( g+ h+ ? b+ : a- )", "g+ h+"          => false
+  "( 6..22 ? a- : )", "22..6"             => false
+  "( g+ ? z- : a- )", "z+"                => true
+  "( g+ ? z- : ) a-", "z+"                => true
+  "( g+ ? z- : ) a-", "z+ g+"             => false
+  "( T ? z- : z- ) a-", "z+"              => false
+  "( T ? a+ : z- ) a-", "z+"              => true
+  "( 6..22 ? z- : ) a-", "z+"             => true
+  "( 6..22 ? z- : ) a-", "z+ 9..17"       => false
+  "( T ? z- : z- ) z+ a-", "z+"           => true
+  "( y+ ? z- : ) y+ a-", "z+"             => false
+  "a- ( g+ ? 300s : ) single", ""         => true
+  "a- ( g+ ? 300s : ) single", "g+"       => false
+  "a- ( g+ ? 300s : ) single", "g-"       => true
+  "a- ( T ? 300s : 200s ) single", ""     => false
+  "a- 1s ( a+ ? 300s : 200s ) single", "" => false
+  "( g+ ? a- : 300s ) single", ""         => true
+  "( g+ ? a- 300s : ) single", ""         => false
+  "g+ a- ( g+ ? 300s : ) single", ""      => false
+  "?z- z+ a-", ""                         => false
+  "?z- z+ a- z-", ""                      => true
+  "300s ?m- a-", ""                       => true
+  "?m+ 300s ?m- a-", ""                   => false
 }
 
 test "a loop's helper has to be in a branch that the same run takes" {

@@ -74,6 +74,12 @@ fn roles_for(chain: Chain, steps: [Step], edit backdrop: Backdrop) -> List<Role>
 
     for trigger in Set.of(triggers) {
       var role = Role { rule_id, mode: rule.mode, trigger, cues: [] }
+      if rule.mode is :single(ends) {
+        left = ends.filter_map(end => backdrop.resolve(end, rule, rule_id, trigger))
+        role.add_tests(left, steps)
+        role.mode = :single(left)
+      }
+
       if trigger.hold > 0s or not rule.needs.is_empty() or rule.mode is not :parallel {
         role.cues.push(Cue { point: (trigger.hold, -1), act: :check(rule.needs) })
       }
@@ -265,6 +271,7 @@ fn Play.take_cue(self, edit scene: Scene, run: Run) -> Size? {
       scene.set(actual)
       var later = copy run
       later.found.tests.push(if test.need() == actual { copy test } else { test.opposite() })
+      @keep_busy(edit scene, later)
       @carry_on(edit scene, later)
       none
     }
@@ -296,13 +303,27 @@ fn Play.begin(self, edit scene: Scene, run: Run) {
     :restart => scene.runs.retain(other => {
       @roles[other.role].rule_id != role.rule_id or other.next == 0 or other.wait == 0s
     })
-    :single(length) => {
+    :single(_) => {
       if scene.busy.any(((id, _)) => id == role.rule_id) { return }
-      scene.busy.push((role.rule_id, length))
+      @keep_busy(edit scene, run)
     }
   }
 
   @carry_on(edit scene, run)
+}
+
+// A rule in single mode is busy for as long as its run is now sure to last.
+fn Play.keep_busy(self, edit scene: Scene, run: Run) {
+  role = @roles[run.role]
+  until = role.trigger.hold
+    + role.mode.busy_until(end => not end.tests.any(test => run.found.denies(test)))
+  left = until - @cue(run).delay()
+  if left <= 0s { return }
+  if edit scene.busy.first_where(((id, _)) => id == role.rule_id) is some(entry) {
+    entry.1 = max(entry.1, left)
+  } else {
+    scene.busy.push((role.rule_id, left))
+  }
 }
 
 fn Play.carry_on(self, edit scene: Scene, run: Run) {

@@ -51,8 +51,15 @@ pub type Part = definition | trigger | condition | action
 pub data Gap { part: Part, what: Text }
 
 // What a rule does if it's set off while an earlier run is waiting. It may run again beside that
-// one, cancel it, or do nothing until some time after that one began.
-pub type Mode = parallel | restart | single(Duration)
+// one, cancel it, or do nothing until that one is free, which is after the delay of the way it
+// takes.
+pub type Mode = parallel | restart | single(List<Way>)
+
+// The soonest that a run can be free, by the ways that it may still take.
+pub fn Mode.busy_until(self, is_possible: fn(Way) -> Bool) -> Duration {
+  :single(ends) = self else return 0s
+  ends.filter_map(end => if is_possible(end) { end.delay } else { none }).min() else 0s
+}
 
 // Any one trigger runs the rule, if it's inside `window` and all of `needs` hold. With
 // `has_unread_times`, it only runs in some unknown part of `window`, such as after sunset.

@@ -66,8 +66,7 @@ fn add_condition(edit rule: Rule, word: Str) {
 fn add_orders(edit rule: Rule, actions: Str) {
   var flow = Flow(), words = actions.words().list().reversed()
   add_steps(edit rule, edit flow, edit words)
-  delay = flow.ends().map(end => end.delay).min() else panic("a run ends")
-  if actions.ends_with("single") { rule.mode = :single(delay) }
+  if actions.ends_with("single") { rule.mode = :single(flow.ends()) }
   if actions.ends_with("restart") { rule.mode = :restart }
 }
 
