@@ -1,6 +1,6 @@
 // Builds a rule a part at a time, turning one service's names into the home's devices.
 import time
-import ./branches { Flow }
+import ./branches { Condition, Flow }
 import ./devices { Device, Listing, Service }
 import ./home
 import ./rules {
@@ -58,7 +58,13 @@ pub fn Directory.expand(self, key: Str) -> List<DeviceId> {
 }
 
 // Whatever can't be added to the rule is noted as one of its gaps.
-pub type Draft { directory: read Directory, rule: Rule, pub flow: Flow }
+pub type Draft {
+  directory: read Directory,
+  rule: Rule,
+  pub flow: Flow,
+  // the rule's own conditions in words, which hold all through a run
+  pub granted: Set<Text> = Set(),
+}
   // No rule switches a sensor.
   claim every order in @rule.orders {
     @directory.listings.get(order.device) is some(listing) and listing.kind is :switchable
@@ -68,14 +74,31 @@ pub fn Directory.draft(self, key: Str, name: Str) -> Draft {
   Draft { directory: self, rule: Rule { service: @service, key, name }, flow: Flow() }
 }
 
-pub fn Draft.finish(take self) -> Rule { take @rule }
+// A draft of another rule in the same service, with nothing in it.
+pub fn Draft.blank(self) -> Draft { @directory.draft("", "") }
+
+pub fn Draft.finish(take self) -> Rule {
+  if @flow.is_cut_short { @skip(:ways, "") }
+  take @rule
+}
 
 // The keys of the devices that the rule has so far, each once.
 pub fn Draft.keys_used(self) -> List<Text> {
   Set.of(home.devices_in(@rule)).map(id => @directory.listings[id].key)
 }
 
-pub fn Draft.skip(edit self, part: Part, what: Str) { @rule.gaps.push(Gap { part, what }) }
+pub fn Draft.skip(edit self, part: Part, what: Str) {
+  if part is :condition { @rule.has_unread_conditions = true }
+  @rule.gaps.push(Gap { part, what })
+}
+
+// A branch's condition doesn't limit the rule as a whole.
+pub fn Draft.skip_in_branch(edit self, take gap: Gap) { @rule.gaps.push(gap) }
+
+// Only the runs that meet the condition go on, and this returns the rest.
+pub fn Draft.test(edit self, condition: Condition) -> List<Way> {
+  @flow.test(condition, @rule.orders)
+}
 
 // The rule runs when the device, or any device in the group, changes to one of `states`.
 pub fn Draft.watch_each(edit self, key: Str, states: [State], hold: Duration = 0s) {

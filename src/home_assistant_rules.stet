@@ -1,10 +1,14 @@
 // Reads Home Assistant's automations as rules. Many of their keys have an old and a new spelling,
 // and most values may be one item or a list.
+part home_assistant_branches
+
 import json { Node }
+import ./branches { Condition }
 import ./devices { Device }
 import ./drafts { Directory, Draft }
 import ./home_assistant { Definition, Hardware, Snapshot, domain }
 import ./rules { Brightness, Command, Rule, State }
+import ./ways { Test, Way }
 import ./week { Window }
 
 pub fn read(snapshot: Snapshot, devices: [Device]) -> List<Rule> {
@@ -36,20 +40,13 @@ fn read_automation(edit draft: Draft, config: Node, snapshot: Snapshot) {
   }
 
   for trigger in enabled(triggers) { read_trigger(edit draft, trigger, snapshot) }
-  for condition in enabled(conditions) {
+  for condition in conjuncts(enabled(conditions)) {
     read_condition(edit draft, condition, snapshot)
+    draft.granted.add(words_for(condition))
     if hides_a_time(condition, snapshot) { draft.restrict_to_unread_times() }
   }
 
-  for action in enabled(actions) {
-    // After a branch, a wait or a script, there's no knowing when or whether the rest is carried
-    // out.
-    if not read_action(edit draft, action, snapshot) {
-      draft.skip(:action, "{action_name(action)}, and all that follows it")
-      break
-    }
-  }
-
+  read_steps(edit draft, actions, snapshot)
   match config.at("mode").as_text() else "single" {
     "single" => draft.run_one_at_a_time()
     "restart" => draft.restart_when_triggered()
@@ -108,10 +105,10 @@ fn states_after(device_event: Str) -> List<State>? {
 
 // ## Conditions
 
+// An `and` has already been taken apart.
 fn read_condition(edit draft: Draft, condition: Node, snapshot: Snapshot) {
   kind = kind_of(condition)
   match kind {
-    "and" => for part in parts_of(condition) { read_condition(edit draft, part, snapshot) }
     "or" | "not" if window_of(condition) is some(window) => draft.restrict(window)
     "state"
         if not condition.at("attribute").has_value()
@@ -172,10 +169,6 @@ fn window_of(condition: Node) -> Window? {
 
 // Whether a condition depends on the time in a way that can't be made a window.
 fn hides_a_time(condition: Node, snapshot: Snapshot) -> Bool {
-  if kind_of(condition) == "and" {
-    return parts_of(condition).any(part => hides_a_time(part, snapshot))
-  }
-
   mentions_a_time(condition, snapshot) and window_of(condition) is none
 }
 
@@ -226,7 +219,7 @@ fn read_action(edit draft: Draft, action: Node, snapshot: Snapshot) -> Bool {
   } else if either(action, "action", "service").as_text() is some(service) {
     if may_wait(service) { return false }
     read_call(edit draft, service, action, snapshot)
-  } else if action.at("device_id").has_value() and not action.at("condition").has_value() {
+  } else if action.at("device_id").has_value() {
     verb = action.at("type").as_text() else "device"
     if command(verb, action) is some(given) and entity_of_device(action, snapshot) is some(id) {
       draft.order(id, given, brightness(given, action))

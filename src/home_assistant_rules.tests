@@ -4,7 +4,6 @@ import ./fakes
 import ./home_assistant { Entity }
 import ./shorthand
 import ./spoiling
-import ./ways { Way }
 import ./week { Weekday }
 
 // In the shorthand, the hall lamp is a, the porch light b and the motion sensor c.
@@ -92,7 +91,8 @@ test action {
   `{"scene": "scene.gone"}`                                     => "-> [scene.gone]"
   `{"action": "script.evening"}`                                => "-> [script.evening, and all that follows it]"
   `{"action": "light.turn_on", "target": {"label_id": "cosy"}}` => "-> [light.turn_on]"
-  `[{"alias": "x", "choose": []}, {"scene": "scene.film"}]`     => "-> [choose, and all that follows it]"
+  `[{"alias": "x", "repeat": {}}, {"scene": "scene.film"}]`     => "-> [repeat, and all that follows it]"
+  `[{"alias": "x", "choose": []}, {"scene": "scene.film"}]`     => "-> a- b+"
   `[{"delay": -1}, {"scene": "scene.film"}]`                    => "-> [delay, and all that follows it]"
 }
 
@@ -220,8 +220,19 @@ const many_targets = `
                {"delay": 5, "enabled": false}]}
   `
 
+const many_branches = `
+  {"triggers": {"trigger": "time", "at": "07:00"},
+   "actions": [{"if": [{"condition": "state", "entity_id": "light.porch", "state": "on"}],
+                "then": [{"condition": "time", "after": "06:00"}, {"scene": "scene.film"}],
+                "else": {"sequence": [{"delay": 5}, {"stop": "done", "enabled": true}]}},
+               {"choose": [{"conditions": {"condition": "time", "weekday": "mon", "enabled": true},
+                            "sequence": {"action": "light.toggle", "entity_id": "light.hall"}}],
+                "default": [{"action": "light.toggle", "entity_id": "light.porch"}]}]}
+  `
+
 test "whatever part of an automation can't be read, nothing is lost without a gap" {
-  (sample, stand_in) = (each(many_triggers, many_conditions, many_targets), each(spoiling.junk))
+  sample = each(many_triggers, many_conditions, many_targets, many_branches)
+  stand_in = each(spoiling.junk)
   whole = rule_from(sample)
   expect whole.gaps.is_empty()
   versions = spoiling.spoiled(json.parse(sample).tree().root(), stand_in)
@@ -338,4 +349,71 @@ test "a rule has unread times just if a condition asks the time, however it's pu
 ) {
   rule = rule_from("\{\"conditions\": {question.json()}\}", entities: timely_entities)
   expect rule.has_unread_times == question.is_about_time()
+}
+
+// ## Branches
+
+// A, B and M stand for turning on the hall lamp, turning on the porch light, and there being
+// motion.
+fn branch(steps: Str) -> Text {
+  action(
+    steps
+      .replace("A", `{"action": "light.turn_on", "entity_id": "light.hall"}`)
+      .replace("B", `{"action": "light.turn_on", "entity_id": "light.porch"}`)
+      .replace("M", `{"condition": "state", "entity_id": "binary_sensor.motion", "state": "on"}`)
+  )
+}
+
+test branch {
+  `[{"if": [M], "then": [A], "else": B}]`        => "-> a+(c+) b+(c-)"
+  `[{"if": M, "then": {"delay": 5}}, A]`         => "-> a+/5s(c+) a+(c-)"
+  `[{"if": [], "then": A, "else": B}]`           => "-> a+"
+  `[{"if": M}, A]`                               => "-> [if, and all that follows it]"
+  `[{"choose": [{"conditions": M, "sequence": A}], "default": B}]` => "-> a+(c+) b+(c-)"
+  `[{"choose": [{"conditions": M, "sequence": []}, {"conditions": M, "sequence": A}]}]` => "->"
+  `[{"choose": ["{{ x }}"]}, A]`                 => "-> [choose, and all that follows it]"
+  `[M, A]`                                       => "-> a+(c+)"
+  `[{"and": [M]}, A]`                            => "-> a+(c+)"
+  `[{"sequence": [M, A]}, B]`                    => "-> a+(c+) b+"
+  `[{"sequence": [M, {"stop": null}, A]}, B]`    => "-> b+(c-)"
+  `[{"stop": "done"}, {"repeat": {}}]`           => "->"
+  `[{"stop": "done", "enabled": false}, A]`      => "-> a+"
+  `[{"if": M, "then": [{"parallel": A}, A]}, B]` => "-> b+(c-) [parallel, and all that follows it]"
+  `[{"if": "{{ x }}", "then": A, "else": B}]`    => "-> a+(\{\{ x \}\}) b+(!\{\{ x \}\}) [template]"
+  `[{"if": {"condition": "sun", "after": "sunset"}, "then": A}]` => "-> a+(sun, after sunset) [sun]"
+  `[{"if": {"not": [M]}, "then": A}]`            => "-> a+(c-) [not]"
+}
+
+test "a condition that can't be read goes one way in a run, however it's written" {
+  long = `{"condition": "template", "value_template": "{{ x }}", "alias": "again"}`
+  expect branch(`[{"condition": "{{ x }}"}, {"if": {"not": ` + long + `}, "then": A}]`)
+    == "-> [\{\{ x \}\}] [not]"
+
+  own = `{"conditions": "{{ x }}", "actions": {"if": ` + long + `, "then": [], "else": `
+  expect rule_from(own + `{"scene": "scene.film"}}}`).orders.is_empty()
+}
+
+test "a branch's times are read as a rule's own are" (times: Times) {
+  own = rule_from("\{\"conditions\": {times.json()}\}")
+  rule = rule_from("\{\"actions\": [{times.json()}, \{\"scene\": \"scene.film\"\}]\}")
+  expect rule.gaps.is_empty() and rule.orders.is_empty() == own.window.is_empty()
+  [way] = (rule.orders.first() else return).ways else panic("hours are one way")
+  hours = way.tests.first()?.hours() else week.always()
+  expect Weekday.all.all(day => hours.hours_on(day) == own.window.hours_on(day))
+}
+
+test "both sides of a branch have unread times just if its condition asks the time" (
+  subject: Subject,
+  spelling: u8,
+) {
+  asked = Question.about(subject, spelling).json()
+  sides = `"then": $0, "else": $0`.replace(
+    "$0",
+    `{"action": "switch.toggle", "entity_id": "switch.schedule"}`,
+  )
+  rule = rule_from("\{\"actions\": \{\"if\": {asked}, {sides}\}\}", entities: timely_entities)
+  expect not rule.has_unread_times and not rule.has_unread_conditions
+  taken = rule.orders.flat_map(order => copy order.ways)
+  expect taken.size >= 2
+  expect taken.all(way => way.tests.any(each => each.has_unread_times) == subject.is_time)
 }

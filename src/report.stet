@@ -228,7 +228,7 @@ fn Report.caveats(self) -> List<Text> {
     }
 
     if rule.gaps.is_empty() { continue }
-    parts = Set.of(rule.gaps).map(gap => "the {gap.part} {quoted(gap.what)}")
+    parts = Set.of(rule.gaps).map(gap => wording.gap(gap))
     lines.push("In {wording.rule(rule)}: {listed(parts)}.")
   }
 

@@ -45,7 +45,8 @@ pub data Order {
   brightness: Brightness? = none,  // what it sets, if it turns the device on
 }
 
-pub type Part = definition | trigger | condition | action
+// `ways` are those through the rule that there were too many of to follow.
+pub type Part = definition | trigger | condition | action | ways
 
 // A part of a rule that this program can't interpret.
 pub data Gap { part: Part, what: Text }
@@ -71,6 +72,7 @@ pub data Rule {
   window: Window = week.always(),
   has_unread_times: Bool = false,
   needs: List<DeviceState> = [],
+  has_unread_conditions: Bool = false,
   orders: List<Order> = [],
   mode: Mode = :parallel,
   gaps: List<Gap> = [],

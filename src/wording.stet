@@ -1,7 +1,7 @@
 // Puts devices, rules and steps into plain words.
 import printf
 import ./home { Home }
-import ./rules { Cause, DeviceId, Rule, Step }
+import ./rules { Cause, DeviceId, Gap, Rule, Step }
 import ./ways { Test }
 import ./week { Weekday, Window }
 
@@ -11,6 +11,14 @@ pub fn quoted(name: Str) -> Text { "\"{printf.replace_control_chars(name)}\"" }
 pub fn device(home: Home, id: DeviceId) -> Text { quoted(home.devices[id].name()) }
 
 pub fn rule(named: Rule) -> Text { "the {named.service.title} rule {quoted(named.name)}" }
+
+pub fn gap(unread: Gap) -> Text {
+  if unread.part is :ways {
+    return "some of the ways through it, of which there are too many to follow"
+  }
+
+  "the {unread.part} {quoted(unread.what)}"
+}
 
 // As in "a, b and c".
 pub fn listed(items: [Text]) -> Text {
@@ -101,7 +109,7 @@ pub fn step(home: Home, taken: Step) -> Text {
 
   var conditions = taken.rule.needs.map(need => "{device(home, need.device)} is {need.state}")
   if taken.rule.window != week.always() { conditions.push("it's within the rule's time window") }
-  if taken.rule.gaps.any(gap => gap.part is :condition) {
+  if taken.rule.has_unread_conditions {
     conditions.push("a condition holds that couldn't be checked")
   }
 
