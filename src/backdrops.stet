@@ -55,6 +55,7 @@ pub fn Backdrop.resolve(
   rule_id: RuleId,
   trigger: Trigger,
 ) -> Way? {
+  if way.trigger_id != trigger.id { return none }
   if way.tests.is_empty() { return way }
   @work += way.tests.size
   _ = try rule.run_by(trigger, way)

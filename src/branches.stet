@@ -11,30 +11,36 @@ const most_work = 10_000
 pub type Condition =
   | all(List<Condition>)
   | none_of(List<Condition>)
+  | fired(trigger_ids: List<Size>)
   | test(Test)  // as it would be at the start of the rule
 
 pub type Flow {
-  pub readonly ways: List<Way> = [Way {}],
+  pub readonly ways: List<Way>,
   pub readonly is_cut_short: Bool = false,  // there were too many ways to keep them all
   stopped: List<Way> = [],                  // the runs that have ended
   lost: List<Way> = [],                     // those that couldn't be followed any further
   detours: Int = 0,                         // how often some runs have been delayed or taken out
+  id_count: Size,
   depth: Int = 0,
   work: Int = 0,
 }
 
-pub fn Flow.new() -> Flow { Flow {} }
+// Runs are told apart by the ids of their triggers, of which there are this many.
+pub fn Flow.new(id_count: Size = 1) -> Flow {
+  Flow { ways: List.filled_by(id_count, trigger_id => Way { trigger_id }), id_count }
+}
 
 // Whether any run comes to the next action, which then counts as work. A rule's own list of actions
-// costs nothing while there's just one way through it.
+// costs nothing while there's just one way through it for each trigger's id.
 pub fn Flow.reaches_next(edit self) -> Bool {
-  if (@depth > 1 or @ways.size > 1) and not @can_afford(@ways.size) { @lose_track() }
+  if (@depth > 1 or @ways.size > @id_count) and not @can_afford(@ways.size) { @lose_track() }
   not @ways.is_empty()
 }
 
-fn Flow.can_afford(edit self, work: Size) -> Bool {
-  @work += work
-  if work == 0 or @work <= most_work { return true }
+fn Flow.can_afford(edit self, way_count: Size) -> Bool {
+  if way_count == 0 { return true }
+  @work += way_count.ceil_div(@id_count)
+  if @work <= most_work { return true }
   @cut_short()
   false
 }
@@ -103,6 +109,7 @@ fn Flow.finding(
   orders: [Order],
 ) -> List<Way> {
   match condition {
+    :fired(trigger_ids) => from.filter(way => trigger_ids.has(way.trigger_id) == answer)
     :test(test) => {
       if not @can_afford(from.size) { return [] }
       wanted = if answer { copy test } else { test.opposite() }

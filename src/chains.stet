@@ -64,11 +64,14 @@ fn Chain.new(cause: Cause) -> Chain {
   Chain { cause, steps: [], delay: 0s, window, assumes: [] }
 }
 
-// No rule orders the same state twice in a chain.
+// No rule orders the same state twice in a chain. But one that chooses its orders by its trigger
+// does the work of several rules.
 fn Chain.would_repeat(self, step: Step) -> Bool {
-  @steps.any(
-    earlier => earlier.rule_id == step.rule_id and earlier.effect.state == step.effect.state
-  )
+  @steps.any(earlier => {
+    earlier.rule_id == step.rule_id
+      and earlier.effect.state == step.effect.state
+      and (earlier.trigger.id == step.trigger.id or earlier.order_index == step.order_index)
+  })
 }
 
 pub fn Chain.has_branches(self) -> Bool { @steps.any(step => step.is_in_branch()) }
@@ -338,7 +341,7 @@ fn Wiring.help_for(
   var elapsed = if lap is :first { 0s } else { -chain.delay }
   for at, step in chain.steps {
     for other in @steps_from(step.trigger.cause) {
-      if other.rule_id == step.rule_id {
+      if other.rule_id == step.rule_id and other.trigger.id == step.trigger.id {
         is_under_way = lap is :first and at == chain.steps.size - 1
         if other.order_index == step.order_index or (is_under_way and other.point() > limit) {
           continue

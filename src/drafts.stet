@@ -63,6 +63,8 @@ pub type Draft {
   rule: Rule,
   pub flow: Flow,
   // the rule's own conditions in words, which hold all through a run
+  pub asks_which_trigger: Bool = false,
+  trigger_id: Size = 0,
   pub granted: Set<Text> = Set(),
 }
   // No rule switches a sensor.
@@ -100,13 +102,36 @@ pub fn Draft.test(edit self, condition: Condition) -> List<Way> {
   @flow.test(condition, @rule.orders)
 }
 
+pub fn Draft.tell_triggers_apart(edit self, take ids: List<Text>) {
+  @flow = Flow(ids.size)
+  @rule.trigger_ids = ids
+}
+
+// The triggers that are added next have this id.
+pub fn Draft.use_trigger_id(edit self, id: Str) { @trigger_id = @rule.trigger_ids.find(id) else 0 }
+
+// The condition that the trigger has one of these ids.
+pub fn Draft.fired(self, ids: [Text]) -> Condition {
+  :fired(ids.filter_map(id => @rule.trigger_ids.find(id)))
+}
+
+// A trigger whose runs have all failed the rule's own conditions doesn't set it off at all.
+pub fn Draft.drop_barred_triggers(edit self) {
+  open = Set.of(@flow.ways.map(way => way.trigger_id))
+  @rule.triggers.retain(trigger => open.has(trigger.id))
+}
+
 // The rule runs when the device, or any device in the group, changes to one of `states`.
 pub fn Draft.watch_each(edit self, key: Str, states: [State], hold: Duration = 0s) {
   watched = @directory.expand(key)
   if watched.is_empty() or states.is_empty() { return @skip(:trigger, key) }
   for device in watched {
     for state in states {
-      @rule.triggers.push(Trigger { cause: :change(DeviceState { device, state }), hold })
+      @rule.triggers.push(Trigger {
+        cause: :change(DeviceState { device, state }),
+        hold,
+        id: @trigger_id,
+      })
     }
   }
 }
@@ -118,7 +143,7 @@ pub fn Draft.watch(edit self, key: Str, states: [State], hold: Duration = 0s) {
 }
 
 pub fn Draft.watch_clock(edit self, second: DaySecond) {
-  @rule.triggers.push(Trigger { cause: :clock(second) })
+  @rule.triggers.push(Trigger { cause: :clock(second), id: @trigger_id })
 }
 
 pub fn Draft.need(edit self, key: Str, state: State?) {

@@ -73,6 +73,7 @@ fn read_branch(edit draft: Draft, choices: [Choice], otherwise: Node, snapshot: 
 fn test(edit draft: Draft, conditions: [Node], snapshot: Snapshot) -> List<Way> {
   if conditions.any(each => may_be_disabled(each)) { draft.skip(:definition, "enabled") }
   parts = conjuncts(conditions).map(condition => {
+    if asks_which_trigger(condition) { draft.asks_which_trigger = true }
     for gap in read_alone(draft, condition, snapshot).gaps { draft.skip_in_branch(gap) }
     hours: Hours = if not hides_a_time(condition, snapshot) {
       :exact
@@ -109,6 +110,7 @@ fn read_alone(draft: Draft, condition: Node, snapshot: Snapshot) -> Rule {
 type Hours = exact | partly_read | unread
 
 fn logic_of(draft: Draft, condition: Node, hours: Hours, snapshot: Snapshot) -> Condition {
+  if trigger_ids(condition) is some(ids) { return draft.fired(ids) }
   kind = kind_of(condition)
   if joins.has(kind) {
     parts = parts_of(condition).map(part => logic_of(draft, part, hours, snapshot))

@@ -13,16 +13,28 @@ import ./week { Window }
 
 pub fn read(snapshot: Snapshot, devices: [Device]) -> List<Rule> {
   directory = Directory(:home_assistant, devices, snapshot.groups())
-  snapshot.automations.map(automation => {
-    var draft = directory.draft(automation.entity_id, automation.name)
-    if automation.config is some(config) {
-      read_automation(edit draft, config.root(), snapshot)
-    } else {
-      draft.skip(:definition, automation.entity_id)
-    }
+  snapshot.automations.map(automation => read_rule(automation, directory, snapshot))
+}
 
-    draft.finish()
-  })
+fn read_rule(automation: Definition, directory: Directory, snapshot: Snapshot) -> Rule {
+  var draft = directory.draft(automation.entity_id, automation.name)
+  config = automation.config else {
+    draft.skip(:definition, automation.entity_id)
+    return draft.finish()
+  }
+
+  read_automation(edit draft, config.root(), snapshot)
+
+  // Few automations ask which trigger fired, and only those are followed for each id.
+  if draft.asks_which_trigger {
+    ids = Set.of(triggers_of(config.root()).map(((id, _)) => copy id)).keys()
+    draft = directory.draft(automation.entity_id, automation.name)
+    if ids.any(id => id.has('{')) { draft.skip(:trigger, "id") }
+    draft.tell_triggers_apart(ids)
+    read_automation(edit draft, config.root(), snapshot)
+  }
+
+  draft.finish()
 }
 
 fn read_automation(edit draft: Draft, config: Node, snapshot: Snapshot) {
@@ -39,8 +51,18 @@ fn read_automation(edit draft: Draft, config: Node, snapshot: Snapshot) {
     draft.skip(:definition, "enabled")
   }
 
-  for trigger in enabled(triggers) { read_trigger(edit draft, trigger, snapshot) }
+  for (id, trigger) in triggers_of(config) {
+    draft.use_trigger_id(id)
+    read_trigger(edit draft, trigger, snapshot)
+  }
+
   for condition in conjuncts(enabled(conditions)) {
+    if asks_which_trigger(condition) {
+      _ = test(edit draft, [condition], snapshot)
+      draft.drop_barred_triggers()
+      continue
+    }
+
     read_condition(edit draft, condition, snapshot)
     draft.granted.add(words_for(condition))
     if hides_a_time(condition, snapshot) { draft.restrict_to_unread_times() }
@@ -61,6 +83,19 @@ fn may_be_disabled(part: Node) -> Bool {
 }
 
 // ## Triggers
+
+// Returns the enabled triggers with their ids. One that has no id has its position among them all.
+fn triggers_of(config: Node) -> List<(Text, Node)> {
+  var triggers = List<(Text, Node)>()
+  for at, trigger in one_or_many(either(config, "triggers", "trigger")) {
+    if trigger.at("enabled").as_bool() == false { continue }
+    triggers.push(
+      (if trigger.at("id").has_value() { text_of(trigger.at("id")) } else { "{at}" }, trigger)
+    )
+  }
+
+  triggers
+}
 
 fn read_trigger(edit draft: Draft, trigger: Node, snapshot: Snapshot) {
   kind = either(trigger, "trigger", "platform").as_text() else "unknown"
@@ -109,7 +144,7 @@ fn states_after(device_event: Str) -> List<State>? {
 fn read_condition(edit draft: Draft, condition: Node, snapshot: Snapshot) {
   kind = kind_of(condition)
   match kind {
-    "or" | "not" if window_of(condition) is some(window) => draft.restrict(window)
+    "or" | "not" | "trigger" if window_of(condition) is some(window) => draft.restrict(window)
     "state"
         if not condition.at("attribute").has_value()
           and condition.at("match").as_text() != "any" => {
@@ -148,13 +183,27 @@ fn parts_of(condition: Node) -> List<Node> {
   enabled(either(condition, "conditions", kind_of(condition)))
 }
 
-// Returns when a condition holds, if it has nothing in it but hours and weekdays.
+// The ids in a `trigger` condition, if they can be read.
+fn trigger_ids(condition: Node) -> List<Text>? {
+  if kind_of(condition) != "trigger" { return none }
+  ids = texts(condition.at("id"))
+  if condition.at("id").has_value() and not ids.any(id => id.has('{')) { ids } else { none }
+}
+
+fn asks_which_trigger(condition: Node) -> Bool {
+  trigger_ids(condition) is not none
+    or (joins.has(kind_of(condition)) and parts_of(condition).any(part => asks_which_trigger(part)))
+}
+
+// Returns when a condition holds, if it has nothing in it but hours and weekdays. A `trigger`
+// condition can be read too, but not as a window, so whatever has one is followed as a branch's.
 fn window_of(condition: Node) -> Window? {
   kind = kind_of(condition)
   if kind == "time" {
     return (try weekdays(condition)).overlap(try hours(condition))
   }
 
+  if trigger_ids(condition) is not none { return week.always() }
   if not joins.has(kind) { return none }
 
   // A `not` holds when none of its parts does, and an `or` holds the rest of the time.
@@ -373,8 +422,10 @@ fn enabled(parts: Node) -> List<Node> {
   one_or_many(parts).filter(part => part.at("enabled").as_bool() != false)
 }
 
-fn texts(value: Node) -> List<Text> {
-  one_or_many(value).map(item => if item.as_text() is some(text) { copy text } else { item.json() })
+fn texts(value: Node) -> List<Text> { one_or_many(value).map(item => text_of(item)) }
+
+fn text_of(value: Node) -> Text {
+  if value.as_text() is some(text) { text } else { value.json() }
 }
 
 fn entity_ids(value: Node) -> List<Text> {

@@ -221,7 +221,8 @@ const many_targets = `
   `
 
 const many_branches = `
-  {"triggers": {"trigger": "time", "at": "07:00"},
+  {"triggers": {"trigger": "time", "at": "07:00", "id": "dawn"},
+   "conditions": {"condition": "trigger", "id": ["dawn"]},
    "actions": [{"if": [{"condition": "state", "entity_id": "light.porch", "state": "on"}],
                 "then": [{"condition": "time", "after": "06:00"}, {"scene": "scene.film"}],
                 "else": {"sequence": [{"delay": 5}, {"stop": "done", "enabled": true}]}},
@@ -382,6 +383,42 @@ test branch {
   `[{"if": "{{ x }}", "then": A, "else": B}]`    => "-> a+(\{\{ x \}\}) b+(!\{\{ x \}\}) [template]"
   `[{"if": {"condition": "sun", "after": "sunset"}, "then": A}]` => "-> a+(sun, after sunset) [sun]"
   `[{"if": {"not": [M]}, "then": A}]`            => "-> a+(c-) [not]"
+}
+
+// The hall lamp's trigger is "lamp", the porch light's is disabled, and the sensor's has no id.
+// Returns the devices whose triggers can reach an order that comes after the condition.
+fn reaching(asked: Str, is_own: Bool) -> Text {
+  config = `
+    {"triggers": [{"trigger": "state", "entity_id": "light.hall", "to": "on", "id": "lamp"},
+                  {"trigger": "state", "entity_id": "light.porch", "enabled": false},
+                  {"trigger": "state", "entity_id": "binary_sensor.motion", "to": "on"}],
+     "conditions": [$0], "actions": [$1, {"action": "light.toggle", "entity_id": "light.porch"}]}
+    `
+  condition = asked.replace("ID", `"condition": "trigger", "id"`)
+  (own, step) = if is_own { (condition[..], `{"delay": 0}`) } else { ("", condition[..]) }
+  rule = rule_from(config.replace("$0", own).replace("$1", step))
+  watched = rules.steps_of([rule]).map(each => match each.trigger.cause {
+    :change(change) => "{Char(u8('a' + change.device))}"
+    :clock(_) => panic("there's no time of day")
+  })
+
+  (Set.of(watched).keys() + rule.gaps.map(gap => " [{gap.what}]")).join("")
+}
+
+test "a trigger condition holds for the triggers that have one of its ids, or that position" {
+  (asked, expected) = each(
+    (`{ID: "lamp"}`, "a"),
+    (`{ID: 2}`, "c"),
+    (`{ID: ["2", "lamp"]}`, "ac"),
+    (`{ID: ["0", "1", "other"]}`, ""),
+    (`{"not": {ID: "lamp"}}`, "c"),
+    (`{"or": [{ID: "lamp"}, {ID: 2}]}`, "ac"),
+    (`{"or": [{ID: "lamp"}, {"condition": "time", "after": "22:00"}]}`, "ac"),
+    (`{"and": [{ID: "lamp"}, "{{ x }}"]}`, "a [template]"),
+    (`{"not": [{ID: "lamp"}, "{{ x }}"]}`, "c [not]"),
+    (`{ID: "{{ x }}"}`, "ac [trigger]"),
+  )
+  expect reaching(asked, is_own: each(true, false)) == expected
 }
 
 test "a condition that can't be read goes one way in a run, however it's written" {

@@ -205,7 +205,13 @@ fn ways_to(
   }
 
   // A rule that the steps already set off has no need of its other triggers, which may be many.
-  indirect.retain(way => ready.all(other => other.rule_id != way.rule_id or other.is_in_branch()))
+  indirect.retain(
+    way => ready.all(
+      other => other.rule_id != way.rule_id
+        or other.trigger.id != way.trigger.id
+        or other.is_in_branch()
+    )
+  )
   indirect + ready
 }
 

@@ -22,8 +22,9 @@ pub fn DeviceState.opposite(self) -> DeviceState {
 
 pub type Cause = change(DeviceState) | clock(DaySecond)
 
-// The rule runs once its cause has lasted for `hold`.
-pub data Trigger { cause: Cause, hold: Duration = 0s }
+// The rule runs once its cause has lasted for `hold`. `id` is a position in the rule's
+// `trigger_ids`, or 0 if it has none.
+pub data Trigger { cause: Cause, hold: Duration = 0s, id: Size = 0 }
 
 pub type Command = turn(State) | toggle
 
@@ -69,6 +70,7 @@ pub data Rule {
   key: Text,
   name: Text,
   triggers: List<Trigger> = [],
+  trigger_ids: List<Text> = [],  // only if a condition asks which trigger fired
   window: Window = week.always(),
   has_unread_times: Bool = false,
   needs: List<DeviceState> = [],
@@ -150,14 +152,15 @@ pub fn Step.needs(self) -> List<DeviceState> { @rule.needs + @way().needs() }
 
 // Whether the step's run can take another of its rule's ways too.
 pub fn Step.may_take(self, other: Way) -> Bool {
-  if other.tests.is_empty() { return true }
+  if other.tests.is_empty() { return other.trigger_id == @trigger.id }
   if @way().parts_from(other) { return false }
   @way().passing(other.tests) is some(both) and @rule.run_by(@trigger, both) is not none
 }
 
 // Whether the step's run is sure to.
 pub fn Step.must_take(self, other: Way) -> Bool {
-  other.tests.is_empty() or (@rule.run_by(@trigger, @way()) is some(run) and run.implies(other))
+  if other.tests.is_empty() { return other.trigger_id == @trigger.id }
+  @rule.run_by(@trigger, @way()) is some(run) and run.implies(other)
 }
 
 // If one cause sets off both steps, they're in one run, which can't take both of their ways.
@@ -259,6 +262,7 @@ pub fn steps_of(rules: [Rule]) -> List<Step> {
     for trigger in Set.of(rule.triggers) {
       for order_index, order in rule.orders {
         for way_index, way in order.ways {
+          if way.trigger_id != trigger.id { continue }
           if not way.tests.is_empty() and rule.run_by(trigger, way) is none { continue }
           for state in order.command.outcomes() {
             effect = DeviceState { device: order.device, state }

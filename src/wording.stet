@@ -113,6 +113,11 @@ pub fn step(home: Home, taken: Step) -> Text {
     conditions.push("a condition holds that couldn't be checked")
   }
 
+  ids = taken.rule.trigger_ids
+  if Set.of(order.ways.map(way => way.trigger_id)).size < ids.size {
+    conditions.push("the trigger is {quoted(ids[taken.trigger.id])}")
+  }
+
   for test in taken.way().tests { conditions.push_unique(branch_condition(home, test)) }
   if conditions.is_empty() { "{sentence}." } else { "{sentence}, if {listed(conditions)}." }
 }
