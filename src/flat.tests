@@ -1,13 +1,15 @@
 // Writes what the two services say about a flat, in which a test chooses the rules. Both have Lamp,
-// Plug, Motion and Away, with the same addresses, and Home Assistant has a group of them all, a
-// scene, and a schedule and a time-of-day sensor for the night. A change or an order is written as
-// "lamp on".
+// Plug, Motion, Away, Fan and Guest, with the same addresses, and Home Assistant has a group of
+// them all, a scene, and a schedule and a time-of-day sensor for the night. A change or an order is
+// written as "lamp on".
 
 table Fixture | entity_id: Str         | title: Str | address: Str {
   lamp        | "light.lamp"           | "Lamp"     | "001788000001"
   plug        | "switch.plug"          | "Plug"     | "001788000002"
   motion      | "binary_sensor.motion" | "Motion"   | "001788000003"
   away        | "switch.away"          | "Away"     | "001788000004"
+  fan         | "fan.fan"              | "Fan"      | "001788000005"
+  guest       | "switch.guest"         | "Guest"    | "001788000006"
 }
 
 fn parse(words: Str) -> (Fixture, Str) {
@@ -40,6 +42,39 @@ pub fn automation(name: Str, change: Str, order: Str, conditions: Str = "") -> A
     `
   config = fill(template, [watched.entity_id, state, command, target.entity_id, conditions])
   Automation { name, config }
+}
+
+pub fn when(change: Str) -> Text {
+  (watched, state) = parse(change)
+  fill(`{"trigger": "state", "entity_id": "$0", "to": "$1"}`, [watched.entity_id, state])
+}
+
+pub fn given(state: Str) -> Text {
+  (tested, wanted) = parse(state)
+  fill(`{"condition": "state", "entity_id": "$0", "state": "$1"}`, [tested.entity_id, wanted])
+}
+
+pub fn turn(order: Str) -> Text {
+  (target, command) = parse(order)
+  fill(`{"action": "homeassistant.turn_$1", "entity_id": "$0"}`, [target.entity_id, command])
+}
+
+pub fn branch(conditions: Str, then: Str, otherwise: Str = "") -> Text {
+  fill(`{"if": [$0], "then": [$1], "else": [$2]}`, [conditions, then, otherwise])
+}
+
+// Each option is its conditions and its steps.
+pub fn choose(options: [(Text, Text)], otherwise: Str = "") -> Text {
+  listed = options.map(((conditions, steps)) => fill(`{"conditions": [$0], "sequence": [$1]}`, [
+    conditions,
+    steps,
+  ]))
+  fill(`{"choose": $0, "default": [$1]}`, [list(listed), otherwise])
+}
+
+pub fn routine(name: Str, triggers: Str, steps: [Text], conditions: Str = "") -> Automation {
+  template = `{"triggers": [$0], "conditions": [$1], "actions": $2}`
+  Automation { name, config: fill(template, [triggers, conditions, list(steps)]) }
 }
 
 const extras = `
@@ -107,6 +142,15 @@ pub fn hours(from: Str, to: Str) -> Text {
   template =
     `{"type": "core.TimeOfDayCondition", "configuration": {"startTime": "$0", "endTime": "$1"}}`
   fill(template, [from, to])
+}
+
+pub fn item_is(state: Str) -> Text {
+  (tested, wanted) = parse(state)
+  template = `
+    {"type": "core.ItemStateCondition",
+     "configuration": {"itemName": "$0", "operator": "=", "state": "$1"}}
+    `
+  fill(template, [tested.title, wanted.upper_ascii()])
 }
 
 pub fn days(name: Str) -> Text {
