@@ -160,3 +160,27 @@ fn Flow.fewest(edit self, all: [Way]) -> List<Way> {
 
   kept
 }
+
+// ## Scripts
+
+// What the caller of a script gets back when that's over.
+pub type Caller { ways: List<Way>, stopped: List<Way>, lost: List<Way>, detours: Int }
+
+pub fn Flow.enter(edit self) -> Caller {
+  (stopped, lost) = (replace(edit @stopped, []), replace(edit @lost, []))
+  Caller { ways: @ways, stopped, lost, detours: @detours }
+}
+
+// A caller that waits goes on from wherever the script ended, and any other from where it was.
+pub fn Flow.leave(edit self, take caller: Caller, is_waited_for: Bool) {
+  stopped = replace(edit @stopped, caller.stopped)
+  lost = replace(edit @lost, caller.lost)
+  if is_waited_for {
+    @lost += lost
+    ended = stopped + replace(edit @ways, [])
+    @ways = @fewest(ended)
+  } else {
+    @ways = caller.ways
+    @detours = caller.detours
+  }
+}

@@ -1,10 +1,10 @@
 // Builds a rule a part at a time, turning one service's names into the home's devices.
 import time
-import ./branches { Condition, Flow }
+import ./branches { Caller, Condition, Flow }
 import ./devices { Device, Listing, Service }
 import ./home
 import ./rules {
-  Brightness, Command, DeviceId, DeviceState, Gap, Order, Part, Rule, State, Trigger,
+  Brightness, Call, CallId, Command, DeviceId, DeviceState, Gap, Order, Part, Rule, State, Trigger,
 }
 import ./ways { Way }
 import ./week { DaySecond, Window }
@@ -65,6 +65,7 @@ pub type Draft {
   // the rule's own conditions in words, which hold all through a run
   pub asks_which_trigger: Bool = false,
   trigger_id: Size = 0,
+  call: CallId? = none,  // the script that's being read
   pub granted: Set<Text> = Set(),
 }
   // No rule switches a sensor.
@@ -91,11 +92,38 @@ pub fn Draft.keys_used(self) -> List<Text> {
 
 pub fn Draft.skip(edit self, part: Part, what: Str) {
   if part is :condition { @rule.has_unread_conditions = true }
-  @rule.gaps.push(Gap { part, what })
+  @skip_in_branch(Gap { part, what })
 }
 
 // A branch's condition doesn't limit the rule as a whole.
-pub fn Draft.skip_in_branch(edit self, take gap: Gap) { @rule.gaps.push(gap) }
+pub fn Draft.skip_in_branch(edit self, take gap: Gap) {
+  if @call is some(id) { gap.script = @rule.calls[id].name }
+  @rule.gaps.push(gap)
+}
+
+// What's added from here on is in a script, until `leave`.
+pub fn Draft.enter(edit self, key: Str, name: Str, is_waited_for: Bool) -> Caller {
+  @rule.calls.push(Call { key, name, caller: @call, is_waited_for })
+  @call = @rule.calls.size - 1
+  @flow.enter()
+}
+
+pub fn Draft.leave(edit self, take caller: Caller) {
+  call = @rule.calls[@call else panic("a script was entered")]
+  @flow.leave(caller, call.is_waited_for)
+  @call = call.caller
+}
+
+// If calling this script would come back to it, this notes each script on the way round.
+pub fn Draft.skip_if_recursive(edit self, key: Str) -> Bool {
+  around = @rule.calls_around(@call)
+  at = around.find_where(id => @rule.calls[id].key == key) else return false
+  for _, id in reverse around[..at + 1] {
+    @rule.gaps.push(Gap { part: :recursion, what: @rule.calls[id].name })
+  }
+
+  true
+}
 
 // Only the runs that meet the condition go on, and this returns the rest.
 pub fn Draft.test(edit self, condition: Condition) -> List<Way> {
@@ -193,7 +221,7 @@ pub fn Draft.order(
   if targets.is_empty() { return @skip(:action, key) }
   via: Text? = scene else @directory.groups.get(key)?.name
   for device in targets {
-    @rule.orders.push(Order { device, command, ways: @flow.ways, via, brightness })
+    @rule.orders.push(Order { device, command, ways: @flow.ways, via, brightness, call: @call })
   }
 }
 

@@ -1,7 +1,7 @@
 // Writes what the two services say about a flat, in which a test chooses the rules. Both have Lamp,
 // Plug, Motion, Away, Fan and Guest, with the same addresses, and Home Assistant has a group of
-// them all, a scene, and a schedule and a time-of-day sensor for the night. A change or an order is
-// written as "lamp on".
+// them all, a scene, two scripts, and a schedule and a time-of-day sensor for the night. A change
+// or an order is written as "lamp on".
 
 table Fixture | entity_id: Str         | title: Str | address: Str {
   lamp        | "light.lamp"           | "Lamp"     | "001788000001"
@@ -77,8 +77,26 @@ pub fn routine(name: Str, triggers: Str, steps: [Text], conditions: Str = "") ->
   Automation { name, config: fill(template, [triggers, conditions, list(steps)]) }
 }
 
+pub fn script(steps: [Text], mode: Str = "single") -> Text {
+  fill(`{"mode": "$0", "sequence": $1}`, [mode, list(steps)])
+}
+
+pub fn call(id: Str) -> Text {
+  fill(`{"action": "script.$0", "data": {"room": "hall"}}`, [id])
+}
+
+pub fn start(id: Str) -> Text {
+  template = `
+    {"action": "script.turn_on", "target": {"entity_id": "script.$0"},
+     "data": {"variables": {"room": "hall"}}}
+    `
+  fill(template, [id])
+}
+
 const extras = `
   {"entity_id": "scene.film", "state": "unknown", "attributes": {"id": "s1"}},
+  {"entity_id": "script.all_off", "state": "off", "attributes": {"friendly_name": "All off"}},
+  {"entity_id": "script.unused", "state": "off", "attributes": {}},
   {"entity_id": "schedule.night", "state": "off", "attributes": {}},
   {"entity_id": "binary_sensor.night", "state": "off",
    "attributes": {"after": "2027-03-01T22:00:00+00:00", "before": "2027-03-02T06:00:00+00:00"}}

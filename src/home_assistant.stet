@@ -64,8 +64,8 @@ fn address_in(connection: Tree) -> devices.Identifier? {
   if kind.as_text() is none { none } else { devices.address(try value.as_text()) }
 }
 
-// An enabled automation, or a scene. Only those that were made in Home Assistant's own editors have
-// a `config` that the API gives out.
+// An enabled automation, a scene or a script. Only those that were made in Home Assistant's own
+// editors have a `config` that the API gives out.
 pub data Definition { entity_id: Text, name: Text, config: Tree? }
 
 pub data Snapshot {
@@ -74,6 +74,7 @@ pub data Snapshot {
   hardware: List<Hardware>,
   scenes: List<Definition>,
   automations: List<Definition>,
+  scripts: Map<Text, Definition> = Map(),  // those that have been fetched so far
 }
 
 pub fn Snapshot.listings(self) -> List<Listing> {
@@ -132,11 +133,26 @@ fn HomeAssistant.definitions(self, entities: [Entity]) -> List<Definition> {
   })
 }
 
+// A script has no `id` of its own, and may be called even if it isn't among the entities.
+pub fn HomeAssistant.scripts(self, entity_ids: [Text], entities: [Entity]) -> List<Definition> {
+  tasks.map(entity_ids, max_tasks: api.calls_at_once, entity_id => {
+    config = @config("script", entity_id.trim_prefix("script."))
+    listed = entities.first_where(entity => entity.entity_id == entity_id)
+    name: Text = listed?.attributes.at("friendly_name").as_text()
+      else config?.at("alias").as_text()
+      else entity_id
+    Definition { entity_id, name, config }
+  })
+}
+
 fn HomeAssistant.config_of(self, entity: Entity) -> Tree? {
-  id = try entity.attributes.at("id").as_text()
+  @config(domain(entity.entity_id), try entity.attributes.at("id").as_text())
+}
+
+fn HomeAssistant.config(self, kind: Str, id: Str) -> Tree? {
   api.get_tree(
     @client,
-    "/api/config/{domain(entity.entity_id)}/config/{id}",
+    "/api/config/{kind}/config/{id}",
   ) catch error.Error { cause: :missing, .. } {
     none
   }

@@ -1,4 +1,4 @@
-// Follows an automation's steps through their branches.
+// Follows an automation's steps through their branches and scripts.
 part of home_assistant_rules
 
 fn read_steps(edit draft: Draft, steps: Node, snapshot: Snapshot) {
@@ -65,6 +65,33 @@ fn read_branch(edit draft: Draft, choices: [Choice], otherwise: Node, snapshot: 
   read_steps(edit draft, otherwise, snapshot)
   draft.flow.join(fork)
   true
+}
+
+// ## Scripts
+
+// Whether a service's or an entity's name is that of one script.
+fn is_script(id: Str) -> Bool {
+  id.strip_prefix("script.") is some(name)
+    and name is not "" | "reload"
+    and name.bytes.all(byte => byte is 'a'..='z' | '0'..='9' | '_')
+}
+
+// Returns false if the script can't be read.
+fn read_script(edit draft: Draft, id: Str, snapshot: Snapshot, is_waited_for: Bool) -> Bool {
+  if draft.skip_if_recursive(id) { return false }
+
+  script = snapshot.scripts.get(id)
+  name = script?.name[..] else id
+  caller = draft.enter(id, name, is_waited_for)
+  config = script?.config?.root()
+  is_read = config is some(root)
+    and root.at("sequence").has_value()
+    and not root.at("use_blueprint").has_value()
+  if is_read and config is some(root) { read_steps(edit draft, root.at("sequence"), snapshot) }
+
+  draft.leave(caller)
+  if not is_read { draft.skip(:script, name) }
+  is_read
 }
 
 // ## A branch's conditions

@@ -16,6 +16,28 @@ pub fn read(snapshot: Snapshot, devices: [Device]) -> List<Rule> {
   snapshot.automations.map(automation => read_rule(automation, directory, snapshot))
 }
 
+// The scripts that the rules reach, but that the snapshot doesn't have yet. Until it does, they're
+// read as missing, so they may hide others.
+pub fn scripts_wanted(so_far: [Rule], snapshot: Snapshot) -> List<Text> {
+  keys = so_far.flat_map(rule => rule.calls.map(call => copy call.key))
+  Set.of(keys).keys().filter(key => not snapshot.scripts.has(key))
+}
+
+// Reads again the rules that call some scripts, now that the snapshot has those.
+pub fn read_again(
+  edit so_far: List<Rule>,
+  fetched: Set<Text>,
+  snapshot: Snapshot,
+  devices: [Device],
+) {
+  directory = Directory(:home_assistant, devices, snapshot.groups())
+  for at, edit rule in so_far {
+    if rule.calls.any(call => fetched.has(call.key)) {
+      rule = read_rule(snapshot.automations[at], directory, snapshot)
+    }
+  }
+}
+
 fn read_rule(automation: Definition, directory: Directory, snapshot: Snapshot) -> Rule {
   var draft = directory.draft(automation.entity_id, automation.name)
   config = automation.config else {
@@ -266,7 +288,10 @@ fn read_action(edit draft: Draft, action: Node, snapshot: Snapshot) -> Bool {
   } else if action.at("scene").as_text() is some(scene) {
     apply_scene(edit draft, scene, snapshot)
   } else if either(action, "action", "service").as_text() is some(service) {
-    if may_wait(service) { return false }
+    if may_wait(service) {
+      return is_script(service) and read_script(edit draft, service, snapshot, is_waited_for: true)
+    }
+
     read_call(edit draft, service, action, snapshot)
   } else if action.at("device_id").has_value() {
     verb = action.at("type").as_text() else "device"
@@ -314,15 +339,20 @@ fn read_call(edit draft: Draft, service: Str, call: Node, snapshot: Snapshot) {
       )
   }
 
+  // Only a template can use a script's variables, and that's listed where it stands.
+  starts_scripts = service == "script.turn_on"
+  settings = if starts_scripts { script_keys[..] } else { target_keys + level_keys + harmless_keys }
   is_partly_read = places.any(place => has_unread_settings(place, snapshot))
-    or has_other_keys(call.at("target"), target_keys)
-    or has_other_keys(call.at("data"), target_keys + level_keys + harmless_keys)
+    or has_other_keys(call.at("target"), if starts_scripts { script_keys } else { target_keys })
+    or has_other_keys(call.at("data"), settings)
   if targets.is_empty() or is_partly_read { draft.skip(:action, service) }
 
   level = brightness(given, call.at("data"))
   for id in Set.of(targets) {
     if domain(id) == "scene" and service is "scene.turn_on" | "homeassistant.turn_on" {
       apply_scene(edit draft, id, snapshot)
+    } else if starts_scripts and is_script(id) {
+      _ = read_script(edit draft, id, snapshot, is_waited_for: false)
     } else if service_domain == "homeassistant" or service_domain == domain(id) {
       draft.order(id, given, level)
     } else {
@@ -333,6 +363,9 @@ fn read_call(edit draft: Draft, service: Str, call: Node, snapshot: Snapshot) {
 }
 
 const target_keys: [Str] = ["entity_id", "device_id", "area_id"]
+
+// The registry isn't asked about scripts, so those in an area can't be found.
+const script_keys: [Str] = ["entity_id", "variables"]
 
 // Setting one of these to 0 turns a device off.
 const level_keys: [Str] = ["brightness", "brightness_pct", "percentage"]

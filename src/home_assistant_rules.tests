@@ -89,7 +89,7 @@ test action {
   `[{"delay": {"minutes": 1, "seconds": "1.5"}}, {"scene": "scene.film"}]` => "-> a-/61.5s b+/61.5s"
   `{"action": "notify.phone"}`                                  => "->"
   `{"scene": "scene.gone"}`                                     => "-> [scene.gone]"
-  `{"action": "script.evening"}`                                => "-> [script.evening, and all that follows it]"
+  `{"action": "script.evening"}`                                => "-> [script.evening] [script.evening, and all that follows it]"
   `{"action": "light.turn_on", "target": {"label_id": "cosy"}}` => "-> [light.turn_on]"
   `[{"alias": "x", "repeat": {}}, {"scene": "scene.film"}]`     => "-> [repeat, and all that follows it]"
   `[{"alias": "x", "choose": []}, {"scene": "scene.film"}]`     => "-> a- b+"

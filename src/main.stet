@@ -7,15 +7,16 @@ import io
 import tasks
 import web
 import ./api
-import ./devices { Service }
+import ./devices { Device, Service }
 import ./history { History }
 import ./home { Home }
-import ./home_assistant { HomeAssistant }
+import ./home_assistant { HomeAssistant, Snapshot }
 import ./home_assistant_rules
 import ./openhab { OpenHab }
 import ./openhab_rules
 import ./problems
 import ./report { HistoryFailure, Report }
+import ./rules { Rule }
 import ./timeline { Sample }
 
 // Nothing in the customer's home is changed. Rendering a template is a POST, but it only reads.
@@ -46,8 +47,32 @@ fn read_home(services: Services, now: Moment) -> Home {
   linked = devices.link(ours.listings(), theirs.catalog().listings)
   their_zone = theirs.zone else ours.zone
   clock_shift = 1s * (ours.zone.offset_at(now).seconds - their_zone.offset_at(now).seconds)
-  rules = home_assistant_rules.read(ours, linked) + openhab_rules.read(theirs, linked, clock_shift)
-  Home { devices: linked, rules, zone: ours.zone, is_openhab_zone_assumed: theirs.zone is none }
+  zone = copy ours.zone
+  automations = read_automations(services.home_assistant, ours, linked) catch e {
+    fail Failure.no_report("can't read Home Assistant: {e}")
+  }
+
+  all = automations + openhab_rules.read(theirs, linked, clock_shift)
+  Home { devices: linked, rules: all, zone, is_openhab_zone_assumed: theirs.zone is none }
+}
+
+// A script is only fetched once an automation is known to reach it, so that no other can cost the
+// report.
+fn read_automations(
+  service: HomeAssistant,
+  take snapshot: Snapshot,
+  linked: [Device],
+) -> List<Rule> {
+  var automations = home_assistant_rules.read(snapshot, linked)
+  loop {
+    wanted = home_assistant_rules.scripts_wanted(automations, snapshot)
+    if wanted.is_empty() { return automations }
+    for script in take service.scripts(wanted, snapshot.entities) {
+      snapshot.scripts[copy script.entity_id] = script
+    }
+
+    home_assistant_rules.read_again(edit automations, Set.of(wanted), snapshot, linked)
+  }
 }
 
 // A failure is returned as a value, so that it doesn't cancel the requests for other devices.
@@ -90,7 +115,9 @@ fn add_history(edit report: Report, services: Services, now: Moment) {
 
 fn run(history_length: Duration) -> u8 {
   claim before io.write_stdout(_) {
-    HomeAssistant.snapshot returned _ and OpenHab.snapshot returned _
+    HomeAssistant.snapshot returned _
+      and OpenHab.snapshot returned _
+      and HomeAssistant.scripts never failed
   }
 
   services = Services {

@@ -6,7 +6,7 @@ import server/scenarios {
   set_peer_behavior,
 }
 import ./fakes
-import ./flat { Automation, branch, choose, given, routine, turn, when }
+import ./flat { Automation, branch, call, choose, given, routine, script, start, turn, when }
 
 with scenarios
 
@@ -47,6 +47,7 @@ shared type Hubs {
   entities: Text = fakes.entities,
   hardware: Text = fakes.hardware,
   automations: Map<Text, Text> = Map.of_pairs([("a1", save_energy)]),
+  scripts: Map<Text, Text> = Map(),  // any other is missing
   scene: Text = fakes.film_scene,
   openhab_rules: Text = keep_lit,
   openhab_root: Text = `{}`,
@@ -70,6 +71,8 @@ Hubs is Peers {
       ["api", "template"] => rows_asked_for(@hardware, request.body)
       ["api", "config", "scene", "config", "s1"] => @scene
       ["api", "config", "automation", "config", id] => @automations[id]
+      ["api", "config", "script", "config", id] => @scripts.get(id)
+        else return FakeResponse { status: 404 }
       ["rest"] => @openhab_root
       ["rest", "things"] => @things
       ["rest", "items"] => @items
@@ -1165,4 +1168,94 @@ test "a rule with too many ways through it is named" {
     expect has_just_a_line(run_either(steps), [`"Either"`, "too many to follow"])
     expect caveats_with(run_either(steps[..8]), ["too many"]).is_empty()
   })
+}
+
+// ## Scripts
+
+fn run_saving(steps: [Text], events: [Str] = []) -> CommandResult {
+  run_in_flat([routine("Save", when("lamp on"), steps)], [keeping_lit()], events)
+}
+
+fn break_script(id: Str) {
+  set_peer_behavior(
+    "assistant",
+    Behavior { path: "/api/config/script/config/{id}", response: :status(500) },
+    optional: true,
+  )
+}
+
+test "a script's orders are those of the automation that reaches it" {
+  Peers.scripts["all_off"] = script([turn("lamp off")])
+  Peers.scripts["outer"] = script([call("all_off")])
+  step = each(call("all_off"), start("all_off"), call("outer"), start("outer"))
+  in_flat(() => {
+    break_script("unused")
+    run = run_saving([step], one_lap)
+    expect has_one_loop(run, "Observed") and not run.stdout.contains("couldn't be checked")
+    expect sentence_for(run, "Save").ends_with(`turns "Lamp" off in the script "All off".`)
+    expect run.stdout.starts_with("Home Assistant has 7 on/off devices and 1 enabled rule.")
+  })
+}
+
+test "a script that's missing, is a blueprint or calls itself is named" {
+  Peers.scripts["other"] = script([each(call("all_off"), start("all_off"))])
+  definition = each<Text?>(
+    none,
+    `{"use_blueprint": {"path": "off.yaml"}}`,
+    `{"sequence": "{{ x }}"}`,
+    script([call("all_off")]),
+    script([call("other")]),
+  )
+  if definition is some(text) { Peers.scripts["all_off"] = text }
+  step = each(call("all_off"), start("all_off"))
+  in_flat(() => {
+    expect has_just_a_line(run_saving([step]), [`"Save"`, `script "All off"`])
+  })
+}
+
+test "any other failure to fetch a script means no report, but only if it's reached" {
+  disabled = `{"action": "script.all_off", "enabled": false}`
+  in_flat(() => {
+    break_script("all_off")
+    run = run_saving([call("all_off")])
+    expect run.exit_code == 3
+      and run.stdout == ""
+      and run.stderr.contains("can't read Home Assistant")
+    expect is_all_clear(run_saving([disabled, `{"stop": "done"}`, call("all_off")]))
+  })
+}
+
+test "only a script that's called by its name is waited for" {
+  Peers.scripts["pause"] = script([`{"delay": 60}`])
+  in_flat(() => {
+    [called, started] = [call("pause"), start("pause")].map(step => {
+      run_in_flat([routine("Hall", when("motion on"), [step, turn("lamp on")])], [walk("lamp off")])
+    }) else panic("two runs")
+
+    expect is_all_clear(called) and has_one_conflict(started, "Possible")
+  })
+}
+
+test "a script's `stop` doesn't end its caller, and its wait only holds up one that waits for it" {
+  Peers.scripts["stops"] = script([`{"stop": "done"}`, turn("fan on")])
+  Peers.scripts["waits"] = script([wait_for_ever])
+  off = turn("lamp off")
+  in_flat(() => {
+    expect has_one_loop(run_saving([call("stops"), off]), "Possible")
+    expect has_just_a_line(run_saving([call("waits"), off]), ["wait_template", "script.waits"])
+    expect has_just_a_line(run_saving([call("gone"), off]), ["script.gone, and all that follows"])
+    for step in [start("waits"), start("gone"), branch(given("guest on"), call("gone"))] {
+      run = run_saving([step, off])
+      expect has_one_loop(run, "Possible") and caveats_with(run, [`"Save"`]).size == 1
+    }
+  })
+}
+
+test "a problem is told once, however many scripts and branches lead to it" {
+  Peers.scripts["all_off"] = script([turn("lamp off")])
+  steps: List<Text> = [
+    branch(given("guest on"), call("all_off"), start("all_off")),
+    turn("lamp off"),
+  ]
+  in_flat(() => { expect has_one_loop(run_saving(steps), "Possible") })
 }

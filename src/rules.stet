@@ -44,13 +44,21 @@ pub data Order {
   ways: List<Way> = [Way {}],      // a run gives it if it comes by any of these
   via: Text? = none,               // the group or scene that the rule named
   brightness: Brightness? = none,  // what it sets, if it turns the device on
+  call: CallId? = none,            // the script that holds it
 }
 
-// `ways` are those through the rule that there were too many of to follow.
-pub type Part = definition | trigger | condition | action | ways
+// A position in a rule's list of calls.
+pub type CallId = Size
 
-// A part of a rule that this program can't interpret.
-pub data Gap { part: Part, what: Text }
+// A place where a rule runs a script, by itself or from another script.
+pub data Call { key: Text, name: Text, caller: CallId?, is_waited_for: Bool }
+
+// `ways` are those through the rule that there were too many of to follow, and a `recursion` is
+// a script that calls itself.
+pub type Part = definition | trigger | condition | action | ways | script | recursion
+
+// A part of a rule that this program can't interpret, and the script that it's in.
+pub data Gap { part: Part, what: Text, script: Text? = none }
 
 // What a rule does if it's set off while an earlier run is waiting. It may run again beside that
 // one, cancel it, or do nothing until that one is free, which is after the delay of the way it
@@ -76,6 +84,7 @@ pub data Rule {
   needs: List<DeviceState> = [],
   has_unread_conditions: Bool = false,
   orders: List<Order> = [],
+  calls: List<Call> = [],
   mode: Mode = :parallel,
   gaps: List<Gap> = [],
 }
@@ -85,6 +94,17 @@ pub fn Rule.uses_the_clock(self) -> Bool {
   @has_unread_times
     or @window != week.always()
     or @triggers.any(trigger => trigger.cause is :clock(_))
+}
+
+// A call, and then each of those that lead to it.
+pub fn Rule.calls_around(self, innermost: CallId?) -> List<CallId> {
+  var around = List<CallId>(), next = innermost
+  while next is some(id) {
+    around.push(id)
+    next = @calls[id].caller
+  }
+
+  around
 }
 
 // Returns all that's known of a run that `trigger` began and that takes `way`, or none if there can

@@ -13,11 +13,15 @@ pub fn device(home: Home, id: DeviceId) -> Text { quoted(home.devices[id].name()
 pub fn rule(named: Rule) -> Text { "the {named.service.title} rule {quoted(named.name)}" }
 
 pub fn gap(unread: Gap) -> Text {
-  if unread.part is :ways {
-    return "some of the ways through it, of which there are too many to follow"
+  what = quoted(unread.what)
+  part: Text = match unread.part {
+    :ways => "some of the ways through it, of which there are too many to follow"
+    :script => "the steps of the script {what}"
+    :recursion => "the script {what} calling itself"
+    :definition | :trigger | :condition | :action => "the {unread.part} {what}"
   }
 
-  "the {unread.part} {quoted(unread.what)}"
+  if unread.script is some(name) { "{part} in the script {quoted(name)}" } else { part }
 }
 
 // As in "a, b and c".
@@ -105,6 +109,10 @@ pub fn step(home: Home, taken: Step) -> Text {
 
   var sentence = "When {cause(home, taken.trigger.cause)}, {rule(taken.rule)} {action}"
   if order.via is some(via) { sentence += " through {quoted(via)}" }
+  if order.call is some(id) {
+    sentence += " in the script {quoted(taken.rule.calls[id].name)}"
+  }
+
   if taken.delay > 0s { sentence += " after {duration(taken.delay)}" }
 
   var conditions = taken.rule.needs.map(need => "{device(home, need.device)} is {need.state}")
