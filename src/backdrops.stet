@@ -26,6 +26,10 @@ fn followed_devices(steps: [Step]) -> List<DeviceId> {
   var deciding = Set<DeviceId>()
   for step in steps {
     if step.rule.mode is :single(ends) { deciding.extend(tested_in(ends)) }
+    for call in step.rule.calls {
+      if call.mode is :single(ends) { deciding.extend(tested_in(ends)) }
+    }
+
     for order in step.rule.orders {
       if needed.has(order.device) { deciding.extend(tested_in(order.ways)) }
     }

@@ -94,7 +94,7 @@ fn could_go_on(first: Chain, second: Chain) -> Bool {
   window.meets(window.shifted(-first.delay))
     and max(first.delay, second.delay) <= lap_time * 2
     and steps.all(step => {
-      step.rule.mode.busy_until(end => step.may_take(end)) <= lap_time
+      step.busy_time() <= lap_time
         and step.needs().all(need => can_keep_holding(need, steps, lap_time * 2))
     })
 }

@@ -4,7 +4,8 @@ import ./branches { Caller, Condition, Flow }
 import ./devices { Device, Listing, Service }
 import ./home
 import ./rules {
-  Brightness, Call, CallId, Command, DeviceId, DeviceState, Gap, Order, Part, Rule, State, Trigger,
+  Brightness, Call, CallId, Command, DeviceId, DeviceState, Gap, Mode, Order, Part, Rule, State,
+  Trigger,
 }
 import ./ways { Way }
 import ./week { DaySecond, Window }
@@ -103,7 +104,15 @@ pub fn Draft.skip_in_branch(edit self, take gap: Gap) {
 
 // What's added from here on is in a script, until `leave`.
 pub fn Draft.enter(edit self, key: Str, name: Str, is_waited_for: Bool) -> Caller {
-  @rule.calls.push(Call { key, name, caller: @call, is_waited_for })
+  @rule.calls.push(Call {
+    key,
+    name,
+    caller: @call,
+    is_waited_for,
+    ways: @flow.ways,
+    after: @rule.orders.size,
+  })
+
   @call = @rule.calls.size - 1
   @flow.enter()
 }
@@ -191,16 +200,21 @@ pub fn Draft.restrict_to_unread_times(edit self) { @rule.has_unread_times = true
 // the next trigger comes.
 const lag = 2s
 
-// A trigger does nothing until the delays so far have passed.
+// The rule, or the script that's being read, isn't started again until its delays so far have
+// passed.
 pub fn Draft.run_one_at_a_time(edit self) {
   ends = @flow.ends()
   if ends.all(end => end.delay <= lag) { return }
-  @rule.mode = :single(ends.map(end => Way { ..end, delay: end.delay - lag }))
+  @set_mode(:single(ends.map(end => Way { ..end, delay: end.delay - lag })))
 }
 
-// A trigger cancels a run that's in one of the delays so far.
+// Starting it again cancels a run that's in one of the delays so far.
 pub fn Draft.restart_when_triggered(edit self) {
-  if @flow.ends().any(end => end.delay > 0s) { @rule.mode = :restart }
+  if @flow.ends().any(end => end.delay > 0s) { @set_mode(:restart) }
+}
+
+fn Draft.set_mode(edit self, take mode: Mode) {
+  if @call is some(id) { @rule.calls[id].mode = mode } else { @rule.mode = mode }
 }
 
 // The order reaches the devices that can be switched, of those whose keys begin with `prefix`.

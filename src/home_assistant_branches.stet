@@ -84,14 +84,20 @@ fn read_script(edit draft: Draft, id: Str, snapshot: Snapshot, is_waited_for: Bo
   name = script?.name[..] else id
   caller = draft.enter(id, name, is_waited_for)
   config = script?.config?.root()
-  is_read = config is some(root)
-    and root.at("sequence").has_value()
-    and not root.at("use_blueprint").has_value()
-  if is_read and config is some(root) { read_steps(edit draft, root.at("sequence"), snapshot) }
-
+  is_read = config is some(root) and read_sequence(edit draft, root, snapshot)
   draft.leave(caller)
   if not is_read { draft.skip(:script, name) }
   is_read
+}
+
+fn read_sequence(edit draft: Draft, script: Node, snapshot: Snapshot) -> Bool {
+  if script.at("use_blueprint").has_value() or not script.at("sequence").has_value() {
+    return false
+  }
+
+  read_steps(edit draft, script.at("sequence"), snapshot)
+  read_mode(edit draft, script)
+  true
 }
 
 // ## A branch's conditions

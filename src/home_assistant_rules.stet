@@ -91,6 +91,10 @@ fn read_automation(edit draft: Draft, config: Node, snapshot: Snapshot) {
   }
 
   read_steps(edit draft, actions, snapshot)
+  read_mode(edit draft, config)
+}
+
+fn read_mode(edit draft: Draft, config: Node) {
   match config.at("mode").as_text() else "single" {
     "single" => draft.run_one_at_a_time()
     "restart" => draft.restart_when_triggered()

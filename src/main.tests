@@ -1259,3 +1259,66 @@ test "a problem is told once, however many scripts and branches lead to it" {
   ]
   in_flat(() => { expect has_one_loop(run_saving(steps), "Possible") })
 }
+
+test "a script that ignores a call while it waits doesn't keep a loop going" {
+  (mode, is_loop) = each(("parallel", true), ("queued", true), ("restart", true), ("single", false))
+  Peers.scripts["all_off"] = script([turn("lamp off"), `{"delay": 300}`], mode)
+  in_flat(() => {
+    run = run_saving([start("all_off")])
+    expect if is_loop { has_one_loop(run, "Possible") } else { has_one_conflict(run, "Possible") }
+  })
+}
+
+fn in_mode(take automation: Automation, mode: Str) -> Automation {
+  automation.config = "\{\"mode\": \"{mode}\", {automation.config[1..]}"
+  automation
+}
+
+test "an automation is busy while it waits for a script, and a script only for its own delays" {
+  Peers.scripts["pause"] = script([`{"delay": 300}`], "parallel")
+  Peers.scripts["all_off"] = script([turn("lamp off")])
+  Peers.scripts["maybe"] = script([turn("lamp off"), branch(given("guest on"), `{"delay": 300}`)])
+  late = in_mode(routine("Save", when("lamp on"), [call("all_off"), `{"delay": 300}`]), "parallel")
+  in_flat(() => {
+    expect has_one_conflict(run_saving([turn("lamp off"), call("pause")]), "Possible")
+    expect has_one_loop(run_saving([turn("lamp off"), start("pause")]), "Possible")
+    expect has_one_loop(run_in_flat([late], [keeping_lit()]), "Possible")
+
+    maybe = routine("Save", when("lamp on"), [start("maybe")])
+    expect has_one_loop(run_in_flat([maybe], [keeping_lit()]), "Possible")
+    expect has_one_conflict(
+      run_in_flat([maybe], [keeping_lit(flat.item_is("guest on"))]),
+      "Possible",
+    )
+  })
+}
+
+test "a script's mode counts across the automations that call it" {
+  flip = `{"action": "light.toggle", "entity_id": "light.lamp"}`
+  both = ["on", "off"].map(state => routine("Flip {state}", when("lamp {state}"), [
+    `{"delay": 10}`,
+    start("flip"),
+  ]))
+  (rest, is_loop) = each((12, true), (15, false))
+  Peers.scripts["flip"] = script([flip, "\{\"delay\": {rest}\}"])
+  in_flat(() => {
+    expect run_in_flat(both, []).stdout.contains("Found 1 loop") == is_loop
+  })
+}
+
+// The timer is run again 5 seconds into its delay, and then does nothing.
+test "a restart ends the script that's restarted or waited for, but not one that was only started" {
+  (step, ours, its, is_loop) = each(
+    (start("timer"), "parallel", "parallel", true),
+    (start("timer"), "parallel", "restart", false),
+    (start("timer"), "restart", "parallel", true),
+    (call("timer"), "parallel", "parallel", true),
+    (call("timer"), "restart", "parallel", false),
+  )
+  Peers.scripts["timer"] = script([fired("0"), `{"delay": 12}`, turn("lamp off")], its)
+  held = when("lamp on").replace(`"to"`, `"for": 5, "to"`)
+  save = in_mode(routine("Save", "{when("lamp on")}, {held}", [step]), ours)
+  in_flat(() => {
+    expect has_one_loop(run_in_flat([save], [keeping_lit()]), "Possible") == is_loop
+  })
+}

@@ -1,7 +1,9 @@
 // Runs a loop's rules, and no others, to find out whether they can keep it going.
 import ./backdrops { Backdrop }
 import ./chains { Budget, Chain }
-import ./rules { Cause, Command, DeviceId, DeviceState, Mode, Rule, RuleId, State, Step, Trigger }
+import ./rules {
+  CallId, Cause, Command, DeviceId, DeviceState, Mode, Rule, RuleId, State, Step, Trigger,
+}
 import ./ways { Point, Test, Way }
 
 // An order that takes longer than two laps is a timer. It neither keeps a loop going nor stops it.
@@ -33,16 +35,33 @@ pub fn keeps_going(chain: Chain, helpers: [Step], edit budget: Budget) -> Bool {
 // ## What the rules do
 
 // A branch's `test` finds its device to be as `expected`, if nothing is known of it yet.
-type Act = check(List<DeviceState>) | test(Test, expected: DeviceState) | order(DeviceId, Command)
+type Act =
+  | check(List<DeviceState>)
+  | test(Test, expected: DeviceState)
+  | call(CallId)
+  | order(DeviceId, Command)
 
 // `point` counts from the rule's cause. The cue is passed over unless the run has come by one of
 // its `ways`. `steps` are the positions of the play's steps that it stands for, or is a test of.
-data Cue { point: Point, act: Act, ways: List<Way> = [Way {}], steps: List<Size> = [] }
+data Cue {
+  point: Point,
+  act: Act,
+  ways: List<Way> = [Way {}],
+  steps: List<Size> = [],
+  within: CallId? = none,  // the script that it's in
+}
 
 fn Cue.delay(self) -> Duration { @point.0 }
 
-// What one rule does about one of its triggers.
-data Role { rule_id: RuleId, mode: Mode, trigger: Trigger, cues: List<Cue> }
+// What one rule does about one of its triggers. `modes` has the rule's own under none, and those of
+// the scripts that it calls.
+data Role {
+  rule_id: RuleId,
+  rule: Frozen<Rule>,
+  trigger: Trigger,
+  modes: List<(CallId?, Mode)> = [],
+  cues: List<Cue> = [],
+}
 
 // `steps` begins with the chain's own. If its branches ask for more answers than it was given, it
 // can't be run, and `other_answers` are worth trying instead. `work` is what those branches cost.
@@ -66,28 +85,31 @@ fn Play.new(chain: Chain, helpers: [Step], answers: Way) -> Play {
 }
 
 fn roles_for(chain: Chain, steps: [Step], edit backdrop: Backdrop) -> List<Role> {
-  var roles = List<Role>()
-  for rule_id, rule in Map.of(steps, step => (step.rule_id, step.rule)) {
+  by_id = Map.of(steps, step => (step.rule_id, step.rule))
+  var roles = List<Role>(), scripts = Set<Text>()
+  for _, rule in by_id {
+    for order in rule.orders {
+      if order.call is none or not backdrop.devices.has(order.device) { continue }
+      for id in rule.calls_around(order.call) { scripts.add(rule.calls[id].key) }
+    }
+  }
+
+  for rule_id, rule in by_id {
     triggers = rule.triggers.filter(each => {
       each.cause is :change(to) and backdrop.devices.has(to.device)
     })
 
     for trigger in Set.of(triggers) {
-      var role = Role { rule_id, mode: rule.mode, trigger, cues: [] }
-      if rule.mode is :single(ends) {
-        left = ends.filter_map(end => backdrop.resolve(end, rule, rule_id, trigger))
-        role.add_tests(left, steps)
-        role.mode = :single(left)
-      }
-
+      var role = Role { rule_id, rule, trigger }
       if trigger.hold > 0s or not rule.needs.is_empty() or rule.mode is not :parallel {
         role.cues.push(Cue { point: (trigger.hold, -1), act: :check(rule.needs) })
+        role.add_mode(none, rule.mode, steps, edit backdrop)
       }
 
-      role.add_orders(rule, chain, steps, edit backdrop)
-      role.add_tests(role.cues.flat_map(cue => copy cue.ways), steps)
+      role.add_orders(steps, chain, edit backdrop)
+      role.add_calls(scripts, steps, chain, edit backdrop)
       role.cues.retain(cue => is_in_time(cue.delay(), chain))
-      role.cues.sort_by(cue => cue.point)
+      role.cues.sort_by(cue => (cue.point, cue.act is :call(_)))
       if not role.cues.is_empty() { roles.push(role) }
     }
   }
@@ -95,22 +117,70 @@ fn roles_for(chain: Chain, steps: [Step], edit backdrop: Backdrop) -> List<Role>
   roles
 }
 
-fn Role.add_orders(edit self, rule: Rule, chain: Chain, steps: [Step], edit backdrop: Backdrop) {
+fn Role.add_mode(edit self, call: CallId?, mode: Mode, steps: [Step], edit backdrop: Backdrop) {
+  :single(ends) = mode else return @modes.push((call, mode))
+  left = ends.filter_map(end => backdrop.resolve(end, @rule, @rule_id, @trigger))
+  @add_tests(left, steps)
+  @modes.push((call, :single(left)))
+}
+
+fn Role.add_orders(edit self, steps: [Step], chain: Chain, edit backdrop: Backdrop) {
+  rule = copy @rule
   for index, order in rule.orders {
     if not backdrop.devices.has(order.device) { continue }
-    ways = order.ways
-      .filter(way => is_in_time(@trigger.hold + way.delay, chain))
-      .filter_map(way => backdrop.resolve(way, rule, @rule_id, @trigger))
-    for delay in Set.of(ways.map(way => way.delay)) {
-      alike = ways.filter(way => way.delay == delay)
+    for ways in take @arrivals(order.ways, steps, chain, edit backdrop) {
+      (delay, rank) = ways[0].point_of(index)
       @cues.push(Cue {
-        point: (@trigger.hold + delay, alike[0].point_of(index).1),
+        point: (@trigger.hold + delay, rank),
         act: :order(order.device, order.command),
         steps: @positions(steps, step => step.order_index == index and step.way().delay == delay),
-        ways: alike,
+        ways,
+        within: order.call,
       })
     }
   }
+}
+
+// Adds each call of `scripts`, which are those that hold the play's orders, and the calls that lead
+// to it.
+fn Role.add_calls(
+  edit self,
+  scripts: Set<Text>,
+  steps: [Step],
+  chain: Chain,
+  edit backdrop: Backdrop,
+) {
+  rule = copy @rule
+  var wanted = Set<CallId>()
+  for id, call in rule.calls {
+    if scripts.has(call.key) { wanted.extend(rule.calls_around(id)) }
+  }
+
+  for id in wanted.keys().sorted() {
+    call = rule.calls[id]
+    @add_mode(id, call.mode, steps, edit backdrop)
+    for ways in take @arrivals(call.ways, steps, chain, edit backdrop) {
+      point = (@trigger.hold + ways[0].delay, 2 * call.after)
+      @cues.push(Cue { point, act: :call(id), ways, within: call.caller })
+    }
+  }
+}
+
+// Returns the ways that the role can take in time, grouped by their delays, and adds their tests.
+fn Role.arrivals(
+  edit self,
+  ways: [Way],
+  steps: [Step],
+  chain: Chain,
+  edit backdrop: Backdrop,
+) -> List<List<Way>> {
+  left = ways.filter_map(way => {
+    if not is_in_time(@trigger.hold + way.delay, chain) { return none }
+    backdrop.resolve(way, @rule, @rule_id, @trigger)
+  })
+
+  @add_tests(left, steps)
+  left.group_by(way => way.delay).values()
 }
 
 // Each question is asked once, and the steps get the answers that they need if they can.
@@ -148,20 +218,53 @@ type Turns = first_come | chain_last
 
 // A role that's been set off, and comes to its cue `next` after `wait`. The one that `leads` is
 // to take the chain's next step. `found` has the tests that it has passed.
-data Run { role: Size, next: Size, wait: Duration, leads: Bool, found: Way = Way {} }
+data Run {
+  role: Size,
+  next: Size,
+  wait: Duration,
+  leads: Bool,
+  found: Way = Way {},
+  calls: List<CallId> = [],    // the scripts that it has begun, and that haven't been cancelled
+  is_cancelled: Bool = false,  // though the scripts that it started may go on
+}
 
-fn Run.came_by(self, way: Way) -> Bool { way.tests.all(test => @found.ensures(test)) }
+fn Run.is_in(self, call: CallId?) -> Bool {
+  if call is some(id) { @calls.has(id) } else { not @is_cancelled }
+}
+
+fn Run.reaches(self, cue: Cue) -> Bool {
+  cue.act is :test(_, _)
+    or (@is_in(cue.within) and cue.ways.any(way => way.tests.all(test => @found.ensures(test))))
+}
+
+// What has a mode. Several rules may share a script.
+type Runner = rule(RuleId) | script(Text)
+
+fn Role.runner(self, call: CallId?) -> Runner {
+  if call is some(id) { :script(@rule.calls[id].key) } else { :rule(@rule_id) }
+}
+
+// Whether a part of the role is that runner, or a script that it waits for.
+fn Role.ends_with(self, call: CallId?, runner: Runner) -> Bool {
+  if @runner(call) == runner { return true }
+  called = @rule.calls[call else return false]
+  called.is_waited_for and @ends_with(called.caller, runner)
+}
 
 // A device isn't `known` until it matters, and is then taken to be as the rule would have it.
-// `link` is the position of the chain's next step. `busy` has the rules that ignore their triggers,
+// `link` is the position of the chain's next step. `busy` has what would ignore another start,
 // and for how much longer.
-data Scene { known: List<DeviceState>, runs: List<Run>, link: Size, busy: List<(RuleId, Duration)> }
+data Scene { known: List<DeviceState>, runs: List<Run>, link: Size, busy: List<(Runner, Duration)> }
 
 fn Scene.set(edit self, now: DeviceState) {
   if @known.find(now.opposite()) is some(at) { @known[at] = now } else { @known.push_unique(now) }
 }
 
-fn Play.cue(self, run: Run) -> read Cue { @roles[run.role].cues[run.next] }
+fn Play.cue(self, run: Run) -> read Cue {
+  from self
+
+  @roles[run.role].cues[run.next]
+}
 
 // There are only so many scenes, so a loop that goes on forever comes back to one of them.
 fn Play.goes_on(self, turns: Turns, edit budget: Budget) -> Bool {
@@ -248,14 +351,20 @@ fn Play.is_blocked(self, scene: Scene, run: Run) -> Bool {
   match cue.act {
     :check(needs) => needs.any(need => scene.known.has(need.opposite()))
     :test(_, expected) => not cue.steps.is_empty() and scene.known.has(expected.opposite())
+    :call(_) => false
     :order(_, _) =>
       not cue.steps.is_empty() and cue.steps.all(at => scene.known.has(@steps[at].effect))
   }
 }
 
 // If the cue makes the change of one of the play's steps, this returns the step's position.
-fn Play.take_cue(self, edit scene: Scene, run: Run) -> Size? {
+fn Play.take_cue(self, edit scene: Scene, take run: Run) -> Size? {
   cue = @cue(run)
+  if not run.reaches(cue) {
+    @carry_on(edit scene, run)
+    return none
+  }
+
   match cue.act {
     :check(needs) => {
       for need in needs {
@@ -263,19 +372,19 @@ fn Play.take_cue(self, edit scene: Scene, run: Run) -> Size? {
         scene.set(need)
       }
 
-      @begin(edit scene, run)
+      if @begin(edit scene, edit run, none) { @carry_on(edit scene, run) }
+      none
+    }
+    :call(id) => {
+      _ = @begin(edit scene, edit run, id)
+      @carry_on(edit scene, run)
       none
     }
     :test(test, expected) => {
       actual = if scene.known.has(expected.opposite()) { expected.opposite() } else { expected }
       scene.set(actual)
-      var later = copy run
-      later.found.tests.push(if test.need() == actual { copy test } else { test.opposite() })
-      @keep_busy(edit scene, later)
-      @carry_on(edit scene, later)
-      none
-    }
-    :order(_, _) if not cue.ways.any(way => run.came_by(way)) => {
+      run.found.tests.push(if test.need() == actual { copy test } else { test.opposite() })
+      @keep_busy(edit scene, run)
       @carry_on(edit scene, run)
       none
     }
@@ -295,40 +404,54 @@ fn Play.take_cue(self, edit scene: Scene, run: Run) -> Size? {
   }
 }
 
-// The run's conditions hold, so it goes ahead if its rule's mode allows.
-fn Play.begin(self, edit scene: Scene, run: Run) {
+// Begins the run's rule, or one of its scripts, if the mode allows.
+fn Play.begin(self, edit scene: Scene, edit run: Run, call: CallId?) -> Bool {
   role = @roles[run.role]
-  match role.mode {
-    :parallel => {}
-    :restart => scene.runs.retain(other => {
-      @roles[other.role].rule_id != role.rule_id or other.next == 0 or other.wait == 0s
-    })
-    :single(_) => {
-      if scene.busy.any(((id, _)) => id == role.rule_id) { return }
-      @keep_busy(edit scene, run)
+  runner = role.runner(call)
+  if scene.busy.any(((other, _)) => other == runner) { return false }
+  if role.modes.has((call, :restart)) {
+    for other in take replace(edit scene.runs, []) {
+      left = if other.next == 0 or other.wait == 0s { other } else { @without(other, runner) }
+      if not left.is_cancelled or not left.calls.is_empty() { scene.runs.push_unique(left) }
     }
+
+    if call is not none { run = @without(run, runner) }
   }
 
-  @carry_on(edit scene, run)
+  if call is some(id) { run.calls.push(id) }
+  @keep_busy(edit scene, run)
+  true
 }
 
-// A rule in single mode is busy for as long as its run is now sure to last.
+// What's left of a run once a rule or a script has been cancelled.
+fn Play.without(self, take run: Run, runner: Runner) -> Run {
+  role = @roles[run.role]
+  run.calls.retain(id => not role.ends_with(id, runner))
+  if role.ends_with(none, runner) { run.is_cancelled = true }
+  run
+}
+
+// A rule or a script in single mode is busy for as long as its run is now sure to last.
 fn Play.keep_busy(self, edit scene: Scene, run: Run) {
   role = @roles[run.role]
-  until = role.trigger.hold
-    + role.mode.busy_until(end => not end.tests.any(test => run.found.denies(test)))
-  left = until - @cue(run).delay()
-  if left <= 0s { return }
-  if edit scene.busy.first_where(((id, _)) => id == role.rule_id) is some(entry) {
-    entry.1 = max(entry.1, left)
-  } else {
-    scene.busy.push((role.rule_id, left))
+  for (call, mode) in role.modes {
+    until = mode.busy_until(end => not end.tests.any(test => run.found.denies(test)))
+    left = role.trigger.hold + until - @cue(run).delay()
+    if left <= 0s or not run.is_in(call) { continue }
+
+    runner = role.runner(call)
+    if edit scene.busy.first_where(((other, _)) => other == runner) is some(entry) {
+      entry.1 = max(entry.1, left)
+    } else {
+      scene.busy.push((runner, left))
+    }
   }
 }
 
 fn Play.carry_on(self, edit scene: Scene, run: Run) {
-  next = @roles[run.role].cues.get(run.next + 1) else return
-  scene.runs.push_unique(Run { ..run, next: run.next + 1, wait: next.delay() - @cue(run).delay() })
+  cues = @roles[run.role].cues
+  next = run.next + 1 + (cues[run.next + 1..].find_where(cue => run.reaches(cue)) else return)
+  scene.runs.push_unique(Run { ..run, next, wait: cues[next].delay() - @cue(run).delay() })
 }
 
 fn Play.change(self, edit scene: Scene, change: DeviceState, passes_lead: Bool) {

@@ -51,7 +51,15 @@ pub data Order {
 pub type CallId = Size
 
 // A place where a rule runs a script, by itself or from another script.
-pub data Call { key: Text, name: Text, caller: CallId?, is_waited_for: Bool }
+pub data Call {
+  key: Text,
+  name: Text,
+  caller: CallId?,
+  is_waited_for: Bool,
+  ways: List<Way>,  // to the call
+  after: Size,      // how many of the rule's orders are written before it
+  mode: Mode = :parallel,
+}
 
 // `ways` are those through the rule that there were too many of to follow, and a `recursion` is
 // a script that calls itself.
@@ -60,9 +68,9 @@ pub type Part = definition | trigger | condition | action | ways | script | recu
 // A part of a rule that this program can't interpret, and the script that it's in.
 pub data Gap { part: Part, what: Text, script: Text? = none }
 
-// What a rule does if it's set off while an earlier run is waiting. It may run again beside that
-// one, cancel it, or do nothing until that one is free, which is after the delay of the way it
-// takes.
+// What a rule or a script does if it's set off while an earlier run is waiting. It may run again
+// beside that one, cancel it, or do nothing until that one is free, which is after the delay of the
+// way it takes.
 pub type Mode = parallel | restart | single(List<Way>)
 
 // The soonest that a run can be free, by the ways that it may still take.
@@ -263,6 +271,18 @@ pub fn Step.must_order(self, change: DeviceState, limit: Duration) -> Bool {
       and order.command != :turn(change.state.opposite())
       and order.ways.any(way => @trigger.hold + way.delay <= limit and @must_take(way))
   })
+}
+
+// The longest that its rule, or a script that holds its order, is sure to ignore another start.
+pub fn Step.busy_time(self) -> Duration {
+  var longest = @rule.mode.busy_until(end => @may_take(end))
+  for id in @rule.calls_around(@order().call) {
+    call = @rule.calls[id]
+    start = call.ways.filter(way => @may_take(way)).map(way => way.delay).min() else continue
+    longest = max(longest, call.mode.busy_until(end => @may_take(end)) - start)
+  }
+
+  longest
 }
 
 pub fn Step.is_same(self, other: Step) -> Bool {
