@@ -1,5 +1,5 @@
 // Follows a cause from rule to rule, keeping only the chains whose steps can all happen.
-import ./rules { Cause, DeviceId, DeviceState, State, Step }
+import ./rules { Cause, DeviceId, DeviceState, RuleId, State, Step }
 import ./ways { Point, Test }
 import ./week { WeekSecond, Window }
 
@@ -14,12 +14,15 @@ pub type Chain {
   // It comes back to its cause, but only an order from an earlier lap switches that device back.
   pub readonly needs_lap_before: Bool = false,
 
-  // The steps in branches that it relies on to switch a device, which aren't its own.
-  leans_on: List<Step> = [],
+  // Where it relies on other orders to switch a device, and those are in branches.
+  leans_on: List<Help> = [],
 }
   claim every at, step in @steps { step.trigger.cause == event(@cause, @steps, at) }
   claim @delay == duration_of(@steps)
   claim every start: WeekSecond { @window.has(start) == can_begin_at(start, @cause, @steps) }
+
+// Each route by which a device could be switched, as the steps on it that are in branches.
+type Help = List<List<Step>>
 
 // A chain's events are its cause, and then each step's change.
 pub spec fn event(cause: Cause, steps: [Step], at: Int) -> Cause {
@@ -76,10 +79,18 @@ fn Chain.would_repeat(self, step: Step) -> Bool {
 
 pub fn Chain.has_branches(self) -> Bool { @steps.any(step => step.is_in_branch()) }
 
+// Whether its cause may have to be switched straight back to get it going. A branch that would do
+// that might never be taken.
+pub fn Chain.openings(self) -> List<Bool> {
+  if @needs_lap_before or @leans_on.is_empty() { [@needs_lap_before] } else { [false, true] }
+}
+
 // Whether a step needs a run to take a branch that this chain needs it not to.
 fn Chain.bars(self, step: Step) -> Bool {
   step.is_in_branch()
-    and (@steps.any(own => own.excludes(step)) or @leans_on.any(helper => helper.excludes(step)))
+    and (@steps.any(own => own.excludes(step)) or @leans_on.any(help => {
+      help.all(route => route.any(helper => helper.excludes(step)))
+    }))
 }
 
 // Whether two chains from one cause need some run to take branches that exclude each other.
@@ -90,7 +101,9 @@ pub fn Chain.parts_from(self, other: Chain) -> Bool {
     }
   }
 
-  other.steps.any(step => @bars(step)) or other.leans_on.any(step => @bars(step))
+  other.steps.any(step => @bars(step)) or (@leans_on + other.leans_on).any(help => {
+    help.all(route => route.any(step => @bars(step) or other.bars(step)))
+  })
 }
 
 // Returns none if the step's window is closed by then.
@@ -320,8 +333,8 @@ type WhichLap = first | next
 
 // A chain's changes also set off orders that aren't part of it, such as one that resets a relay,
 // and those set off others. So a device may be in a state that it wasn't last known to be in, if
-// such an order can have landed since. Returns the steps in branches that this takes, or none if
-// the device can't be in that state.
+// such an order can have landed since. Returns none if it can't, and otherwise the help that it
+// takes from branches, if any.
 fn Wiring.help_for(
   self,
   chain: Chain,
@@ -330,7 +343,7 @@ fn Wiring.help_for(
   stage: Stage,
   edit budget: Budget,
   lap: WhichLap = :first,
-) -> List<Step>? {
+) -> List<Help>? {
   if known.state == wanted.state { return [] }
   now = chain.time_of(stage)
   limit = if stage is :at(point) { point } else { chain.last().point() }
@@ -347,10 +360,10 @@ fn Wiring.help_for(
           continue
         }
 
-        // `known` already covers the earlier orders that the run is sure to give, and a run's own
-        // order can't be what lets it start.
+        // A run's own order can't be what lets it start.
         if other.point() < step.point() and other.effect == wanted {
-          if step.must_take(other.way()) or (is_under_way and stage is :triggered) { continue }
+          if is_under_way and stage is :triggered { continue }
+          if is_covered(other, step, if is_under_way { limit } else { step.point() }) { continue }
         }
       }
 
@@ -361,6 +374,7 @@ fn Wiring.help_for(
   }
 
   var followed = Set.of(chain.steps.map(step => step.trigger.cause))
+  var help: Help = [], tried = Set<(Cause, RuleId, Size, Size)>()
   while pending.pop_front() is some((step, caused_at, branches)) {
     budget.spend()
     lands_at = caused_at + step.delay
@@ -370,13 +384,37 @@ fn Wiring.help_for(
     if chain.window.overlap(step.window_for_cause(caused_at)).is_empty() { continue }
     if step.needs().any(need => @rules_out(chain, need)) or chain.bars(step) { continue }
     taken = if step.is_in_branch() { branches + [step] } else { branches }
-    if is_wanted { return taken }
+    if is_wanted {
+      if taken.is_empty() { return [] }
+      help.push(taken)
+      continue
+    }
 
-    followed.add(change)
+    // A change that comes by way of a branch is followed again for each other branch.
+    if taken.last() is some(last) {
+      if not tried.add((change, last.rule_id, last.order_index, last.way_index)) { continue }
+    } else {
+      followed.add(change)
+    }
+
     for next in @steps_from(change) { pending.push_back((next, lands_at, taken)) }
   }
 
-  none
+  if help.is_empty() { none } else { [help] }
+}
+
+// Whether what's known of a device at some point in `step`'s run already covers an earlier order,
+// since the run is sure to give that or a later one, or has tested the device since.
+fn is_covered(earlier: Step, step: Step, until: Point) -> Bool {
+  (device, from) = (earlier.effect.device, earlier.point())
+  for index, order in step.rule.orders {
+    if order.device != device { continue }
+    if order.ways.any(way => from <= way.point_of(index) < until and step.must_take(way)) {
+      return true
+    }
+  }
+
+  step.way().tests.any(test => test.need()?.device == device and from < test.point() < until)
 }
 
 // The chain takes the opposite for granted, and no rule changes that.

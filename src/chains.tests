@@ -73,6 +73,7 @@ test "a condition sees the orders that its run is sure to have given, and those 
   expect chains("a+", ["a+ if z- -> ( T ? z+ : ) ( z+ ? b+ : c+ )"]) == ["z+", "b+", "c+"]
   expect chains("a+", ["a+ if z- -> ( T ? z+ : ?z+ b+ )"]) == ["z+"]
   expect not chains("a+", ["a+ -> z- b+", "b+ if z+ -> ( T ? z+ : ) c+"]).has("b+ c+")
+  expect chains("a+", ["a+ -> ( T ? z- : ) z+ b+", "b+ -> z+"]) == ["z-", "z+", "b+"]
   expect chains("a+", ["a+ -> ( T ? z+ : b+ )", "b+ if z- -> c+"]).has("b+ c+")
 }
 

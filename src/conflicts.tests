@@ -166,6 +166,8 @@ test "nor does one side of a conflict rely on a branch that the other side's run
   others: [Str] = ["m+ if z- -> b+", "b+ if z+ -> a-"]
   expect found("m+", others + ["m+ -> ( T ? z+ : a+ )"]).is_empty()
   expect found("m+", others + ["m+ -> ( T ? z+ a+ : )"]).size == 1
+  expect found("m+", others + ["m+ -> ( T ? z+ : z+ a+ )"]).size == 1
+  expect found("m+", others + ["m+ -> ( T ? y+ : y+ a+ )", "y+ -> z+"]).size == 1
 }
 
 test "two runs of one rule may take opposite branches" {

@@ -1,3 +1,4 @@
+import random
 import zone { Zone }
 import ./devices
 import ./fakes
@@ -7,14 +8,14 @@ import ./spoiling
 import ./week { Weekday }
 
 // In the shorthand, the hall lamp is a, the porch light b and the motion sensor c.
-fn rule_from(config: Str?, entities: Str = fakes.entities) -> Rule {
+fn rule_from(config: Str?, entities: Str = fakes.entities, scripts: [Text] = []) -> Rule {
   automation = Definition {
     entity_id: "automation.first",
     name: "First",
     config: config.map(text => json.parse(text).tree()),
   }
 
-  snapshot = Snapshot {
+  var snapshot = Snapshot {
     zone: Zone.new_utc(),
     entities: json.decode<List<Entity>>(entities),
     hardware: json.decode<List<Hardware>>(fakes.hardware),
@@ -26,6 +27,11 @@ fn rule_from(config: Str?, entities: Str = fakes.entities) -> Rule {
       },
     ],
     automations: [automation],
+  }
+
+  for at, text in scripts {
+    id = "script.s{at}"
+    snapshot.scripts[id] = Definition { entity_id: id, name: id, config: json.parse(text).tree() }
   }
 
   read(snapshot, devices.link(snapshot.listings(), []))[0]
@@ -453,4 +459,198 @@ test "both sides of a branch have unread times just if its condition asks the ti
   taken = rule.orders.flat_map(order => copy order.ways)
   expect taken.size >= 2
   expect taken.all(way => way.tests.any(each => each.has_unread_times) == subject.is_time)
+}
+
+// ## Against a model that runs the steps
+
+// Nothing switches the porch light or the sensor, so each question has one answer in a run.
+data Situation { trigger: Int, is_porch_on: Bool, has_motion: Bool, is_day: Bool, template: Bool }
+
+type Ask =
+  | trigger(Int)
+  | porch_on
+  | no_motion
+  | day
+  | template
+  | either(List<Ask>)
+  | neither(List<Ask>)
+
+type Deed =
+  | toggle
+  | delay(Int)
+  | ask(Ask)
+  | stop
+  | wait
+  | branch(List<(List<Ask>, List<Deed>)>, otherwise: List<Deed>)
+  | sequence(List<Deed>)
+  | script(List<Deed>, is_waited_for: Bool)
+
+fn draw_ask(edit rng: random.Rng) -> Ask {
+  match rng.below(11) {
+    0 | 1 => :trigger(rng.below(2))
+    2 | 3 => :porch_on
+    4 | 5 => :no_motion
+    6 | 7 => :day
+    8 => :template
+    9 => :either([:trigger(rng.below(2)), :no_motion, :template])
+    else => :neither([:trigger(rng.below(2)), :porch_on])
+  }
+}
+
+fn draw_deeds(edit rng: random.Rng, depth: Int) -> List<Deed> {
+  List.filled_by(rng.below(5), _ => match rng.below(if depth == 0 { 9 } else { 16 }) {
+    0..=3 => :toggle
+    4 | 5 => :delay(1 + rng.below(2))
+    6 | 7 => :ask(draw_ask(edit rng))
+    8 => if rng.below(2) == 0 { Deed.stop } else { :wait }
+    9 => :sequence(draw_deeds(edit rng, depth - 1))
+    10 | 11 => :script(draw_deeds(edit rng, depth - 1), rng.below(2) == 0)
+    else => {
+      options = List.filled_by(1 + rng.below(2), _ => {
+        (List.filled_by(1 + rng.below(2), _ => draw_ask(edit rng)), draw_deeds(edit rng, depth - 1))
+      })
+
+      :branch(options, draw_deeds(edit rng, depth - 1))
+    }
+  })
+}
+
+fn asks_json(asks: [Ask]) -> Text {
+  texts = asks.map(ask => match ask {
+    :trigger(id) => "\{\"condition\": \"trigger\", \"id\": {id}\}"
+    :porch_on => `{"condition": "state", "entity_id": "light.porch", "state": "on"}`
+    :no_motion => `{"condition": "state", "entity_id": "binary_sensor.motion", "state": "off"}`
+    :day => `{"condition": "time", "after": "06:00", "before": "22:00"}`
+    :template => `{"condition": "template", "value_template": "{{ x }}"}`
+    :either(parts) => "\{\"or\": [{asks_json(parts)}]\}"
+    :neither(parts) => "\{\"not\": [{asks_json(parts)}]\}"
+  })
+
+  texts.join(", ")
+}
+
+fn deeds_json(deeds: [Deed], edit scripts: List<Text>) -> Text {
+  texts = deeds.map(deed => match deed {
+    :toggle => `{"action": "light.toggle", "entity_id": "light.hall"}`
+    :delay(seconds) => "\{\"delay\": {seconds}\}"
+    :ask(ask) => asks_json([ask])
+    :stop => `{"stop": "done"}`
+    :wait => `{"wait_template": "{{ y }}"}`
+    :sequence(inner) => "\{\"sequence\": {deeds_json(inner, edit scripts)}\}"
+    :script(inner, is_waited_for) => {
+      body = deeds_json(inner, edit scripts)
+      scripts.push("\{\"sequence\": {body}\}")
+      form = if is_waited_for {
+        `{"action": "$0"}`
+      } else {
+        `{"action": "script.turn_on", "entity_id": "$0"}`
+      }
+
+      form.replace("$0", "script.s{scripts.size - 1}")
+    }
+    :branch(options, otherwise) => {
+      parts =
+        options.map(((asks, inner)) => ("[{asks_json(asks)}]", deeds_json(inner, edit scripts)))
+      rest = deeds_json(otherwise, edit scripts)
+      if parts is [(asks, inner)] {
+        "\{\"if\": {asks}, \"then\": {inner}, \"else\": {rest}\}"
+      } else {
+        listed = parts.map(((asks, inner)) => "\{\"conditions\": {asks}, \"sequence\": {inner}\}")
+        "\{\"choose\": [{listed.join(", ")}], \"default\": {rest}\}"
+      }
+    }
+  })
+
+  "[{texts.join(", ")}]"
+}
+
+fn Situation.answers(self, ask: Ask) -> Bool {
+  match ask {
+    :trigger(id) => id == @trigger
+    :porch_on => @is_porch_on
+    :no_motion => not @has_motion
+    :day => @is_day
+    :template => @template
+    :either(parts) => parts.any(each => @answers(each))
+    :neither(parts) => not parts.any(each => @answers(each))
+  }
+}
+
+// When a run has toggled the lamp, and whether it has come to a wait.
+data Diary { toggles: List<Int> = [], has_waited: Bool = false }
+
+type Outcome = went_on | stopped | waiting
+
+fn Situation.run(self, deeds: [Deed], edit now: Int, edit diary: Diary) -> Outcome {
+  for deed in deeds {
+    var outcome = Outcome.went_on
+    match deed {
+      :toggle => diary.toggles.push(now)
+      :delay(seconds) => now += seconds
+      :ask(ask) => if not @answers(ask) { break }
+      :stop => outcome = :stopped
+      :wait => {
+        diary.has_waited = true
+        outcome = :waiting
+      }
+      :sequence(inner) => outcome = @run(inner, edit now, edit diary)
+      :branch(options, otherwise) => {
+        chosen = options.first_where(((asks, _)) => asks.all(ask => @answers(ask)))
+        outcome = @run(chosen?.1[..] else otherwise, edit now, edit diary)
+      }
+      :script(inner, is_waited_for) => {
+        var its_clock = now
+        its_outcome = @run(inner, edit its_clock, edit diary)
+        if is_waited_for { now = its_clock }
+        if is_waited_for and its_outcome is :waiting { outcome = :waiting }
+      }
+    }
+
+    if outcome is not :went_on { return outcome }
+  }
+
+  :went_on
+}
+
+fn Situation.passes(self, asked: Test) -> Bool {
+  match asked.question {
+    :state(need, _) => (need.state is :on)
+      == if need.device == 1 { @is_porch_on } else { @has_motion }
+    :hours(hours) => hours.has(if @is_day { 43_200 } else { 0 })
+    :unread(_, holds) => holds == @template
+  }
+}
+
+test "an order has a way for just the runs that give it, and a wait that's reached is listed" (
+  seed: u64,
+) {
+  var rng = random.new(seed)
+  for _ in 0..10 {
+    var scripts = List<Text>()
+    deeds = draw_deeds(edit rng, depth: 3)
+    triggers = `[{"trigger": "time", "at": "07:00"}, {"trigger": "time", "at": "08:00"}]`
+    config = "\{\"triggers\": {triggers}, \"actions\": {deeds_json(deeds, edit scripts)}\}"
+    rule = rule_from(config, scripts: scripts)
+    for bits in 0..32 {
+      [is_porch_on, has_motion, is_day, template] =
+        [2, 4, 8, 16].map(bit => (bits & bit) != 0) else panic("four bits")
+      now = Situation { trigger: bits % 2, is_porch_on, has_motion, is_day, template }
+      var diary = Diary {}, clock = 0
+      _ = now.run(deeds, edit clock, edit diary)
+
+      given = rule.orders.flat_map(order => {
+        taken = order.ways.filter(way => {
+          way.trigger_id == rule.triggers[now.trigger].id
+            and way.tests.all(each => now.passes(each))
+        })
+
+        Set.of(taken.map(way => way.delay.seconds())).keys()
+      })
+
+      expect (config, scripts, given) == (config, scripts, diary.toggles)
+      if diary.has_waited {
+        expect rule.gaps.any(gap => gap.what.starts_with("wait_template"))
+      }
+    }
+  }
 }

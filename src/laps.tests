@@ -243,3 +243,15 @@ test "that holds whatever the rules do when they're set off in the middle of a r
     expect_loops_to_go_on(home, edit rng)
   }
 }
+
+test "a loop through branches can go on forever with each of them going one way" (seed: u64) {
+  var rng = random.new(seed)
+  for _ in 0..10 {
+    (home, plain_homes) = shorthand.draw_branched(edit rng)
+    for problem in problems.search(home, work: 2000).problems {
+      :cycle(lap) = problem.findings[rng.below(problem.findings.size)].value else continue
+      stalls = plain_homes.all(plain => go_on_forever(lap.steps, plain, lap.chain.delay) == false)
+      expect home.filter(_ => stalls).map(rule => copy rule.name).is_empty()
+    }
+  }
+}

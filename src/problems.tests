@@ -413,3 +413,43 @@ test "a loop's helper has to be in a branch that the same run takes" {
 test "a toggle is given once, however many of the ways to it hold" {
   expect found(["a~ -> ( g+ h+ ? : a~ )"]) == ["loop [0]"]
 }
+
+// ## Against the same rules without their branches
+
+// Whether a rule without branches gives a step's order, at the same delay.
+fn gives(rule: Rule, step: Step) -> Bool {
+  rule.orders.any(order => {
+    (order.device, order.command, order.ways[0].delay)
+      == (step.order().device, step.order().command, step.way().delay)
+  })
+}
+
+test "some one choice of branches gives all of a problem's orders" (seed: u64) {
+  var rng = random.new(seed)
+  for _ in 0..10 {
+    (home, plain_homes) = shorthand.draw_branched(edit rng)
+    for finding in search(home, work: 20_000).problems.flat_map(problem => copy problem.findings) {
+      // In a conflict, a condition may have changed during a delay.
+      steps = finding.steps()
+      has_delayed_test = steps.any(step => step.way().tests.any(each => each.delay > 0s))
+      if has_delayed_test and finding is :conflict(_) { continue }
+
+      is_given = plain_homes.any(plain => steps.all(step => gives(plain[step.rule_id], step)))
+      expect home.filter(_ => not is_given).map(rule => copy rule.name).is_empty()
+    }
+  }
+}
+
+// The homes are the same each time, since about one in 100,000 has a problem that rests on several
+// laps being under way at once, which NOTES.md says may be missed.
+test "a home that has a problem when its branches go one way has one with them" {
+  var rng = random.new(1)
+  for _ in 0..2000 {
+    (home, plain_homes) = shorthand.draw_branched(edit rng)
+    result = search(home, work: 20_000)
+    is_hidden = result.problems.is_empty()
+      and result.tangles.is_empty()
+      and plain_homes.any(plain => not search(plain, work: 20_000).problems.is_empty())
+    expect home.filter(_ => is_hidden).map(rule => copy rule.name).is_empty()
+  }
+}

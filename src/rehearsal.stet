@@ -24,8 +24,10 @@ pub fn keeps_going(chain: Chain, helpers: [Step], edit budget: Budget) -> Bool {
       continue
     }
 
-    for turns in Turns.all {
-      if play.goes_on(turns, edit budget) { return true }
+    for is_flicked in chain.openings() {
+      for turns in Turns.all {
+        if play.goes_on(turns, is_flicked, edit budget) { return true }
+      }
     }
   }
 
@@ -267,19 +269,19 @@ fn Play.cue(self, run: Run) -> read Cue {
 }
 
 // There are only so many scenes, so a loop that goes on forever comes back to one of them.
-fn Play.goes_on(self, turns: Turns, edit budget: Budget) -> Bool {
+fn Play.goes_on(self, turns: Turns, is_flicked: Bool, edit budget: Budget) -> Bool {
   claim if succeeds and result {
     any record: Record { repeats(self, record) }
   }
 
-  var scene = @opening()
+  var scene = @opening(is_flicked)
   spec var scenes = List<Scene>()
   spec var made = List<Size?>()
 
   // The turn at which each scene came, and at which each step last made its change.
   var seen_at = Map<Scene, Int>(), made_at = List.filled(@steps.size, -1)
   while scene.runs.any(run => run.leads) {
-    invariant is_played(self, turns, scenes, made, scene)
+    invariant is_played(self, turns, is_flicked, scenes, made, scene)
     invariant seen_at.size == scenes.size and made_at.size == @steps.size
     invariant every seen, turn in seen_at { 0 <= turn < scenes.size and scenes[turn] == seen }
     invariant every step, turn in made_at {
@@ -289,7 +291,7 @@ fn Play.goes_on(self, turns: Turns, edit budget: Budget) -> Bool {
     budget.spend(scene.runs.size)
     if seen_at.get(scene) is some(earlier) {
       prove if made_at.all(turn => turn >= earlier) {
-        repeats(self, Record { turns, scenes, made, repeats_from: earlier })
+        repeats(self, Record { turns, is_flicked, scenes, made, repeats_from: earlier })
       }
 
       return made_at.all(turn => turn >= earlier)
@@ -310,11 +312,11 @@ fn Play.goes_on(self, turns: Turns, edit budget: Budget) -> Bool {
 
 // The chain's last step has just made its change. If it would take an earlier lap to switch that
 // back, someone else does so, this once.
-fn Play.opening(self) -> Scene {
+fn Play.opening(self, is_flicked: Bool) -> Scene {
   var scene = Scene { known: [], runs: [], link: 0, busy: [] }
   change = @chain.last().effect
   @change(edit scene, change, passes_lead: true)
-  if @chain.needs_lap_before { @change(edit scene, change.opposite(), passes_lead: false) }
+  if is_flicked { @change(edit scene, change.opposite(), passes_lead: false) }
   scene
 }
 
@@ -489,7 +491,13 @@ pub spec fn can_go_on(chain: Chain, helpers: [Step]) -> Bool {
 }
 
 // Each turn of a play: the scene that it began in, and the step that made its change in it.
-spec data Record { turns: Turns, scenes: List<Scene>, made: List<Size?>, repeats_from: Int }
+spec data Record {
+  turns: Turns,
+  is_flicked: Bool,
+  scenes: List<Scene>,
+  made: List<Size?>,
+  repeats_from: Int,
+}
 
 // The chain never stalls, and the last turn leads back to an earlier scene, so the turns since then
 // come round forever. Every step makes its change in one of them.
@@ -498,6 +506,7 @@ spec fn repeats(play: Play, record: Record) -> Bool {
     and is_played(
       play,
       record.turns,
+      record.is_flicked,
       record.scenes,
       record.made,
       record.scenes[record.repeats_from],
@@ -508,10 +517,17 @@ spec fn repeats(play: Play, record: Record) -> Bool {
 }
 
 // From the opening, each turn leads to the next scene, and the last to `now`.
-spec fn is_played(play: Play, turns: Turns, scenes: [Scene], made: [Size?], now: Scene) -> Bool {
+spec fn is_played(
+  play: Play,
+  turns: Turns,
+  is_flicked: Bool,
+  scenes: [Scene],
+  made: [Size?],
+  now: Scene,
+) -> Bool {
   made.size == scenes.size
-    and play.opening() returns _
-    and play.opening() == (scenes.first() else now)
+    and play.opening(is_flicked) returns _
+    and play.opening(is_flicked) == (scenes.first() else now)
     and every turn, scene in scenes {
       scene.runs.any(run => run.leads)
         and play.after(scene, turns) returns _

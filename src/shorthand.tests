@@ -184,3 +184,44 @@ pub fn draw(edit rng: random.Rng) -> List<Rule> {
 fn draw_word(edit rng: random.Rng, signs: Str) -> Text {
   "{Char("aaabbc"[rng.below(6)])}{Char(signs[rng.below(signs.size)])}"
 }
+
+// Draws a home whose rules have branches, and then the four homes without any that it can act as.
+pub fn draw_branched(edit rng: random.Rng) -> (List<Rule>, List<List<Rule>>) {
+  drawn = List.filled_by(2 + rng.below(2), at => {
+    trigger = "{Char("aabm"[rng.below(4)])}{Char("+-"[rng.below(2)])} -> "
+    (written, left) = draw_actions(edit rng, depth: 2 - at % 2)
+    mode = ["", "", " single", " restart"][rng.below(4)]
+    (trigger + written + mode, left.map(actions => trigger + actions + mode))
+  })
+
+  (
+    parse(drawn.map(rule => rule.0[..])),
+    List.filled_by(4, bits => parse(drawn.map(rule => rule.1[bits][..]))),
+  )
+}
+
+// Returns some actions with branches on g and h, which no rule switches, and then what's left of
+// them for each of the four states of those two.
+fn draw_actions(edit rng: random.Rng, depth: Int) -> (Text, List<Text>) {
+  var written = "", left = List.filled(4, Text())
+  for _ in 0..rng.below(3) + depth / 2 {
+    if depth == 0 or rng.below(2) == 0 {
+      wait = if rng.below(5) == 0 { " {[1, 10][rng.below(2)]}s" } else { "" }
+      action = "{wait} {Char("aabbc"[rng.below(5)])}{Char("+-"[rng.below(2)])}"
+      written += action
+      for edit actions in left { actions += action }
+      continue
+    }
+
+    asked = List.filled_by(1 + rng.below(3) / 2, _ => (rng.below(2), rng.below(2)))
+    (then, otherwise) = (draw_actions(edit rng, depth - 1), draw_actions(edit rng, depth - 1))
+    words = asked.map(((device, bit)) => "{["g", "h"][device]}{["-", "+"][bit]}").join(" ")
+    written += " ( {words} ?{then.0} :{otherwise.0} )"
+    for bits, edit actions in left {
+      holds = asked.all(((device, bit)) => ((bits >> device) & 1) == bit)
+      actions += if holds { then.1[bits] } else { otherwise.1[bits] }
+    }
+  }
+
+  (written, left)
+}
