@@ -305,7 +305,7 @@ fn last_known(steps: [Step], stage: Stage, device: DeviceId) -> Known? {
       }
     }
 
-    for index, order in step.rule.orders {
+    for index, order in step.earlier_orders() {
       if order.device != device { continue }
       for way in order.ways {
         if not (latest < way.point_of(index) < limit and step.must_take(way)) { continue }
@@ -407,7 +407,7 @@ fn Wiring.help_for(
 // since the run is sure to give that or a later one, or has tested the device since.
 fn is_covered(earlier: Step, step: Step, until: Point) -> Bool {
   (device, from) = (earlier.effect.device, earlier.point())
-  for index, order in step.rule.orders {
+  for index, order in step.earlier_orders() {
     if order.device != device { continue }
     if order.ways.any(way => from <= way.point_of(index) < until and step.must_take(way)) {
       return true

@@ -44,7 +44,8 @@ type Act =
   | order(DeviceId, Command)
 
 // `point` counts from the rule's cause. The cue is passed over unless the run has come by one of
-// its `ways`. `steps` are the positions of the play's steps that it stands for, or is a test of.
+// its `ways`, or for a test, still may. `steps` are the positions of the play's steps that it
+// stands for, or is a test of.
 data Cue {
   point: Point,
   act: Act,
@@ -189,7 +190,12 @@ fn Role.arrivals(
 fn Role.add_tests(edit self, ways: [Way], steps: [Step]) {
   for way in ways {
     for test in way.tests {
-      if @cues.any(cue => cue.act is :test(asked, _) and asked.asks_like(test)) { continue }
+      if edit @cues.first_where(cue => cue.act is :test(asked, _) and asked.asks_like(test))
+          is some(cue) {
+        cue.ways.push(way)
+        continue
+      }
+
       need = test.need() else panic("the backdrop answers every other test")
       askers = @positions(steps, step => step.way().tests.any(each => each.asks_like(test)))
       wishes = askers.flat_map(at => {
@@ -198,7 +204,7 @@ fn Role.add_tests(edit self, ways: [Way], steps: [Step]) {
 
       expected = wishes.first_where(wish => wish.device == need.device) else need.opposite()
       point = (@trigger.hold + test.delay, test.point().1)
-      @cues.push(Cue { point, act: :test(test, expected), steps: askers })
+      @cues.push(Cue { point, act: :test(test, expected), ways: [way], steps: askers })
     }
   }
 }
@@ -235,9 +241,11 @@ fn Run.is_in(self, call: CallId?) -> Bool {
 }
 
 fn Run.reaches(self, cue: Cue) -> Bool {
-  cue.act is :test(_, _)
-    or (@is_in(cue.within) and cue.ways.any(way => way.tests.all(test => @found.ensures(test))))
+  if cue.act is :test(_, _) { return cue.ways.any(way => @may_take(way)) }
+  @is_in(cue.within) and cue.ways.any(way => way.tests.all(test => @found.ensures(test)))
 }
+
+fn Run.may_take(self, way: Way) -> Bool { not way.tests.any(test => @found.denies(test)) }
 
 // What has a mode. Several rules may share a script.
 type Runner = rule(RuleId) | script(Text)
@@ -391,7 +399,7 @@ fn Play.take_cue(self, edit scene: Scene, take run: Run) -> Size? {
       none
     }
     :order(device, command) => {
-      steps = cue.steps.filter(at => not @steps[at].way().tests.any(test => run.found.denies(test)))
+      steps = cue.steps.filter(at => run.may_take(@steps[at].way()))
       passes_lead = run.leads and steps.has(scene.link)
       @carry_on(edit scene, Run { ..run, leads: run.leads and not passes_lead })
 
@@ -437,7 +445,7 @@ fn Play.without(self, take run: Run, runner: Runner) -> Run {
 fn Play.keep_busy(self, edit scene: Scene, run: Run) {
   role = @roles[run.role]
   for (call, mode) in role.modes {
-    until = mode.busy_until(end => not end.tests.any(test => run.found.denies(test)))
+    until = mode.busy_until(end => run.may_take(end))
     left = role.trigger.hold + until - @cue(run).delay()
     if left <= 0s or not run.is_in(call) { continue }
 

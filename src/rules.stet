@@ -172,6 +172,12 @@ pub fn Step.way(self) -> read Way { @rule.orders[@order_index].ways[@way_index] 
 
 pub fn Step.point(self) -> Point { @way().point_of(@order_index) }
 
+// The first of its rule's orders, with all that may come before its own. One that's written later
+// only can if the step is in a script that isn't waited for.
+pub fn Step.earlier_orders(self) -> [Order] {
+  if @rule.calls.is_empty() { @rule.orders[..@order_index] } else { @rule.orders }
+}
+
 // Whether it takes more than its rule's own conditions to come to its order.
 pub fn Step.is_in_branch(self) -> Bool { not @way().tests.is_empty() }
 

@@ -21,6 +21,7 @@ class Home:
         self.lamps = range(lamps)
         self.grouped = self.lamps[ungrouped:]
         self.automations = []
+        self.scripts = {}
         self.rules = []
         self.flips = {}  # by entity
 
@@ -30,6 +31,10 @@ class Home:
             "triggers": [{"trigger": "state", "entity_id": f"light.{watched}", "to": state}],
             "actions": [{"action": f"light.turn_{order}", "target": {"entity_id": f"light.{target}"}}],
         })
+
+    def routine(self, name, watched, state, steps):
+        self.automation(name, watched, state, watched, state)
+        self.automations[-1]["actions"] = steps
 
     def timer(self, name, minute, seconds, target, order):
         self.automations.append({
@@ -70,6 +75,8 @@ class Home:
                 return self.states()
             case ["api", "config", "automation", "config", n]:
                 return self.automations[int(n)]
+            case ["api", "config", "script", "config", name]:
+                return {"sequence": self.scripts[name]}
             case ["api", "history", "period", _]:
                 return self.history(query["filter_entity_id"][0])
             case ["rest"]:
@@ -123,7 +130,7 @@ server = http.server.ThreadingHTTPServer(("127.0.0.1", int(os.environ["PORT"])),
 threading.Thread(target=server.serve_forever, daemon=True).start()
 
 
-def check(title, home, exit_code, *expected):
+def check(title, home, exit_code, *expected, seconds=None):
     server.home = home
     url = f"http://127.0.0.1:{server.server_port}"
     settings = {"HOME_ASSISTANT_URL": url, "HOME_ASSISTANT_TOKEN": "placeholder",
@@ -131,6 +138,7 @@ def check(title, home, exit_code, *expected):
     started = time.monotonic()
     run = subprocess.run([os.environ["PROGRAM"]], env={**os.environ, **settings}, capture_output=True, text=True)
     print(f"== {title}, in {time.monotonic() - started:.1f} s\n{run.stdout[:1500]}{run.stderr}")
+    assert seconds is None or time.monotonic() - started < seconds
     assert run.returncode == exit_code, run.returncode
     for text in expected:
         assert text in run.stdout, text
@@ -205,3 +213,50 @@ for n in range(720):
     home.timer(f"Timer {n}", n * 2, 180 if n == 719 else 60, "all", "off" if n % 2 else "on")
 report = check("a whole day of timers", home, 1, "Found 0 loops and 1 conflict.", "23:58", "00:00")
 assert "couldn't be checked" not in report
+
+
+def turn(lamp, order):
+    return {"action": f"light.turn_{order}", "entity_id": f"light.lamp{lamp}"}
+
+
+def branch(lamps, then, otherwise=()):
+    conditions = [{"condition": "state", "entity_id": f"light.lamp{n}", "state": "on"} for n in lamps]
+    return {"if": conditions, "then": then, "else": list(otherwise)}
+
+
+def saving(steps):
+    """A home in which the steps run when the first lamp turns on, and openHAB keeps that lit."""
+    home = Home(100)
+    home.routine("Save", "lamp0", "on", steps)
+    home.rule("Keep lit", "lamp0", "off", "lamp0", "on")
+    return home
+
+
+one_loop = ["Found 1 loop and 0 conflicts.", "1. Possible loop across both services"]
+for title, steps in [
+    ("30 ifs", [branch([n], [turn(n + 30, "on")]) for n in range(1, 31)]),
+    ("30 ifs with two conditions and an else",
+     [branch([n, n + 60], [turn(n + 30, "on")], [turn(n + 30, "off")]) for n in range(1, 31)]),
+    ("30 ifs that may stop", [branch([n], [{"stop": "done"}]) for n in range(1, 31)]),
+    ("30 ifs that each turn the lamp off", [branch([n], [turn(0, "off")]) for n in range(1, 31)]),
+    ("256 ways", [branch([n], [{"delay": 10 * 2 ** n}]) for n in range(1, 9)]),
+    ("256 ways at one delay", [branch([n, n + 60], [{"stop": "done"}]) for n in range(1, 9)]),
+]:
+    report = check(title, saving(steps + [turn(0, "off")]), 1, *one_loop, seconds=10)
+    assert "couldn't be checked" not in report
+
+too_many = 'In the Home Assistant rule "Save": some of the ways through it, of which there are too many'
+steps = [branch([n], [{"delay": 1}]) for n in range(1, 31)]
+check("30 ifs that each wait", saving([turn(0, "off")] + steps), 1, *one_loop, too_many)
+
+home = saving([turn(0, "off"), {"action": "script.s0"}])
+home.scripts = {f"s{n}": [{"action": f"script.s{n + 1}"}] * 2 for n in range(40)} | {"s40": [{"action": "notify.phone"}]}
+check("40 scripts that each call the next twice", home, 1, *one_loop, too_many)
+
+# A thousand automations each start a script of their own, which calls one that they all share.
+home = Home(2000)
+home.scripts["shared"] = [branch([1], [{"action": "notify.phone"}])]
+for n in range(2, 1002):
+    home.scripts[f"s{n}"] = [{"action": "script.shared"}, branch([1], [turn(n + 1, "on")], [turn(n + 1, "off")])]
+    home.routine(f"Follow {n}", f"lamp{n}", "on", [{"action": "script.turn_on", "entity_id": f"script.s{n}"}])
+check("a large home of scripts", home, 0, "Found no loops or conflicts.\n")
