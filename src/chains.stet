@@ -116,6 +116,13 @@ fn Chain.then(self, step: Step) -> Chain? {
   Chain { ..copy self, steps: @steps + [step], window, delay: @delay + step.delay }
 }
 
+// A chain in a tangle is in very many conflicts, which share it.
+pub fn shared(take all: List<Chain>) -> List<Frozen<Chain>> {
+  var frozen = List<Frozen<Chain>>()
+  for chain in take all { frozen.push(Frozen.of(chain)) }
+  frozen
+}
+
 // Every step of some rules, by what sets it off and by the change that it makes.
 pub type Wiring { by_cause: Map<Cause, List<Step>>, by_effect: Map<DeviceState, List<Step>> }
   claim every cause, steps in @by_cause {

@@ -5,7 +5,7 @@ import ./rules { DeviceState, Step }
 
 // Two chains that each come back to their cause, and make the opposite changes. Each may begin at
 // any of the devices.
-pub type Chase { pub readonly first: Chain, pub readonly second: Chain }
+pub type Chase { pub readonly first: Frozen<Chain>, pub readonly second: Frozen<Chain> }
   claim chains.comes_back(@first) and chains.comes_back(@second)
   claim undoes(@first, @second) and undoes(@second, @first)
 
@@ -56,7 +56,9 @@ pub fn among(steps: [Step], length: Int, edit budget: Budget) -> List<Chase> {
       for second in seconds {
         budget.spend(first.steps.size + second.steps.size)
         prove makes_just(first, changes) and makes_just(second, opposites)
-        if could_go_on(first, second) { found.push(Chase { first, second }) }
+        if could_go_on(first, second) {
+          found.push(Chase { first: Frozen.of(first), second: Frozen.of(second) })
+        }
       }
     }
   }

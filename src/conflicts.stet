@@ -10,8 +10,8 @@ const same_moment = 5s
 
 // Either the two chains race, or `first` is one step and `second` continues it, and so undoes it.
 pub type Conflict {
-  pub readonly first: Chain,
-  pub readonly second: Chain,
+  pub readonly first: Frozen<Chain>,
+  pub readonly second: Frozen<Chain>,
   // from `first`'s time of day to `second`'s, or 0s if they have one cause
   pub readonly lag: Duration,
 }
@@ -87,7 +87,7 @@ pub fn Conflict.steps(self) -> List<Step> {
 pub type Clash = conflict(Conflict) | carryover(rule_ids: List<RuleId>, device: DeviceId)
 
 // `from_cause` has all the chains that begin with one cause.
-pub fn among(from_cause: [Chain], edit budget: Budget) -> List<Clash> {
+pub fn among(from_cause: [Frozen<Chain>], edit budget: Budget) -> List<Clash> {
   proved require every chain in from_cause { chain.cause == from_cause[0].cause }
 
   var ending_in = Map<DeviceState, List<Size>>(), clashes = List<Clash>()
@@ -108,7 +108,7 @@ pub fn among(from_cause: [Chain], edit budget: Budget) -> List<Clash> {
 
 // Returns the clashes between chains that begin at different times, of those that begin at a time
 // of day.
-pub fn across_times(timed: [Chain], edit budget: Budget) -> List<Clash> {
+pub fn across_times(timed: [Frozen<Chain>], edit budget: Budget) -> List<Clash> {
   proved require every chain in timed { chain.cause is :clock(_) }
 
   // The chains so far, by their last change and the second of the day at which it lands.
@@ -134,7 +134,7 @@ pub fn across_times(timed: [Chain], edit budget: Budget) -> List<Clash> {
   clashes
 }
 
-fn between(first: Chain, second: Chain, lag: Duration) -> Clash? {
+fn between(first: Frozen<Chain>, second: Frozen<Chain>, lag: Duration) -> Clash? {
   proved require if lag == 0s {
     first.cause == second.cause
   } else {

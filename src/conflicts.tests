@@ -10,7 +10,7 @@ fn found(cause: Str, lines: [Str]) -> List<Text> {
   var budget = Budget { left: 1000 }
   wiring = Wiring(rules.steps_of(shorthand.parse(lines)))
   from_cause = wiring.chains_from(shorthand.cause(cause), 6, edit budget)
-  conflicts_in(among(from_cause, edit budget)).map(conflict => {
+  conflicts_in(among(chains.shared(from_cause), edit budget)).map(conflict => {
     "{if conflict.is_race() { "race" } else { "undo" }} {shorthand.effects(conflict.steps())}"
   })
 }
@@ -93,7 +93,7 @@ fn found_across_times(lines: [Str]) -> List<Text> {
   timed = wiring.causes()
     .filter(cause => cause is :clock(_))
     .flat_map(cause => wiring.chains_from(cause, 6, edit budget))
-  conflicts_in(across_times(timed, edit budget))
+  conflicts_in(across_times(chains.shared(timed), edit budget))
     .map(conflict => shorthand.effects(conflict.steps()))
 }
 

@@ -176,9 +176,9 @@ data Found {
 // Adds the findings whose longest chain has `length` steps.
 fn Found.add_chains(edit self, steps: [Step], wiring: Wiring, length: Int, work: Int) {
   var budget = Budget { left: work }, lap_budget = Budget { left: work * lap_work_ratio }
-  var timed = List<Chain>()
+  var timed = List<Frozen<Chain>>()
   for cause in wiring.causes() {
-    from_cause = wiring.chains_from(cause, length, edit budget)
+    from_cause = chains.shared(wiring.chains_from(cause, length, edit budget))
     for chain in from_cause {
       if chain.steps.size < length { continue }
       for lap in laps.around(chain, wiring, edit lap_budget) { file(:cycle(lap), edit @loops) }
@@ -220,9 +220,8 @@ fn as_problems(by_rules: ByRules) -> List<Problem> {
 // are named isn't known until the history is, so conflicts with those are left to the verdict.
 fn Found.problems(self) -> List<Problem> {
   loops = as_problems(@loops)
-  chains = Set.of(loops.flat_map(each => each.findings.map(lap => rules.ids_in(lap.links()))))
-  loops
-    + as_problems(@conflicts).filter(problem => not chains.any(chain => problem.is_within(chain)))
+  rings = Set.of(loops.flat_map(each => each.findings.map(lap => rules.ids_in(lap.links()))))
+  loops + as_problems(@conflicts).filter(problem => not rings.any(ring => problem.is_within(ring)))
 }
 
 // Rules may conflict by one branch and only carry a clash over by another, which is one problem.
