@@ -25,23 +25,19 @@ fn followed_devices(steps: [Step]) -> List<DeviceId> {
   needed = steps.flat_map(step => step.needs().map(need => need.device) + [step.effect.device])
   var deciding = Set<DeviceId>()
   for step in steps {
-    if step.rule.mode is :single(ends) { deciding.extend(tested_in(ends)) }
+    if step.rule.mode is :single(ends) { deciding.extend(ways.devices_tested(ends)) }
     for call in step.rule.calls {
-      if call.mode is :single(ends) { deciding.extend(tested_in(ends)) }
+      if call.mode is :single(ends) { deciding.extend(ways.devices_tested(ends)) }
     }
 
     for order in step.rule.orders {
-      if needed.has(order.device) { deciding.extend(tested_in(order.ways)) }
+      if needed.has(order.device) { deciding.extend(ways.devices_tested(order.ways)) }
     }
   }
 
   needed + deciding.keys().filter(device => {
     steps.any(step => step.rule.orders.any(order => order.device == device))
   })
-}
-
-fn tested_in(ways: [Way]) -> List<DeviceId> {
-  ways.flat_map(way => way.needs().map(need => need.device))
 }
 
 // The answers that the steps' own ways need, or none if they disagree.
@@ -52,12 +48,14 @@ pub fn Backdrop.least_answers(self) -> Way? {
 }
 
 // Returns a way with just the tests that are left to the rehearsal, or none if no run takes it.
+// One that's still open is only returned if it `is_welcome`.
 pub fn Backdrop.resolve(
   edit self,
   way: Way,
   rule: Rule,
   rule_id: RuleId,
   trigger: Trigger,
+  is_welcome: Bool,
 ) -> Way? {
   if way.trigger_id != trigger.id { return none }
   if way.tests.is_empty() { return way }
@@ -75,7 +73,7 @@ pub fn Backdrop.resolve(
   }
 
   for test in unanswered { @open.push_unique(test) }
-  left
+  if is_welcome or unanswered.is_empty() { left } else { none }
 }
 
 // Puts a test so that it can be compared with those of other runs, with its hours counted from the
@@ -103,6 +101,9 @@ fn Backdrop.due(self, cause: Cause) -> Duration {
 
   elapsed.get(cause) else 0s
 }
+
+// Whether there are too many choices of answers to try them all.
+pub fn Backdrop.is_wide_open(self) -> Bool { @open.size > 12 }
 
 // Returns the answers to try next, with the likeliest last. What isn't one of the loop's steps can
 // only get in its way, so a test is simply failed unless that would open some other way.

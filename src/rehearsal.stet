@@ -20,14 +20,24 @@ pub fn keeps_going(chain: Chain, helpers: [Step], edit budget: Budget) -> Bool {
     play = Play(chain, helpers, answers)
     budget.spend(play.work)
     if play.other_answers is some(others) {
-      pending += others
-      continue
+      // A loop that stalls with none of the open branches in its way isn't worth many more tries.
+      if not play.is_wide_open or play.can_be_started(edit budget) { pending += others }
+    } else if play.can_be_started(edit budget) {
+      return true
     }
+  }
 
-    for is_flicked in chain.openings() {
-      for turns in Turns.all {
-        if play.goes_on(turns, is_flicked, edit budget) { return true }
-      }
+  false
+}
+
+fn Play.can_be_started(self, edit budget: Budget) -> Bool {
+  claim if succeeds and result {
+    any record: Record { repeats(self, record) }
+  }
+
+  for is_flicked in @chain.openings() {
+    for turns in Turns.all {
+      if @goes_on(turns, is_flicked, edit budget) { return true }
     }
   }
 
@@ -67,12 +77,14 @@ data Role {
 }
 
 // `steps` begins with the chain's own. If its branches ask for more answers than it was given, it
-// can't be run, and `other_answers` are worth trying instead. `work` is what those branches cost.
+// leaves out the orders in those, and `other_answers` are worth trying instead. `work` is what
+// those branches cost.
 data Play {
   chain: read Chain,
   steps: List<Step>,
   roles: List<Role>,
   other_answers: List<Way>?,
+  is_wide_open: Bool,
   work: Size,
 }
 
@@ -83,8 +95,8 @@ fn Play.new(chain: Chain, helpers: [Step], answers: Way) -> Play {
   var backdrop = Backdrop(chain, steps, answers)
   roles = roles_for(chain, steps, edit backdrop)
   other_answers = if backdrop.open.is_empty() { none } else { backdrop.next_answers() }
-  work = backdrop.work
-  Play { chain, steps, roles, other_answers, work }
+  (is_wide_open, work) = (backdrop.is_wide_open(), backdrop.work)
+  Play { chain, steps, roles, other_answers, is_wide_open, work }
 }
 
 fn roles_for(chain: Chain, steps: [Step], edit backdrop: Backdrop) -> List<Role> {
@@ -122,7 +134,7 @@ fn roles_for(chain: Chain, steps: [Step], edit backdrop: Backdrop) -> List<Role>
 
 fn Role.add_mode(edit self, call: CallId?, mode: Mode, steps: [Step], edit backdrop: Backdrop) {
   :single(ends) = mode else return @modes.push((call, mode))
-  left = ends.filter_map(end => backdrop.resolve(end, @rule, @rule_id, @trigger))
+  left = ends.filter_map(end => backdrop.resolve(end, @rule, @rule_id, @trigger, is_welcome: true))
   @add_tests(left, steps)
   @modes.push((call, :single(left)))
 }
@@ -131,7 +143,7 @@ fn Role.add_orders(edit self, steps: [Step], chain: Chain, edit backdrop: Backdr
   rule = copy @rule
   for index, order in rule.orders {
     if not backdrop.devices.has(order.device) { continue }
-    for ways in take @arrivals(order.ways, steps, chain, edit backdrop) {
+    for ways in take @arrivals(order.ways, steps, chain, edit backdrop, is_welcome: false) {
       (delay, rank) = ways[0].point_of(index)
       @cues.push(Cue {
         point: (@trigger.hold + delay, rank),
@@ -162,7 +174,7 @@ fn Role.add_calls(
   for id in wanted.keys().sorted() {
     call = rule.calls[id]
     @add_mode(id, call.mode, steps, edit backdrop)
-    for ways in take @arrivals(call.ways, steps, chain, edit backdrop) {
+    for ways in take @arrivals(call.ways, steps, chain, edit backdrop, is_welcome: true) {
       point = (@trigger.hold + ways[0].delay, 2 * call.after)
       @cues.push(Cue { point, act: :call(id), ways, within: call.caller })
     }
@@ -176,10 +188,11 @@ fn Role.arrivals(
   steps: [Step],
   chain: Chain,
   edit backdrop: Backdrop,
+  is_welcome: Bool,
 ) -> List<List<Way>> {
   left = ways.filter_map(way => {
     if not is_in_time(@trigger.hold + way.delay, chain) { return none }
-    backdrop.resolve(way, @rule, @rule_id, @trigger)
+    backdrop.resolve(way, @rule, @rule_id, @trigger, is_welcome)
   })
 
   @add_tests(left, steps)

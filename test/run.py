@@ -245,6 +245,11 @@ for title, steps in [
     report = check(title, saving(steps + [turn(0, "off")]), 1, *one_loop, seconds=10)
     assert "couldn't be checked" not in report
 
+steps = [branch([n], [turn(0, "on")], [turn(0, "off")]) for n in range(1, 31)]
+report = check("30 ifs that each switch the lamp, and then a rest", saving(steps + [{"delay": 300}]), 1,
+               "Found 0 loops and 1 conflict.", seconds=10)
+assert "couldn't be checked" not in report
+
 too_many = 'In the Home Assistant rule "Save": some of the ways through it, of which there are too many'
 steps = [branch([n], [{"delay": 1}]) for n in range(1, 31)]
 check("30 ifs that each wait", saving([turn(0, "off")] + steps), 1, *one_loop, too_many)
