@@ -2,6 +2,7 @@
 import zone { Zone }
 import ./devices { Device }
 import ./rules { DeviceId, Rule }
+import ./ways
 
 // The rules' times are on the clock of `zone`. If openHAB gave no zone, it's taken to be in that
 // one.
@@ -26,8 +27,8 @@ pub fn devices_in(rule: Rule) -> List<DeviceId> {
     if trigger.cause is :change(change) { change.device } else { none }
   })
 
-  needs = rule.needs + rule.orders.flat_map(order => order.ways.flat_map(way => way.needs()))
-  watched + needs.map(need => need.device) + rule.orders.map(order => order.device)
+  tested = rule.orders.flat_map(order => ways.devices_tested(order.ways))
+  watched + rule.needs.map(need => need.device) + tested + rule.orders.map(order => order.device)
 }
 
 pub spec fn is_used(home: Home, id: Int) -> Bool {
@@ -39,9 +40,5 @@ pub spec fn is_used(home: Home, id: Int) -> Bool {
 spec fn mentions(rule: Rule, id: Int) -> Bool {
   (any trigger in rule.triggers { trigger.cause is :change(change) and change.device == id })
     or (any need in rule.needs { need.device == id })
-    or any order in rule.orders {
-      order.device == id or any way in order.ways {
-        any test in way.tests { test.question is :state(need, _) and need.device == id }
-      }
-    }
+    or any order in rule.orders { order.device == id or ways.ask_about(order.ways, id) }
 }

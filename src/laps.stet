@@ -28,11 +28,7 @@ pub type Lap {
 
   // Every device is switched back, and every condition that's upset is made true again.
   claim every step in @steps { brings_about(@steps, step.effect.opposite()) }
-  claim every step in @steps {
-    every need in step.needs() {
-      if is_upset(need, @steps, @chain.delay) { brings_about(@steps, need) }
-    }
-  }
+  claim mends_its_needs(@steps, @chain.delay)
 
   claim every start: WeekSecond {
     @window.has(start) == can_run_from(start, @chain.cause, @steps)
@@ -49,15 +45,26 @@ spec fn brings_about(steps: [Step], change: DeviceState) -> Bool {
   any step in steps { step.effect == change }
 }
 
+spec fn mends_its_needs(steps: [Step], lap_time: Duration) -> Bool {
+  opaque
+
+  every step in steps {
+    every need: DeviceState {
+      if rules.asks_for(step, need) and is_upset(need, steps, lap_time) {
+        brings_about(steps, need)
+      }
+    }
+  }
+}
+
 // One of the steps needs the opposite, or its run is sure to give an order within two laps that may
 // bring that about.
 spec fn is_upset(need: DeviceState, steps: [Step], lap_time: Duration) -> Bool {
+  opaque
+
   any step in steps {
-    step.needs().has(need.opposite()) or any order in step.rule.orders {
-      order.device == need.device and order.command != :turn(need.state) and any way in order.ways {
-        step.trigger.hold + way.delay <= lap_time * 2 and step.must_take(way)
-      }
-    }
+    rules.asks_for(step, need.opposite())
+      or rules.is_sure_to_order(step, need.opposite(), lap_time * 2)
   }
 }
 
@@ -144,8 +151,16 @@ fn assess(steps: [Step], chain: Chain, wiring: Wiring, edit budget: Budget) -> P
 
   prove every step in steps { makes(steps, step.effect.opposite()) }
   prove every need in upset { makes(steps, need) }
+  prove mends_its_needs(steps, chain.delay)
   prove every step: Step { ordered.has(step) == steps.has(step) }
-  prove every change: DeviceState { brings_about(ordered, change) == brings_about(steps, change) }
+  prove every change: DeviceState {
+    brings_about(ordered, change) == brings_about(steps, change)
+  } by {
+    same_changes(ordered, steps, change)
+  }
+
+  proof still_mends(steps, ordered, chain.delay)
+
   if rehearsal.keeps_going(chain, helpers, edit budget) {
     return :complete(Lap { chain, steps: ordered, window, helpers: proof_only(helpers) })
   }
@@ -163,6 +178,30 @@ fn assess(steps: [Step], chain: Chain, wiring: Wiring, edit budget: Budget) -> P
   )
 }
 
+proof fn same_changes(one: [Step], other: [Step], change: DeviceState) {
+  require every step: Step { one.has(step) == other.has(step) }
+  claim brings_about(one, change) == brings_about(other, change)
+}
+
+proof fn still_mends(one: [Step], other: [Step], lap_time: Duration) {
+  require every step: Step { one.has(step) == other.has(step) }
+  require mends_its_needs(one, lap_time)
+  claim mends_its_needs(other, lap_time)
+
+  prove every need: DeviceState {
+    is_upset(need, one, lap_time) == is_upset(need, other, lap_time)
+      and brings_about(one, need) == brings_about(other, need)
+  } by {
+    same_upsets(one, other, need, lap_time)
+    same_changes(one, other, need)
+  }
+}
+
+proof fn same_upsets(one: [Step], other: [Step], need: DeviceState, lap_time: Duration) {
+  require every step: Step { one.has(step) == other.has(step) }
+  claim is_upset(need, one, lap_time) == is_upset(need, other, lap_time)
+}
+
 fn makes(steps: [Step], change: DeviceState) -> Bool {
   claim result == brings_about(steps, change)
 
@@ -173,16 +212,22 @@ fn makes(steps: [Step], change: DeviceState) -> Bool {
 // opposite.
 fn upset_needs(steps: [Step], chain: Chain) -> List<DeviceState> {
   claim every step in steps {
-    every need in step.needs() {
-      if is_upset(need, steps, chain.delay) { result.has(need) }
+    every need: DeviceState {
+      if rules.asks_for(step, need) and is_upset(need, steps, chain.delay) { result.has(need) }
     }
   }
 
-  needs = steps.flat_map(step => step.needs())
-  Set.of(needs).keys().filter(need => {
-    needs.has(need.opposite())
-      or steps.any(step => step.must_order(need.opposite(), chain.delay * 2))
-  })
+  Set.of(steps.flat_map(step => step.needs()))
+    .keys()
+    .filter(need => upsets(steps, need, chain.delay))
+}
+
+fn upsets(steps: [Step], need: DeviceState, lap_time: Duration) -> Bool {
+  claim result == is_upset(need, steps, lap_time)
+
+  steps.any(
+    step => step.needs().has(need.opposite()) or step.must_order(need.opposite(), lap_time * 2)
+  )
 }
 
 // Returns the further steps that could make a change, with the likeliest last.

@@ -54,7 +54,11 @@ pub fn Report.text(self, verdict: Verdict) -> Text {
   text
 }
 
-fn paragraph(heading: Str, lines: [Text]) -> Text { "{heading}\n  {lines.join("\n  ")}" }
+fn paragraph(heading: Str, lines: [Text]) -> Text {
+  claim every line in lines { result.contains(line) }
+
+  "{heading}\n  {lines.join("\n  ")}"
+}
 
 fn Report.inventory(self) -> Text {
   counts = Service.all.map(service => {
@@ -125,7 +129,14 @@ fn Report.explanation(self, number: Int, entry: Entry, adviser: Adviser) -> Text
 
   lines.push(if sighting is some(seen) { @evidence(seen) } else { @lack_of_evidence(finding) })
   lines.push(suggestion(problem, finding, adviser))
-  paragraph("{number}. {status} {kind} {place}", lines)
+  prove every step in finding.steps() { lines.has(wording.step(@home, step)) }
+  prove any step in finding.steps() {
+    advice.is_link(step, finding) and lines[lines.size - 1].starts_with(disabling(step.rule))
+  }
+
+  text = paragraph("{number}. {status} {kind} {place}", lines)
+  prove text.contains(lines[lines.size - 1])
+  text
 }
 
 fn Report.consequence(self, finding: Finding) -> Text {

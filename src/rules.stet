@@ -182,7 +182,17 @@ pub fn Step.earlier_orders(self) -> [Order] {
 pub fn Step.is_in_branch(self) -> Bool { not @way().tests.is_empty() }
 
 // The states that its rule's conditions ask for, and then those on its way.
-pub fn Step.needs(self) -> List<DeviceState> { @rule.needs + @way().needs() }
+pub fn Step.needs(self) -> List<DeviceState> {
+  claim every need: DeviceState { result.has(need) == asks_for(self, need) }
+
+  @rule.needs + @way().needs()
+}
+
+pub spec fn asks_for(step: Step, need: DeviceState) -> Bool {
+  opaque
+
+  step.rule.needs.has(need) or ways.tests_for(step.way(), need)
+}
 
 // Whether the step's run can take another of its rule's ways too.
 pub fn Step.may_take(self, other: Way) -> Bool {
@@ -193,6 +203,8 @@ pub fn Step.may_take(self, other: Way) -> Bool {
 
 // Whether the step's run is sure to.
 pub fn Step.must_take(self, other: Way) -> Bool {
+  claim if other.tests.is_empty() and other.trigger_id == @trigger.id { result }
+
   if other.tests.is_empty() { return other.trigger_id == @trigger.id }
   @rule.run_by(@trigger, @way()) is some(run) and run.implies(other)
 }
@@ -226,13 +238,17 @@ pub fn Step.window_for_cause(self, elapsed: Duration) -> Window {
 
 // The hours that the step is kept to, at each point of its run at which the time is tested.
 pub fn Step.windows(self) -> List<Window> {
-  var windows: List<Window> = [@rule.window]
-  for test in @way().tests {
-    hours = test.hours() else continue
-    windows.push(if test.delay == 0s { hours.overlap(@rule.window) } else { copy hours })
+  claim result.has(@rule.window)
+  claim every test in @way().tests {
+    if test.question is :hours(hours) { result.has(hours) }
   }
 
-  windows
+  tested = @way().tests.filter_map(test => copy try test.hours())
+  at_once = @way().tests.filter_map(test => {
+    if test.delay == 0s { (try test.hours()).overlap(@rule.window) } else { none }
+  })
+
+  [copy @rule.window] + tested + at_once
 }
 
 // The step's rule is inside its window when it runs, and inside each branch's hours when it comes
@@ -272,11 +288,25 @@ pub fn Step.may_order(self, change: DeviceState, limit: Duration) -> Bool {
 
 // Whether its run is sure to give an order by then that may make the change.
 pub fn Step.must_order(self, change: DeviceState, limit: Duration) -> Bool {
+  claim result == is_sure_to_order(self, change, limit)
+
   @rule.orders.any(order => {
     order.device == change.device
       and order.command != :turn(change.state.opposite())
       and order.ways.any(way => @trigger.hold + way.delay <= limit and @must_take(way))
   })
+}
+
+pub spec fn is_sure_to_order(step: Step, change: DeviceState, limit: Duration) -> Bool {
+  opaque
+
+  any order in step.rule.orders {
+    order.device == change.device
+      and order.command != :turn(change.state.opposite())
+      and any way in order.ways {
+        step.trigger.hold + way.delay <= limit and step.must_take(way)
+      }
+  }
 }
 
 // The longest that its rule, or a script that holds its order, is sure to ignore another start.

@@ -1,5 +1,5 @@
 // The ways by which a run of a rule can come to one of its actions, through its branches.
-import ./rules { DeviceState }
+import ./rules { DeviceId, DeviceState }
 import ./week { WeekSecond, Window }
 
 // A run may switch a device between two questions about it at one instant. Then the second comes
@@ -87,7 +87,36 @@ pub data Way { trigger_id: Size = 0, delay: Duration = 0s, tests: List<Test> = [
 // Where the rule's order at this position comes, in a run that takes this way to it.
 pub fn Way.point_of(self, order_index: Size) -> Point { (@delay, 2 * order_index + 1) }
 
-pub fn Way.needs(self) -> List<DeviceState> { @tests.filter_map(test => test.need()) }
+pub fn Way.needs(self) -> List<DeviceState> {
+  claim every need: DeviceState { result.has(need) == tests_for(self, need) }
+
+  @tests.filter_map(test => test.need())
+}
+
+pub spec fn tests_for(way: Way, need: DeviceState) -> Bool {
+  any test in way.tests { test.question is :state(asked, _) and asked == need }
+}
+
+pub fn devices_tested(ways: [Way]) -> List<DeviceId> {
+  claim every id: DeviceId { result.has(id) == ask_about(ways, id) }
+
+  var tested = List<DeviceId>()
+  for done, way in ways {
+    invariant every id: DeviceId { tested.has(id) == ask_about(ways[..done], id) }
+
+    tested += way.tests.filter_map(test => test.need()?.device)
+  }
+
+  tested
+}
+
+pub spec fn ask_about(ways: [Way], id: Int) -> Bool {
+  opaque
+
+  any way in ways {
+    any test in way.tests { test.question is :state(need, _) and need.device == id }
+  }
+}
 
 pub fn Way.ensures(self, test: Test) -> Bool { @tests.any(mine => mine.implies(test)) }
 
