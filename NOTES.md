@@ -102,6 +102,9 @@
 - Other rules aren't taken to stop a loop, and nor is an order that takes longer than two laps, or
   that reaches it through a device that it doesn't need. Orders that are due at one instant are tried
   in two sequences, so a loop that needs some other is missed, though its race is usually reported.
+- A loop takes the same branches on every lap, so one that needs them to alternate may be missed. Its
+  rules' other branches are taken to go whichever way lets it go on, if the hour, the other devices and
+  the conditions that can't be read allow that.
 - A loop is told once, with as few rules as will do. Of equally few, those that the history shows are
   named. A rule that could have stood in for one of them may still be in a conflict.
 - A conflict is two different rules giving one device opposite orders within 5 seconds, because of
@@ -124,6 +127,8 @@
 - A conflict isn't reported if it only follows from a race or a blink further up, if both of its sides
   go on from the same change, or if all of its rules are in one loop. The same rules acting on several
   devices are one problem.
+- Two chains don't conflict if one finds a device changed after a delay, just when the other needs it
+  not to be.
 - A condition that can't be read allows a loop, and allows a conflict unless it's a time limit. The
   step's sentence mentions it. A time-of-day trigger is a time limit, and a window that covers the
   whole week isn't.

@@ -410,6 +410,10 @@ test "a loop's helper has to be in a branch that the same run takes" {
   }
 }
 
+test "a toggle that's written as a branch loops as a toggle does" {
+  expect found(["a~ -> ( b+ ? b- : b+ )", "b~ -> a~"]) == ["loop [0, 1]"]
+}
+
 test "a toggle is given once, however many of the ways to it hold" {
   expect found(["a~ -> ( g+ h+ ? : a~ )"]) == ["loop [0]"]
 }
