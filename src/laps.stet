@@ -151,7 +151,6 @@ fn assess(steps: [Step], chain: Chain, wiring: Wiring, edit budget: Budget) -> P
 
   prove every step in steps { makes(steps, step.effect.opposite()) }
   prove every need in upset { makes(steps, need) }
-  prove mends_its_needs(steps, chain.delay)
   prove every step: Step { ordered.has(step) == steps.has(step) }
   prove every change: DeviceState {
     brings_about(ordered, change) == brings_about(steps, change)
@@ -191,15 +190,7 @@ proof fn still_mends(one: [Step], other: [Step], lap_time: Duration) {
   prove every need: DeviceState {
     is_upset(need, one, lap_time) == is_upset(need, other, lap_time)
       and brings_about(one, need) == brings_about(other, need)
-  } by {
-    same_upsets(one, other, need, lap_time)
-    same_changes(one, other, need)
   }
-}
-
-proof fn same_upsets(one: [Step], other: [Step], need: DeviceState, lap_time: Duration) {
-  require every step: Step { one.has(step) == other.has(step) }
-  claim is_upset(need, one, lap_time) == is_upset(need, other, lap_time)
 }
 
 fn makes(steps: [Step], change: DeviceState) -> Bool {

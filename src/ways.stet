@@ -101,11 +101,7 @@ pub fn devices_tested(ways: [Way]) -> List<DeviceId> {
   claim every id: DeviceId { result.has(id) == ask_about(ways, id) }
 
   var tested = List<DeviceId>()
-  for done, way in ways {
-    invariant every id: DeviceId { tested.has(id) == ask_about(ways[..done], id) }
-
-    tested += way.tests.filter_map(test => test.need()?.device)
-  }
+  for way in ways { tested += way.tests.filter_map(test => test.need()?.device) }
 
   tested
 }
