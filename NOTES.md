@@ -74,7 +74,7 @@
 - An `or` or a `not` of anything but times and triggers is listed as unchecked. In a branch, the
   devices in it are followed all the same, so that a condition and its `not` exclude each other.
 - What no run can reach isn't read, and so isn't listed.
-- A rule with too many ways through it keeps those that were followed, and a line names it.
+- A rule with too many ways through it keeps the quickest of them, and a line names it.
 
 ### Scripts
 - A script that's called by its name is waited for, and one that's started by `script.turn_on` isn't.

@@ -97,7 +97,9 @@ pub fn Flow.join(edit self, take fork: Fork) {
 pub fn Flow.test(edit self, condition: Condition, orders: [Order]) -> List<Way> {
   before = replace(edit @ways, [])
   @ways = @finding(condition, true, before, orders)
-  @finding(condition, false, before, orders)
+  failed = @finding(condition, false, before, orders)
+  if @work > most_work { @lost += before }
+  failed
 }
 
 // Returns the ways on from `from` for the runs that get this answer.
@@ -151,9 +153,12 @@ fn orders_before(device: DeviceId, way: Way, orders: [Order]) -> Size {
   (last else return 0) + 1
 }
 
+// If there are too many, the quickest are kept, so a rule isn't taken to be busier than it is.
 fn Flow.fewest(edit self, all: [Way]) -> List<Way> {
   var kept = List<Way>(), counts = Map<Size, Int>()
-  for way in take ways.merged(all) {
+  var merged = ways.merged(all)
+  if merged.size > most_ways { merged.sort_by(way => way.delay) }
+  for way in take merged {
     counts.increment(way.trigger_id)
     if counts[way.trigger_id] <= most_ways { kept.push(way) } else { @cut_short() }
   }

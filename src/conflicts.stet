@@ -228,6 +228,12 @@ fn readings(chain: Chain, start: Duration) -> List<Reading> {
 }
 
 fn all_meet(one: Chain, other: Chain) -> Bool {
+  claim result or any a in one.steps {
+    any b in other.steps {
+      a.is_in_branch() or b.is_in_branch() or not can_run_together(a, b)
+    }
+  }
+
   claim if result {
     every a in one.steps {
       every b in other.steps {

@@ -457,3 +457,9 @@ test "a home that has a problem when its branches go one way has one with them" 
     expect home.filter(_ => is_hidden).map(rule => copy rule.name).is_empty()
   }
 }
+
+test "a rule with too many ways is taken to be as busy as its quickest" {
+  waits = "bcdefghijk".chars.map(device => "( {device}+ ? 1s : )").join(" ")
+  expect flickers("a- {waits} single", "") and not flickers("a- 300s {waits} single", "")
+  expect not flickers("a- 300s {waits} single", "b+ c+ d+ e+ f+ g+ h+ i+ j+ k+")
+}

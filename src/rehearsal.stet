@@ -135,6 +135,7 @@ fn roles_for(chain: Chain, steps: [Step], edit backdrop: Backdrop) -> List<Role>
 fn Role.add_mode(edit self, call: CallId?, mode: Mode, steps: [Step], edit backdrop: Backdrop) {
   :single(ends) = mode else return @modes.push((call, mode))
   left = ends.filter_map(end => backdrop.resolve(end, @rule, @rule_id, @trigger, is_welcome: true))
+  if left.is_empty() { return @modes.push((call, mode)) }
   @add_tests(left, steps)
   @modes.push((call, :single(left)))
 }

@@ -73,10 +73,12 @@ pub data Gap { part: Part, what: Text, script: Text? = none }
 // way it takes.
 pub type Mode = parallel | restart | single(List<Way>)
 
-// The soonest that a run can be free, by the ways that it may still take.
+// The soonest that a run can be free, by the ways that it may still take. If its way was one of too
+// many to keep, it's no quicker than the rest.
 pub fn Mode.busy_until(self, is_possible: fn(Way) -> Bool) -> Duration {
   :single(ends) = self else return 0s
-  ends.filter_map(end => if is_possible(end) { end.delay } else { none }).min() else 0s
+  possible = ends.filter_map(end => if is_possible(end) { end.delay } else { none })
+  possible.min() else ends.map(end => end.delay).min() else 0s
 }
 
 // Any one trigger runs the rule, if it's inside `window` and all of `needs` hold. With
