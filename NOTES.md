@@ -47,10 +47,10 @@
   area or a device with no on/off entity, and a brightness from a template, a step in brightness or
   an unknown setting, with which turning on is taken to be on. A fan at 0% is off.
 - A part whose `enabled` is a template is taken to be enabled, and is listed as unchecked.
-- An automation in `single` mode ignores its triggers until 2 seconds before its delays end, and one in
-  `restart` mode drops the orders that it was waiting to give. That can break a loop, but it isn't
-  taken to prevent a conflict. `queued` is read as `parallel`. The delays are those of the way that
-  the run takes, with those of the scripts that it waits for.
+- An automation in `single` mode ignores its triggers until 2 seconds before its delays end, and one
+  in `restart` mode drops the orders that it was waiting to give. That can break a loop, but it
+  isn't taken to prevent a conflict. `queued` is read as `parallel`. The delays are those of the way
+  that the run takes, with those of the scripts that it waits for.
 - A list of days that has anything else in it is a time limit that can't be read.
 - Times are on Home Assistant's clock. openHAB's are moved by today's difference between the two time
   zones. Its zone may be an offset, such as `GMT+01:00`. If it gives none, or an unknown one, Home
@@ -83,7 +83,8 @@
   follows a call that's ignored is still taken to come after the script's delays. An automation that
   restarts ends the scripts that it's waiting for, but not those that it started.
 - A script is only fetched if an enabled automation reaches it. If its definition is missing or is a
-  blueprint, or it calls itself, it's named as unchecked. Any other failure to fetch it means no report.
+  blueprint, or it calls itself, it's named as unchecked. Any other failure to fetch it means no
+  report.
 - A script that calls itself, even through others, keeps the orders that come before that call.
 - A script's orders belong to each automation that reaches it. It's never counted or suggested.
 
@@ -102,24 +103,24 @@
 - Other rules aren't taken to stop a loop, and nor is an order that takes longer than two laps, or
   that reaches it through a device that it doesn't need. Orders that are due at one instant are tried
   in two sequences, so a loop that needs some other is missed, though its race is usually reported.
-- A loop takes the same branches on every lap, so one that needs them to alternate may be missed. Its
-  rules' other branches are taken to go whichever way lets it go on, if the hour, the other devices and
-  the conditions that can't be read allow that.
+- A loop takes the same branches on every lap, so one that needs them to alternate may be missed.
+  Its rules' other branches are taken to go whichever way lets it go on, if the hour, the other
+  devices and the conditions that can't be read allow that.
 - A loop is told once, with as few rules as will do. Of equally few, those that the history shows are
   named. A rule that could have stood in for one of them may still be in a conflict.
 - A conflict is two different rules giving one device opposite orders within 5 seconds, because of
-  the same change, or of times of day, which may differ. Either they race, or one undoes the order that
-  set it off.
+  the same change, or of times of day, which may differ. Either they race, or one undoes the order
+  that set it off.
 - Chains with opposite conditions don't conflict, unless one begins at an earlier time of day and its
   own rules order what the other needs in between, or one is a branch's condition and either chain's
   rules may order it before it's tested.
 - Every two of a conflict's rules need windows that overlap. If only a delay carries a clash from one
   window into another, it gets a line under "What couldn't be checked", unless the same rules conflict
   over that device by other branches. It can still be part of a loop.
-- If any change of a device triggers a rule that sets its brightness, and another rule sets a different
-  one, both above 0, that gets a line too, whatever their conditions. "Any change" is a trigger on both
-  turning on and turning off. Brightnesses are compared to the nearest percent, and a fan's speed in
-  Home Assistant isn't one.
+- If any change of a device triggers a rule that sets its brightness, and another rule sets a
+  different one, both above 0, that gets a line too, whatever their conditions. "Any change" is a
+  trigger on both turning on and turning off. Brightnesses are compared to the nearest percent, and
+  a fan's speed in Home Assistant isn't one.
 - A conflict's step may rely on another rule to switch a device first. That rule isn't named, and is
   taken to run unless its window or a condition that no rule changes plainly stops it.
 - A conflict's trigger that waits for a state to last is taken to fire, even if a rule's timer would
@@ -138,16 +139,16 @@
   device back.
 
 ### Chases
-- A chase goes round up to 6 devices, whose rules pass on both the "on" and the "off" by the same route.
-  A copy may be the other way up, but not a toggle. One device is enough, as when a rule orders a group
-  that its own trigger is in.
+- A chase goes round up to 6 devices, whose rules pass on both the "on" and the "off" by the same
+  route. A copy may be the other way up, but not a toggle. One device is enough, as when a rule
+  orders a group that its own trigger is in.
 - It's never a possible loop. It's an observed one if the history shows both changes going all the way
   round, each from any of the devices, and each round begins before the other ends. If one of the
   devices has no history, a line says that a chase couldn't be ruled out.
 - A chase isn't told if its devices are all in chases that are, and those round more devices go first.
   Nor is it told if some of its rules are an observed loop by themselves.
-- A chase that its own rules would stop is no loop, even if the history shows one round of each change,
-  and it gets no line.
+- A chase that its own rules would stop is no loop, even if the history shows one round of each
+  change, and it gets no line.
 - A lap is taken to last at most its delays and 10 seconds a step, for the quicker of the two changes.
   Rules can't keep a chase going if their windows don't allow two laps, if the slower change's delays
   are longer than two laps, if one is in `single` mode and busy for more than a lap, or if they upset

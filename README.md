@@ -90,9 +90,9 @@ under "What couldn't be checked", and doesn't affect the count, the suggestions 
 
 ## What's proved, and what's only tested
 The proofs are about the rules, identifiers and samples as they were read. Reading them from the two
-services is only tested, and so are working out the ways through a rule's branches and scripts, which
-is compared with a model that runs them, and finding every problem that there is. The search is known to miss
-some intricate loops, which NOTES.md describes.
+services is only tested, and so are working out the ways through a rule's branches and scripts,
+which is compared with a model that runs them, and finding every problem that there is. The search
+is known to miss some intricate loops, which NOTES.md describes.
 
 | Proved | Only tested |
 |-|-|
