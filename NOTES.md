@@ -1,9 +1,9 @@
 # Notes
 
 ## Open questions
-- **Does a `trigger` condition inside a script see the automation's trigger?** We say yes, as the
-  ticket's words do. We believe that a real Home Assistant doesn't pass the trigger on, so that such a
-  condition always fails there, but we had none to try.
+- **With `--device`, is a rule noise if we can't tell which devices it uses?** We say no, by rule 6.
+  A blueprint or an openHAB script could be the very rule that switches the lamp, so its line is kept
+  for every device, and no device in that home gets the plain all-clear.
 
 ## What must always hold
 1. Two devices are treated as one only if they share an identifier, never because of their names.
@@ -12,11 +12,14 @@
 3. The rules that a loop's report names are enough to keep it going.
 4. A loop is called observed only if the history shows every step, in order.
 5. Disabling the suggested rule breaks the chain that it was suggested for.
-6. A home is never called fine on the strength of something that couldn't be read, such as part of a
-   branch or a script that it reaches.
+6. A home, or a device in it, is never called fine on the strength of something that couldn't be
+   read, such as part of a branch or a script that it reaches.
 7. Nothing in the customer's home is changed, and each token goes only to its own service.
 8. No problem depends on one run of a rule taking two branches that exclude each other.
 9. A branch that's kept to certain hours never conflicts with a rule whose window can't overlap them.
+10. With `--device`, every problem of the full report that involves the device is told, with the same
+    heading and suggestion, and no other is.
+11. All of a linked device's names and ids that pick it give the same report.
 
 ## Other rules
 ### Devices
@@ -86,6 +89,8 @@
   blueprint, or it calls itself, it's named as unchecked. Any other failure to fetch it means no
   report.
 - A script that calls itself, even through others, keeps the orders that come before that call.
+- A `trigger` condition inside a script can't be read, since we can't tell whether a script sees the
+  trigger.
 - A script's orders belong to each automation that reaches it. It's never counted or suggested.
 
 ### Problems
@@ -137,6 +142,26 @@
 - The suggested rule is the one in the most problems, then the one with the fewest orders in all its
   branches and scripts, and then the latest in the chain. It's never one that only switches a loop's
   device back.
+
+### One device
+- Each of the openHAB items on one channel picks their device, by its name or its label. A group
+  isn't a device. Where several devices fit, each is listed by its Home Assistant id, if it has one.
+- The whole home is still searched, and all the same histories are read. So a conflict that the full
+  report leaves out, such as one whose rules are all in a loop, is left out for its device too.
+- A rule uses a device if it watches, tests or switches it, or names it in a trigger, a condition or
+  an action that couldn't be read.
+- A line under "What couldn't be checked" is kept whole, even if it names other devices too. Besides
+  those about the device and the rules that use it, the lines that could hide one of its problems stay:
+  - A rule with an unread part that could watch or switch any device. That's any but a condition, a
+    trigger or an action that plainly says which devices it's for, and one that's for no on/off
+    device, such as the sun or a thermostat.
+  - An unread trigger or action, or openHAB's assumed time zone, in a rule that switches a nearby
+    device. The nearby devices are this one, those that its changes lead to, and those that any of
+    these depend on, through rules' triggers and conditions.
+  - An unlinked device that's nearby, or that could be the same as a nearby one.
+  - A history that couldn't be read, if a problem or a chase that involves the device needs it.
+- A chase that couldn't be ruled out gets a line if it involves the device, even if the full report
+  lets another chase's line stand for it.
 
 ### Chases
 - A chase goes round up to 6 devices, whose rules pass on both the "on" and the "off" by the same
