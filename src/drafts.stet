@@ -63,10 +63,11 @@ pub type Draft {
   directory: read Directory,
   rule: Rule,
   pub flow: Flow,
-  // the rule's own conditions in words, which hold all through a run
   pub asks_which_trigger: Bool = false,
   trigger_id: Size = 0,
   call: CallId? = none,  // the script that's being read
+  pub readonly is_in_script: Bool = false,
+  // the rule's own conditions in words, which hold all through a run
   pub granted: Set<Text> = Set(),
 }
   // No rule switches a sensor.
@@ -78,8 +79,10 @@ pub fn Directory.draft(self, key: Str, name: Str) -> Draft {
   Draft { directory: self, rule: Rule { service: @service, key, name }, flow: Flow() }
 }
 
-// A draft of another rule in the same service, with nothing in it.
-pub fn Draft.blank(self) -> Draft { @directory.draft("", "") }
+// A draft with nothing in it, for reading one part of this rule by itself.
+pub fn Draft.blank(self) -> Draft {
+  Draft { ..@directory.draft("", ""), is_in_script: @is_in_script }
+}
 
 pub fn Draft.finish(take self) -> Rule {
   if @flow.is_cut_short { @skip(:ways, "") }
@@ -114,6 +117,7 @@ pub fn Draft.enter(edit self, key: Str, name: Str, is_waited_for: Bool) -> Calle
   })
 
   @call = @rule.calls.size - 1
+  @is_in_script = true
   @flow.enter()
 }
 
@@ -121,6 +125,7 @@ pub fn Draft.leave(edit self, take caller: Caller) {
   call = @rule.calls[@call else panic("a script was entered")]
   @flow.leave(caller, call.is_waited_for)
   @call = call.caller
+  @is_in_script = @call is not none
 }
 
 // If calling this script would come back to it, this notes each script on the way round.

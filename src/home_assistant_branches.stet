@@ -106,9 +106,9 @@ fn read_sequence(edit draft: Draft, script: Node, snapshot: Snapshot) -> Bool {
 fn test(edit draft: Draft, conditions: [Node], snapshot: Snapshot) -> List<Way> {
   if conditions.any(each => may_be_disabled(each)) { draft.skip(:definition, "enabled") }
   parts = conjuncts(conditions).map(condition => {
-    if asks_which_trigger(condition) { draft.asks_which_trigger = true }
+    if asks_which_trigger(draft, condition) { draft.asks_which_trigger = true }
     for gap in read_alone(draft, condition, snapshot).gaps { draft.skip_in_branch(gap) }
-    hours: Hours = if not hides_a_time(condition, snapshot) {
+    hours: Hours = if not hides_a_time(draft, condition, snapshot) {
       :exact
     } else if joins.has(kind_of(condition)) {
       :unread
@@ -143,7 +143,7 @@ fn read_alone(draft: Draft, condition: Node, snapshot: Snapshot) -> Rule {
 type Hours = exact | partly_read | unread
 
 fn logic_of(draft: Draft, condition: Node, hours: Hours, snapshot: Snapshot) -> Condition {
-  if trigger_ids(condition) is some(ids) { return draft.fired(ids) }
+  if trigger_ids(draft, condition) is some(ids) { return draft.fired(ids) }
   kind = kind_of(condition)
   if joins.has(kind) {
     parts = parts_of(condition).map(part => logic_of(draft, part, hours, snapshot))

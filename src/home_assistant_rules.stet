@@ -79,7 +79,7 @@ fn read_automation(edit draft: Draft, config: Node, snapshot: Snapshot) {
   }
 
   for condition in conjuncts(enabled(conditions)) {
-    if asks_which_trigger(condition) {
+    if asks_which_trigger(draft, condition) {
       _ = test(edit draft, [condition], snapshot)
       draft.drop_barred_triggers()
       continue
@@ -87,7 +87,7 @@ fn read_automation(edit draft: Draft, config: Node, snapshot: Snapshot) {
 
     read_condition(edit draft, condition, snapshot)
     draft.granted.add(words_for(condition))
-    if hides_a_time(condition, snapshot) { draft.restrict_to_unread_times() }
+    if hides_a_time(draft, condition, snapshot) { draft.restrict_to_unread_times() }
   }
 
   read_steps(edit draft, actions, snapshot)
@@ -170,7 +170,8 @@ fn states_after(device_event: Str) -> List<State>? {
 fn read_condition(edit draft: Draft, condition: Node, snapshot: Snapshot) {
   kind = kind_of(condition)
   match kind {
-    "or" | "not" | "trigger" if window_of(condition) is some(window) => draft.restrict(window)
+    "or" | "not" | "trigger" if window_of(draft, condition) is some(window) =>
+      draft.restrict(window)
     "state"
         if not condition.at("attribute").has_value()
           and condition.at("match").as_text() != "any" => {
@@ -209,33 +210,35 @@ fn parts_of(condition: Node) -> List<Node> {
   enabled(either(condition, "conditions", kind_of(condition)))
 }
 
-// The ids in a `trigger` condition, if they can be read.
-fn trigger_ids(condition: Node) -> List<Text>? {
-  if kind_of(condition) != "trigger" { return none }
+// The ids in a `trigger` condition, if it can be read. There's no telling whether a script sees the
+// trigger.
+fn trigger_ids(draft: Draft, condition: Node) -> List<Text>? {
+  if kind_of(condition) != "trigger" or draft.is_in_script { return none }
   ids = texts(condition.at("id"))
   if condition.at("id").has_value() and not ids.any(id => id.has('{')) { ids } else { none }
 }
 
-fn asks_which_trigger(condition: Node) -> Bool {
-  trigger_ids(condition) is not none
-    or (joins.has(kind_of(condition)) and parts_of(condition).any(part => asks_which_trigger(part)))
+fn asks_which_trigger(draft: Draft, condition: Node) -> Bool {
+  trigger_ids(draft, condition) is not none
+    or (joins.has(kind_of(condition))
+      and parts_of(condition).any(part => asks_which_trigger(draft, part)))
 }
 
 // Returns when a condition holds, if it has nothing in it but hours and weekdays. A `trigger`
 // condition can be read too, but not as a window, so whatever has one is followed as a branch's.
-fn window_of(condition: Node) -> Window? {
+fn window_of(draft: Draft, condition: Node) -> Window? {
   kind = kind_of(condition)
   if kind == "time" {
     return (try weekdays(condition)).overlap(try hours(condition))
   }
 
-  if trigger_ids(condition) is not none { return week.always() }
+  if trigger_ids(draft, condition) is not none { return week.always() }
   if not joins.has(kind) { return none }
 
   // A `not` holds when none of its parts does, and an `or` holds the rest of the time.
   var window = week.always()
   for part in parts_of(condition) {
-    times = try window_of(part)
+    times = try window_of(draft, part)
     window = window.overlap(if kind == "and" { times } else { times.complement() })
   }
 
@@ -243,8 +246,8 @@ fn window_of(condition: Node) -> Window? {
 }
 
 // Whether a condition depends on the time in a way that can't be made a window.
-fn hides_a_time(condition: Node, snapshot: Snapshot) -> Bool {
-  mentions_a_time(condition, snapshot) and window_of(condition) is none
+fn hides_a_time(draft: Draft, condition: Node, snapshot: Snapshot) -> Bool {
+  mentions_a_time(condition, snapshot) and window_of(draft, condition) is none
 }
 
 fn mentions_a_time(condition: Node, snapshot: Snapshot) -> Bool {

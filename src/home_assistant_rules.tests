@@ -464,7 +464,16 @@ test "both sides of a branch have unread times just if its condition asks the ti
 // ## Against a model that runs the steps
 
 // Nothing switches the porch light or the sensor, so each question has one answer in a run.
-data Situation { trigger: Int, is_porch_on: Bool, has_motion: Bool, is_day: Bool, template: Bool }
+// In a script, a condition on each trigger's id may go either way, whichever trigger fired.
+data Situation {
+  trigger: Int,
+  is_porch_on: Bool,
+  has_motion: Bool,
+  is_day: Bool,
+  template: Bool,
+  script_sees: [Bool; 2],
+  is_in_script: Bool = false,
+}
 
 type Ask =
   | trigger(Int)
@@ -566,7 +575,7 @@ fn deeds_json(deeds: [Deed], edit scripts: List<Text>) -> Text {
 
 fn Situation.answers(self, ask: Ask) -> Bool {
   match ask {
-    :trigger(id) => id == @trigger
+    :trigger(id) => if @is_in_script { @script_sees[id] } else { id == @trigger }
     :porch_on => @is_porch_on
     :no_motion => not @has_motion
     :day => @is_day
@@ -600,7 +609,8 @@ fn Situation.run(self, deeds: [Deed], edit now: Int, edit diary: Diary) -> Outco
       }
       :script(inner, is_waited_for) => {
         var its_clock = now
-        its_outcome = @run(inner, edit its_clock, edit diary)
+        its_outcome =
+          Situation { ..self, is_in_script: true }.run(inner, edit its_clock, edit diary)
         if is_waited_for { now = its_clock }
         if is_waited_for and its_outcome is :waiting { outcome = :waiting }
       }
@@ -617,6 +627,8 @@ fn Situation.passes(self, asked: Test) -> Bool {
     :state(need, _) => (need.state is :on)
       == if need.device == 1 { @is_porch_on } else { @has_motion }
     :hours(hours) => hours.has(if @is_day { 43_200 } else { 0 })
+    :unread("trigger, id 0", holds) => holds == @script_sees[0]
+    :unread("trigger, id 1", holds) => holds == @script_sees[1]
     :unread(_, holds) => holds == @template
   }
 }
@@ -631,10 +643,11 @@ test "an order has a way for just the runs that give it, and a wait that's reach
     triggers = `[{"trigger": "time", "at": "07:00"}, {"trigger": "time", "at": "08:00"}]`
     config = "\{\"triggers\": {triggers}, \"actions\": {deeds_json(deeds, edit scripts)}\}"
     rule = rule_from(config, scripts: scripts)
-    for bits in 0..32 {
-      [is_porch_on, has_motion, is_day, template] =
-        [2, 4, 8, 16].map(bit => (bits & bit) != 0) else panic("four bits")
-      now = Situation { trigger: bits % 2, is_porch_on, has_motion, is_day, template }
+    for bits in 0..128 {
+      [is_porch_on, has_motion, is_day, template, first, second] =
+        [2, 4, 8, 16, 32, 64].map(bit => (bits & bit) != 0) else panic("six bits")
+      script_sees = [first, second]
+      now = Situation { trigger: bits % 2, is_porch_on, has_motion, is_day, template, script_sees }
       var diary = Diary {}, clock = 0
       _ = now.run(deeds, edit clock, edit diary)
 

@@ -1306,7 +1306,7 @@ test "a script's mode counts across the automations that call it" {
   })
 }
 
-// The timer is run again 5 seconds into its delay, and then does nothing.
+// The timer is run again 5 seconds into its delay, and then does nothing, since the plug is off.
 test "a restart ends the script that's restarted or waited for, but not one that was only started" {
   (step, ours, its, is_loop) = each(
     (start("timer"), "parallel", "parallel", true),
@@ -1315,10 +1315,39 @@ test "a restart ends the script that's restarted or waited for, but not one that
     (call("timer"), "parallel", "parallel", true),
     (call("timer"), "restart", "parallel", false),
   )
-  Peers.scripts["timer"] = script([fired("0"), `{"delay": 12}`, turn("lamp off")], its)
+  Peers.scripts["timer"] = script([given("plug on"), `{"delay": 12}`, turn("lamp off")], its)
   held = when("lamp on").replace(`"to"`, `"for": 5, "to"`)
-  save = in_mode(routine("Save", "{when("lamp on")}, {held}", [step]), ours)
+  arm = branch(fired("0"), turn("plug on"), turn("plug off"))
+  save = in_mode(routine("Save", "{when("lamp on")}, {held}", [arm, step]), ours)
   in_flat(() => {
     expect has_one_loop(run_in_flat([save], [keeping_lit()]), "Possible") == is_loop
+  })
+}
+
+fn run_seen(steps: [Text], theirs: Text = walk("lamp off")) -> CommandResult {
+  run_in_flat([routine("Hall", with_id(when("motion on"), `"seen"`), steps)], [theirs])
+}
+
+test "a trigger condition can't be read in a script, but can in the automation after it" {
+  if_gone = branch(fired(`"gone"`), turn("lamp on"))
+  Peers.scripts["welcome"] = script([if_gone])
+  Peers.scripts["nothing"] = script([])
+  Peers.scripts["nested"] = script([call("nothing"), if_gone])
+  step = each(call("welcome"), start("welcome"), call("nested"))
+  in_flat(() => {
+    run = run_seen([step])
+    expect has_one_conflict(run, "Possible")
+    expect caveats_with(run, [`"Hall"`, `the condition "trigger" in the script`]).size == 1
+    expect is_all_clear(run_seen([if_gone])) and is_all_clear(run_seen([call("nothing"), if_gone]))
+  })
+}
+
+test "in a script, hours that share an `or` with a trigger condition aren't guessed at" {
+  either = joined("or", [fired(`"seen"`), office_hours])
+  Peers.scripts["welcome"] = script([either, turn("lamp on")])
+  by_night = walk("lamp off", flat.hours("22:00", "06:00"))
+  in_flat(() => {
+    expect has_just_a_line(run_seen([call("welcome")], by_night), ["if their times overlap"])
+    expect has_one_conflict(run_seen([either, turn("lamp on")], by_night), "Possible")
   })
 }
