@@ -11,7 +11,16 @@ pub type Identifier = address(Text) | serial(maker: Text, number: Text)
 pub type Kind = switchable | sensor
 
 // A thing that's on or off, as one service lists it. `key` is what that service's rules call it.
-pub data Listing { key: Text, name: Text, kind: Kind, identifiers: List<Identifier> = [] }
+pub data Listing {
+  key: Text,
+  name: Text,
+  kind: Kind,
+  identifiers: List<Identifier> = [],
+  aliases: List<Alias> = [],
+}
+
+// Another entry that the same service has for it.
+pub data Alias { key: Text, name: Text }
 
 pub type Device = single(Service, Listing) | linked(home_assistant: Listing, openhab: Listing)
 
@@ -138,4 +147,42 @@ pub fn Device.name(self) -> Str {
   match self {
     :single(_, listing) | :linked(listing, _) => listing.name
   }
+}
+
+// Its id in Home Assistant, or else in openHAB.
+pub fn Device.key(self) -> Str {
+  match self {
+    :single(_, listing) | :linked(listing, _) => listing.key
+  }
+}
+
+// Returns the positions of the devices that have this id, or if none does, this name.
+pub fn called(all: [Device], word: Str) -> List<Size> {
+  claim every at: Size {
+    result.has(at)
+      == (at < all.size
+        and if all.any(device => device.has_key(word)) {
+          all[at].has_key(word)
+        } else {
+          all[at].has_name(word)
+        })
+  }
+
+  positions = List.filled_by(all.size, at => Size(at))
+  by_key = positions.filter(at => all[at].has_key(word))
+  if by_key.is_empty() { positions.filter(at => all[at].has_name(word)) } else { by_key }
+}
+
+fn Device.has_key(self, key: Str) -> Bool {
+  Service.all.any(service => {
+    @listing(service) is some(listing)
+      and (listing.key == key or listing.aliases.any(alias => alias.key == key))
+  })
+}
+
+fn Device.has_name(self, name: Str) -> Bool {
+  Service.all.any(service => {
+    @listing(service) is some(listing)
+      and (listing.name == name or listing.aliases.any(alias => alias.name == name))
+  })
 }

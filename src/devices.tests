@@ -84,3 +84,25 @@ test "each listing is in exactly one device" (ours: List<Chips>, theirs: List<Ch
     expect keys.sorted() == List.filled_by(count, at => Int(at))
   }
 }
+
+fn picked_by(word: Str) -> List<Size> {
+  dimmer = Alias { key: "bulb_level", name: "Dimmer" }
+  bulb = Listing { ..lamp("bulb", [first]), name: "Bulb", aliases: [dimmer] }
+  namesake = Listing { ..lamp("switch.odd", []), name: "bulb_level" }
+  ours = [lamp("light.hall", [first]), lamp("light.spare", [second]), namesake]
+  called(link(ours, [bulb, lamp("spare", [second])]), word)
+}
+
+test picked_by {
+  "light.hall" => [0]
+  "bulb"       => [0]
+  "Bulb"       => [0]
+  "Dimmer"     => [0]
+  "bulb_level" => [0]
+  "spare"      => [1]
+  "Lamp"       => [0, 1]
+  "LAMP"       => []
+  "Lamp "      => []
+  "hall"       => []
+  ""           => []
+}

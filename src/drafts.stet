@@ -31,14 +31,10 @@ pub fn Directory.new(
     listing = device.listing(service) else continue
     listings[id] = listing
     ids[listing.key] = id
+    for alias in listing.aliases { ids[alias.key] = id }
   }
 
   Directory { service, listings, ids, groups }
-}
-
-// Gives the device that has `key` a second key.
-pub fn Directory.add_alias(edit self, alias: Str, key: Str) {
-  @ids[alias] = @ids.get(key) else panic("an alias is for a listed device")
 }
 
 // Returns the device that has this key, or those in the group that has it. Groups may contain each

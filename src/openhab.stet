@@ -6,7 +6,7 @@ import tzdata
 import web
 import zone { Offset, Zone }
 import ./api
-import ./devices { Identifier, Kind, Listing }
+import ./devices { Alias, Identifier, Kind, Listing }
 import ./drafts { Group }
 import ./rules { State }
 import ./timeline { Sample }
@@ -162,9 +162,9 @@ fn Item.kind(self) -> Kind? {
 }
 
 // Several items can be linked to one channel, as a lamp's switch and its dimmer often are. The
-// first is listed, and `aliases` gives its name for each of the others. An item with several
-// channels is a device of its own, and it's `entangled` if another item has one of them too.
-pub data Catalog { listings: List<Listing>, aliases: Map<Text, Text>, entangled: Set<Text> }
+// first is listed, with the others as its aliases. An item with several channels is a device of its
+// own, and it's `entangled` if another item has one of them too.
+pub data Catalog { listings: List<Listing>, entangled: Set<Text> }
 
 pub fn Snapshot.catalog(self) -> Catalog {
   var links = Map<Text, List<(Channel, List<Identifier>)>>()
@@ -177,19 +177,19 @@ pub fn Snapshot.catalog(self) -> Catalog {
     }
   }
 
-  var catalog = Catalog { listings: [], aliases: Map(), entangled: Set() }
-  var first_items = Map<Text, Text>()
+  var catalog = Catalog { listings: [], entangled: Set() }
+  var positions = Map<Text, Size>()  // of each channel's listing
   for item in @items {
     kind = item.kind() else continue
     linked = links.get(item.name) else []
     if linked is [(channel, _)] {
       if channel.is_color_temperature() { continue }
-      if first_items.get(channel.uid) is some(first) {
-        catalog.aliases[item.name] = first
+      if positions.get(channel.uid) is some(at) {
+        catalog.listings[at].aliases.push(Alias { key: item.name, name: item.title() })
         continue
       }
 
-      first_items[channel.uid] = item.name
+      positions[channel.uid] = catalog.listings.size
     } else if linked.any(((channel, _)) => channel.linked_items.size > 1) {
       catalog.entangled.add(item.name)
     }

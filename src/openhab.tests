@@ -16,6 +16,7 @@ test "the items on one channel are one device, with the identifiers of its thing
       name: "Bulb 3",
       kind: :switchable,
       identifiers: [:address("00178801020304ab")],
+      aliases: [Alias { key: "Bulb_Level", name: "Bulb_Level" }],
     },
     Listing { key: "Porch", name: "Porch", kind: :switchable },
     Listing {
@@ -25,7 +26,6 @@ test "the items on one channel are one device, with the identifiers of its thing
       identifiers: [:serial("acme", "M-42")],
     },
   ]
-  expect catalog.aliases == Map.of_pairs([("Bulb_Level", "Bulb")])
 }
 
 test "a group has the items that name it" {

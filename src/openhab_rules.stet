@@ -7,9 +7,8 @@ import ./week { Window }
 
 // `clock_shift` is how far the home's clock is ahead of openHAB's.
 pub fn read(snapshot: Snapshot, devices: [Device], clock_shift: Duration) -> List<Rule> {
-  var directory = Directory(:openhab, devices, snapshot.groups())
+  directory = Directory(:openhab, devices, snapshot.groups())
   catalog = snapshot.catalog()
-  for alias, key in catalog.aliases { directory.add_alias(alias, key) }
 
   snapshot.rules.filter(rule => rule.is_enabled() and not rule.triggers.is_empty()).map(rule => {
     var draft = directory.draft(rule.uid, rule.title())
