@@ -1,9 +1,10 @@
-// flicker [--hours N]
+// flicker [--hours N] [--device NAME]
 //
 // HOME_ASSISTANT_URL and OPENHAB_URL say where the customer's two services are, and
 // HOME_ASSISTANT_TOKEN and OPENHAB_TOKEN give access to them.
 import cli
 import io
+import system
 import tasks
 import web
 import ./api
@@ -16,17 +17,21 @@ import ./openhab { OpenHab }
 import ./openhab_rules
 import ./problems
 import ./report { HistoryFailure, Report }
-import ./rules { Rule }
+import ./rules { DeviceId, Rule }
 import ./timeline { Sample }
+import ./wording { listed, quoted }
 
 // Nothing in the customer's home is changed. Rendering a template is a POST, but it only reads.
 claim before web.Client.request(_, path, call) { call.method == "GET" or path == "/api/template" }
 claim never uses network except [web.Client.request]
 
 // Finds loops and conflicts in a home's rules, across Home Assistant and openHAB.
-data Options is cli.Cli {
+data Options {
   hours: Hours = 24,  // how much recent history to check
+  device: Text?,      // tell only what involves the device with this name or id
 }
+
+Options is cli.Cli { device as "--device NAME" }
 
 type Hours = Int where it >= 1
 
@@ -113,7 +118,21 @@ fn add_history(edit report: Report, services: Services, now: Moment) {
   }
 }
 
-fn run(history_length: Duration) -> u8 {
+fn pick_device(all: [Device], word: Str) -> DeviceId {
+  fitting = devices.called(all, word)
+  if fitting is [only] { return only }
+
+  complaint = if fitting.is_empty() {
+    "no on/off device has the name or id {quoted(word)}"
+  } else {
+    ids = fitting.map(id => quoted(all[id].key()))
+    "{quoted(word)} fits several devices, so give one of their ids: {listed(ids)}"
+  }
+
+  fail Failure.bad_setting(system.unquoted_line(complaint))
+}
+
+fn run(history_length: Duration, device: Str?) -> u8 {
   claim before io.write_stdout(_) {
     HomeAssistant.snapshot returned _
       and OpenHab.snapshot returned _
@@ -133,20 +152,22 @@ fn run(history_length: Duration) -> u8 {
   }
 
   home = read_home(services, now)
+  picked: DeviceId? = if device is some(word) { pick_device(home.devices, word) } else { none }
   search = problems.search(home.rules)
   var report = Report { home, search, history: History(home.zone), history_length }
+  if picked is some(id) { report.scope = :one_device(id) }
   add_history(edit report, services, now)
   verdict = report.verdict()
   io.write_stdout(report.text(verdict)) catch e {
     fail Failure.no_report("can't print the report: {e}")
   }
 
-  if verdict.reported.is_empty() { 0 } else { 1 }
+  if report.scope.told(verdict.reported).is_empty() { 0 } else { 1 }
 }
 
 fn main() -> u8 {
   options = cli.read<Options>("flicker") catch e { return cli.report(e) }
-  run(1h * options.hours) catch failure {
+  run(1h * options.hours, options.device) catch failure {
     match failure {
       :bad_setting(message) => io.report(2, "flicker: {message}")
       :no_report(message) => io.report(3, "flicker: {message}")

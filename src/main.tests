@@ -1351,3 +1351,112 @@ test "in a script, hours that share an `or` with a trigger condition aren't gues
     expect has_one_conflict(run_seen([either, turn("lamp on")], by_night), "Possible")
   })
 }
+
+// ## One device
+
+// Sets the flat up, with Lamp as the item `lamp` in openHAB, and returns the full report.
+fn furnish(automations: [Automation], rules: [Text], events: [Str] = []) -> CommandResult {
+  _ = run_in_flat(automations, rules, events)
+  Peers.items = Peers.items.replace(`"name": "Lamp"`, `"name": "lamp", "label": "Lamp OH"`)
+  Peers.things = Peers.things.replace(`"Lamp"`, `"lamp"`)
+  Peers.openhab_rules = Peers.openhab_rules.replace(`"Lamp"`, `"lamp"`)
+  run_command("")
+}
+
+fn ask_about(name: Str) -> CommandResult { run_command("--device '{name}'") }
+
+fn save() -> Automation { flat.automation("Save", "lamp on", "lamp off") }
+
+fn air() -> Automation { flat.automation("Air", "motion on", "fan on") }
+
+fn still() -> Text {
+  flat.rule("Still", "motion on", "fan off", flat.item_is("guest on"))
+}
+
+// The full report's first line, then `summary`, and then its problems that have these numbers.
+fn excerpt(full: CommandResult, summary: Str, numbers: [Int]) -> CommandResult {
+  paragraphs = full.stdout.trim().split_text("\n\n").list()
+  var stdout = "{full.stdout.lines()[0]}\n{summary}\n"
+  for at, number in numbers {
+    stdout += "\n{at + 1}{paragraphs[number].trim_prefix("{number}")}\n"
+  }
+
+  CommandResult { exit_code: if numbers.is_empty() { 0 } else { 1 }, stdout }
+}
+
+const one_other = "\n1 other problem doesn't involve it."
+
+test "each of a lamp's names and ids gives its loop alone" {
+  in_flat(() => {
+    full = furnish([save(), air()], [keeping_lit(), still()], one_lap)
+    expect full.stdout.contains("\n1. Observed loop")
+    expected = excerpt(full, `Found 1 loop and 0 conflicts for "Lamp".` + one_other, [1])
+    for name in ["Lamp", "Lamp OH", "light.lamp", "lamp"] { expect ask_about(name) == expected }
+  })
+}
+
+test "a conflict involves its cause and the device that it switches, but not its condition" {
+  in_flat(() => {
+    full = furnish([save(), air()], [keeping_lit(), still()], one_lap)
+    expect full.stdout.contains("\n2. Possible conflict")
+    for name in ["Fan", "Motion"] {
+      summary = "Found 0 loops and 1 conflict for \"{name}\".{one_other}"
+      expect ask_about(name) == excerpt(full, summary, [2])
+    }
+
+    summary = `Found no loops or conflicts for "Guest".` + "\n2 other problems don't involve it."
+    expect ask_about("Guest") == excerpt(full, summary, [])
+  })
+}
+
+test "a problem involves the devices that the same rules do it with" {
+  both = routine("Air", when("motion on"), [turn("fan on"), turn("plug on")])
+  plug_off =
+    `{"type": "core.ItemCommandAction", "configuration": {"itemName": "Plug", "command": "OFF"}}`
+  in_flat(() => {
+    full = furnish([both], [still().replace(`"actions": [`, "\"actions\": [{plug_off}, ")])
+    expect has_one_conflict(full, "Possible") and full.stdout.contains("The same rules do this")
+    for name in ["Fan", "Plug"] {
+      expect ask_about(name) == excerpt(full, "Found 0 loops and 1 conflict for \"{name}\".", [1])
+    }
+  })
+}
+
+test "a suggestion still weighs the problems that are left out" {
+  both = routine("Save", when("lamp on"), [turn("lamp off"), turn("plug on")])
+  in_flat(() => {
+    full = furnish([both], [keeping_lit(), flat.rule("Cut", "lamp on", "plug off")])
+    plug = ask_about("Plug")
+    expect plug == excerpt(full, `Found 0 loops and 1 conflict for "Plug".` + one_other, [2])
+    expect plug.stdout.contains(`"Save" ("automation.save"). It's also part of 1 other problem.`)
+    expect ask_about("Lamp") == excerpt(full, `Found 1 loop and 1 conflict for "Lamp".`, [1, 2])
+  })
+}
+
+fn is_refused(run: CommandResult, words: [Str]) -> Bool {
+  run.exit_code == 2 and run.stdout == "" and words.all(word => run.stderr.contains(word))
+}
+
+test "there's no report for a name that fits no device, or several" {
+  spare = `{"entity_id": "light.spare", "state": "on", "attributes": {"friendly_name": "Lamp"}}`
+  its_address = `{"entity_id": "light.spare", "connections": [["mac", "001788000099"]]}`
+  in_flat(() => {
+    _ = furnish([save()], [keeping_lit()])
+    for name in ["Attic", "LAMP", "group.all", "Küche \"2\"", ""] {
+      expect is_refused(ask_about(name), [name])
+    }
+
+    Peers.entities = "[{spare}, {Peers.entities[1..]}"
+    Peers.hardware = "[{its_address}, {Peers.hardware[1..]}"
+    expect is_refused(ask_about("Lamp"), ["Lamp", "light.lamp", "light.spare"])
+    expect ask_about("light.lamp")
+      == excerpt(run_command(""), `Found 1 loop and 0 conflicts for "Lamp".`, [1])
+  })
+}
+
+test "each item on a lamp's channel picks it" {
+  with_hubs(() => {
+    expect ask_about("Bulb_Level") == ask_about("Hall lamp")
+    expect ask_about("Bulb_Level").stdout.contains(`Found 1 loop and 0 conflicts for "Hall lamp".`)
+  })
+}

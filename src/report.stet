@@ -8,6 +8,7 @@ import ./history { History, Sighting }
 import ./home { Home, is_used }
 import ./problems { Finding, Problem, Search }
 import ./rules { DeviceId, Rule, RuleId }
+import ./scope { Scope }
 import ./verdict { Entry, Verdict, rests_on }
 import ./week { WeekSecond }
 import ./wording { listed, quoted }
@@ -20,6 +21,7 @@ pub data Report {
   history: History,
   history_length: Duration,
   history_failures: List<HistoryFailure> = [],
+  scope: Scope = :whole_home,
 }
 
 pub fn Report.verdict(self) -> Verdict { Verdict(@search, @history) }
@@ -30,21 +32,28 @@ pub fn Report.text(self, verdict: Verdict) -> Text {
     @search.problems.is_empty()
   }
 
-  claim if result.starts_with("{@inventory()}\n{all_clear}") {
-    @search.problems.is_empty() and has_no_blind_spot(self)
+  claim if result.starts_with("{@inventory()}\n{all_clear(@for_whom())}") {
+    (if @scope is :whole_home { @search.problems.is_empty() })
+      and (every entry in verdict.reported { not scope.is_in(@scope, entry.problem) })
+      and has_no_blind_spot(self)
   }
 
   caveats = verdict.doubtful.map(problem => @doubt(problem)) + @caveats()
-  reported = verdict.reported.map(entry => entry.problem)
+  told = @scope.told(verdict.reported)
   inventory = "{@inventory()}\n"
-  headline = summary(reported, is_complete: caveats.is_empty())
+  headline = summary(told.map(entry => entry.problem), @for_whom(), is_complete: caveats.is_empty())
   var text = "{inventory}{headline}\n"
 
+  left_out = verdict.reported.size - told.size
+  if left_out > 0 {
+    text += "{left_out.with_noun("other problem doesn't", "other problems don't")} involve it.\n"
+  }
+
+  // A suggestion weighs all of the home's problems, whichever are told.
+  adviser = Adviser(verdict.reported.map(entry => entry.problem))
+
   // What was seen to happen matters most, and then what neither service could have shown.
-  adviser = Adviser(reported)
-  ranked = verdict.reported.sorted_by(
-    entry => (entry.sighting is none, @services_in(entry.problem).size < 2)
-  )
+  ranked = told.sorted_by(entry => (entry.sighting is none, @services_in(entry.problem).size < 2))
   for at, entry in ranked { text += "\n{@explanation(at + 1, entry, adviser)}\n" }
 
   if not caveats.is_empty() {
@@ -72,20 +81,26 @@ fn Report.inventory(self) -> Text {
   "{counts.join(" ")} They share {shared.with_noun("device", "devices")}."
 }
 
-const all_clear = "Found no loops or conflicts."
+// What the summary adds if it's for one device.
+fn Report.for_whom(self) -> Text {
+  if @scope is :one_device(id) { " for {wording.device(@home, id)}" } else { "" }
+}
 
-fn summary(reported: [Problem], is_complete: Bool) -> Text {
-  claim result.size >= all_clear.size
-  claim result.starts_with(all_clear) == (reported.is_empty() and is_complete)
+fn all_clear(for_whom: Str) -> Text { "Found no loops or conflicts{for_whom}." }
+
+fn summary(reported: [Problem], for_whom: Str, is_complete: Bool) -> Text {
+  claim result.size >= all_clear(for_whom).size
+  claim result.starts_with(all_clear(for_whom)) == (reported.is_empty() and is_complete)
 
   loops = reported.count(problem => problem.is_loop())
   conflicts = reported.size - loops
   if loops + conflicts > 0 {
-    "Found {loops.with_noun("loop", "loops")} and {conflicts.with_noun("conflict", "conflicts")}."
+    "Found {loops.with_noun("loop", "loops")} and {conflicts.with_noun("conflict", "conflicts")}"
+      + "{for_whom}."
   } else if is_complete {
-    all_clear
+    all_clear(for_whom)
   } else {
-    "Found no loops or conflicts in what could be checked."
+    "Found no loops or conflicts{for_whom} in what could be checked."
   }
 }
 

@@ -355,3 +355,40 @@ test "once the rule that a report suggests is disabled, that chain is gone" (see
     }
   }
 }
+
+// ## One device
+
+fn Report.printed_for(self, device: DeviceId) -> Text {
+  Report { ..copy self, scope: :one_device(device) }.printed()
+}
+
+// Each problem's paragraph, without its number.
+fn problems_in(text: Str) -> List<Text> {
+  numbered = text.trim().split_text("\n\n").filter(each => each[0].is_digit())
+  List.filled_by(numbered.size, at => {
+    copy (numbered[at].strip_prefix("{at + 1}. ") else panic("problems are numbered from 1"))
+  })
+}
+
+// Goes by what a reader sees, so it leaves out each step's conditions.
+fn is_told_of(paragraph: Str, name: Str) -> Bool {
+  paragraph.lines().any(line => {
+    (line.starts_with("  When ") or line.starts_with("  The same rules"))
+      and line.cut_text(", if ").0.contains(quoted(name))
+  })
+}
+
+test "a device's report has just the full report's paragraphs that tell of it" (seed: u64) {
+  var rng = random.new(seed), report = report_on([])
+  for _ in 0..3 {
+    report.home.rules = shorthand.draw(edit rng)
+    report.search = problems.search(report.home.rules, work: 2000)
+    report.history = History(report.home.zone)
+    for device in 0..rng.below(4) { report.history.record(device, flips(rng.below(8))) }
+
+    all = problems_in(report.printed())
+    for device, name in ["Lamp", "Door", "Fan"] {
+      expect problems_in(report.printed_for(device)) == all.filter(each => is_told_of(each, name))
+    }
+  }
+}
