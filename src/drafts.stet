@@ -101,6 +101,16 @@ pub fn Draft.skip_in_branch(edit self, take gap: Gap) {
   @rule.gaps.push(gap)
 }
 
+pub fn Draft.gap_count(self) -> Size { @rule.gaps.size }
+
+// The gaps after the first `count` are only about these devices and groups. `keys` gives none if
+// there's no telling.
+pub fn Draft.confine_gaps(edit self, count: Size, keys: fn() -> List<Text>?) {
+  if count == @rule.gaps.size { return }
+  named = Set.of((keys() else return).flat_map(key => @directory.expand(key))).keys()
+  for edit gap in @rule.gaps[count..] { gap.devices = named }
+}
+
 // What's added from here on is in a script, until `leave`.
 pub fn Draft.enter(edit self, key: Str, name: Str, is_waited_for: Bool) -> Caller {
   @rule.calls.push(Call {
@@ -244,6 +254,23 @@ pub fn Draft.order(
 pub fn brightness(percent: F64) -> Brightness? {
   if percent > 0.0 { percent.round().to_int_clamped(0, 100) } else { none }
 }
+
+// Returns all that could be a key in a template or a script. Home Assistant's have one dot, and
+// openHAB's have none.
+pub fn keys_in(text: Str) -> List<Text> {
+  var keys = List<Text>()
+  for path in text.split_in(outside_keys) {
+    words = path.split('.').list()
+    for at, word in words {
+      keys.push(word)
+      if at > 0 { keys.push("{words[at - 1]}.{word}") }
+    }
+  }
+
+  keys
+}
+
+const outside_keys = ascii_set_where(c => not (c.is_letter() or c.is_digit() or c is '_' | '.'))
 
 // Reads HH:MM or HH:MM:SS.
 pub fn parse_clock(text: Str) -> DaySecond? {

@@ -1,6 +1,6 @@
 // Reads Home Assistant's automations as rules. Many of their keys have an old and a new spelling,
 // and most values may be one item or a list.
-part home_assistant_branches
+part home_assistant_branches, home_assistant_gaps
 
 import json { Node }
 import ./branches { Condition }
@@ -75,7 +75,9 @@ fn read_automation(edit draft: Draft, config: Node, snapshot: Snapshot) {
 
   for (id, trigger) in triggers_of(config) {
     draft.use_trigger_id(id)
+    gaps_before = draft.gap_count()
     read_trigger(edit draft, trigger, snapshot)
+    draft.confine_gaps(gaps_before, () => watched_by(trigger, snapshot))
   }
 
   for condition in conjuncts(enabled(conditions)) {
@@ -168,6 +170,7 @@ fn states_after(device_event: Str) -> List<State>? {
 
 // An `and` has already been taken apart.
 fn read_condition(edit draft: Draft, condition: Node, snapshot: Snapshot) {
+  gaps_before = draft.gap_count()
   kind = kind_of(condition)
   match kind {
     "or" | "not" | "trigger" if window_of(draft, condition) is some(window) =>
@@ -186,12 +189,17 @@ fn read_condition(edit draft: Draft, condition: Node, snapshot: Snapshot) {
     }
     "device" => {
       question = condition.at("type").as_text() else kind
-      id = entity_of_device(condition, snapshot) else return draft.skip(:condition, question)
-      draft.need(id, state_asked_for(question))
-      if condition.at("for").has_value() { draft.skip(:condition, id) }
+      if entity_of_device(condition, snapshot) is some(id) {
+        draft.need(id, state_asked_for(question))
+        if condition.at("for").has_value() { draft.skip(:condition, id) }
+      } else {
+        draft.skip(:condition, question)
+      }
     }
     else => draft.skip(:condition, kind)
   }
+
+  draft.confine_gaps(gaps_before, () => tested_by(condition, snapshot))
 }
 
 const joins: [Str] = ["and", "or", "not"]
@@ -290,6 +298,7 @@ const harmless_domains: [Str] = [
 
 // Returns false for an action that may hold up or skip those after it.
 fn read_action(edit draft: Draft, action: Node, snapshot: Snapshot) -> Bool {
+  gaps_before = draft.gap_count()
   if action.at("delay").has_value() {
     draft.flow.wait(duration(action.at("delay")) else return false)
   } else if action.at("scene").as_text() is some(scene) {
@@ -300,6 +309,7 @@ fn read_action(edit draft: Draft, action: Node, snapshot: Snapshot) -> Bool {
     }
 
     read_call(edit draft, service, action, snapshot)
+    draft.confine_gaps(gaps_before, () => reached_by_call(service, action, snapshot))
   } else if action.at("device_id").has_value() {
     verb = action.at("type").as_text() else "device"
     if command(verb, action) is some(given) and entity_of_device(action, snapshot) is some(id) {
@@ -307,6 +317,8 @@ fn read_action(edit draft: Draft, action: Node, snapshot: Snapshot) -> Bool {
     } else {
       draft.skip(:action, verb)
     }
+
+    draft.confine_gaps(gaps_before, () => reached_by_device_action(action, snapshot))
   } else {
     return false
   }
@@ -333,23 +345,13 @@ fn read_call(edit draft: Draft, service: Str, call: Node, snapshot: Snapshot) {
   if harmless_domains.has(service_domain) { return }
   given = command(verb else "", call.at("data")) else return draft.skip(:action, service)
 
-  var targets = List<Text>()
-  places = [call.at("target"), call.at("data"), call]
-  for place in places {
-    targets += entity_ids(place.at("entity_id"))
-    targets += snapshot.hardware
-      .filter(hardware => is_aimed_at(place, hardware))
-      .map(hardware => hardware.entity_id)
-      .filter(
-        id => domain(id) == service_domain
-          or (service_domain == "homeassistant" and domain(id) != "binary_sensor")
-      )
-  }
+  targets = targets_of(call, service_domain, snapshot)
 
   // Only a template can use a script's variables, and that's listed where it stands.
   starts_scripts = service == "script.turn_on"
   settings = if starts_scripts { script_keys[..] } else { target_keys + level_keys + harmless_keys }
-  is_partly_read = places.any(place => has_unread_settings(place, snapshot))
+  is_partly_read = has_unread_targets(call, snapshot)
+    or has_unread_level(call)
     or has_other_keys(call.at("target"), if starts_scripts { script_keys } else { target_keys })
     or has_other_keys(call.at("data"), settings)
   if targets.is_empty() or is_partly_read { draft.skip(:action, service) }
@@ -367,6 +369,25 @@ fn read_call(edit draft: Draft, service: Str, call: Node, snapshot: Snapshot) {
       draft.order(id, given, level, prefix: "{service_domain}.")
     }
   }
+}
+
+// Where a call may have its targets and its settings.
+fn places_in(call: Node) -> [Node; 3] { [call.at("target"), call.at("data"), call] }
+
+fn targets_of(call: Node, service_domain: Str, snapshot: Snapshot) -> List<Text> {
+  var targets = List<Text>()
+  for place in places_in(call) {
+    targets += entity_ids(place.at("entity_id"))
+    targets += snapshot.hardware
+      .filter(hardware => is_aimed_at(place, hardware))
+      .map(hardware => hardware.entity_id)
+      .filter(
+        id => domain(id) == service_domain
+          or (service_domain == "homeassistant" and domain(id) != "binary_sensor")
+      )
+  }
+
+  targets
 }
 
 const target_keys: [Str] = ["entity_id", "device_id", "area_id"]
@@ -388,13 +409,23 @@ fn has_other_keys(object: Node, known: [Str]) -> Bool {
   members.any(member => not known.has(member.name))
 }
 
-// Whether part of a call may name targets that we can't find, or a level that could be 0.
-fn has_unread_settings(place: Node, snapshot: Snapshot) -> Bool {
+// Whether a call may name targets that we can't find.
+fn has_unread_targets(call: Node, snapshot: Snapshot) -> Bool {
+  places_in(call).any(place => hides_targets(place, snapshot))
+}
+
+fn hides_targets(place: Node, snapshot: Snapshot) -> Bool {
   (place.has_value() and place.as_object() is none)
     or ["floor_id", "label_id", "data_template"].any(key => place.at(key).has_value())
     or texts(place.at("device_id")).any(id => snapshot.hardware.all(each => each.device_id != id))
     or texts(place.at("area_id")).any(id => snapshot.hardware.all(each => each.area_id != id))
-    or level_keys.any(key => place.at(key).has_value() and number(place.at(key)) is none)
+}
+
+// Such a level could be 0.
+fn has_unread_level(call: Node) -> Bool {
+  places_in(call).any(place => {
+    level_keys.any(key => place.at(key).has_value() and number(place.at(key)) is none)
+  })
 }
 
 fn is_aimed_at(target: Node, hardware: Hardware) -> Bool {
@@ -425,6 +456,7 @@ fn apply_scene(edit draft: Draft, id: Str, snapshot: Snapshot) {
     snapshot.scenes.first_where(each => each.entity_id == id) else return draft.skip(:action, id)
   config = scene.config else return draft.skip(:action, id)
   for member in config.at("entities").as_object() else return draft.skip(:action, id) {
+    gaps_before = draft.gap_count()
     word = member.value.as_text() else member.value.at("state").as_text() else ""
     if State.from_name(word) is some(state) {
       given = Command.turn(state)
@@ -432,6 +464,8 @@ fn apply_scene(edit draft: Draft, id: Str, snapshot: Snapshot) {
     } else {
       draft.skip(:action, member.name)
     }
+
+    draft.confine_gaps(gaps_before, () => reached_through([copy member.name]))
   }
 }
 

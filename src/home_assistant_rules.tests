@@ -244,6 +244,34 @@ test "whatever part of an automation can't be read, nothing is lost without a ga
   expect whole.gaps.is_empty()
   versions = spoiling.spoiled(json.parse(sample).tree().root(), stand_in)
   expect versions.filter(text => spoiling.hides_something(rule_from(text), whole)).is_empty()
+  expect versions.filter(text => spoiling.hides_a_device(rule_from(text), whole)).is_empty()
+}
+
+fn gap_devices(key: Str, value: Str) -> Text {
+  shorthand.gap_devices(rule_from("\{\"{key}\": {value}\}"))
+}
+
+test gap_devices {
+  "triggers", `{"trigger": "sun", "event": "sunset"}`                        => "[]"
+  "triggers", `{"trigger": "numeric_state", "entity_id": "sensor.warmth"}`   => "[]"
+  "triggers", `{"trigger": "state", "entity_id": "light.hall", "attribute": "x"}` => "[a]"
+  "triggers", `{"trigger": "device", "type": "tampered", "device_id": "d2"}` => "[c]"
+  "triggers", `{"trigger": "template", "value_template": "{{ x }}"}`         => "[?]"
+  "conditions", `"{{ is_state('person.ann', 'home') }}"`                     => "[]"
+  "conditions", `"{{ states.light.porch.state == states('light.hall_2') }}"` => "[b]"
+  "actions", `{"not": {"condition": "state", "entity_id": "light.hall", "state": "on"}}` => "[a]"
+  "actions", `{"action": "climate.set_temperature", "area_id": "hall"}`      => "[]"
+  "actions", `{"action": "light.pulse", "entity_id": "light.downstairs"}`    => "[ab]"
+  "actions", `{"action": "light.turn_on", "area_id": "hall", "data": {"flash": "long"}}` => "[a]"
+  "actions", `{"type": "flash", "domain": "light", "device_id": "d1"}`       => "[a]"
+  "actions", `{"action": "light.turn_off", "entity_id": "all"}`              => "[?]"
+  "actions", `{"action": "light.turn_off", "entity_id": "light.{{ x }}"}`    => "[?]"
+  "actions", `{"action": "light.toggle", "entity_id": "light.hall", "label_id": "x"}` => "[?]"
+  "actions", `{"action": "homeassistant.turn_on", "entity_id": "script.s0"}` => "[?]"
+  "actions", `{"action": "button.press", "entity_id": "button.all_off"}`     => "[?]"
+  "actions", `{"scene": "scene.gone"}`                                       => "[?]"
+  "actions", `{"wait_template": "{{ x }}"}`                                  => "[?]"
+  "use_blueprint", `{"path": "motion.yaml"}`                                 => "[?]"
 }
 
 test "turning on isn't simply on if its settings may turn the device off" {

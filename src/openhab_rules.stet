@@ -35,7 +35,20 @@ table exact_state(text: Str) -> State? {
   else                     => none
 }
 
+// The triggers and actions that have nothing to do with any item's state begin like this.
+const itemless_types: [Str] = [
+  "timer.", "media.", "core.SystemStartlevelTrigger", "core.ChannelEventTrigger",
+]
+
+// The items that a trigger or an action is for, or none if there's no telling.
+fn items_of(module: Module) -> List<Text>? {
+  if itemless_types.any(start => module.module_type.starts_with(start)) { return [] }
+  name = try (module.setting("itemName") else module.setting("groupName"))
+  if name.has('{') { none } else { [name] }
+}
+
 fn read_trigger(edit draft: Draft, trigger: Module, clock_shift: Duration) {
+  gaps_before = draft.gap_count()
   states = State.all.filter(state => {
     allows(trigger.setting("state"), state)
       and allows(trigger.setting("previousState"), state.opposite())
@@ -55,11 +68,14 @@ fn read_trigger(edit draft: Draft, trigger: Module, clock_shift: Duration) {
   if trigger.module_type is "core.ItemStateUpdateTrigger" | "core.GroupStateUpdateTrigger" {
     draft.skip(:trigger, "updates that don't change {trigger.item()}")
   }
+
+  draft.confine_gaps(gaps_before, () => items_of(trigger))
 }
 
 fn allows(setting: Str?, state: State) -> Bool { exact_state(setting else return true) == state }
 
 fn read_condition(edit draft: Draft, condition: Module, clock_shift: Duration) {
+  gaps_before = draft.gap_count()
   if condition.module_type == "core.ItemStateCondition" {
     draft.need(condition.item(), needed_state(condition))
   } else if window(condition) is some(times) {
@@ -68,6 +84,8 @@ fn read_condition(edit draft: Draft, condition: Module, clock_shift: Duration) {
     draft.skip(:condition, condition.module_type)
     if is_about_time(condition) { draft.restrict_to_unread_times() }
   }
+
+  draft.confine_gaps(gaps_before, () => drafts.keys_in(condition.configuration.root().json()))
 }
 
 fn is_about_time(condition: Module) -> Bool {
@@ -112,7 +130,9 @@ fn read_actions(edit draft: Draft, actions: [Module], snapshot: Snapshot, scene:
     if action.module_type == "core.RunRuleAction" and scene is none {
       run_scenes(edit draft, action, snapshot)
     } else {
+      gaps_before = draft.gap_count()
       read_order(edit draft, action, scene)
+      draft.confine_gaps(gaps_before, () => items_of(action))
     }
   }
 }

@@ -177,10 +177,33 @@ test "whatever part of a rule can't be read, nothing is lost without a gap" {
   versions = spoiling.spoiled(json.parse(sample).tree().root(), each(spoiling.junk))
   hiding = versions.filter(text => {
     definition = json.try_decode<Definition>(text) else return false
-    spoiling.hides_something(rules_from(definition)[0], whole)
+    spoiled = rules_from(definition)[0]
+    spoiling.hides_something(spoiled, whole) or spoiling.hides_a_device(spoiled, whole)
   })
 
   expect hiding.is_empty()
+}
+
+fn gap_devices(module_type: Str, configuration: Str) -> Text {
+  var definition = at_one()
+  unread = part(module_type, configuration)
+  if module_type.ends_with("Trigger") { definition.triggers.push(unread) }
+  if module_type.ends_with("Condition") { definition.conditions.push(unread) }
+  if module_type.ends_with("Action") { definition.actions.push(unread) }
+  shorthand.gap_devices(rules_from(definition)[0])
+}
+
+test gap_devices {
+  "timer.GenericCronTrigger", `{}`                                     => "[]"
+  "core.ItemCommandTrigger", `{"itemName": "Bulb_Level"}`              => "[a]"
+  "core.GroupCommandTrigger", `{"groupName": "Lights"}`                => "[ab]"
+  "core.GenericEventTrigger", `{"topic": "openhab/items/*"}`           => "[?]"
+  "core.ItemStateCondition", `{"itemName": "Porch", "operator": ">", "state": "50"}` => "[b]"
+  "script.ScriptCondition", `{"script": "items.Motion.state == 'ON'"}` => "[c]"
+  "core.ItemCommandAction", `{"itemName": "Warmth", "command": "20"}`  => "[]"
+  "core.ItemStateUpdateAction", `{"itemName": "Porch", "state": "ON"}` => "[b]"
+  "core.RunRuleAction", `{"ruleUIDs": ["picky"]}`                      => "[?]"
+  "script.ScriptAction", `{"script": "items.Porch.sendCommand('ON')"}` => "[?]"
 }
 
 test "days that can't be read are a time limit, and don't stop the rule" {

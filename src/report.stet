@@ -254,7 +254,7 @@ fn Report.caveats(self) -> List<Text> {
     }
 
     if rule.gaps.is_empty() { continue }
-    parts = Set.of(rule.gaps).map(gap => wording.gap(gap))
+    parts = Set.of(rule.gaps.map(gap => wording.gap(gap))).keys()
     lines.push("In {wording.rule(rule)}: {listed(parts)}.")
   }
 

@@ -66,7 +66,12 @@ pub data Call {
 pub type Part = definition | trigger | condition | action | ways | script | recursion
 
 // A part of a rule that this program can't interpret, and the script that it's in.
-pub data Gap { part: Part, what: Text, script: Text? = none }
+pub data Gap {
+  part: Part,
+  what: Text,
+  script: Text? = none,
+  devices: List<DeviceId>? = none,  // those that it names, or none if it could be about any
+}
 
 // What a rule or a script does if it's set off while an earlier run is waiting. It may run again
 // beside that one, cancel it, or do nothing until that one is free, which is after the delay of the

@@ -143,6 +143,16 @@ pub fn describe(rule: Rule) -> Text {
   words.join(" ")
 }
 
+// Writes the devices that each of a rule's gaps is about, as in "[ab] []", with ? for any.
+pub fn gap_devices(rule: Rule) -> Text {
+  rule.gaps
+    .map(gap => {
+      named = gap.devices else return "[?]"
+      "[{named.map(id => "{Char(u8('a' + id))}").join("")}]"
+    })
+    .join(" ")
+}
+
 fn word_for_test(test: Test) -> Text {
   match test.question {
     :state(need, _) => word_for(need.device, :turn(need.state), test.delay)

@@ -1,6 +1,6 @@
 // Spoils a rule's JSON one value at a time, to try the readers on what they can't understand.
 import json { Node }
-import ./rules { Rule }
+import ./rules { DeviceId, Rule }
 
 // A template, and a shape that neither service has.
 pub const junk: [Str] = [`"{{ x }}"`, `{"new": "{{ x }}"}`]
@@ -31,4 +31,20 @@ pub fn hides_something(read: Rule, whole: Rule) -> Bool {
     and read.needs.all(need => whole.needs.has(need))
     and whole.window.overlap(read.window.complement()).is_empty()
   read.gaps.is_empty() and not does_as_much
+}
+
+// Whether `whole` watches or switches a device that `read` is taken to have nothing to do with.
+pub fn hides_a_device(read: Rule, whole: Rule) -> Bool {
+  gaps = read.gaps.filter(gap => gap.part is not :condition)
+  handled_by(whole).any(id => {
+    not handled_by(read).has(id) and gaps.all(gap => gap.devices?.has(id) == false)
+  })
+}
+
+fn handled_by(rule: Rule) -> List<DeviceId> {
+  watched = rule.triggers.filter_map(trigger => {
+    if trigger.cause is :change(change) { change.device } else { none }
+  })
+
+  watched + rule.orders.map(order => order.device)
 }
