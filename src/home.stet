@@ -23,13 +23,21 @@ pub fn Home.devices_in_rules(self) -> List<DeviceId> {
 pub fn devices_in(rule: Rule) -> List<DeviceId> {
   claim every id: DeviceId { result.has(id) == mentions(rule, id) }
 
-  watched = rule.triggers.filter_map(trigger => {
+  watched_by(rule) + tested_by(rule) + switched_by(rule)
+}
+
+pub fn watched_by(rule: Rule) -> List<DeviceId> {
+  rule.triggers.filter_map(trigger => {
     if trigger.cause is :change(change) { change.device } else { none }
   })
-
-  tested = rule.orders.flat_map(order => ways.devices_tested(order.ways))
-  watched + rule.needs.map(need => need.device) + tested + rule.orders.map(order => order.device)
 }
+
+pub fn tested_by(rule: Rule) -> List<DeviceId> {
+  in_branches = rule.orders.flat_map(order => ways.devices_tested(order.ways))
+  rule.needs.map(need => need.device) + in_branches
+}
+
+pub fn switched_by(rule: Rule) -> List<DeviceId> { rule.orders.map(order => order.device) }
 
 pub spec fn is_used(home: Home, id: Int) -> Bool {
   opaque
@@ -37,7 +45,7 @@ pub spec fn is_used(home: Home, id: Int) -> Bool {
   any rule in home.rules { mentions(rule, id) }
 }
 
-spec fn mentions(rule: Rule, id: Int) -> Bool {
+pub spec fn mentions(rule: Rule, id: Int) -> Bool {
   (any trigger in rule.triggers { trigger.cause is :change(change) and change.device == id })
     or (any need in rule.needs { need.device == id })
     or any order in rule.orders { order.device == id or ways.ask_about(order.ways, id) }

@@ -18,6 +18,7 @@ import ./openhab_rules
 import ./problems
 import ./report { HistoryFailure, Report }
 import ./rules { DeviceId, Rule }
+import ./scope
 import ./timeline { Sample }
 import ./wording { listed, quoted }
 
@@ -155,7 +156,10 @@ fn run(history_length: Duration, device: Str?) -> u8 {
   picked: DeviceId? = if device is some(word) { pick_device(home.devices, word) } else { none }
   search = problems.search(home.rules)
   var report = Report { home, search, history: History(home.zone), history_length }
-  if picked is some(id) { report.scope = :one_device(id) }
+  if picked is some(id) {
+    report.scope = scope.around(id, report.home.rules, report.search)
+  }
+
   add_history(edit report, services, now)
   verdict = report.verdict()
   io.write_stdout(report.text(verdict)) catch e {

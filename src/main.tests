@@ -1460,3 +1460,52 @@ test "each item on a lamp's channel picks it" {
     expect ask_about("Bulb_Level").stdout.contains(`Found 1 loop and 0 conflicts for "Hall lamp".`)
   })
 }
+
+fn hall() -> Automation { flat.automation("Hall", "motion on", "lamp on") }
+
+const lamp_is_fine = `Found no loops or conflicts for "Lamp".`
+
+// The report on a device that has no problem, and keeps all of the full report's lines.
+fn unsure_of(name: Str, full: CommandResult) -> CommandResult {
+  stdout = full.stdout.replace("conflicts in what", "conflicts for \"{name}\" in what")
+  expect stdout != full.stdout
+  CommandResult { exit_code: 0, stdout }
+}
+
+test "an unread condition is only mentioned for the devices that its rule uses" {
+  ann_is_home = template(`{{ is_state('person.ann', 'home') }}`)
+  in_flat(() => {
+    full = furnish([hall(), flat.automation("Porch", "guest on", "fan on", ann_is_home)], [])
+    expect has_just_a_line(full, [`"Porch"`])
+    expect ask_about("Lamp") == excerpt(full, lamp_is_fine, [])
+    expect ask_about("Fan") == unsure_of("Fan", full)
+  })
+}
+
+test "an unread trigger or action that's plainly for something else is left out" {
+  porch = each(
+    routine("Porch", `{"trigger": "sun", "event": "sunset"}`, [turn("fan on")]),
+    routine("Porch", when("motion on"), [turn("fan on"), `{"action": "cover.open_cover"}`]),
+    routine("Porch", when("guest on"), [`{"action": "fan.oscillate", "entity_id": "fan.fan"}`]),
+  )
+  in_flat(() => {
+    full = furnish([hall(), porch], [])
+    expect ask_about("Lamp") == excerpt(full, lamp_is_fine, [])
+    expect ask_about("Fan") == unsure_of("Fan", full)
+  })
+}
+
+test "a device isn't called fine if a rule that couldn't be read may be using it" {
+  dimming = `{"trigger": "state", "entity_id": "light.lamp", "attribute": "brightness"}`
+  porch = each(
+    Automation { name: "Porch", config: `{"use_blueprint": {"path": "motion.yaml"}}` },
+    routine("Porch", when("guest on"), [call("gone")]),
+    routine("Porch", when("guest on"), [wait_for_ever, turn("lamp off")]),
+    routine("Porch", when("guest on"), [`{"action": "light.turn_off", "entity_id": "{{ x }}"}`]),
+    routine("Porch", dimming, [turn("fan on")]),
+  )
+  in_flat(() => {
+    full = furnish([hall(), porch], [])
+    expect ask_about("Lamp") == unsure_of("Lamp", full)
+  })
+}

@@ -5,7 +5,7 @@ import ./advice { Adviser }
 import ./brightness
 import ./devices { Listing, Service }
 import ./history { History, Sighting }
-import ./home { Home, is_used }
+import ./home { Home, is_used, mentions }
 import ./problems { Finding, Problem, Search }
 import ./rules { DeviceId, Rule, RuleId }
 import ./scope { Scope }
@@ -38,7 +38,8 @@ pub fn Report.text(self, verdict: Verdict) -> Text {
       and has_no_blind_spot(self)
   }
 
-  caveats = verdict.doubtful.map(problem => @doubt(problem)) + @caveats()
+  doubtful = verdict.doubtful.filter(problem => @covers_any(problem.rule_ids))
+  caveats = doubtful.map(problem => @doubt(problem)) + @caveats()
   told = @scope.told(verdict.reported)
   inventory = "{@inventory()}\n"
   headline = summary(told.map(entry => entry.problem), @for_whom(), is_complete: caveats.is_empty())
@@ -83,7 +84,7 @@ fn Report.inventory(self) -> Text {
 
 // What the summary adds if it's for one device.
 fn Report.for_whom(self) -> Text {
-  if @scope is :one_device(id) { " for {wording.device(@home, id)}" } else { "" }
+  if @scope is :one_device(focus) { " for {wording.device(@home, focus.device)}" } else { "" }
 }
 
 fn all_clear(for_whom: Str) -> Text { "Found no loops or conflicts{for_whom}." }
@@ -237,11 +238,17 @@ fn Report.some_devices(self, ids: Set<DeviceId>) -> Text {
   wording.some_of(ids.map(id => wording.device(@home, id)))
 }
 
+// Whether a line that names these rules belongs in the report.
+fn Report.covers_any(self, rule_ids: [RuleId]) -> Bool {
+  @scope is :whole_home or rule_ids.any(id => @scope.has_rule(@home.rules[id]))
+}
+
 // Everything else that could be hiding a problem.
 fn Report.caveats(self) -> List<Text> {
   claim if result.is_empty() { has_no_blind_spot(self) }
 
-  var lines = @search.tangles.map(tangle => {
+  tangles = @search.tangles.filter(tangle => @covers_any(tangle.rule_ids))
+  var lines = tangles.map(tangle => {
     steps = tangle.max_steps.with_noun("step", "steps")
     names = wording.some_of(tangle.rule_ids.map(id => wording.rule(@home.rules[id])))
     "The rules are too tangled to follow chains of more than {steps} through {names}."
@@ -249,11 +256,10 @@ fn Report.caveats(self) -> List<Text> {
 
   for done, rule in @home.rules {
     invariant if lines.is_empty() {
-      @search.tangles.is_empty()
-        and every earlier in @home.rules[..done] { earlier.gaps.is_empty() }
+      tangles.is_empty() and every earlier in @home.rules[..done] { hides_nothing(earlier, @scope) }
     }
 
-    if rule.gaps.is_empty() { continue }
+    if rule.gaps.is_empty() or not @scope.has_gaps_of(rule) { continue }
     parts = Set.of(rule.gaps.map(gap => wording.gap(gap))).keys()
     lines.push("In {wording.rule(rule)}: {listed(parts)}.")
   }
@@ -269,10 +275,12 @@ fn Report.unrecorded_chases(self) -> List<Text> {
   var lines = List<Text>(), named = Set<DeviceId>()
   for done, problem in @search.chases {
     invariant if lines.is_empty() {
-      named.is_empty()
-        and every earlier in @search.chases[..done] { is_recorded(earlier, @history) }
+      named.is_empty() and every earlier in @search.chases[..done] {
+        if scope.is_in(@scope, earlier) { is_recorded(earlier, @history) }
+      }
     }
 
+    if not @scope.has_problem(problem) { continue }
     devices = problem.devices()
     unrecorded = devices.keys().filter(id => not @history.covers(id))
     if unrecorded.all(id => named.has(id)) { continue }
@@ -289,25 +297,30 @@ fn Report.unrecorded_chases(self) -> List<Text> {
 }
 
 fn Report.carryovers(self) -> List<Text> {
-  claim if result.is_empty() { @search.carryovers.is_empty() }
+  claim if result.is_empty() { carries_no_clash(self) }
 
-  @search.carryovers.map((rule_ids, contested) => {
+  @search.carryovers.filter_map((rule_ids, contested) => {
+    if not @covers_any(rule_ids) { return none }
     "{@subject(rule_ids)} may clash over {@some_devices(contested)} when a delay runs from one "
       + "rule's time window into another's, though the windows don't overlap."
   })
 }
 
 fn Report.brightness_fights(self) -> List<Text> {
-  brightness.fights(@home.rules).map((rule_ids, contested) => {
+  brightness.fights(@home.rules).filter_map((rule_ids, contested) => {
+    if not @covers_any(rule_ids) { return none }
     "{@subject(rule_ids)} may fight over how bright to make {@some_devices(contested)}, but "
       + "brightness isn't followed."
   })
 }
 
 fn Report.assumed_zone(self) -> List<Text> {
-  claim if result.is_empty() { guesses_no_zone(@home) }
+  claim if result.is_empty() { guesses_no_zone(@home, @scope) }
 
-  is_needed = @home.rules.any(rule => rule.service is :openhab and rule.uses_the_clock())
+  is_needed = @home.rules.any(rule => {
+    rule.service is :openhab and rule.uses_the_clock() and @scope.depends_on(rule)
+  })
+
   if not (@home.is_openhab_zone_assumed and is_needed) { return [] }
   name = @home.zone.name() else panic("Home Assistant's zone was found by its name")
   ["openHAB gave no known time zone, so {name} was assumed for its rules, as in Home Assistant."]
@@ -316,9 +329,10 @@ fn Report.assumed_zone(self) -> List<Text> {
 // A service that's down fails for every device, so each service gets one line, with its first
 // reason.
 fn Report.unread_histories(self) -> List<Text> {
-  claim if result.is_empty() { @history_failures.is_empty() }
+  claim if result.is_empty() { misses_no_history(self) }
 
-  @history_failures.group_by(failure => failure.service).map((service, failures) => {
+  @history_failures.group_by(failure => failure.service).filter_map((service, failures) => {
+    if not failures.any(failure => @scope.needs_history_of(failure.device)) { return none }
     names = @some_devices(Set.of(failures.map(failure => failure.device)))
     reason = printf.replace_control_chars(failures[0].reason)
     "For {names}, {service.title}'s history couldn't be read: {reason}"
@@ -327,7 +341,7 @@ fn Report.unread_histories(self) -> List<Text> {
 
 // A device with no identifier could be any unlinked one that the other service's rules use.
 fn Report.unidentified(self) -> List<Text> {
-  claim if result.is_empty() { are_identified(@home) }
+  claim if result.is_empty() { are_identified(@home, @scope) }
 
   used = @home.devices_in_rules()
   var lines = List<Text>()
@@ -336,19 +350,20 @@ fn Report.unidentified(self) -> List<Text> {
       every earlier in Service.all[..done] {
         every id in 0..@home.devices.size {
           if unlinked_listing(@home, id, earlier) is some(listing) {
-            not listing.identifiers.is_empty()
+            not listing.identifiers.is_empty() or not @could_be_near(id, earlier)
           }
         }
       }
     }
 
-    unlinked = used.filter_map(id => {
-      if @home.devices[id] is :single(owner, listing) and owner == service { listing } else { none }
+    unlinked = used.filter(id => @home.devices[id] is :single(owner, _) and owner == service)
+    if unlinked.is_empty() { return [] }
+    unmatched = unlinked.filter(id => {
+      @home.devices[id] is :single(_, listing) and listing.identifiers.is_empty()
     })
 
-    if unlinked.is_empty() { return [] }
-    names = unlinked.filter(each => each.identifiers.is_empty()).map(each => quoted(each.name))
-    if names.is_empty() { continue }
+    if not unmatched.any(id => @could_be_near(id, service)) { continue }
+    names = unmatched.map(id => wording.device(@home, id))
     (have, they) = if names.size == 1 { ("has", "it") } else { ("have", "they") }
     lack = "{wording.some_of(names)} {have} no identifier"
     lines.push("In {service.title}, {lack}, so {they} couldn't be matched.")
@@ -357,25 +372,35 @@ fn Report.unidentified(self) -> List<Text> {
   lines
 }
 
+// An unlinked device is nearby itself, or the other service has a nearby one that it could be.
+fn Report.could_be_near(self, id: DeviceId, service: Service) -> Bool {
+  :one_device(focus) = @scope else return true
+  @scope.is_near(id) or (focus.nearby.keys() + [focus.device]).any(near => {
+    @home.devices[near] is :single(owner, _) and owner != service
+  })
+}
+
 // Devices that might be one, which only matters if both services' rules use them.
 fn Report.doubtful_pairs(self) -> List<Text> {
-  claim if result.is_empty() { are_told_apart(@home) }
+  claim if result.is_empty() { are_told_apart(@home, @scope) }
 
   used = @home.devices_in_rules()
   var lines = List<Text>(), incomparable = List<(DeviceId, DeviceId)>()
   for done, first in used {
-    invariant if lines.is_empty() and incomparable.is_empty() {
+    invariant if lines.is_empty()
+        and not incomparable.any(pair => @is_either_near(pair.0, pair.1)) {
       every one in used[..done] {
-        every other in used { not could_be_one(@home, one, other) }
+        every other in used { not could_be_one(@home, @scope, one, other) }
       }
     }
 
     :single(:home_assistant, ours) = @home.devices[first] else continue
     for tried, second in used {
-      invariant if lines.is_empty() and incomparable.is_empty() {
+      invariant if lines.is_empty()
+          and not incomparable.any(pair => @is_either_near(pair.0, pair.1)) {
         (every one in used[..done] {
-          every other in used { not could_be_one(@home, one, other) }
-        }) and every other in used[..tried] { not could_be_one(@home, first, other) }
+          every other in used { not could_be_one(@home, @scope, one, other) }
+        }) and every other in used[..tried] { not could_be_one(@home, @scope, first, other) }
       }
 
       :single(:openhab, theirs) = @home.devices[second] else continue
@@ -392,13 +417,21 @@ fn Report.doubtful_pairs(self) -> List<Text> {
         :incomparable | :distinct => continue
       }
 
+      if not @is_either_near(first, second) { continue }
       pair = "{quoted(ours.name)} in Home Assistant and {quoted(theirs.name)} in openHAB"
       lines.push("{pair} were treated as different devices, since {reason}.")
     }
   }
 
-  if not incomparable.is_empty() { lines.push(@lack_of_comparison(incomparable)) }
+  if incomparable.any(pair => @is_either_near(pair.0, pair.1)) {
+    lines.push(@lack_of_comparison(incomparable))
+  }
+
   lines
+}
+
+fn Report.is_either_near(self, one: DeviceId, other: DeviceId) -> Bool {
+  @scope.is_near(one) or @scope.is_near(other)
 }
 
 // There may be very many such pairs, so they share a line.
@@ -413,22 +446,63 @@ fn Report.lack_of_comparison(self, pairs: [(DeviceId, DeviceId)]) -> Text {
 
 // Every chain was followed and none clashed, all of every rule and history was read, no time rests
 // on a guess, and the devices that the rules use are linked or have identifiers that tell them
-// apart.
+// apart. For one device, that's said of what bears on it.
 spec fn has_no_blind_spot(report: Report) -> Bool {
-  report.search.tangles.is_empty()
-    and report.search.carryovers.is_empty()
-    and report.history_failures.is_empty()
+  (every tangle in report.search.tangles { are_left_out(tangle.rule_ids, report) })
+    and carries_no_clash(report)
+    and misses_no_history(report)
     and records_every_chase(report)
-    and (every rule in report.home.rules { rule.gaps.is_empty() })
-    and guesses_no_zone(report.home)
-    and are_identified(report.home)
-    and are_told_apart(report.home)
+    and (every rule in report.home.rules { hides_nothing(rule, report.scope) })
+    and guesses_no_zone(report.home, report.scope)
+    and are_identified(report.home, report.scope)
+    and are_told_apart(report.home, report.scope)
+}
+
+// The report is on one device, and none of these rules uses it.
+spec fn are_left_out(rule_ids: [RuleId], report: Report) -> Bool {
+  report.scope is :one_device(focus) and every id in rule_ids {
+    if report.home.rules.get(id) is some(rule) { not mentions(rule, focus.device) }
+  }
+}
+
+spec fn carries_no_clash(report: Report) -> Bool {
+  opaque
+
+  every rule_ids, _ in report.search.carryovers { are_left_out(rule_ids, report) }
+}
+
+spec fn misses_no_history(report: Report) -> Bool {
+  opaque
+
+  every failure in report.history_failures {
+    report.scope is :one_device(focus)
+      and failure.device != focus.device
+      and not focus.witnesses.has(failure.device)
+  }
+}
+
+// All of it was read. Or else it doesn't use the one device, and each of its unread triggers and
+// actions is known to be about other devices.
+spec fn hides_nothing(rule: Rule, within: Scope) -> Bool {
+  opaque
+
+  every gap in rule.gaps {
+    within is :one_device(focus)
+      and not mentions(rule, focus.device)
+      and if gap.devices is some(named) {
+        not named.has(focus.device)
+      } else {
+        gap.part is :condition
+      }
+  }
 }
 
 spec fn records_every_chase(report: Report) -> Bool {
   opaque
 
-  every problem in report.search.chases { is_recorded(problem, report.history) }
+  every problem in report.search.chases {
+    if scope.is_in(report.scope, problem) { is_recorded(problem, report.history) }
+  }
 }
 
 spec fn is_recorded(problem: Problem, recent: History) -> Bool {
@@ -440,15 +514,23 @@ spec fn is_recorded(problem: Problem, recent: History) -> Bool {
 }
 
 // openHAB gave its zone, or else its rules are the same at every time of the week.
-spec fn guesses_no_zone(home: Home) -> Bool {
+spec fn guesses_no_zone(home: Home, within: Scope) -> Bool {
   opaque
 
   every rule in home.rules {
-    if home.is_openhab_zone_assumed and rule.service is :openhab {
+    if home.is_openhab_zone_assumed and rule.service is :openhab and uses(rule, within) {
       (every second: WeekSecond { rule.window.has(second) })
         and every trigger in rule.triggers { trigger.cause is :change(_) }
     }
   }
+}
+
+spec fn uses(rule: Rule, within: Scope) -> Bool {
+  if within is :one_device(focus) { mentions(rule, focus.device) }
+}
+
+spec fn is_nearby(id: Int, within: Scope) -> Bool {
+  if within is :one_device(focus) { id == focus.device or focus.nearby.has(id) }
 }
 
 // The listing of a device that rules use, if only that service has it.
@@ -462,31 +544,33 @@ spec fn unlinked_listing(home: Home, id: Int, service: Service) -> Listing? {
   }
 }
 
-spec fn are_identified(home: Home) -> Bool {
+spec fn are_identified(home: Home, within: Scope) -> Bool {
   opaque
 
   every first in 0..home.devices.size {
     every second in 0..home.devices.size {
       if unlinked_listing(home, first, :home_assistant) is some(ours)
-          and unlinked_listing(home, second, :openhab) is some(theirs) {
+          and unlinked_listing(home, second, :openhab) is some(theirs)
+          and (is_nearby(first, within) or is_nearby(second, within)) {
         not ours.identifiers.is_empty() and not theirs.identifiers.is_empty()
       }
     }
   }
 }
 
-spec fn are_told_apart(home: Home) -> Bool {
+spec fn are_told_apart(home: Home, within: Scope) -> Bool {
   opaque
 
   every first in 0..home.devices.size {
-    every second in 0..home.devices.size { not could_be_one(home, first, second) }
+    every second in 0..home.devices.size { not could_be_one(home, within, first, second) }
   }
 }
 
-spec fn could_be_one(home: Home, first: Int, second: Int) -> Bool {
+spec fn could_be_one(home: Home, within: Scope, first: Int, second: Int) -> Bool {
   unlinked_listing(home, first, :home_assistant) is some(ours)
     and unlinked_listing(home, second, :openhab) is some(theirs)
     and not ours.identifiers.is_empty()
     and not theirs.identifiers.is_empty()
     and not devices.are_distinct(ours, theirs)
+    and (is_nearby(first, within) or is_nearby(second, within))
 }

@@ -359,7 +359,7 @@ test "once the rule that a report suggests is disabled, that chain is gone" (see
 // ## One device
 
 fn Report.printed_for(self, device: DeviceId) -> Text {
-  Report { ..copy self, scope: :one_device(device) }.printed()
+  Report { ..copy self, scope: scope.around(device, @home.rules, @search) }.printed()
 }
 
 // Each problem's paragraph, without its number.
@@ -389,6 +389,136 @@ test "a device's report has just the full report's paragraphs that tell of it" (
     all = problems_in(report.printed())
     for device, name in ["Lamp", "Door", "Fan"] {
       expect problems_in(report.printed_for(device)) == all.filter(each => is_told_of(each, name))
+    }
+  }
+}
+
+fn caveats_in(text: Str) -> List<Text> {
+  (text.cut_text("What couldn't be checked:\n").1 else "").lines().map(line => copy line)
+}
+
+// The letters of the devices whose reports keep the full report's line that has these words.
+fn Report.keepers_of(self, words: Str) -> Text {
+  [line] = caveats_in(@printed()).filter(each => each.contains(words)) else panic("one such line")
+  var letters = ""
+  for id in 0..@home.devices.size {
+    if caveats_in(@printed_for(id)).has(line) { letters.push(u8('a' + id)) }
+  }
+
+  letters
+}
+
+test "a line that names rules is kept for the devices that they use" {
+  doubtful = report_on(["b+ if 9..17 -> a+", "b+ if sun e+ -> a-", "a+ -> c+"])
+  expect doubtful.keepers_of("if their times overlap") == "abe"
+
+  carried = report_on(["b+ if 6..22 -> 600s a+", "a+ if 22..6 -> a-", "b+ -> c+"])
+  expect carried.keepers_of("when a delay runs") == "ab"
+
+  var report = report_on(["a~ -> a+", "b+ -> a+", "c+ -> e+"])
+  report.home.rules[0].orders[0].brightness = 30
+  report.home.rules[1].orders[0].brightness = 80
+  report.search.tangles.push(problems.Tangle { rule_ids: [2], max_steps: 2 })
+  expect report.keepers_of("how bright") == "ab" and report.keepers_of("too tangled") == "ce"
+}
+
+test "an unread part is kept for the devices that its rule uses, or whose problems it could hide" {
+  (part, named, keepers) = each<(rules.Part, List<DeviceId>?, Str)>(
+    (:condition, [], "bc"),
+    (:condition, [3], "bcd"),
+    (:trigger, [], "abce"),
+    (:trigger, [3], "abcde"),
+    (:action, [3], "abcde"),
+    (:action, none, "abcdef"),
+    (:trigger, none, "abcdef"),
+    (:definition, none, "abcdef"),
+  )
+
+  // The first rule leads to a, and so does e. Nothing leads from it to f, or from f to it.
+  var report = report_on(["b+ -> c+", "c+ -> a+", "e+ -> a+", "b- -> f+"])
+  report.home.rules[0].gaps.push(Gap { part, what: "x", devices: named })
+  expect report.keepers_of(`"x"`) == keepers
+}
+
+test "an assumed time zone is kept for the devices that depend on a rule with times" {
+  var report = report_on(["c+ -> a+", "b+ if 9..17 -> c+", "b+ -> e+"])
+  report.home.is_openhab_zone_assumed = true
+  expect report.keepers_of("was assumed") == "abc"
+}
+
+test "a history that failed is kept for its device, and for those whose problems need it" {
+  var report = report_on(["b+ if e+ -> a+", "b+ -> a-", "e+ -> c+"])
+  report.history_failures.push(HistoryFailure { service: :openhab, device: 4, reason: "down" })
+  expect report.keepers_of("history couldn't be read") == "abe"
+}
+
+test "a chase that can't be ruled out has a line for each of its devices" {
+  mirrored: [Str] = ["a+ -> b+", "b+ -> a+", "a- -> b-", "b- -> a-"]
+  var report = report_on(mirrored + ["a+ -> c+", "c+ -> a+", "a- -> c-", "c- -> a-", "a+ -> e+"])
+  for device in [1, 2] { report.history.record(device, flips(0)) }
+  expect report.keepers_of("A chase couldn't") == "ac"
+  expect report.printed_for(1).contains(`since rules make "Lamp" and "Door" copy each other`)
+}
+
+test "a device that couldn't be matched is kept for those that it could be, or could affect" {
+  report = report_on(["c+ -> c-", "d- -> d+"])
+  expect report.keepers_of("they only share a name") == "cd"
+  expect report.keepers_of(`In Home Assistant, "Fan" has no identifier`) == "cdf"
+  expect report_on(["c+ -> a+", "d- -> d+"]).keepers_of("they only share a name") == "acd"
+
+  var unlike = report_on(["e+ -> a+", "f+ -> f-"])
+  unlike.home.devices[5] = :single(:openhab, listing("Relay 1", [:serial("acme", "B2")]))
+  expect unlike.keepers_of("couldn't be compared") == "aef"
+}
+
+fn Report.calls_fine(self, device: DeviceId) -> Bool {
+  @printed_for(device).contains("no loops or conflicts for {wording.device(@home, device)}.")
+}
+
+// Unlike the shorthand's own homes, these are sparse enough for some rules not to matter.
+fn draw_relays(edit rng: random.Rng) -> List<Rule> {
+  lines = List.filled_by(3 + rng.below(5), _ => {
+    [cause, need, order] = List.filled_by(3, _ => {
+      "{Char(u8('a' + rng.below(6)))}{["+", "-"][rng.below(2)]}"
+    }) else panic("three words")
+
+    if rng.below(5) == 0 { "{cause} if {need} -> {order}" } else { "{cause} -> {order}" }
+  })
+
+  shorthand.parse(lines.map(line => line[..]))
+}
+
+test "no unread trigger or action turns a device with a problem into one that's called fine" (
+  seed: u64,
+) {
+  var rng = random.new(seed), whole = report_on([])
+  whole.home.devices = List.filled_by(6, at => {
+    both = listing("{at}", [:address("{at}")])
+    Device.linked(both, both)
+  })
+
+  for _ in 0..10 {
+    whole.home.rules = draw_relays(edit rng)
+    whole.search = problems.search(whole.home.rules)
+
+    var partial = copy whole
+    for edit rule in partial.home.rules {
+      match rng.below(8) {
+        0 => {
+          rule.gaps.push(Gap { part: :trigger, what: "x", devices: home.watched_by(rule) })
+          rule.triggers.clear()
+        }
+        1 => {
+          rule.gaps.push(Gap { part: :action, what: "x", devices: home.switched_by(rule) })
+          rule.orders.clear()
+        }
+        else => {}
+      }
+    }
+
+    partial.search = problems.search(partial.home.rules)
+    for device in 0..6 {
+      if partial.calls_fine(device) { expect problems_in(whole.printed_for(device)).is_empty() }
     }
   }
 }

@@ -1,9 +1,25 @@
 // Decides what belongs in a report on the whole home, or on one device.
-import ./problems { Problem }
-import ./rules { DeviceId, Step }
+import ./home
+import ./problems { Problem, Search }
+import ./rules { DeviceId, Part, Rule }
 import ./verdict { Entry }
 
-pub type Scope = whole_home | one_device(DeviceId)
+pub type Scope = whole_home | one_device(Focus)
+
+// `nearby` has the devices that could be in a problem with this one, and `witnesses` those whose
+// histories decide its problems and chases.
+pub data Focus { device: DeviceId, nearby: Set<DeviceId>, witnesses: Set<DeviceId> }
+
+pub fn around(device: DeviceId, home_rules: [Rule], search: Search) -> Scope {
+  claim result is :one_device(focus) and focus.device == device
+
+  own = (search.problems + search.chases).filter(problem => involves(problem, device))
+  findings = own.flat_map(problem => problem.findings)
+  witnesses = Set.of(findings.flat_map(finding => finding.devices() + finding.tested_devices()))
+  :one_device(Focus { device, nearby: nearby(device, home_rules), witnesses })
+}
+
+// ## Problems
 
 // Returns the entries that are told, in the same order.
 pub fn Scope.told(self, entries: [Entry]) -> List<Entry> {
@@ -15,25 +31,99 @@ pub fn Scope.told(self, entries: [Entry]) -> List<Entry> {
 pub fn Scope.has_problem(self, problem: Problem) -> Bool {
   claim result == is_in(self, problem)
 
-  :one_device(device) = self else return true
-  problem.findings.any(finding => finding.steps().any(step => involves(step, device)))
+  :one_device(focus) = self else return true
+  involves(problem, focus.device)
 }
 
-fn involves(step: Step, device: DeviceId) -> Bool {
-  step.effect.device == device
-    or (step.trigger.cause is :change(change) and change.device == device)
+fn involves(problem: Problem, device: DeviceId) -> Bool {
+  problem.findings.any(finding => finding.steps().any(step => {
+    step.effect.device == device
+      or (step.trigger.cause is :change(change) and change.device == device)
+  }))
 }
 
 // In some form of the problem, the device's change sets off a step, or a step switches it.
 pub spec fn is_in(scope: Scope, problem: Problem) -> Bool {
   opaque
 
-  if scope is :one_device(device) {
+  if scope is :one_device(focus) {
     any finding in problem.findings {
       any step in finding.steps() {
-        (step.trigger.cause is :change(change) and change.device == device)
-          or step.order().device == device
+        (step.trigger.cause is :change(change) and change.device == focus.device)
+          or step.order().device == focus.device
       }
     }
   }
+}
+
+// ## What couldn't be checked
+
+// Whether the rule uses the device, even in a part that couldn't be read.
+pub fn Scope.has_rule(self, rule: Rule) -> Bool {
+  :one_device(focus) = self else return true
+  home.devices_in(rule).has(focus.device)
+    or rule.gaps.any(gap => gap.devices is some(named) and named.has(focus.device))
+}
+
+// Whether the rule uses the device, or could be in a problem with it all the same.
+pub fn Scope.depends_on(self, rule: Rule) -> Bool {
+  @has_rule(rule) or may_switch(rule).any(id => @is_near(id))
+}
+
+// An unread condition is taken to go either way, but any other unread part could hide a problem.
+pub fn Scope.has_gaps_of(self, rule: Rule) -> Bool {
+  hiding = rule.gaps.filter(gap => gap.part is not :condition)
+  if hiding.is_empty() { return @has_rule(rule) }
+  hiding.any(gap => gap.devices is none) or @depends_on(rule)
+}
+
+pub fn Scope.is_near(self, id: DeviceId) -> Bool {
+  :one_device(focus) = self else return true
+  id == focus.device or focus.nearby.has(id)
+}
+
+pub fn Scope.needs_history_of(self, id: DeviceId) -> Bool {
+  :one_device(focus) = self else return true
+  id == focus.device or focus.witnesses.has(id)
+}
+
+// A device's change may lead to one side of a conflict, and anything else to the other. So these
+// are the devices that it leads to, and then all that those depend on.
+fn nearby(device: DeviceId, home_rules: [Rule]) -> Set<DeviceId> {
+  onward = home_rules.map(rule => Hop { from: may_watch(rule), to: may_switch(rule) })
+  back = home_rules.map(rule => {
+    Hop { from: may_switch(rule), to: may_watch(rule) + home.tested_by(rule) }
+  })
+
+  reached(reached(Set.of([device]), onward), back)
+}
+
+fn may_watch(rule: Rule) -> List<DeviceId> { home.watched_by(rule) + named_in(rule, :trigger) }
+
+fn may_switch(rule: Rule) -> List<DeviceId> { home.switched_by(rule) + named_in(rule, :action) }
+
+fn named_in(rule: Rule, part: Part) -> List<DeviceId> {
+  rule.gaps.filter(gap => gap.part == part).flat_map(gap => gap.devices else [])
+}
+
+// Any one of `from` leads to all of `to`.
+data Hop { from: List<DeviceId>, to: List<DeviceId> }
+
+fn reached(take found: Set<DeviceId>, hops: [Hop]) -> Set<DeviceId> {
+  var leaving = Map<DeviceId, List<Size>>()
+  for at, hop in hops {
+    for id in hop.from { leaving.get_or_insert(id, []).push(at) }
+  }
+
+  var pending = found.keys(), taken = Set<Size>()
+  while pending.pop() is some(id) {
+    for at in leaving.get(id) else continue {
+      if not taken.add(at) { continue }
+      for next in hops[at].to {
+        if found.add(next) { pending.push(next) }
+      }
+    }
+  }
+
+  found
 }

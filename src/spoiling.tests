@@ -1,5 +1,6 @@
 // Spoils a rule's JSON one value at a time, to try the readers on what they can't understand.
 import json { Node }
+import ./home
 import ./rules { DeviceId, Rule }
 
 // A template, and a shape that neither service has.
@@ -41,10 +42,4 @@ pub fn hides_a_device(read: Rule, whole: Rule) -> Bool {
   })
 }
 
-fn handled_by(rule: Rule) -> List<DeviceId> {
-  watched = rule.triggers.filter_map(trigger => {
-    if trigger.cause is :change(change) { change.device } else { none }
-  })
-
-  watched + rule.orders.map(order => order.device)
-}
+fn handled_by(rule: Rule) -> List<DeviceId> { home.watched_by(rule) + home.switched_by(rule) }
