@@ -24,6 +24,7 @@ class Home:
         self.scripts = {}
         self.rules = []
         self.flips = {}  # by entity
+        self.lamp_name = "Lamp {}"
 
     def automation(self, name, watched, state, target, order):
         self.automations.append({
@@ -55,7 +56,7 @@ class Home:
         })
 
     def states(self):
-        lamps = [entity(f"light.lamp{n}", friendly_name=f"Lamp {n}") for n in self.lamps]
+        lamps = [entity(f"light.lamp{n}", friendly_name=self.lamp_name.format(n)) for n in self.lamps]
         group = entity("light.all", friendly_name="All", entity_id=[f"light.lamp{n}" for n in self.grouped])
         automations = [entity(f"automation.a{n}", friendly_name=each["alias"], id=str(n))
                        for n, each in enumerate(self.automations)]
@@ -130,18 +131,19 @@ server = http.server.ThreadingHTTPServer(("127.0.0.1", int(os.environ["PORT"])),
 threading.Thread(target=server.serve_forever, daemon=True).start()
 
 
-def check(title, home, exit_code, *expected, seconds=None):
+def check(title, home, exit_code, *expected, seconds=None, device=None):
     server.home = home
     url = f"http://127.0.0.1:{server.server_port}"
     settings = {"HOME_ASSISTANT_URL": url, "HOME_ASSISTANT_TOKEN": "placeholder",
                 "OPENHAB_URL": url, "OPENHAB_TOKEN": "placeholder"}
     started = time.monotonic()
-    run = subprocess.run([os.environ["PROGRAM"]], env={**os.environ, **settings}, capture_output=True, text=True)
-    print(f"== {title}, in {time.monotonic() - started:.1f} s\n{run.stdout[:1500]}{run.stderr}")
+    command = [os.environ["PROGRAM"]] + (["--device", device] if device else [])
+    run = subprocess.run(command, env={**os.environ, **settings}, capture_output=True, text=True)
+    print(f"== {title}, in {time.monotonic() - started:.1f} s\n{run.stdout[:1500]}{run.stderr[:1500]}")
     assert seconds is None or time.monotonic() - started < seconds
     assert run.returncode == exit_code, run.returncode
     for text in expected:
-        assert text in run.stdout, text
+        assert text in (run.stderr if exit_code == 2 else run.stdout), text
     return run.stdout
 
 
@@ -162,6 +164,9 @@ home.automation("Save energy", "lamp0", "on", "lamp0", "off")
 home.rule("Keep lit", "lamp0", "off", "lamp0", "on")
 home.flips["light.lamp0"] = 400_000
 check("a large home", home, 1, "They share 2,000 devices.", "Found 1 loop and 0 conflicts.", "1. Observed loop")
+check("its flickering lamp", home, 1, 'Found 1 loop and 0 conflicts for "Lamp 0".', "1. Observed loop", device="Bulb 0")
+check("a lamp that a thousand others follow", home, 0,
+      'Found no loops or conflicts for "Lamp 1".\n1 other problem', device="lamp1")
 
 # Now the rule that turns it on can't loop without the one that switches it back.
 home.rules.pop()
@@ -183,6 +188,7 @@ for n in range(5):
     home.automation(f"Save more {n}", "all", "on", "all", "off")
     home.rule(f"Keep brighter {n}", "all", "off", "all", "on")
 check("a tangled home", home, 1, "too tangled")
+check("a lamp in a tangled home", home, 1, ' for "Lamp 39".', "too tangled", device="Lamp 39")
 
 for lights in [80, 150]:
     home = Home(lights + 1, ungrouped=1)
@@ -265,3 +271,7 @@ for n in range(2, 1002):
     home.scripts[f"s{n}"] = [{"action": "script.shared"}, branch([1], [turn(n + 1, "on")], [turn(n + 1, "off")])]
     home.routine(f"Follow {n}", f"lamp{n}", "on", [{"action": "script.turn_on", "entity_id": f"script.s{n}"}])
 check("a large home of scripts", home, 0, "Found no loops or conflicts.\n")
+
+home = Home(2000)
+home.lamp_name = "Lamp"
+check("a name that 2,000 lamps have", home, 2, *(f'"light.lamp{n}"' for n in home.lamps), device="Lamp")
