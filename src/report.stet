@@ -35,6 +35,7 @@ pub fn Report.text(self, verdict: Verdict) -> Text {
   claim if result.starts_with("{@inventory()}\n{all_clear(@for_whom())}") {
     (if @scope is :whole_home { @search.problems.is_empty() })
       and (every entry in verdict.reported { not scope.is_in(@scope, entry.problem) })
+      and (every problem in verdict.doubtful { are_left_out(problem.rule_ids, self) })
       and has_no_blind_spot(self)
   }
 
@@ -350,7 +351,7 @@ fn Report.unidentified(self) -> List<Text> {
       every earlier in Service.all[..done] {
         every id in 0..@home.devices.size {
           if unlinked_listing(@home, id, earlier) is some(listing) {
-            not listing.identifiers.is_empty() or not @could_be_near(id, earlier)
+            not listing.identifiers.is_empty() or not may_be_nearby(@home, @scope, id, earlier)
           }
         }
       }
@@ -374,6 +375,8 @@ fn Report.unidentified(self) -> List<Text> {
 
 // An unlinked device is nearby itself, or the other service has a nearby one that it could be.
 fn Report.could_be_near(self, id: DeviceId, service: Service) -> Bool {
+  claim if may_be_nearby(@home, @scope, id, service) { result }
+
   :one_device(focus) = @scope else return true
   @scope.is_near(id) or (focus.nearby.keys() + [focus.device]).any(near => {
     @home.devices[near] is :single(owner, _) and owner != service
@@ -531,6 +534,12 @@ spec fn uses(rule: Rule, within: Scope) -> Bool {
 
 spec fn is_nearby(id: Int, within: Scope) -> Bool {
   if within is :one_device(focus) { id == focus.device or focus.nearby.has(id) }
+}
+
+spec fn may_be_nearby(home: Home, within: Scope, id: Int, service: Service) -> Bool {
+  is_nearby(id, within) or any other in 0..home.devices.size {
+    is_nearby(other, within) and home.devices[other] is :single(owner, _) and owner != service
+  }
 }
 
 // The listing of a device that rules use, if only that service has it.
