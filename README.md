@@ -37,11 +37,30 @@ each other round them.
 The exit code is 0 if no problems were found, 1 if some were, 2 for a bad option or setting, and 3 if
 there's no report because a service couldn't be read or the output was lost.
 
+### Asking about one device
+    out/flicker --device "Lamp 1"
+
+This takes an on/off device's exact name or id in either service, and an id wins over a name. If that
+fits no device, or several, there's no report and the exit code is 2. The message lists the ids of
+those that fit.
+
+A problem is told if the device's change sets off one of its steps, or a step switches it. A condition
+doesn't count. Each is printed as in the full report, apart from its number, and only those that are
+told count for the exit code:
+
+    Found 1 loop and 0 conflicts for "Lamp 1".
+    2 other problems don't involve it.
+
+"What couldn't be checked" keeps the lines about the device and the rules that use it, and those that
+could be hiding one of its problems. So a blueprint, which might switch anything, is listed for every
+device. NOTES.md says just which lines stay.
+
 ## What it understands
 It follows devices that are on or off: lights, switches, fans and two-state sensors.
 - **Triggers:** a device or a group changing, perhaps for some time, and a time of day.
 - **Conditions:** a device being on or off, hours of the day and days of the week. Hours and days may
-  be joined by `and`, `or` and `not`. In Home Assistant, also which trigger fired.
+  be joined by `and`, `or` and `not`. In Home Assistant, also which trigger fired, except
+  inside a script.
 - **Actions:** turning on, turning off and toggling devices, groups and areas, scenes, and delays.
 - **Branches and scripts,** in Home Assistant: `if`, `choose`, `sequence`, `stop`, a condition as a
   step, and scripts that are called by name or by `script.turn_on`, nested in any way.
@@ -108,6 +127,8 @@ is known to miss some intricate loops, which NOTES.md describes.
 | A device's change is only recorded if one of its samples has that state, and one that's no later has the opposite. | Fetching and keeping the right device's samples, and ignoring repeats and returns from being unavailable. |
 | **Suggestions.** Each problem's paragraph has a sentence for every step, and suggests a rule whose order is a link of its chain, and not just a helper. | The sentences' wording, putting the paragraphs into the report, the choice among the links, and that a new search without that rule no longer finds the chain. |
 | **All-clear.** The summary is the plain "Found no loops or conflicts." only if the search found none and wasn't cut short, no rule has a part that's marked as unread, and no history failed. The search found no clash that's carried between windows, and every device of a chase that it found has a history. If openHAB's zone is marked as assumed, none of its rules has a window or a time of day. If both services' rules use unlinked devices, each of those has an address or a serial number that differs from the same sort of identifier on each of the other service's. | That whatever can't be read is marked, which is tried by spoiling each value of some sample rules. Also the warnings about brightness and shared names, that a tangle costs no other rules their search, ignoring an identifier's case and punctuation, and the exit code. |
+| **One device.** A word fits just the devices that have it as an id, or if none does, as a name. The problems that are chosen to be told are just those of the full report in which the device's change sets off a step or a step switches it. | That each is printed as in the full report, the counts and the exit code, and that all of a device's names give one report. |
+| A device gets the plain all-clear only if no such problem was reported. No rule that watches, tests or switches it is in a tangle, a doubtful conflict or a carried clash, has a part that's marked as unread, or has times that rest on an assumed zone. No other rule has an unread part that's marked as naming it, or one that's marked as possibly about any device, apart from a condition. Its own history didn't fail, and every device of its chases has one. If it's unlinked and rules use it, its identifiers tell it apart from the other service's unlinked devices that rules use. | Marking which devices an unread part is about, keeping the lines about nearby devices and their histories, and dropping the rest. |
 | No report is printed unless the calls that read the two services both succeeded, and no call to fetch scripts failed. | That they fail when one of their requests does. |
 | **Access.** Every request is a GET, apart from the one that has Home Assistant render a template. | That each token goes only to its own service, which is also enforced at run time. |
 
