@@ -127,7 +127,7 @@ is known to miss some intricate loops, which NOTES.md describes.
 | A device's change is only recorded if one of its samples has that state, and one that's no later has the opposite. | Fetching and keeping the right device's samples, and ignoring repeats and returns from being unavailable. |
 | **Suggestions.** Each problem's paragraph has a sentence for every step, and suggests a rule whose order is a link of its chain, and not just a helper. | The sentences' wording, putting the paragraphs into the report, the choice among the links, and that a new search without that rule no longer finds the chain. |
 | **All-clear.** The summary is the plain "Found no loops or conflicts." only if the search found none and wasn't cut short, no rule has a part that's marked as unread, and no history failed. The search found no clash that's carried between windows, and every device of a chase that it found has a history. If openHAB's zone is marked as assumed, none of its rules has a window or a time of day. If both services' rules use unlinked devices, each of those has an address or a serial number that differs from the same sort of identifier on each of the other service's. | That whatever can't be read is marked, which is tried by spoiling each value of some sample rules. Also the warnings about brightness and shared names, that a tangle costs no other rules their search, ignoring an identifier's case and punctuation, and the exit code. |
-| **One device.** A word fits just the devices that have it as an id, or if none does, as a name. The problems that are chosen to be told are just those of the full report in which the device's change sets off a step or a step switches it. | That each is printed as in the full report, the counts and the exit code, and that all of a device's names give one report. |
+| **One device.** A word fits just the devices that have it as an id, or if none does, as a name. The problems that are chosen to be told are just those of the full report in which the device's change sets off a step or a step switches it. | Which names and ids a device has, and that they all give one report. That each problem is printed as in the full report, the counts and the exit code. |
 | A device gets the plain all-clear only if no such problem was reported. No rule that watches, tests or switches it is in a tangle, a doubtful conflict or a carried clash, has a part that's marked as unread, or has times that rest on an assumed zone. No other rule has an unread part that's marked as naming it, or one that's marked as possibly about any device, apart from a condition. Its own history didn't fail, and every device of its chases has one. If it's unlinked and rules use it, its identifiers tell it apart from the other service's unlinked devices that rules use. | Marking which devices an unread part is about, keeping the lines about nearby devices and their histories, and dropping the rest. |
 | No report is printed unless the calls that read the two services both succeeded, and no call to fetch scripts failed. | That they fail when one of their requests does. |
 | **Access.** Every request is a GET, apart from the one that has Home Assistant render a template. | That each token goes only to its own service, which is also enforced at run time. |
