@@ -108,29 +108,54 @@ two branches of a rule that each have a time limit that the other lacks. Otherwi
 under "What couldn't be checked", and doesn't affect the count, the suggestions or the exit code.
 
 ## What's proved, and what's only tested
-The proofs are about the rules, identifiers and samples as they were read. Reading them from the two
-services is only tested, and so are working out the ways through a rule's branches and scripts,
-which is compared with a model that runs them, and finding every problem that there is. The search
-is known to miss some intricate loops, which NOTES.md describes.
+The proofs start from the rules, identifiers and history as the program read them. These jobs are only
+tested, so every rule below depends on them:
+- reading the two services, which includes noticing what can't be read and which devices it's about
+- working out the ways through a rule's branches and scripts
+- finding every problem that there is. **An all-clear doesn't prove that nothing flickers.** The search
+  stops at 6 steps, and misses some shorter loops too, as NOTES.md and REVIEWS.md describe.
+
+A *step* is a rule answering a change or a time of day by switching a device. In a *chain*, each step
+sets off the next. A rule's *window* is the hours and days when it may run, and a step in a branch also
+has to be within that branch's hours. A *chase* is an "on" and an "off" following each other round
+devices that copy each other. A conflict is *in doubt* if one step has a time limit that can't be read,
+and another rule's step has any time limit.
+
+The rules about "Observed" and about doubt cover the steps that a problem's paragraph prints. They
+don't cover the devices after "The same rules do this with", even if `--device` asks about one of those.
 
 | Proved | Only tested |
 |-|-|
 | **Devices.** Two are linked only if they share an identifier. No rule is read as switching a sensor. | That they're linked when they should be, and that a rule's names lead to the right ones. |
-| **Windows.** One that's built from hours or days, or is combined, inverted or shifted, has exactly the times that it should. | Turning a condition into those calls, and the shift between the services' clocks. |
-| **Conflicts.** Any two of a conflict's rules have windows that overlap. At some time of the week, one cause or two times of day set off both chains with every rule inside its window, and two rules' opposite orders land within 5 seconds. | That the chains' other conditions can hold together. |
-| Unless the history shows that very conflict, it's never reported if one of its steps has a time limit that couldn't be read, in its rule or on its way, and another rule's step has any. | Recognizing such limits. |
-| **Branches.** A conflict's two sides, and a loop's steps, never need opposite answers to a question that one run asks once. In a conflict, a branch's hours overlap the window of every other step's rule, and the hours of its branches. Wherever this table has a rule inside its window, it's also inside the hours of the branches on its way, when it comes to them. | Branches that exclude each other because of an order between their tests, those that a conflict only relies on to switch a device, and a chase's. |
-| **Loops,** apart from chases. A loop's steps include all of its chain's. They switch each device back, restore each condition, of a rule or a branch, that their runs are sure to upset within two laps, and have time to go round twice. | That it names as few rules as will do, and which orders in branches a run is sure to give. |
-| Each such loop is checked on every run, by rehearsing just its rules. It's only kept if the rehearsal comes back to an earlier state, with every step making its change on the way. | That a turn of the rehearsal does what a service would, in each automation's and script's mode, and with one answer to each branch's question about what the loop leaves alone. Separate models run the rules to test that, apart from scripts' modes, which have examples. |
-| **Chases.** A chase is two chains that come back to their causes and make opposite changes. It's never reported unless the history shows both, each beginning before the other ends. | That its rules could keep it going, which isn't rehearsed, and that the same devices are told once. |
-| **History.** A problem is headed "Observed" only if its causes and every step's change are in the history. Each is later than its own cause and within 10 seconds of when it's due, with its rule inside its window, and no change counts twice. No step counts if the samples show that its trigger's state didn't last, or that a condition of its rule or on its way was false when it was reached, allowing 10 seconds either way. Except in a chase, the device that a loop is seen from is switched back before the last step. If a conflict begins at two times of day, they're from the same collision, and not from different ones. | That what's there is found, a moment's place in the week, when the clock reached a time of day, and the list of times that's printed. |
-| A device's change is only recorded if one of its samples has that state, and one that's no later has the opposite. | Fetching and keeping the right device's samples, and ignoring repeats and returns from being unavailable. |
-| **Suggestions.** Each problem's paragraph has a sentence for every step, and suggests a rule whose order is a link of its chain, and not just a helper. | The sentences' wording, putting the paragraphs into the report, the choice among the links, and that a new search without that rule no longer finds the chain. |
-| **All-clear.** The summary is the plain "Found no loops or conflicts." only if the search found none and wasn't cut short, no rule has a part that's marked as unread, and no history failed. The search found no clash that's carried between windows, and every device of a chase that it found has a history. If openHAB's zone is marked as assumed, none of its rules has a window or a time of day. If both services' rules use unlinked devices, each of those has an address or a serial number that differs from the same sort of identifier on each of the other service's. | That whatever can't be read is marked, which is tried by spoiling each value of some sample rules. Also the warnings about brightness and shared names, that a tangle costs no other rules their search, ignoring an identifier's case and punctuation, and the exit code. |
-| **One device.** A word fits just the devices that have it as an id, or if none does, as a name. The problems that are chosen to be told are just those of the full report in which the device's change sets off a step or a step switches it. | Which names and ids a device has, and that they all give one report. That each problem is printed as in the full report, the counts and the exit code. |
-| A device gets the plain all-clear only if no such problem was reported. No rule that watches, tests or switches it is in a tangle, a doubtful conflict or a carried clash, has a part that's marked as unread, or has times that rest on an assumed zone. No other rule has an unread part that's marked as naming it, or one that's marked as possibly about any device, apart from a condition. Its own history didn't fail, and every device of its chases has one. If it's unlinked and rules use it, its identifiers tell it apart from the other service's unlinked devices that rules use. | Marking which devices an unread part is about, keeping the lines about nearby devices and their histories, and dropping the rest. |
-| No report is printed unless the calls that read the two services both succeeded, and no call to fetch scripts failed. | That they fail when one of their requests does. |
+| **Windows.** One that's built from hours or days, or is combined, inverted or shifted, has exactly the times that it should. | Reading a condition as a window, and the difference between the services' clocks. |
+| **Conflicts.** The windows of any two of a conflict's steps overlap. At some time of the week, both chains can run within their windows, and two rules' opposite orders then land within 5 seconds. | That the chains' other conditions can hold together. |
+| A conflict that's in doubt is only reported if the history shows it. | That it otherwise gets a line under "What couldn't be checked". It gets none if the same rules are reported for another conflict. |
+| **Branches.** A conflict's two sides, or a loop's steps, never need both answers to a question that a rule asks just once. | The same for chases, and for rules that a conflict relies on but doesn't name. Branches that exclude each other because the rule switches a device between two questions. |
+| **Loops,** apart from chases. A loop's steps switch each device back, and its windows leave time to go round twice. If its rules are sure to make one of their own conditions false within two laps, a step makes it true again. | That it names as few rules as will do, and which orders in branches are sure to be given. |
+| Before it reports such a loop, the program checks it by simulating just its rules. They have to come back to an earlier state, with every step making its change on the way. | That the simulation does what the services would, with their modes and branches. |
+| **Chases.** One is only reported if the history shows both changes going all the way round, each beginning before the other ends. | That its rules could keep it going, and that the same devices are told once. |
+| **History.** A problem is headed "Observed" only if the history has its cause and every step's change. Each change comes after its own cause, within 10 seconds of when it's due, and with its rule inside its window. No change counts twice. | That what's in the history is found, turning its times into local days and hours, and the list of times that's printed. |
+| A step doesn't count if the history shows that its trigger's state didn't last, or that one of its conditions was false, allowing 10 seconds either way. In a loop that isn't a chase, the first device is switched back before the last step. A conflict between two times of day is seen on one occasion, and not pieced together from two. | Fetching and keeping the right device's history. |
+| A device only counts as changing if its history has the new state, and the opposite one no later. | Ignoring repeats, and returns from being unavailable. |
+| **Suggestions.** Each problem's paragraph has a sentence for every step. The rule that it suggests disabling is in the chain itself, and doesn't just help it along. | The wording, putting the paragraphs into the report, the choice among those rules, and that the chain is no longer found without that rule. |
+| **All-clear.** The plain "Found no loops or conflicts." is only printed if the search found none, and none of the blind spots below applies. | The lines about brightness and shared names, that tangled rules don't shorten the search among others, ignoring an identifier's case and punctuation, and the exit code. |
+| **One device.** `--device` fits just the devices that have that id, or if none does, that name. It chooses just those problems of the full report in which the device's change sets off a step, or a step switches it. | Which names and ids a device has, and that they all give one report. That each problem is printed as in the full report, the counts and the exit code. |
+| A device only gets the plain all-clear if the full report has no such problem, and none of the blind spots below applies to it. That's less than the home's all-clear says: the search may have found a conflict over the device that the full report leaves out. | Keeping the lines about nearby devices and their histories, and dropping the rest. |
+| **Failures.** No report is printed if reading either service, or fetching its scripts, failed. | That a failed request counts as such a failure. |
 | **Access.** Every request is a GET, apart from the one that has Home Assistant render a template. | That each token goes only to its own service, which is also enforced at run time. |
+
+These are the blind spots that are proved to prevent a plain all-clear. "Use" here means to watch, test
+or switch a device in a part of a rule that was read.
+
+| For the home | For one device |
+|-|-|
+| The rules were too tangled to search in full. | One of those rules uses it. |
+| A conflict is listed as in doubt, or a delay carries a clash from one window into another. | One of the rules involved uses it. |
+| Part of a rule couldn't be read. | That rule uses it, or that part names it. Or the part could be about any device, and isn't a condition. |
+| A history that was asked for couldn't be read. | It's the device's own. |
+| A device in a possible chase has no history. | The chase involves it. |
+| openHAB's time zone was assumed, and one of its rules has a window or a time of day. | That rule uses it. |
+| Each service's rules use an unlinked device, and no address or serial number tells those two apart. | It's one of the two. |
 
 The proofs don't rule out a panic, which ends the program with no report.
 
