@@ -109,3 +109,112 @@ These look deliberate, but each could mislead support. I saw each of them.
   the whole loop ten minutes later, the report says that the history "doesn't show every step in order".
 - **Should a template that names a schedule be a time limit?** A rule that's kept to the night by
   `{{ is_state('schedule.night', 'on') }}` is a possible conflict with one that runs from 09:00 to 17:00.
+
+## 2027-01-09, a second review, at bce8355
+I looked where the first review didn't, again with the built program and a fake of both services. What
+I say that a real service does is from memory. I tried:
+- About 235,000 random homes with branches, trigger ids, modes and held triggers, most with hours too,
+  against a simulator. Where one flickered forever, the program was given the simulated history. In the
+  largest batch, 10,287 of 10,360 such homes got an observed loop. I read the shortest of the rest, and
+  bugs 3 and 4 and one gap come from such homes. Most of the others have a toggle or overlapping triggers.
+- About 52,000 of those homes the other way round, for problems that the simulator never showed. The
+  shortest that I read depend on a race, or on something that NOTES.md allows.
+- 12,000 rings of devices that copy each other, each flicked once. All 1,221 lasting chases were observed.
+- 9,700 homes rewritten to mean the same: reordered, with on and off swapped, at other hours, with idle
+  branches, or moved into scripts. Ten changed their count of loops, and the shortest of those have a rule
+  that gives one device two orders at once.
+- Homes of up to 25 rooms and 150 rules, and wide branches. The slowest took 13 seconds, and the most
+  memory was 840 MB. Also compressed replies, an address with a path, odd names and ids, and time zones.
+
+The names and the setting are those of the first review. "Save" turns Lamp off when it turns on, and
+openHAB's "Keep lit" turns it on when it turns off, unless they're described otherwise.
+
+### Bugs, worst first
+1. **A device is called fine if an unread rule switches it under another entity.** HA also has
+   `valve.plug`, on Plug's device and address, as when a plug is shown as a valve. HA's "Shut" calls
+   `valve.close_valve` on it when it goes to `open`. openHAB's "Keep" turns Plug on when it turns off.
+   - Right: for `--device Plug`, the line about "Shut", by rule 6. Its unread parts are half of Plug's loop.
+   - Got: the plain `Found no loops or conflicts for "Plug".` and exit 0. It's the same for an openHAB
+     Switch whose address HA has only as a `siren`.
+
+2. **A scene that's reached through its area is lost with no line.** The area `hall` has Plug and the
+   scene "Dark", which turns Lamp off. When Lamp turns on, HA's "Save" calls `homeassistant.turn_on` on
+   that area. openHAB has "Keep lit".
+   - Right: a loop, or by rule 6 a line about the action, as `scene.turn_on` on just that area gets.
+   - Got: the plain `Found no loops or conflicts.` and exit 0. It's the same for `scene.turn_on` with
+     both that area and another scene's `entity_id`.
+
+3. **A loop that fills the history is said not to be in it.** When Plug turns on, HA's "Wake" waits 60
+   seconds, and turns on Plug and then Lamp. When Lamp turns on, openHAB's "Save" turns off Plug and then
+   Lamp. In each of 50 minutes, the history has Plug on at :00, Lamp on at :01, Plug off at :02 and Lamp
+   off at :03.
+   - Right: an observed loop. That's 50 laps of just the four steps that the report prints.
+   - Got: a possible loop, and `The history of the last 24 hours doesn't show every step in order.`
+
+4. **So is a slow loop whose rule has `mode: restart`.** When Lamp turns on, HA's "Hold" turns it on at
+   100%, waits 30 seconds, and turns it on at 30%. "Save" is in openHAB. Twenty times, the history has
+   Lamp on, off a second later, and on again 30 seconds after that.
+   - Right: an observed loop, as it is with `single` or `parallel`, or without the first order. Nothing
+     restarts "Hold" while it waits.
+   - Got: a possible loop through the first order, with no delay, and that the history doesn't show it.
+
+5. **An openHAB trigger whose state is a number is read as any change.** HA's "Follow on" turns Plug on
+   when Lamp turns on. openHAB's "Follow off" turns Plug off, on an `ItemStateChangeTrigger` for `lamp`
+   with `"state": 0`.
+   - Right: no problem, as with `"state": "0"`, or else a line. A command that's a number is read.
+   - Got: a conflict and exit 1, with `When "Lamp" turns on, the openHAB rule "Follow off" turns "Plug"
+     off.` With `"state": 100` on "Keep lit", and "Save", there's a loop and no line about the trigger.
+
+6. **A loop is "Observed" though the history shows that its rule couldn't run.** HA's "Save" needs Guest
+   to be on, and openHAB has "Keep lit". Lamp turns on, off and on, a second apart. HA's history has Guest
+   `unavailable` from an hour before, and never on.
+   - Right: a possible loop. README.md says that a step doesn't count if the history shows that one of
+     its conditions was false, and to HA an unavailable entity isn't `on`.
+   - Got: `1. Observed loop across both services`.
+
+7. **A rule that can never run is reported in a conflict.** When Motion turns on, HA's "Air" turns Fan on,
+   with the two conditions that Guest is on and that Guest is off, as when someone meant "or". openHAB's
+   "Still" turns Fan off when Motion turns on.
+   - Right: no conflict, since "Air" never gives its order.
+   - Got: a conflict, `if "Guest" is on and "Guest" is off`, exit 1, and the advice to disable "Still",
+     which is the one rule that works.
+
+8. **A device condition inside an `or` isn't seen to name its device.** HA's "Air" turns Fan on when Motion
+   turns on, under an `or` of two `device` conditions, for Guest and for Plug. Each has a `device_id`, and
+   the registry's number as its `entity_id`.
+   - Right: for `--device Guest`, the line about "Air", as when Guest's is a `state` condition. By NOTES.md,
+     a rule uses a device that it names in a condition that couldn't be read.
+   - Got: the plain `Found no loops or conflicts for "Guest".`
+
+9. **One automation with an empty id costs the whole report.** "Save" has `id: ""`, beside "Keep lit".
+   - Right: a report, with a line that "Save" couldn't be read, as for an automation with no id.
+   - Got: exit 3 and `can't read Home Assistant: "a value in its path is empty …`, though every request
+     that was sent succeeded.
+
+### For the owner to decide
+Each of these follows from NOTES.md or README.md, but could mislead support. I saw each of them.
+- **Should opposite conditions excuse two rules if the first makes the second's true?** When Motion turns
+  on, openHAB's "Walk" turns Lamp on if it's off. When Motion has been on for 3 seconds, HA's "Save" turns
+  Lamp off if it's on. The history shows that blink, and the home gets the plain all-clear. If "Save" has
+  its condition as its first step, the conflict is told.
+- **Should a conflict vanish when two automations are merged?** "Hall" turns Lamp on for the trigger
+  Motion, and off for the trigger Plug, by their ids. openHAB turns Plug on when Lamp turns on. The history
+  shows the blink, and the home gets the plain all-clear. With "Hall" as two automations, it's a conflict.
+- **Should two entries with one address in one service get a line?** HA has `switch.lamp` and `light.lamp`
+  for one plug that's shown as a light. "Save" uses the light, and an HA "Keep lit" uses the switch. The
+  home gets the plain all-clear. So does one with openHAB's items on a bulb's switch and dimmer channels.
+- **Should a group of 25 lamps stop the search at one step?** If Guest is off, HA's "Away" turns the group
+  off when a member turns on, and openHAB's "Main off" does when one turns off. Lamp is the last member,
+  and the history shows "Save" and "Keep lit" looping. That loop isn't told, though two possible problems
+  are, with the line about a tangle. The search gives up after 0.1 seconds. A chase is lost in the same
+  way, and is found if the group has 20 lamps.
+- **Should a loop with fewer rules hide the one that's happening?** When Lamp turns on, HA's "Blink" turns
+  it off `if` Guest is off, waits 30 seconds, and turns it on. "Save" is in openHAB. The history has Guest
+  on, and 20 laps of the two rules. The report has only a possible loop of "Blink" alone, which it says the
+  history doesn't show. Without the `if`, it's an observed loop across both services.
+- **Should a loop that works by either branch get a line?** When Plug has been on for 60 seconds, "Cycle"
+  turns Lamp on and waits a second `if` Lamp is off, or `else` turns it off, and then turns Plug off.
+  "Keep" turns Plug on when it's been off for 60 seconds. That's the plain all-clear, and without the
+  one-second wait it's a loop.
+- **Should a fight over colour get a line, as one over brightness does?** On any change of Lamp, if it's
+  on, one rule sets 2700 K and another 6500 K. The home gets the plain all-clear.
