@@ -1,9 +1,7 @@
 # Notes
 
 ## Open questions
-- **With `--device`, is a rule noise if we can't tell which devices it uses?** We say no, by rule 6.
-  A blueprint or an openHAB script could be the very rule that switches the lamp, so its line is kept
-  for every device, and no device in that home gets the plain all-clear.
+None.
 
 ## What must always hold
 1. Two devices are treated as one only if they share an identifier, never because of their names.
