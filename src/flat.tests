@@ -156,6 +156,16 @@ pub fn rule(name: Str, change: Str, order: Str, conditions: Str = "") -> Text {
   ])
 }
 
+// The same rule, with one more order after those that it has.
+pub fn and_then(earlier: Str, order: Str) -> Text {
+  (target, command) = parse(order)
+  template =
+    `"}}, {"type": "core.ItemCommandAction", "configuration": {"itemName": "$0", "command": "$1"}}]`
+  (head, some(tail)) = earlier.cut_text(`"actions"`) else panic("expected a rule")
+  (orders, some(rest)) = tail.cut_text(`"}}]`) else panic("expected an order")
+  "{head}\"actions\"{orders}{fill(template, [target.title, command.upper_ascii()])}{rest}"
+}
+
 pub fn hours(from: Str, to: Str) -> Text {
   template =
     `{"type": "core.TimeOfDayCondition", "configuration": {"startTime": "$0", "endTime": "$1"}}`

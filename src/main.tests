@@ -1509,3 +1509,66 @@ test "a device isn't called fine if a rule that couldn't be read may be using it
     expect ask_about("Lamp") == unsure_of("Lamp", full)
   })
 }
+
+// ## Devices that flicker with a loop
+
+fn flicker_line(name: Str) -> Text {
+  "  \"{name}\" isn't part of this loop, but may flicker with it.\n"
+}
+
+// The report without that sentence, which it has to have once, and in its first problem.
+fn without_flicker_line(run: CommandResult, name: Str) -> CommandResult {
+  line = flicker_line(name)
+  expect run.stdout.count(line) == 1 and run.stdout.cut_text("Suggestion").0.contains(line)
+  CommandResult { ..copy run, stdout: run.stdout.replace(line, "") }
+}
+
+fn fine_beside_one_other(name: Str, full: CommandResult) -> CommandResult {
+  excerpt(full, "Found no loops or conflicts for \"{name}\".{one_other}", [])
+}
+
+test "a loop involves a plug that its rules turn off and on" {
+  both = routine("Save", when("lamp on"), [turn("lamp off"), turn("plug off")])
+  in_flat(() => {
+    full = furnish([both], [flat.and_then(keeping_lit(), "plug on")], one_lap)
+    expect has_one_loop(full, "Observed") and not full.stdout.contains("may flicker")
+    expect without_flicker_line(ask_about("Plug"), "Plug")
+      == excerpt(full, `Found 1 loop and 0 conflicts for "Plug".`, [1])
+    expect ask_about("Lamp") == excerpt(full, `Found 1 loop and 0 conflicts for "Lamp".`, [1])
+
+    only_off = furnish([both], [keeping_lit()], one_lap)
+    expect ask_about("Plug") == fine_beside_one_other("Plug", only_off)
+  })
+}
+
+fn any_change(entity_id: Str) -> Text {
+  flat.fill(`{"trigger": "state", "entity_id": "$0"}`, [entity_id])
+}
+
+fn toggle(entity_id: Str) -> Text {
+  flat.fill(`{"action": "homeassistant.toggle", "entity_id": "$0"}`, [entity_id])
+}
+
+test "a flicker is passed on from device to device, but not to a condition" {
+  follow = routine("Follow", any_change("light.lamp"), [toggle("switch.plug")])
+  next = routine("Next", any_change("switch.plug"), [toggle("fan.fan")], given("guest on"))
+  in_flat(() => {
+    full = furnish([save(), follow, next], [keeping_lit()])
+    expect has_one_loop(full, "Possible")
+    for name in ["Plug", "Fan"] {
+      expect without_flicker_line(ask_about(name), name)
+        == excerpt(full, "Found 1 loop and 0 conflicts for \"{name}\".", [1])
+    }
+
+    expect ask_about("Guest") == fine_beside_one_other("Guest", full)
+  })
+}
+
+test "a device may flicker with a loop and be in a conflict too" {
+  both = routine("Save", when("lamp on"), [turn("lamp off"), turn("plug on")])
+  in_flat(() => {
+    full = furnish([both], [keeping_lit(), flat.rule("Cut", "lamp on", "plug off")])
+    expect without_flicker_line(ask_about("Plug"), "Plug")
+      == excerpt(full, `Found 1 loop and 1 conflict for "Plug".`, [1, 2])
+  })
+}
