@@ -378,7 +378,43 @@ fn is_told_of(paragraph: Str, name: Str) -> Bool {
   })
 }
 
-test "a device's report has just the full report's paragraphs that tell of it" (seed: u64) {
+// Goes by the shorthand of the rules, and by the devices that a loop's paragraph tells of.
+fn Report.flickering_with(self, paragraph: Str) -> List<DeviceId> {
+  if not paragraph.lines()[0].contains(" loop ") { return [] }
+  ids = List.filled_by(@home.devices.size, id => DeviceId(id))
+  var moving = ids.filter(id => is_told_of(paragraph, @home.devices[id].name()))
+  for _ in ids {
+    orders = @home.rules.flat_map(rule => {
+      (head, some(actions)) = rule.name.cut_text(" -> ") else panic("expected an arrow")
+      is_set_off =
+        head.cut_text(" if ").0.words().any(word => moving.any(id => word[0] == 'a' + id))
+      actions.words().filter(_ => is_set_off).map(word => copy word)
+    })
+
+    moving += ids.filter(id => {
+      letter = Char(u8('a' + id))
+      orders.has("{letter}~") or (orders.has("{letter}+") and orders.has("{letter}-"))
+    })
+  }
+
+  moving
+}
+
+fn Report.expect_each_device_to_get_its_problems(self) {
+  all = problems_in(@printed())
+  expect not @printed().contains("may flicker")
+  for id, device in @home.devices {
+    sentence = "\n  {quoted(device.name())} isn't part of this loop, but may flicker with it."
+    told = problems_in(@printed_for(id))
+    expect told.map(each => each.replace(sentence, ""))
+      == all.filter(each => is_told_of(each, device.name()) or @flickering_with(each).has(id))
+    expect told.all(each => each.contains(sentence) != is_told_of(each, device.name()))
+  }
+}
+
+test "a device's report has just the paragraphs that tell of it, and the loops that it flickers with" (
+  seed: u64,
+) {
   var rng = random.new(seed), report = report_on([])
   for _ in 0..3 {
     report.home.rules = shorthand.draw(edit rng)
@@ -386,11 +422,28 @@ test "a device's report has just the full report's paragraphs that tell of it" (
     report.history = History(report.home.zone)
     for device in 0..rng.below(4) { report.history.record(device, flips(rng.below(8))) }
 
-    all = problems_in(report.printed())
-    for device, name in ["Lamp", "Door", "Fan"] {
-      expect problems_in(report.printed_for(device)) == all.filter(each => is_told_of(each, name))
-    }
+    report.expect_each_device_to_get_its_problems()
   }
+}
+
+test "that holds however far a flicker is passed on, from a loop or from a chase" (seed: u64) {
+  var rng = random.new(seed)
+  var lines =
+    each<List<Text>>(["a+ -> a-", "a- -> a+"], ["a+ -> b+", "b+ -> a+", "a- -> b-", "b- -> a-"])
+  for _ in 0..8 {
+    from = rng.below(5)
+    to = max(2, from + 1 + rng.below(min(2, 5 - from)))
+    cause = "{Char(u8('a' + from))}{["+", "-", "~"][rng.below(3)]}"
+    limit = ["", " 600s", " if f+", " if 9..17"][rng.below(4)]
+    order = "{Char(u8('a' + to))}{["+", "-", "+", "-", "~"][rng.below(5)]}"
+    lines.push("{cause}{limit} -> {["", "60s "][rng.below(2)]}{order}")
+  }
+
+  var report = report_on(lines.map(line => line[..]))
+  ring: Ring = List.filled(2, Member { lag: 2, waits: false, is_inverted: false })
+  for device, samples in flick_ring(ring, 1s).0 { report.history.record(device, samples) }
+  expect report.printed().contains("Observed loop")
+  report.expect_each_device_to_get_its_problems()
 }
 
 fn caveats_in(text: Str) -> List<Text> {
@@ -458,6 +511,13 @@ test "a chase that can't be ruled out has a line for each of its devices" {
   for device in [1, 2] { report.history.record(device, flips(0)) }
   expect report.keepers_of("A chase couldn't") == "ac"
   expect report.printed_for(1).contains(`since rules make "Lamp" and "Door" copy each other`)
+}
+
+test "a device that would flicker with a chase is told if the chase's history is missing" {
+  var report = report_on(["a+ -> b+", "b+ -> a+", "a- -> b-", "b- -> a-", "b+ -> c~", "c+ -> e+"])
+  report.history_failures.push(HistoryFailure { service: :openhab, device: 0, reason: "down" })
+  expect report.keepers_of("A chase couldn't") == "abc"
+  expect report.keepers_of("history couldn't be read") == "abc"
 }
 
 test "a device that couldn't be matched is kept for those that it could be, or could affect" {
