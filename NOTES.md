@@ -148,6 +148,8 @@ None.
   that one, no line points to the other.
 - The whole home is still searched, and all the same histories are read. So a conflict that the full
   report leaves out, such as one whose rules are all in a loop, is left out for its device too.
+- An order that a rule keeps to the ids of other triggers doesn't make a device flicker with a loop.
+- A device that would flicker with a chase is involved in it, for the lines about missing histories.
 - A rule uses a device if it watches, tests or switches it, or names it in a trigger, a condition or
   an action that couldn't be read.
 - A line under "What couldn't be checked" is kept whole, even if it names other devices too. Besides

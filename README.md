@@ -51,6 +51,13 @@ told count for the exit code:
     Found 1 loop and 0 conflicts for "Lamp 1".
     2 other problems don't involve it.
 
+A loop, or an observed chase, is also told if the device *flickers with it*. That's so if changes of
+the loop's devices, or of others that flicker with it, trigger rules that between them order the device
+both on and off, or toggle it. Those rules' other conditions, hours and delays are ignored. If that's
+all that the loop has to do with the device, its paragraph gains a sentence:
+
+    "Plug" isn't part of this loop, but may flicker with it.
+
 "What couldn't be checked" keeps the lines about the device and the rules that use it, and those that
 could be hiding one of its problems. So a blueprint, which might switch anything, is listed for every
 device. NOTES.md says just which lines stay.
@@ -139,7 +146,7 @@ don't cover the devices after "The same rules do this with", even if `--device` 
 | A device only counts as changing if its history has the new state, and the opposite one no later. | Ignoring repeats, and returns from being unavailable. |
 | **Suggestions.** Each problem's paragraph has a sentence for every step. The rule that it suggests disabling is in the chain itself, and doesn't just help it along. | The wording, putting the paragraphs into the report, the choice among those rules, and that the chain is no longer found without that rule. |
 | **All-clear.** The plain "Found no loops or conflicts." is only printed if the search found none, and none of the blind spots below applies. | The lines about brightness and shared names, that tangled rules don't shorten the search among others, ignoring an identifier's case and punctuation, and the exit code. |
-| **One device.** `--device` fits just the devices that have that id, or if none does, that name. It chooses just those problems of the full report in which the device's change sets off a step, or a step switches it. | Which names and ids a device has, and that they all give one report. That each problem is printed as in the full report, the counts and the exit code. |
+| **One device.** `--device` fits just the devices that have that id, or if none does, that name. It chooses just those problems of the full report in which the device's change sets off a step, or a step switches it, and the loops that it flickers with. | Which names and ids a device has, and that they all give one report. Listing the orders that each device's changes set off, from which flickering is worked out. That each problem is printed as in the full report, the counts and the exit code. |
 | A device only gets the plain all-clear if the full report has no such problem, and none of the blind spots below applies to it. That's less than the home's all-clear says: the search may have found a conflict over the device that the full report leaves out. | Keeping the lines about nearby devices and their histories, and dropping the rest. |
 | **Failures.** No report is printed if reading either service, or fetching its scripts, failed. | That a failed request counts as such a failure. |
 | **Access.** Every request is a GET, apart from the one that has Home Assistant render a template. | That each token goes only to its own service, which is also enforced at run time. |

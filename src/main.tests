@@ -1423,13 +1423,18 @@ test "a problem involves the devices that the same rules do it with" {
 }
 
 test "a suggestion still weighs the problems that are left out" {
-  both = routine("Save", when("lamp on"), [turn("lamp off"), turn("plug on")])
+  both = routine("Save", when("motion on"), [turn("fan on"), turn("plug on")])
+  theirs: List<Text> = [
+    still(),
+    flat.and_then(flat.rule("Cut", "motion on", "plug off"), "away on"),
+  ]
   in_flat(() => {
-    full = furnish([both], [keeping_lit(), flat.rule("Cut", "lamp on", "plug off")])
+    full = furnish([both], theirs)
     plug = ask_about("Plug")
     expect plug == excerpt(full, `Found 0 loops and 1 conflict for "Plug".` + one_other, [2])
     expect plug.stdout.contains(`"Save" ("automation.save"). It's also part of 1 other problem.`)
-    expect ask_about("Lamp") == excerpt(full, `Found 1 loop and 1 conflict for "Lamp".`, [1, 2])
+    expect ask_about("Motion")
+      == excerpt(full, `Found 0 loops and 2 conflicts for "Motion".`, [1, 2])
   })
 }
 
@@ -1570,5 +1575,19 @@ test "a device may flicker with a loop and be in a conflict too" {
     full = furnish([both], [keeping_lit(), flat.rule("Cut", "lamp on", "plug off")])
     expect without_flicker_line(ask_about("Plug"), "Plug")
       == excerpt(full, `Found 1 loop and 1 conflict for "Plug".`, [1, 2])
+    expect ask_about("Lamp") == excerpt(full, `Found 1 loop and 1 conflict for "Lamp".`, [1, 2])
+  })
+}
+
+test "an order that's only for another trigger doesn't make a device flicker" {
+  options: List<(Text, Text)> = [
+    (fired("0"), toggle("switch.plug")),
+    (fired("1"), toggle("fan.fan")),
+  ]
+  hall = routine("Hall", "{when("lamp on")}, {when("motion on")}", [choose(options)])
+  in_flat(() => {
+    full = furnish([save(), hall], [keeping_lit()])
+    expect ask_about("Plug").stdout.contains(flicker_line("Plug"))
+    expect ask_about("Fan") == fine_beside_one_other("Fan", full)
   })
 }

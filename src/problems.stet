@@ -97,7 +97,15 @@ pub data Problem { rule_ids: List<RuleId>, findings: List<Frozen<Finding>> }
 pub fn Problem.is_loop(self) -> Bool { @findings[0] is not :conflict(_) }
 
 // The devices of all its findings.
-pub fn Problem.devices(self) -> Set<DeviceId> { Set.of(@findings.flat_map(each => each.devices())) }
+pub fn Problem.devices(self) -> Set<DeviceId> {
+  claim every finding in @findings {
+    every event in finding.events() {
+      if event is :change(change) { result.has(change.device) }
+    }
+  }
+
+  Set.of(@findings.flat_map(each => each.devices()))
+}
 
 pub fn Problem.is_within(self, rule_ids: [RuleId]) -> Bool { @rule_ids.all(id => rule_ids.has(id)) }
 

@@ -144,6 +144,11 @@ fn Report.explanation(self, number: Int, entry: Entry, adviser: Adviser) -> Text
     lines.push("The same rules do this with {wording.some_of(others)} too.")
   }
 
+  if @scope is :one_device(focus) and not @scope.is_part_of(problem) {
+    name = wording.device(@home, focus.device)
+    lines.push("{name} isn't part of this loop, but may flicker with it.")
+  }
+
   lines.push(if sighting is some(seen) { @evidence(seen) } else { @lack_of_evidence(finding) })
   lines.push(suggestion(problem, finding, adviser))
   prove every step in finding.steps() { lines.has(wording.step(@home, step)) }
@@ -270,13 +275,15 @@ fn Report.caveats(self) -> List<Text> {
 }
 
 // Many sets of rules may join the same devices, so each line has a device that no earlier one has.
+// A device's own chases come before those that it would only flicker with.
 fn Report.unrecorded_chases(self) -> List<Text> {
   claim if result.is_empty() { records_every_chase(self) }
 
   var lines = List<Text>(), named = Set<DeviceId>()
-  for done, problem in @search.chases {
+  chases = @search.chases.sorted_by(problem => not @scope.is_part_of(problem))
+  for done, problem in chases {
     invariant if lines.is_empty() {
-      named.is_empty() and every earlier in @search.chases[..done] {
+      named.is_empty() and every earlier in chases[..done] {
         if scope.is_in(@scope, earlier) { is_recorded(earlier, @history) }
       }
     }
@@ -284,6 +291,7 @@ fn Report.unrecorded_chases(self) -> List<Text> {
     if not @scope.has_problem(problem) { continue }
     devices = problem.devices()
     unrecorded = devices.keys().filter(id => not @history.covers(id))
+    prove if unrecorded.is_empty() { is_recorded(problem, @history) }
     if unrecorded.all(id => named.has(id)) { continue }
 
     named.extend(unrecorded)

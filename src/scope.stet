@@ -1,4 +1,5 @@
 // Decides what belongs in a report on the whole home, or on one device.
+import ./followers { Followers, is_closed }
 import ./home
 import ./problems { Problem, Search }
 import ./rules { DeviceId, Part, Rule }
@@ -8,15 +9,21 @@ pub type Scope = whole_home | one_device(Focus)
 
 // `nearby` has the devices that could be in a problem with this one, and `witnesses` those whose
 // histories decide its problems and chases.
-pub data Focus { device: DeviceId, nearby: Set<DeviceId>, witnesses: Set<DeviceId> }
+pub data Focus {
+  device: DeviceId,
+  followers: Followers,
+  nearby: Set<DeviceId>,
+  witnesses: Set<DeviceId>,
+}
 
 pub fn around(device: DeviceId, home_rules: [Rule], search: Search) -> Scope {
   claim result is :one_device(focus) and focus.device == device
 
-  own = (search.problems + search.chases).filter(problem => involves(problem, device))
+  followers = Followers(home_rules)
+  own = (search.problems + search.chases).filter(problem => involves(problem, device, followers))
   findings = own.flat_map(problem => problem.findings)
   witnesses = Set.of(findings.flat_map(finding => finding.devices() + finding.tested_devices()))
-  :one_device(Focus { device, nearby: nearby(device, home_rules), witnesses })
+  :one_device(Focus { device, followers, nearby: nearby(device, home_rules), witnesses })
 }
 
 // ## Problems
@@ -28,31 +35,77 @@ pub fn Scope.told(self, entries: [Entry]) -> List<Entry> {
   entries.filter(entry => @has_problem(entry.problem))
 }
 
+// Whether the device is in one of the problem's own steps, and doesn't just flicker with it.
+pub fn Scope.is_part_of(self, problem: Problem) -> Bool {
+  :one_device(focus) = self else return true
+  is_part_of(problem, focus.device)
+}
+
 pub fn Scope.has_problem(self, problem: Problem) -> Bool {
   claim result == is_in(self, problem)
 
   :one_device(focus) = self else return true
-  involves(problem, focus.device)
+  involves(problem, focus.device, focus.followers)
 }
 
-fn involves(problem: Problem, device: DeviceId) -> Bool {
+fn involves(problem: Problem, device: DeviceId, followers: Followers) -> Bool {
+  is_part_of(problem, device) or flickers_with(problem, device, followers)
+}
+
+fn is_part_of(problem: Problem, device: DeviceId) -> Bool {
   problem.findings.any(finding => finding.steps().any(step => {
     step.effect.device == device
       or (step.trigger.cause is :change(change) and change.device == device)
   }))
 }
 
-// In some form of the problem, the device's change sets off a step, or a step switches it.
+fn flickers_with(problem: Problem, device: DeviceId, followers: Followers) -> Bool {
+  claim result == is_swept_up(problem, device, followers)
+
+  if not problem.is_loop() { return false }
+  var switched = Set<DeviceId>()
+  for finding in problem.findings {
+    for step in finding.steps() { switched.add(step.effect.device) }
+  }
+
+  flickering = followers.flickering_with(switched)
+  prove every changing: Set<DeviceId> {
+    changing.has_all(switched) == has_all_of(changing, problem)
+  }
+
+  prove has_all_of(flickering, problem)
+  flickering.has(device)
+}
+
+// In some form of the problem, the device's change sets off a step, or a step switches it. Or else
+// it flickers with it.
 pub spec fn is_in(scope: Scope, problem: Problem) -> Bool {
   opaque
 
   if scope is :one_device(focus) {
-    any finding in problem.findings {
+    is_swept_up(problem, focus.device, focus.followers) or any finding in problem.findings {
       any step in finding.steps() {
         (step.trigger.cause is :change(change) and change.device == focus.device)
           or step.order().device == focus.device
       }
     }
+  }
+}
+
+// It's a loop, and its devices can't flicker without this one being ordered on and off too.
+spec fn is_swept_up(problem: Problem, device: DeviceId, followers: Followers) -> Bool {
+  opaque
+
+  problem.findings.first() is some(first)
+    and first is not :conflict(_)
+    and every changing: Set<DeviceId> {
+      if has_all_of(changing, problem) and is_closed(followers, changing) { changing.has(device) }
+    }
+}
+
+spec fn has_all_of(changing: Set<DeviceId>, problem: Problem) -> Bool {
+  every finding in problem.findings {
+    every step in finding.steps() { changing.has(step.effect.device) }
   }
 }
 
