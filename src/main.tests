@@ -1591,3 +1591,38 @@ test "an order that's only for another trigger doesn't make a device flicker" {
     expect ask_about("Fan") == fine_beside_one_other("Fan", full)
   })
 }
+
+// ## Loops through a toggle
+
+fn button() -> Automation { routine("Button", when("plug on"), [toggle("light.lamp")]) }
+
+fn pulse(name: Str, change: Str) -> Text {
+  flat.and_then(flat.rule(name, change, "plug on"), "plug off").replace(`, "state": "ANY"`, "")
+}
+
+// From 12:00:00, Lamp changes every 3 seconds, and Plug turns on and off in between.
+fn pulses() -> List<Text> {
+  List.filled_by(60, second => {
+    change = ["lamp on", "plug on", "plug off", "lamp off", "plug on", "plug off"][second % 6]
+    "{change} 12:00:{second.zero_pad(2)}"
+  })
+}
+
+test "a loop may go through a toggle one way, and then the other" {
+  names = each<List<Str>>(["Pulse"], ["Pulse on", "Pulse off"])
+  theirs =
+    names.map(name => pulse(name, name.cut(' ').1.map(state => "lamp {state}") else "lamp any"))
+  events = pulses()
+  in_flat(() => {
+    for (count, status) in [(60, "Observed"), (0, "Possible"), (6, "Possible")] {
+      run = run_in_flat([button()], theirs, events[..count].map(event => event[..]))
+      expect has_one_loop(run, status)
+      expect (names + ["Button"]).all(name => run.stdout.contains("rule \"{name}\" t"))
+    }
+  })
+}
+
+test "but not if nothing switches the toggle's trigger back" {
+  only_on = flat.rule("Pulse", "lamp any", "plug on").replace(`, "state": "ANY"`, "")
+  in_flat(() => { expect is_all_clear(run_in_flat([button()], [only_on])) })
+}
