@@ -130,3 +130,100 @@ test "nor are the times of two branches of one rule taken to overlap" {
   expect counts(passing_on + ["m+ -> ( sun ? b+ : ) ( 9..17 ? c+ : )"]) == (0, 1)
   expect counts(passing_on + ["m+ -> ( sun ? b+ ( 9..17 ? c+ : ) : )"]) == (1, 0)
 }
+
+// ## Rings that one change goes round forever
+
+// How the device before it in a ring moves a device. One that's toggled passes on both of its
+// changes, and the others are switched back a second after the change that they pass on.
+type Motion =
+  | toggled
+  | toggled_by_two_rules
+  | pulsed
+  | pulsed_by_a_rule_for_each_change
+  | dipped
+  | switches_itself_off
+  | is_switched_off_by_a_rule_for_each_change
+
+data Stop { motion: Motion, is_slow: Bool }
+type Ring = List<Stop> where 1 <= it.size <= 2
+
+fn Stop.is_toggled(self) -> Bool { @motion is :toggled | :toggled_by_two_rules }
+
+fn Stop.wait(self) -> Int {
+  if @is_slow { 30 } else { 2 }
+}
+
+fn letter(at: Int) -> Char { Char(u8('a' + at)) }
+
+fn ring_lines(stops: [Stop]) -> List<Text> {
+  var lines = List<Text>()
+  for at, stop in stops {
+    from = (at + stops.size - 1) % stops.size
+    sign: Str = match stops[from].motion {
+      :toggled | :toggled_by_two_rules => "~"
+      :dipped => "-"
+      else => "+"
+    }
+
+    // X is the device, W its wait and F its cause. E is too, with a rule for each change.
+    shapes: List<Str> = match stop.motion {
+      :toggled => ["F -> W X~"]
+      :toggled_by_two_rules => ["F if X+ -> W X-", "F if X- -> W X+"]
+      :pulsed => ["F -> W X+ 1s X-"]
+      :pulsed_by_a_rule_for_each_change => ["E -> W X+ 1s X-"]
+      :dipped => ["F -> W X- 1s X+"]
+      :switches_itself_off => ["F -> W X+", "X+ -> 1s X-"]
+      :is_switched_off_by_a_rule_for_each_change => ["F -> W X+", "E -> W 1s X-"]
+    }
+
+    for shape in shapes {
+      line = shape.replace("X", "{letter(at)}").replace("W", "{stop.wait()}s")
+      cause = "{letter(from)}{sign}"
+      if shape.starts_with("E") and sign == "~" {
+        lines += ["+", "-"].map(own => line.replace("E", cause.replace("~", own)))
+      } else {
+        lines.push(line.replace("E", cause).replace("F", cause))
+      }
+    }
+  }
+
+  lines
+}
+
+// What the ring does at its `count` turns from the one at `first` on. All its toggled devices are
+// off before turn 0.
+fn ring_history(stops: [Stop], first: Int, count: Int) -> History {
+  var history = History(Zone.new_utc()), samples = Map<Size, List<Sample>>(), now = Moment.epoch()
+  for turn in first..first + count {
+    at = turn % stops.size
+    stop = stops[at]
+    is_on = if stop.is_toggled() { turn / stops.size % 2 == 0 } else { stop.motion is not :dipped }
+    state: rules.State = if is_on { :on } else { :off }
+    now += 1s * stop.wait()
+    edit seen = samples.get_or_insert(at, [Sample { at: Moment.epoch(), state: state.opposite() }])
+    seen.push(Sample { at: now, state })
+    if not stop.is_toggled() { seen.push(Sample { at: now + 1s, state: state.opposite() }) }
+  }
+
+  for device, of_device in samples { history.record(device, of_device) }
+  history
+}
+
+// It takes two rounds for a toggle to come back to where it was.
+test "a ring with a toggle is a loop, which is observed from any step once it's gone round twice" (
+  toggle: Stop,
+  rest: Ring,
+) {
+  stops =
+    [Stop { ..toggle, motion: if toggle.is_toggled() { toggle.motion } else { :toggled } }] + rest
+  lines = ring_lines(stops)
+  search = problems.search(shorthand.parse(lines.map(line => line[..])))
+  lap = 2 * stops.size
+  for first in 0..lap {
+    for count in [0, lap, lap + 1] {
+      reported = Verdict(search, ring_history(stops, first, count)).reported
+      told = reported.map(entry => (entry.problem.is_loop(), entry.sighting is not none))
+      expect (lines, first, told) == (lines, first, [(true, count > lap)])
+    }
+  }
+}
