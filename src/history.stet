@@ -125,9 +125,10 @@ pub spec fn shows(history: History, seen: Sighting) -> Bool {
     :conflict(conflict) if conflict.lag != 0s => have_both_run(
       history, conflict.first, conflict.second, seen.times,
     ) and seen.times[conflict.first.steps.size + 1] == seen.times[0] + conflict.lag
-    :conflict(conflict) => has_run(history, conflict.first.cause, conflict.steps(), seen.times)
-    :cycle(lap) =>
-      has_run(history, lap.chain.cause, lap.steps, seen.times) and goes_back(lap, seen.times)
+    :conflict(conflict) =>
+      has_run(history, conflict.first.cause, conflict.steps(), seen.times, :first)
+    :cycle(lap) => has_run(history, lap.chain.cause, lap.steps, seen.times, :latest)
+      and goes_back(lap, seen.times)
     :chase(chase) =>
       have_both_run(history, chase.first, chase.second, seen.times) and overlap(chase, seen.times)
   }
@@ -151,8 +152,8 @@ spec fn goes_back(lap: Lap, times: [Moment]) -> Bool {
 spec fn have_both_run(history: History, first: Chain, second: Chain, times: [Moment]) -> Bool {
   split = first.steps.size + 1
   split < times.size
-    and has_run(history, first.cause, first.steps, times[..split])
-    and has_run(history, second.cause, second.steps, times[split..])
+    and has_run(history, first.cause, first.steps, times[..split], :latest)
+    and has_run(history, second.cause, second.steps, times[split..], :latest)
     and share_nothing(first, times[..split], second, times[split..])
 }
 
@@ -167,7 +168,13 @@ spec fn share_nothing(first: Chain, one: [Moment], second: Chain, other: [Moment
 
 // The cause and every step's change are in the history, no change is counted twice, and each step
 // answers its own cause.
-spec fn has_run(history: History, cause: Cause, steps: [Step], times: [Moment]) -> Bool {
+spec fn has_run(
+  history: History,
+  cause: Cause,
+  steps: [Step],
+  times: [Moment],
+  origin: Origin,
+) -> Bool {
   times.size == steps.size + 1
     and (every at, time in times { history.times_of(chains.event(cause, steps, at)).has(time) })
     and (every at, time in times {
@@ -180,6 +187,9 @@ spec fn has_run(history: History, cause: Cause, steps: [Step], times: [Moment]) 
       any earlier in 0..=at {
         step.trigger.cause == chains.event(cause, steps, earlier)
           and answers(history, step, times[earlier], times[at + 1])
+          and every later in earlier + 1..=at {
+            origin is :first or step.trigger.cause != chains.event(cause, steps, later)
+          }
       }
     }
 }
@@ -244,10 +254,11 @@ fn History.latest(self, finding: Finding) -> List<Moment>? {
     // slow.
     :chase(chase) => @latest_chase(chase, :quick) else @latest_chase(chase, :slow)
     :conflict(conflict) if conflict.lag != 0s => @latest_collision(conflict)
-    :conflict(conflict) => @runs(conflict.first.cause, conflict.steps()).last_where(run => {
-      start = @week_second(run[0])
-      conflict.first.window.has(start) and conflict.second.window.has(start)
-    })
+    :conflict(conflict) => @runs(conflict.first.cause, conflict.steps(), origin: :first)
+      .last_where(run => {
+        start = @week_second(run[0])
+        conflict.first.window.has(start) and conflict.second.window.has(start)
+      })
   }
 }
 
@@ -301,7 +312,7 @@ fn are_separate(first: Chain, one: [Moment], second: Chain, other: [Moment]) -> 
 
 // The runs of a chain that begin at a time when all of its rules could run, oldest first.
 fn History.runs_of(self, chain: Chain, pace: Pace = :quick) -> List<List<Moment>> {
-  claim every run in result { has_run(self, chain.cause, chain.steps, run) }
+  claim every run in result { has_run(self, chain.cause, chain.steps, run, :latest) }
 
   @runs(chain.cause, chain.steps, pace).filter(run => chain.window.has(@week_second(run[0])))
 }
@@ -318,10 +329,20 @@ fn is_switched_back(lap: Lap, run: [Moment]) -> Bool {
 // Whether a step is matched with the first change that could be its own, or with the last.
 type Pace = quick | slow
 
+// Which of a run's events sets off a step, if its cause is there twice. A loop goes on from the
+// latest, but both sides of a race begin at the first.
+type Origin = first | latest
+
 // For each occurrence of `cause` that all the steps followed, returns its time and theirs. Each
 // step is set off by `cause` or by an earlier step.
-fn History.runs(self, cause: Cause, steps: [Step], pace: Pace = :quick) -> List<List<Moment>> {
-  claim every run in result { has_run(self, cause, steps, run) }
+fn History.runs(
+  self,
+  cause: Cause,
+  steps: [Step],
+  pace: Pace = :quick,
+  origin: Origin = :latest,
+) -> List<List<Moment>> {
+  claim every run in result { has_run(self, cause, steps, run, origin) }
 
   // Going backwards, keep just the times of each event from which the rest can follow.
   var usable = List.filled_by(steps.size + 1, at => copy @times_of(event(cause, steps, at)))
@@ -330,12 +351,12 @@ fn History.runs(self, cause: Cause, steps: [Step], pace: Pace = :quick) -> List<
       every time in usable[i] { @times_of(event(cause, steps, i)).has(time) }
     }
 
-    from = source(cause, steps, at)
+    from = source(cause, steps, at, origin)
     usable[from] =
       usable[from].filter(start => @first_after(start, step, usable[at + 1]) is not none)
   }
 
-  usable[0].filter_map(start => @run_from(start, cause, steps, usable, pace))
+  usable[0].filter_map(start => @run_from(start, cause, steps, usable, pace, origin))
 }
 
 // Takes one of each event's usable times that will do.
@@ -346,19 +367,20 @@ fn History.run_from(
   steps: [Step],
   usable: [List<Moment>],
   pace: Pace,
+  origin: Origin,
 ) -> List<Moment>? {
   proved require @times_of(cause).has(start)
   proved require every at, times in usable {
     every time in times { @times_of(chains.event(cause, steps, at)).has(time) }
   }
 
-  claim if result is some(run) { has_run(self, cause, steps, run) }
+  claim if result is some(run) { has_run(self, cause, steps, run, origin) }
 
   var run: List<Moment> = [start]
   for at, step in steps {
-    invariant has_run(self, cause, steps[..at], run)
+    invariant has_run(self, cause, steps[..at], run, origin)
 
-    caused_at = run[source(cause, steps, at)]
+    caused_at = run[source(cause, steps, at, origin)]
     times = match pace {
       :quick => usable[at + 1][..]
       :slow => {
@@ -401,14 +423,20 @@ fn event(cause: Cause, steps: [Step], at: Size) -> Cause {
 }
 
 // Returns the position of the event that sets off the step at `at`.
-fn source(cause: Cause, steps: [Step], at: Size) -> Size {
+fn source(cause: Cause, steps: [Step], at: Size, origin: Origin) -> Size {
   claim result <= at and event(cause, steps, result) == steps[at].trigger.cause
-
-  for earlier in 0..=at {
-    if event(cause, steps, earlier) == steps[at].trigger.cause { return earlier }
+  claim every later in result + 1..=at {
+    origin is :first or chains.event(cause, steps, later) != steps[at].trigger.cause
   }
 
-  panic("a step comes after its cause")
+  var found: Size? = none
+  for earlier in 0..at + 1 {
+    if event(cause, steps, earlier) != steps[at].trigger.cause { continue }
+    if origin is :first { return earlier }
+    found = earlier
+  }
+
+  found else panic("a step comes after its cause")
 }
 
 // Returns the first of `times` at which a step could have made its change, given when its cause

@@ -327,3 +327,10 @@ test "a chase is observed just when an on and an off both go round, at overlappi
     expect (words, chase_seen(words) is not none) == (words, expected)
   }
 }
+
+test "the second round of a loop through a toggle can't be set off by the first round's change" {
+  pulse: [Str] = ["a~ -> b+ b-", "b+ -> a~"]
+  expect seen(pulse, "a+0 b+1 b-2 a-3 b+4 b-5 a+6") == [0, 2, 1, 3, 5, 4, 6]
+  expect seen(pulse, "a+0 b+1 b-2 a-3 a+4 b+5 b-6") is none
+  expect seen(pulse, "a+0 b+1 b-2 a-3 b+4 a+6") is none
+}

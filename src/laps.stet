@@ -72,18 +72,17 @@ spec fn is_upset(need: DeviceState, steps: [Step], lap_time: Duration) -> Bool {
 // then inside its window.
 spec fn can_run_from(start: Int, cause: Cause, steps: [Step]) -> Bool {
   every at, step in steps {
-    first_due(step.trigger.cause, cause, steps[..at]) is some(elapsed)
+    last_due(step.trigger.cause, cause, steps[..at]) is some(elapsed)
       and rules.may_run(step, start, elapsed)
   }
 }
 
-// How long after `cause` an event comes, by the first of the steps that brings it about.
-spec fn first_due(event: Cause, cause: Cause, steps: [Step]) -> Duration? {
+// How long after `cause` an event comes, by the last of the steps that brings it about.
+spec fn last_due(event: Cause, cause: Cause, steps: [Step]) -> Duration? {
   last = steps.last() else return if event == cause { 0s } else { none }
   earlier = steps[..steps.size - 1]
-  if first_due(event, cause, earlier) is some(elapsed) { return elapsed }
-  if event != :change(last.effect) { return none }
-  (try first_due(last.trigger.cause, cause, earlier)) + last.delay
+  if event != :change(last.effect) { return last_due(event, cause, earlier) }
+  (try last_due(last.trigger.cause, cause, earlier)) + last.delay
 }
 
 // Returns a lap for each of the smallest sets of rules that can keep `chain` going, and for
@@ -108,7 +107,7 @@ pub fn around(chain: Chain, wiring: Wiring, edit budget: Budget) -> List<Lap> {
     match assess(steps, chain, wiring, edit budget) {
       :complete(lap) => {
         enough.push((rule_ids, steps.filter(step => step.is_in_branch())))
-        laps.push(lap)
+        laps.push(with_each_undoing(lap, steps, wiring, edit budget))
       }
 
       // Steps that need no new rule go first, so the sets of rules are tried smallest first.
@@ -125,11 +124,33 @@ pub fn around(chain: Chain, wiring: Wiring, edit budget: Budget) -> List<Lap> {
   laps
 }
 
+// A change that comes in both of a chain's rounds is undone in both. One of those steps is enough
+// to find the rules, and this adds the other, if their runs give that order anyway.
+fn with_each_undoing(take lap: Lap, steps: [Step], wiring: Wiring, edit budget: Budget) -> Lap {
+  proved require comes_back(lap.chain) and lap.chain.steps.is_prefix_of(steps)
+
+  for change in undone_once(steps, lap.chain) {
+    for way in ways_to(change, steps, lap.chain, wiring, edit budget) {
+      is_given = steps.any(step => {
+        (step.rule_id, step.trigger) == (way.rule_id, way.trigger) and step.must_take(way.way())
+      })
+
+      more = steps + [way]
+      if is_given and assess(more, lap.chain, wiring, edit budget) is :complete(fuller) {
+        return with_each_undoing(fuller, more, wiring, edit budget)
+      }
+    }
+  }
+
+  lap
+}
+
 type Progress = complete(Lap) | needs_one_of(List<Step>)
 
 // `steps` are the chain's, and then the helpers that have been chosen so far.
 fn assess(steps: [Step], chain: Chain, wiring: Wiring, edit budget: Budget) -> Progress {
   proved require comes_back(chain) and chain.steps.is_prefix_of(steps)
+  claim if succeeds and result is :complete(lap) { lap.chain == chain }
 
   // Only the latest helper can lack a cause, since that's seen to before anything else.
   if steps[steps.size - 1].trigger.cause is :change(cause) and not makes(steps, cause) {
@@ -173,7 +194,9 @@ fn assess(steps: [Step], chain: Chain, wiring: Wiring, edit budget: Budget) -> P
   })
 
   :needs_one_of(
-    (mended_once + unmended).flat_map(need => ways_to(need, steps, chain, wiring, edit budget))
+    (mended_once + unmended + undone_once(steps, chain)).flat_map(
+      need => ways_to(need, steps, chain, wiring, edit budget)
+    )
   )
 }
 
@@ -219,6 +242,16 @@ fn upsets(steps: [Step], need: DeviceState, lap_time: Duration) -> Bool {
   steps.any(
     step => step.needs().has(need.opposite()) or step.must_order(need.opposite(), lap_time * 2)
   )
+}
+
+// The changes that undo one which the chain makes twice, if just one step makes them, and the chain
+// doesn't set that off twice.
+fn undone_once(steps: [Step], chain: Chain) -> List<DeviceState> {
+  repeats = chain.repeats()
+  repeats.map(change => change.opposite()).filter(change => {
+    steps.filter(step => step.effect == change) is [only]
+      and not (only.trigger.cause is :change(cause) and repeats.has(cause))
+  })
 }
 
 // Returns the further steps that could make a change, with the likeliest last.
@@ -286,14 +319,14 @@ fn window_for(cause: Cause, steps: [Step]) -> Window {
 
   var window = week.always(), elapsed = Map.of_pairs([(cause, 0s)])
   for at, step in steps {
-    invariant every event: Cause { elapsed.get(event) == first_due(event, cause, steps[..at]) }
+    invariant every event: Cause { elapsed.get(event) == last_due(event, cause, steps[..at]) }
     invariant every start: WeekSecond {
       window.has(start) == can_run_from(start, cause, steps[..at])
     }
 
     caused_at = elapsed[step.trigger.cause]
     window = window.overlap(step.window_for_cause(caused_at))
-    _ = elapsed.get_or_insert(:change(step.effect), caused_at + step.delay)
+    elapsed[:change(step.effect)] = caused_at + step.delay
   }
 
   window

@@ -128,16 +128,31 @@ pub data Search {
 // Each cluster has its own allowance, and is searched one step deeper at a time, so that a tangle
 // can hide only its own longer chains. If the work runs out, all that was found is kept.
 pub fn search(home_rules: [Rule], work: Int = allowance) -> Search {
-  claim if result.tangles.is_empty() { longest_chain >= 6 and Found.add_chains never failed }
+  claim if result.tangles.is_empty() {
+    longest_chain >= 6 and Found.add_chains never failed and Found.add_two_rounds never failed
+  }
 
   var found = Found {}, tangles = List<Tangle>()
   for steps in clusters.of(home_rules) {
     wiring = Wiring(steps)
+    var max_steps = longest_chain
     for length in 1..=longest_chain {
       found.add_chains(steps, wiring, length, work) catch TooManyChains {} {
-        tangles.push(Tangle { rule_ids: busiest_first(steps), max_steps: length - 1 })
+        max_steps = length - 1
         break
       }
+    }
+
+    // These come last, so that they can't cut the others short. A round has two steps or more.
+    for length in 4..=max_steps {
+      found.add_two_rounds(wiring, length, work) catch TooManyChains {} {
+        max_steps = length - 1
+        break
+      }
+    }
+
+    if max_steps < longest_chain {
+      tangles.push(Tangle { rule_ids: busiest_first(steps), max_steps })
     }
   }
 
@@ -201,6 +216,16 @@ fn Found.add_chains(edit self, steps: [Step], wiring: Wiring, length: Int, work:
   // Chases get an allowance of their own, so as to take none from the rest.
   budget.left = work
   for chase in chases.among(steps, length, edit budget) { file(:chase(chase), edit @chases) }
+}
+
+// Adds the loops of `length` steps that take two rounds, one for each way that a toggle goes.
+fn Found.add_two_rounds(edit self, wiring: Wiring, length: Int, work: Int) {
+  var budget = Budget { left: work }, lap_budget = Budget { left: work * lap_work_ratio }
+  for cause in wiring.causes() {
+    for chain in wiring.two_rounds_from(cause, length, edit budget) {
+      for lap in laps.around(chain, wiring, edit lap_budget) { file(:cycle(lap), edit @loops) }
+    }
+  }
 }
 
 fn Found.add_clashes(edit self, take clashes: List<Clash>, length: Int) {

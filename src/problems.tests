@@ -414,6 +414,11 @@ test "a toggle that's written as a branch loops as a toggle does" {
   expect found(["a~ -> ( b+ ? b- : b+ )", "b~ -> a~"]) == ["loop [0, 1]"]
 }
 
+test "the second round of a loop through a toggle has to find its rules' windows open too" {
+  expect found(["a~ -> 1100s b+ b-", "b+ if 9..10 -> a~"]) == ["loop [0, 1]"]
+  expect found(["a~ -> 1300s b+ b-", "b+ if 9..10 -> a~"]).is_empty()
+}
+
 test "a toggle is given once, however many of the ways to it hold" {
   expect found(["a~ -> ( g+ h+ ? : a~ )"]) == ["loop [0]"]
 }

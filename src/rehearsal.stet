@@ -421,8 +421,12 @@ fn Play.take_cue(self, edit scene: Scene, take run: Run) -> Size? {
       effects = steps.map(at => @steps[at].effect)
         + command.outcomes().map(state => DeviceState { device, state })
       effect = try effects.first_where(each => not scene.known.has(each))
-      if passes_lead { scene.link = (scene.link + 1) % @chain.steps.size }
+      link = scene.link
+      if passes_lead { scene.link = (link + 1) % @chain.steps.size }
       @change(edit scene, effect, passes_lead)
+
+      // A chain that takes two rounds may have the same step in both.
+      if passes_lead and @steps[link].effect == effect { return link }
       steps.first_where(at => @steps[at].effect == effect)
     }
   }

@@ -195,6 +195,11 @@ pub fn Step.needs(self) -> List<DeviceState> {
   @rule.needs + @way().needs()
 }
 
+// Whether it goes by its own device's state, as a toggle does.
+pub fn Step.flips(self) -> Bool {
+  @order().command is :toggle or @rule.needs.has(@effect.opposite())
+}
+
 pub spec fn asks_for(step: Step, need: DeviceState) -> Bool {
   opaque
 
