@@ -1626,3 +1626,39 @@ test "but not if nothing switches the toggle's trigger back" {
   only_on = flat.rule("Pulse", "lamp any", "plug on").replace(`, "state": "ANY"`, "")
   in_flat(() => { expect is_all_clear(run_in_flat([button()], [only_on])) })
 }
+
+// ## Doubt over one device of several
+
+fn run_air_and_still(limit: Str, events: [Str]) -> CommandResult {
+  airing = routine("Air", when("motion on"), [turn("fan on"), branch(limit, turn("plug on"))])
+  at_noon = flat.rule("Still", "motion on", "fan off", flat.hours("11:00", "14:00"))
+  run_in_flat([airing], [flat.and_then(at_noon, "plug off")], events)
+}
+
+const fan_undone: [Str] = ["motion on 12:00:00", "fan on 12:00:01", "fan off 12:00:02"]
+const doubt_over_plug: [Str] = [`conflict over "Plug" if their times overlap`]
+
+test "a device that's in doubt gets a line, though the same rules conflict over another" {
+  limit = each(copy after_sunset, given("away on").replace("switch.away", "binary_sensor.night"))
+  (events, status) = each<(List<Str>, Str)>((copy fan_undone, "Observed"), ([], "Possible"))
+  in_flat(() => {
+    full = run_air_and_still(limit, events)
+    expect has_one_conflict(full, status) and full.stdout.contains(`So "Fan" is told`)
+    expect not full.stdout.contains("The same rules")
+    expect caveats_with(full, doubt_over_plug).size == 1
+
+    plug = ask_about("Plug")
+    expect plug.exit_code == 0 and caveats_with(plug, doubt_over_plug).size == 1
+    expect plug.stdout.contains(
+      `Found no loops or conflicts for "Plug" in what could be checked.` + one_other
+    )
+  })
+}
+
+test "it's told with the other if the history shows it too" {
+  in_flat(() => {
+    full = run_air_and_still(after_sunset, fan_undone + ["plug on 12:00:01", "plug off 12:00:02"])
+    expect has_one_conflict(full, "Observed") and caveats_with(full, doubt_over_plug).is_empty()
+    expect full.stdout.contains(`The same rules do this with "Plug" too.`)
+  })
+}
