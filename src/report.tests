@@ -325,6 +325,58 @@ test "losing identifiers never turns a home with a problem into one that's calle
   }
 }
 
+// ## Doubt over several devices
+
+// How a rule's order to one device comes to meet another's.
+data Contest { is_in_doubt: Bool, is_in_history: Bool }
+
+// The door sets off both rules, and the others are what they conflict over.
+const contested: [DeviceId] = [0, 2, 4]
+
+test "each device of a conflict is told if it's sure or was seen, and otherwise gets the line" (
+  contests: [Contest; 3],
+) {
+  orders = List.filled_by(3, at => {
+    order = "{Char(u8('a' + contested[at]))}+"
+    if contests[at].is_in_doubt { "( sun ? {order} : )" } else { order }
+  })
+
+  var report = report_on(["b+ -> {orders.join(" ")}", "b+ if 0..1 -> a- c- e-"])
+  report.history.record(1, flips(1))
+  for at, contest in contests {
+    later = flips(2).map(sample => Sample { ..sample, at: sample.at + 1s })
+    if contest.is_in_history { report.history.record(contested[at], later) }
+  }
+
+  for at, contest in contests {
+    name = wording.device(report.home, contested[at])
+    is_told = contest.is_in_history or not contest.is_in_doubt
+    for text in [report.printed(), report.printed_for(contested[at])] {
+      doubts = caveats_in(text).filter(line => line.contains("if their times overlap"))
+      expect problems_in(text).count(each => each.contains(name)) == if is_told { 1 } else { 0 }
+      expect doubts.count(line => line.contains(name)) == if is_told { 0 } else { 1 }
+    }
+  }
+
+  expect report.printed().contains("Observed") == contests.any(each => each.is_in_history)
+}
+
+test "a device that's only in a form that's in doubt gets the line, though the conflict is told" {
+  var report = report_on(["b+ c+ -> ( c- ? a+ : ?sun a+ )", "b+ c+ if 0..1 -> a-"])
+  if each(false, true) {
+    report.history.record(1, flips(1))
+    report.history.record(2, flips(0))
+    report.history.record(0, flips(2).map(sample => Sample { ..sample, at: sample.at + 1s }))
+  }
+
+  for text in [report.printed(), report.printed_for(0), report.printed_for(1)] {
+    expect problems_in(text).size == 1 and caveats_in(text).is_empty()
+  }
+
+  expect problems_in(report.printed_for(2)).is_empty()
+  expect report.printed_for(2).contains(`conflict over "Lamp" if their times overlap.`)
+}
+
 // ## Following the suggestions
 
 // Which rule makes each change of a finding's chains, whichever step a loop is followed from.
