@@ -135,6 +135,9 @@ None.
 - A conflict isn't reported if it only follows from a race or a blink further up, if both of its sides
   go on from the same change, or if all of its rules are in one loop. The same rules acting on several
   devices are one problem.
+- If rules conflict over one device in several forms, those that are in doubt are only told if the
+  history shows one of them. Otherwise they get no line if a form that's sure is told, except in the
+  report on a device that only they involve.
 - Two chains don't conflict if one finds a device changed after a delay, just when the other needs it
   not to be.
 - A condition that can't be read allows a loop, and allows a conflict unless it's a time limit. The

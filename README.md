@@ -113,6 +113,7 @@ In a branch, such a limit counts for both sides. If one of a conflict's steps ha
 rule's step has any time limit, it's only reported if the history shows every step. So is one between
 two branches of a rule that each have a time limit that the other lacks. Otherwise it gets one line
 under "What couldn't be checked", and doesn't affect the count, the suggestions or the exit code.
+That's judged for each device, whatever else the same rules conflict over.
 
 ## What's proved, and what's only tested
 The proofs start from the rules, identifiers and history as the program read them. These jobs are only
@@ -128,7 +129,7 @@ has to be within that branch's hours. A *chase* is an "on" and an "off" followin
 devices that copy each other. A conflict is *in doubt* if one step has a time limit that can't be read,
 and another rule's step has any time limit.
 
-The rules about "Observed" and about doubt cover the steps that a problem's paragraph prints. They
+The rules about "Observed" cover the steps that a problem's paragraph prints. They
 don't cover the devices after "The same rules do this with", even if `--device` asks about one of those.
 
 | Proved | Only tested |
@@ -136,7 +137,7 @@ don't cover the devices after "The same rules do this with", even if `--device` 
 | **Devices.** Two are linked only if they share an identifier. No rule is read as switching a sensor. | That they're linked when they should be, and that a rule's names lead to the right ones. |
 | **Windows.** One that's built from hours or days, or is combined, inverted or shifted, has exactly the times that it should. | Reading a condition as a window, and the difference between the services' clocks. |
 | **Conflicts.** The windows of any two of a conflict's steps overlap. At some time of the week, both chains can run within their windows, and two rules' opposite orders then land within 5 seconds. | That the chains' other conditions can hold together. |
-| A conflict that's in doubt is only reported if the history shows it. | That it otherwise gets a line under "What couldn't be checked". It gets none if the same rules are reported for another conflict. |
+| A conflict that's in doubt is only reported, or counted among those that the same rules have, if the history shows a conflict over the same device. | That it otherwise gets a line under "What couldn't be checked", unless its rules are all in a loop or are told for that device anyway. |
 | **Branches.** A conflict's two sides, or a loop's steps, never need both answers to a question that a rule asks just once. | The same for chases, and for rules that a conflict relies on but doesn't name. Branches that exclude each other because the rule switches a device between two questions. |
 | **Loops,** apart from chases. A loop's steps switch each device back, and its windows leave time to go round twice. If its rules are sure to make one of their own conditions false within two laps, a step makes it true again. | That it names as few rules as will do, and which orders in branches are sure to be given. |
 | Before it reports such a loop, the program checks it by simulating just its rules. They have to come back to an earlier state, with every step making its change on the way. | That the simulation does what the services would, with their modes and branches. |

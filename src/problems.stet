@@ -39,6 +39,11 @@ pub fn Finding.links(self) -> List<Step> {
   if self is :cycle(lap) { lap.chain.steps } else { @steps() }
 }
 
+// The device that a conflict is over.
+pub fn Finding.contested(self) -> DeviceId? {
+  if self is :conflict(conflict) { conflict.device() } else { none }
+}
+
 // How many steps its longest chain has.
 fn Finding.length(self) -> Size {
   match self {
@@ -93,6 +98,10 @@ pub fn Finding.tested_devices(self) -> List<DeviceId> {
 // All the findings that involve just these rules. There are several if the rules name a group, and
 // a loop has one for each step that it could begin with. A tangle has very many, so they're shared.
 pub data Problem { rule_ids: List<RuleId>, findings: List<Frozen<Finding>> }
+
+pub fn Problem.with_just(self, take findings: List<Frozen<Finding>>) -> Problem {
+  Problem { rule_ids: @rule_ids, findings }
+}
 
 pub fn Problem.is_loop(self) -> Bool { @findings[0] is not :conflict(_) }
 
@@ -261,10 +270,7 @@ fn Found.problems(self) -> List<Problem> {
 fn Found.carryovers_alone(self) -> Carryovers {
   Map.of_pairs(@carryovers.filter_map((rule_ids, devices) => {
     findings = @conflicts.get(rule_ids) else return (copy rule_ids, copy devices)
-    left = devices.filter(device => {
-      not findings.any(each => each is :conflict(conflict) and conflict.device() == device)
-    })
-
+    left = devices.filter(device => not findings.any(each => each.contested() == device))
     if left.is_empty() { none } else { (copy rule_ids, left) }
   }))
 }

@@ -36,12 +36,20 @@ pub fn Report.text(self, verdict: Verdict) -> Text {
     (if @scope is :whole_home { @search.problems.is_empty() })
       and (every entry in verdict.reported { not scope.is_in(@scope, entry.problem) })
       and (every problem in verdict.doubtful { are_left_out(problem.rule_ids, self) })
+      and (every problem in verdict.covered { not scope.is_in(@scope, problem) })
       and has_no_blind_spot(self)
   }
 
-  doubtful = verdict.doubtful.filter(problem => @covers_any(problem.rule_ids))
-  caveats = doubtful.map(problem => @doubt(problem)) + @caveats()
   told = @scope.told(verdict.reported)
+  doubtful = verdict.doubtful.filter(problem => @covers_any(problem.rule_ids))
+
+  // A device may only be in the forms of a conflict that are in doubt, and so not be told the rest.
+  uncovered = verdict.covered.filter(problem => {
+    @scope.has_problem(problem)
+      and not told.any(entry => entry.problem.rule_ids == problem.rule_ids)
+  })
+
+  caveats = (doubtful + uncovered).map(problem => @doubt(problem)) + @caveats()
   inventory = "{@inventory()}\n"
   headline = summary(told.map(entry => entry.problem), @for_whom(), is_complete: caveats.is_empty())
   var text = "{inventory}{headline}\n"
@@ -226,11 +234,7 @@ fn disabling(rule: Rule) -> Text {
 }
 
 fn Report.doubt(self, problem: Problem) -> Text {
-  contested = Set.of(problem.findings.filter_map(finding => {
-    :conflict(conflict) = finding else return none
-    conflict.device()
-  }))
-
+  contested = Set.of(problem.findings.filter_map(finding => finding.contested()))
   "{@subject(problem.rule_ids)} conflict over {@some_devices(contested)} if their times overlap."
 }
 

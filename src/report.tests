@@ -365,7 +365,7 @@ test "a device that's only in a form that's in doubt gets the line, though the c
   var report = report_on(["b+ c+ -> ( c- ? a+ : ?sun a+ )", "b+ c+ if 0..1 -> a-"])
   if each(false, true) {
     report.history.record(1, flips(1))
-    report.history.record(2, flips(0))
+    report.history.record(2, [Sample { at: Moment.epoch() - 1h, state: :off }])
     report.history.record(0, flips(2).map(sample => Sample { ..sample, at: sample.at + 1s }))
   }
 

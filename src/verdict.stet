@@ -20,10 +20,23 @@ spec fn needs_no_history(finding: Finding) -> Bool {
   }
 }
 
-// If the entry counts as observed, the history shows one of its own findings.
+// If the entry counts as observed, the history shows one of its own findings. And for each that's
+// in doubt, it shows one over the same device.
 pub spec fn rests_on(entry: Entry, recent: History) -> Bool {
   if entry.sighting is some(seen) {
-    entry.problem.findings.has(seen.finding) and history.shows(recent, seen)
+    entry.problem.findings.has(seen.finding)
+      and history.shows(recent, seen)
+      and every finding in entry.problem.findings {
+        needs_no_history(finding) or shows_one_over(recent, finding.contested())
+      }
+  }
+}
+
+spec fn shows_one_over(recent: History, device: DeviceId?) -> Bool {
+  opaque
+
+  any seen: Sighting {
+    history.shows(recent, seen) and seen.finding.contested() == device
   }
 }
 
@@ -60,16 +73,39 @@ spec fn limits_no_more(step: Step, other: Step) -> Bool {
 
 spec fn has_a_time(test: Test) -> Bool { test.has_unread_times or test.question is :hours(_) }
 
-// Returns none for a chase or a conflict that's left in doubt.
+// Doubt is judged for each device that a conflict is over, and the entry leaves out the findings
+// that stay in doubt. Returns none if they all do, or for a chase that wasn't seen.
 fn entry_for(problem: Problem, history: History) -> Entry? {
   claim if result is some(entry) {
     rests_on(entry, history) and not entry.problem.findings.is_empty()
   }
 
-  if history.sighting(problem) is some(seen) { return Entry { problem, sighting: seen } }
-  findings = problem.findings.filter(finding => not is_doubtful(finding))
+  sighting = history.sighting(problem)
+  shown = if sighting is some(seen) { borne_out(problem, seen, history) } else { Set() }
+  findings = problem.findings.filter(each => not is_doubtful(each) or shown.has(each.contested()))
   if findings.is_empty() { return none }
-  Entry { problem: Problem { rule_ids: problem.rule_ids, findings }, sighting: none }
+  Entry { problem: problem.with_just(findings), sighting }
+}
+
+// The devices over which the history shows a finding that's in doubt. `seen` is one sighting.
+fn borne_out(problem: Problem, seen: Sighting, recent: History) -> Set<DeviceId?> {
+  proved require history.shows(recent, seen)
+  claim every device in result { shows_one_over(recent, device) }
+  claim needs_no_history(seen.finding) or result.has(seen.finding.contested())
+
+  var shown = Set<DeviceId?>()
+  if is_doubtful(seen.finding) { shown.add(seen.finding.contested()) }
+  for device, forms in problem.findings
+      .filter(each => is_doubtful(each))
+      .group_by(each => each.contested()) {
+    invariant every each in shown { shows_one_over(recent, each) }
+
+    if shown.has(device) { continue }
+    other = recent.sighting(problem.with_just(forms)) else continue
+    shown.add(other.finding.contested())
+  }
+
+  shown
 }
 
 // The form of the problem that the report tells.
@@ -79,8 +115,9 @@ pub fn Entry.finding(self) -> read Finding {
   if @sighting is some(seen) { seen.finding } else { @problem.findings[0] }
 }
 
-// `doubtful` has the conflicts that only happen if times that couldn't be read overlap.
-pub data Verdict { reported: List<Entry>, doubtful: List<Problem> }
+// `doubtful` has the conflicts that only happen if times that couldn't be read overlap. So does
+// `covered`, but the same rules are reported for those devices anyway, in another form.
+pub data Verdict { reported: List<Entry>, doubtful: List<Problem>, covered: List<Problem> }
 
 pub fn Verdict.new(search: Search, history: History) -> Verdict {
   claim every entry in result.reported { rests_on(entry, history) }
@@ -88,20 +125,30 @@ pub fn Verdict.new(search: Search, history: History) -> Verdict {
 
   plain = distinct_loops(search.problems.filter(problem => problem.is_loop()), history)
   loops = plain + observed_chases(search.chases, plain, history)
-  var reported = loops, doubtful = List<Problem>()
+  var reported = loops, doubtful = List<Problem>(), covered = List<Problem>()
   for problem in search.problems {
     if problem.is_loop() or loops.any(entry => problem.is_within(entry.problem.rule_ids)) {
       continue
     }
 
-    if entry_for(problem, history) is some(entry) {
-      reported.push(entry)
-    } else {
+    entry = entry_for(problem, history) else {
       doubtful.push(problem)
+      continue
     }
+
+    told = entry.problem.findings
+    named = Set.of(told.map(each => each.contested()))
+    shown = Set.of(told.filter(each => is_doubtful(each)).map(each => each.contested()))
+    left = problem.findings.filter(each => is_doubtful(each) and not shown.has(each.contested()))
+    for is_covered, forms in left.group_by(each => named.has(each.contested())) {
+      edit rest = if is_covered { covered } else { doubtful }
+      rest.push(problem.with_just(forms))
+    }
+
+    reported.push(entry)
   }
 
-  Verdict { reported, doubtful }
+  Verdict { reported, doubtful, covered }
 }
 
 // If several rules could switch a loop's device back, the search found the loop once for each. One
