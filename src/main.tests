@@ -1662,3 +1662,44 @@ test "it's told with the other if the history shows it too" {
     expect full.stdout.contains(`The same rules do this with "Plug" too.`)
   })
 }
+
+// ## Halves of an unlinked lamp
+
+// Adds Home Assistant's "Desk" and openHAB's "Desk light" to the flat, with these addresses if they
+// aren't empty. Only openHAB has rules for it, which make a loop.
+fn furnish_with_desk(ours: Str, theirs: Str) -> CommandResult {
+  _ = run_in_flat([], [flat.rule("Save", "lamp on", "lamp off"), keeping_lit()])
+  Peers.openhab_rules = Peers.openhab_rules.replace(`"Lamp"`, `"desk"`)
+  entity = `{"entity_id": "light.desk", "state": "on", "attributes": {"friendly_name": "Desk"}}`
+  row = flat.fill(`{"entity_id": "light.desk", "connections": [["mac", "$0"]]}`, [ours])
+  thing =
+    `{"properties": {"macAddress": "$0"}, "channels": [{"uid": "d", "linkedItems": ["desk"]}]}`
+  item = `{"name": "desk", "label": "Desk light", "type": "Switch"}`
+  Peers.entities = "[{entity}, {Peers.entities[1..]}"
+  Peers.hardware = "[{row}, {Peers.hardware[1..]}"
+  Peers.things = "[{flat.fill(thing, [theirs])}, {Peers.things[1..]}"
+  Peers.items = "[{item}, {Peers.items[1..]}"
+  run_command("")
+}
+
+test "the half of a lamp that no rule uses isn't called fine" {
+  address = each("", "001788000098")
+  in_flat(() => {
+    full = furnish_with_desk("", address)
+    expect full.stdout.contains("Found 1 loop") and caveats_with(full, [""]).is_empty()
+    expect ask_about("Lamp") == fine_beside_one_other("Lamp", full)
+
+    desk = ask_about("Desk")
+    expect desk.exit_code == 0 and caveats_with(desk, [`"Desk light"`]).size == 1
+    expect desk.stdout.contains(
+      `Found no loops or conflicts for "Desk" in what could be checked.` + one_other
+    )
+  })
+}
+
+test "unless its address shows that it's another lamp" {
+  in_flat(() => {
+    full = furnish_with_desk("001788000097", "001788000098")
+    expect ask_about("Desk") == fine_beside_one_other("Desk", full)
+  })
+}
