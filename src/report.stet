@@ -471,6 +471,7 @@ spec fn has_no_blind_spot(report: Report) -> Bool {
     and guesses_no_zone(report.home, report.scope)
     and are_identified(report.home, report.scope)
     and are_told_apart(report.home, report.scope)
+    and has_no_other_half(report.home, report.scope)
 }
 
 // The report is on one device, and none of these rules uses it.
@@ -594,4 +595,29 @@ spec fn could_be_one(home: Home, within: Scope, first: Int, second: Int) -> Bool
     and not theirs.identifiers.is_empty()
     and not devices.are_distinct(ours, theirs)
     and (is_nearby(first, within) or is_nearby(second, within))
+}
+
+// If the one device isn't linked, its identifiers tell it apart from each unlinked device that the
+// other service's rules use, even in a part that couldn't be read.
+spec fn has_no_other_half(home: Home, within: Scope) -> Bool {
+  opaque
+
+  if within is :one_device(focus)
+      and home.devices.get(focus.device) is some(:single(service, asked)) {
+    every id, device in home.devices {
+      if device is :single(owner, other)
+          and owner != service
+          and (is_used(home, id) or is_in_a_gap(home, id)) {
+        devices.are_distinct(asked, other)
+      }
+    }
+  }
+}
+
+spec fn is_in_a_gap(home: Home, id: Int) -> Bool {
+  any rule in home.rules {
+    any gap in rule.gaps {
+      gap.devices is some(named) and any each in named { each == id }
+    }
+  }
 }

@@ -587,6 +587,17 @@ fn Report.calls_fine(self, device: DeviceId) -> Bool {
   @printed_for(device).contains("no loops or conflicts for {wording.device(@home, device)}.")
 }
 
+test "losing identifiers never turns a device with a problem into one that's called fine" (
+  relays: Relays,
+  marks: [Marked; 3],
+) {
+  (whole, split) = (report_on_marked(relays, [:both; 3]), report_on_marked(relays, marks))
+  for id, device in split.home.devices {
+    number = device.name().cut(' ').1?.to_int() else panic("a device is named by its number")
+    if split.calls_fine(id) { expect problems_in(whole.printed_for(number)).is_empty() }
+  }
+}
+
 // Unlike the shorthand's own homes, these are sparse enough for some rules not to matter.
 fn draw_relays(edit rng: random.Rng) -> List<Rule> {
   lines = List.filled_by(3 + rng.below(5), _ => {
