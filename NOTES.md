@@ -151,8 +151,8 @@ None.
 ### One device
 - Each of the openHAB items on one channel picks their device, by its name or its label. A group
   isn't a device. Where several devices fit, each is listed by its Home Assistant id, if it has one.
-- A lamp that isn't linked is two devices, and each id asks about just one of them. If no rule uses
-  that one, no line points to the other.
+- A lamp that isn't linked is two devices, and each id asks about just one of them. The line about
+  what it could be names sensors too, since only identifiers tell devices apart.
 - The whole home is still searched, and all the same histories are read. So a conflict that the full
   report leaves out, such as one whose rules are all in a loop, is left out for its device too.
 - An order that a rule keeps to the ids of other triggers doesn't make a device flicker with a loop.

@@ -62,6 +62,9 @@ all that the loop has to do with the device, its paragraph gains a sentence:
 could be hiding one of its problems. So a blueprint, which might switch anything, is listed for every
 device. NOTES.md says just which lines stay.
 
+If the device isn't linked, one more line names the unlinked devices that the other service's rules
+use, and that no identifier tells apart from it. That's so even if no rule uses the device itself.
+
 ## What it understands
 It follows devices that are on or off: lights, switches, fans and two-state sensors.
 - **Triggers:** a device or a group changing, perhaps for some time, and a time of day.
@@ -163,7 +166,7 @@ or switch a device in a part of a rule that was read.
 | A history that was asked for couldn't be read. | It's the device's own. |
 | A device in a possible chase has no history. | The chase involves it. |
 | openHAB's time zone was assumed, and one of its rules has a window or a time of day. | That rule uses it. |
-| Each service's rules use an unlinked device, and no address or serial number tells those two apart. | It's one of the two. |
+| Each service's rules use an unlinked device, and no address or serial number tells those two apart. | It's one of the two, even if no rule uses it, or the other is only named in a part that couldn't be read. |
 
 The proofs don't rule out a panic, which ends the program with no report.
 

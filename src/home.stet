@@ -20,6 +20,15 @@ pub fn Home.devices_in_rules(self) -> List<DeviceId> {
   Set.of(@rules.flat_map(rule => devices_in(rule))).keys().sorted()
 }
 
+// The devices that are named in a part of some rule that couldn't be read.
+pub fn Home.devices_in_gaps(self) -> List<DeviceId> {
+  claim every id: DeviceId {
+    if is_in_a_gap(self, id) { result.has(id) }
+  }
+
+  @rules.flat_map(rule => rule.gaps.flat_map(gap => gap.devices else []))
+}
+
 pub fn devices_in(rule: Rule) -> List<DeviceId> {
   claim every id: DeviceId { result.has(id) == mentions(rule, id) }
 
@@ -43,6 +52,14 @@ pub spec fn is_used(home: Home, id: Int) -> Bool {
   opaque
 
   any rule in home.rules { mentions(rule, id) }
+}
+
+pub spec fn is_in_a_gap(home: Home, id: DeviceId) -> Bool {
+  opaque
+
+  any rule in home.rules {
+    any gap in rule.gaps { gap.devices is some(named) and named.has(id) }
+  }
 }
 
 pub spec fn mentions(rule: Rule, id: Int) -> Bool {

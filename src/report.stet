@@ -5,7 +5,7 @@ import ./advice { Adviser }
 import ./brightness
 import ./devices { Listing, Service }
 import ./history { History, Sighting }
-import ./home { Home, is_used, mentions }
+import ./home { Home, is_in_a_gap, is_used, mentions }
 import ./problems { Finding, Problem, Search }
 import ./rules { DeviceId, Rule, RuleId }
 import ./scope { Scope }
@@ -275,7 +275,7 @@ fn Report.caveats(self) -> List<Text> {
   }
 
   lines += @unrecorded_chases() + @carryovers() + @brightness_fights() + @assumed_zone()
-  lines + @unread_histories() + @unidentified() + @doubtful_pairs()
+  lines + @unread_histories() + @unidentified() + @doubtful_pairs() + @other_halves()
 }
 
 // Many sets of rules may join the same devices, so each line has a device that no earlier one has.
@@ -457,6 +457,26 @@ fn Report.lack_of_comparison(self, pairs: [(DeviceId, DeviceId)]) -> Text {
     + "openHAB, since one side has only an address and the other only a serial number."
 }
 
+// The one device may be half of a lamp, whose problems are all in the other service's half.
+fn Report.other_halves(self) -> List<Text> {
+  claim if result.is_empty() { has_no_other_half(@home, @scope) }
+
+  :one_device(focus) = @scope else return []
+  :single(service, asked) = @home.devices[focus.device] else return []
+  halves = (@home.devices_in_rules() + @home.devices_in_gaps()).filter(id => {
+    @home.devices[id] is :single(owner, other)
+      and owner != service
+      and asked.compare(other) is not :distinct
+  })
+
+  if halves.is_empty() { return [] }
+  theirs = if service is :openhab { Service.home_assistant } else { :openhab }
+  [
+    "{quoted(asked.name)} isn't linked, and no identifier tells it apart from "
+      + "{@some_devices(Set.of(halves))}, which {theirs.title}'s rules use.",
+  ]
+}
+
 // ## What an all-clear promises
 
 // Every chain was followed and none clashed, all of every rule and history was read, no time rests
@@ -610,14 +630,6 @@ spec fn has_no_other_half(home: Home, within: Scope) -> Bool {
           and (is_used(home, id) or is_in_a_gap(home, id)) {
         devices.are_distinct(asked, other)
       }
-    }
-  }
-}
-
-spec fn is_in_a_gap(home: Home, id: Int) -> Bool {
-  any rule in home.rules {
-    any gap in rule.gaps {
-      gap.devices is some(named) and any each in named { each == id }
     }
   }
 }

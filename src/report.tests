@@ -583,6 +583,17 @@ test "a device that couldn't be matched is kept for those that it could be, or c
   expect unlike.keepers_of("couldn't be compared") == "aef"
 }
 
+test "an unlinked device gets a line about those that it could be, even if they're in unread parts" {
+  var report = report_on(["a+ -> b+", "a- -> a-"])
+  expect report.calls_fine(2) and not report.calls_fine(3)
+
+  report.home.rules[1].gaps.push(Gap { part: :condition, what: "x", devices: [3, 5] })
+  expect caveats_in(report.printed_for(2)) == [
+    `  "Fan" isn't linked, and no identifier tells it apart from "fan" and "Relay 1", which `
+      + "openHAB's rules use.",
+  ]
+}
+
 fn Report.calls_fine(self, device: DeviceId) -> Bool {
   @printed_for(device).contains("no loops or conflicts for {wording.device(@home, device)}.")
 }
