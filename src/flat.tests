@@ -2,6 +2,7 @@
 // Plug, Motion, Away, Fan and Guest, with the same addresses, and Home Assistant has a group of
 // them all, a scene, two scripts, and a schedule and a time-of-day sensor for the night. A change
 // or an order is written as "lamp on".
+import time
 
 table Fixture | entity_id: Str         | title: Str | address: Str {
   lamp        | "light.lamp"           | "Lamp"     | "001788000001"
@@ -189,6 +190,24 @@ pub fn timed_rule(name: Str, clock: Str, order: Str, conditions: Str = "") -> Te
   rule(name, "away on", order, conditions)
     .replace("core.ItemStateChangeTrigger", "timer.TimeOfDayTrigger")
     .replace(`"itemName": "Away", "state": "ON"`, "\"time\": \"{clock}\"")
+}
+
+// Takes events as `histories` does.
+pub fn item_histories(events: [Str]) -> Map<Text, Text> {
+  var records = Map<Text, List<Text>>()
+  for event in events {
+    (fixture, rest) = parse(event)
+    (state, some(clock)) = rest.cut(' ') else panic("expected a state and a time")
+    before = point(if state == "on" { "off" } else { "on" }, "09:00:00")
+    records.get_or_insert(fixture.title, [before]).push(point(state, clock))
+  }
+
+  Map.of_pairs(records.map((item, points) => (item, "\{\"data\": {list(points)}\}")))
+}
+
+fn point(state: Str, clock: Str) -> Text {
+  at = time.parse("2027-02-28T{clock}Z") else panic("expected a time")
+  fill(`{"time": $0, "state": "$1"}`, ["{at.ms()}", state.upper_ascii()])
 }
 
 pub fn things() -> Text {

@@ -1703,3 +1703,21 @@ test "unless its address shows that it's another lamp" {
     expect ask_about("Desk") == fine_beside_one_other("Desk", full)
   })
 }
+
+// ## Histories that differ
+
+test "one change in Home Assistant's history doesn't hide a loop in openHAB's" {
+  Peers.item_histories = flat.item_histories(one_lap)
+  in_flat(() => {
+    run = run_in_flat([save()], [keeping_lit()], ["lamp on 11:50:00"])
+    expect has_one_loop(run, "Observed")
+    expect ["12:00:00", "12:00:01", "12:00:02"].all(clock => run.stdout.contains(clock))
+  })
+}
+
+test "but a lamp's two histories aren't pieced together" {
+  Peers.item_histories = flat.item_histories(["lamp on 12:00:02", "lamp off 12:00:03"])
+  in_flat(() => {
+    expect has_one_loop(run_in_flat([save()], [keeping_lit()], one_lap[..2]), "Possible")
+  })
+}
