@@ -9,6 +9,11 @@ const monday = Moment.epoch() + 96h
 // a device was the other way. "a?10" is a's service losing touch with it.
 fn history_of(events: Str) -> History {
   var history = History(Zone.new_utc())
+  history.record_events(events)
+  history
+}
+
+fn History.record_events(edit self, events: Str) {
   for device, words in events.words().list().group_by(word => word[0] - 'a') {
     before = Sample { at: monday - 1h, state: shorthand.device_state(words[0]).state.opposite() }
     samples = words.map(word => Sample {
@@ -16,10 +21,8 @@ fn history_of(events: Str) -> History {
       state: if word[1] == '?' { none } else { shorthand.device_state(word).state },
     })
 
-    history.record(device, [before] + samples)
+    @record(device, [before] + samples)
   }
-
-  history
 }
 
 fn seen_in(history: History, lines: [Str]) -> List<Int>? {
@@ -333,4 +336,48 @@ test "the second round of a loop through a toggle can't be set off by the first 
   expect seen(pulse, "a+0 b+1 b-2 a-3 b+4 b-5 a+6") == [0, 2, 1, 3, 5, 4, 6]
   expect seen(pulse, "a+0 b+1 b-2 a-3 a+4 b+5 b-6") is none
   expect seen(pulse, "a+0 b+1 b-2 a-3 b+4 a+6") is none
+}
+
+// ## Two services' histories
+
+// A device's first few changes, a second or two apart, or none.
+fn draw_changes(edit rng: random.Rng, device: Str) -> Text {
+  var at = rng.below(3) * rng.below(12)
+  words = List.filled_by(rng.below(5), count => {
+    at += 1 + rng.below(2)
+    "{device}{["+", "-"][count % 2]}{at}"
+  })
+
+  words.join(" ")
+}
+
+// Each device's changes from the `preferred` service, or from the other if it has none.
+fn preferring(preferred: [Text], other: [Text]) -> Text {
+  List
+    .filled_by(other.size, at => copy if preferred[at] == "" { other[at] } else { preferred[at] })
+    .join(" ")
+}
+
+test "a problem is seen just if it is with one service's changes preferred, or else the other's" (
+  seed: u64,
+) {
+  var rng = random.new(seed)
+  lines = each<[Str]>(flicker, ring, ["b+ -> a+", "b+ -> a-"], ["a+ if b- -> a-", "a- -> a+"])
+  for _ in 0..20 {
+    [ours, theirs] = [0, 1].map(_ => ["a", "b"].map(device => draw_changes(edit rng, device)))
+      else panic("two services")
+    var history = history_of(ours.join(" "))
+    history.record_events(theirs.join(" "))
+    expected = seen(lines, preferring(ours, theirs)) else seen(lines, preferring(theirs, ours))
+    expect (ours, theirs, seen_in(history, lines)) == (ours, theirs, expected)
+  }
+}
+
+test "a condition is looked up in the first service's history if the second shows no change" {
+  var history = history_of("a+0")
+  history.record(25, [Sample { at: monday, state: :off }])
+  history.record_events("a+100 a-101 a+102")
+  history.record(25, [Sample { at: monday, state: :on }])
+  expect seen_in(history, flicker) is not none
+  expect seen_in(history, ["a+ if z+ -> a-", "a- -> a+"]) is none
 }
