@@ -18,6 +18,7 @@ None.
 10. With `--device`, every problem of the full report that involves the device is told, with the same
     heading and suggestion, and no other is.
 11. All of a linked device's names and ids that pick it give the same report.
+12. One device's two histories are never mixed in a sighting, since one change could count twice.
 
 ## Other rules
 ### Devices
@@ -197,8 +198,9 @@ None.
   rule's conditions was false, allowing 10 seconds either way. A device with no history rules nothing
   out, and nor does a condition that can't be read.
 - A loop may be seen from any step of its chain.
-- A device's changes come from Home Assistant, or from openHAB if Home Assistant shows none. The two
-  services' clocks are taken to be right.
+- A device's changes come from Home Assistant, or from openHAB if Home Assistant shows none. A problem
+  that isn't seen so is looked for again with openHAB's preferred, for all of its devices and
+  conditions at once. The two services' clocks are taken to be right.
 - Coming back from being unavailable isn't a change.
 - A reply may be up to 128 MB, which is about two million changes of one device.
 - Every history that can be read is used. Each service with failures gets one line, which names the

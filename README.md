@@ -147,7 +147,7 @@ don't cover the devices after "The same rules do this with", even if `--device` 
 | **Chases.** One is only reported if the history shows both changes going all the way round, each beginning before the other ends. | That its rules could keep it going, and that the same devices are told once. |
 | **History.** A problem is headed "Observed" only if the history has its cause and every step's change. Each change comes after its own cause, within 10 seconds of when it's due, and with its rule inside its window. No change counts twice. | That what's in the history is found, turning its times into local days and hours, and the list of times that's printed. |
 | A step doesn't count if the history shows that its trigger's state didn't last, or that one of its conditions was false, allowing 10 seconds either way. In a loop that isn't a chase, the first device is switched back before the last step. A conflict between two times of day is seen on one occasion, and not pieced together from two. | Fetching and keeping the right device's history. |
-| A device only counts as changing if its history has the new state, and the opposite one no later. | Ignoring repeats, and returns from being unavailable. |
+| A device only counts as changing if its history has the new state, and the opposite one no later. In a sighting, all of one device's changes come from one service. | Ignoring repeats, and returns from being unavailable. That Home Assistant's changes are tried first, and then openHAB's. |
 | **Suggestions.** Each problem's paragraph has a sentence for every step. The rule that it suggests disabling is in the chain itself, and doesn't just help it along. | The wording, putting the paragraphs into the report, the choice among those rules, and that the chain is no longer found without that rule. |
 | **All-clear.** The plain "Found no loops or conflicts." is only printed if the search found none, and none of the blind spots below applies. | The lines about brightness and shared names, that tangled rules don't shorten the search among others, ignoring an identifier's case and punctuation, and the exit code. |
 | **One device.** `--device` fits just the devices that have that id, or if none does, that name. It chooses just those problems of the full report in which the device's change sets off a step, or a step switches it, and the loops that it flickers with. | Which names and ids a device has, and that they all give one report. Listing the orders that each device's changes set off, from which flickering is worked out. That each problem is printed as in the full report, the counts and the exit code. |

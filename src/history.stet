@@ -11,81 +11,87 @@ import ./timeline { Sample, Timeline }
 import ./ways { Test }
 import ./week { DaySecond, WeekSecond }
 
+// If both services saw a device change, one account believes the first and the other the last. If
+// one believed both, an on and an off that they recorded a moment apart would read as on, off, on,
+// off.
 pub type History {
+  first: Account,
+  last: Account,
+  disputed: Set<DeviceId>,  // the devices on which the two may differ
+}
+
+// What happened, going by one service for each device.
+type Account {
   zone: Zone,
-  times: Map<Cause, List<Moment>>,     // when each thing happened, oldest first
-  timelines: Map<DeviceId, Timeline>,  // for the devices that some service has a history of
+  clocks: Map<DaySecond, List<Moment>>,        // when each time of day came, oldest first
+  timelines: Map<DeviceId, Frozen<Timeline>>,  // for the devices that some service has a history of
 }
 
-pub fn History.new(zone: Zone) -> History { History { zone, times: Map(), timelines: Map() } }
-
-pub fn History.covers(self, device: DeviceId) -> Bool { @timelines.has(device) }
-
-spec fn samples_of(history: History, device: DeviceId) -> [Sample] {
-  if history.timelines.get(device) is some(known) { known.samples } else { [] }
+pub fn History.new(zone: Zone) -> History {
+  empty = Account { zone, clocks: Map(), timelines: Map() }
+  History { first: empty, last: empty, disputed: Set() }
 }
 
-fn History.times_of(self, cause: Cause) -> [Moment] { @times.get(cause) else [] }
+pub fn History.covers(self, device: DeviceId) -> Bool { @first.timelines.has(device) }
 
-fn History.has_changes(self, device: DeviceId) -> Bool {
-  State.all.any(state => @times.has(:change(DeviceState { device, state })))
+spec fn samples_of(account: Account, device: DeviceId) -> [Sample] {
+  if account.timelines.get(device) is some(known) { known.samples } else { [] }
 }
 
-// Only the first service that saw a device change is believed. If both were, one on and off that
-// they recorded a moment apart would read as on, off, on, off.
+fn Account.times_of(self, cause: Cause) -> [Moment] {
+  claim every time in result {
+    if cause is :change(change) {
+      timeline.changes_to(change.state, time, samples_of(self, change.device))
+    }
+  }
+
+  match cause {
+    :change(change) => (@timelines.get(change.device) else return []).times_of(change.state)
+    :clock(second) => @clocks.get(second) else []
+  }
+}
+
+// Takes Home Assistant's samples before openHAB's.
 pub fn History.record(edit self, device: DeviceId, samples: [Sample]) {
-  claim every cause: Cause {
-    every time in @times_of(cause) {
-      (old self).times_of(cause).has(time)
-        or (cause is :change(change)
-          and change.device == device
-          and changes_to(change.state, time, samples))
-    }
+  claim keeps_or_takes(old @first, @first, device, samples)
+  claim keeps_or_takes(old @last, @last, device, samples)
+
+  recorded = Frozen.of(Timeline(samples))
+  is_news =
+    recorded.has_changes() or (not @covers(device) and samples.any(each => each.state is not none))
+  if not is_news { return }
+
+  if @first.timelines.get(device) is some(earlier) and earlier.has_changes() {
+    @disputed.add(device)
+  } else {
+    @first.timelines[device] = recorded
   }
 
-  if @has_changes(device) { return }
-
-  var previous: State? = none
-  states = Timeline(samples)
-  sorted = states.samples
-  for at, sample in sorted {
-    invariant previous == sorted[..at].last()?.state
-    invariant every cause: Cause {
-      every time in @times_of(cause) {
-        (old self).times_of(cause).has(time)
-          or (cause is :change(change)
-            and change.device == device
-            and changes_to(change.state, time, samples))
-      }
-    }
-
-    if sample.state is some(state) and previous == state.opposite() {
-      @times.get_or_insert(:change(DeviceState { device, state }), []).push(sample.at)
-    }
-
-    previous = sample.state
-  }
-
-  is_first = not @covers(device) and samples.any(sample => sample.state is not none)
-  if is_first or @has_changes(device) { @timelines[device] = states }
+  @last.timelines[device] = recorded
 }
 
-// One sample has the state at that time, and another that's no later has the opposite.
-spec fn changes_to(state: State, time: Moment, samples: [Sample]) -> Bool {
-  samples.has(Sample { at: time, state })
-    and any before in samples { before.at <= time and before.state == state.opposite() }
+// Every device has the samples that it had, except that this one may have just these instead.
+spec fn keeps_or_takes(
+  before: Account,
+  after: Account,
+  device: DeviceId,
+  samples: [Sample],
+) -> Bool {
+  after.clocks == before.clocks and every id: DeviceId {
+    after.timelines.get(id) == before.timelines.get(id)
+      or (id == device
+        and every sample: Sample { samples_of(after, id).has(sample) == samples.has(sample) })
+  }
 }
 
 // Records each time that the home's clock read `second`, on the days from `from` to `to`.
 pub fn History.record_clock(edit self, second: DaySecond, from: Moment, to: Moment) {
-  claim every change: DeviceState {
-    @times_of(:change(change)) == (old self).times_of(:change(change))
-  }
+  claim @first.timelines == old @first.timelines and @last.timelines == old @last.timelines
 
   clock = time.TimeOfDay.from_ms_since_midnight(second * 1000)
-  days = @zone.to_local(from).date.through(@zone.to_local(to).date)
-  @times[:clock(second)] = days.flat_map(date => {
-    moments: List<Moment> = match @zone.to_moment(zone.LocalTime { date, time: clock }) {
+  days = @first.zone.to_local(from).date.through(@first.zone.to_local(to).date)
+  times = days.flat_map(date => {
+    moments: List<Moment> = match @first.zone.to_moment(zone.LocalTime { date, time: clock }) {
       :unique(moment) => [moment]
       :ambiguous(first, again) => [first, again]
       :skipped(_, _) => []
@@ -93,9 +99,12 @@ pub fn History.record_clock(edit self, second: DaySecond, from: Moment, to: Mome
 
     moments
   })
+
+  @first.clocks[second] = times
+  @last.clocks[second] = times
 }
 
-fn History.week_second(self, moment: Moment) -> WeekSecond {
+fn Account.week_second(self, moment: Moment) -> WeekSecond {
   local = @zone.to_local(moment)
   (local.date.weekday() - 1) * week.seconds_per_day + local.time.ms_since_midnight() / 1000
 }
@@ -108,7 +117,12 @@ pub fn History.sighting(self, problem: Problem) -> Sighting? {
   claim if result is some(seen) { problem.findings.has(seen.finding) and shows(self, seen) }
 
   for finding in problem.findings {
-    if @latest(finding) is some(times) { return Sighting { finding, times } }
+    if @first.latest(finding) is some(times) { return Sighting { finding, times } }
+  }
+
+  for finding in problem.findings {
+    if not (finding.devices() + finding.tested_devices()).any(id => @disputed.has(id)) { continue }
+    if @last.latest(finding) is some(times) { return Sighting { finding, times } }
   }
 
   none
@@ -116,21 +130,27 @@ pub fn History.sighting(self, problem: Problem) -> Sighting? {
 
 // ## What it takes for a history to show something
 
+pub spec fn shows(history: History, seen: Sighting) -> Bool {
+  opaque
+
+  has_happened(history.first, seen) or has_happened(history.last, seen)
+}
+
 // Both sides of a race have to follow from one occurrence of its cause, or from two times of day
 // that are just its lag apart.
-pub spec fn shows(history: History, seen: Sighting) -> Bool {
+spec fn has_happened(account: Account, seen: Sighting) -> Bool {
   opaque
 
   match seen.finding {
     :conflict(conflict) if conflict.lag != 0s => have_both_run(
-      history, conflict.first, conflict.second, seen.times,
+      account, conflict.first, conflict.second, seen.times,
     ) and seen.times[conflict.first.steps.size + 1] == seen.times[0] + conflict.lag
     :conflict(conflict) =>
-      has_run(history, conflict.first.cause, conflict.steps(), seen.times, :first)
-    :cycle(lap) => has_run(history, lap.chain.cause, lap.steps, seen.times, :latest)
+      has_run(account, conflict.first.cause, conflict.steps(), seen.times, :first)
+    :cycle(lap) => has_run(account, lap.chain.cause, lap.steps, seen.times, :latest)
       and goes_back(lap, seen.times)
     :chase(chase) =>
-      have_both_run(history, chase.first, chase.second, seen.times) and overlap(chase, seen.times)
+      have_both_run(account, chase.first, chase.second, seen.times) and overlap(chase, seen.times)
   }
 }
 
@@ -149,11 +169,11 @@ spec fn goes_back(lap: Lap, times: [Moment]) -> Bool {
 }
 
 // `times` has a run of the first chain and then one of the second, and no change counts for both.
-spec fn have_both_run(history: History, first: Chain, second: Chain, times: [Moment]) -> Bool {
+spec fn have_both_run(account: Account, first: Chain, second: Chain, times: [Moment]) -> Bool {
   split = first.steps.size + 1
   split < times.size
-    and has_run(history, first.cause, first.steps, times[..split], :latest)
-    and has_run(history, second.cause, second.steps, times[split..], :latest)
+    and has_run(account, first.cause, first.steps, times[..split], :latest)
+    and has_run(account, second.cause, second.steps, times[split..], :latest)
     and share_nothing(first, times[..split], second, times[split..])
 }
 
@@ -169,14 +189,14 @@ spec fn share_nothing(first: Chain, one: [Moment], second: Chain, other: [Moment
 // The cause and every step's change are in the history, no change is counted twice, and each step
 // answers its own cause.
 spec fn has_run(
-  history: History,
+  account: Account,
   cause: Cause,
   steps: [Step],
   times: [Moment],
   origin: Origin,
 ) -> Bool {
   times.size == steps.size + 1
-    and (every at, time in times { history.times_of(chains.event(cause, steps, at)).has(time) })
+    and (every at, time in times { account.times_of(chains.event(cause, steps, at)).has(time) })
     and (every at, time in times {
       every earlier in 0..at {
         times[earlier] != time
@@ -186,7 +206,7 @@ spec fn has_run(
     and every at, step in steps {
       any earlier in 0..=at {
         step.trigger.cause == chains.event(cause, steps, earlier)
-          and answers(history, step, times[earlier], times[at + 1])
+          and answers(account, step, times[earlier], times[at + 1])
           and every later in earlier + 1..=at {
             origin is :first or step.trigger.cause != chains.event(cause, steps, later)
           }
@@ -196,55 +216,55 @@ spec fn has_run(
 
 // The change is later than its cause and within 10 seconds of when it's due, and the rule could
 // have run and taken the step's way.
-spec fn answers(history: History, step: Step, caused_at: Moment, time: Moment) -> Bool {
+spec fn answers(account: Account, step: Step, caused_at: Moment, time: Moment) -> Bool {
   caused_at < time
     and caused_at + step.delay - 10s <= time <= caused_at + step.delay + 10s
-    and step.rule.window.has(history.week_second(caused_at + step.trigger.hold))
-    and not shows_no_run(history, step, caused_at)
+    and step.rule.window.has(account.week_second(caused_at + step.trigger.hold))
+    and not shows_no_run(account, step, caused_at)
     and every test in step.way().tests {
-      not shows_failure(history, test, caused_at + step.trigger.hold + test.delay)
+      not shows_failure(account, test, caused_at + step.trigger.hold + test.delay)
     }
 }
 
 // When a branch's condition was reached, it was outside its hours, or its device was the other way
 // for 10 seconds on either side.
-spec fn shows_failure(history: History, test: Test, at: Moment) -> Bool {
+spec fn shows_failure(account: Account, test: Test, at: Moment) -> Bool {
   opaque
 
   match test.question {
     :state(need, _) => timeline.is_steady(
-      samples_of(history, need.device),
+      samples_of(account, need.device),
       need.state.opposite(),
       at - 10s,
       at + 10s,
     )
-    :hours(hours) => not hours.has(history.week_second(at))
+    :hours(hours) => not hours.has(account.week_second(at))
     :unread(_, _) => false
   }
 }
 
 // The trigger's state didn't last, or a condition was false, even allowing 10 seconds either way.
-spec fn shows_no_run(history: History, step: Step, caused_at: Moment) -> Bool {
+spec fn shows_no_run(account: Account, step: Step, caused_at: Moment) -> Bool {
   opaque
 
   (from, to) = (caused_at + step.trigger.hold - 10s, caused_at + step.trigger.hold + 10s)
   (step.trigger.cause is :change(change)
       and timeline.is_interrupted(
-        samples_of(history, change.device),
+        samples_of(account, change.device),
         change.state,
         caused_at,
         from,
       ))
     or any need in step.rule.needs {
-      timeline.is_steady(samples_of(history, need.device), need.state.opposite(), from, to)
+      timeline.is_steady(samples_of(account, need.device), need.state.opposite(), from, to)
     }
 }
 
 // ## Looking for it
 
 // What happens while the rules aren't allowed to run is someone else's doing.
-fn History.latest(self, finding: Finding) -> List<Moment>? {
-  claim if result is some(times) { shows(self, Sighting { finding, times }) }
+fn Account.latest(self, finding: Finding) -> List<Moment>? {
+  claim if result is some(times) { has_happened(self, Sighting { finding, times }) }
 
   match finding {
     :cycle(lap) => @runs(lap.chain.cause, lap.steps).last_where(run => {
@@ -262,7 +282,7 @@ fn History.latest(self, finding: Finding) -> List<Moment>? {
   }
 }
 
-fn History.latest_chase(self, chase: Chase, pace: Pace) -> List<Moment>? {
+fn Account.latest_chase(self, chase: Chase, pace: Pace) -> List<Moment>? {
   claim if result is some(times) {
     have_both_run(self, chase.first, chase.second, times) and overlap(chase, times)
   }
@@ -280,7 +300,7 @@ fn History.latest_chase(self, chase: Chase, pace: Pace) -> List<Moment>? {
 }
 
 // On a night when the clocks change, the two times may be further apart than usual, or closer.
-fn History.latest_collision(self, conflict: Conflict) -> List<Moment>? {
+fn Account.latest_collision(self, conflict: Conflict) -> List<Moment>? {
   claim if result is some(times) {
     have_both_run(self, conflict.first, conflict.second, times)
       and times[conflict.first.steps.size + 1] == times[0] + conflict.lag
@@ -311,7 +331,7 @@ fn are_separate(first: Chain, one: [Moment], second: Chain, other: [Moment]) -> 
 }
 
 // The runs of a chain that begin at a time when all of its rules could run, oldest first.
-fn History.runs_of(self, chain: Chain, pace: Pace = :quick) -> List<List<Moment>> {
+fn Account.runs_of(self, chain: Chain, pace: Pace = :quick) -> List<List<Moment>> {
   claim every run in result { has_run(self, chain.cause, chain.steps, run, :latest) }
 
   @runs(chain.cause, chain.steps, pace).filter(run => chain.window.has(@week_second(run[0])))
@@ -335,7 +355,7 @@ type Origin = first | latest
 
 // For each occurrence of `cause` that all the steps followed, returns its time and theirs. Each
 // step is set off by `cause` or by an earlier step.
-fn History.runs(
+fn Account.runs(
   self,
   cause: Cause,
   steps: [Step],
@@ -360,7 +380,7 @@ fn History.runs(
 }
 
 // Takes one of each event's usable times that will do.
-fn History.run_from(
+fn Account.run_from(
   self,
   start: Moment,
   cause: Cause,
@@ -441,7 +461,7 @@ fn source(cause: Cause, steps: [Step], at: Size, origin: Origin) -> Size {
 
 // Returns the first of `times` at which a step could have made its change, given when its cause
 // was. A chain that's running late may find that the step's window has closed.
-fn History.first_after(self, caused_at: Moment, step: Step, times: [Moment]) -> Moment? {
+fn Account.first_after(self, caused_at: Moment, step: Step, times: [Moment]) -> Moment? {
   claim if result is some(time) { times.has(time) and answers(self, step, caused_at, time) }
 
   due = caused_at + step.delay
@@ -454,7 +474,7 @@ fn History.first_after(self, caused_at: Moment, step: Step, times: [Moment]) -> 
 }
 
 // A device with no history rules nothing out.
-fn History.rules_out(self, step: Step, caused_at: Moment) -> Bool {
+fn Account.rules_out(self, step: Step, caused_at: Moment) -> Bool {
   claim result == shows_no_run(self, step, caused_at)
 
   runs_at = caused_at + step.trigger.hold
@@ -467,7 +487,7 @@ fn History.rules_out(self, step: Step, caused_at: Moment) -> Bool {
   step.rule.needs.any(need => @denies(need, runs_at))
 }
 
-fn History.fails_at(self, test: Test, at: Moment) -> Bool {
+fn Account.fails_at(self, test: Test, at: Moment) -> Bool {
   claim result == shows_failure(self, test, at)
 
   match test.question {
@@ -477,7 +497,7 @@ fn History.fails_at(self, test: Test, at: Moment) -> Bool {
   }
 }
 
-fn History.denies(self, need: DeviceState, at: Moment) -> Bool {
+fn Account.denies(self, need: DeviceState, at: Moment) -> Bool {
   @timelines.get(need.device) is some(tested)
     and tested.stays(need.state.opposite(), at - slack, at + slack)
 }

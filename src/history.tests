@@ -112,7 +112,7 @@ test "when the clocks change, 02:30 is skipped or comes twice" {
   (day, count) = each(("2027-03-28", 0), ("2027-10-31", 2))
   noon = time.parse("{day}T12:00:00Z") else panic("a valid time")
   history.record_clock(9000, noon, noon)
-  expect history.times_of(:clock(9000)).size == count
+  expect history.first.times_of(:clock(9000)).size == count
 }
 
 type Gap = Int where 0 <= it <= 12
@@ -285,7 +285,7 @@ test "a moment's place in the week is by the home's clock" {
     ("2027-01-10T22:00:07Z", 6, 23),
   )
   moment = time.parse(utc) else panic("a valid time")
-  expect history.week_second(moment) == (day * 24 + hour) * 3600 + 7
+  expect history.first.week_second(moment) == (day * 24 + hour) * 3600 + 7
 }
 
 // ## Chases

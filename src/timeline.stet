@@ -4,16 +4,51 @@ import ./rules { State }
 // A device's state from some moment on. It's none if the service had lost touch with the device.
 pub data Sample { at: Moment, state: State? }
 
-pub type Timeline { pub readonly samples: List<Sample> = [] }
+pub type Timeline {
+  pub readonly samples: List<Sample>,
+  changes: Map<State, List<Moment>>,  // when it turned on and off, oldest first
+}
   claim every at, sample in @samples {
     every earlier in 0..at { @samples[earlier].at <= sample.at }
   }
+  claim every state, times in @changes {
+    every time in times { changes_to(state, time, @samples) }
+  }
+
+// One sample has the state at that time, and another that's no later has the opposite.
+pub spec fn changes_to(state: State, time: Moment, samples: [Sample]) -> Bool {
+  samples.has(Sample { at: time, state })
+    and any before in samples { before.at <= time and before.state == state.opposite() }
+}
 
 pub fn Timeline.new(samples: [Sample]) -> Timeline {
   claim every sample: Sample { result.samples.has(sample) == samples.has(sample) }
 
-  Timeline { samples: samples.sorted_by(each => each.at) }
+  sorted = samples.sorted_by(each => each.at)
+  var changes = Map<State, List<Moment>>(), previous: State? = none
+  for at, sample in sorted {
+    invariant previous == sorted[..at].last()?.state
+    invariant every state, times in changes {
+      every time in times { changes_to(state, time, sorted) }
+    }
+
+    if sample.state is some(state) and previous == state.opposite() {
+      changes.get_or_insert(state, []).push(sample.at)
+    }
+
+    previous = sample.state
+  }
+
+  Timeline { samples: sorted, changes }
 }
+
+pub fn Timeline.times_of(self, state: State) -> [Moment] {
+  claim every time in result { changes_to(state, time, @samples) }
+
+  @changes.get(state) else []
+}
+
+pub fn Timeline.has_changes(self) -> Bool { not @changes.is_empty() }
 
 fn Timeline.count_until(self, moment: Moment) -> Size {
   claim result <= @samples.size
