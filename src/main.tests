@@ -1721,3 +1721,42 @@ test "but a lamp's two histories aren't pieced together" {
     expect has_one_loop(run_in_flat([save()], [keeping_lit()], one_lap[..2]), "Possible")
   })
 }
+
+// ## Night and day
+
+fn night_and_day(night: Str, day: Str) -> CommandResult {
+  automations: List<Automation> = [
+    flat.automation("Night", "lamp off", "lamp on", night),
+    flat.automation("Day", "lamp on", "lamp off", day),
+  ]
+  run_in_flat(automations, [])
+}
+
+fn has_no_problem(run: CommandResult) -> Bool {
+  run.exit_code == 0
+    and run.stdout.contains("\nFound no loops or conflicts in what could be checked.\n")
+    and not run.stdout.contains("Suggestion")
+}
+
+fn has_one_possible_loop(run: CommandResult) -> Bool {
+  run.exit_code == 1 and run.stdout.contains("Found 1 loop and 0 conflicts.\n\n1. Possible loop")
+}
+
+test "a rule for when the sun is down doesn't loop with one for when it's up" {
+  (below, above) = (state_is("sun.sun", "below_horizon"), state_is("sun.sun", "above_horizon"))
+  in_flat(() => {
+    expect has_no_problem(night_and_day(below, above))
+    expect has_one_possible_loop(night_and_day(below, below))
+  })
+}
+
+test "nor do the two sides of one question about the sun" {
+  outside = routine("Outside", any_change("light.lamp"), [
+    branch(after_sunset, turn("lamp on"), turn("lamp off")),
+  ])
+  in_flat(() => {
+    for events in [one_lap[..0], one_lap] {
+      expect has_no_problem(run_in_flat([outside], [], events))
+    }
+  })
+}
