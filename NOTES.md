@@ -141,9 +141,12 @@ None.
   report on a device that only they involve.
 - Two chains don't conflict if one finds a device changed after a delay, just when the other needs it
   not to be.
-- A condition that can't be read allows a loop, and allows a conflict unless it's a time limit. The
-  step's sentence mentions it. A time-of-day trigger is a time limit, and a window that covers the
-  whole week isn't.
+- A condition that can't be read allows a loop, apart from README.md's limit on the sun, and allows a
+  conflict unless it's a time limit. The step's sentence mentions it. A time-of-day trigger is a time
+  limit, and a window that covers the whole week isn't.
+- For that limit, a loop's delays are those on the way to its steps, with its triggers' waits, and
+  one that comes before two steps counts once. It covers chases too, whatever the history shows. If
+  `sun.sun` isn't below the horizon, it's taken to be above. The loop's rules may still conflict.
 - Problems within one service are reported too. Observed ones come first, and then those across both.
 - The suggested rule is the one in the most problems, then the one with the fewest orders in all its
   branches and scripts, and then the latest in the chain. It's never one that only switches a loop's

@@ -118,6 +118,11 @@ two branches of a rule that each have a time limit that the other lacks. Otherwi
 under "What couldn't be checked", and doesn't affect the count, the suggestions or the exit code.
 That's judged for each device, whatever else the same rules conflict over.
 
+**The limit on the sun.** A loop whose delays add up to less than an hour isn't reported if it needs
+`sun.sun` both below and above the horizon, or one `sun` condition, with the same settings, both to hold
+and to fail. Other sun conditions aren't compared. So a rule for after sunset can still be reported as a
+loop with one for before sunset, or with one that asks about `sun.sun`, its elevation or a template.
+
 ## What's proved, and what's only tested
 The proofs start from the rules, identifiers and history as the program read them. These jobs are only
 tested, so every rule below depends on them:
@@ -142,7 +147,7 @@ don't cover the devices after "The same rules do this with", even if `--device` 
 | **Conflicts.** The windows of any two of a conflict's steps overlap. At some time of the week, both chains can run within their windows, and two rules' opposite orders then land within 5 seconds. | That the chains' other conditions can hold together. |
 | A conflict that's in doubt is only reported, or counted among those that the same rules have, if the history shows a conflict over the same device. | That it otherwise gets a line under "What couldn't be checked", unless its rules are all in a loop or are told for that device anyway. |
 | **Branches.** A conflict's two sides, or a loop's steps, never need both answers to a question that a rule asks just once. | The same for chases, and for rules that a conflict relies on but doesn't name. Branches that exclude each other because the rule switches a device between two questions. |
-| **Loops,** apart from chases. A loop's steps switch each device back, and its windows leave time to go round twice. If its rules are sure to make one of their own conditions false within two laps, a step makes it true again. | That it names as few rules as will do, and which orders in branches are sure to be given. |
+| **Loops,** apart from chases. A loop's steps switch each device back, and its windows leave time to go round twice. If its rules are sure to make one of their own conditions false within two laps, a step makes it true again. | That it names as few rules as will do, which orders in branches are sure to be given, and that it doesn't need the sun two ways. |
 | Before it reports such a loop, the program checks it by simulating just its rules. They have to come back to an earlier state, with every step making its change on the way. | That the simulation does what the services would, with their modes and branches. |
 | **Chases.** One is only reported if the history shows both changes going all the way round, each beginning before the other ends. | That its rules could keep it going, and that the same devices are told once. |
 | **History.** A problem is headed "Observed" only if the history has its cause and every step's change. Each change comes after its own cause, within 10 seconds of when it's due, and with its rule inside its window. No change counts twice. | That what's in the history is found, turning its times into local days and hours, and the list of times that's printed. |

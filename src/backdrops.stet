@@ -1,7 +1,8 @@
 // A loop's rules may have branches that ask about things which the loop leaves alone: the hour,
 // another device, or a condition that can't be read. A rehearsal needs one answer to each of these.
-import ./chains { Chain }
+import ./chains { Budget, Chain }
 import ./rules { Cause, DeviceId, Rule, RuleId, Step, Trigger }
+import ./sun
 import ./ways { Test, Way }
 
 // The rehearsal follows the states of `devices`, and takes everything else from `answers`. `open`
@@ -40,12 +41,17 @@ fn followed_devices(steps: [Step]) -> List<DeviceId> {
   })
 }
 
-// The answers that the steps' own ways need, or none if they disagree.
-pub fn Backdrop.least_answers(self) -> Way? {
-  Way {}.passing(@steps.flat_map(step => {
+// The answers that the steps' own ways need, under each sky that they can have. It's empty if they
+// disagree.
+pub fn Backdrop.least_answers(self, edit budget: Budget) -> List<Way> {
+  needed = @steps.flat_map(step => {
     step.way().tests.filter_map(test => @as_fixed(test, step.rule_id, step.trigger))
-  }))
+  })
+
+  sun.skies_for(@chain.steps, @helpers(), edit budget).filter_map(sky => sky.passing(needed))
 }
+
+fn Backdrop.helpers(self) -> [Step] { @steps[@chain.steps.size..] }
 
 // Returns a way with just the tests that are left to the rehearsal, or none if no run takes it.
 // One that's still open is only returned if it `is_welcome`.
@@ -79,6 +85,10 @@ pub fn Backdrop.resolve(
 // Puts a test so that it can be compared with those of other runs, with its hours counted from the
 // chain's cause. Returns none for a device that the rehearsal follows.
 fn Backdrop.as_fixed(self, test: Test, rule_id: RuleId, trigger: Trigger) -> Test? {
+  is_just_the_sun =
+    test.sun is some(asked) and asked.if_passed is not none and asked.if_failed is not none
+  if is_just_the_sun and sun.stands_still(@chain.steps, @helpers()) { return test.of_the_sun() }
+
   Test {
     question: match test.question {
       :state(need, _) => if @devices.has(need.device) { return none } else { :state(need, 0) }

@@ -2,6 +2,7 @@
 // quick flick an "on" and an "off" can follow each other round them forever.
 import ./chains { Budget, Chain, Wiring }
 import ./rules { DeviceState, Step }
+import ./sun
 
 // Two chains that each come back to their cause, and make the opposite changes. Each may begin at
 // any of the devices.
@@ -56,7 +57,7 @@ pub fn among(steps: [Step], length: Int, edit budget: Budget) -> List<Chase> {
       for second in seconds {
         budget.spend(first.steps.size + second.steps.size)
         prove makes_just(first, changes) and makes_just(second, opposites)
-        if could_go_on(first, second) {
+        if could_go_on(first, second, edit budget) {
           found.push(Chase { first: Frozen.of(first), second: Frozen.of(second) })
         }
       }
@@ -89,7 +90,7 @@ fn route(ring: Chain) -> List<DeviceState> {
 
 // A chase lives on the devices' own lateness, so it can't be rehearsed as other loops are. This
 // rules out the ones that their own rules would stop, however late the devices were.
-fn could_go_on(first: Chain, second: Chain) -> Bool {
+fn could_go_on(first: Chain, second: Chain, edit budget: Budget) -> Bool {
   window = first.window.overlap(second.window)
   lap_time = min(longest_lap(first), longest_lap(second))
   steps = first.steps + second.steps
@@ -99,6 +100,7 @@ fn could_go_on(first: Chain, second: Chain) -> Bool {
       step.busy_time() <= lap_time
         and step.needs().all(need => can_keep_holding(need, steps, lap_time * 2))
     })
+    and not sun.skies_for(steps, [], edit budget).is_empty()
 }
 
 fn longest_lap(ring: Chain) -> Duration { ring.delay + rules.slack * ring.steps.size }

@@ -207,6 +207,16 @@ pub fn Draft.restrict(edit self, window: Window) { @rule.window = @rule.window.o
 // The rule only runs at certain times, but there's no telling which.
 pub fn Draft.restrict_to_unread_times(edit self) { @rule.has_unread_times = true }
 
+// The rule only runs if the sun lets the condition hold. One with too many ways says nothing of it.
+pub fn Draft.restrict_the_sun(edit self, condition: Condition) {
+  var flow = Flow()
+  _ = flow.test(condition, [])
+  if flow.is_cut_short { return }
+  @rule.skies = ways.merged(
+    flow.ways.filter_map(way => Way {}.passing(way.tests.filter_map(test => test.of_the_sun())))
+  )
+}
+
 // Devices take a moment to answer, so a run that's this near its end may be over by the time that
 // the next trigger comes.
 const lag = 2s

@@ -158,12 +158,43 @@ fn logic_of(draft: Draft, condition: Node, hours: Hours, snapshot: Snapshot) -> 
   var tests = alone.needs.map(need => Test { question: :state(need, 0) })
   if not alone.gaps.is_empty() or (kind == "time" and hours is :unread) {
     words = words_for(condition)
-    if not draft.granted.has(words) { tests.push(Test { question: :unread(words, true) }) }
+    if not draft.granted.has(words) {
+      tests.push(Test { question: :unread(words, true), sun: sun_in(condition) })
+    }
   }
 
   for edit each in tests { each.has_unread_times = hours is not :exact }
   if kind == "time" and hours is not :unread { tests.push(Test { question: :hours(alone.window) }) }
   :all(tests.map(each => Condition.test(each)))
+}
+
+// Only a `sun` condition, and whether `sun.sun` is below the horizon, are compared between rules.
+fn sun_in(condition: Node) -> Sun? {
+  kind = kind_of(condition)
+  if kind == "sun" {
+    return Sun { question: words_for(condition), if_passed: true, if_failed: false }
+  }
+
+  ids = entity_ids(condition.at("entity_id"))
+  if kind != "state" or not ids.has("sun.sun") or condition.at("attribute").has_value() {
+    return none
+  }
+
+  is_below = match texts(condition.at("state")) {
+    ["below_horizon"] => true
+    ["above_horizon"] => false
+    else => return none
+  }
+
+  // Another entity may decide it, and so may how long the state has lasted.
+  takes_any = condition.at("match").as_text() == "any"
+  is_needed = ids.size == 1 or not takes_any
+  is_enough = (ids.size == 1 or takes_any) and not condition.at("for").has_value()
+  Sun {
+    question: "sun.sun is below_horizon",
+    if_passed: if is_needed { is_below } else { none },
+    if_failed: if is_enough { not is_below } else { none },
+  }
 }
 
 // Says what a condition asks, in the same words wherever it's repeated.

@@ -8,7 +8,7 @@ import ./devices { Device }
 import ./drafts { Directory, Draft }
 import ./home_assistant { Definition, Hardware, Snapshot, domain }
 import ./rules { Brightness, Command, Rule, State }
-import ./ways { Test, Way }
+import ./ways { Sun, Test, Way }
 import ./week { Window }
 
 pub fn read(snapshot: Snapshot, devices: [Device]) -> List<Rule> {
@@ -80,6 +80,7 @@ fn read_automation(edit draft: Draft, config: Node, snapshot: Snapshot) {
     draft.confine_gaps(gaps_before, () => watched_by(trigger, snapshot))
   }
 
+  var unread_times = List<Condition>()
   for condition in conjuncts(enabled(conditions)) {
     if asks_which_trigger(draft, condition) {
       _ = test(edit draft, [condition], snapshot)
@@ -88,10 +89,15 @@ fn read_automation(edit draft: Draft, config: Node, snapshot: Snapshot) {
     }
 
     read_condition(edit draft, condition, snapshot)
+    if hides_a_time(draft, condition, snapshot) {
+      draft.restrict_to_unread_times()
+      unread_times.push(logic_of(draft, condition, :unread, snapshot))
+    }
+
     draft.granted.add(words_for(condition))
-    if hides_a_time(draft, condition, snapshot) { draft.restrict_to_unread_times() }
   }
 
+  draft.restrict_the_sun(:all(unread_times))
   read_steps(edit draft, actions, snapshot)
   read_mode(edit draft, config)
 }

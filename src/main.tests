@@ -1878,3 +1878,23 @@ test "a chase can't need the sun both up and down either" {
     expect if is_loop { run.stdout.contains("1. Observed loop") } else { has_no_problem(run) }
   })
 }
+
+test "a night that's after sunset or before sunrise doesn't loop with a day that's neither" {
+  dark: [Str] = [after_sunset, `{"condition": "sun", "before": "sunrise"}`]
+  in_flat(() => {
+    expect has_no_problem(night_and_day(joined("or", dark), joined("not", dark)))
+    expect has_one_possible_loop(night_and_day(joined("or", dark), joined("not", dark[..1])))
+  })
+}
+
+test "a delay that comes before two of a loop's orders only counts once" {
+  (wait, is_loop) = each((1799, false), (1800, true))
+  halves = [("lamp", "plug", "below"), ("plug", "lamp", "above")].map(((from, to, sun)) => {
+    steps: List<Text> = ["\{\"delay\": {wait}\}", turn("{from} off"), turn("{to} on")]
+    routine(sun, when("{from} on"), steps, state_is("sun.sun", "{sun}_horizon"))
+  })
+
+  in_flat(() => {
+    expect has_one_possible_loop(run_in_flat(halves, [])) == is_loop
+  })
+}

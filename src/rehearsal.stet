@@ -15,7 +15,7 @@ pub fn keeps_going(chain: Chain, helpers: [Step], edit budget: Budget) -> Bool {
   claim if succeeds and result { can_go_on(chain, helpers) }
 
   steps = chain.steps + helpers
-  var pending: List<Way> = [Backdrop(chain, steps, Way {}).least_answers() else return false]
+  var pending = Backdrop(chain, steps, Way {}).least_answers(edit budget)
   while pending.pop() is some(answers) {
     play = Play(chain, helpers, answers)
     budget.spend(play.work)

@@ -96,6 +96,7 @@ pub data Rule {
   trigger_ids: List<Text> = [],  // only if a condition asks which trigger fired
   window: Window = week.always(),
   has_unread_times: Bool = false,
+  skies: List<Way> = [Way {}],  // its own conditions need the sun to be as one of these has it
   needs: List<DeviceState> = [],
   has_unread_conditions: Bool = false,
   orders: List<Order> = [],

@@ -11,7 +11,16 @@ pub type Question =
 
 // What a run has to find, `delay` after it starts. A condition that can't be read only goes one way
 // in a run, so it never has a delay.
-pub data Test { question: Question, delay: Duration = 0s, has_unread_times: Bool = false }
+pub data Test {
+  question: Question,
+  delay: Duration = 0s,
+  has_unread_times: Bool = false,
+  sun: Sun? = none,
+}
+
+// A question about the sun, in the same words for every rule, and the answer to it in a run that
+// passes a test or fails it. That's none if it could be either.
+pub data Sun { question: Text, if_passed: Bool?, if_failed: Bool? }
 
 pub fn Test.opposite(self) -> Test {
   question: Question = match @question {
@@ -20,7 +29,19 @@ pub fn Test.opposite(self) -> Test {
     :unread(words, holds) => :unread(words, not holds)
   }
 
-  Test { question, delay: @delay, has_unread_times: @has_unread_times }
+  sun = @sun.map(asked => Sun {
+    ..copy asked,
+    if_passed: asked.if_failed,
+    if_failed: asked.if_passed,
+  })
+
+  Test { question, delay: @delay, has_unread_times: @has_unread_times, sun }
+}
+
+// What passing it says about the sun, as a test that can be compared with other rules'.
+pub fn Test.of_the_sun(self) -> Test? {
+  sun = try @sun
+  Test { question: :unread(sun.question, try sun.if_passed) }
 }
 
 pub fn Test.need(self) -> DeviceState? {
