@@ -24,6 +24,8 @@ class Home:
         self.scripts = {}
         self.rules = []
         self.flips = {}  # by entity
+        self.item_flips = {}
+        self.is_linked = True
         self.lamp_name = "Lamp {}"
 
     def automation(self, name, watched, state, target, order):
@@ -68,6 +70,11 @@ class Home:
         return [[{"state": "on" if n % 2 else "off", "last_changed": (an_hour_ago + gap * n).isoformat()}
                  for n in range(count + 1)]]
 
+    def item_history(self, item):
+        count = self.item_flips.get(item, -1)
+        start, gap = an_hour_ago.timestamp() * 1000, min(1000, 3_000_000 // (count + 2))
+        return {"data": [{"time": int(start + gap * n), "state": "ON" if n % 2 else "OFF"} for n in range(count + 1)]}
+
     def answer(self, path, query):
         match path:
             case ["api", "config"]:
@@ -83,7 +90,7 @@ class Home:
             case ["rest"]:
                 return {"timezone": "Europe/Berlin"}
             case ["rest", "things"]:
-                return [{"properties": {"macAddress": address(n)},
+                return [{"properties": {"macAddress": address(n)} if self.is_linked else {},
                          "channels": [{"uid": f"bulb:{n}", "linkedItems": [f"lamp{n}"]}]}
                         for n in self.lamps]
             case ["rest", "items"]:
@@ -93,8 +100,8 @@ class Home:
                     for n in self.lamps]
             case ["rest", "rules"]:
                 return self.rules
-            case ["rest", "persistence", "items", _]:
-                return {"data": []}
+            case ["rest", "persistence", "items", item]:
+                return self.item_history(item)
 
 
 def entity(key, **attributes):
@@ -225,6 +232,10 @@ def turn(lamp, order):
     return {"action": f"light.turn_{order}", "entity_id": f"light.lamp{lamp}"}
 
 
+def toggle(lamp):
+    return {"action": "light.toggle", "entity_id": f"light.lamp{lamp}"}
+
+
 def branch(lamps, then, otherwise=()):
     conditions = [{"condition": "state", "entity_id": f"light.lamp{n}", "state": "on"} for n in lamps]
     return {"if": conditions, "then": then, "else": list(otherwise)}
@@ -275,3 +286,36 @@ check("a large home of scripts", home, 0, "Found no loops or conflicts.\n")
 home = Home(2000)
 home.lamp_name = "Lamp"
 check("a name that 2,000 lamps have", home, 2, *(f'"light.lamp{n}"' for n in home.lamps), device="Lamp")
+
+# A thousand loops each set off the first of a thousand lamps, which toggle each other in a row.
+home = Home(2000)
+for n in range(1000):
+    home.automation(f"Save {n}", f"lamp{n}", "on", f"lamp{n}", "off")
+    home.rule(f"Keep lit {n}", f"lamp{n}", "off", f"lamp{n}", "on")
+    home.routine(f"Tell {n}", f"lamp{n}", "on", [toggle(1000)])
+for n in range(1000, 1999):
+    home.routine(f"Pass on {n}", f"lamp{n}", "on", [toggle(n + 1)])
+check("a lamp that flickers with a thousand loops", home, 1, 'Found 1,000 loops and 0 conflicts',
+      '"Lamp 1999" isn\'t part of this loop', device="Lamp 1999", seconds=60)
+
+home = Home(2000)
+home.is_linked = False
+home.rule("Save", "all", "on", "lamp0", "off")
+check("a lamp that could be any of 2,000", home, 0, '"Bulb 4" and 1995 others', device="Lamp 7")
+
+home = Home(41, ungrouped=1)
+home.routine("Button", "lamp0", "on", [{"action": "light.toggle", "entity_id": "light.all"}])
+home.routine("Pulse", "all", ["on", "off"], [turn(0, "on"), turn(0, "off")])
+check("a button that toggles a whole group", home, 1, "Found 1 loop and ")
+
+# Home Assistant saw one of the lamp's changes, and openHAB saw 400,000.
+home = saving([turn(0, "off")])
+home.flips["light.lamp0"] = 1
+home.item_flips["lamp0"] = 400_000
+check("a long history that only openHAB has in full", home, 1, "1. Observed loop")
+
+home = Home(40)
+for name, state, order, sun in [("Night", "off", "on", "below"), ("Day", "on", "off", "above")]:
+    home.automation(name, "all", state, "all", order)
+    home.automations[-1]["conditions"] = {"condition": "state", "entity_id": "sun.sun", "state": f"{sun}_horizon"}
+check("a group's night and day", home, 0, "Found no loops or conflicts in what could be checked.")
