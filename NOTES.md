@@ -96,8 +96,8 @@ None.
 - A chain has at most 6 steps. No rule orders the same state twice in it, unless those are different
   orders, for triggers that it tells apart by their ids.
 - A loop through a toggle may take two rounds, one for each way that the toggle goes. Those make one
-  lap, of at most 6 steps in all, and the second may repeat the first one's orders. Two rules with one
-  trigger and opposite conditions on the device that they switch count as a toggle.
+  lap, of at most 6 steps in all, and the second may repeat the first one's orders. Two rules or branches
+  with one trigger and opposite conditions on the device that they switch count as a toggle.
 - A step's sentence names the script that holds its order, and gives the conditions of one way to it.
 - Among very tangled rules the search stops sooner, and keeps what it found. That only affects the
   rules that share a device with them, directly or through other rules. A line names those rules,
@@ -110,10 +110,9 @@ None.
 - Other rules aren't taken to stop a loop, and nor is an order that takes longer than two laps, or
   that reaches it through a device that it doesn't need. Orders that are due at one instant are tried
   in two sequences, so a loop that needs some other is missed, though its race is usually reported.
-- A loop takes the same branches on every lap and round, so one that needs them to alternate may be
-  missed, as when the toggle in a loop of two rounds is written as an `if`. Its rules' other
-  branches are taken to go whichever way lets it go on, if the hour, the other devices and the
-  conditions that can't be read allow that.
+- A loop takes the same branches on every lap, so one that needs them to alternate may be missed.
+  Its rules' other branches are taken to go whichever way lets it go on, if the hour, the other
+  devices and the conditions that can't be read allow that.
 - A loop is told once, with as few rules as will do. Of equally few, those that the history shows are
   named. A rule that could have stood in for one of them may still be in a conflict.
 - A conflict is two different rules giving one device opposite orders within 5 seconds, because of

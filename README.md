@@ -146,11 +146,11 @@ don't cover the devices after "The same rules do this with", even if `--device` 
 | **Windows.** One that's built from hours or days, or is combined, inverted or shifted, has exactly the times that it should. | Reading a condition as a window, and the difference between the services' clocks. |
 | **Conflicts.** The windows of any two of a conflict's steps overlap. At some time of the week, both chains can run within their windows, and two rules' opposite orders then land within 5 seconds. | That the chains' other conditions can hold together. |
 | A conflict that's in doubt is only reported, or counted among those that the same rules have, if the history shows a conflict over the same device. | That it otherwise gets a line under "What couldn't be checked", unless its rules are all in a loop or are told for that device anyway. |
-| **Branches.** A conflict's two sides, or a loop's steps, never need both answers to a question that a rule asks just once. | The same for chases, and for rules that a conflict relies on but doesn't name. Branches that exclude each other because the rule switches a device between two questions. |
+| **Branches.** A conflict's two sides, or a loop's steps, never need both answers to a question that one run of a rule asks just once. | The same for chases, and for rules that a conflict relies on but doesn't name. Branches that exclude each other because the rule switches a device between two questions. |
 | **Loops,** apart from chases. A loop's steps switch each device back, and its windows leave time to go round twice. If its rules are sure to make one of their own conditions false within two laps, a step makes it true again. | That it names as few rules as will do, which orders in branches are sure to be given, and that it doesn't need the sun two ways. |
 | Before it reports such a loop, the program checks it by simulating just its rules. They have to come back to an earlier state, with every step making its change on the way. | That the simulation does what the services would, with their modes and branches. |
 | **Chases.** One is only reported if the history shows both changes going all the way round, each beginning before the other ends. | That its rules could keep it going, and that the same devices are told once. |
-| **History.** A problem is headed "Observed" only if the history has its cause and every step's change. Each change comes after its own cause, within 10 seconds of when it's due, and with its rule inside its window. No change counts twice. | That what's in the history is found, turning its times into local days and hours, and the list of times that's printed. |
+| **History.** A problem is headed "Observed" only if the history has its cause and every step's change. Each change comes after its own cause, which in a loop is the latest step to bring that about. It's within 10 seconds of when it's due, and with its rule inside its window. No change counts twice. | That what's in the history is found, turning its times into local days and hours, and the list of times that's printed. |
 | A step doesn't count if the history shows that its trigger's state didn't last, or that one of its conditions was false, allowing 10 seconds either way. In a loop that isn't a chase, the first device is switched back before the last step. A conflict between two times of day is seen on one occasion, and not pieced together from two. | Fetching and keeping the right device's history. |
 | A device only counts as changing if its history has the new state, and the opposite one no later. In a sighting, all of one device's changes come from one service. | Ignoring repeats, and returns from being unavailable. That Home Assistant's changes are tried first, and then openHAB's. |
 | **Suggestions.** Each problem's paragraph has a sentence for every step. The rule that it suggests disabling is in the chain itself, and doesn't just help it along. | The wording, putting the paragraphs into the report, the choice among those rules, and that the chain is no longer found without that rule. |

@@ -93,10 +93,13 @@ pub fn Chain.openings(self) -> List<Bool> {
 
 // Whether a step needs a run to take a branch that this chain needs it not to.
 fn Chain.bars(self, step: Step) -> Bool {
-  step.is_in_branch()
-    and (@steps.any(own => own.excludes(step)) or @leans_on.any(help => {
-      help.all(route => route.any(helper => helper.excludes(step)))
-    }))
+  step.is_in_branch() and (@steps.any(own => own.excludes(step)) or @loses_help_to(step))
+}
+
+fn Chain.loses_help_to(self, step: Step) -> Bool {
+  step.is_in_branch() and @leans_on.any(help => {
+    help.all(route => route.any(helper => helper.excludes(step)))
+  })
 }
 
 // Whether two chains from one cause need some run to take branches that exclude each other.
@@ -202,7 +205,8 @@ fn Wiring.followed_by(self, chain: Chain, step: Step, edit budget: Budget) -> Ch
     longer.cause == chain.cause and longer.steps == chain.steps + [step]
   }
 
-  if chain.bars(step) { return none }
+  // Each of a chain's own steps has a run to itself, so only its help can be in another branch.
+  if chain.loses_help_to(step) { return none }
   var longer = try chain.then(step)
   for need in step.rule.needs {
     if last_known(longer.steps, :triggered, need.device) is some(known) {

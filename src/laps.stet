@@ -21,9 +21,12 @@ pub type Lap {
   claim every helper in @helpers { @steps.has(helper) }
   claim @steps.last() == @chain.steps.last() and every link in @chain.steps { @steps.has(link) }
 
-  // No run has to take both sides of a branch.
+  // No run has to take both sides of a branch. Each of the chain's own steps is set off by the one
+  // before it, so no two of those are in one run.
   claim every a in @steps {
-    every b in @steps { not rules.split_a_run(a, b) }
+    every b in @steps {
+      not rules.split_a_run(a, b) or (@chain.steps.has(a) and @chain.steps.has(b))
+    }
   }
 
   // Every device is switched back, and every condition that's upset is made true again.
@@ -157,8 +160,8 @@ fn assess(steps: [Step], chain: Chain, wiring: Wiring, edit budget: Budget) -> P
     return :needs_one_of(ways_to(cause, steps, chain, wiring, edit budget))
   }
 
-  if steps.any(a => steps.any(b => a.excludes(b))) { return :needs_one_of([]) }
   helpers = steps[chain.steps.size..]
+  if helpers.any(a => steps.any(b => a.excludes(b) or b.excludes(a))) { return :needs_one_of([]) }
   ordered = arrange(chain, helpers) else return :needs_one_of([])
   window = window_for(chain.cause, ordered)
   if window.overlap(window.shifted(-chain.delay)).is_empty() { return :needs_one_of([]) }
@@ -173,6 +176,11 @@ fn assess(steps: [Step], chain: Chain, wiring: Wiring, edit budget: Budget) -> P
   prove every step in steps { makes(steps, step.effect.opposite()) }
   prove every need in upset { makes(steps, need) }
   prove every step: Step { ordered.has(step) == steps.has(step) }
+  prove every step in ordered { chain.steps.has(step) or helpers.has(step) }
+  prove every a in helpers {
+    every b in ordered { not rules.split_a_run(a, b) and not rules.split_a_run(b, a) }
+  }
+
   prove every change: DeviceState {
     brings_about(ordered, change) == brings_about(steps, change)
   } by {

@@ -412,6 +412,8 @@ test "a loop's helper has to be in a branch that the same run takes" {
 
 test "a toggle that's written as a branch loops as a toggle does" {
   expect found(["a~ -> ( b+ ? b- : b+ )", "b~ -> a~"]) == ["loop [0, 1]"]
+  expect found(["a+ -> ( b+ ? b- : b+ )", "b~ -> a+ a-"]) == ["loop [0, 1]"]
+  expect found(["a+ -> ( T ? ?b+ b- : ?b- b+ )", "b~ -> a+ a-"]).is_empty()
 }
 
 test "the second round of a loop through a toggle has to find its rules' windows open too" {

@@ -198,7 +198,7 @@ pub fn Step.needs(self) -> List<DeviceState> {
 
 // Whether it goes by its own device's state, as a toggle does.
 pub fn Step.flips(self) -> Bool {
-  @order().command is :toggle or @rule.needs.has(@effect.opposite())
+  @order().command is :toggle or @needs().has(@effect.opposite())
 }
 
 pub spec fn asks_for(step: Step, need: DeviceState) -> Bool {

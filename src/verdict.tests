@@ -138,6 +138,7 @@ test "nor are the times of two branches of one rule taken to overlap" {
 type Motion =
   | toggled
   | toggled_by_two_rules
+  | toggled_by_a_branch
   | pulsed
   | pulsed_by_a_rule_for_each_change
   | dipped
@@ -147,7 +148,9 @@ type Motion =
 data Stop { motion: Motion, is_slow: Bool }
 type Ring = List<Stop> where 1 <= it.size <= 2
 
-fn Stop.is_toggled(self) -> Bool { @motion is :toggled | :toggled_by_two_rules }
+fn Stop.is_toggled(self) -> Bool {
+  @motion is :toggled | :toggled_by_two_rules | :toggled_by_a_branch
+}
 
 fn Stop.wait(self) -> Int {
   if @is_slow { 30 } else { 2 }
@@ -160,7 +163,7 @@ fn ring_lines(stops: [Stop]) -> List<Text> {
   for at, stop in stops {
     from = (at + stops.size - 1) % stops.size
     sign: Str = match stops[from].motion {
-      :toggled | :toggled_by_two_rules => "~"
+      :toggled | :toggled_by_two_rules | :toggled_by_a_branch => "~"
       :dipped => "-"
       else => "+"
     }
@@ -169,6 +172,7 @@ fn ring_lines(stops: [Stop]) -> List<Text> {
     shapes: List<Str> = match stop.motion {
       :toggled => ["F -> W X~"]
       :toggled_by_two_rules => ["F if X+ -> W X-", "F if X- -> W X+"]
+      :toggled_by_a_branch => ["F -> W ( X+ ? X- : X+ )"]
       :pulsed => ["F -> W X+ 1s X-"]
       :pulsed_by_a_rule_for_each_change => ["E -> W X+ 1s X-"]
       :dipped => ["F -> W X- 1s X+"]
