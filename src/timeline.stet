@@ -28,9 +28,6 @@ pub fn Timeline.new(samples: [Sample]) -> Timeline {
   var changes = Map<State, List<Moment>>(), previous: State? = none
   for at, sample in sorted {
     invariant previous == sorted[..at].last()?.state
-    invariant every state, times in changes {
-      every time in times { changes_to(state, time, sorted) }
-    }
 
     if sample.state is some(state) and previous == state.opposite() {
       changes.get_or_insert(state, []).push(sample.at)

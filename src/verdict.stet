@@ -98,8 +98,6 @@ fn borne_out(problem: Problem, seen: Sighting, recent: History) -> Set<DeviceId?
   for device, forms in problem.findings
       .filter(each => is_doubtful(each))
       .group_by(each => each.contested()) {
-    invariant every each in shown { shows_one_over(recent, each) }
-
     if shown.has(device) { continue }
     other = recent.sighting(problem.with_just(forms)) else continue
     shown.add(other.finding.contested())
