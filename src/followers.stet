@@ -27,7 +27,7 @@ fn orders_for(rule: Rule, trigger_id: Size) -> List<DeviceState> {
 fn Followers.orders_after(self, id: DeviceId) -> [DeviceState] { @orders.get(id) else [] }
 
 // Returns the `switched` devices, and all that are ordered both on and off as those and the others
-// change.
+// change. That's the smallest set that passes its flicker on to no other device.
 pub fn Followers.flickering_with(self, switched: Set<DeviceId>) -> Set<DeviceId> {
   claim result.has_all(switched) and is_closed(self, result)
   claim every other: Set<DeviceId> {
@@ -36,36 +36,16 @@ pub fn Followers.flickering_with(self, switched: Set<DeviceId>) -> Set<DeviceId>
 
   var flickering = copy switched, pending = switched.keys(), given = Set<DeviceState>()
   while pending.pop() is some(id) {
-    invariant flickering.has_all(switched) and every each in pending { flickering.has(each) }
+    invariant is_under_way(self, switched, flickering, pending, given)
     invariant every done in flickering {
       pending.has(done) or every each in @orders_after(done) { given.has(each) }
     }
 
-    invariant every each in given {
-      if given.has(each.opposite()) { flickering.has(each.device) }
-    }
-
-    invariant every each in given { is_ordered(self, flickering, each) }
-    invariant every other: Set<DeviceId> {
-      if other.has_all(switched) and is_closed(self, other) { other.has_all(flickering) }
-    }
-
     for at, order in @orders_after(id) {
-      invariant flickering.has(id)
-        and flickering.has_all(switched)
-        and every each in pending { flickering.has(each) }
+      invariant is_under_way(self, switched, flickering, pending, given) and flickering.has(id)
+      invariant every each in @orders_after(id)[..at] { given.has(each) }
       invariant every done in flickering {
         done == id or pending.has(done) or every each in @orders_after(done) { given.has(each) }
-      }
-
-      invariant every each in @orders_after(id)[..at] { given.has(each) }
-      invariant every each in given {
-        if given.has(each.opposite()) { flickering.has(each.device) }
-      }
-
-      invariant every each in given { is_ordered(self, flickering, each) }
-      invariant every other: Set<DeviceId> {
-        if other.has_all(switched) and is_closed(self, other) { other.has_all(flickering) }
       }
 
       given.add(order)
@@ -88,4 +68,24 @@ pub spec fn is_closed(followers: Followers, changing: Set<DeviceId>) -> Bool {
 
 spec fn is_ordered(followers: Followers, changing: Set<DeviceId>, order: DeviceState) -> Bool {
   any id in changing { followers.orders_after(id).has(order) }
+}
+
+// The orders so far all come from devices that have to flicker, and those that they switch both
+// ways have been added.
+spec fn is_under_way(
+  followers: Followers,
+  switched: Set<DeviceId>,
+  flickering: Set<DeviceId>,
+  pending: [DeviceId],
+  given: Set<DeviceState>,
+) -> Bool {
+  flickering.has_all(switched)
+    and (every id in pending { flickering.has(id) })
+    and (every order in given { is_ordered(followers, flickering, order) })
+    and (every order in given {
+      if given.has(order.opposite()) { flickering.has(order.device) }
+    })
+    and every other: Set<DeviceId> {
+      if other.has_all(switched) and is_closed(followers, other) { other.has_all(flickering) }
+    }
 }
