@@ -1,7 +1,9 @@
 # Notes
 
 ## Open questions
-None.
+- **Is "which trigger fired" one of the conditions that are ignored when a device may flicker with a
+  loop?** We say no. If a rule's order is kept to the id of a trigger that the loop never fires, the
+  loop's changes don't lead to it, so it doesn't count.
 
 ## What must always hold
 1. Two devices are treated as one only if they share an identifier, never because of their names.
@@ -96,8 +98,8 @@ None.
 - A chain has at most 6 steps. No rule orders the same state twice in it, unless those are different
   orders, for triggers that it tells apart by their ids.
 - A loop through a toggle may take two rounds, one for each way that the toggle goes. Those make one
-  lap, of at most 6 steps in all, and the second may repeat the first one's orders. Two rules or branches
-  with one trigger and opposite conditions on the device that they switch count as a toggle.
+  lap, of at most 6 steps in all, and the second may repeat the first one's orders. Two rules or
+  branches with one trigger, and opposite conditions on the device that they switch, count as a toggle.
 - A step's sentence names the script that holds its order, and gives the conditions of one way to it.
 - Among very tangled rules the search stops sooner, and keeps what it found. That only affects the
   rules that share a device with them, directly or through other rules. A line names those rules,
@@ -158,7 +160,6 @@ None.
   what it could be names sensors too, since only identifiers tell devices apart.
 - The whole home is still searched, and all the same histories are read. So a conflict that the full
   report leaves out, such as one whose rules are all in a loop, is left out for its device too.
-- An order that a rule keeps to the ids of other triggers doesn't make a device flicker with a loop.
 - A device that would flicker with a chase is involved in it, for the lines about missing histories.
 - A rule uses a device if it watches, tests or switches it, or names it in a trigger, a condition or
   an action that couldn't be read.

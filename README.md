@@ -29,7 +29,8 @@ through a tunnel.
         21:38:15 "Lamp 1" turns on
       Suggestion: disable the openHAB rule "Keep lit" ("rule0").
 
-A loop's steps include those that only switch a device back, or make a condition true again.
+A loop's steps include those that only switch a device back, or make a condition true again. A loop
+through a toggle may have to go round twice, and is then told with the steps of both rounds.
 A problem that the history doesn't show is called possible. Devices that only copy each other are
 never a possible loop, but they're an observed one if the history shows an "on" and an "off" chasing
 each other round them.
@@ -137,15 +138,16 @@ has to be within that branch's hours. A *chase* is an "on" and an "off" followin
 devices that copy each other. A conflict is *in doubt* if one step has a time limit that can't be read,
 and another rule's step has any time limit.
 
-The rules about "Observed" cover the steps that a problem's paragraph prints. They
-don't cover the devices after "The same rules do this with", even if `--device` asks about one of those.
+The rules about "Observed" cover the steps that a problem's paragraph prints. They don't cover the
+devices after "The same rules do this with", or one that only flickers with a loop, even if `--device`
+asks about one of those.
 
 | Proved | Only tested |
 |-|-|
 | **Devices.** Two are linked only if they share an identifier. No rule is read as switching a sensor. | That they're linked when they should be, and that a rule's names lead to the right ones. |
 | **Windows.** One that's built from hours or days, or is combined, inverted or shifted, has exactly the times that it should. | Reading a condition as a window, and the difference between the services' clocks. |
 | **Conflicts.** The windows of any two of a conflict's steps overlap. At some time of the week, both chains can run within their windows, and two rules' opposite orders then land within 5 seconds. | That the chains' other conditions can hold together. |
-| A conflict that's in doubt is only reported, or counted among those that the same rules have, if the history shows a conflict over the same device. | That it otherwise gets a line under "What couldn't be checked", unless its rules are all in a loop or are told for that device anyway. |
+| A conflict that's in doubt is only part of a reported problem if the history shows a conflict over the same device. | Which devices "The same rules do this with" names. That a conflict in doubt otherwise gets a line under "What couldn't be checked", unless its rules are all in a loop or are told for that device anyway. |
 | **Branches.** A conflict's two sides, or a loop's steps, never need both answers to a question that one run of a rule asks just once. | The same for chases, and for rules that a conflict relies on but doesn't name. Branches that exclude each other because the rule switches a device between two questions. |
 | **Loops,** apart from chases. A loop's steps switch each device back, and its windows leave time to go round twice. If its rules are sure to make one of their own conditions false within two laps, a step makes it true again. | That it names as few rules as will do, which orders in branches are sure to be given, and that it doesn't need the sun two ways. |
 | Before it reports such a loop, the program checks it by simulating just its rules. They have to come back to an earlier state, with every step making its change on the way. | That the simulation does what the services would, with their modes and branches. |
