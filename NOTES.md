@@ -1,14 +1,10 @@
 # Notes
 
-## Open questions
-- **Is "which trigger fired" one of the conditions that are ignored when a device may flicker with a
-  loop?** We say no. If a rule's order is kept to the id of a trigger that the loop never fires, the
-  loop's changes don't lead to it, so it doesn't count.
-
 ## What must always hold
 1. Two devices are treated as one only if they share an identifier, never because of their names.
-2. Rules whose time windows can't overlap are never reported as a conflict. Where the windows can't
-   be read, only the history can show that they overlap.
+2. Rules whose time windows can't overlap are never reported as a conflict, and nor is a branch whose
+   hours can't overlap the other rule's window. Where the times can't be read, only the history can
+   show that they overlap.
 3. The rules that a loop's report names are enough to keep it going.
 4. A loop is called observed only if the history shows every step, in order.
 5. Disabling the suggested rule breaks the chain that it was suggested for.
@@ -16,11 +12,10 @@
    read, such as part of a branch or a script that it reaches.
 7. Nothing in the customer's home is changed, and each token goes only to its own service.
 8. No problem depends on one run of a rule taking two branches that exclude each other.
-9. A branch that's kept to certain hours never conflicts with a rule whose window can't overlap them.
-10. With `--device`, every problem of the full report that involves the device is told, with the same
-    heading and suggestion, and no other is.
-11. All of a linked device's names and ids that pick it give the same report.
-12. One device's two histories are never mixed in a sighting, since one change could count twice.
+9. With `--device`, every problem of the full report that involves the device is told, with the same
+   heading and suggestion, and no other is.
+10. All of a linked device's names and ids that pick it give the same report.
+11. One device's two histories are never mixed in a sighting, since one change could count twice.
 
 ## Other rules
 ### Devices
@@ -160,6 +155,7 @@
   what it could be names sensors too, since only identifiers tell devices apart.
 - The whole home is still searched, and all the same histories are read. So a conflict that the full
   report leaves out, such as one whose rules are all in a loop, is left out for its device too.
+- An order that's kept to a trigger which a loop never fires doesn't make a device flicker with it.
 - A device that would flicker with a chase is involved in it, for the lines about missing histories.
 - A rule uses a device if it watches, tests or switches it, or names it in a trigger, a condition or
   an action that couldn't be read.
