@@ -1,7 +1,7 @@
 // Writes what the two services say about a flat, in which a test chooses the rules. Both have Lamp,
 // Plug, Motion, Away, Fan and Guest, with the same addresses, and Home Assistant has a group of
 // them all, a scene, two scripts, and a schedule and a time-of-day sensor for the night. A change
-// or an order is written as "lamp on".
+// or an order is written as "lamp on", and an event as "lamp on 12:00:00".
 import time
 
 table Fixture | entity_id: Str         | title: Str | address: Str {
@@ -11,6 +11,39 @@ table Fixture | entity_id: Str         | title: Str | address: Str {
   away        | "switch.away"          | "Away"     | "001788000004"
   fan         | "fan.fan"              | "Fan"      | "001788000005"
   guest       | "switch.guest"         | "Guest"    | "001788000006"
+}
+
+// An empty address means that the device has none. `other_connections` and `other_properties` are
+// JSON that comes before it.
+pub data Entity { id: Text, name: Text, address: Text = "", other_connections: List<Text> = [] }
+
+pub data Item {
+  key: Text,
+  label: Text,
+  address: Text = "",
+  item_type: Text = "Dimmer",
+  is_read_only: Bool = false,
+  other_properties: List<Text> = [],
+}
+
+const usual_entities: List<Entity> =
+  Fixture.all.map(each => Entity { id: each.entity_id, name: each.title, address: each.address })
+
+const usual_items: List<Item> = Fixture.all.map(each => Item {
+  key: each.name,
+  label: each.title,
+  address: each.address,
+  is_read_only: each is :motion,
+})
+
+// `automations`, `entities` and `events` are Home Assistant's, and the rest are openHAB's.
+pub data Flat {
+  automations: List<Automation> = [],
+  rules: List<Text> = [],
+  events: List<Str> = [],
+  openhab_events: List<Str> = [],
+  entities: List<Entity> = usual_entities,
+  items: List<Item> = usual_items,
 }
 
 fn parse(words: Str) -> (Fixture, Str) {
@@ -25,6 +58,19 @@ pub fn fill(template: Str, values: [Str]) -> Text {
   text
 }
 
+// Each device's states, with their times of day. Before its first event, it was the other way.
+fn samples_in(events: [Str]) -> Map<Fixture, List<(Text, Text)>> {
+  var samples = Map<Fixture, List<(Text, Text)>>()
+  for event in events {
+    (fixture, rest) = parse(event)
+    (state, some(clock)) = rest.cut(' ') else panic("expected a state and a time")
+    before = if state == "on" { "off" } else { "on" }
+    samples.get_or_insert(fixture, [(before, "09:00:00")]).push((state, clock))
+  }
+
+  samples
+}
+
 fn list(items: [Text]) -> Text { "[{items.join(",")}]" }
 
 // ## Home Assistant
@@ -35,13 +81,13 @@ pub fn Automation.id(self) -> Text { @name.lower_ascii().replace(" ", "_") }
 
 pub fn automation(name: Str, change: Str, order: Str, conditions: Str = "") -> Automation {
   (watched, state) = parse(change)
-  (target, command) = parse(order)
+  (target, wanted) = parse(order)
   template = `
     {"triggers": [{"trigger": "state", "entity_id": "$0", "to": "$1"}],
      "actions": [{"action": "homeassistant.turn_$2", "target": {"entity_id": "$3"}}],
      "conditions": [$4]}
     `
-  config = fill(template, [watched.entity_id, state, command, target.entity_id, conditions])
+  config = fill(template, [watched.entity_id, state, wanted, target.entity_id, conditions])
   Automation { name, config }
 }
 
@@ -56,8 +102,8 @@ pub fn given(state: Str) -> Text {
 }
 
 pub fn turn(order: Str) -> Text {
-  (target, command) = parse(order)
-  fill(`{"action": "homeassistant.turn_$1", "entity_id": "$0"}`, [target.entity_id, command])
+  (target, wanted) = parse(order)
+  fill(`{"action": "homeassistant.turn_$1", "entity_id": "$0"}`, [target.entity_id, wanted])
 }
 
 pub fn branch(conditions: Str, then: Str, otherwise: Str = "") -> Text {
@@ -103,68 +149,84 @@ const extras = `
    "attributes": {"after": "2027-03-01T22:00:00+00:00", "before": "2027-03-02T06:00:00+00:00"}}
   `
 
-pub fn entities(automations: [Automation]) -> Text {
+pub fn Flat.states_json(self) -> Text {
   template = `{"entity_id": "$0", "state": "on", "attributes": {"friendly_name": "$1", "id": "$2"}}`
   members = list(Fixture.all.map(each => "\"{each.entity_id}\""))
   group =
     fill(`{"entity_id": "group.all", "state": "on", "attributes": {"entity_id": $0}}`, [members])
   list(
-    Fixture.all.map(each => fill(template, [each.entity_id, each.title, ""]))
+    @entities.map(each => fill(template, [each.id, each.name, ""]))
       + [group, extras]
-      + automations.map(each => fill(template, ["automation.{each.id()}", each.name, each.id()]))
+      + @automations.map(each => fill(template, ["automation.{each.id()}", each.name, each.id()]))
   )
 }
 
-pub fn hardware() -> Text {
-  template = `{"entity_id": "$0", "connections": [["mac", "$1"]]}`
-  list(Fixture.all.map(each => fill(template, [each.entity_id, each.address])))
+pub fn Flat.hardware_json(self) -> Text {
+  list(@entities.map(each => {
+    connections = each.other_connections + [fill(`["mac", "$0"]`, [each.address])]
+    fill(`{"entity_id": "$0", "connections": $1}`, [each.id, list(connections)])
+  }))
 }
 
-// Takes events such as "lamp on 12:00:00". Before its first event, a device was the other way.
-pub fn histories(events: [Str]) -> Map<Text, Text> {
+pub fn Flat.histories(self) -> Map<Text, Text> {
   template = `{"state": "$0", "last_changed": "2027-02-28T$1+00:00"}`
-  var records = Map<Text, List<Text>>()
-  for event in events {
-    (fixture, rest) = parse(event)
-    (state, some(clock)) = rest.cut(' ') else panic("expected a state and a time")
-    before = fill(template, [if state == "on" { "off" } else { "on" }, "09:00:00"])
-    records.get_or_insert(fixture.entity_id, [before]).push(fill(template, [state, clock]))
-  }
-
-  Map.of_pairs(records.map((entity_id, of_device) => (entity_id, "[{list(of_device)}]")))
+  Map.of_pairs(samples_in(@events).map((fixture, samples) => {
+    records = samples.map(((state, clock)) => fill(template, [state, clock]))
+    (Text(fixture.entity_id), "[{list(records)}]")
+  }))
 }
 
 // ## openHAB
 
-pub fn rule(name: Str, change: Str, order: Str, conditions: Str = "") -> Text {
-  (watched, state) = parse(change)
-  (target, command) = parse(order)
-  template = `
-    {"uid": "$0", "name": "$0",
-     "triggers": [{"type": "core.ItemStateChangeTrigger",
-                   "configuration": {"itemName": "$1", "state": "$2"}}],
-     "actions": [{"type": "core.ItemCommandAction",
-                  "configuration": {"itemName": "$3", "command": "$4"}}],
-     "conditions": [$5]}
-    `
-  fill(template, [
-    name,
-    watched.title,
-    state.upper_ascii(),
-    target.title,
-    command.upper_ascii(),
-    conditions,
-  ])
+// The cause may also be "lamp any" or "at 22:00", and there may be several orders, as in "plug on
+// then plug off".
+pub fn rule(
+  name: Str,
+  cause: Str,
+  orders: Str,
+  conditions: Str = "",
+  status: Str = "NONE",
+) -> Text {
+  actions = orders.split_text(" then ").map(order => command(order))
+  definition(name, [trigger(cause)], actions, conditions, status)
 }
 
-// The same rule, with one more order after those that it has.
-pub fn and_then(earlier: Str, order: Str) -> Text {
-  (target, command) = parse(order)
+pub fn definition(
+  name: Str,
+  triggers: [Text],
+  actions: [Text],
+  conditions: Str = "",
+  status: Str = "NONE",
+) -> Text {
+  template = `
+    {"uid": "$0", "name": "$0", "status": {"statusDetail": "$1"},
+     "triggers": $2, "actions": $3, "conditions": [$4]}
+    `
+  fill(template, [name, status, list(triggers), list(actions), conditions])
+}
+
+pub fn trigger(cause: Str) -> Text {
+  if cause.strip_prefix("at ") is some(clock) {
+    return fill(`{"type": "timer.TimeOfDayTrigger", "configuration": {"time": "$0"}}`, [clock])
+  }
+
+  (item, state) = item_and_rest(cause)
+  wanted = if state == "ANY" { "" } else { fill(`, "state": "$0"`, [state]) }
+  template = `{"type": "core.ItemStateChangeTrigger", "configuration": {"itemName": "$0"$1}}`
+  fill(template, [item, wanted])
+}
+
+pub fn command(order: Str) -> Text {
+  (item, value) = item_and_rest(order)
   template =
-    `"}}, {"type": "core.ItemCommandAction", "configuration": {"itemName": "$0", "command": "$1"}}]`
-  (head, some(tail)) = earlier.cut_text(`"actions"`) else panic("expected a rule")
-  (orders, some(rest)) = tail.cut_text(`"}}]`) else panic("expected an order")
-  "{head}\"actions\"{orders}{fill(template, [target.title, command.upper_ascii()])}{rest}"
+    `{"type": "core.ItemCommandAction", "configuration": {"itemName": "$0", "command": "$1"}}`
+  fill(template, [item, value])
+}
+
+// Rules name an item by its key, so they can use one that a test has added.
+fn item_and_rest(words: Str) -> (Str, Text) {
+  (key, some(rest)) = words.cut(' ') else panic("expected an item and a state")
+  (key, rest.upper_ascii())
 }
 
 pub fn hours(from: Str, to: Str) -> Text {
@@ -174,35 +236,23 @@ pub fn hours(from: Str, to: Str) -> Text {
 }
 
 pub fn item_is(state: Str) -> Text {
-  (tested, wanted) = parse(state)
+  (item, wanted) = item_and_rest(state)
   template = `
     {"type": "core.ItemStateCondition",
      "configuration": {"itemName": "$0", "operator": "=", "state": "$1"}}
     `
-  fill(template, [tested.title, wanted.upper_ascii()])
+  fill(template, [item, wanted])
 }
 
 pub fn days(name: Str) -> Text {
   fill(`{"type": "timer.DayOfWeekCondition", "configuration": {"days": ["$0"]}}`, [name])
 }
 
-pub fn timed_rule(name: Str, clock: Str, order: Str, conditions: Str = "") -> Text {
-  rule(name, "away on", order, conditions)
-    .replace("core.ItemStateChangeTrigger", "timer.TimeOfDayTrigger")
-    .replace(`"itemName": "Away", "state": "ON"`, "\"time\": \"{clock}\"")
-}
-
-// Takes events as `histories` does.
-pub fn item_histories(events: [Str]) -> Map<Text, Text> {
-  var records = Map<Text, List<Text>>()
-  for event in events {
-    (fixture, rest) = parse(event)
-    (state, some(clock)) = rest.cut(' ') else panic("expected a state and a time")
-    before = point(if state == "on" { "off" } else { "on" }, "09:00:00")
-    records.get_or_insert(fixture.title, [before]).push(point(state, clock))
-  }
-
-  Map.of_pairs(records.map((item, points) => (item, "\{\"data\": {list(points)}\}")))
+pub fn Flat.item_histories(self) -> Map<Text, Text> {
+  Map.of_pairs(samples_in(@openhab_events).map((fixture, samples) => {
+    points = samples.map(((state, clock)) => point(state, clock))
+    (Text(fixture.name), fill(`{"data": $0}`, [list(points)]))
+  }))
 }
 
 fn point(state: Str, clock: Str) -> Text {
@@ -210,13 +260,19 @@ fn point(state: Str, clock: Str) -> Text {
   fill(`{"time": $0, "state": "$1"}`, ["{at.ms()}", state.upper_ascii()])
 }
 
-pub fn things() -> Text {
-  template =
-    `{"properties": {"macAddress": "$0"}, "channels": [{"uid": "$1", "linkedItems": ["$1"]}]}`
-  list(Fixture.all.map(each => fill(template, [each.address, each.title])))
+pub fn Flat.things_json(self) -> Text {
+  template = `{"properties": {$0}, "channels": [{"uid": "$1", "linkedItems": ["$1"]}]}`
+  list(@items.map(each => {
+    properties = each.other_properties + [fill(`"macAddress": "$0"`, [each.address])]
+    fill(template, [properties.join(","), each.key])
+  }))
 }
 
-pub fn items() -> Text {
-  template = `{"name": "$0", "type": "Dimmer", "stateDescription": {"readOnly": $1}}`
-  list(Fixture.all.map(each => fill(template, [each.title, "{each is :motion}"])))
+pub fn Flat.items_json(self) -> Text {
+  template = `{"name": "$0", "label": "$1", "type": "$2", "stateDescription": {"readOnly": $3}}`
+  list(@items.map(each => {
+    fill(template, [each.key, each.label, each.item_type, "{each.is_read_only}"])
+  }))
 }
+
+pub fn Flat.rules_json(self) -> Text { list(@rules) }

@@ -6,7 +6,9 @@ import server/scenarios {
   set_peer_behavior,
 }
 import ./fakes
-import ./flat { Automation, branch, call, choose, given, routine, script, start, turn, when }
+import ./flat {
+  Automation, Entity, Flat, Item, branch, call, choose, given, routine, script, start, turn, when,
+}
 
 with scenarios
 
@@ -237,16 +239,25 @@ test "a missing setting or a bad option exits with 2" {
 
 // ## In the flat
 
-// `events` are Home Assistant's history, as in "lamp on 12:00:00".
-fn run_in_flat(automations: [Automation], rules: [Text], events: [Str] = []) -> CommandResult {
-  Peers.entities = flat.entities(automations)
-  Peers.hardware = flat.hardware()
-  Peers.automations = Map.of(automations, each => (each.id(), each.config))
-  Peers.things = flat.things()
-  Peers.items = flat.items()
-  Peers.openhab_rules = "[{rules.join(",")}]"
-  Peers.histories = flat.histories(events)
+// From now on, the services answer for this flat.
+fn serve(home: Flat) {
+  Peers.entities = home.states_json()
+  Peers.hardware = home.hardware_json()
+  Peers.automations = Map.of(home.automations, each => (each.id(), each.config))
+  Peers.histories = home.histories()
+  Peers.things = home.things_json()
+  Peers.items = home.items_json()
+  Peers.openhab_rules = home.rules_json()
+  Peers.item_histories = home.item_histories()
+}
+
+fn run_in(home: Flat) -> CommandResult {
+  serve(home)
   run_command("")
+}
+
+fn run_in_flat(automations: [Automation], rules: [Text], events: [Str] = []) -> CommandResult {
+  run_in(Flat { automations, rules, events })
 }
 
 fn in_flat(scene: fn()) {
@@ -493,10 +504,7 @@ test "a loop isn't observed if the history shows that one of its rules didn't ru
 }
 
 test "there's no loop if the rule that switches the lamp back can't run along with it" {
-  at_home = `
-    {"type": "core.ItemStateCondition",
-     "configuration": {"itemName": "Away", "operator": "=", "state": "OFF"}}
-    `
+  at_home = flat.item_is("away off")
   in_flat(() => {
     expect is_all_clear(run_in_flat([saver(is_away)], [dim(at_home)]))
     expect is_all_clear(run_in_flat([saver(at_night)], [dim(flat.hours("09:00", "17:00"))]))
@@ -553,17 +561,12 @@ test "an order that waits for a script isn't taken to be given at once" {
 
 // The plug stays off, but each order to it is an update, so the lamp blinks forever.
 test "a home isn't called fine if a rule is set off by updates that change nothing" {
-  blink = `
-    {"uid": "Blink",
-     "triggers": [{"type": "core.ItemStateUpdateTrigger",
-                   "configuration": {"itemName": "Plug", "state": "OFF"}}],
-     "actions": [
-       {"type": "core.ItemCommandAction", "configuration": {"itemName": "Lamp", "command": "ON"}},
-       {"type": "core.ItemCommandAction", "configuration": {"itemName": "Lamp", "command": "OFF"}}]}
-    `
+  update =
+    `{"type": "core.ItemStateUpdateTrigger", "configuration": {"itemName": "plug", "state": "OFF"}}`
+  blink = flat.definition("Blink", [update], [flat.command("lamp on"), flat.command("lamp off")])
   in_flat(() => {
     run = run_in_flat([], [blink, flat.rule("Plug follows", "lamp off", "plug off")])
-    expect not is_all_clear(run) and run.stdout.contains("updates that don't change Plug")
+    expect not is_all_clear(run) and run.stdout.contains("updates that don't change plug")
   })
 }
 
@@ -581,15 +584,15 @@ test "an order to an area reaches the members of a group that's in it" {
 test "a home isn't called fine if its lamp's switch is linked to a button too" {
   Peers.automations["a1"] = `{"triggers": [], "actions": []}`
   Peers.things = `
-    [{"channels": [{"uid": "bulb", "linkedItems": ["Lamp", "Plug"]}]},
-     {"channels": [{"uid": "button", "linkedItems": ["Lamp"]}]}]
+    [{"channels": [{"uid": "bulb", "linkedItems": ["lamp", "plug"]}]},
+     {"channels": [{"uid": "button", "linkedItems": ["lamp"]}]}]
     `
-  Peers.items = flat.items()
+  Peers.items = Flat {}.items_json()
   Peers.openhab_rules =
     "[{flat.rule("Saver", "lamp on", "lamp off")}, {flat.rule("Keep lit", "plug off", "plug on")}]"
   with_hubs(() => {
     run = run_command("")
-    expect not is_all_clear(run) and run.stdout.contains("Lamp, which shares one of its channels")
+    expect not is_all_clear(run) and run.stdout.contains("lamp, which shares one of its channels")
   })
 }
 
@@ -614,7 +617,7 @@ test "a home isn't called fine if its lamp couldn't be matched" {
      {"entity_id": "automation.first", "state": "on", "attributes": {"id": "a1"}}]
     `
   Peers.automations["a1"] = save_energy.replace("light.downstairs", "light.hall")
-  Peers.items = `[{"name": "Lamp", "label": "Lamp in hall", "type": "Switch"}]`
+  Peers.items = `[{"name": "lamp", "label": "Lamp in hall", "type": "Switch"}]`
   Peers.openhab_rules = "[{flat.rule("Keep lit", "lamp off", "lamp on")}]"
   Peers.hardware = `[{"entity_id": "light.hall"}]`
   Peers.things = "[]"
@@ -630,7 +633,7 @@ test "a home isn't called fine if its lamp couldn't be matched" {
       """
 
     Peers.hardware = `[{"entity_id": "light.hall", "connections": [["mac", "001788000001"]]}]`
-    Peers.things = flat.things()
+    Peers.things = Flat {}.things_json()
     linked = run_command("")
     expect has_one_loop(linked, "Possible") and not linked.stdout.contains("couldn't be checked")
   })
@@ -660,10 +663,10 @@ test "a home isn't called fine unless its identifiers show that two devices are 
   Peers.automations["a1"] = save_energy.replace("light.downstairs", "light.hall")
   Peers.hardware = flat.fill(`[{"entity_id": "light.hall", $0}]`, [ours])
   Peers.things = flat.fill(
-    `[{"properties": {$0}, "channels": [{"uid": "c1", "linkedItems": ["Lamp"]}]}]`,
+    `[{"properties": {$0}, "channels": [{"uid": "c1", "linkedItems": ["lamp"]}]}]`,
     [theirs],
   )
-  Peers.items = flat.fill(`[{"name": "Lamp", "type": "$0"}]`, [item])
+  Peers.items = flat.fill(`[{"name": "lamp", "label": "Lamp", "type": "$0"}]`, [item])
   Peers.openhab_rules = "[{flat.rule("Keep lit", "lamp off", "lamp on")}]"
   with_hubs(() => {
     run = run_command("")
@@ -682,12 +685,15 @@ fn caveats_with(run: CommandResult, words: [Str]) -> List<Text> {
 }
 
 // One loop flickers the lamp, and another the plug.
-fn run_two_loops(events: [Str] = []) -> CommandResult {
-  run_in_flat(
-    [saver(), flat.automation("Save more", "plug on", "plug off")],
-    [flat.rule("Keep lit", "lamp off", "lamp on"), flat.rule("Keep on", "plug off", "plug on")],
+fn two_loops(events: [Str] = []) -> Flat {
+  Flat {
+    automations: [saver(), flat.automation("Save more", "plug on", "plug off")],
+    rules: [
+      flat.rule("Keep lit", "lamp off", "lamp on"),
+      flat.rule("Keep on", "plug off", "plug on"),
+    ],
     events,
-  )
+  }
 }
 
 fn has_loop_of(run: CommandResult, status: Str, device: Str) -> Bool {
@@ -695,10 +701,11 @@ fn has_loop_of(run: CommandResult, status: Str, device: Str) -> Bool {
 }
 
 test "one history that fails doesn't lose the others" {
-  Peers.item_histories["Lamp"] = flickering_bulb
-  Peers.lost_histories.add("Plug")
+  serve(two_loops())
+  Peers.item_histories["lamp"] = flickering_bulb
+  Peers.lost_histories.add("plug")
   in_flat(() => {
-    run = run_two_loops()
+    run = run_command("")
     expect run.exit_code == 1
     expect has_loop_of(run, "Observed", "Lamp") and has_loop_of(run, "Possible", "Plug")
     expect caveats_with(run, ["openHAB", `"Plug"`]) is [line] and not line.contains("Lamp")
@@ -710,20 +717,21 @@ test "whichever histories fail, the rest are used, and just the failed ones are 
     "lamp on 12:00:00", "lamp off 12:00:01", "lamp on 12:00:02",
     "plug on 12:00:00", "plug off 12:00:01", "plug on 12:00:02",
   ]
-  devices: [(Str, Str)] = [("Lamp", "light.lamp"), ("Plug", "switch.plug")]
-  for (item, entity_id) in devices {
+  devices: [(Str, Str, Str)] = [("Lamp", "lamp", "light.lamp"), ("Plug", "plug", "switch.plug")]
+  serve(two_loops(events))
+  for (_, item, entity_id) in devices {
     Peers.item_histories[item] = flickering_bulb
     if each(false, true) { Peers.lost_histories.add(item) }
     if each(false, true) { Peers.lost_histories.add(entity_id) }
   }
 
   in_flat(() => {
-    run = run_two_loops(events)
-    for (item, entity_id) in devices {
+    run = run_command("")
+    for (name, item, entity_id) in devices {
       (ours, theirs) = (Peers.lost_histories.has(entity_id), Peers.lost_histories.has(item))
-      expect has_loop_of(run, if ours and theirs { "Possible" } else { "Observed" }, item)
-      expect caveats_with(run, ["Home Assistant", "\"{item}\""]).is_empty() == not ours
-      expect caveats_with(run, ["openHAB", "\"{item}\""]).is_empty() == not theirs
+      expect has_loop_of(run, if ours and theirs { "Possible" } else { "Observed" }, name)
+      expect caveats_with(run, ["Home Assistant", "\"{name}\""]).is_empty() == not ours
+      expect caveats_with(run, ["openHAB", "\"{name}\""]).is_empty() == not theirs
     }
   })
 }
@@ -740,7 +748,7 @@ fn goodnight(seconds: Int, conditions: Str = "") -> Automation {
   Automation { name: "Goodnight", config: flat.fill(config, ["{seconds}", conditions]) }
 }
 
-fn at_ten(conditions: Str = "") -> Text { flat.timed_rule("Ten", "22:00", "lamp on", conditions) }
+fn at_ten(conditions: Str = "") -> Text { flat.rule("Ten", "at 22:00", "lamp on", conditions) }
 
 test "orders from different times of day conflict if they land together" {
   on_mondays = goodnight(300, `{"condition": "time", "weekday": "mon"}`)
@@ -808,9 +816,7 @@ fn dimmer(action: Str, watched: Str?) -> Automation {
 const to_30_percent =
   `{"action": "light.turn_on", "entity_id": "light.lamp", "data": {"brightness_pct": 30}}`
 
-fn brightener(change: Str, level: Str) -> Text {
-  flat.rule("Bright", change, "lamp {level}").replace(`, "state": "ANY"`, "")
-}
+fn brightener(change: Str, level: Str) -> Text { flat.rule("Bright", change, "lamp {level}") }
 
 const brightness_fight: [Str] = [`"Dim"`, `"Bright"`, `"Lamp"`, "brightness isn't followed"]
 
@@ -864,35 +870,35 @@ test "however a brightness is set, there's a line just if it differs and a rule 
 // ## openHAB's time zone
 
 // On one clock, the lamp is turned on by night and off by day.
-fn run_night_and_day() -> CommandResult {
-  run_in_flat(
-    [night_light(`{"condition": "time", "after": "17:00", "before": "09:00"}`)],
-    [flat.rule("Day saver", "motion on", "lamp off", flat.hours("09:00", "17:00"))],
-  )
+fn lit_by_night() -> Flat {
+  Flat {
+    automations: [night_light(`{"condition": "time", "after": "17:00", "before": "09:00"}`)],
+    rules: [flat.rule("Day saver", "motion on", "lamp off", flat.hours("09:00", "17:00"))],
+  }
 }
 
 test "the report says which time zone was assumed, if openHAB's rules need one" {
   in_flat(() => {
-    expect is_all_clear(run_night_and_day())
+    expect is_all_clear(run_in(lit_by_night()))
 
     Peers.openhab_root = `{}`
-    expect has_just_a_line(run_night_and_day(), ["openHAB", "UTC", "assumed"])
+    expect has_just_a_line(run_in(lit_by_night()), ["openHAB", "UTC", "assumed"])
     expect is_all_clear(run_in_flat([night_light(at_night)], []))
 
     Peers.time_zone = "Europe/Berlin"
-    expect has_just_a_line(run_night_and_day(), ["openHAB", "Europe/Berlin", "assumed"])
+    expect has_just_a_line(run_in(lit_by_night()), ["openHAB", "Europe/Berlin", "assumed"])
   })
 }
 
 test "with no time zone, a home is called fine just if it would be in every zone" {
   mondays = night_light(`{"condition": "time", "weekday": "mon", "after": "20:00"}`)
-  by_day = day_saver(flat.hours("09:00", "17:00"))
+  office_day = flat.hours("09:00", "17:00")
   (ours, theirs) = each(
-    (mondays, by_day),
+    (mondays, day_saver(office_day)),
     (mondays, day_saver(flat.days("TUE"))),
-    (goodnight(300), flat.timed_rule("Seven", "07:00", "lamp on")),
+    (goodnight(300), flat.rule("Seven", "at 07:00", "lamp on")),
     (mondays, flat.rule("Charge", "away on", "plug on")),
-    (mondays, by_day.replace(`"triggers"`, `"status": {"statusDetail": "DISABLED"}, "triggers"`)),
+    (mondays, flat.rule("Day saver", "lamp on", "lamp off", office_day, status: "DISABLED")),
   )
   in_flat(() => {
     var is_fine_anywhere = true
@@ -911,31 +917,37 @@ test "with no time zone, a home is called fine just if it would be in every zone
 test "openHAB's zone may be an offset, and an unknown one counts as none" {
   in_flat(() => {
     Peers.openhab_root = `{"timezone": "GMT+01:00"}`
-    expect has_one_conflict(run_night_and_day(), "Possible")
+    expect has_one_conflict(run_in(lit_by_night()), "Possible")
 
     Peers.openhab_root = `{"timezone": "Nowhere/Land"}`
-    expect has_just_a_line(run_night_and_day(), ["openHAB", "UTC", "assumed"])
+    expect has_just_a_line(run_in(lit_by_night()), ["openHAB", "UTC", "assumed"])
   })
 }
 
 test "a connection that isn't text is ignored" {
+  var odd = lit_by_night()
+  for edit entity in odd.entities { entity.other_connections = [`["zwave", 7]`] }
   in_flat(() => {
-    usual = run_night_and_day()
-    Peers.hardware = Peers.hardware.replace(`[["mac"`, `[["zwave", 7], ["mac"`)
-    expect run_command("") == usual and usual.stdout.contains("They share 6 devices.")
+    usual = run_in(lit_by_night())
+    expect run_in(odd) == usual and usual.stdout.contains("They share 6 devices.")
   })
 }
 
 test "no odd value in a zone or beside an identifier costs the report, or the link" {
   odd = each("7", "123456789012", "1.5", "true", "null", "[]", "[7]", `{"a": 1}`, `""`, `"GMT+é"`)
+  var home = Flat { automations: [saver()], rules: [flat.rule("Keep lit", "lamp off", "lamp on")] }
+  for edit entity in home.entities {
+    entity.other_connections =
+      ["$0", `["mac", $0]`, `[$0, "x"]`, `["mac", "x", $0]`].map(each => flat.fill(each, [odd]))
+  }
+
+  for edit item in home.items {
+    item.other_properties = [`"vendor": $0`, `"nodeId": $0`].map(each => flat.fill(each, [odd]))
+  }
+
   in_flat(() => {
-    _ = run_in_flat([saver()], [flat.rule("Keep lit", "lamp off", "lamp on")])
     Peers.openhab_root = flat.fill(`{"timezone": $0}`, [odd])
-    connections = flat.fill(`[$0, ["mac", $0], [$0, "x"], ["mac", "x", $0], ["mac"`, [odd])
-    Peers.hardware = Peers.hardware.replace(`[["mac"`, connections)
-    properties = flat.fill(`{"vendor": $0, "nodeId": $0, "macAddress"`, [odd])
-    Peers.things = Peers.things.replace(`{"macAddress"`, properties)
-    expect has_one_loop(run_command(""), "Possible")
+    expect has_one_loop(run_in(home), "Possible")
   })
 }
 
@@ -1354,23 +1366,14 @@ test "in a script, hours that share an `or` with a trigger condition aren't gues
 
 // ## One device
 
-// Sets the flat up, with Lamp as the item `lamp` in openHAB, and returns the full report.
-fn furnish(automations: [Automation], rules: [Text], events: [Str] = []) -> CommandResult {
-  _ = run_in_flat(automations, rules, events)
-  Peers.items = Peers.items.replace(`"name": "Lamp"`, `"name": "lamp", "label": "Lamp OH"`)
-  Peers.things = Peers.things.replace(`"Lamp"`, `"lamp"`)
-  Peers.openhab_rules = Peers.openhab_rules.replace(`"Lamp"`, `"lamp"`)
-  run_command("")
-}
-
 fn ask_about(name: Str) -> CommandResult { run_command("--device '{name}'") }
 
 fn save() -> Automation { flat.automation("Save", "lamp on", "lamp off") }
 
 fn air() -> Automation { flat.automation("Air", "motion on", "fan on") }
 
-fn still() -> Text {
-  flat.rule("Still", "motion on", "fan off", flat.item_is("guest on"))
+fn still(orders: Str = "fan off") -> Text {
+  flat.rule("Still", "motion on", orders, flat.item_is("guest on"))
 }
 
 // The full report's first line, then `summary`, and then its problems that have these numbers.
@@ -1387,8 +1390,10 @@ fn excerpt(full: CommandResult, summary: Str, numbers: [Int]) -> CommandResult {
 const one_other = "\n1 other problem doesn't involve it."
 
 test "each of a lamp's names and ids gives its loop alone" {
+  var home = Flat { automations: [save(), air()], rules: [keeping_lit(), still()], events: one_lap }
+  home.items[0].label = "Lamp OH"
   in_flat(() => {
-    full = furnish([save(), air()], [keeping_lit(), still()], one_lap)
+    full = run_in(home)
     expect full.stdout.contains("\n1. Observed loop")
     expected = excerpt(full, `Found 1 loop and 0 conflicts for "Lamp".` + one_other, [1])
     for name in ["Lamp", "Lamp OH", "light.lamp", "lamp"] { expect ask_about(name) == expected }
@@ -1397,7 +1402,7 @@ test "each of a lamp's names and ids gives its loop alone" {
 
 test "a conflict involves its cause and the device that it switches, but not its condition" {
   in_flat(() => {
-    full = furnish([save(), air()], [keeping_lit(), still()], one_lap)
+    full = run_in_flat([save(), air()], [keeping_lit(), still()], one_lap)
     expect full.stdout.contains("\n2. Possible conflict")
     for name in ["Fan", "Motion"] {
       summary = "Found 0 loops and 1 conflict for \"{name}\".{one_other}"
@@ -1411,10 +1416,8 @@ test "a conflict involves its cause and the device that it switches, but not its
 
 test "a problem involves the devices that the same rules do it with" {
   both = routine("Air", when("motion on"), [turn("fan on"), turn("plug on")])
-  plug_off =
-    `{"type": "core.ItemCommandAction", "configuration": {"itemName": "Plug", "command": "OFF"}}`
   in_flat(() => {
-    full = furnish([both], [still().replace(`"actions": [`, "\"actions\": [{plug_off}, ")])
+    full = run_in_flat([both], [still("plug off then fan off")])
     expect has_one_conflict(full, "Possible") and full.stdout.contains("The same rules do this")
     for name in ["Fan", "Plug"] {
       expect ask_about(name) == excerpt(full, "Found 0 loops and 1 conflict for \"{name}\".", [1])
@@ -1424,12 +1427,9 @@ test "a problem involves the devices that the same rules do it with" {
 
 test "a suggestion still weighs the problems that are left out" {
   both = routine("Save", when("motion on"), [turn("fan on"), turn("plug on")])
-  theirs: List<Text> = [
-    still(),
-    flat.and_then(flat.rule("Cut", "motion on", "plug off"), "away on"),
-  ]
+  theirs: List<Text> = [still(), flat.rule("Cut", "motion on", "plug off then away on")]
   in_flat(() => {
-    full = furnish([both], theirs)
+    full = run_in_flat([both], theirs)
     plug = ask_about("Plug")
     expect plug == excerpt(full, `Found 0 loops and 1 conflict for "Plug".` + one_other, [2])
     expect plug.stdout.contains(`"Save" ("automation.save"). It's also part of 1 other problem.`)
@@ -1443,19 +1443,17 @@ fn is_refused(run: CommandResult, words: [Str]) -> Bool {
 }
 
 test "there's no report for a name that fits no device, or several" {
-  spare = `{"entity_id": "light.spare", "state": "on", "attributes": {"friendly_name": "Lamp"}}`
-  its_address = `{"entity_id": "light.spare", "connections": [["mac", "001788000099"]]}`
+  var home = Flat { automations: [save()], rules: [keeping_lit()] }
   in_flat(() => {
-    _ = furnish([save()], [keeping_lit()])
+    serve(home)
     for name in ["Attic", "LAMP", "group.all", "Küche \"2\"", ""] {
       expect is_refused(ask_about(name), [name])
     }
 
-    Peers.entities = "[{spare}, {Peers.entities[1..]}"
-    Peers.hardware = "[{its_address}, {Peers.hardware[1..]}"
+    home.entities.insert(0, Entity { id: "light.spare", name: "Lamp", address: "001788000099" })
+    full = run_in(home)
     expect is_refused(ask_about("Lamp"), ["Lamp", "light.lamp", "light.spare"])
-    expect ask_about("light.lamp")
-      == excerpt(run_command(""), `Found 1 loop and 0 conflicts for "Lamp".`, [1])
+    expect ask_about("light.lamp") == excerpt(full, `Found 1 loop and 0 conflicts for "Lamp".`, [1])
   })
 }
 
@@ -1480,7 +1478,7 @@ fn unsure_of(name: Str, full: CommandResult) -> CommandResult {
 test "an unread condition is only mentioned for the devices that its rule uses" {
   ann_is_home = template(`{{ is_state('person.ann', 'home') }}`)
   in_flat(() => {
-    full = furnish([hall(), flat.automation("Porch", "guest on", "fan on", ann_is_home)], [])
+    full = run_in_flat([hall(), flat.automation("Porch", "guest on", "fan on", ann_is_home)], [])
     expect has_just_a_line(full, [`"Porch"`])
     expect ask_about("Lamp") == excerpt(full, lamp_is_fine, [])
     expect ask_about("Fan") == unsure_of("Fan", full)
@@ -1494,7 +1492,7 @@ test "an unread trigger or action that's plainly for something else is left out"
     routine("Porch", when("guest on"), [`{"action": "fan.oscillate", "entity_id": "fan.fan"}`]),
   )
   in_flat(() => {
-    full = furnish([hall(), porch], [])
+    full = run_in_flat([hall(), porch], [])
     expect ask_about("Lamp") == excerpt(full, lamp_is_fine, [])
     expect ask_about("Fan") == unsure_of("Fan", full)
   })
@@ -1510,7 +1508,7 @@ test "a device isn't called fine if a rule that couldn't be read may be using it
     routine("Porch", dimming, [turn("fan on")]),
   )
   in_flat(() => {
-    full = furnish([hall(), porch], [])
+    full = run_in_flat([hall(), porch], [])
     expect ask_about("Lamp") == unsure_of("Lamp", full)
   })
 }
@@ -1535,13 +1533,13 @@ fn fine_beside_one_other(name: Str, full: CommandResult) -> CommandResult {
 test "a loop involves a plug that its rules turn off and on" {
   both = routine("Save", when("lamp on"), [turn("lamp off"), turn("plug off")])
   in_flat(() => {
-    full = furnish([both], [flat.and_then(keeping_lit(), "plug on")], one_lap)
+    full = run_in_flat([both], [flat.rule("Keep lit", "lamp off", "lamp on then plug on")], one_lap)
     expect has_one_loop(full, "Observed") and not full.stdout.contains("may flicker")
     expect without_flicker_line(ask_about("Plug"), "Plug")
       == excerpt(full, `Found 1 loop and 0 conflicts for "Plug".`, [1])
     expect ask_about("Lamp") == excerpt(full, `Found 1 loop and 0 conflicts for "Lamp".`, [1])
 
-    only_off = furnish([both], [keeping_lit()], one_lap)
+    only_off = run_in_flat([both], [keeping_lit()], one_lap)
     expect ask_about("Plug") == fine_beside_one_other("Plug", only_off)
   })
 }
@@ -1558,7 +1556,7 @@ test "a flicker is passed on from device to device, but not to a condition" {
   follow = routine("Follow", any_change("light.lamp"), [toggle("switch.plug")])
   next = routine("Next", any_change("switch.plug"), [toggle("fan.fan")], given("guest on"))
   in_flat(() => {
-    full = furnish([save(), follow, next], [keeping_lit()])
+    full = run_in_flat([save(), follow, next], [keeping_lit()])
     expect has_one_loop(full, "Possible")
     for name in ["Plug", "Fan"] {
       expect without_flicker_line(ask_about(name), name)
@@ -1572,7 +1570,7 @@ test "a flicker is passed on from device to device, but not to a condition" {
 test "a device may flicker with a loop and be in a conflict too" {
   both = routine("Save", when("lamp on"), [turn("lamp off"), turn("plug on")])
   in_flat(() => {
-    full = furnish([both], [keeping_lit(), flat.rule("Cut", "lamp on", "plug off")])
+    full = run_in_flat([both], [keeping_lit(), flat.rule("Cut", "lamp on", "plug off")])
     expect without_flicker_line(ask_about("Plug"), "Plug")
       == excerpt(full, `Found 1 loop and 1 conflict for "Plug".`, [1, 2])
     expect ask_about("Lamp") == excerpt(full, `Found 1 loop and 1 conflict for "Lamp".`, [1, 2])
@@ -1586,7 +1584,7 @@ test "an order that's only for another trigger doesn't make a device flicker" {
   ]
   hall = routine("Hall", "{when("lamp on")}, {when("motion on")}", [choose(options)])
   in_flat(() => {
-    full = furnish([save(), hall], [keeping_lit()])
+    full = run_in_flat([save(), hall], [keeping_lit()])
     expect ask_about("Plug").stdout.contains(flicker_line("Plug"))
     expect ask_about("Fan") == fine_beside_one_other("Fan", full)
   })
@@ -1596,9 +1594,7 @@ test "an order that's only for another trigger doesn't make a device flicker" {
 
 fn button() -> Automation { routine("Button", when("plug on"), [toggle("light.lamp")]) }
 
-fn pulse(name: Str, change: Str) -> Text {
-  flat.and_then(flat.rule(name, change, "plug on"), "plug off").replace(`, "state": "ANY"`, "")
-}
+fn pulse(name: Str, change: Str) -> Text { flat.rule(name, change, "plug on then plug off") }
 
 // From 12:00:00, Lamp changes every 3 seconds, and Plug turns on and off in between.
 fn pulses() -> List<Text> {
@@ -1623,7 +1619,7 @@ test "a loop may go through a toggle one way, and then the other" {
 }
 
 test "but not if nothing switches the toggle's trigger back" {
-  only_on = flat.rule("Pulse", "lamp any", "plug on").replace(`, "state": "ANY"`, "")
+  only_on = flat.rule("Pulse", "lamp any", "plug on")
   in_flat(() => { expect is_all_clear(run_in_flat([button()], [only_on])) })
 }
 
@@ -1631,8 +1627,8 @@ test "but not if nothing switches the toggle's trigger back" {
 
 fn run_air_and_still(limit: Str, events: [Str]) -> CommandResult {
   airing = routine("Air", when("motion on"), [turn("fan on"), branch(limit, turn("plug on"))])
-  at_noon = flat.rule("Still", "motion on", "fan off", flat.hours("11:00", "14:00"))
-  run_in_flat([airing], [flat.and_then(at_noon, "plug off")], events)
+  at_noon = flat.rule("Still", "motion on", "fan off then plug off", flat.hours("11:00", "14:00"))
+  run_in_flat([airing], [at_noon], events)
 }
 
 const fan_undone: [Str] = ["motion on 12:00:00", "fan on 12:00:01", "fan off 12:00:02"]
@@ -1665,27 +1661,28 @@ test "it's told with the other if the history shows it too" {
 
 // ## Halves of an unlinked lamp
 
-// Adds Home Assistant's "Desk" and openHAB's "Desk light" to the flat, with these addresses if they
-// aren't empty. Only openHAB has rules for it, which make a loop.
-fn furnish_with_desk(ours: Str, theirs: Str) -> CommandResult {
-  _ = run_in_flat([], [flat.rule("Save", "lamp on", "lamp off"), keeping_lit()])
-  Peers.openhab_rules = Peers.openhab_rules.replace(`"Lamp"`, `"desk"`)
-  entity = `{"entity_id": "light.desk", "state": "on", "attributes": {"friendly_name": "Desk"}}`
-  row = flat.fill(`{"entity_id": "light.desk", "connections": [["mac", "$0"]]}`, [ours])
-  thing =
-    `{"properties": {"macAddress": "$0"}, "channels": [{"uid": "d", "linkedItems": ["desk"]}]}`
-  item = `{"name": "desk", "label": "Desk light", "type": "Switch"}`
-  Peers.entities = "[{entity}, {Peers.entities[1..]}"
-  Peers.hardware = "[{row}, {Peers.hardware[1..]}"
-  Peers.things = "[{flat.fill(thing, [theirs])}, {Peers.things[1..]}"
-  Peers.items = "[{item}, {Peers.items[1..]}"
-  run_command("")
+// The flat with Home Assistant's "Desk" and openHAB's "Desk light", which have these addresses.
+// Only openHAB has rules for it, which make a loop.
+fn flat_with_desk(ours: Str, theirs: Str) -> Flat {
+  var home = Flat {
+    rules: [flat.rule("Save", "desk on", "desk off"), flat.rule("Keep lit", "desk off", "desk on")],
+  }
+
+  home.entities.insert(0, Entity { id: "light.desk", name: "Desk", address: ours })
+  home.items.insert(0, Item {
+    key: "desk",
+    label: "Desk light",
+    address: theirs,
+    item_type: "Switch",
+  })
+
+  home
 }
 
 test "the half of a lamp that no rule uses isn't called fine" {
   address = each("", "001788000098")
   in_flat(() => {
-    full = furnish_with_desk("", address)
+    full = run_in(flat_with_desk("", address))
     expect full.stdout.contains("Found 1 loop") and caveats_with(full, [""]).is_empty()
     expect ask_about("Lamp") == fine_beside_one_other("Lamp", full)
 
@@ -1699,7 +1696,7 @@ test "the half of a lamp that no rule uses isn't called fine" {
 
 test "unless its address shows that it's another lamp" {
   in_flat(() => {
-    full = furnish_with_desk("001788000097", "001788000098")
+    full = run_in(flat_with_desk("001788000097", "001788000098"))
     expect ask_about("Desk") == fine_beside_one_other("Desk", full)
   })
 }
@@ -1707,19 +1704,29 @@ test "unless its address shows that it's another lamp" {
 // ## Histories that differ
 
 test "one change in Home Assistant's history doesn't hide a loop in openHAB's" {
-  Peers.item_histories = flat.item_histories(one_lap)
+  home = Flat {
+    automations: [save()],
+    rules: [keeping_lit()],
+    events: ["lamp on 11:50:00"],
+    openhab_events: one_lap,
+  }
+
   in_flat(() => {
-    run = run_in_flat([save()], [keeping_lit()], ["lamp on 11:50:00"])
+    run = run_in(home)
     expect has_one_loop(run, "Observed")
     expect ["12:00:00", "12:00:01", "12:00:02"].all(clock => run.stdout.contains(clock))
   })
 }
 
 test "but a lamp's two histories aren't pieced together" {
-  Peers.item_histories = flat.item_histories(["lamp on 12:00:02", "lamp off 12:00:03"])
-  in_flat(() => {
-    expect has_one_loop(run_in_flat([save()], [keeping_lit()], one_lap[..2]), "Possible")
-  })
+  home = Flat {
+    automations: [save()],
+    rules: [keeping_lit()],
+    events: one_lap[..2],
+    openhab_events: ["lamp on 12:00:02", "lamp off 12:00:03"],
+  }
+
+  in_flat(() => { expect has_one_loop(run_in(home), "Possible") })
 }
 
 // ## Night and day
