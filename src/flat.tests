@@ -46,9 +46,13 @@ pub data Flat {
   items: List<Item> = usual_items,
 }
 
+fn fixture_named(name: Str) -> Fixture {
+  Fixture.from_name(name) else panic("expected one of the flat's devices")
+}
+
 fn parse(words: Str) -> (Fixture, Str) {
   (name, some(rest)) = words.cut(' ') else panic("expected a device and a state")
-  (Fixture.from_name(name) else panic("expected one of the flat's devices"), rest)
+  (fixture_named(name), rest)
 }
 
 // Puts the values in place of $0, $1 and so on.
@@ -91,9 +95,14 @@ pub fn automation(name: Str, change: Str, order: Str, conditions: Str = "") -> A
   Automation { name, config }
 }
 
-pub fn when(change: Str) -> Text {
+// The change may also be "lamp any". `id` and `held_for` are JSON.
+pub fn when(change: Str, id: Str = "", held_for: Str = "") -> Text {
   (watched, state) = parse(change)
-  fill(`{"trigger": "state", "entity_id": "$0", "to": "$1"}`, [watched.entity_id, state])
+  var settings = fill(`"trigger": "state", "entity_id": "$0"`, [watched.entity_id])
+  if state != "any" { settings += fill(`, "to": "$0"`, [state]) }
+  if id != "" { settings += fill(`, "id": $0`, [id]) }
+  if held_for != "" { settings += fill(`, "for": $0`, [held_for]) }
+  fill(`{$0}`, [settings])
 }
 
 pub fn given(state: Str) -> Text {
@@ -105,6 +114,12 @@ pub fn turn(order: Str) -> Text {
   (target, wanted) = parse(order)
   fill(`{"action": "homeassistant.turn_$1", "entity_id": "$0"}`, [target.entity_id, wanted])
 }
+
+pub fn toggle(device: Str) -> Text {
+  fill(`{"action": "homeassistant.toggle", "entity_id": "$0"}`, [fixture_named(device).entity_id])
+}
+
+pub fn delay(seconds: Int) -> Text { fill(`{"delay": $0}`, ["{seconds}"]) }
 
 pub fn branch(conditions: Str, then: Str, otherwise: Str = "") -> Text {
   fill(`{"if": [$0], "then": [$1], "else": [$2]}`, [conditions, then, otherwise])
@@ -119,9 +134,17 @@ pub fn choose(options: [(Text, Text)], otherwise: Str = "") -> Text {
   fill(`{"choose": $0, "default": [$1]}`, [list(listed), otherwise])
 }
 
-pub fn routine(name: Str, triggers: Str, steps: [Text], conditions: Str = "") -> Automation {
-  template = `{"triggers": [$0], "conditions": [$1], "actions": $2}`
-  Automation { name, config: fill(template, [triggers, conditions, list(steps)]) }
+// With no `mode`, the automation doesn't give one.
+pub fn routine(
+  name: Str,
+  triggers: Str,
+  steps: [Text],
+  conditions: Str = "",
+  mode: Str = "",
+) -> Automation {
+  template = `{$0"triggers": [$1], "conditions": [$2], "actions": $3}`
+  setting = if mode == "" { "" } else { fill(`"mode": "$0", `, [mode]) }
+  Automation { name, config: fill(template, [setting, triggers, conditions, list(steps)]) }
 }
 
 pub fn script(steps: [Text], mode: Str = "single") -> Text {

@@ -7,21 +7,25 @@ import server/scenarios {
 }
 import ./fakes
 import ./flat {
-  Automation, Entity, Flat, Item, branch, call, choose, given, routine, script, start, turn, when,
+  Automation, Entity, Flat, Item, branch, call, choose, delay, given, routine, script, start,
+  toggle, turn, when,
 }
 
 with scenarios
 
 // ## The fake services
 
-// When the hall lamp turns on, turn everything downstairs off.
-const save_energy = `
-  {"triggers": [{"trigger": "state", "entity_id": "light.hall", "to": "on"}],
-   "actions": [{"action": "light.turn_off", "target": {"entity_id": "light.downstairs"}}]}
-  `
+// When the hall lamp turns on, turn the target off, which is usually everything downstairs.
+fn save_energy(target: Str = `"entity_id": "light.downstairs"`) -> Text {
+  template = `
+    {"triggers": [{"trigger": "state", "entity_id": "light.hall", "to": "on"}],
+     "actions": [{"action": "light.turn_off", "target": {$0}}]}
+    `
+  flat.fill(template, [target])
+}
 
 // When the bulb turns off, turn it on.
-const keep_lit = `
+const keep_bulb_lit = `
   [{"uid": "r1", "name": "Keep lit",
     "triggers": [{"type": "core.ItemStateChangeTrigger",
                   "configuration": {"itemName": "Bulb", "state": "OFF"}}],
@@ -48,10 +52,10 @@ shared type Hubs {
   time_zone: Text = "Europe/Berlin",
   entities: Text = fakes.entities,
   hardware: Text = fakes.hardware,
-  automations: Map<Text, Text> = Map.of_pairs([("a1", save_energy)]),
+  automations: Map<Text, Text> = Map.of_pairs([("a1", save_energy())]),
   scripts: Map<Text, Text> = Map(),  // any other is missing
   scene: Text = fakes.film_scene,
-  openhab_rules: Text = keep_lit,
+  openhab_rules: Text = keep_bulb_lit,
   openhab_root: Text = `{}`,
   things: Text = fakes.things,
   items: Text = fakes.items,
@@ -143,9 +147,7 @@ test "a loop that either history shows is observed" {
 test "two rules that clash at a time of day are observed at that time" {
   Peers.automations["a1"] =
     `{"trigger": {"platform": "time", "at": "21:15"}, "action": {"scene": "scene.film"}}`
-  Peers.openhab_rules = keep_lit
-    .replace("core.ItemStateChangeTrigger", "timer.TimeOfDayTrigger")
-    .replace(`"itemName": "Bulb", "state": "OFF"`, `"time": "21:15"`)
+  Peers.openhab_rules = "[{flat.rule("Evening", "at 21:15", "Bulb_Level 80")}]"
   Peers.histories["light.hall"] = flickering_lamp
   with_hubs(() => {
     expect run_command("").stdout.contains("1. Observed conflict across both services")
@@ -397,7 +399,10 @@ test "a time-of-day sensor's state is still a condition" {
 }
 
 const is_away = `{"condition": "state", "entity_id": "switch.away", "state": "on"}`
-const on_holidays = `{"type": "ephemeris.HolidayCondition", "configuration": {}}`
+
+fn ephemeris(kind: Str) -> Text {
+  flat.fill(`{"type": "ephemeris.$0Condition", "configuration": {}}`, [kind])
+}
 
 const unreadable_times: [Str] = [
   after_sunset,
@@ -419,7 +424,7 @@ test "no time that can't be read is taken to overlap another, however it's neste
   ]
   in_flat(() => {
     for nested in nestings {
-      for theirs in [flat.hours("09:00", "17:00"), copy on_holidays] {
+      for theirs in [flat.hours("09:00", "17:00"), ephemeris("Holiday")] {
         expect is_left_in_doubt(run_in_flat([night_light(nested)], [day_saver(theirs)]))
       }
 
@@ -436,7 +441,7 @@ test "a time that shares an `or` or a `not` with another condition isn't guessed
 }
 
 test "openHAB's calendar isn't guessed at" {
-  calendar = on_holidays.replace("Holiday", each("Holiday", "Weekday", "Weekend", "Dayset"))
+  calendar = ephemeris(each("Holiday", "Weekday", "Weekend", "Dayset"))
   in_flat(() => {
     expect is_left_in_doubt(run_in_flat([night_light(at_night)], [day_saver(calendar)]))
     expect has_one_conflict(run_in_flat([night_light("")], [day_saver(calendar)]), "Possible")
@@ -489,8 +494,7 @@ test "a loop is told with the rule that switches its lamp back" {
 
 test "a loop isn't observed if the history shows that one of its rules didn't run" {
   keep_lamp_lit = flat.rule("Keep lit", "lamp off", "lamp on")
-  var timer = saver()
-  timer.config = timer.config.replace(`"to": "on"`, `"to": "on", "for": "0:10"`)
+  timer = routine("Save", when("lamp on", held_for: `"0:10"`), [turn("lamp off")])
   lap: [Str] = ["lamp on 12:00:00", "lamp off 12:10:00", "lamp on 12:10:01"]
   cut_short = lap + ["lamp off 12:02:00", "lamp on 12:07:00"]
   flicker: [Str] = ["lamp on 12:00:00", "lamp off 12:00:01", "lamp on 12:00:02"]
@@ -512,17 +516,8 @@ test "there's no loop if the rule that switches the lamp back can't run along wi
 }
 
 test "an automation that ignores its trigger while it waits doesn't keep a loop going" {
-  (mode, is_loop) = each(
-    ("", false),
-    (`"mode": "single",`, false),
-    (`"mode": "restart",`, true),
-    (`"mode": "parallel",`, true),
-  )
-  config = `
-    {$0 "triggers": {"trigger": "state", "entity_id": "light.lamp", "to": "on"},
-     "actions": [{"action": "light.turn_off", "entity_id": "light.lamp"}, {"delay": 300}]}
-    `
-  throttled = Automation { name: "Save energy", config: flat.fill(config, [mode]) }
+  (mode, is_loop) = each(("", false), ("single", false), ("restart", true), ("parallel", true))
+  throttled = routine("Save", when("lamp on"), [turn("lamp off"), delay(300)], mode: mode)
   in_flat(() => {
     run = run_in_flat([throttled], [flat.rule("Keep lit", "lamp off", "lamp on")])
     expect if is_loop { has_one_loop(run, "Possible") } else { has_one_conflict(run, "Possible") }
@@ -571,8 +566,7 @@ test "a home isn't called fine if a rule is set off by updates that change nothi
 }
 
 test "an order to an area reaches the members of a group that's in it" {
-  Peers.automations["a1"] =
-    save_energy.replace(`"entity_id": "light.downstairs"`, `"area_id": "hall"`)
+  Peers.automations["a1"] = save_energy(`"area_id": "hall"`)
   Peers.hardware = `
     [{"entity_id": "light.hall", "connections": [["zigbee", "00178801020304ab"]]},
      {"entity_id": "light.porch", "area_id": "hall"},
@@ -616,7 +610,7 @@ test "a home isn't called fine if its lamp couldn't be matched" {
     [{"entity_id": "light.hall", "state": "off", "attributes": {"friendly_name": "Hall lamp"}},
      {"entity_id": "automation.first", "state": "on", "attributes": {"id": "a1"}}]
     `
-  Peers.automations["a1"] = save_energy.replace("light.downstairs", "light.hall")
+  Peers.automations["a1"] = save_energy(`"entity_id": "light.hall"`)
   Peers.items = `[{"name": "lamp", "label": "Lamp in hall", "type": "Switch"}]`
   Peers.openhab_rules = "[{flat.rule("Keep lit", "lamp off", "lamp on")}]"
   Peers.hardware = `[{"entity_id": "light.hall"}]`
@@ -660,7 +654,7 @@ test "a home isn't called fine unless its identifiers show that two devices are 
       "since their identifiers are only alike.",
     ),
   )
-  Peers.automations["a1"] = save_energy.replace("light.downstairs", "light.hall")
+  Peers.automations["a1"] = save_energy(`"entity_id": "light.hall"`)
   Peers.hardware = flat.fill(`[{"entity_id": "light.hall", $0}]`, [ours])
   Peers.things = flat.fill(
     `[{"properties": {$0}, "channels": [{"uid": "c1", "linkedItems": ["lamp"]}]}]`,
@@ -792,17 +786,12 @@ fn has_just_a_line(run: CommandResult, words: [Str]) -> Bool {
 }
 
 test "a delay may carry a clash from one rule's window into another's" {
-  var day = flat.automation(
-    "Day",
-    "motion on",
-    "lamp on",
-    `{"condition": "time", "after": "06:00", "before": "22:00"}`,
-  )
-  day.config = day.config.replace(`"actions": [`, `"actions": [{"delay": 600}, `)
+  day = routine("Day", when("motion on"), [delay(600), turn("lamp on")], between("06:00", "22:00"))
   night = flat.rule("Night", "lamp on", "lamp off", flat.hours("22:00", "06:00"))
+  later = flat.rule("Night", "lamp on", "lamp off", flat.hours("22:30", "06:00"))
   in_flat(() => {
     expect has_just_a_line(run_in_flat([day], [night]), [`"Day"`, `"Night"`, `"Lamp"`, "delay"])
-    expect is_all_clear(run_in_flat([day], [night.replace("22:00", "22:30")]))
+    expect is_all_clear(run_in_flat([day], [later]))
   })
 }
 
@@ -1028,12 +1017,10 @@ fn sentence_for(run: CommandResult, rule: Str) -> Text {
 
 fn fired(id: Str) -> Text { flat.fill(`{"condition": "trigger", "id": $0}`, [id]) }
 
-fn with_id(trigger: Str, id: Str) -> Text { "{trigger.trim_suffix("\}")}, \"id\": {id}\}" }
-
 test "an option that's for one trigger isn't taken for another" {
   (seen, gone, has_ids) = each((`"seen"`, `"gone"`, true), ("0", `"1"`, false))
-  (on, off) = (when("motion on"), when("motion off"))
-  triggers = if has_ids { "{with_id(on, seen)}, {with_id(off, gone)}" } else { "{on}, {off}" }
+  (on_id, off_id) = if has_ids { (seen, gone) } else { ("", "") }
+  triggers = "{when("motion on", on_id)}, {when("motion off", off_id)}"
   hall = routine("Hall", triggers, [
     choose([(fired(seen), turn("lamp on")), (fired(gone), turn("lamp off"))]),
   ])
@@ -1140,8 +1127,7 @@ test "one failed condition is enough for `else`, or to get past a `stop`" {
 }
 
 test "a condition after a delay is looked up in the history at the time that it's reached" {
-  timer =
-    routine("Timer", when("lamp on"), [`{"delay": 300}`, given("motion off"), turn("lamp off")])
+  timer = routine("Timer", when("lamp on"), [delay(300), given("motion off"), turn("lamp off")])
   lap: [Str] = ["lamp on 12:00:00", "lamp off 12:05:00", "lamp on 12:05:01"]
   (from, to, status) = each(
     ("motion on 11:59:00", "motion off 12:01:00", "Observed"),
@@ -1153,7 +1139,7 @@ test "a condition after a delay is looked up in the history at the time that it'
 }
 
 test "one rule may copy both changes, by a branch" {
-  follow = routine("Follow", `{"trigger": "state", "entity_id": "light.lamp"}`, [
+  follow = routine("Follow", when("lamp any"), [
     branch(given("lamp on"), turn("plug on"), turn("plug off")),
   ])
   back: List<Text> = [
@@ -1175,7 +1161,7 @@ test "a branch's unread condition isn't said to limit the rule's other orders" {
 }
 
 test "a rule with too many ways through it is named" {
-  steps = List.filled_by(9, at => branch(template("sensor {at}"), "\{\"delay\": {2.pow(at)}\}"))
+  steps = List.filled_by(9, at => branch(template("sensor {at}"), delay(2.pow(at))))
   in_flat(() => {
     expect has_just_a_line(run_either(steps), [`"Either"`, "too many to follow"])
     expect caveats_with(run_either(steps[..8]), ["too many"]).is_empty()
@@ -1238,7 +1224,7 @@ test "any other failure to fetch a script means no report, but only if it's reac
 }
 
 test "only a script that's called by its name is waited for" {
-  Peers.scripts["pause"] = script([`{"delay": 60}`])
+  Peers.scripts["pause"] = script([delay(60)])
   in_flat(() => {
     [called, started] = [call("pause"), start("pause")].map(step => {
       run_in_flat([routine("Hall", when("motion on"), [step, turn("lamp on")])], [walk("lamp off")])
@@ -1274,23 +1260,18 @@ test "a problem is told once, however many scripts and branches lead to it" {
 
 test "a script that ignores a call while it waits doesn't keep a loop going" {
   (mode, is_loop) = each(("parallel", true), ("queued", true), ("restart", true), ("single", false))
-  Peers.scripts["all_off"] = script([turn("lamp off"), `{"delay": 300}`], mode)
+  Peers.scripts["all_off"] = script([turn("lamp off"), delay(300)], mode)
   in_flat(() => {
     run = run_saving([start("all_off")])
     expect if is_loop { has_one_loop(run, "Possible") } else { has_one_conflict(run, "Possible") }
   })
 }
 
-fn in_mode(take automation: Automation, mode: Str) -> Automation {
-  automation.config = "\{\"mode\": \"{mode}\", {automation.config[1..]}"
-  automation
-}
-
 test "an automation is busy while it waits for a script, and a script only for its own delays" {
-  Peers.scripts["pause"] = script([`{"delay": 300}`], "parallel")
+  Peers.scripts["pause"] = script([delay(300)], "parallel")
   Peers.scripts["all_off"] = script([turn("lamp off")])
-  Peers.scripts["maybe"] = script([turn("lamp off"), branch(given("guest on"), `{"delay": 300}`)])
-  late = in_mode(routine("Save", when("lamp on"), [call("all_off"), `{"delay": 300}`]), "parallel")
+  Peers.scripts["maybe"] = script([turn("lamp off"), branch(given("guest on"), delay(300))])
+  late = routine("Save", when("lamp on"), [call("all_off"), delay(300)], mode: "parallel")
   in_flat(() => {
     expect has_one_conflict(run_saving([turn("lamp off"), call("pause")]), "Possible")
     expect has_one_loop(run_saving([turn("lamp off"), start("pause")]), "Possible")
@@ -1308,11 +1289,11 @@ test "an automation is busy while it waits for a script, and a script only for i
 test "a script's mode counts across the automations that call it" {
   flip = `{"action": "light.toggle", "entity_id": "light.lamp"}`
   both = ["on", "off"].map(state => routine("Flip {state}", when("lamp {state}"), [
-    `{"delay": 10}`,
+    delay(10),
     start("flip"),
   ]))
   (rest, is_loop) = each((12, true), (15, false))
-  Peers.scripts["flip"] = script([flip, "\{\"delay\": {rest}\}"])
+  Peers.scripts["flip"] = script([flip, delay(rest)])
   in_flat(() => {
     expect run_in_flat(both, []).stdout.contains("Found 1 loop") == is_loop
   })
@@ -1327,17 +1308,17 @@ test "a restart ends the script that's restarted or waited for, but not one that
     (call("timer"), "parallel", "parallel", true),
     (call("timer"), "restart", "parallel", false),
   )
-  Peers.scripts["timer"] = script([given("plug on"), `{"delay": 12}`, turn("lamp off")], its)
-  held = when("lamp on").replace(`"to"`, `"for": 5, "to"`)
+  Peers.scripts["timer"] = script([given("plug on"), delay(12), turn("lamp off")], its)
+  held = when("lamp on", held_for: "5")
   arm = branch(fired("0"), turn("plug on"), turn("plug off"))
-  save = in_mode(routine("Save", "{when("lamp on")}, {held}", [arm, step]), ours)
+  save = routine("Save", "{when("lamp on")}, {held}", [arm, step], mode: ours)
   in_flat(() => {
     expect has_one_loop(run_in_flat([save], [keeping_lit()]), "Possible") == is_loop
   })
 }
 
 fn run_seen(steps: [Text], theirs: Text = walk("lamp off")) -> CommandResult {
-  run_in_flat([routine("Hall", with_id(when("motion on"), `"seen"`), steps)], [theirs])
+  run_in_flat([routine("Hall", when("motion on", id: `"seen"`), steps)], [theirs])
 }
 
 test "a trigger condition can't be read in a script, but can in the automation after it" {
@@ -1544,17 +1525,9 @@ test "a loop involves a plug that its rules turn off and on" {
   })
 }
 
-fn any_change(entity_id: Str) -> Text {
-  flat.fill(`{"trigger": "state", "entity_id": "$0"}`, [entity_id])
-}
-
-fn toggle(entity_id: Str) -> Text {
-  flat.fill(`{"action": "homeassistant.toggle", "entity_id": "$0"}`, [entity_id])
-}
-
 test "a flicker is passed on from device to device, but not to a condition" {
-  follow = routine("Follow", any_change("light.lamp"), [toggle("switch.plug")])
-  next = routine("Next", any_change("switch.plug"), [toggle("fan.fan")], given("guest on"))
+  follow = routine("Follow", when("lamp any"), [toggle("plug")])
+  next = routine("Next", when("plug any"), [toggle("fan")], given("guest on"))
   in_flat(() => {
     full = run_in_flat([save(), follow, next], [keeping_lit()])
     expect has_one_loop(full, "Possible")
@@ -1578,10 +1551,7 @@ test "a device may flicker with a loop and be in a conflict too" {
 }
 
 test "an order that's only for another trigger doesn't make a device flicker" {
-  options: List<(Text, Text)> = [
-    (fired("0"), toggle("switch.plug")),
-    (fired("1"), toggle("fan.fan")),
-  ]
+  options: List<(Text, Text)> = [(fired("0"), toggle("plug")), (fired("1"), toggle("fan"))]
   hall = routine("Hall", "{when("lamp on")}, {when("motion on")}", [choose(options)])
   in_flat(() => {
     full = run_in_flat([save(), hall], [keeping_lit()])
@@ -1592,7 +1562,7 @@ test "an order that's only for another trigger doesn't make a device flicker" {
 
 // ## Loops through a toggle
 
-fn button() -> Automation { routine("Button", when("plug on"), [toggle("light.lamp")]) }
+fn button() -> Automation { routine("Button", when("plug on"), [toggle("lamp")]) }
 
 fn pulse(name: Str, change: Str) -> Text { flat.rule(name, change, "plug on then plug off") }
 
@@ -1635,7 +1605,7 @@ const fan_undone: [Str] = ["motion on 12:00:00", "fan on 12:00:01", "fan off 12:
 const doubt_over_plug: [Str] = [`conflict over "Plug" if their times overlap`]
 
 test "a device that's in doubt gets a line, though the same rules conflict over another" {
-  limit = each(copy after_sunset, given("away on").replace("switch.away", "binary_sensor.night"))
+  limit = each(copy after_sunset, state_is("binary_sensor.night", "on"))
   (events, status) = each<(List<Str>, Str)>((copy fan_undone, "Observed"), ([], "Possible"))
   in_flat(() => {
     full = run_air_and_still(limit, events)
@@ -1758,9 +1728,8 @@ test "a rule for when the sun is down doesn't loop with one for when it's up" {
 }
 
 test "nor do the two sides of one question about the sun" {
-  outside = routine("Outside", any_change("light.lamp"), [
-    branch(after_sunset, turn("lamp on"), turn("lamp off")),
-  ])
+  outside =
+    routine("Outside", when("lamp any"), [branch(after_sunset, turn("lamp on"), turn("lamp off"))])
   in_flat(() => {
     for events in [one_lap[..0], one_lap] {
       expect has_no_problem(run_in_flat([outside], [], events))
@@ -1782,7 +1751,8 @@ fn SkyFact.json(self) -> Text {
   match self {
     :below => state_is("sun.sun", "below_horizon")
     :above => `{"condition": "state", "entity_id": ["sun.sun"], "state": ["above_horizon"]}`
-    :below_for_a_while => state_is("sun.sun", "below_horizon").replace("\}", `, "for": 600}`)
+    :below_for_a_while =>
+      `{"condition": "state", "entity_id": "sun.sun", "state": "below_horizon", "for": 600}`
     :sunset => after_sunset
     :sunset_with_alias => `{"alias": "Dark", "after": "sunset", "condition": "sun"}`
     :dusk => `{"condition": "sun", "after": "sunset", "after_offset": "00:30:00"}`
@@ -1822,7 +1792,7 @@ fn SkyCondition.automation(self, name: Str, change: Str, wait: Int, order: Str) 
     :not_or_guest => joined("not", [joined("or", [guest, fact])])
   }
 
-  steps = "\{\"delay\": {wait}\}, {turn(order)}"
+  steps = "{delay(wait)}, {turn(order)}"
   match @place {
     :own => routine(name, when(change), [steps], asked)
     :step => routine(name, when(change), [asked, steps])
@@ -1897,7 +1867,7 @@ test "a night that's after sunset or before sunrise doesn't loop with a day that
 test "a delay that comes before two of a loop's orders only counts once" {
   (wait, is_loop) = each((1799, false), (1800, true))
   halves = [("lamp", "plug", "below"), ("plug", "lamp", "above")].map(((from, to, sun)) => {
-    steps: List<Text> = ["\{\"delay\": {wait}\}", turn("{from} off"), turn("{to} on")]
+    steps: List<Text> = [delay(wait), turn("{from} off"), turn("{to} on")]
     routine(sun, when("{from} on"), steps, state_is("sun.sun", "{sun}_horizon"))
   })
 
