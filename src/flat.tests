@@ -267,8 +267,10 @@ pub fn item_is(state: Str) -> Text {
   fill(template, [item, wanted])
 }
 
-pub fn days(name: Str) -> Text {
-  fill(`{"type": "timer.DayOfWeekCondition", "configuration": {"days": ["$0"]}}`, [name])
+// Takes names such as "SAT SUN".
+pub fn days(names: Str) -> Text {
+  quoted = names.words().map(name => "\"{name}\"")
+  fill(`{"type": "timer.DayOfWeekCondition", "configuration": {"days": $0}}`, [list(quoted)])
 }
 
 pub fn Flat.item_histories(self) -> Map<Text, Text> {

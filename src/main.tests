@@ -278,16 +278,34 @@ fn is_all_clear(run: CommandResult) -> Bool {
   run.exit_code == 0 and run.stdout.ends_with("\nFound no loops or conflicts.\n")
 }
 
-fn has_one_conflict(run: CommandResult, status: Str) -> Bool {
-  run.exit_code == 1
-    and run.stdout.contains("Found 0 loops and 1 conflict.\n\n1. {status} conflict across both")
+const across_both = "across both services"
+const in_home_assistant = "within Home Assistant"
+
+fn has_one_loop(run: CommandResult, status: Str, place: Str = across_both) -> Bool {
+  has_one_problem(run, "1 loop and 0 conflicts", "{status} loop {place}")
+}
+
+fn has_one_conflict(run: CommandResult, status: Str, place: Str = across_both) -> Bool {
+  has_one_problem(run, "0 loops and 1 conflict", "{status} conflict {place}")
+}
+
+fn has_one_problem(run: CommandResult, counts: Str, heading: Str) -> Bool {
+  run.exit_code == 1 and run.stdout.contains("Found {counts}.\n\n1. {heading}\n")
+}
+
+// Each problem's heading, without its number, by the device whose change begins it.
+fn headings(run: CommandResult) -> Map<Text, Text> {
+  Map.of_pairs(run.stdout.split_text("\n\n").filter_map(paragraph => {
+    (heading, steps) = paragraph.cut_text("\n  When \"")
+    (Text((try steps).cut('"').0), Text(try heading.cut(' ').1))
+  }))
 }
 
 test "a rule that undoes another is a conflict, if their hours overlap" {
   evening = night_light(`{"condition": "time", "after": "18:00"}`)
   undone: [Str] = ["motion on 18:30:00", "lamp on 18:30:01", "lamp off 18:30:02"]
   in_flat(() => {
-    expect is_all_clear(run_in_flat([evening], [day_saver(flat.hours("09:00", "17:00"))]))
+    expect is_all_clear(run_in_flat([evening], [day_saver(by_day)]))
     expect has_one_conflict(run_in_flat([evening], [day_saver("")]), "Possible")
     expect has_one_conflict(run_in_flat([evening], [day_saver("")], undone), "Observed")
   })
@@ -297,7 +315,8 @@ const at_night = `
   {"condition": "or", "conditions": [{"condition": "time", "after": "22:00"},
                                      {"condition": "time", "before": "06:00"}]}
   `
-const office_hours = `{"condition": "time", "after": "09:00", "before": "17:00"}`
+const office_hours = between("09:00", "17:00")
+const by_day = flat.hours("09:00", "17:00")
 const after_sunset = `{"condition": "sun", "after": "sunset"}`
 
 fn joined(kind: Str, conditions: [Str]) -> Text {
@@ -309,7 +328,7 @@ test "a night rule and a day rule don't conflict" {
     each(copy at_night, joined("not", [office_hours]), "\{\"condition\": [{at_night}]\}")
   )
   in_flat(() => {
-    expect is_all_clear(run_in_flat([night], [day_saver(flat.hours("09:00", "17:00"))]))
+    expect is_all_clear(run_in_flat([night], [day_saver(by_day)]))
   })
 }
 
@@ -326,12 +345,9 @@ test "a day rule that begins a minute before the night ends is a conflict" {
 test "a `not` holds when none of its conditions does" {
   weekend = `{"condition": "time", "weekday": ["sat", "sun"]}`
   weeknights = night_light(joined("not", [weekend, office_hours]))
-  on_days = `{"type": "timer.DayOfWeekCondition", "configuration": {"days": [$0]}}`
   in_flat(() => {
-    expect is_all_clear(
-      run_in_flat([weeknights], [day_saver(flat.fill(on_days, [`"SAT", "SUN"`]))])
-    )
-    run = run_in_flat([weeknights], [day_saver(flat.fill(on_days, [`"FRI"`]))])
+    expect is_all_clear(run_in_flat([weeknights], [day_saver(flat.days("SAT SUN"))]))
+    run = run_in_flat([weeknights], [day_saver(flat.days("FRI"))])
     expect has_one_conflict(run, "Possible")
   })
 }
@@ -339,29 +355,22 @@ test "a `not` holds when none of its conditions does" {
 test "times may be nested to any depth" {
   nested = `{"condition": "not", "conditions": [`.repeat(501) + office_hours + "]}".repeat(501)
   in_flat(() => {
-    expect is_all_clear(
-      run_in_flat([night_light(nested)], [day_saver(flat.hours("09:00", "17:00"))])
-    )
+    expect is_all_clear(run_in_flat([night_light(nested)], [day_saver(by_day)]))
   })
 }
 
 const undone_at_dusk: [Str] = ["motion on 16:30:00", "lamp on 16:30:01", "lamp off 16:30:02"]
 
-fn is_left_in_doubt(run: CommandResult) -> Bool {
-  doubt = `The Home Assistant rule "Night light" and the openHAB rule "Day saver" conflict over `
-    + `"Lamp" if their times overlap.`
-  run.exit_code == 0
-    and run.stdout.contains("in what could be checked.\n\nWhat couldn't be checked:\n")
-    and run.stdout.count(doubt) == 1
-    and not run.stdout.contains("Suggestion")
-}
+const night_in_doubt: List<Text> = [
+  `The Home Assistant rule "Night light" and the openHAB rule "Day saver" conflict over "Lamp" `
+    + "if their times overlap.",
+]
 
 test "only the history can show that sunset falls within a day rule's hours" {
   dusk = night_light(after_sunset)
-  by_day = day_saver(flat.hours("09:00", "17:00"))
   in_flat(() => {
-    expect is_left_in_doubt(run_in_flat([dusk], [by_day]))
-    expect has_one_conflict(run_in_flat([dusk], [by_day], undone_at_dusk), "Observed")
+    expect has_just_a_line(run_in_flat([dusk], [day_saver(by_day)]), night_in_doubt)
+    expect has_one_conflict(run_in_flat([dusk], [day_saver(by_day)], undone_at_dusk), "Observed")
     expect has_one_conflict(run_in_flat([dusk], [day_saver("")]), "Possible")
   })
 }
@@ -380,13 +389,15 @@ test "a schedule, a time-of-day sensor or a template may keep a rule to the nigh
     state_is("binary_sensor.night", "on"),
     template(`{{ now().hour >= 22 }}`),
   )
-  by_day = day_saver(flat.hours("09:00", "17:00"))
   in_flat(() => {
-    expect is_left_in_doubt(run_in_flat([night_light(limit)], [by_day]))
-    expect has_one_conflict(run_in_flat([night_light(limit)], [by_day], undone_at_dusk), "Observed")
+    expect has_just_a_line(run_in_flat([night_light(limit)], [day_saver(by_day)]), night_in_doubt)
+    expect has_one_conflict(
+      run_in_flat([night_light(limit)], [day_saver(by_day)], undone_at_dusk),
+      "Observed",
+    )
 
     with_guest = night_light(template(`{{ is_state('person.guest', 'home') }}`))
-    expect has_one_conflict(run_in_flat([with_guest], [by_day]), "Possible")
+    expect has_one_conflict(run_in_flat([with_guest], [day_saver(by_day)]), "Possible")
   })
 }
 
@@ -398,7 +409,7 @@ test "a time-of-day sensor's state is still a condition" {
   in_flat(() => { expect is_all_clear(run_in_flat(automations, [])) })
 }
 
-const is_away = `{"condition": "state", "entity_id": "switch.away", "state": "on"}`
+const is_away = given("away on")
 
 fn ephemeris(kind: Str) -> Text {
   flat.fill(`{"type": "ephemeris.$0Condition", "configuration": {}}`, [kind])
@@ -424,8 +435,11 @@ test "no time that can't be read is taken to overlap another, however it's neste
   ]
   in_flat(() => {
     for nested in nestings {
-      for theirs in [flat.hours("09:00", "17:00"), ephemeris("Holiday")] {
-        expect is_left_in_doubt(run_in_flat([night_light(nested)], [day_saver(theirs)]))
+      for theirs in [copy by_day, ephemeris("Holiday")] {
+        expect has_just_a_line(
+          run_in_flat([night_light(nested)], [day_saver(theirs)]),
+          night_in_doubt,
+        )
       }
 
       expect has_one_conflict(run_in_flat([night_light(nested)], [day_saver("")]), "Possible")
@@ -436,14 +450,17 @@ test "no time that can't be read is taken to overlap another, however it's neste
 test "a time that shares an `or` or a `not` with another condition isn't guessed at" {
   mixed = night_light(joined(each("or", "not"), [office_hours, is_away]))
   in_flat(() => {
-    expect is_left_in_doubt(run_in_flat([mixed], [day_saver(flat.hours("09:00", "17:00"))]))
+    expect has_just_a_line(run_in_flat([mixed], [day_saver(by_day)]), night_in_doubt)
   })
 }
 
 test "openHAB's calendar isn't guessed at" {
   calendar = ephemeris(each("Holiday", "Weekday", "Weekend", "Dayset"))
   in_flat(() => {
-    expect is_left_in_doubt(run_in_flat([night_light(at_night)], [day_saver(calendar)]))
+    expect has_just_a_line(
+      run_in_flat([night_light(at_night)], [day_saver(calendar)]),
+      night_in_doubt,
+    )
     expect has_one_conflict(run_in_flat([night_light("")], [day_saver(calendar)]), "Possible")
   })
 }
@@ -452,33 +469,21 @@ test "a condition that can't be read, but isn't a time, still allows a conflict"
   unknown =
     night_light(each(`"{{ x }}"`, joined("or", [is_away, is_away]), joined("not", [is_away])))
   in_flat(() => {
-    run = run_in_flat([unknown], [day_saver(flat.hours("09:00", "17:00"))])
+    run = run_in_flat([unknown], [day_saver(by_day)])
     expect has_one_conflict(run, "Possible")
   })
 }
 
 fn dim(conditions: Str = "") -> Text { flat.rule("Dim", "lamp on", "lamp 50", conditions) }
 
-fn saver(conditions: Str = "") -> Automation {
-  flat.automation("Save energy", "lamp on", "lamp off", conditions)
-}
-
-fn has_one_loop(run: CommandResult, status: Str) -> Bool {
-  run.exit_code == 1
-    and run.stdout.contains(
-      "Found 1 loop and 0 conflicts.\n\n1. {status} loop across both services"
-    )
-}
-
 test "a loop is told with the rule that switches its lamp back" {
-  events: [Str] = ["lamp on 12:00:00", "lamp off 12:00:01", "lamp on 12:00:02"]
   in_flat(() => {
-    run = run_in_flat([saver()], [dim()], events)
+    run = run_in_flat([save()], [dim()], one_lap)
     expect run.exit_code == 1 and run.stdout.lines()[1..].join("\n") == """
       Found 1 loop and 0 conflicts.
 
       1. Observed loop across both services
-        When "Lamp" turns on, the Home Assistant rule "Save energy" turns "Lamp" off.
+        When "Lamp" turns on, the Home Assistant rule "Save" turns "Lamp" off.
         When "Lamp" turns on, the openHAB rule "Dim" turns "Lamp" on.
         That starts the same chain again.
         "Lamp" is "Lamp" in openHAB, since both have the address 001788000001.
@@ -488,30 +493,28 @@ test "a loop is told with the rule that switches its lamp back" {
           12:00:02 "Lamp" turns on
         Suggestion: disable the openHAB rule "Dim" ("Dim").
       """
-    expect has_one_loop(run_in_flat([saver()], [dim()], events[..2]), "Possible")
+    expect has_one_loop(run_in_flat([save()], [dim()], one_lap[..2]), "Possible")
   })
 }
 
 test "a loop isn't observed if the history shows that one of its rules didn't run" {
-  keep_lamp_lit = flat.rule("Keep lit", "lamp off", "lamp on")
   timer = routine("Save", when("lamp on", held_for: `"0:10"`), [turn("lamp off")])
   lap: [Str] = ["lamp on 12:00:00", "lamp off 12:10:00", "lamp on 12:10:01"]
   cut_short = lap + ["lamp off 12:02:00", "lamp on 12:07:00"]
-  flicker: [Str] = ["lamp on 12:00:00", "lamp off 12:00:01", "lamp on 12:00:02"]
   in_flat(() => {
-    expect has_one_loop(run_in_flat([timer], [keep_lamp_lit], lap), "Observed")
-    expect has_one_loop(run_in_flat([timer], [keep_lamp_lit], cut_short), "Possible")
+    expect has_one_loop(run_in_flat([timer], [keep_lit()], lap), "Observed")
+    expect has_one_loop(run_in_flat([timer], [keep_lit()], cut_short), "Possible")
 
     (away, status) = each(("away on 11:00:00", "Observed"), ("away off 11:00:00", "Possible"))
-    expect has_one_loop(run_in_flat([saver(is_away)], [keep_lamp_lit], flicker + [away]), status)
+    expect has_one_loop(run_in_flat([save(is_away)], [keep_lit()], one_lap + [away]), status)
   })
 }
 
 test "there's no loop if the rule that switches the lamp back can't run along with it" {
   at_home = flat.item_is("away off")
   in_flat(() => {
-    expect is_all_clear(run_in_flat([saver(is_away)], [dim(at_home)]))
-    expect is_all_clear(run_in_flat([saver(at_night)], [dim(flat.hours("09:00", "17:00"))]))
+    expect is_all_clear(run_in_flat([save(is_away)], [dim(at_home)]))
+    expect is_all_clear(run_in_flat([save(at_night)], [dim(by_day)]))
   })
 }
 
@@ -519,7 +522,7 @@ test "an automation that ignores its trigger while it waits doesn't keep a loop 
   (mode, is_loop) = each(("", false), ("single", false), ("restart", true), ("parallel", true))
   throttled = routine("Save", when("lamp on"), [turn("lamp off"), delay(300)], mode: mode)
   in_flat(() => {
-    run = run_in_flat([throttled], [flat.rule("Keep lit", "lamp off", "lamp on")])
+    run = run_in_flat([throttled], [keep_lit()])
     expect if is_loop { has_one_loop(run, "Possible") } else { has_one_conflict(run, "Possible") }
   })
 }
@@ -529,11 +532,11 @@ test "a loop through two devices is told with the rules that switch each back" {
     flat.rule("Plug follows", "lamp on", "plug on"),
     flat.rule("Lamp follows", "plug on", "lamp on"),
   ]
-  savers: List<Automation> = [saver(), flat.automation("Save more", "plug on", "plug off")]
+  savers: List<Automation> = [save(), flat.automation("Save more", "plug on", "plug off")]
   in_flat(() => {
     run = run_in_flat(savers, followers)
     expect has_one_loop(run, "Possible")
-    for name in ["Plug follows", "Lamp follows", "Save energy", "Save more"] {
+    for name in ["Plug follows", "Lamp follows", "Save", "Save more"] {
       expect run.stdout.count("rule \"{name}\" turns") == 1
     }
 
@@ -612,7 +615,7 @@ test "a home isn't called fine if its lamp couldn't be matched" {
     `
   Peers.automations["a1"] = save_energy(`"entity_id": "light.hall"`)
   Peers.items = `[{"name": "lamp", "label": "Lamp in hall", "type": "Switch"}]`
-  Peers.openhab_rules = "[{flat.rule("Keep lit", "lamp off", "lamp on")}]"
+  Peers.openhab_rules = "[{keep_lit()}]"
   Peers.hardware = `[{"entity_id": "light.hall"}]`
   Peers.things = "[]"
   with_hubs(() => {
@@ -661,7 +664,7 @@ test "a home isn't called fine unless its identifiers show that two devices are 
     [theirs],
   )
   Peers.items = flat.fill(`[{"name": "lamp", "label": "Lamp", "type": "$0"}]`, [item])
-  Peers.openhab_rules = "[{flat.rule("Keep lit", "lamp off", "lamp on")}]"
+  Peers.openhab_rules = "[{keep_lit()}]"
   with_hubs(() => {
     run = run_command("")
     expect not is_all_clear(run) and run.stdout.contains(caveat)
@@ -681,17 +684,10 @@ fn caveats_with(run: CommandResult, words: [Str]) -> List<Text> {
 // One loop flickers the lamp, and another the plug.
 fn two_loops(events: [Str] = []) -> Flat {
   Flat {
-    automations: [saver(), flat.automation("Save more", "plug on", "plug off")],
-    rules: [
-      flat.rule("Keep lit", "lamp off", "lamp on"),
-      flat.rule("Keep on", "plug off", "plug on"),
-    ],
+    automations: [save(), flat.automation("Save more", "plug on", "plug off")],
+    rules: [keep_lit(), flat.rule("Keep on", "plug off", "plug on")],
     events,
   }
-}
-
-fn has_loop_of(run: CommandResult, status: Str, device: Str) -> Bool {
-  run.stdout.contains("{status} loop across both services\n  When \"{device}\"")
 }
 
 test "one history that fails doesn't lose the others" {
@@ -701,16 +697,14 @@ test "one history that fails doesn't lose the others" {
   in_flat(() => {
     run = run_command("")
     expect run.exit_code == 1
-    expect has_loop_of(run, "Observed", "Lamp") and has_loop_of(run, "Possible", "Plug")
+    expect headings(run)["Lamp"] == "Observed loop {across_both}"
+    expect headings(run)["Plug"] == "Possible loop {across_both}"
     expect caveats_with(run, ["openHAB", `"Plug"`]) is [line] and not line.contains("Lamp")
   })
 }
 
 test "whichever histories fail, the rest are used, and just the failed ones are named" {
-  events: [Str] = [
-    "lamp on 12:00:00", "lamp off 12:00:01", "lamp on 12:00:02",
-    "plug on 12:00:00", "plug off 12:00:01", "plug on 12:00:02",
-  ]
+  events = one_lap + ["plug on 12:00:00", "plug off 12:00:01", "plug on 12:00:02"]
   devices: [(Str, Str, Str)] = [("Lamp", "lamp", "light.lamp"), ("Plug", "plug", "switch.plug")]
   serve(two_loops(events))
   for (_, item, entity_id) in devices {
@@ -723,7 +717,8 @@ test "whichever histories fail, the rest are used, and just the failed ones are 
     run = run_command("")
     for (name, item, entity_id) in devices {
       (ours, theirs) = (Peers.lost_histories.has(entity_id), Peers.lost_histories.has(item))
-      expect has_loop_of(run, if ours and theirs { "Possible" } else { "Observed" }, name)
+      status = if ours and theirs { "Possible" } else { "Observed" }
+      expect headings(run)[name] == "{status} loop {across_both}"
       expect caveats_with(run, ["Home Assistant", "\"{name}\""]).is_empty() == not ours
       expect caveats_with(run, ["openHAB", "\"{name}\""]).is_empty() == not theirs
     }
@@ -780,10 +775,15 @@ test "such a conflict is observed with both of its times" {
 // Nothing is reported, and just one line under "What couldn't be checked" has all of `words`.
 fn has_just_a_line(run: CommandResult, words: [Str]) -> Bool {
   run.exit_code == 0
-    and run.stdout.contains("\nFound no loops or conflicts in what could be checked.\n")
+    and run.stdout.contains(
+      "\nFound no loops or conflicts in what could be checked.\n\nWhat couldn't"
+    )
     and caveats_with(run, words).size == 1
     and not run.stdout.contains("Suggestion")
 }
+
+// How the line about an automation's unread parts begins.
+fn unread_in(automation: Str) -> Text { "In the Home Assistant rule \"{automation}\": " }
 
 test "a delay may carry a clash from one rule's window into another's" {
   day = routine("Day", when("motion on"), [delay(600), turn("lamp on")], between("06:00", "22:00"))
@@ -861,8 +861,8 @@ test "however a brightness is set, there's a line just if it differs and a rule 
 // On one clock, the lamp is turned on by night and off by day.
 fn lit_by_night() -> Flat {
   Flat {
-    automations: [night_light(`{"condition": "time", "after": "17:00", "before": "09:00"}`)],
-    rules: [flat.rule("Day saver", "motion on", "lamp off", flat.hours("09:00", "17:00"))],
+    automations: [night_light(between("17:00", "09:00"))],
+    rules: [flat.rule("Day saver", "motion on", "lamp off", by_day)],
   }
 }
 
@@ -881,13 +881,12 @@ test "the report says which time zone was assumed, if openHAB's rules need one" 
 
 test "with no time zone, a home is called fine just if it would be in every zone" {
   mondays = night_light(`{"condition": "time", "weekday": "mon", "after": "20:00"}`)
-  office_day = flat.hours("09:00", "17:00")
   (ours, theirs) = each(
-    (mondays, day_saver(office_day)),
+    (mondays, day_saver(by_day)),
     (mondays, day_saver(flat.days("TUE"))),
     (goodnight(300), flat.rule("Seven", "at 07:00", "lamp on")),
     (mondays, flat.rule("Charge", "away on", "plug on")),
-    (mondays, flat.rule("Day saver", "lamp on", "lamp off", office_day, status: "DISABLED")),
+    (mondays, flat.rule("Day saver", "lamp on", "lamp off", by_day, status: "DISABLED")),
   )
   in_flat(() => {
     var is_fine_anywhere = true
@@ -924,7 +923,7 @@ test "a connection that isn't text is ignored" {
 
 test "no odd value in a zone or beside an identifier costs the report, or the link" {
   odd = each("7", "123456789012", "1.5", "true", "null", "[]", "[7]", `{"a": 1}`, `""`, `"GMT+é"`)
-  var home = Flat { automations: [saver()], rules: [flat.rule("Keep lit", "lamp off", "lamp on")] }
+  var home = Flat { automations: [save()], rules: [keep_lit()] }
   for edit entity in home.entities {
     entity.other_connections =
       ["$0", `["mac", $0]`, `[$0, "x"]`, `["mac", "x", $0]`].map(each => flat.fill(each, [odd]))
@@ -1007,7 +1006,7 @@ fn walk(order: Str, conditions: Str = "") -> Text {
   flat.rule("Walk", "motion on", order, conditions)
 }
 
-fn keeping_lit(conditions: Str = "") -> Text {
+fn keep_lit(conditions: Str = "") -> Text {
   flat.rule("Keep lit", "lamp off", "lamp on", conditions)
 }
 
@@ -1105,7 +1104,7 @@ test "one failed condition is enough for `else`, or to get past a `stop`" {
     ([branch(both, "{wait_for_ever}, {fan}", off)], true),
   )
   save = routine("Save", when("lamp on"), steps)
-  for_guests = keeping_lit(flat.item_is("guest on"))
+  for_guests = keep_lit(flat.item_is("guest on"))
   in_flat(() => {
     run = run_in_flat([save], [for_guests])
     expect has_one_loop(run, "Possible")
@@ -1114,7 +1113,7 @@ test "one failed condition is enough for `else`, or to get past a `stop`" {
     expect caveats_with(run, [""]).is_empty() == not waits
 
     neither =
-      run_in_flat([save], [keeping_lit("{flat.item_is("guest on")}, {flat.item_is("plug on")}")])
+      run_in_flat([save], [keep_lit("{flat.item_is("guest on")}, {flat.item_is("plug on")}")])
     expect if waits { has_just_a_line(neither, ["wait_template"]) } else { is_all_clear(neither) }
 
     for (plug, status) in [("plug off 09:00:01", "Observed"), ("plug on 09:00:01", "Possible")] {
@@ -1134,7 +1133,7 @@ test "a condition after a delay is looked up in the history at the time that it'
     ("motion on 12:04:00", "motion off 12:06:00", "Possible"),
   )
   in_flat(() => {
-    expect has_one_loop(run_in_flat([timer], [keeping_lit()], lap + [from, to]), status)
+    expect has_one_loop(run_in_flat([timer], [keep_lit()], lap + [from, to]), status)
   })
 }
 
@@ -1156,7 +1155,7 @@ test "one rule may copy both changes, by a branch" {
 test "a branch's unread condition isn't said to limit the rule's other orders" {
   save = routine("Save", when("lamp on"), [branch(`"{{ x }}"`, turn("fan on")), turn("lamp off")])
   in_flat(() => {
-    expect sentence_for(run_in_flat([save], [keeping_lit()]), "Save").ends_with(`turns "Lamp" off.`)
+    expect sentence_for(run_in_flat([save], [keep_lit()]), "Save").ends_with(`turns "Lamp" off.`)
   })
 }
 
@@ -1171,7 +1170,7 @@ test "a rule with too many ways through it is named" {
 // ## Scripts
 
 fn run_saving(steps: [Text], events: [Str] = []) -> CommandResult {
-  run_in_flat([routine("Save", when("lamp on"), steps)], [keeping_lit()], events)
+  run_in_flat([routine("Save", when("lamp on"), steps)], [keep_lit()], events)
 }
 
 fn break_script(id: Str) {
@@ -1275,14 +1274,11 @@ test "an automation is busy while it waits for a script, and a script only for i
   in_flat(() => {
     expect has_one_conflict(run_saving([turn("lamp off"), call("pause")]), "Possible")
     expect has_one_loop(run_saving([turn("lamp off"), start("pause")]), "Possible")
-    expect has_one_loop(run_in_flat([late], [keeping_lit()]), "Possible")
+    expect has_one_loop(run_in_flat([late], [keep_lit()]), "Possible")
 
     maybe = routine("Save", when("lamp on"), [start("maybe")])
-    expect has_one_loop(run_in_flat([maybe], [keeping_lit()]), "Possible")
-    expect has_one_conflict(
-      run_in_flat([maybe], [keeping_lit(flat.item_is("guest on"))]),
-      "Possible",
-    )
+    expect has_one_loop(run_in_flat([maybe], [keep_lit()]), "Possible")
+    expect has_one_conflict(run_in_flat([maybe], [keep_lit(flat.item_is("guest on"))]), "Possible")
   })
 }
 
@@ -1313,7 +1309,7 @@ test "a restart ends the script that's restarted or waited for, but not one that
   arm = branch(fired("0"), turn("plug on"), turn("plug off"))
   save = routine("Save", "{when("lamp on")}, {held}", [arm, step], mode: ours)
   in_flat(() => {
-    expect has_one_loop(run_in_flat([save], [keeping_lit()]), "Possible") == is_loop
+    expect has_one_loop(run_in_flat([save], [keep_lit()]), "Possible") == is_loop
   })
 }
 
@@ -1349,7 +1345,9 @@ test "in a script, hours that share an `or` with a trigger condition aren't gues
 
 fn ask_about(name: Str) -> CommandResult { run_command("--device '{name}'") }
 
-fn save() -> Automation { flat.automation("Save", "lamp on", "lamp off") }
+fn save(conditions: Str = "") -> Automation {
+  flat.automation("Save", "lamp on", "lamp off", conditions)
+}
 
 fn air() -> Automation { flat.automation("Air", "motion on", "fan on") }
 
@@ -1371,7 +1369,7 @@ fn excerpt(full: CommandResult, summary: Str, numbers: [Int]) -> CommandResult {
 const one_other = "\n1 other problem doesn't involve it."
 
 test "each of a lamp's names and ids gives its loop alone" {
-  var home = Flat { automations: [save(), air()], rules: [keeping_lit(), still()], events: one_lap }
+  var home = Flat { automations: [save(), air()], rules: [keep_lit(), still()], events: one_lap }
   home.items[0].label = "Lamp OH"
   in_flat(() => {
     full = run_in(home)
@@ -1383,7 +1381,7 @@ test "each of a lamp's names and ids gives its loop alone" {
 
 test "a conflict involves its cause and the device that it switches, but not its condition" {
   in_flat(() => {
-    full = run_in_flat([save(), air()], [keeping_lit(), still()], one_lap)
+    full = run_in_flat([save(), air()], [keep_lit(), still()], one_lap)
     expect full.stdout.contains("\n2. Possible conflict")
     for name in ["Fan", "Motion"] {
       summary = "Found 0 loops and 1 conflict for \"{name}\".{one_other}"
@@ -1424,7 +1422,7 @@ fn is_refused(run: CommandResult, words: [Str]) -> Bool {
 }
 
 test "there's no report for a name that fits no device, or several" {
-  var home = Flat { automations: [save()], rules: [keeping_lit()] }
+  var home = Flat { automations: [save()], rules: [keep_lit()] }
   in_flat(() => {
     serve(home)
     for name in ["Attic", "LAMP", "group.all", "Küche \"2\"", ""] {
@@ -1520,7 +1518,7 @@ test "a loop involves a plug that its rules turn off and on" {
       == excerpt(full, `Found 1 loop and 0 conflicts for "Plug".`, [1])
     expect ask_about("Lamp") == excerpt(full, `Found 1 loop and 0 conflicts for "Lamp".`, [1])
 
-    only_off = run_in_flat([both], [keeping_lit()], one_lap)
+    only_off = run_in_flat([both], [keep_lit()], one_lap)
     expect ask_about("Plug") == fine_beside_one_other("Plug", only_off)
   })
 }
@@ -1529,7 +1527,7 @@ test "a flicker is passed on from device to device, but not to a condition" {
   follow = routine("Follow", when("lamp any"), [toggle("plug")])
   next = routine("Next", when("plug any"), [toggle("fan")], given("guest on"))
   in_flat(() => {
-    full = run_in_flat([save(), follow, next], [keeping_lit()])
+    full = run_in_flat([save(), follow, next], [keep_lit()])
     expect has_one_loop(full, "Possible")
     for name in ["Plug", "Fan"] {
       expect without_flicker_line(ask_about(name), name)
@@ -1543,7 +1541,7 @@ test "a flicker is passed on from device to device, but not to a condition" {
 test "a device may flicker with a loop and be in a conflict too" {
   both = routine("Save", when("lamp on"), [turn("lamp off"), turn("plug on")])
   in_flat(() => {
-    full = run_in_flat([both], [keeping_lit(), flat.rule("Cut", "lamp on", "plug off")])
+    full = run_in_flat([both], [keep_lit(), flat.rule("Cut", "lamp on", "plug off")])
     expect without_flicker_line(ask_about("Plug"), "Plug")
       == excerpt(full, `Found 1 loop and 1 conflict for "Plug".`, [1, 2])
     expect ask_about("Lamp") == excerpt(full, `Found 1 loop and 1 conflict for "Lamp".`, [1, 2])
@@ -1554,7 +1552,7 @@ test "an order that's only for another trigger doesn't make a device flicker" {
   options: List<(Text, Text)> = [(fired("0"), toggle("plug")), (fired("1"), toggle("fan"))]
   hall = routine("Hall", "{when("lamp on")}, {when("motion on")}", [choose(options)])
   in_flat(() => {
-    full = run_in_flat([save(), hall], [keeping_lit()])
+    full = run_in_flat([save(), hall], [keep_lit()])
     expect ask_about("Plug").stdout.contains(flicker_line("Plug"))
     expect ask_about("Fan") == fine_beside_one_other("Fan", full)
   })
@@ -1676,7 +1674,7 @@ test "unless its address shows that it's another lamp" {
 test "one change in Home Assistant's history doesn't hide a loop in openHAB's" {
   home = Flat {
     automations: [save()],
-    rules: [keeping_lit()],
+    rules: [keep_lit()],
     events: ["lamp on 11:50:00"],
     openhab_events: one_lap,
   }
@@ -1691,7 +1689,7 @@ test "one change in Home Assistant's history doesn't hide a loop in openHAB's" {
 test "but a lamp's two histories aren't pieced together" {
   home = Flat {
     automations: [save()],
-    rules: [keeping_lit()],
+    rules: [keep_lit()],
     events: one_lap[..2],
     openhab_events: ["lamp on 12:00:02", "lamp off 12:00:03"],
   }
@@ -1709,21 +1707,11 @@ fn night_and_day(night: Str, day: Str) -> CommandResult {
   run_in_flat(automations, [])
 }
 
-fn has_no_problem(run: CommandResult) -> Bool {
-  run.exit_code == 0
-    and run.stdout.contains("\nFound no loops or conflicts in what could be checked.\n")
-    and not run.stdout.contains("Suggestion")
-}
-
-fn has_one_possible_loop(run: CommandResult) -> Bool {
-  run.exit_code == 1 and run.stdout.contains("Found 1 loop and 0 conflicts.\n\n1. Possible loop")
-}
-
 test "a rule for when the sun is down doesn't loop with one for when it's up" {
   (below, above) = (state_is("sun.sun", "below_horizon"), state_is("sun.sun", "above_horizon"))
   in_flat(() => {
-    expect has_no_problem(night_and_day(below, above))
-    expect has_one_possible_loop(night_and_day(below, below))
+    expect has_just_a_line(night_and_day(below, above), [unread_in("Night")])
+    expect has_one_loop(night_and_day(below, below), "Possible", in_home_assistant)
   })
 }
 
@@ -1732,7 +1720,7 @@ test "nor do the two sides of one question about the sun" {
     routine("Outside", when("lamp any"), [branch(after_sunset, turn("lamp on"), turn("lamp off"))])
   in_flat(() => {
     for events in [one_lap[..0], one_lap] {
-      expect has_no_problem(run_in_flat([outside], [], events))
+      expect has_just_a_line(run_in_flat([outside], [], events), [unread_in("Outside")])
     }
   })
 }
@@ -1824,7 +1812,11 @@ test "a loop is reported just if some sky lets both of its rules run, or it take
   ]
   in_flat(() => {
     run = run_in_flat(automations, [])
-    expect if can_loop or is_slow { has_one_possible_loop(run) } else { has_no_problem(run) }
+    expect if can_loop or is_slow {
+      has_one_loop(run, "Possible", in_home_assistant)
+    } else {
+      has_just_a_line(run, [unread_in("night")])
+    }
   })
 }
 
@@ -1835,7 +1827,7 @@ test "a loop can't rely on another branch being missed under a sky that it doesn
   (sun, is_loop) = each(("below_horizon", false), ("above_horizon", true))
   keep = flat.automation("Keep lit", "lamp off", "lamp on", state_is("sun.sun", sun))
   in_flat(() => {
-    expect has_one_possible_loop(run_in_flat([saving, keep], [])) == is_loop
+    expect has_one_loop(run_in_flat([saving, keep], []), "Possible", in_home_assistant) == is_loop
   })
 }
 
@@ -1852,15 +1844,25 @@ test "a chase can't need the sun both up and down either" {
   ])
   in_flat(() => {
     run = run_in_flat(copies, [], chase)
-    expect if is_loop { run.stdout.contains("1. Observed loop") } else { has_no_problem(run) }
+    expect if is_loop {
+      run.stdout.contains("1. Observed loop")
+    } else {
+      has_just_a_line(run, [unread_in("Plug on")])
+    }
   })
 }
 
 test "a night that's after sunset or before sunrise doesn't loop with a day that's neither" {
   dark: [Str] = [after_sunset, `{"condition": "sun", "before": "sunrise"}`]
   in_flat(() => {
-    expect has_no_problem(night_and_day(joined("or", dark), joined("not", dark)))
-    expect has_one_possible_loop(night_and_day(joined("or", dark), joined("not", dark[..1])))
+    expect has_just_a_line(night_and_day(joined("or", dark), joined("not", dark)), [
+      unread_in("Night"),
+    ])
+    expect has_one_loop(
+      night_and_day(joined("or", dark), joined("not", dark[..1])),
+      "Possible",
+      in_home_assistant,
+    )
   })
 }
 
@@ -1872,6 +1874,6 @@ test "a delay that comes before two of a loop's orders only counts once" {
   })
 
   in_flat(() => {
-    expect has_one_possible_loop(run_in_flat(halves, [])) == is_loop
+    expect has_one_loop(run_in_flat(halves, []), "Possible", in_home_assistant) == is_loop
   })
 }
