@@ -1,115 +1,29 @@
 // These tests run the real main against two fake services, on a simulated network and clock. Each
 // begins on 2027-03-01 at 09:00 UTC, which is 10:00 in the home.
-import json
 import server/scenarios {
-  Behavior, CommandResult, FakeResponse, PeerRequest, Peers, peer_address, run_command, set_peer,
-  set_peer_behavior,
+  Behavior, CommandResult, Peers, peer_address, run_command, set_peer, set_peer_behavior,
 }
-import ./fakes
-import ./flat {
-  Automation, Entity, Flat, Item, branch, call, choose, delay, given, routine, script, start,
-  toggle, turn, when,
+import ./command/flat {
+  Automation, Entity, Flat, Item, between, branch, call, choose, delay, fired, given, joined,
+  routine, script, start, state_is, template, toggle, turn, when,
+}
+import ./command/hubs {
+  Hubs, ask_about, flickering_bulb, flickering_lamp, in_flat, run_in, run_in_flat, save_energy,
+  serve,
+}
+import ./command/outcomes {
+  across_both, caveats_with, has_just_a_line, has_one_conflict, has_one_loop, headings,
+  in_home_assistant, is_all_clear, sentence_for, unread_in,
+}
+import ./command/stock {
+  after_sunset, air, at_night, by_day, chase, day_saver, is_away, keep_lit, night_light,
+  office_hours, one_lap, save, wait_for_ever, walk,
 }
 
 with scenarios
-
-// ## The fake services
-
-// When the hall lamp turns on, turn the target off, which is usually everything downstairs.
-fn save_energy(target: Str = `"entity_id": "light.downstairs"`) -> Text {
-  template = `
-    {"triggers": [{"trigger": "state", "entity_id": "light.hall", "to": "on"}],
-     "actions": [{"action": "light.turn_off", "target": {$0}}]}
-    `
-  flat.fill(template, [target])
-}
-
-// When the bulb turns off, turn it on.
-const keep_bulb_lit = `
-  [{"uid": "r1", "name": "Keep lit",
-    "triggers": [{"type": "core.ItemStateChangeTrigger",
-                  "configuration": {"itemName": "Bulb", "state": "OFF"}}],
-    "actions": [{"type": "core.ItemCommandAction",
-                 "configuration": {"itemName": "Bulb_Level", "command": "80"}}]}]
-  `
-
-const flickering_lamp = `
-  [[{"entity_id": "light.hall", "state": "off", "last_changed": "2027-02-28T09:00:00+00:00"},
-    {"state": "on", "last_changed": "2027-02-28T20:15:01.204817+00:00"},
-    {"state": "off", "last_changed": "2027-02-28T20:15:01.911302+00:00"},
-    {"state": "on", "last_changed": "2027-02-28T20:15:03.040551+00:00"}]]
-  `
-
-// openHAB repeats a switch's old state at the moment that it changes.
-const flickering_bulb = `
-  {"data": [{"time": 1803805200000, "state": "OFF"},
-            {"time": 1803845701000, "state": "OFF"}, {"time": 1803845701000, "state": "ON"},
-            {"time": 1803845702000, "state": "ON"}, {"time": 1803845702000, "state": "OFF"},
-            {"time": 1803845703000, "state": "OFF"}, {"time": 1803845703000, "state": "ON"}]}
-  `
-
-shared type Hubs {
-  time_zone: Text = "Europe/Berlin",
-  entities: Text = fakes.entities,
-  hardware: Text = fakes.hardware,
-  automations: Map<Text, Text> = Map.of_pairs([("a1", save_energy())]),
-  scripts: Map<Text, Text> = Map(),  // any other is missing
-  scene: Text = fakes.film_scene,
-  openhab_rules: Text = keep_bulb_lit,
-  openhab_root: Text = `{}`,
-  things: Text = fakes.things,
-  items: Text = fakes.items,
-  histories: Map<Text, Text> = Map(),
-  item_histories: Map<Text, Text> = Map(),
-  lost_histories: Set<Text> = Set(),  // the entities and items for which the answer is 404
-  asked_from: Set<Text> = Set(),
-}
-
-Hubs is Peers {
-  fn respond(edit self, request: PeerRequest) -> FakeResponse {
-    // Each token goes only to its own service, and nothing is asked for that could change the home.
-    expect request.header("authorization") == "Bearer {request.peer}-token"
-    expect request.route[0] == "GET" or request.route == ["POST", "api", "template"]
-
-    body: Text = match request.route[1..] {
-      ["api", "config"] => "\{\"time_zone\": \"{@time_zone}\"\}"
-      ["api", "states"] => @entities
-      ["api", "template"] => rows_asked_for(@hardware, request.body)
-      ["api", "config", "scene", "config", "s1"] => @scene
-      ["api", "config", "automation", "config", id] => @automations[id]
-      ["api", "config", "script", "config", id] => @scripts.get(id)
-        else return FakeResponse { status: 404 }
-      ["rest"] => @openhab_root
-      ["rest", "things"] => @things
-      ["rest", "items"] => @items
-      ["rest", "rules"] => @openhab_rules
-      ["api", "history", "period", from] => {
-        @asked_from.add(from[..16])
-        entity_id = request.query["filter_entity_id"]
-        if @lost_histories.has(entity_id) { return FakeResponse { status: 404 } }
-        @histories.get(entity_id) else "[]"
-      }
-      ["rest", "persistence", "items", item] => {
-        @asked_from.add(request.query["starttime"][..16])
-        if @lost_histories.has(item) { return FakeResponse { status: 404 } }
-        @item_histories.get(item) else `{"data": []}`
-      }
-      else => return FakeResponse { status: 404 }
-    }
-
-    FakeResponse { body }
-  }
-}
-
-// The template only renders the entities that it's given.
-fn rows_asked_for(hardware: Str, request: Str) -> Text {
-  rows = json.try_decode<List<json.Tree>>(hardware) else panic("expected a list")
-  json.encode(rows.filter(row => request.contains(row.at("entity_id").json())))
-}
-
 with Peers = Hubs {}
 
-fn with_hubs(scene: fn()) {
+pub fn with_hubs(scene: fn()) {
   variables: [Str] = [
     "HOME_ASSISTANT_URL={peer_address("assistant")}",
     "HOME_ASSISTANT_TOKEN=assistant-token",
@@ -118,8 +32,6 @@ fn with_hubs(scene: fn()) {
   ]
   scenarios.run(main, autostart: false, settings: variables, scene)
 }
-
-// ## Tests
 
 test "a loop that's split between the services is found" {
   with_hubs(() => {
@@ -239,68 +151,6 @@ test "a missing setting or a bad option exits with 2" {
   })
 }
 
-// ## In the flat
-
-// From now on, the services answer for this flat.
-fn serve(home: Flat) {
-  Peers.entities = home.states_json()
-  Peers.hardware = home.hardware_json()
-  Peers.automations = Map.of(home.automations, each => (each.id(), each.config))
-  Peers.histories = home.histories()
-  Peers.things = home.things_json()
-  Peers.items = home.items_json()
-  Peers.openhab_rules = home.rules_json()
-  Peers.item_histories = home.item_histories()
-}
-
-fn run_in(home: Flat) -> CommandResult {
-  serve(home)
-  run_command("")
-}
-
-fn run_in_flat(automations: [Automation], rules: [Text], events: [Str] = []) -> CommandResult {
-  run_in(Flat { automations, rules, events })
-}
-
-fn in_flat(scene: fn()) {
-  Peers.time_zone = "UTC"
-  Peers.openhab_root = `{"timezone": "UTC"}`
-  with_hubs(scene)
-}
-
-fn night_light(conditions: Str) -> Automation {
-  flat.automation("Night light", "motion on", "lamp on", conditions)
-}
-
-fn day_saver(conditions: Str) -> Text { flat.rule("Day saver", "lamp on", "lamp off", conditions) }
-
-fn is_all_clear(run: CommandResult) -> Bool {
-  run.exit_code == 0 and run.stdout.ends_with("\nFound no loops or conflicts.\n")
-}
-
-const across_both = "across both services"
-const in_home_assistant = "within Home Assistant"
-
-fn has_one_loop(run: CommandResult, status: Str, place: Str = across_both) -> Bool {
-  has_one_problem(run, "1 loop and 0 conflicts", "{status} loop {place}")
-}
-
-fn has_one_conflict(run: CommandResult, status: Str, place: Str = across_both) -> Bool {
-  has_one_problem(run, "0 loops and 1 conflict", "{status} conflict {place}")
-}
-
-fn has_one_problem(run: CommandResult, counts: Str, heading: Str) -> Bool {
-  run.exit_code == 1 and run.stdout.contains("Found {counts}.\n\n1. {heading}\n")
-}
-
-// Each problem's heading, without its number, by the device whose change begins it.
-fn headings(run: CommandResult) -> Map<Text, Text> {
-  Map.of_pairs(run.stdout.split_text("\n\n").filter_map(paragraph => {
-    (heading, steps) = paragraph.cut_text("\n  When \"")
-    (Text((try steps).cut('"').0), Text(try heading.cut(' ').1))
-  }))
-}
-
 test "a rule that undoes another is a conflict, if their hours overlap" {
   evening = night_light(`{"condition": "time", "after": "18:00"}`)
   undone: [Str] = ["motion on 18:30:00", "lamp on 18:30:01", "lamp off 18:30:02"]
@@ -309,18 +159,6 @@ test "a rule that undoes another is a conflict, if their hours overlap" {
     expect has_one_conflict(run_in_flat([evening], [day_saver("")]), "Possible")
     expect has_one_conflict(run_in_flat([evening], [day_saver("")], undone), "Observed")
   })
-}
-
-const at_night = `
-  {"condition": "or", "conditions": [{"condition": "time", "after": "22:00"},
-                                     {"condition": "time", "before": "06:00"}]}
-  `
-const office_hours = between("09:00", "17:00")
-const by_day = flat.hours("09:00", "17:00")
-const after_sunset = `{"condition": "sun", "after": "sunset"}`
-
-fn joined(kind: Str, conditions: [Str]) -> Text {
-  flat.fill(`{"condition": "$0", "conditions": [$1]}`, [kind, conditions.join(",")])
 }
 
 test "a night rule and a day rule don't conflict" {
@@ -375,14 +213,6 @@ test "only the history can show that sunset falls within a day rule's hours" {
   })
 }
 
-fn state_is(entity_id: Str, state: Str) -> Text {
-  flat.fill(`{"condition": "state", "entity_id": "$0", "state": "$1"}`, [entity_id, state])
-}
-
-fn template(text: Str) -> Text {
-  flat.fill(`{"condition": "template", "value_template": "$0"}`, [text])
-}
-
 test "a schedule, a time-of-day sensor or a template may keep a rule to the night" {
   limit = each(
     state_is("schedule.night", "on"),
@@ -408,8 +238,6 @@ test "a time-of-day sensor's state is still a condition" {
   ]
   in_flat(() => { expect is_all_clear(run_in_flat(automations, [])) })
 }
-
-const is_away = given("away on")
 
 fn ephemeris(kind: Str) -> Text {
   flat.fill(`{"type": "ephemeris.$0Condition", "configuration": {}}`, [kind])
@@ -671,16 +499,6 @@ test "a home isn't called fine unless its identifiers show that two devices are 
   })
 }
 
-// ## Histories that can't be read
-
-// The lines under "What couldn't be checked" that have all of `words`.
-fn caveats_with(run: CommandResult, words: [Str]) -> List<Text> {
-  (_, caveats) = run.stdout.cut_text("\nWhat couldn't be checked:\n")
-  (caveats else "").lines()
-    .filter(line => words.all(word => line.contains(word)))
-    .map(line => copy line)
-}
-
 // One loop flickers the lamp, and another the plug.
 fn two_loops(events: [Str] = []) -> Flat {
   Flat {
@@ -725,8 +543,6 @@ test "whichever histories fail, the rest are used, and just the failed ones are 
   })
 }
 
-// ## Orders from different times of day
-
 // Turns the lamp on at 21:55, and off again after a delay.
 fn goodnight(seconds: Int, conditions: Str = "") -> Automation {
   config = `
@@ -769,21 +585,6 @@ test "such a conflict is observed with both of its times" {
       """
   })
 }
-
-// ## Homes that get a line in place of the all-clear
-
-// Nothing is reported, and just one line under "What couldn't be checked" has all of `words`.
-fn has_just_a_line(run: CommandResult, words: [Str]) -> Bool {
-  run.exit_code == 0
-    and run.stdout.contains(
-      "\nFound no loops or conflicts in what could be checked.\n\nWhat couldn't"
-    )
-    and caveats_with(run, words).size == 1
-    and not run.stdout.contains("Suggestion")
-}
-
-// How the line about an automation's unread parts begins.
-fn unread_in(automation: Str) -> Text { "In the Home Assistant rule \"{automation}\": " }
 
 test "a delay may carry a clash from one rule's window into another's" {
   day = routine("Day", when("motion on"), [delay(600), turn("lamp on")], between("06:00", "22:00"))
@@ -856,8 +657,6 @@ test "however a brightness is set, there's a line just if it differs and a rule 
   })
 }
 
-// ## openHAB's time zone
-
 // On one clock, the lamp is turned on by night and off by day.
 fn lit_by_night() -> Flat {
   Flat {
@@ -900,8 +699,6 @@ test "with no time zone, a home is called fine just if it would be in every zone
   })
 }
 
-// ## Odd values
-
 test "openHAB's zone may be an offset, and an unknown one counts as none" {
   in_flat(() => {
     Peers.openhab_root = `{"timezone": "GMT+01:00"}`
@@ -939,8 +736,6 @@ test "no odd value in a zone or beside an identifier costs the report, or the li
   })
 }
 
-// ## Devices that copy each other
-
 // Home Assistant makes Plug follow Lamp, and openHAB makes Lamp follow Plug.
 fn run_mirrored(events: [Str]) -> CommandResult {
   run_in_flat(
@@ -952,11 +747,6 @@ fn run_mirrored(events: [Str]) -> CommandResult {
     events,
   )
 }
-
-const chase: [Str] = [
-  "lamp on 12:00:00", "lamp off 12:00:01", "plug on 12:00:02", "plug off 12:00:03",
-  "lamp on 12:00:04", "lamp off 12:00:05",
-]
 
 test "mirrored devices are a loop if the history shows them chasing each other" {
   in_flat(() => {
@@ -1000,22 +790,6 @@ test "otherwise they're fine, unless one has no history" {
   })
 }
 
-// ## Branches
-
-fn walk(order: Str, conditions: Str = "") -> Text {
-  flat.rule("Walk", "motion on", order, conditions)
-}
-
-fn keep_lit(conditions: Str = "") -> Text {
-  flat.rule("Keep lit", "lamp off", "lamp on", conditions)
-}
-
-fn sentence_for(run: CommandResult, rule: Str) -> Text {
-  run.stdout.lines().first_where(line => line.contains("rule \"{rule}\" turns")) else ""
-}
-
-fn fired(id: Str) -> Text { flat.fill(`{"condition": "trigger", "id": $0}`, [id]) }
-
 test "an option that's for one trigger isn't taken for another" {
   (seen, gone, has_ids) = each((`"seen"`, `"gone"`, true), ("0", `"1"`, false))
   (on_id, off_id) = if has_ids { (seen, gone) } else { ("", "") }
@@ -1044,10 +818,6 @@ test "a chain may go through two options of one rule, and two triggers of one ch
     twice = routine("Twice", "{when("motion on")}, {when("motion on")}", [choose(options)])
     expect has_one_conflict(run_in_flat([twice], plug_against_fan()), "Possible")
   })
-}
-
-fn between(from: Str, to: Str) -> Text {
-  flat.fill(`{"condition": "time", "after": "$0", "before": "$1"}`, [from, to])
 }
 
 fn hall_by_hours(first: Str) -> Automation {
@@ -1091,9 +861,6 @@ test "the two sides of an `if` don't conflict with each other, but one may with 
     expect has_just_a_line(run_either(opposites), [`"Either"`, `"not"`])
   })
 }
-
-const one_lap: [Str] = ["lamp on 12:00:00", "lamp off 12:00:01", "lamp on 12:00:02"]
-const wait_for_ever = `{"wait_template": "{{ false }}"}`
 
 test "one failed condition is enough for `else`, or to get past a `stop`" {
   both = "{given("guest on")}, {given("plug on")}"
@@ -1166,8 +933,6 @@ test "a rule with too many ways through it is named" {
     expect caveats_with(run_either(steps[..8]), ["too many"]).is_empty()
   })
 }
-
-// ## Scripts
 
 fn run_saving(steps: [Text], events: [Str] = []) -> CommandResult {
   run_in_flat([routine("Save", when("lamp on"), steps)], [keep_lit()], events)
@@ -1341,16 +1106,6 @@ test "in a script, hours that share an `or` with a trigger condition aren't gues
   })
 }
 
-// ## One device
-
-fn ask_about(name: Str) -> CommandResult { run_command("--device '{name}'") }
-
-fn save(conditions: Str = "") -> Automation {
-  flat.automation("Save", "lamp on", "lamp off", conditions)
-}
-
-fn air() -> Automation { flat.automation("Air", "motion on", "fan on") }
-
 fn still(orders: Str = "fan off") -> Text {
   flat.rule("Still", "motion on", orders, flat.item_is("guest on"))
 }
@@ -1492,8 +1247,6 @@ test "a device isn't called fine if a rule that couldn't be read may be using it
   })
 }
 
-// ## Devices that flicker with a loop
-
 fn flicker_line(name: Str) -> Text {
   "  \"{name}\" isn't part of this loop, but may flicker with it.\n"
 }
@@ -1558,8 +1311,6 @@ test "an order that's only for another trigger doesn't make a device flicker" {
   })
 }
 
-// ## Loops through a toggle
-
 fn button() -> Automation { routine("Button", when("plug on"), [toggle("lamp")]) }
 
 fn pulse(name: Str, change: Str) -> Text { flat.rule(name, change, "plug on then plug off") }
@@ -1590,8 +1341,6 @@ test "but not if nothing switches the toggle's trigger back" {
   only_on = flat.rule("Pulse", "lamp any", "plug on")
   in_flat(() => { expect is_all_clear(run_in_flat([button()], [only_on])) })
 }
-
-// ## Doubt over one device of several
 
 fn run_air_and_still(limit: Str, events: [Str]) -> CommandResult {
   airing = routine("Air", when("motion on"), [turn("fan on"), branch(limit, turn("plug on"))])
@@ -1626,8 +1375,6 @@ test "it's told with the other if the history shows it too" {
     expect full.stdout.contains(`The same rules do this with "Plug" too.`)
   })
 }
-
-// ## Halves of an unlinked lamp
 
 // The flat with Home Assistant's "Desk" and openHAB's "Desk light", which have these addresses.
 // Only openHAB has rules for it, which make a loop.
@@ -1669,8 +1416,6 @@ test "unless its address shows that it's another lamp" {
   })
 }
 
-// ## Histories that differ
-
 test "one change in Home Assistant's history doesn't hide a loop in openHAB's" {
   home = Flat {
     automations: [save()],
@@ -1696,8 +1441,6 @@ test "but a lamp's two histories aren't pieced together" {
 
   in_flat(() => { expect has_one_loop(run_in(home), "Possible") })
 }
-
-// ## Night and day
 
 fn night_and_day(night: Str, day: Str) -> CommandResult {
   automations: List<Automation> = [

@@ -56,8 +56,8 @@ fn parse(words: Str) -> (Fixture, Str) {
 }
 
 // Puts the values in place of $0, $1 and so on.
-pub fn fill(template: Str, values: [Str]) -> Text {
-  var text: Text = template
+pub fn fill(shape: Str, values: [Str]) -> Text {
+  var text: Text = shape
   for at, value in values { text = text.replace("${at}", value) }
   text
 }
@@ -86,12 +86,12 @@ pub fn Automation.id(self) -> Text { @name.lower_ascii().replace(" ", "_") }
 pub fn automation(name: Str, change: Str, order: Str, conditions: Str = "") -> Automation {
   (watched, state) = parse(change)
   (target, wanted) = parse(order)
-  template = `
+  shape = `
     {"triggers": [{"trigger": "state", "entity_id": "$0", "to": "$1"}],
      "actions": [{"action": "homeassistant.turn_$2", "target": {"entity_id": "$3"}}],
      "conditions": [$4]}
     `
-  config = fill(template, [watched.entity_id, state, wanted, target.entity_id, conditions])
+  config = fill(shape, [watched.entity_id, state, wanted, target.entity_id, conditions])
   Automation { name, config }
 }
 
@@ -108,6 +108,24 @@ pub fn when(change: Str, id: Str = "", held_for: Str = "") -> Text {
 pub fn given(state: Str) -> Text {
   (tested, wanted) = parse(state)
   fill(`{"condition": "state", "entity_id": "$0", "state": "$1"}`, [tested.entity_id, wanted])
+}
+
+pub fn state_is(entity_id: Str, state: Str) -> Text {
+  fill(`{"condition": "state", "entity_id": "$0", "state": "$1"}`, [entity_id, state])
+}
+
+pub fn between(from: Str, to: Str) -> Text {
+  fill(`{"condition": "time", "after": "$0", "before": "$1"}`, [from, to])
+}
+
+pub fn template(text: Str) -> Text {
+  fill(`{"condition": "template", "value_template": "$0"}`, [text])
+}
+
+pub fn fired(id: Str) -> Text { fill(`{"condition": "trigger", "id": $0}`, [id]) }
+
+pub fn joined(kind: Str, conditions: [Str]) -> Text {
+  fill(`{"condition": "$0", "conditions": [$1]}`, [kind, conditions.join(",")])
 }
 
 pub fn turn(order: Str) -> Text {
@@ -142,9 +160,9 @@ pub fn routine(
   conditions: Str = "",
   mode: Str = "",
 ) -> Automation {
-  template = `{$0"triggers": [$1], "conditions": [$2], "actions": $3}`
+  shape = `{$0"triggers": [$1], "conditions": [$2], "actions": $3}`
   setting = if mode == "" { "" } else { fill(`"mode": "$0", `, [mode]) }
-  Automation { name, config: fill(template, [setting, triggers, conditions, list(steps)]) }
+  Automation { name, config: fill(shape, [setting, triggers, conditions, list(steps)]) }
 }
 
 pub fn script(steps: [Text], mode: Str = "single") -> Text {
@@ -156,11 +174,11 @@ pub fn call(id: Str) -> Text {
 }
 
 pub fn start(id: Str) -> Text {
-  template = `
+  shape = `
     {"action": "script.turn_on", "target": {"entity_id": "script.$0"},
      "data": {"variables": {"room": "hall"}}}
     `
-  fill(template, [id])
+  fill(shape, [id])
 }
 
 const extras = `
@@ -173,14 +191,14 @@ const extras = `
   `
 
 pub fn Flat.states_json(self) -> Text {
-  template = `{"entity_id": "$0", "state": "on", "attributes": {"friendly_name": "$1", "id": "$2"}}`
+  shape = `{"entity_id": "$0", "state": "on", "attributes": {"friendly_name": "$1", "id": "$2"}}`
   members = list(Fixture.all.map(each => "\"{each.entity_id}\""))
   group =
     fill(`{"entity_id": "group.all", "state": "on", "attributes": {"entity_id": $0}}`, [members])
   list(
-    @entities.map(each => fill(template, [each.id, each.name, ""]))
+    @entities.map(each => fill(shape, [each.id, each.name, ""]))
       + [group, extras]
-      + @automations.map(each => fill(template, ["automation.{each.id()}", each.name, each.id()]))
+      + @automations.map(each => fill(shape, ["automation.{each.id()}", each.name, each.id()]))
   )
 }
 
@@ -192,9 +210,9 @@ pub fn Flat.hardware_json(self) -> Text {
 }
 
 pub fn Flat.histories(self) -> Map<Text, Text> {
-  template = `{"state": "$0", "last_changed": "2027-02-28T$1+00:00"}`
+  shape = `{"state": "$0", "last_changed": "2027-02-28T$1+00:00"}`
   Map.of_pairs(samples_in(@events).map((fixture, samples) => {
-    records = samples.map(((state, clock)) => fill(template, [state, clock]))
+    records = samples.map(((state, clock)) => fill(shape, [state, clock]))
     (Text(fixture.entity_id), "[{list(records)}]")
   }))
 }
@@ -221,11 +239,11 @@ pub fn definition(
   conditions: Str = "",
   status: Str = "NONE",
 ) -> Text {
-  template = `
+  shape = `
     {"uid": "$0", "name": "$0", "status": {"statusDetail": "$1"},
      "triggers": $2, "actions": $3, "conditions": [$4]}
     `
-  fill(template, [name, status, list(triggers), list(actions), conditions])
+  fill(shape, [name, status, list(triggers), list(actions), conditions])
 }
 
 pub fn trigger(cause: Str) -> Text {
@@ -235,15 +253,14 @@ pub fn trigger(cause: Str) -> Text {
 
   (item, state) = item_and_rest(cause)
   wanted = if state == "ANY" { "" } else { fill(`, "state": "$0"`, [state]) }
-  template = `{"type": "core.ItemStateChangeTrigger", "configuration": {"itemName": "$0"$1}}`
-  fill(template, [item, wanted])
+  shape = `{"type": "core.ItemStateChangeTrigger", "configuration": {"itemName": "$0"$1}}`
+  fill(shape, [item, wanted])
 }
 
 pub fn command(order: Str) -> Text {
   (item, value) = item_and_rest(order)
-  template =
-    `{"type": "core.ItemCommandAction", "configuration": {"itemName": "$0", "command": "$1"}}`
-  fill(template, [item, value])
+  shape = `{"type": "core.ItemCommandAction", "configuration": {"itemName": "$0", "command": "$1"}}`
+  fill(shape, [item, value])
 }
 
 // Rules name an item by its key, so they can use one that a test has added.
@@ -253,18 +270,18 @@ fn item_and_rest(words: Str) -> (Str, Text) {
 }
 
 pub fn hours(from: Str, to: Str) -> Text {
-  template =
+  shape =
     `{"type": "core.TimeOfDayCondition", "configuration": {"startTime": "$0", "endTime": "$1"}}`
-  fill(template, [from, to])
+  fill(shape, [from, to])
 }
 
 pub fn item_is(state: Str) -> Text {
   (item, wanted) = item_and_rest(state)
-  template = `
+  shape = `
     {"type": "core.ItemStateCondition",
      "configuration": {"itemName": "$0", "operator": "=", "state": "$1"}}
     `
-  fill(template, [item, wanted])
+  fill(shape, [item, wanted])
 }
 
 // Takes names such as "SAT SUN".
@@ -286,17 +303,17 @@ fn point(state: Str, clock: Str) -> Text {
 }
 
 pub fn Flat.things_json(self) -> Text {
-  template = `{"properties": {$0}, "channels": [{"uid": "$1", "linkedItems": ["$1"]}]}`
+  shape = `{"properties": {$0}, "channels": [{"uid": "$1", "linkedItems": ["$1"]}]}`
   list(@items.map(each => {
     properties = each.other_properties + [fill(`"macAddress": "$0"`, [each.address])]
-    fill(template, [properties.join(","), each.key])
+    fill(shape, [properties.join(","), each.key])
   }))
 }
 
 pub fn Flat.items_json(self) -> Text {
-  template = `{"name": "$0", "label": "$1", "type": "$2", "stateDescription": {"readOnly": $3}}`
+  shape = `{"name": "$0", "label": "$1", "type": "$2", "stateDescription": {"readOnly": $3}}`
   list(@items.map(each => {
-    fill(template, [each.key, each.label, each.item_type, "{each.is_read_only}"])
+    fill(shape, [each.key, each.label, each.item_type, "{each.is_read_only}"])
   }))
 }
 
