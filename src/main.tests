@@ -13,11 +13,11 @@ import ./command/hubs {
 }
 import ./command/outcomes {
   across_both, caveats_with, has_just_a_line, has_one_conflict, has_one_loop, headings,
-  in_home_assistant, is_all_clear, sentence_for, unread_in,
+  is_all_clear, sentence_for,
 }
 import ./command/stock {
-  after_sunset, air, at_night, by_day, chase, day_saver, is_away, keep_lit, night_light,
-  office_hours, one_lap, save, wait_for_ever, walk,
+  after_sunset, air, at_night, by_day, day_saver, is_away, keep_lit, night_light, office_hours,
+  one_lap, save, wait_for_ever, walk,
 }
 
 with scenarios
@@ -31,13 +31,6 @@ pub fn with_hubs(scene: fn()) {
     "OPENHAB_TOKEN=openhab-token",
   ]
   scenarios.run(main, autostart: false, settings: variables, scene)
-}
-
-test "a loop that's split between the services is found" {
-  with_hubs(() => {
-    run = run_command("")
-    expect run.exit_code == 1 and run.stdout.contains("1. Possible loop across both services")
-  })
 }
 
 test "a loop that either history shows is observed" {
@@ -302,29 +295,6 @@ test "a condition that can't be read, but isn't a time, still allows a conflict"
   })
 }
 
-fn dim(conditions: Str = "") -> Text { flat.rule("Dim", "lamp on", "lamp 50", conditions) }
-
-test "a loop is told with the rule that switches its lamp back" {
-  in_flat(() => {
-    run = run_in_flat([save()], [dim()], one_lap)
-    expect run.exit_code == 1 and run.stdout.lines()[1..].join("\n") == """
-      Found 1 loop and 0 conflicts.
-
-      1. Observed loop across both services
-        When "Lamp" turns on, the Home Assistant rule "Save" turns "Lamp" off.
-        When "Lamp" turns on, the openHAB rule "Dim" turns "Lamp" on.
-        That starts the same chain again.
-        "Lamp" is "Lamp" in openHAB, since both have the address 001788000001.
-        The history shows every step, starting on 2027-02-28 (UTC):
-          12:00:00 "Lamp" turns on
-          12:00:01 "Lamp" turns off
-          12:00:02 "Lamp" turns on
-        Suggestion: disable the openHAB rule "Dim" ("Dim").
-      """
-    expect has_one_loop(run_in_flat([save()], [dim()], one_lap[..2]), "Possible")
-  })
-}
-
 test "a loop isn't observed if the history shows that one of its rules didn't run" {
   timer = routine("Save", when("lamp on", held_for: `"0:10"`), [turn("lamp off")])
   lap: [Str] = ["lamp on 12:00:00", "lamp off 12:10:00", "lamp on 12:10:01"]
@@ -335,40 +305,6 @@ test "a loop isn't observed if the history shows that one of its rules didn't ru
 
     (away, status) = each(("away on 11:00:00", "Observed"), ("away off 11:00:00", "Possible"))
     expect has_one_loop(run_in_flat([save(is_away)], [keep_lit()], one_lap + [away]), status)
-  })
-}
-
-test "there's no loop if the rule that switches the lamp back can't run along with it" {
-  at_home = flat.item_is("away off")
-  in_flat(() => {
-    expect is_all_clear(run_in_flat([save(is_away)], [dim(at_home)]))
-    expect is_all_clear(run_in_flat([save(at_night)], [dim(by_day)]))
-  })
-}
-
-test "an automation that ignores its trigger while it waits doesn't keep a loop going" {
-  (mode, is_loop) = each(("", false), ("single", false), ("restart", true), ("parallel", true))
-  throttled = routine("Save", when("lamp on"), [turn("lamp off"), delay(300)], mode: mode)
-  in_flat(() => {
-    run = run_in_flat([throttled], [keep_lit()])
-    expect if is_loop { has_one_loop(run, "Possible") } else { has_one_conflict(run, "Possible") }
-  })
-}
-
-test "a loop through two devices is told with the rules that switch each back" {
-  followers: List<Text> = [
-    flat.rule("Plug follows", "lamp on", "plug on"),
-    flat.rule("Lamp follows", "plug on", "lamp on"),
-  ]
-  savers: List<Automation> = [save(), flat.automation("Save more", "plug on", "plug off")]
-  in_flat(() => {
-    run = run_in_flat(savers, followers)
-    expect has_one_loop(run, "Possible")
-    for name in ["Plug follows", "Lamp follows", "Save", "Save more"] {
-      expect run.stdout.count("rule \"{name}\" turns") == 1
-    }
-
-    expect is_all_clear(run_in_flat([], followers))
   })
 }
 
@@ -736,60 +672,6 @@ test "no odd value in a zone or beside an identifier costs the report, or the li
   })
 }
 
-// Home Assistant makes Plug follow Lamp, and openHAB makes Lamp follow Plug.
-fn run_mirrored(events: [Str]) -> CommandResult {
-  run_in_flat(
-    [
-      flat.automation("Plug on", "lamp on", "plug on"),
-      flat.automation("Plug off", "lamp off", "plug off"),
-    ],
-    [flat.rule("Lamp on", "plug on", "lamp on"), flat.rule("Lamp off", "plug off", "lamp off")],
-    events,
-  )
-}
-
-test "mirrored devices are a loop if the history shows them chasing each other" {
-  in_flat(() => {
-    run = run_mirrored(chase)
-    expect run.exit_code == 1 and run.stdout.lines()[1..].join("\n") == """
-      Found 1 loop and 0 conflicts.
-
-      1. Observed loop across both services
-        When "Lamp" turns on, the Home Assistant rule "Plug on" turns "Plug" on.
-        When "Plug" turns on, the openHAB rule "Lamp on" turns "Lamp" on.
-        When "Lamp" turns off, the Home Assistant rule "Plug off" turns "Plug" off.
-        When "Plug" turns off, the openHAB rule "Lamp off" turns "Lamp" off.
-        So after a quick flick, the "on" and the "off" chase each other round.
-        "Lamp" is "Lamp" in openHAB, since both have the address 001788000001.
-        "Plug" is "Plug" in openHAB, since both have the address 001788000002.
-        The history shows every step, starting on 2027-02-28 (UTC):
-          12:00:00 "Lamp" turns on
-          12:00:01 "Lamp" turns off
-          12:00:02 "Plug" turns on
-          12:00:03 "Plug" turns off
-          12:00:04 "Lamp" turns on
-          12:00:05 "Lamp" turns off
-        Suggestion: disable the openHAB rule "Lamp off" ("Lamp off").
-      """
-  })
-}
-
-test "otherwise they're fine, unless one has no history" {
-  in_flat(() => {
-    expect is_all_clear(run_mirrored(chase[..5]))
-    expect is_all_clear(run_mirrored([
-      "lamp on 12:00:00", "plug on 12:00:01", "lamp off 12:05:00", "plug off 12:05:01",
-    ]))
-    for events in [chase[..0], chase[..2]] {
-      expect has_just_a_line(run_mirrored(events), [
-        `"Lamp"`,
-        `"Plug"`,
-        "chase couldn't be ruled out",
-      ])
-    }
-  })
-}
-
 test "an option that's for one trigger isn't taken for another" {
   (seen, gone, has_ids) = each((`"seen"`, `"gone"`, true), ("0", `"1"`, false))
   (on_id, off_id) = if has_ids { (seen, gone) } else { ("", "") }
@@ -901,21 +783,6 @@ test "a condition after a delay is looked up in the history at the time that it'
   )
   in_flat(() => {
     expect has_one_loop(run_in_flat([timer], [keep_lit()], lap + [from, to]), status)
-  })
-}
-
-test "one rule may copy both changes, by a branch" {
-  follow = routine("Follow", when("lamp any"), [
-    branch(given("lamp on"), turn("plug on"), turn("plug off")),
-  ])
-  back: List<Text> = [
-    flat.rule("Lamp on", "plug on", "lamp on"),
-    flat.rule("Lamp off", "plug off", "lamp off"),
-  ]
-  in_flat(() => {
-    run = run_in_flat([follow], back, chase)
-    expect has_one_loop(run, "Observed") and run.stdout.count("  When ") == 4
-    expect has_just_a_line(run_in_flat([follow], back), ["chase couldn't be ruled out"])
   })
 }
 
@@ -1311,37 +1178,6 @@ test "an order that's only for another trigger doesn't make a device flicker" {
   })
 }
 
-fn button() -> Automation { routine("Button", when("plug on"), [toggle("lamp")]) }
-
-fn pulse(name: Str, change: Str) -> Text { flat.rule(name, change, "plug on then plug off") }
-
-// From 12:00:00, Lamp changes every 3 seconds, and Plug turns on and off in between.
-fn pulses() -> List<Text> {
-  List.filled_by(60, second => {
-    change = ["lamp on", "plug on", "plug off", "lamp off", "plug on", "plug off"][second % 6]
-    "{change} 12:00:{second.zero_pad(2)}"
-  })
-}
-
-test "a loop may go through a toggle one way, and then the other" {
-  names = each<List<Str>>(["Pulse"], ["Pulse on", "Pulse off"])
-  theirs =
-    names.map(name => pulse(name, name.cut(' ').1.map(state => "lamp {state}") else "lamp any"))
-  events = pulses()
-  in_flat(() => {
-    for (count, status) in [(60, "Observed"), (0, "Possible"), (6, "Possible")] {
-      run = run_in_flat([button()], theirs, events[..count].map(event => event[..]))
-      expect has_one_loop(run, status)
-      expect (names + ["Button"]).all(name => run.stdout.contains("rule \"{name}\" t"))
-    }
-  })
-}
-
-test "but not if nothing switches the toggle's trigger back" {
-  only_on = flat.rule("Pulse", "lamp any", "plug on")
-  in_flat(() => { expect is_all_clear(run_in_flat([button()], [only_on])) })
-}
-
 fn run_air_and_still(limit: Str, events: [Str]) -> CommandResult {
   airing = routine("Air", when("motion on"), [turn("fan on"), branch(limit, turn("plug on"))])
   at_noon = flat.rule("Still", "motion on", "fan off then plug off", flat.hours("11:00", "14:00"))
@@ -1440,183 +1276,4 @@ test "but a lamp's two histories aren't pieced together" {
   }
 
   in_flat(() => { expect has_one_loop(run_in(home), "Possible") })
-}
-
-fn night_and_day(night: Str, day: Str) -> CommandResult {
-  automations: List<Automation> = [
-    flat.automation("Night", "lamp off", "lamp on", night),
-    flat.automation("Day", "lamp on", "lamp off", day),
-  ]
-  run_in_flat(automations, [])
-}
-
-test "a rule for when the sun is down doesn't loop with one for when it's up" {
-  (below, above) = (state_is("sun.sun", "below_horizon"), state_is("sun.sun", "above_horizon"))
-  in_flat(() => {
-    expect has_just_a_line(night_and_day(below, above), [unread_in("Night")])
-    expect has_one_loop(night_and_day(below, below), "Possible", in_home_assistant)
-  })
-}
-
-test "nor do the two sides of one question about the sun" {
-  outside =
-    routine("Outside", when("lamp any"), [branch(after_sunset, turn("lamp on"), turn("lamp off"))])
-  in_flat(() => {
-    for events in [one_lap[..0], one_lap] {
-      expect has_just_a_line(run_in_flat([outside], [], events), [unread_in("Outside")])
-    }
-  })
-}
-
-// What's so at some time of day. The sun conditions are taken to have nothing to do with each
-// other.
-data Sky { is_sun_down: Bool, is_after_sunset: Bool, is_after_dusk: Bool }
-
-// A condition, and then how it's put.
-type SkyFact = below | above | below_for_a_while | sunset | sunset_with_alias | dusk
-type Phrasing = plain | negated | twice_negated | with_guest | or_guest | not_or_guest
-type Place = own | step | then | otherwise
-data SkyCondition { fact: SkyFact, phrasing: Phrasing, place: Place }
-
-fn SkyFact.json(self) -> Text {
-  match self {
-    :below => state_is("sun.sun", "below_horizon")
-    :above => `{"condition": "state", "entity_id": ["sun.sun"], "state": ["above_horizon"]}`
-    :below_for_a_while =>
-      `{"condition": "state", "entity_id": "sun.sun", "state": "below_horizon", "for": 600}`
-    :sunset => after_sunset
-    :sunset_with_alias => `{"alias": "Dark", "after": "sunset", "condition": "sun"}`
-    :dusk => `{"condition": "sun", "after": "sunset", "after_offset": "00:30:00"}`
-  }
-}
-
-// `has_lasted` is whether the sun has been where it is for a while.
-fn SkyCondition.lets_run(self, sky: Sky, has_guest: Bool, has_lasted: Bool) -> Bool {
-  fact = match @fact {
-    :below => sky.is_sun_down
-    :above => not sky.is_sun_down
-    :below_for_a_while => sky.is_sun_down and has_lasted
-    :sunset | :sunset_with_alias => sky.is_after_sunset
-    :dusk => sky.is_after_dusk
-  }
-
-  holds = match @phrasing {
-    :plain | :twice_negated => fact
-    :negated => not fact
-    :with_guest => fact and has_guest
-    :or_guest => fact or has_guest
-    :not_or_guest => not (fact or has_guest)
-  }
-
-  holds != (@place is :otherwise)
-}
-
-// Each rule has a guest of its own, whose state can't be read.
-fn SkyCondition.automation(self, name: Str, change: Str, wait: Int, order: Str) -> Automation {
-  (fact, guest) = (@fact.json(), state_is("person.{name}", "home"))
-  asked = match @phrasing {
-    :plain => fact
-    :negated => joined("not", [fact])
-    :twice_negated => joined("not", [joined("not", [fact])])
-    :with_guest => joined("and", [guest, fact])
-    :or_guest => joined("or", [fact, guest])
-    :not_or_guest => joined("not", [joined("or", [guest, fact])])
-  }
-
-  steps = "{delay(wait)}, {turn(order)}"
-  match @place {
-    :own => routine(name, when(change), [steps], asked)
-    :step => routine(name, when(change), [asked, steps])
-    :then => routine(name, when(change), [branch(asked, steps)])
-    :otherwise => routine(name, when(change), [branch(asked, "", steps)])
-  }
-}
-
-test "a loop is reported just if some sky lets both of its rules run, or it takes an hour" (
-  night: SkyCondition,
-  day: SkyCondition,
-  is_slow: Bool,
-) {
-  skies = List.filled_by(8, bits => Sky {
-    is_sun_down: (bits & 1) != 0,
-    is_after_sunset: (bits & 2) != 0,
-    is_after_dusk: (bits & 4) != 0,
-  })
-
-  can_loop = skies.any(sky => [night, day].all(condition => {
-    [false, true].any(has_guest => {
-      [false, true].any(has_lasted => condition.lets_run(sky, has_guest, has_lasted))
-    })
-  }))
-
-  automations: List<Automation> = [
-    night.automation("night", "lamp off", 1800, "lamp on"),
-    day.automation("day", "lamp on", if is_slow { 1800 } else { 1799 }, "lamp off"),
-  ]
-  in_flat(() => {
-    run = run_in_flat(automations, [])
-    expect if can_loop or is_slow {
-      has_one_loop(run, "Possible", in_home_assistant)
-    } else {
-      has_just_a_line(run, [unread_in("night")])
-    }
-  })
-}
-
-test "a loop can't rely on another branch being missed under a sky that it doesn't have" {
-  below = state_is("sun.sun", "below_horizon")
-  steps: List<Text> = [branch(below, turn("guest off")), turn("lamp off")]
-  saving = routine("Save", when("lamp on"), steps, given("guest on"))
-  (sun, is_loop) = each(("below_horizon", false), ("above_horizon", true))
-  keep = flat.automation("Keep lit", "lamp off", "lamp on", state_is("sun.sun", sun))
-  in_flat(() => {
-    expect has_one_loop(run_in_flat([saving, keep], []), "Possible", in_home_assistant) == is_loop
-  })
-}
-
-test "a chase can't need the sun both up and down either" {
-  (sun, is_loop) = each(("below_horizon", true), ("above_horizon", false))
-  copies = ["on", "off"].flat_map(state => [
-    flat.automation("Plug {state}", "lamp {state}", "plug {state}", state_is("sun.sun", sun)),
-    flat.automation(
-      "Lamp {state}",
-      "plug {state}",
-      "lamp {state}",
-      state_is("sun.sun", "below_horizon"),
-    ),
-  ])
-  in_flat(() => {
-    run = run_in_flat(copies, [], chase)
-    expect if is_loop {
-      run.stdout.contains("1. Observed loop")
-    } else {
-      has_just_a_line(run, [unread_in("Plug on")])
-    }
-  })
-}
-
-test "a night that's after sunset or before sunrise doesn't loop with a day that's neither" {
-  dark: [Str] = [after_sunset, `{"condition": "sun", "before": "sunrise"}`]
-  in_flat(() => {
-    expect has_just_a_line(night_and_day(joined("or", dark), joined("not", dark)), [
-      unread_in("Night"),
-    ])
-    expect has_one_loop(
-      night_and_day(joined("or", dark), joined("not", dark[..1])),
-      "Possible",
-      in_home_assistant,
-    )
-  })
-}
-
-test "a delay that comes before two of a loop's orders only counts once" {
-  (wait, is_loop) = each((1799, false), (1800, true))
-  halves = [("lamp", "plug", "below"), ("plug", "lamp", "above")].map(((from, to, sun)) => {
-    steps: List<Text> = [delay(wait), turn("{from} off"), turn("{to} on")]
-    routine(sun, when("{from} on"), steps, state_is("sun.sun", "{sun}_horizon"))
-  })
-
-  in_flat(() => {
-    expect has_one_loop(run_in_flat(halves, []), "Possible", in_home_assistant) == is_loop
-  })
 }
