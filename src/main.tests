@@ -5,7 +5,7 @@ import server/scenarios {
 }
 import ./command/flat {
   Automation, Entity, Flat, Item, between, branch, call, choose, delay, fired, given, joined,
-  routine, script, start, state_is, template, toggle, turn, when,
+  routine, script, start, template, toggle, turn, when,
 }
 import ./command/hubs {
   Hubs, ask_about, flickering_bulb, flickering_lamp, in_flat, run_in, run_in_flat, save_energy,
@@ -13,11 +13,11 @@ import ./command/hubs {
 }
 import ./command/outcomes {
   across_both, caveats_with, has_just_a_line, has_one_conflict, has_one_loop, headings,
-  is_all_clear, sentence_for,
+  is_all_clear, one_other, sentence_for,
 }
 import ./command/stock {
-  after_sunset, air, at_night, by_day, day_saver, is_away, keep_lit, night_light, office_hours,
-  one_lap, save, wait_for_ever, walk,
+  after_sunset, air, is_away, keep_lit, lit_by_night, office_hours, one_lap, save, wait_for_ever,
+  walk,
 }
 
 with scenarios
@@ -49,16 +49,6 @@ test "a loop that either history shows is observed" {
   })
 }
 
-test "two rules that clash at a time of day are observed at that time" {
-  Peers.automations["a1"] =
-    `{"trigger": {"platform": "time", "at": "21:15"}, "action": {"scene": "scene.film"}}`
-  Peers.openhab_rules = "[{flat.rule("Evening", "at 21:15", "Bulb_Level 80")}]"
-  Peers.histories["light.hall"] = flickering_lamp
-  with_hubs(() => {
-    expect run_command("").stdout.contains("1. Observed conflict across both services")
-  })
-}
-
 test "--hours says how far back both histories go" {
   with_hubs(() => {
     expect run_command("--hours 48").exit_code == 1
@@ -82,32 +72,6 @@ test "without a shared identifier, the two halves aren't joined" {
   with_hubs(() => {
     run = run_command("")
     expect run.exit_code == 0 and run.stdout.contains("They share 0 devices.")
-  })
-}
-
-test "windows are compared on one clock" {
-  Peers.automations["a1"] = `
-    {"triggers": {"trigger": "state", "entity_id": "binary_sensor.motion", "to": "on"},
-     "conditions": {"condition": "time", "after": "06:00", "before": "22:00"},
-     "actions": {"scene": "scene.film"}}
-    `
-  Peers.openhab_rules = `
-    [{"uid": "r1",
-      "triggers": [{"type": "core.ItemStateChangeTrigger",
-                    "configuration": {"itemName": "Motion", "state": "ON"}}],
-      "conditions": [{"type": "core.TimeOfDayCondition",
-                      "configuration": {"startTime": "21:00", "endTime": "05:00"}}],
-      "actions": [{"type": "core.ItemCommandAction",
-                   "configuration": {"itemName": "Lights", "command": "ON"}}]}]
-    `
-  with_hubs(() => {
-    run = run_command("")
-    expect run.exit_code == 1 and run.stdout.contains("1. Possible conflict across both services")
-    expect run.stdout.contains(`turns "Hall lamp" off through "Film"`)
-
-    // 21:00 in UTC is 22:00 in the home.
-    Peers.openhab_root = `{"timezone": "UTC"}`
-    expect run_command("").exit_code == 0
   })
 }
 
@@ -141,157 +105,6 @@ test "a missing setting or a bad option exits with 2" {
     run = run_command("")
     expect run.exit_code == 2 and run.stderr.contains("HOME_ASSISTANT_URL")
     expect run_command("--hours 0").exit_code == 2
-  })
-}
-
-test "a rule that undoes another is a conflict, if their hours overlap" {
-  evening = night_light(`{"condition": "time", "after": "18:00"}`)
-  undone: [Str] = ["motion on 18:30:00", "lamp on 18:30:01", "lamp off 18:30:02"]
-  in_flat(() => {
-    expect is_all_clear(run_in_flat([evening], [day_saver(by_day)]))
-    expect has_one_conflict(run_in_flat([evening], [day_saver("")]), "Possible")
-    expect has_one_conflict(run_in_flat([evening], [day_saver("")], undone), "Observed")
-  })
-}
-
-test "a night rule and a day rule don't conflict" {
-  night = night_light(
-    each(copy at_night, joined("not", [office_hours]), "\{\"condition\": [{at_night}]\}")
-  )
-  in_flat(() => {
-    expect is_all_clear(run_in_flat([night], [day_saver(by_day)]))
-  })
-}
-
-test "a day rule that begins a minute before the night ends is a conflict" {
-  in_flat(() => {
-    run = run_in_flat([night_light(at_night)], [day_saver(flat.hours("05:59", "17:00"))])
-    expect has_one_conflict(run, "Possible") and not run.stdout.contains("couldn't be checked")
-    expect is_all_clear(
-      run_in_flat([night_light(at_night)], [day_saver(flat.hours("06:00", "17:00"))])
-    )
-  })
-}
-
-test "a `not` holds when none of its conditions does" {
-  weekend = `{"condition": "time", "weekday": ["sat", "sun"]}`
-  weeknights = night_light(joined("not", [weekend, office_hours]))
-  in_flat(() => {
-    expect is_all_clear(run_in_flat([weeknights], [day_saver(flat.days("SAT SUN"))]))
-    run = run_in_flat([weeknights], [day_saver(flat.days("FRI"))])
-    expect has_one_conflict(run, "Possible")
-  })
-}
-
-test "times may be nested to any depth" {
-  nested = `{"condition": "not", "conditions": [`.repeat(501) + office_hours + "]}".repeat(501)
-  in_flat(() => {
-    expect is_all_clear(run_in_flat([night_light(nested)], [day_saver(by_day)]))
-  })
-}
-
-const undone_at_dusk: [Str] = ["motion on 16:30:00", "lamp on 16:30:01", "lamp off 16:30:02"]
-
-const night_in_doubt: List<Text> = [
-  `The Home Assistant rule "Night light" and the openHAB rule "Day saver" conflict over "Lamp" `
-    + "if their times overlap.",
-]
-
-test "only the history can show that sunset falls within a day rule's hours" {
-  dusk = night_light(after_sunset)
-  in_flat(() => {
-    expect has_just_a_line(run_in_flat([dusk], [day_saver(by_day)]), night_in_doubt)
-    expect has_one_conflict(run_in_flat([dusk], [day_saver(by_day)], undone_at_dusk), "Observed")
-    expect has_one_conflict(run_in_flat([dusk], [day_saver("")]), "Possible")
-  })
-}
-
-test "a schedule, a time-of-day sensor or a template may keep a rule to the night" {
-  limit = each(
-    state_is("schedule.night", "on"),
-    state_is("binary_sensor.night", "on"),
-    template(`{{ now().hour >= 22 }}`),
-  )
-  in_flat(() => {
-    expect has_just_a_line(run_in_flat([night_light(limit)], [day_saver(by_day)]), night_in_doubt)
-    expect has_one_conflict(
-      run_in_flat([night_light(limit)], [day_saver(by_day)], undone_at_dusk),
-      "Observed",
-    )
-
-    with_guest = night_light(template(`{{ is_state('person.guest', 'home') }}`))
-    expect has_one_conflict(run_in_flat([with_guest], [day_saver(by_day)]), "Possible")
-  })
-}
-
-test "a time-of-day sensor's state is still a condition" {
-  automations: List<Automation> = [
-    flat.automation("Keep lit", "lamp off", "lamp on", state_is("binary_sensor.night", "on")),
-    flat.automation("Save", "lamp on", "lamp off", state_is("binary_sensor.night", "off")),
-  ]
-  in_flat(() => { expect is_all_clear(run_in_flat(automations, [])) })
-}
-
-fn ephemeris(kind: Str) -> Text {
-  flat.fill(`{"type": "ephemeris.$0Condition", "configuration": {}}`, [kind])
-}
-
-const unreadable_times: [Str] = [
-  after_sunset,
-  `{"condition": "state", "entity_id": "sun.sun", "state": "below_horizon"}`,
-  `{"condition": "numeric_state", "entity_id": "sun.sun", "attribute": "elevation", "below": 4}`,
-  `{"condition": "time", "after": "input_datetime.bed"}`,
-  `{"condition": "time", "before": "sensor.dawn", "weekday": "sun"}`,
-  `{"or": [{"condition": "time", "after": "22:00"}, "{{ x }}"]}`,
-]
-
-test "no time that can't be read is taken to overlap another, however it's nested" {
-  time = each(unreadable_times)
-  nestings: List<Text> = [
-    time,
-    joined("not", [time]),
-    joined("and", [is_away, time]),
-    "\{\"condition\": [{time}]\}",
-    joined("or", [is_away, joined("and", [time, office_hours])]),
-  ]
-  in_flat(() => {
-    for nested in nestings {
-      for theirs in [copy by_day, ephemeris("Holiday")] {
-        expect has_just_a_line(
-          run_in_flat([night_light(nested)], [day_saver(theirs)]),
-          night_in_doubt,
-        )
-      }
-
-      expect has_one_conflict(run_in_flat([night_light(nested)], [day_saver("")]), "Possible")
-    }
-  })
-}
-
-test "a time that shares an `or` or a `not` with another condition isn't guessed at" {
-  mixed = night_light(joined(each("or", "not"), [office_hours, is_away]))
-  in_flat(() => {
-    expect has_just_a_line(run_in_flat([mixed], [day_saver(by_day)]), night_in_doubt)
-  })
-}
-
-test "openHAB's calendar isn't guessed at" {
-  calendar = ephemeris(each("Holiday", "Weekday", "Weekend", "Dayset"))
-  in_flat(() => {
-    expect has_just_a_line(
-      run_in_flat([night_light(at_night)], [day_saver(calendar)]),
-      night_in_doubt,
-    )
-    expect has_one_conflict(run_in_flat([night_light("")], [day_saver(calendar)]), "Possible")
-  })
-}
-
-test "a condition that can't be read, but isn't a time, still allows a conflict" {
-  unknown =
-    night_light(each(`"{{ x }}"`, joined("or", [is_away, is_away]), joined("not", [is_away])))
-  in_flat(() => {
-    run = run_in_flat([unknown], [day_saver(by_day)])
-    expect has_one_conflict(run, "Possible")
   })
 }
 
@@ -476,172 +289,6 @@ test "whichever histories fail, the rest are used, and just the failed ones are 
       expect caveats_with(run, ["Home Assistant", "\"{name}\""]).is_empty() == not ours
       expect caveats_with(run, ["openHAB", "\"{name}\""]).is_empty() == not theirs
     }
-  })
-}
-
-// Turns the lamp on at 21:55, and off again after a delay.
-fn goodnight(seconds: Int, conditions: Str = "") -> Automation {
-  config = `
-    {"triggers": {"trigger": "time", "at": "21:55"}, "conditions": [$1],
-     "actions": [{"action": "light.turn_on", "entity_id": "light.lamp"}, {"delay": $0},
-                 {"action": "light.turn_off", "entity_id": "light.lamp"}]}
-    `
-  Automation { name: "Goodnight", config: flat.fill(config, ["{seconds}", conditions]) }
-}
-
-fn at_ten(conditions: Str = "") -> Text { flat.rule("Ten", "at 22:00", "lamp on", conditions) }
-
-test "orders from different times of day conflict if they land together" {
-  on_mondays = goodnight(300, `{"condition": "time", "weekday": "mon"}`)
-  in_flat(() => {
-    expect has_one_conflict(run_in_flat([goodnight(300)], [at_ten()]), "Possible")
-    expect has_one_conflict(run_in_flat([goodnight(304)], [at_ten()]), "Possible")
-    expect is_all_clear(run_in_flat([goodnight(306)], [at_ten()]))
-    expect has_one_conflict(run_in_flat([on_mondays], [at_ten(flat.days("MON"))]), "Possible")
-    expect is_all_clear(run_in_flat([on_mondays], [at_ten(flat.days("TUE"))]))
-  })
-}
-
-test "such a conflict is observed with both of its times" {
-  events: [Str] = ["lamp on 21:55:01", "lamp off 22:00:01", "lamp on 22:00:02"]
-  in_flat(() => {
-    expect has_one_conflict(run_in_flat([goodnight(300)], [at_ten()], events[..2]), "Possible")
-    expect run_in_flat([goodnight(300)], [at_ten()], events).stdout.lines()[3..].join("\n") == """
-      1. Observed conflict across both services
-        When the clock reaches 21:55, the Home Assistant rule "Goodnight" turns "Lamp" off after 5 minutes.
-        When the clock reaches 22:00, the openHAB rule "Ten" turns "Lamp" on.
-        So "Lamp" is told to turn on and off at the same moment.
-        "Lamp" is "Lamp" in openHAB, since both have the address 001788000001.
-        The history shows every step, starting on 2027-02-28 (UTC):
-          21:55:00 the clock reaches 21:55
-          22:00:00 the clock reaches 22:00
-          22:00:01 "Lamp" turns off
-          22:00:02 "Lamp" turns on
-        Suggestion: disable the openHAB rule "Ten" ("Ten").
-      """
-  })
-}
-
-test "a delay may carry a clash from one rule's window into another's" {
-  day = routine("Day", when("motion on"), [delay(600), turn("lamp on")], between("06:00", "22:00"))
-  night = flat.rule("Night", "lamp on", "lamp off", flat.hours("22:00", "06:00"))
-  later = flat.rule("Night", "lamp on", "lamp off", flat.hours("22:30", "06:00"))
-  in_flat(() => {
-    expect has_just_a_line(run_in_flat([day], [night]), [`"Day"`, `"Night"`, `"Lamp"`, "delay"])
-    expect is_all_clear(run_in_flat([day], [later]))
-  })
-}
-
-// `watched` is the entity whose every change sets it off, or else it's Motion turning on.
-fn dimmer(action: Str, watched: Str?) -> Automation {
-  trigger = if watched is some(id) { "\"{id}\"" } else { `"binary_sensor.motion", "to": "on"` }
-  config = `{"triggers": {"trigger": "state", "entity_id": $0}, "actions": $1}`
-  Automation { name: "Dim", config: flat.fill(config, [trigger, action]) }
-}
-
-const to_30_percent =
-  `{"action": "light.turn_on", "entity_id": "light.lamp", "data": {"brightness_pct": 30}}`
-
-fn brightener(change: Str, level: Str) -> Text { flat.rule("Bright", change, "lamp {level}") }
-
-const brightness_fight: [Str] = [`"Dim"`, `"Bright"`, `"Lamp"`, "brightness isn't followed"]
-
-test "rules may fight over a lamp's brightness, if its changes set one of them off" {
-  dim_it = dimmer(to_30_percent, watched: "light.lamp")
-  in_flat(() => {
-    expect has_just_a_line(run_in_flat([dim_it], [brightener("lamp any", "80")]), brightness_fight)
-    expect is_all_clear(run_in_flat([dim_it], [brightener("lamp any", "30")]))
-    expect is_all_clear(
-      run_in_flat([dimmer(to_30_percent, watched: none)], [brightener("motion on", "80")])
-    )
-  })
-}
-
-// Each of these sets the lamp to 30%.
-const ways_to_dim: [Str] = [
-  to_30_percent,
-  `{"action": "light.turn_on", "entity_id": "light.lamp", "data": {"brightness": 77}}`,
-  `{"action": "light.turn_on", "entity_id": "group.all", "data": {"brightness": "76"}}`,
-  `{"type": "turn_on", "device_id": "d", "entity_id": "light.lamp", "brightness_pct": 30}`,
-  `{"scene": "scene.film"}`,
-]
-
-test "however a brightness is set, there's a line just if it differs and a rule sees the change" {
-  Peers.scene = `{"entities": {"light.lamp": {"state": "on", "brightness": 77}}}`
-  action = each(ways_to_dim)
-  (watched, change, is_seen) = each<(Str?, Str, Bool)>(
-    ("light.lamp", "motion on", true),
-    (none, "lamp any", true),
-    ("switch.plug", "lamp on", false),
-  )
-  levels: [(Str, Bool)] = [
-    ("80", true),
-    ("30,30,0.4", true),
-    ("30", false),
-    ("80,80,30.2", false),
-    ("on", false),
-  ]
-  in_flat(() => {
-    for (level, differs) in levels {
-      run = run_in_flat([dimmer(action, watched)], [brightener(change, level)])
-      expect if is_seen and differs {
-        has_just_a_line(run, brightness_fight)
-      } else {
-        is_all_clear(run)
-      }
-    }
-  })
-}
-
-// On one clock, the lamp is turned on by night and off by day.
-fn lit_by_night() -> Flat {
-  Flat {
-    automations: [night_light(between("17:00", "09:00"))],
-    rules: [flat.rule("Day saver", "motion on", "lamp off", by_day)],
-  }
-}
-
-test "the report says which time zone was assumed, if openHAB's rules need one" {
-  in_flat(() => {
-    expect is_all_clear(run_in(lit_by_night()))
-
-    Peers.openhab_root = `{}`
-    expect has_just_a_line(run_in(lit_by_night()), ["openHAB", "UTC", "assumed"])
-    expect is_all_clear(run_in_flat([night_light(at_night)], []))
-
-    Peers.time_zone = "Europe/Berlin"
-    expect has_just_a_line(run_in(lit_by_night()), ["openHAB", "Europe/Berlin", "assumed"])
-  })
-}
-
-test "with no time zone, a home is called fine just if it would be in every zone" {
-  mondays = night_light(`{"condition": "time", "weekday": "mon", "after": "20:00"}`)
-  (ours, theirs) = each(
-    (mondays, day_saver(by_day)),
-    (mondays, day_saver(flat.days("TUE"))),
-    (goodnight(300), flat.rule("Seven", "at 07:00", "lamp on")),
-    (mondays, flat.rule("Charge", "away on", "plug on")),
-    (mondays, flat.rule("Day saver", "lamp on", "lamp off", by_day, status: "DISABLED")),
-  )
-  in_flat(() => {
-    var is_fine_anywhere = true
-    for name in ["UTC", "Asia/Tokyo", "America/Chicago"] {
-      Peers.openhab_root = flat.fill(`{"timezone": "$0"}`, [name])
-      if not is_all_clear(run_in_flat([ours], [theirs])) { is_fine_anywhere = false }
-    }
-
-    Peers.openhab_root = `{}`
-    expect is_all_clear(run_in_flat([ours], [theirs])) == is_fine_anywhere
-  })
-}
-
-test "openHAB's zone may be an offset, and an unknown one counts as none" {
-  in_flat(() => {
-    Peers.openhab_root = `{"timezone": "GMT+01:00"}`
-    expect has_one_conflict(run_in(lit_by_night()), "Possible")
-
-    Peers.openhab_root = `{"timezone": "Nowhere/Land"}`
-    expect has_just_a_line(run_in(lit_by_night()), ["openHAB", "UTC", "assumed"])
   })
 }
 
@@ -988,8 +635,6 @@ fn excerpt(full: CommandResult, summary: Str, numbers: [Int]) -> CommandResult {
   CommandResult { exit_code: if numbers.is_empty() { 0 } else { 1 }, stdout }
 }
 
-const one_other = "\n1 other problem doesn't involve it."
-
 test "each of a lamp's names and ids gives its loop alone" {
   var home = Flat { automations: [save(), air()], rules: [keep_lit(), still()], events: one_lap }
   home.items[0].label = "Lamp OH"
@@ -1175,40 +820,6 @@ test "an order that's only for another trigger doesn't make a device flicker" {
     full = run_in_flat([save(), hall], [keep_lit()])
     expect ask_about("Plug").stdout.contains(flicker_line("Plug"))
     expect ask_about("Fan") == fine_beside_one_other("Fan", full)
-  })
-}
-
-fn run_air_and_still(limit: Str, events: [Str]) -> CommandResult {
-  airing = routine("Air", when("motion on"), [turn("fan on"), branch(limit, turn("plug on"))])
-  at_noon = flat.rule("Still", "motion on", "fan off then plug off", flat.hours("11:00", "14:00"))
-  run_in_flat([airing], [at_noon], events)
-}
-
-const fan_undone: [Str] = ["motion on 12:00:00", "fan on 12:00:01", "fan off 12:00:02"]
-const doubt_over_plug: [Str] = [`conflict over "Plug" if their times overlap`]
-
-test "a device that's in doubt gets a line, though the same rules conflict over another" {
-  limit = each(copy after_sunset, state_is("binary_sensor.night", "on"))
-  (events, status) = each<(List<Str>, Str)>((copy fan_undone, "Observed"), ([], "Possible"))
-  in_flat(() => {
-    full = run_air_and_still(limit, events)
-    expect has_one_conflict(full, status) and full.stdout.contains(`So "Fan" is told`)
-    expect not full.stdout.contains("The same rules")
-    expect caveats_with(full, doubt_over_plug).size == 1
-
-    plug = ask_about("Plug")
-    expect plug.exit_code == 0 and caveats_with(plug, doubt_over_plug).size == 1
-    expect plug.stdout.contains(
-      `Found no loops or conflicts for "Plug" in what could be checked.` + one_other
-    )
-  })
-}
-
-test "it's told with the other if the history shows it too" {
-  in_flat(() => {
-    full = run_air_and_still(after_sunset, fan_undone + ["plug on 12:00:01", "plug off 12:00:02"])
-    expect has_one_conflict(full, "Observed") and caveats_with(full, doubt_over_plug).is_empty()
-    expect full.stdout.contains(`The same rules do this with "Plug" too.`)
   })
 }
 

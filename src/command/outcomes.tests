@@ -31,6 +31,9 @@ pub fn sentence_for(run: CommandResult, rule: Str) -> Text {
   run.stdout.lines().first_where(line => line.contains("rule \"{rule}\" turns")) else ""
 }
 
+// What a device's report says after its summary, if one problem is left out.
+pub const one_other = "\n1 other problem doesn't involve it."
+
 // ## What couldn't be checked
 
 pub fn is_all_clear(run: CommandResult) -> Bool {

@@ -1,5 +1,5 @@
 // The rules, conditions and histories that many tests of the flat have in common.
-import ./flat { Automation, between, given }
+import ./flat { Automation, Flat, between, given }
 
 // ## Rules
 
@@ -23,6 +23,14 @@ pub fn night_light(conditions: Str) -> Automation {
 
 pub fn day_saver(conditions: Str) -> Text {
   flat.rule("Day saver", "lamp on", "lamp off", conditions)
+}
+
+// On one clock, the lamp is turned on by night and off by day.
+pub fn lit_by_night() -> Flat {
+  Flat {
+    automations: [night_light(between("17:00", "09:00"))],
+    rules: [flat.rule("Day saver", "motion on", "lamp off", by_day)],
+  }
 }
 
 // ## Conditions and steps
