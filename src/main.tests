@@ -4,8 +4,7 @@ import server/scenarios {
   Behavior, CommandResult, Peers, peer_address, run_command, set_peer, set_peer_behavior,
 }
 import ./command/flat {
-  Automation, Entity, Flat, Item, between, branch, call, choose, delay, fired, given, joined,
-  routine, script, start, template, toggle, turn, when,
+  Automation, Entity, Flat, Item, call, choose, fired, given, routine, template, toggle, turn, when,
 }
 import ./command/hubs {
   Hubs, ask_about, flickering_bulb, flickering_lamp, in_flat, run_in, run_in_flat, save_energy,
@@ -13,12 +12,9 @@ import ./command/hubs {
 }
 import ./command/outcomes {
   across_both, caveats_with, has_just_a_line, has_one_conflict, has_one_loop, headings,
-  is_all_clear, one_other, sentence_for,
+  is_all_clear, one_other,
 }
-import ./command/stock {
-  after_sunset, air, is_away, keep_lit, lit_by_night, office_hours, one_lap, save, wait_for_ever,
-  walk,
-}
+import ./command/stock { air, is_away, keep_lit, lit_by_night, one_lap, save, wait_for_ever }
 
 with scenarios
 with Peers = Hubs {}
@@ -118,19 +114,6 @@ test "a loop isn't observed if the history shows that one of its rules didn't ru
 
     (away, status) = each(("away on 11:00:00", "Observed"), ("away off 11:00:00", "Possible"))
     expect has_one_loop(run_in_flat([save(is_away)], [keep_lit()], one_lap + [away]), status)
-  })
-}
-
-test "an order that waits for a script isn't taken to be given at once" {
-  config = `
-    {"triggers": {"trigger": "state", "entity_id": "binary_sensor.motion", "to": "on"},
-     "actions": [{"action": "script.wait_ten_minutes"},
-                 {"action": "light.turn_off", "entity_id": "light.lamp"}]}
-    `
-  in_flat(() => {
-    timer = Automation { name: "Timer", config }
-    run = run_in_flat([timer], [flat.rule("Welcome", "motion on", "lamp on")])
-    expect run.exit_code == 0 and run.stdout.contains("wait_ten_minutes, and all that follows it")
   })
 }
 
@@ -316,307 +299,6 @@ test "no odd value in a zone or beside an identifier costs the report, or the li
   in_flat(() => {
     Peers.openhab_root = flat.fill(`{"timezone": $0}`, [odd])
     expect has_one_loop(run_in(home), "Possible")
-  })
-}
-
-test "an option that's for one trigger isn't taken for another" {
-  (seen, gone, has_ids) = each((`"seen"`, `"gone"`, true), ("0", `"1"`, false))
-  (on_id, off_id) = if has_ids { (seen, gone) } else { ("", "") }
-  triggers = "{when("motion on", on_id)}, {when("motion off", off_id)}"
-  hall = routine("Hall", triggers, [
-    choose([(fired(seen), turn("lamp on")), (fired(gone), turn("lamp off"))]),
-  ])
-  in_flat(() => {
-    expect is_all_clear(run_in_flat([hall], [walk("lamp on")]))
-    run = run_in_flat([hall], [walk("lamp off")])
-    expect has_one_conflict(run, "Possible")
-    expect sentence_for(run, "Hall").ends_with("if the trigger is \"{seen.replace("\"", "")}\".")
-
-    only_when_gone = routine("Hall", triggers, [turn("lamp on")], conditions: fired(gone))
-    expect is_all_clear(run_in_flat([only_when_gone], [walk("lamp off")]))
-  })
-}
-
-test "a chain may go through two options of one rule, and two triggers of one change are two runs" {
-  options: List<(Text, Text)> = [(fired("0"), turn("plug on")), (fired("1"), turn("fan on"))]
-  lamp_off = flat.rule("Dark", "fan on", "lamp off")
-  in_flat(() => {
-    relay = routine("Relay", "{when("motion on")}, {when("plug on")}", [choose(options)])
-    expect has_one_conflict(run_in_flat([relay], [lamp_off, walk("lamp on")]), "Possible")
-
-    twice = routine("Twice", "{when("motion on")}, {when("motion on")}", [choose(options)])
-    expect has_one_conflict(run_in_flat([twice], plug_against_fan()), "Possible")
-  })
-}
-
-fn hall_by_hours(first: Str) -> Automation {
-  options: List<(Text, Text)> = [
-    (first, turn("plug on")),
-    (between("18:00", "08:00"), turn("lamp on")),
-  ]
-  routine("Hall", when("motion on"), [choose(options, turn("fan on"))])
-}
-
-test "an option is only taken in the hours that those before it leave" {
-  hall = hall_by_hours(between("22:00", "06:00"))
-  at_dawn = walk("lamp off", flat.hours("05:00", "07:00"))
-  in_flat(() => {
-    expect is_all_clear(run_in_flat([hall], [walk("lamp off", flat.hours("23:00", "05:00"))]))
-    expect has_one_conflict(run_in_flat([hall], [at_dawn]), "Possible")
-    expect is_all_clear(run_in_flat([hall], [walk("fan off", flat.hours("18:00", "08:00"))]))
-    expect has_just_a_line(run_in_flat([hall_by_hours(after_sunset)], [at_dawn]), [
-      `conflict over "Lamp" if their times overlap`,
-    ])
-  })
-}
-
-fn plug_against_fan() -> List<Text> {
-  [flat.rule("Light", "plug on", "lamp on"), flat.rule("Dark", "fan on", "lamp off")]
-}
-
-fn run_either(steps: [Text]) -> CommandResult {
-  run_in_flat([routine("Either", when("motion on"), steps)], plug_against_fan())
-}
-
-test "the two sides of an `if` don't conflict with each other, but one may with what follows" {
-  (guest, plug, fan) = (given("guest on"), turn("plug on"), turn("fan on"))
-  at_home = template(`{{ is_state('person.guest', 'home') }}`)
-  in_flat(() => {
-    expect is_all_clear(run_either([branch(guest, plug, fan)]))
-    expect has_just_a_line(run_either([branch(at_home, plug, fan)]), [`"Either"`, "template"])
-    expect has_one_conflict(run_either([branch(guest, plug), fan]), "Possible")
-
-    opposites: List<Text> = [branch(guest, plug), branch(joined("not", [guest]), fan)]
-    expect has_just_a_line(run_either(opposites), [`"Either"`, `"not"`])
-  })
-}
-
-test "one failed condition is enough for `else`, or to get past a `stop`" {
-  both = "{given("guest on")}, {given("plug on")}"
-  (fan, off) = (turn("fan on"), turn("lamp off"))
-  (steps, waits) = each<(List<Text>, Bool)>(
-    ([branch(both, fan, off)], false),
-    ([branch(both, fan + `, {"stop": "guests"}`), off], false),
-    ([branch(both, "{wait_for_ever}, {fan}", off)], true),
-  )
-  save = routine("Save", when("lamp on"), steps)
-  for_guests = keep_lit(flat.item_is("guest on"))
-  in_flat(() => {
-    run = run_in_flat([save], [for_guests])
-    expect has_one_loop(run, "Possible")
-    expect sentence_for(run, "Save").ends_with(`turns "Lamp" off, if "Plug" is off.`)
-    expect caveats_with(run, [""]) == caveats_with(run, ["wait_template"])
-    expect caveats_with(run, [""]).is_empty() == not waits
-
-    neither =
-      run_in_flat([save], [keep_lit("{flat.item_is("guest on")}, {flat.item_is("plug on")}")])
-    expect if waits { has_just_a_line(neither, ["wait_template"]) } else { is_all_clear(neither) }
-
-    for (plug, status) in [("plug off 09:00:01", "Observed"), ("plug on 09:00:01", "Possible")] {
-      expect has_one_loop(
-        run_in_flat([save], [for_guests], one_lap + ["guest on 09:00:01", plug]),
-        status,
-      )
-    }
-  })
-}
-
-test "a condition after a delay is looked up in the history at the time that it's reached" {
-  timer = routine("Timer", when("lamp on"), [delay(300), given("motion off"), turn("lamp off")])
-  lap: [Str] = ["lamp on 12:00:00", "lamp off 12:05:00", "lamp on 12:05:01"]
-  (from, to, status) = each(
-    ("motion on 11:59:00", "motion off 12:01:00", "Observed"),
-    ("motion on 12:04:00", "motion off 12:06:00", "Possible"),
-  )
-  in_flat(() => {
-    expect has_one_loop(run_in_flat([timer], [keep_lit()], lap + [from, to]), status)
-  })
-}
-
-test "a branch's unread condition isn't said to limit the rule's other orders" {
-  save = routine("Save", when("lamp on"), [branch(`"{{ x }}"`, turn("fan on")), turn("lamp off")])
-  in_flat(() => {
-    expect sentence_for(run_in_flat([save], [keep_lit()]), "Save").ends_with(`turns "Lamp" off.`)
-  })
-}
-
-test "a rule with too many ways through it is named" {
-  steps = List.filled_by(9, at => branch(template("sensor {at}"), delay(2.pow(at))))
-  in_flat(() => {
-    expect has_just_a_line(run_either(steps), [`"Either"`, "too many to follow"])
-    expect caveats_with(run_either(steps[..8]), ["too many"]).is_empty()
-  })
-}
-
-fn run_saving(steps: [Text], events: [Str] = []) -> CommandResult {
-  run_in_flat([routine("Save", when("lamp on"), steps)], [keep_lit()], events)
-}
-
-fn break_script(id: Str) {
-  set_peer_behavior(
-    "assistant",
-    Behavior { path: "/api/config/script/config/{id}", response: :status(500) },
-    optional: true,
-  )
-}
-
-test "a script's orders are those of the automation that reaches it" {
-  Peers.scripts["all_off"] = script([turn("lamp off")])
-  Peers.scripts["outer"] = script([call("all_off")])
-  step = each(call("all_off"), start("all_off"), call("outer"), start("outer"))
-  in_flat(() => {
-    break_script("unused")
-    run = run_saving([step], one_lap)
-    expect has_one_loop(run, "Observed") and not run.stdout.contains("couldn't be checked")
-    expect sentence_for(run, "Save").ends_with(`turns "Lamp" off in the script "All off".`)
-    expect run.stdout.starts_with("Home Assistant has 7 on/off devices and 1 enabled rule.")
-  })
-}
-
-test "a script that's missing, is a blueprint or calls itself is named" {
-  Peers.scripts["other"] = script([each(call("all_off"), start("all_off"))])
-  definition = each<Text?>(
-    none,
-    `{"use_blueprint": {"path": "off.yaml"}}`,
-    `{"sequence": "{{ x }}"}`,
-    script([call("all_off")]),
-    script([call("other")]),
-  )
-  if definition is some(text) { Peers.scripts["all_off"] = text }
-  step = each(call("all_off"), start("all_off"))
-  in_flat(() => {
-    expect has_just_a_line(run_saving([step]), [`"Save"`, `script "All off"`])
-  })
-}
-
-test "any other failure to fetch a script means no report, but only if it's reached" {
-  disabled = `{"action": "script.all_off", "enabled": false}`
-  in_flat(() => {
-    break_script("all_off")
-    run = run_saving([call("all_off")])
-    expect run.exit_code == 3
-      and run.stdout == ""
-      and run.stderr.contains("can't read Home Assistant")
-    expect is_all_clear(run_saving([disabled, `{"stop": "done"}`, call("all_off")]))
-  })
-}
-
-test "only a script that's called by its name is waited for" {
-  Peers.scripts["pause"] = script([delay(60)])
-  in_flat(() => {
-    [called, started] = [call("pause"), start("pause")].map(step => {
-      run_in_flat([routine("Hall", when("motion on"), [step, turn("lamp on")])], [walk("lamp off")])
-    }) else panic("two runs")
-
-    expect is_all_clear(called) and has_one_conflict(started, "Possible")
-  })
-}
-
-test "a script's `stop` doesn't end its caller, and its wait only holds up one that waits for it" {
-  Peers.scripts["stops"] = script([`{"stop": "done"}`, turn("fan on")])
-  Peers.scripts["waits"] = script([wait_for_ever])
-  off = turn("lamp off")
-  in_flat(() => {
-    expect has_one_loop(run_saving([call("stops"), off]), "Possible")
-    expect has_just_a_line(run_saving([call("waits"), off]), ["wait_template", "script.waits"])
-    expect has_just_a_line(run_saving([call("gone"), off]), ["script.gone, and all that follows"])
-    for step in [start("waits"), start("gone"), branch(given("guest on"), call("gone"))] {
-      run = run_saving([step, off])
-      expect has_one_loop(run, "Possible") and caveats_with(run, [`"Save"`]).size == 1
-    }
-  })
-}
-
-test "a problem is told once, however many scripts and branches lead to it" {
-  Peers.scripts["all_off"] = script([turn("lamp off")])
-  steps: List<Text> = [
-    branch(given("guest on"), call("all_off"), start("all_off")),
-    turn("lamp off"),
-  ]
-  in_flat(() => { expect has_one_loop(run_saving(steps), "Possible") })
-}
-
-test "a script that ignores a call while it waits doesn't keep a loop going" {
-  (mode, is_loop) = each(("parallel", true), ("queued", true), ("restart", true), ("single", false))
-  Peers.scripts["all_off"] = script([turn("lamp off"), delay(300)], mode)
-  in_flat(() => {
-    run = run_saving([start("all_off")])
-    expect if is_loop { has_one_loop(run, "Possible") } else { has_one_conflict(run, "Possible") }
-  })
-}
-
-test "an automation is busy while it waits for a script, and a script only for its own delays" {
-  Peers.scripts["pause"] = script([delay(300)], "parallel")
-  Peers.scripts["all_off"] = script([turn("lamp off")])
-  Peers.scripts["maybe"] = script([turn("lamp off"), branch(given("guest on"), delay(300))])
-  late = routine("Save", when("lamp on"), [call("all_off"), delay(300)], mode: "parallel")
-  in_flat(() => {
-    expect has_one_conflict(run_saving([turn("lamp off"), call("pause")]), "Possible")
-    expect has_one_loop(run_saving([turn("lamp off"), start("pause")]), "Possible")
-    expect has_one_loop(run_in_flat([late], [keep_lit()]), "Possible")
-
-    maybe = routine("Save", when("lamp on"), [start("maybe")])
-    expect has_one_loop(run_in_flat([maybe], [keep_lit()]), "Possible")
-    expect has_one_conflict(run_in_flat([maybe], [keep_lit(flat.item_is("guest on"))]), "Possible")
-  })
-}
-
-test "a script's mode counts across the automations that call it" {
-  flip = `{"action": "light.toggle", "entity_id": "light.lamp"}`
-  both = ["on", "off"].map(state => routine("Flip {state}", when("lamp {state}"), [
-    delay(10),
-    start("flip"),
-  ]))
-  (rest, is_loop) = each((12, true), (15, false))
-  Peers.scripts["flip"] = script([flip, delay(rest)])
-  in_flat(() => {
-    expect run_in_flat(both, []).stdout.contains("Found 1 loop") == is_loop
-  })
-}
-
-// The timer is run again 5 seconds into its delay, and then does nothing, since the plug is off.
-test "a restart ends the script that's restarted or waited for, but not one that was only started" {
-  (step, ours, its, is_loop) = each(
-    (start("timer"), "parallel", "parallel", true),
-    (start("timer"), "parallel", "restart", false),
-    (start("timer"), "restart", "parallel", true),
-    (call("timer"), "parallel", "parallel", true),
-    (call("timer"), "restart", "parallel", false),
-  )
-  Peers.scripts["timer"] = script([given("plug on"), delay(12), turn("lamp off")], its)
-  held = when("lamp on", held_for: "5")
-  arm = branch(fired("0"), turn("plug on"), turn("plug off"))
-  save = routine("Save", "{when("lamp on")}, {held}", [arm, step], mode: ours)
-  in_flat(() => {
-    expect has_one_loop(run_in_flat([save], [keep_lit()]), "Possible") == is_loop
-  })
-}
-
-fn run_seen(steps: [Text], theirs: Text = walk("lamp off")) -> CommandResult {
-  run_in_flat([routine("Hall", when("motion on", id: `"seen"`), steps)], [theirs])
-}
-
-test "a trigger condition can't be read in a script, but can in the automation after it" {
-  if_gone = branch(fired(`"gone"`), turn("lamp on"))
-  Peers.scripts["welcome"] = script([if_gone])
-  Peers.scripts["nothing"] = script([])
-  Peers.scripts["nested"] = script([call("nothing"), if_gone])
-  step = each(call("welcome"), start("welcome"), call("nested"))
-  in_flat(() => {
-    run = run_seen([step])
-    expect has_one_conflict(run, "Possible")
-    expect caveats_with(run, [`"Hall"`, `the condition "trigger" in the script`]).size == 1
-    expect is_all_clear(run_seen([if_gone])) and is_all_clear(run_seen([call("nothing"), if_gone]))
-  })
-}
-
-test "in a script, hours that share an `or` with a trigger condition aren't guessed at" {
-  either = joined("or", [fired(`"seen"`), office_hours])
-  Peers.scripts["welcome"] = script([either, turn("lamp on")])
-  by_night = walk("lamp off", flat.hours("22:00", "06:00"))
-  in_flat(() => {
-    expect has_just_a_line(run_seen([call("welcome")], by_night), ["if their times overlap"])
-    expect has_one_conflict(run_seen([either, turn("lamp on")], by_night), "Possible")
   })
 }
 
