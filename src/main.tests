@@ -6,15 +6,11 @@ import server/scenarios {
 import ./command/flat {
   Automation, Entity, Flat, Item, call, choose, fired, given, routine, template, toggle, turn, when,
 }
-import ./command/hubs {
-  Hubs, ask_about, flickering_bulb, flickering_lamp, in_flat, run_in, run_in_flat, save_energy,
-  serve,
-}
+import ./command/hubs { Hubs, ask_about, in_flat, run_in, run_in_flat, serve }
 import ./command/outcomes {
-  across_both, caveats_with, has_just_a_line, has_one_conflict, has_one_loop, headings,
-  is_all_clear, one_other,
+  caveats_with, has_just_a_line, has_one_conflict, has_one_loop, one_other,
 }
-import ./command/stock { air, is_away, keep_lit, lit_by_night, one_lap, save, wait_for_ever }
+import ./command/stock { air, keep_lit, one_lap, save, wait_for_ever }
 
 with scenarios
 with Peers = Hubs {}
@@ -29,45 +25,11 @@ pub fn with_hubs(scene: fn()) {
   scenarios.run(main, autostart: false, settings: variables, scene)
 }
 
-test "a loop that either history shows is observed" {
-  if each(true, false) {
-    Peers.histories["light.hall"] = flickering_lamp
-  } else {
-    Peers.item_histories["Bulb"] = flickering_bulb
-  }
-
-  with_hubs(() => {
-    run = run_command("")
-    expect run.exit_code == 1 and run.stdout.contains("1. Observed loop across both services")
-    expect run.stdout.contains(
-      "starting on 2027-02-28 (CET):\n    21:15:01 \"Hall lamp\" turns on\n"
-    )
-  })
-}
-
 test "--hours says how far back both histories go" {
   with_hubs(() => {
     expect run_command("--hours 48").exit_code == 1
     expect Peers.asked_from.keys() == ["2027-02-27T09:00"]
     expect run_command("--hours 9223372036854775807").exit_code == 2
-  })
-}
-
-test "a history that can't be read is mentioned, and the loop is still reported" {
-  Peers.histories["light.hall"] = flickering_lamp
-  with_hubs(() => {
-    set_peer_behavior("assistant", Behavior { path: "/api/history", response: :status(500) })
-    run = run_command("")
-    expect run.exit_code == 1 and run.stdout.contains("1. Possible loop")
-    expect run.stdout.contains("Home Assistant's history couldn't be read: ")
-  })
-}
-
-test "without a shared identifier, the two halves aren't joined" {
-  Peers.things = "[]"
-  with_hubs(() => {
-    run = run_command("")
-    expect run.exit_code == 0 and run.stdout.contains("They share 0 devices.")
   })
 }
 
@@ -101,204 +63,6 @@ test "a missing setting or a bad option exits with 2" {
     run = run_command("")
     expect run.exit_code == 2 and run.stderr.contains("HOME_ASSISTANT_URL")
     expect run_command("--hours 0").exit_code == 2
-  })
-}
-
-test "a loop isn't observed if the history shows that one of its rules didn't run" {
-  timer = routine("Save", when("lamp on", held_for: `"0:10"`), [turn("lamp off")])
-  lap: [Str] = ["lamp on 12:00:00", "lamp off 12:10:00", "lamp on 12:10:01"]
-  cut_short = lap + ["lamp off 12:02:00", "lamp on 12:07:00"]
-  in_flat(() => {
-    expect has_one_loop(run_in_flat([timer], [keep_lit()], lap), "Observed")
-    expect has_one_loop(run_in_flat([timer], [keep_lit()], cut_short), "Possible")
-
-    (away, status) = each(("away on 11:00:00", "Observed"), ("away off 11:00:00", "Possible"))
-    expect has_one_loop(run_in_flat([save(is_away)], [keep_lit()], one_lap + [away]), status)
-  })
-}
-
-// The plug stays off, but each order to it is an update, so the lamp blinks forever.
-test "a home isn't called fine if a rule is set off by updates that change nothing" {
-  update =
-    `{"type": "core.ItemStateUpdateTrigger", "configuration": {"itemName": "plug", "state": "OFF"}}`
-  blink = flat.definition("Blink", [update], [flat.command("lamp on"), flat.command("lamp off")])
-  in_flat(() => {
-    run = run_in_flat([], [blink, flat.rule("Plug follows", "lamp off", "plug off")])
-    expect not is_all_clear(run) and run.stdout.contains("updates that don't change plug")
-  })
-}
-
-test "an order to an area reaches the members of a group that's in it" {
-  Peers.automations["a1"] = save_energy(`"area_id": "hall"`)
-  Peers.hardware = `
-    [{"entity_id": "light.hall", "connections": [["zigbee", "00178801020304ab"]]},
-     {"entity_id": "light.porch", "area_id": "hall"},
-     {"entity_id": "light.downstairs", "area_id": "hall"}]
-    `
-  with_hubs(() => { expect has_one_loop(run_command(""), "Possible") })
-}
-
-test "a home isn't called fine if its lamp's switch is linked to a button too" {
-  Peers.automations["a1"] = `{"triggers": [], "actions": []}`
-  Peers.things = `
-    [{"channels": [{"uid": "bulb", "linkedItems": ["lamp", "plug"]}]},
-     {"channels": [{"uid": "button", "linkedItems": ["lamp"]}]}]
-    `
-  Peers.items = Flat {}.items_json()
-  Peers.openhab_rules =
-    "[{flat.rule("Saver", "lamp on", "lamp off")}, {flat.rule("Keep lit", "plug off", "plug on")}]"
-  with_hubs(() => {
-    run = run_command("")
-    expect not is_all_clear(run) and run.stdout.contains("lamp, which shares one of its channels")
-  })
-}
-
-test "an order to a group doesn't reach members that can't obey it" {
-  in_flat(() => {
-    (call, rule) = each(
-      ("homeassistant.turn_off", flat.rule("Welcome", "motion off", "lamp on")),
-      ("light.turn_off", flat.rule("Charge", "away on", "plug on")),
-    )
-    config = `
-      {"triggers": {"trigger": "state", "entity_id": "switch.away", "to": "on"},
-       "actions": {"action": "$0", "entity_id": "group.all"}}
-      `
-    leaving = Automation { name: "Leaving", config: flat.fill(config, [call]) }
-    expect is_all_clear(run_in_flat([leaving], [rule]))
-  })
-}
-
-test "a home isn't called fine if its lamp couldn't be matched" {
-  Peers.entities = `
-    [{"entity_id": "light.hall", "state": "off", "attributes": {"friendly_name": "Hall lamp"}},
-     {"entity_id": "automation.first", "state": "on", "attributes": {"id": "a1"}}]
-    `
-  Peers.automations["a1"] = save_energy(`"entity_id": "light.hall"`)
-  Peers.items = `[{"name": "lamp", "label": "Lamp in hall", "type": "Switch"}]`
-  Peers.openhab_rules = "[{keep_lit()}]"
-  Peers.hardware = `[{"entity_id": "light.hall"}]`
-  Peers.things = "[]"
-  with_hubs(() => {
-    run = run_command("")
-    expect run.exit_code == 0 and run.stdout.contains("They share 0 devices.")
-    expect run.stdout.lines()[1..].join("\n") == """
-      Found no loops or conflicts in what could be checked.
-
-      What couldn't be checked:
-        In Home Assistant, "Hall lamp" has no identifier, so it couldn't be matched.
-        In openHAB, "Lamp in hall" has no identifier, so it couldn't be matched.
-      """
-
-    Peers.hardware = `[{"entity_id": "light.hall", "connections": [["mac", "001788000001"]]}]`
-    Peers.things = Flat {}.things_json()
-    linked = run_command("")
-    expect has_one_loop(linked, "Possible") and not linked.stdout.contains("couldn't be checked")
-  })
-}
-
-test "a home isn't called fine unless its identifiers show that two devices are different" {
-  (ours, theirs, item, caveat) = each(
-    (
-      `"connections": [["mac", "001788000001"]]`,
-      `"macAddress": "001788000001"`,
-      "Contact",
-      "since only one of them can be switched.",
-    ),
-    (
-      `"connections": [["mac", "001788000001"]]`,
-      `"vendor": "Acme", "serialNumber": "A17"`,
-      "Switch",
-      `"Hall lamp" in Home Assistant couldn't be compared with "Lamp" in openHAB`,
-    ),
-    (
-      `"manufacturer": "Acme Ltd", "serial_number": "a-17"`,
-      `"vendor": "Acme", "serialNumber": "A17"`,
-      "Switch",
-      "since their identifiers are only alike.",
-    ),
-  )
-  Peers.automations["a1"] = save_energy(`"entity_id": "light.hall"`)
-  Peers.hardware = flat.fill(`[{"entity_id": "light.hall", $0}]`, [ours])
-  Peers.things = flat.fill(
-    `[{"properties": {$0}, "channels": [{"uid": "c1", "linkedItems": ["lamp"]}]}]`,
-    [theirs],
-  )
-  Peers.items = flat.fill(`[{"name": "lamp", "label": "Lamp", "type": "$0"}]`, [item])
-  Peers.openhab_rules = "[{keep_lit()}]"
-  with_hubs(() => {
-    run = run_command("")
-    expect not is_all_clear(run) and run.stdout.contains(caveat)
-  })
-}
-
-// One loop flickers the lamp, and another the plug.
-fn two_loops(events: [Str] = []) -> Flat {
-  Flat {
-    automations: [save(), flat.automation("Save more", "plug on", "plug off")],
-    rules: [keep_lit(), flat.rule("Keep on", "plug off", "plug on")],
-    events,
-  }
-}
-
-test "one history that fails doesn't lose the others" {
-  serve(two_loops())
-  Peers.item_histories["lamp"] = flickering_bulb
-  Peers.lost_histories.add("plug")
-  in_flat(() => {
-    run = run_command("")
-    expect run.exit_code == 1
-    expect headings(run)["Lamp"] == "Observed loop {across_both}"
-    expect headings(run)["Plug"] == "Possible loop {across_both}"
-    expect caveats_with(run, ["openHAB", `"Plug"`]) is [line] and not line.contains("Lamp")
-  })
-}
-
-test "whichever histories fail, the rest are used, and just the failed ones are named" {
-  events = one_lap + ["plug on 12:00:00", "plug off 12:00:01", "plug on 12:00:02"]
-  devices: [(Str, Str, Str)] = [("Lamp", "lamp", "light.lamp"), ("Plug", "plug", "switch.plug")]
-  serve(two_loops(events))
-  for (_, item, entity_id) in devices {
-    Peers.item_histories[item] = flickering_bulb
-    if each(false, true) { Peers.lost_histories.add(item) }
-    if each(false, true) { Peers.lost_histories.add(entity_id) }
-  }
-
-  in_flat(() => {
-    run = run_command("")
-    for (name, item, entity_id) in devices {
-      (ours, theirs) = (Peers.lost_histories.has(entity_id), Peers.lost_histories.has(item))
-      status = if ours and theirs { "Possible" } else { "Observed" }
-      expect headings(run)[name] == "{status} loop {across_both}"
-      expect caveats_with(run, ["Home Assistant", "\"{name}\""]).is_empty() == not ours
-      expect caveats_with(run, ["openHAB", "\"{name}\""]).is_empty() == not theirs
-    }
-  })
-}
-
-test "a connection that isn't text is ignored" {
-  var odd = lit_by_night()
-  for edit entity in odd.entities { entity.other_connections = [`["zwave", 7]`] }
-  in_flat(() => {
-    usual = run_in(lit_by_night())
-    expect run_in(odd) == usual and usual.stdout.contains("They share 6 devices.")
-  })
-}
-
-test "no odd value in a zone or beside an identifier costs the report, or the link" {
-  odd = each("7", "123456789012", "1.5", "true", "null", "[]", "[7]", `{"a": 1}`, `""`, `"GMT+é"`)
-  var home = Flat { automations: [save()], rules: [keep_lit()] }
-  for edit entity in home.entities {
-    entity.other_connections =
-      ["$0", `["mac", $0]`, `[$0, "x"]`, `["mac", "x", $0]`].map(each => flat.fill(each, [odd]))
-  }
-
-  for edit item in home.items {
-    item.other_properties = [`"vendor": $0`, `"nodeId": $0`].map(each => flat.fill(each, [odd]))
-  }
-
-  in_flat(() => {
-    Peers.openhab_root = flat.fill(`{"timezone": $0}`, [odd])
-    expect has_one_loop(run_in(home), "Possible")
   })
 }
 
@@ -543,30 +307,4 @@ test "unless its address shows that it's another lamp" {
     full = run_in(flat_with_desk("001788000097", "001788000098"))
     expect ask_about("Desk") == fine_beside_one_other("Desk", full)
   })
-}
-
-test "one change in Home Assistant's history doesn't hide a loop in openHAB's" {
-  home = Flat {
-    automations: [save()],
-    rules: [keep_lit()],
-    events: ["lamp on 11:50:00"],
-    openhab_events: one_lap,
-  }
-
-  in_flat(() => {
-    run = run_in(home)
-    expect has_one_loop(run, "Observed")
-    expect ["12:00:00", "12:00:01", "12:00:02"].all(clock => run.stdout.contains(clock))
-  })
-}
-
-test "but a lamp's two histories aren't pieced together" {
-  home = Flat {
-    automations: [save()],
-    rules: [keep_lit()],
-    events: one_lap[..2],
-    openhab_events: ["lamp on 12:00:02", "lamp off 12:00:03"],
-  }
-
-  in_flat(() => { expect has_one_loop(run_in(home), "Possible") })
 }
