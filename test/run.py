@@ -138,19 +138,19 @@ server = http.server.ThreadingHTTPServer(("127.0.0.1", int(os.environ["PORT"])),
 threading.Thread(target=server.serve_forever, daemon=True).start()
 
 
-def check(title, home, exit_code, *expected, seconds=None, device=None):
+def check(title, home, exit_code, *expected, seconds=None, device=None, stdout=subprocess.PIPE):
     server.home = home
     url = f"http://127.0.0.1:{server.server_port}"
     settings = {"HOME_ASSISTANT_URL": url, "HOME_ASSISTANT_TOKEN": "placeholder",
                 "OPENHAB_URL": url, "OPENHAB_TOKEN": "placeholder"}
     started = time.monotonic()
     command = [os.environ["PROGRAM"]] + (["--device", device] if device else [])
-    run = subprocess.run(command, env={**os.environ, **settings}, capture_output=True, text=True)
-    print(f"== {title}, in {time.monotonic() - started:.1f} s\n{run.stdout[:1500]}{run.stderr[:1500]}")
+    run = subprocess.run(command, env={**os.environ, **settings}, stdout=stdout, stderr=subprocess.PIPE, text=True)
+    print(f"== {title}, in {time.monotonic() - started:.1f} s\n{(run.stdout or '')[:1500]}{run.stderr[:1500]}")
     assert seconds is None or time.monotonic() - started < seconds
     assert run.returncode == exit_code, run.returncode
     for text in expected:
-        assert text in (run.stderr if exit_code == 2 else run.stdout), text
+        assert text in (run.stderr if exit_code >= 2 else run.stdout), text
     return run.stdout
 
 
@@ -161,6 +161,9 @@ check("half a loop", home, 0, "Found no loops or conflicts.")
 home.rule("Keep lit", "lamp1", "off", "lamp1", "on")
 home.flips["light.lamp1"] = 3
 check("a small home", home, 1, "1. Observed loop across both services", 'disable the openHAB rule "Keep lit"')
+
+with open("/dev/full", "w") as full_disk:
+    check("a report to a full disk", home, 3, "can't print the report", stdout=full_disk)
 
 # Each lamp follows the one before it, and the first has flickered 400,000 times.
 home = Home(2000)

@@ -3,7 +3,7 @@ import server/scenarios { Peers, run_command }
 import ../main { with_hubs }
 import ./flat { Automation, between, delay, joined, routine, turn, when }
 import ./hubs { Hubs, flickering_lamp, in_flat, run_in, run_in_flat }
-import ./outcomes { has_just_a_line, has_one_conflict, is_all_clear }
+import ./outcomes { has_just_a_line, has_one_conflict, is_all_clear, sentence_for }
 import ./stock { at_night, by_day, day_saver, lit_by_night, night_light, office_hours }
 
 with scenarios
@@ -191,6 +191,21 @@ test "openHAB's zone may be an offset, and an unknown one counts as none" {
 
     Peers.openhab_root = `{"timezone": "Nowhere/Land"}`
     expect has_just_a_line(run_in(lit_by_night()), ["openHAB", "UTC", "assumed"])
+  })
+}
+
+test "openHAB's times of day are moved to Home Assistant's clock" {
+  evening = routine("Evening", `{"trigger": "time", "at": "20:00"}`, [turn("lamp on")])
+  bed = flat.rule("Bed", "at 22:00", "lamp off")
+  in_flat(() => {
+    expect is_all_clear(run_in_flat([evening], [bed]))
+
+    Peers.openhab_root = `{"timezone": "GMT+02:00"}`
+    run = run_command("")
+    expect has_one_conflict(run, "Possible")
+    for name in ["Evening", "Bed"] {
+      expect sentence_for(run, name).starts_with("  When the clock reaches 20:00, ")
+    }
   })
 }
 

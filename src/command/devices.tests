@@ -3,8 +3,8 @@ import server/scenarios { Peers, run_command }
 import ../main { with_hubs }
 import ./flat { Automation, Flat }
 import ./hubs { Hubs, in_flat, run_in, run_in_flat, save_energy }
-import ./outcomes { has_one_loop, is_all_clear }
-import ./stock { keep_lit, lit_by_night, save }
+import ./outcomes { has_one_conflict, has_one_loop, is_all_clear }
+import ./stock { air, keep_lit, lit_by_night, save }
 
 with scenarios
 with Peers = Hubs {}
@@ -109,7 +109,7 @@ test "no odd value in a zone or beside an identifier costs the report, or the li
   })
 }
 
-// ## Groups, areas and channels
+// ## Groups, areas, scenes and channels
 
 test "an order to an area reaches the members of a group that's in it" {
   Peers.automations["a1"] = save_energy(`"area_id": "hall"`)
@@ -133,6 +133,20 @@ test "an order to a group doesn't reach members that can't obey it" {
       `
     leaving = Automation { name: "Leaving", config: flat.fill(config, [call]) }
     expect is_all_clear(run_in_flat([leaving], [rule]))
+  })
+}
+
+test "an openHAB rule that another runs is a scene, and is neither counted nor suggested" {
+  rules: List<Text> = [
+    flat.definition("Still", [flat.trigger("motion on")], [flat.run_rule("Quiet")]),
+    flat.definition("Quiet", [], [flat.command("fan off")]),
+  ]
+  in_flat(() => {
+    run = run_in_flat([air()], rules)
+    expect has_one_conflict(run, "Possible")
+    expect run.stdout.contains("openHAB has 6 on/off devices and 1 enabled rule.")
+    expect run.stdout.contains(`the openHAB rule "Still" turns "Fan" off through "Quiet".`)
+    expect run.stdout.contains(`Suggestion: disable the openHAB rule "Still"`)
   })
 }
 

@@ -263,6 +263,10 @@ pub fn command(order: Str) -> Text {
   fill(shape, [item, value])
 }
 
+pub fn run_rule(name: Str) -> Text {
+  fill(`{"type": "core.RunRuleAction", "configuration": {"ruleUIDs": ["$0"]}}`, [name])
+}
+
 // Rules name an item by its key, so they can use one that a test has added.
 fn item_and_rest(words: Str) -> (Str, Text) {
   (key, some(rest)) = words.cut(' ') else panic("expected an item and a state")

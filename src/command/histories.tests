@@ -3,8 +3,8 @@ import server/scenarios { Behavior, Peers, run_command, set_peer_behavior }
 import ../main { with_hubs }
 import ./flat { Flat, routine, turn, when }
 import ./hubs { Hubs, flickering_bulb, flickering_lamp, in_flat, run_in, run_in_flat, serve }
-import ./outcomes { across_both, caveats_with, has_one_loop, headings }
-import ./stock { is_away, keep_lit, one_lap, save }
+import ./outcomes { across_both, caveats_with, has_one_conflict, has_one_loop, headings }
+import ./stock { air, is_away, keep_lit, one_lap, save }
 
 with scenarios
 with Peers = Hubs {}
@@ -64,6 +64,25 @@ test "but a lamp's two histories aren't pieced together" {
   }
 
   in_flat(() => { expect has_one_loop(run_in(home), "Possible") })
+}
+
+test "a conflict's cause may be in one service's history, and its changes in the other's" {
+  home = Flat {
+    automations: [air()],
+    rules: [flat.rule("Still", "motion on", "fan off")],
+    events: ["motion on 12:00:00", "fan on 11:50:00"],
+    openhab_events: ["fan on 12:00:01", "fan off 12:00:02"],
+  }
+
+  in_flat(() => {
+    run = run_in(home)
+    expect has_one_conflict(run, "Observed")
+    expect run.stdout.lines().filter(line => line.starts_with("    ")) == [
+      `    12:00:00 "Motion" turns on`,
+      `    12:00:01 "Fan" turns on`,
+      `    12:00:02 "Fan" turns off`,
+    ]
+  })
 }
 
 // ## Histories that can't be read

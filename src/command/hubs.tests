@@ -24,10 +24,13 @@ pub shared type Hubs {
   pub item_histories: Map<Text, Text> = Map(),
   pub lost_histories: Set<Text> = Set(),  // the entities and items for which the answer is 404
   pub asked_from: Set<Text> = Set(),
+  pub request_count: Int = 0,
 }
 
 pub Hubs is Peers {
   fn respond(edit self, request: PeerRequest) -> FakeResponse {
+    @request_count += 1
+
     // Each token goes only to its own service, and nothing is asked for that could change the home.
     expect request.header("authorization") == "Bearer {request.peer}-token"
     expect request.route[0] == "GET" or request.route == ["POST", "api", "template"]

@@ -5,7 +5,9 @@ import ./flat {
   Automation, Entity, Flat, Item, call, choose, fired, given, routine, template, toggle, turn, when,
 }
 import ./hubs { Hubs, ask_about, in_flat, run_in, run_in_flat, serve }
-import ./outcomes { caveats_with, has_just_a_line, has_one_conflict, has_one_loop, one_other }
+import ./outcomes {
+  caveats_with, has_just_a_line, has_one_conflict, has_one_loop, is_all_clear, one_other,
+}
 import ./stock { air, keep_lit, one_lap, save, wait_for_ever }
 
 with scenarios
@@ -261,5 +263,23 @@ test "unless its address shows that it's another lamp" {
   in_flat(() => {
     full = run_in(flat_with_desk("001788000097", "001788000098"))
     expect ask_about("Desk") == fine_beside_one_other("Desk", full)
+  })
+}
+
+test "a sensor could be the other half too, since only identifiers tell devices apart" {
+  opens = `{"type": "core.ItemStateChangeTrigger", "configuration": {"itemName": "door", "state": "OPEN"}}`
+  var home = Flat { rules: [flat.definition("Welcome", [opens], [flat.command("lamp on")])] }
+  home.entities.push(Entity { id: "light.desk", name: "Desk" })
+  home.items.push(Item { key: "door", label: "Door", item_type: "Contact" })
+  in_flat(() => {
+    expect is_all_clear(run_in(home))
+
+    desk = ask_about("Desk")
+    expect desk.exit_code == 0 and desk.stdout.lines()[1..].join("\n") == """
+      Found no loops or conflicts for "Desk" in what could be checked.
+
+      What couldn't be checked:
+        "Desk" isn't linked, and no identifier tells it apart from "Door", which openHAB's rules use.
+      """
   })
 }

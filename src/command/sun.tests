@@ -2,18 +2,20 @@
 import server/scenarios { CommandResult, Peers }
 import ./flat { Automation, branch, delay, given, joined, routine, state_is, turn, when }
 import ./hubs { Hubs, in_flat, run_in_flat }
-import ./outcomes { has_just_a_line, has_one_loop, in_home_assistant, unread_in }
+import ./outcomes {
+  caveats_with, has_just_a_line, has_one_conflict, has_one_loop, in_home_assistant, unread_in,
+}
 import ./stock { after_sunset, chase, one_lap }
 
 with scenarios
 with Peers = Hubs {}
 
-fn night_and_day(night: Str, day: Str) -> CommandResult {
+fn night_and_day(night: Str, day: Str, events: [Str] = []) -> CommandResult {
   automations: List<Automation> = [
     flat.automation("Night", "lamp off", "lamp on", night),
     flat.automation("Day", "lamp on", "lamp off", day),
   ]
-  run_in_flat(automations, [])
+  run_in_flat(automations, [], events)
 }
 
 test "a rule for when the sun is down doesn't loop with one for when it's up" {
@@ -31,6 +33,18 @@ test "nor do the two sides of one question about the sun" {
     for events in [one_lap[..0], one_lap] {
       expect has_just_a_line(run_in_flat([outside], [], events), [unread_in("Outside")])
     }
+  })
+}
+
+test "a night rule and a day rule are a conflict in doubt, until the history shows it" {
+  (below, above) = (state_is("sun.sun", "below_horizon"), state_is("sun.sun", "above_horizon"))
+  doubt: [Str] = [`conflict over "Lamp" if their times overlap`]
+  in_flat(() => {
+    expect has_just_a_line(night_and_day(below, above), doubt)
+
+    seen = night_and_day(below, above, one_lap)
+    expect has_one_conflict(seen, "Observed", in_home_assistant)
+    expect caveats_with(seen, doubt).is_empty()
   })
 }
 
