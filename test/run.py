@@ -1,151 +1,22 @@
 #!/usr/bin/env python3
-# Runs the built program, $PROGRAM, over a real socket, against one server on $PORT that stands in
-# for both services. It tries a small home, a very large one and a hopelessly tangled one.
-import datetime
-import http.server
-import json
+# Runs the built program, $PROGRAM, over a real socket, against the fake services of hubs.py on
+# $PORT. It's for what the simulated tests can't show: a full disk, and how the program copes with
+# thousands of devices, long histories, tangled rules and the most branches that it follows.
 import os
 import subprocess
-import threading
 import time
-import urllib.parse
 
-UTC = datetime.timezone.utc
-an_hour_ago = datetime.datetime.now(UTC).replace(microsecond=0) - datetime.timedelta(hours=1)
+import hubs
+from hubs import Home
 
-
-class Home:
-    """Lamps that both services have, and in each a group of all but the first `ungrouped`."""
-
-    def __init__(self, lamps, ungrouped=0):
-        self.lamps = range(lamps)
-        self.grouped = self.lamps[ungrouped:]
-        self.automations = []
-        self.scripts = {}
-        self.rules = []
-        self.flips = {}  # by entity
-        self.item_flips = {}
-        self.is_linked = True
-        self.lamp_name = "Lamp {}"
-
-    def automation(self, name, watched, state, target, order):
-        self.automations.append({
-            "alias": name,
-            "triggers": [{"trigger": "state", "entity_id": f"light.{watched}", "to": state}],
-            "actions": [{"action": f"light.turn_{order}", "target": {"entity_id": f"light.{target}"}}],
-        })
-
-    def routine(self, name, watched, state, steps):
-        self.automation(name, watched, state, watched, state)
-        self.automations[-1]["actions"] = steps
-
-    def timer(self, name, minute, seconds, target, order):
-        self.automations.append({
-            "alias": name,
-            "triggers": [{"trigger": "time", "at": f"{minute // 60:02}:{minute % 60:02}"}],
-            "actions": [{"delay": seconds},
-                        {"action": f"light.turn_{order}", "target": {"entity_id": f"light.{target}"}}],
-        })
-
-    def rule(self, name, watched, state, target, order):
-        self.rules.append({
-            "uid": f"rule{len(self.rules)}",
-            "name": name,
-            "triggers": [{"type": "core.ItemStateChangeTrigger",
-                          "configuration": {"itemName": watched, "state": state.upper()}}],
-            "actions": [{"type": "core.ItemCommandAction",
-                         "configuration": {"itemName": target, "command": order.upper()}}],
-        })
-
-    def states(self):
-        lamps = [entity(f"light.lamp{n}", friendly_name=self.lamp_name.format(n)) for n in self.lamps]
-        group = entity("light.all", friendly_name="All", entity_id=[f"light.lamp{n}" for n in self.grouped])
-        automations = [entity(f"automation.a{n}", friendly_name=each["alias"], id=str(n))
-                       for n, each in enumerate(self.automations)]
-        return lamps + [group] + automations
-
-    def history(self, entity_id):
-        count = self.flips.get(entity_id, 0)
-        gap = datetime.timedelta(seconds=min(1, 3000 / (count + 1)))
-        return [[{"state": "on" if n % 2 else "off", "last_changed": (an_hour_ago + gap * n).isoformat()}
-                 for n in range(count + 1)]]
-
-    def item_history(self, item):
-        count = self.item_flips.get(item, -1)
-        start, gap = an_hour_ago.timestamp() * 1000, min(1000, 3_000_000 // (count + 2))
-        return {"data": [{"time": int(start + gap * n), "state": "ON" if n % 2 else "OFF"} for n in range(count + 1)]}
-
-    def answer(self, path, query):
-        match path:
-            case ["api", "config"]:
-                return {"time_zone": "Europe/Berlin"}
-            case ["api", "states"]:
-                return self.states()
-            case ["api", "config", "automation", "config", n]:
-                return self.automations[int(n)]
-            case ["api", "config", "script", "config", name]:
-                return {"sequence": self.scripts[name]}
-            case ["api", "history", "period", _]:
-                return self.history(query["filter_entity_id"][0])
-            case ["rest"]:
-                return {"timezone": "Europe/Berlin"}
-            case ["rest", "things"]:
-                return [{"properties": {"macAddress": address(n)} if self.is_linked else {},
-                         "channels": [{"uid": f"bulb:{n}", "linkedItems": [f"lamp{n}"]}]}
-                        for n in self.lamps]
-            case ["rest", "items"]:
-                return [{"name": "all", "type": "Group"}] + [
-                    {"name": f"lamp{n}", "label": f"Bulb {n}", "type": "Switch",
-                     "groupNames": ["all"] if n in self.grouped else []}
-                    for n in self.lamps]
-            case ["rest", "rules"]:
-                return self.rules
-            case ["rest", "persistence", "items", item]:
-                return self.item_history(item)
-
-
-def entity(key, **attributes):
-    return {"entity_id": key, "state": "on", "attributes": attributes}
-
-
-def address(lamp):
-    return f"001788{lamp:06x}"
-
-
-class Services(http.server.BaseHTTPRequestHandler):
-    def do_GET(self):
-        url = urllib.parse.urlsplit(self.path)
-        self.reply(self.server.home.answer(url.path.strip("/").split("/"), urllib.parse.parse_qs(url.query)))
-
-    def do_POST(self):
-        request = json.loads(self.rfile.read(int(self.headers["Content-Length"])))
-        self.reply([{"entity_id": key, "connections": [["mac", address(int(key.removeprefix("light.lamp")))]]}
-                    if key != "light.all" else {"entity_id": key}
-                    for key in request["variables"]["entities"]])
-
-    def reply(self, value):
-        body = json.dumps(value).encode()
-        self.send_response(200)
-        self.send_header("Content-Length", str(len(body)))
-        self.end_headers()
-        self.wfile.write(body)
-
-    def log_message(self, *_):
-        pass
-
-
-server = http.server.ThreadingHTTPServer(("127.0.0.1", int(os.environ["PORT"])), Services)
-threading.Thread(target=server.serve_forever, daemon=True).start()
+server = hubs.start(int(os.environ["PORT"]))
 
 
 def check(title, home, exit_code, *expected, seconds=None, device=None, stdout=subprocess.PIPE):
     server.home = home
-    url = f"http://127.0.0.1:{server.server_port}"
-    settings = {"HOME_ASSISTANT_URL": url, "HOME_ASSISTANT_TOKEN": "placeholder",
-                "OPENHAB_URL": url, "OPENHAB_TOKEN": "placeholder"}
     started = time.monotonic()
     command = [os.environ["PROGRAM"]] + (["--device", device] if device else [])
-    run = subprocess.run(command, env={**os.environ, **settings}, stdout=stdout, stderr=subprocess.PIPE, text=True)
+    run = subprocess.run(command, env=hubs.environment(server), stdout=stdout, stderr=subprocess.PIPE, text=True)
     print(f"== {title}, in {time.monotonic() - started:.1f} s\n{(run.stdout or '')[:1500]}{run.stderr[:1500]}")
     assert seconds is None or time.monotonic() - started < seconds
     assert run.returncode == exit_code, run.returncode
@@ -154,16 +25,20 @@ def check(title, home, exit_code, *expected, seconds=None, device=None, stdout=s
     return run.stdout
 
 
+# ## A small home
+
 home = Home(3)
 home.automation("Save energy", "lamp1", "on", "all", "off")
 check("half a loop", home, 0, "Found no loops or conflicts.")
 
-home.rule("Keep lit", "lamp1", "off", "lamp1", "on")
+home.keep_lit("lamp1")
 home.flips["light.lamp1"] = 3
 check("a small home", home, 1, "1. Observed loop across both services", 'disable the openHAB rule "Keep lit"')
 
 with open("/dev/full", "w") as full_disk:
     check("a report to a full disk", home, 3, "can't print the report", stdout=full_disk)
+
+# ## Large homes, groups and tangles
 
 # Each lamp follows the one before it, and the first has flickered 400,000 times.
 home = Home(2000)
@@ -171,7 +46,7 @@ for n in range(1, 1000):
     home.automation(f"Follow {n}", f"lamp{n}", "on", f"lamp{n + 1}", "on")
     home.rule(f"Follow {n}", f"lamp{n}", "off", f"lamp{n + 1}", "off")
 home.automation("Save energy", "lamp0", "on", "lamp0", "off")
-home.rule("Keep lit", "lamp0", "off", "lamp0", "on")
+home.keep_lit("lamp0")
 home.flips["light.lamp0"] = 400_000
 check("a large home", home, 1, "They share 2,000 devices.", "Found 1 loop and 0 conflicts.", "1. Observed loop")
 check("its flickering lamp", home, 1, 'Found 1 loop and 0 conflicts for "Lamp 0".', "1. Observed loop", device="Bulb 0")
@@ -191,7 +66,7 @@ check("a helper for a whole group", home, 1, "Found 1 loop and 0 conflicts.", "1
 
 home = Home(40)
 home.automation("Save energy", "all", "on", "all", "off")
-home.rule("Keep lit", "all", "off", "all", "on")
+home.keep_lit("all")
 check("a loop through a group", home, 1, "1. Possible loop across both services")
 
 for n in range(5):
@@ -205,7 +80,7 @@ for lights in [80, 150]:
     home.automation("All on", "all", "on", "all", "on")
     home.automation("All off", "all", "off", "all", "off")
     home.automation("Save", "lamp0", "on", "lamp0", "off")
-    home.rule("Keep lit", "lamp0", "off", "lamp0", "on")
+    home.keep_lit("lamp0")
     report = check(f"a plain loop beside {lights} lights that are kept in step", home, 1,
                    "Found 1 loop and 0 conflicts.", "1. Possible loop across both services",
                    'rule "Save" turns', 'rule "Keep lit" turns')
@@ -231,6 +106,8 @@ report = check("a whole day of timers", home, 1, "Found 0 loops and 1 conflict."
 assert "couldn't be checked" not in report
 
 
+# ## Branches and scripts
+
 def turn(lamp, order):
     return {"action": f"light.turn_{order}", "entity_id": f"light.lamp{lamp}"}
 
@@ -248,7 +125,7 @@ def saving(steps):
     """A home in which the steps run when the first lamp turns on, and openHAB keeps that lit."""
     home = Home(100)
     home.routine("Save", "lamp0", "on", steps)
-    home.rule("Keep lit", "lamp0", "off", "lamp0", "on")
+    home.keep_lit("lamp0")
     return home
 
 
@@ -286,6 +163,8 @@ for n in range(2, 1002):
     home.routine(f"Follow {n}", f"lamp{n}", "on", [{"action": "script.turn_on", "entity_id": f"script.s{n}"}])
 check("a large home of scripts", home, 0, "Found no loops or conflicts.\n")
 
+# ## One device among thousands
+
 home = Home(2000)
 home.lamp_name = "Lamp"
 check("a name that 2,000 lamps have", home, 2, *(f'"light.lamp{n}"' for n in home.lamps), device="Lamp")
@@ -305,6 +184,8 @@ home = Home(2000)
 home.is_linked = False
 home.rule("Save", "all", "on", "lamp0", "off")
 check("a lamp that could be any of 2,000", home, 0, '"Bulb 4" and 1995 others', device="Lamp 7")
+
+# ## Toggles, openHAB's history and the sun, at full size
 
 home = Home(41, ungrouped=1)
 home.routine("Button", "lamp0", "on", [{"action": "light.toggle", "entity_id": "light.all"}])
