@@ -1,7 +1,7 @@
 // Everything that was read from the two services, apart from their histories.
 import zone { Zone }
-import ./devices { Device }
-import ./rules { DeviceId, Rule }
+import ./devices { Device, Service }
+import ./rules { DeviceId, Rule, RuleId }
 import ./ways
 
 // The rules' times are on the clock of `zone`. If openHAB gave no zone, it's taken to be in that
@@ -11,6 +11,10 @@ pub data Home {
   rules: List<Rule>,
   zone: Zone,
   is_openhab_zone_assumed: Bool = false,
+}
+
+pub fn Home.services_of(self, rule_ids: [RuleId]) -> List<Service> {
+  Service.all.filter(service => rule_ids.any(id => @rules[id].service == service))
 }
 
 // The devices that some rule watches, tests or switches.

@@ -4,12 +4,13 @@ import unicode
 import ./advice { Adviser }
 import ./brightness
 import ./devices { Listing, Service }
-import ./history { History, Sighting }
+import ./history { History }
+import ./explanations
 import ./home { Home, is_in_a_gap, is_used, mentions }
-import ./problems { Finding, Problem, Search }
+import ./problems { Problem, Search }
 import ./rules { DeviceId, Rule, RuleId }
 import ./scope { Scope }
-import ./verdict { Entry, Verdict, rests_on }
+import ./verdict { Verdict, rests_on }
 import ./week { WeekSecond }
 import ./wording { listed, quoted }
 
@@ -63,20 +64,18 @@ pub fn Report.text(self, verdict: Verdict) -> Text {
   adviser = Adviser(verdict.reported.map(entry => entry.problem))
 
   // What was seen to happen matters most, and then what neither service could have shown.
-  ranked = told.sorted_by(entry => (entry.sighting is none, @services_in(entry.problem).size < 2))
-  for at, entry in ranked { text += "\n{@explanation(at + 1, entry, adviser)}\n" }
+  ranked = told.sorted_by(
+    entry => (entry.sighting is none, @home.services_of(entry.problem.rule_ids).size < 2)
+  )
+  for at, entry in ranked {
+    text += "\n{explanations.paragraph(self, at + 1, entry, adviser)}\n"
+  }
 
   if not caveats.is_empty() {
-    text += "\n{paragraph("What couldn't be checked:", caveats)}\n"
+    text += "\n{wording.paragraph("What couldn't be checked:", caveats)}\n"
   }
 
   text
-}
-
-fn paragraph(heading: Str, lines: [Text]) -> Text {
-  claim every line in lines { result.contains(line) }
-
-  "{heading}\n  {lines.join("\n  ")}"
 }
 
 fn Report.inventory(self) -> Text {
@@ -112,125 +111,6 @@ fn summary(reported: [Problem], for_whom: Str, is_complete: Bool) -> Text {
   } else {
     "Found no loops or conflicts{for_whom} in what could be checked."
   }
-}
-
-fn Report.services_in(self, problem: Problem) -> List<Service> {
-  Service.all.filter(service => problem.rule_ids.any(id => @home.rules[id].service == service))
-}
-
-fn Report.explanation(self, number: Int, entry: Entry, adviser: Adviser) -> Text {
-  proved require rests_on(entry, @history)
-  claim result.starts_with("{number}. Observed") == (entry.sighting is not none)
-  claim if result.starts_with("{number}. Observed") {
-    entry.sighting is some(seen)
-      and seen.finding == entry.finding()
-      and history.shows(@history, seen)
-  }
-
-  claim any step in entry.finding().steps() {
-    advice.is_link(step, entry.finding()) and result.contains(disabling(step.rule))
-  }
-
-  claim every step in entry.finding().steps() { result.contains(wording.step(@home, step)) }
-
-  (problem, sighting, finding) = (entry.problem, entry.sighting, entry.finding())
-  status = if sighting is none { "Possible" } else { "Observed" }
-  kind = if problem.is_loop() { "loop" } else { "conflict" }
-  place = if @services_in(problem) is [only] {
-    "within {only.title}"
-  } else {
-    "across both services"
-  }
-
-  var lines = finding.steps().map(step => wording.step(@home, step))
-  lines.push(@consequence(finding))
-  lines += finding.devices().filter_map(id => @link_sentence(id))
-
-  others =
-    problem.devices().difference(Set.of(finding.devices())).map(id => wording.device(@home, id))
-  if not others.is_empty() {
-    lines.push("The same rules do this with {wording.some_of(others)} too.")
-  }
-
-  if @scope is :one_device(focus) and not @scope.is_part_of(problem) {
-    name = wording.device(@home, focus.device)
-    lines.push("{name} isn't part of this loop, but may flicker with it.")
-  }
-
-  lines.push(if sighting is some(seen) { @evidence(seen) } else { @lack_of_evidence(finding) })
-  lines.push(suggestion(problem, finding, adviser))
-  prove every step in finding.steps() { lines.has(wording.step(@home, step)) }
-  prove any step in finding.steps() {
-    advice.is_link(step, finding) and lines[lines.size - 1].starts_with(disabling(step.rule))
-  }
-
-  text = paragraph("{number}. {status} {kind} {place}", lines)
-  prove text.contains(lines[lines.size - 1])
-  text
-}
-
-fn Report.consequence(self, finding: Finding) -> Text {
-  if finding is :chase(_) {
-    return `So after a quick flick, the "on" and the "off" chase each other round.`
-  }
-
-  :conflict(conflict) = finding else return "That starts the same chain again."
-  device = wording.device(@home, conflict.device())
-  if conflict.is_race() {
-    "So {device} is told to turn on and off at the same moment."
-  } else {
-    "So the first rule's order to {device} is undone at once."
-  }
-}
-
-fn Report.link_sentence(self, id: DeviceId) -> Text? {
-  :linked(ours, theirs) = @home.devices[id] else return none
-  shared = ours.identifiers.first_where(identifier => theirs.identifiers.has(identifier))
-    else panic("devices are only linked by an identifier")
-  reason = match shared {
-    :address(digits) => "the address {digits}"
-    :serial(_, number) => "the serial number {quoted(number)}"
-  }
-
-  "{quoted(ours.name)} is {quoted(theirs.name)} in openHAB, since both have {reason}."
-}
-
-fn Report.evidence(self, seen: Sighting) -> Text {
-  causes = seen.finding.events()
-  events = List
-    .filled_by(causes.size, at => (seen.times[at], causes[at]))
-    .sorted_by(((moment, _)) => moment)
-    .map(
-      ((moment, cause)) => "{@home.zone.format("%H:%M:%S", moment)} {wording.cause(@home, cause)}"
-    )
-  day = @home.zone.format("%Y-%m-%d (%Z)", seen.times.min() else panic("a sighting has a cause"))
-  "The history shows every step, starting on {day}:\n    {events.join("\n    ")}"
-}
-
-fn Report.lack_of_evidence(self, finding: Finding) -> Text {
-  unrecorded = finding.devices().filter(id => not @history.covers(id))
-  if unrecorded.is_empty() {
-    return "The history of the last {wording.duration(@history_length)} doesn't show every step in order."
-  }
-
-  names = listed(unrecorded.map(id => wording.device(@home, id)))
-  "No history could be found for {names}, so there's no telling whether this has happened."
-}
-
-fn suggestion(problem: Problem, told: Finding, adviser: Adviser) -> Text {
-  claim any step in told.steps() {
-    advice.is_link(step, told) and result.starts_with(disabling(step.rule))
-  }
-
-  step = adviser.weakest_link(problem, told)
-  sentence = disabling(step.rule)
-  others = adviser.problem_count(step.rule_id) - 1
-  if others == 0 { return sentence }
-  "{sentence} It's also part of {others.with_noun("other problem", "other problems")}."
-}
-
-fn disabling(rule: Rule) -> Text {
-  "Suggestion: disable {wording.rule(rule)} ({quoted(rule.key)})."
 }
 
 fn Report.doubt(self, problem: Problem) -> Text {

@@ -1,6 +1,7 @@
 import random
 import zone { Zone }
 import ./devices { Device, Identifier, Listing }
+import ./problems { Finding }
 import ./rules { Cause, DeviceState, Gap, State }
 import ./shorthand
 import ./timeline { Sample }
@@ -395,7 +396,8 @@ test "once the rule that a report suggests is disabled, that chain is gone" (see
     verdict = report.verdict()
     adviser = Adviser(verdict.reported.map(entry => entry.problem))
     for entry in verdict.reported {
-      (_, some(suggested)) = report.explanation(1, entry, adviser).cut_text("Suggestion: ")
+      (_, some(suggested)) = explanations.paragraph(report, 1, entry, adviser)
+          .cut_text("Suggestion: ")
         else panic("every problem has a suggestion")
       left = report.home.rules.filter(rule => not suggested.contains("(\"{rule.key}\")"))
       expect left.size == report.home.rules.size - 1

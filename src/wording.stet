@@ -24,6 +24,12 @@ pub fn gap(unread: Gap) -> Text {
   if unread.script is some(name) { "{part} in the script {quoted(name)}" } else { part }
 }
 
+pub fn paragraph(heading: Str, lines: [Text]) -> Text {
+  claim every line in lines { result.contains(line) }
+
+  "{heading}\n  {lines.join("\n  ")}"
+}
+
 // As in "a, b and c".
 pub fn listed(items: [Text]) -> Text {
   if items.size < 2 { return items.join("") }
