@@ -2,7 +2,7 @@ import random
 import zone { Zone }
 import ./devices { Device, Identifier, Listing }
 import ./problems { Finding }
-import ./rules { Cause, DeviceState, Gap, State }
+import ./rules { Cause, DeviceState, Gap, Rule, State }
 import ./shorthand
 import ./timeline { Sample }
 
