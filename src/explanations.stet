@@ -35,11 +35,9 @@ pub fn paragraph(report: Report, number: Int, entry: Entry, adviser: Adviser) ->
   lines.push(consequence(report, finding))
   lines += finding.devices().filter_map(id => link_sentence(report, id))
 
-  others = problem.devices()
-    .difference(Set.of(finding.devices()))
-    .map(id => wording.device(report.home, id))
+  others = problem.devices().difference(Set.of(finding.devices()))
   if not others.is_empty() {
-    lines.push("The same rules do this with {wording.some_of(others)} too.")
+    lines.push("The same rules do this with {wording.some_devices(report.home, others)} too.")
   }
 
   if report.scope is :one_device(focus) and not report.scope.is_part_of(problem) {

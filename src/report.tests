@@ -5,6 +5,7 @@ import ./problems { Finding }
 import ./rules { Cause, DeviceState, Gap, Rule, State }
 import ./shorthand
 import ./timeline { Sample }
+import ./wording { quoted }
 
 fn listing(name: Str, identifiers: List<Identifier> = []) -> Listing {
   Listing { key: name, name, kind: :switchable, identifiers }

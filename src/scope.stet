@@ -1,8 +1,10 @@
 // Decides what belongs in a report on the whole home, or on one device.
+import ./blind_spots { may_be_nearby }
+import ./devices { Service }
 import ./followers { Followers, is_closed }
-import ./home
+import ./home { Home }
 import ./problems { Problem, Search }
-import ./rules { DeviceId, Part, Rule }
+import ./rules { DeviceId, Part, Rule, RuleId }
 import ./verdict { Entry }
 
 pub type Scope = whole_home | one_device(Focus)
@@ -109,35 +111,64 @@ spec fn has_all_of(changing: Set<DeviceId>, problem: Problem) -> Bool {
   }
 }
 
-// ## What couldn't be checked
+// ## Which lines under "What couldn't be checked" are kept
+
+// The whole home keeps every line. One device keeps those about it and the rules that use it, and
+// those that could be hiding one of its problems. A chase's line goes by `has_problem`.
+
+// A line that names these rules.
+pub fn Scope.keeps_rules(self, rule_ids: [RuleId], within: Home) -> Bool {
+  self is :whole_home or rule_ids.any(id => @has_rule(within.rules[id]))
+}
+
+// An unread condition is taken to go either way, but any other unread part could hide a problem.
+pub fn Scope.keeps_gaps_of(self, rule: Rule) -> Bool {
+  hiding = rule.gaps.filter(gap => gap.part is not :condition)
+  if hiding.is_empty() { return @has_rule(rule) }
+  hiding.any(gap => gap.devices is none) or @depends_on(rule)
+}
+
+// The line about the time zone that was assumed for this rule.
+pub fn Scope.keeps_zone_of(self, rule: Rule) -> Bool { @depends_on(rule) }
+
+pub fn Scope.keeps_history_of(self, id: DeviceId) -> Bool {
+  :one_device(focus) = self else return true
+  id == focus.device or focus.witnesses.has(id)
+}
+
+// A device with no identifier is nearby itself, or the other service has a nearby one that it could
+// be.
+pub fn Scope.keeps_unidentified(self, id: DeviceId, service: Service, within: Home) -> Bool {
+  claim if may_be_nearby(within, self, id, service) { result }
+
+  :one_device(focus) = self else return true
+  @is_near(id) or (focus.nearby.keys() + [focus.device]).any(near => {
+    within.devices[near] is :single(owner, _) and owner != service
+  })
+}
+
+// A line about two devices that might be one.
+pub fn Scope.keeps_pair(self, one: DeviceId, other: DeviceId) -> Bool {
+  @is_near(one) or @is_near(other)
+}
 
 // Whether the rule uses the device, even in a part that couldn't be read.
-pub fn Scope.has_rule(self, rule: Rule) -> Bool {
+fn Scope.has_rule(self, rule: Rule) -> Bool {
   :one_device(focus) = self else return true
   home.devices_in(rule).has(focus.device)
     or rule.gaps.any(gap => gap.devices is some(named) and named.has(focus.device))
 }
 
 // Whether the rule uses the device, or could be in a problem with it all the same.
-pub fn Scope.depends_on(self, rule: Rule) -> Bool {
+fn Scope.depends_on(self, rule: Rule) -> Bool {
   @has_rule(rule) or may_switch(rule).any(id => @is_near(id))
 }
 
-// An unread condition is taken to go either way, but any other unread part could hide a problem.
-pub fn Scope.has_gaps_of(self, rule: Rule) -> Bool {
-  hiding = rule.gaps.filter(gap => gap.part is not :condition)
-  if hiding.is_empty() { return @has_rule(rule) }
-  hiding.any(gap => gap.devices is none) or @depends_on(rule)
-}
+// ## Nearby devices
 
-pub fn Scope.is_near(self, id: DeviceId) -> Bool {
+fn Scope.is_near(self, id: DeviceId) -> Bool {
   :one_device(focus) = self else return true
   id == focus.device or focus.nearby.has(id)
-}
-
-pub fn Scope.needs_history_of(self, id: DeviceId) -> Bool {
-  :one_device(focus) = self else return true
-  id == focus.device or focus.witnesses.has(id)
 }
 
 // A device's change may lead to one side of a conflict, and anything else to the other. So these

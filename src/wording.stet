@@ -10,6 +10,10 @@ pub fn quoted(name: Str) -> Text { "\"{printf.replace_control_chars(name)}\"" }
 
 pub fn device(home: Home, id: DeviceId) -> Text { quoted(home.devices[id].name()) }
 
+pub fn some_devices(home: Home, ids: Set<DeviceId>) -> Text {
+  some_of(ids.map(id => device(home, id)))
+}
+
 pub fn rule(named: Rule) -> Text { "the {named.service.title} rule {quoted(named.name)}" }
 
 pub fn gap(unread: Gap) -> Text {
