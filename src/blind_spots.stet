@@ -106,7 +106,7 @@ pub spec fn may_be_nearby(home: Home, within: Scope, id: Int, service: Service) 
 }
 
 // The listing of a device that rules use, if only that service has it.
-pub spec fn unlinked_listing(home: Home, id: Int, service: Service) -> Listing? {
+spec fn unlinked_listing(home: Home, id: Int, service: Service) -> Listing? {
   if home.devices.get(id) is some(:single(owner, listing))
       and owner == service
       and is_used(home, id) {

@@ -5,6 +5,10 @@ pub table Service | title: Str {
   openhab         | "openHAB"
 }
 
+pub fn Service.other(self) -> Service {
+  if self is :home_assistant { :openhab } else { :home_assistant }
+}
+
 // Something that the maker gave to one piece of hardware, in a spelling that can be compared.
 pub type Identifier = address(Text) | serial(maker: Text, number: Text)
 
@@ -142,19 +146,20 @@ pub fn Device.listing(self, service: Service) -> read Listing? {
   }
 }
 
-// Where the services call a device different things, Home Assistant's name is used.
-pub fn Device.name(self) -> Str {
+pub fn Device.is_only_in(self, service: Service) -> Bool {
+  self is :single(owner, _) and owner == service
+}
+
+// Home Assistant's listing, or else openHAB's. The report goes by its name and id.
+pub fn Device.main_listing(self) -> read Listing {
   match self {
-    :single(_, listing) | :linked(listing, _) => listing.name
+    :single(_, listing) | :linked(listing, _) => listing
   }
 }
 
-// Its id in Home Assistant, or else in openHAB.
-pub fn Device.key(self) -> Str {
-  match self {
-    :single(_, listing) | :linked(listing, _) => listing.key
-  }
-}
+pub fn Device.name(self) -> Str { @main_listing().name }
+
+pub fn Device.key(self) -> Str { @main_listing().key }
 
 // Returns the positions of the devices that have this id, or if none does, this name.
 pub fn called(all: [Device], word: Str) -> List<Size> {

@@ -142,9 +142,10 @@ pub fn Scope.keeps_unidentified(self, id: DeviceId, service: Service, within: Ho
   claim if may_be_nearby(within, self, id, service) { result }
 
   :one_device(focus) = self else return true
-  @is_near(id) or (focus.nearby.keys() + [focus.device]).any(near => {
-    within.devices[near] is :single(owner, _) and owner != service
-  })
+  @is_near(id)
+    or (focus.nearby.keys() + [focus.device]).any(
+      near => within.devices[near].is_only_in(service.other())
+    )
 }
 
 // A line about two devices that might be one.
