@@ -1,7 +1,7 @@
 // Writes the lines under "What couldn't be checked". The report's scope says which it keeps.
 import printf
 import ./blind_spots {
-  carries_no_clash, guesses_no_zone, has_no_blind_spot, hides_nothing, is_recorded,
+  are_left_out, carries_no_clash, guesses_no_zone, has_no_blind_spot, hides_nothing, is_recorded,
   misses_no_history, records_every_chase,
 }
 import ./brightness
@@ -14,38 +14,48 @@ import ./unlinked
 import ./wording { listed, some_devices }
 
 pub fn doubt(home: Home, problem: Problem) -> Text {
+  who = subject(home, problem.rule_ids)
   contested = Set.of(problem.findings.filter_map(finding => finding.contested()))
-  "{subject(home, problem.rule_ids)} conflict over {some_devices(home, contested)} if their times overlap."
+  "{who} conflict over {some_devices(home, contested)} if their times overlap."
 }
 
 // Everything else that could be hiding a problem.
 pub fn lines(report: Report) -> List<Text> {
   claim if result.is_empty() { has_no_blind_spot(report) }
 
-  tangles =
-    report.search.tangles.filter(tangle => report.scope.keeps_rules(tangle.rule_ids, report.home))
-  var found = tangles.map(tangle => {
+  tangles(report)
+    + unread_parts(report)
+    + unrecorded_chases(report)
+    + carryovers(report)
+    + brightness_fights(report)
+    + assumed_zone(report)
+    + unread_histories(report)
+    + unlinked.lines(report.home, report.scope)
+}
+
+fn tangles(report: Report) -> List<Text> {
+  claim if result.is_empty() {
+    every tangle in report.search.tangles { are_left_out(tangle.rule_ids, report) }
+  }
+
+  report.search.tangles.filter_map(tangle => {
+    if not report.scope.keeps_rules(tangle.rule_ids, report.home) { return none }
     steps = tangle.max_steps.with_noun("step", "steps")
     names = wording.some_of(tangle.rule_ids.map(id => wording.rule(report.home.rules[id])))
     "The rules are too tangled to follow chains of more than {steps} through {names}."
   })
+}
 
-  for done, rule in report.home.rules {
-    invariant if found.is_empty() {
-      tangles.is_empty()
-        and every earlier in report.home.rules[..done] { hides_nothing(earlier, report.scope) }
-    }
-
-    if rule.gaps.is_empty() or not report.scope.keeps_gaps_of(rule) { continue }
-    parts = Set.of(rule.gaps.map(gap => wording.gap(gap))).keys()
-    found.push("In {wording.rule(rule)}: {listed(parts)}.")
+fn unread_parts(report: Report) -> List<Text> {
+  claim if result.is_empty() {
+    every rule in report.home.rules { hides_nothing(rule, report.scope) }
   }
 
-  found += unrecorded_chases(report)
-    + carryovers(report)
-    + brightness_fights(report)
-    + assumed_zone(report)
-  found + unread_histories(report) + unlinked.lines(report.home, report.scope)
+  report.home.rules.filter_map(rule => {
+    if rule.gaps.is_empty() or not report.scope.keeps_gaps_of(rule) { return none }
+    parts = Set.of(rule.gaps.map(gap => wording.gap(gap))).keys()
+    "In {wording.rule(rule)}: {listed(parts)}."
+  })
 }
 
 // Many sets of rules may join the same devices, so each line has a device that no earlier one has.
@@ -53,10 +63,10 @@ pub fn lines(report: Report) -> List<Text> {
 fn unrecorded_chases(report: Report) -> List<Text> {
   claim if result.is_empty() { records_every_chase(report) }
 
-  var lines = List<Text>(), named = Set<DeviceId>()
+  var found = List<Text>(), named = Set<DeviceId>()
   chases = report.search.chases.sorted_by(problem => not report.scope.is_part_of(problem))
   for done, problem in chases {
-    invariant if lines.is_empty() {
+    invariant if found.is_empty() {
       named.is_empty() and every earlier in chases[..done] {
         if scope.is_in(report.scope, earlier) { is_recorded(earlier, report.history) }
       }
@@ -70,13 +80,14 @@ fn unrecorded_chases(report: Report) -> List<Text> {
 
     named.extend(unrecorded)
     whom = if devices.size == 1 { "itself" } else { "each other" }
-    lines.push(
-      "A chase couldn't be ruled out, since rules make {some_devices(report.home, devices)} copy {whom}, and no "
-        + "history could be found for {some_devices(report.home, Set.of(unrecorded))}."
+    names = some_devices(report.home, devices)
+    found.push(
+      "A chase couldn't be ruled out, since rules make {names} copy {whom}, and no history could "
+        + "be found for {some_devices(report.home, Set.of(unrecorded))}."
     )
   }
 
-  lines
+  found
 }
 
 fn carryovers(report: Report) -> List<Text> {
@@ -84,16 +95,17 @@ fn carryovers(report: Report) -> List<Text> {
 
   report.search.carryovers.filter_map((rule_ids, contested) => {
     if not report.scope.keeps_rules(rule_ids, report.home) { return none }
-    "{subject(report.home, rule_ids)} may clash over {some_devices(report.home, contested)} when a delay runs from one "
-      + "rule's time window into another's, though the windows don't overlap."
+    (who, names) = (subject(report.home, rule_ids), some_devices(report.home, contested))
+    "{who} may clash over {names} when a delay runs from one rule's time window into another's, "
+      + "though the windows don't overlap."
   })
 }
 
 fn brightness_fights(report: Report) -> List<Text> {
   brightness.fights(report.home.rules).filter_map((rule_ids, contested) => {
     if not report.scope.keeps_rules(rule_ids, report.home) { return none }
-    "{subject(report.home, rule_ids)} may fight over how bright to make {some_devices(report.home, contested)}, but "
-      + "brightness isn't followed."
+    (who, names) = (subject(report.home, rule_ids), some_devices(report.home, contested))
+    "{who} may fight over how bright to make {names}, but brightness isn't followed."
   })
 }
 
