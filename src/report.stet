@@ -3,8 +3,8 @@ import ./advice { Adviser }
 import ./blind_spots { are_left_out, has_no_blind_spot }
 import ./caveats
 import ./devices { Service }
-import ./history { History }
 import ./explanations
+import ./history { History }
 import ./home { Home }
 import ./problems { Problem, Search }
 import ./rules { DeviceId }
@@ -35,21 +35,15 @@ pub fn Report.text(self, verdict: Verdict) -> Text {
     (if @scope is :whole_home { @search.problems.is_empty() })
       and (every entry in verdict.reported { not scope.is_in(@scope, entry.problem) })
       and (every problem in verdict.doubtful { are_left_out(problem.rule_ids, self) })
-      and (every problem in verdict.covered { not scope.is_in(@scope, problem) })
+      and (every entry in verdict.reported {
+        if entry.covered is some(problem) { not scope.is_in(@scope, problem) }
+      })
       and has_no_blind_spot(self)
   }
 
   told = @scope.told(verdict.reported)
-  doubtful = verdict.doubtful.filter(problem => @scope.keeps_rules(problem.rule_ids, @home))
-
-  // A device may only be in the forms of a conflict that are in doubt, and so not be told the rest.
-  uncovered = verdict.covered.filter(problem => {
-    @scope.has_problem(problem)
-      and not told.any(entry => entry.problem.rule_ids == problem.rule_ids)
-  })
-
-  unchecked =
-    (doubtful + uncovered).map(problem => caveats.doubt(@home, problem)) + caveats.lines(self)
+  doubts = @scope.kept_doubts(verdict, @home).map(problem => caveats.doubt(@home, problem))
+  unchecked = doubts + caveats.lines(self)
   inventory = "{@inventory()}\n"
   headline =
     summary(told.map(entry => entry.problem), @for_whom(), is_complete: unchecked.is_empty())

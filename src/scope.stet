@@ -5,7 +5,7 @@ import ./followers { Followers, is_closed }
 import ./home { Home }
 import ./problems { Problem, Search }
 import ./rules { DeviceId, Part, Rule, RuleId }
-import ./verdict { Entry }
+import ./verdict { Entry, Verdict }
 
 pub type Scope = whole_home | one_device(Focus)
 
@@ -119,6 +119,17 @@ spec fn has_all_of(changing: Set<DeviceId>, problem: Problem) -> Bool {
 // A line that names these rules.
 pub fn Scope.keeps_rules(self, rule_ids: [RuleId], within: Home) -> Bool {
   self is :whole_home or rule_ids.any(id => @has_rule(within.rules[id]))
+}
+
+// The conflicts that get a line for being in doubt. Those that an entry covers need none where it's
+// told, but a device may be in just those forms, and so not be told it.
+pub fn Scope.kept_doubts(self, verdict: Verdict, within: Home) -> List<Problem> {
+  uncovered = verdict.reported.filter_map(entry => {
+    forms = try entry.covered
+    if @has_problem(forms) and not @has_problem(entry.problem) { copy forms } else { none }
+  })
+
+  verdict.doubtful.filter(problem => @keeps_rules(problem.rule_ids, within)) + uncovered
 }
 
 // An unread condition is taken to go either way, but any other unread part could hide a problem.
