@@ -1,6 +1,7 @@
 // A loop's rules may have branches that ask about things which the loop leaves alone: the hour,
 // another device, or a condition that can't be read. A rehearsal needs one answer to each of these.
-import ./chains { Budget, Chain }
+import ./budgets { Budget }
+import ./chains { Chain }
 import ./rules { Cause, DeviceId, Rule, RuleId, Step, Trigger }
 import ./sun
 import ./ways { Test, Way }

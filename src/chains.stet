@@ -1,4 +1,5 @@
 // Follows a cause from rule to rule, keeping only the chains whose steps can all happen.
+import ./budgets { Budget }
 import ./rules { Cause, DeviceId, DeviceState, RuleId, State, Step }
 import ./ways { Point, Test }
 import ./week { WeekSecond, Window }
@@ -150,15 +151,6 @@ fn Wiring.steps_from(self, cause: Cause) -> [Step] { @by_cause.get(cause) else [
 pub fn Wiring.steps_to(self, change: DeviceState) -> [Step] { @by_effect.get(change) else [] }
 
 pub fn Wiring.causes(self) -> List<Cause> { @by_cause.keys() }
-
-// The number of chains grows exponentially with their length, so a search has an allowance of work.
-pub data Budget { left: Int }
-pub data TooManyChains {}
-
-pub fn Budget.spend(edit self, amount: Size = 1) {
-  if @left < amount { fail TooManyChains {} }
-  @left -= amount
-}
 
 // Returns the chains of up to `max_steps` steps that begin with `cause`, shortest first. A chain
 // ends where it repeats a change, and no rule gives the same order twice in it.

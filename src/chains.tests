@@ -1,3 +1,4 @@
+import ./budgets { TooManyChains }
 import ./shorthand
 
 // Returns the changes of each chain that begins with `cause`.

@@ -1,6 +1,7 @@
 // Finds devices that copy each other. They usually settle, but real devices are slow, so after a
 // quick flick an "on" and an "off" can follow each other round them forever.
-import ./chains { Budget, Chain, Wiring }
+import ./budgets { Budget }
+import ./chains { Chain, Wiring }
 import ./rules { DeviceState, Step }
 import ./sun
 

@@ -1,6 +1,7 @@
 // Finds rules that give one device opposite orders at the same moment, either for the same cause or
 // from two times of day.
-import ./chains { Budget, Chain }
+import ./budgets { Budget }
+import ./chains { Chain }
 import ./rules { DeviceId, DeviceState, RuleId, Step }
 import ./ways
 import ./week { WeekSecond, Window }

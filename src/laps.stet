@@ -1,7 +1,8 @@
 // Finds what a chain that comes back to its cause needs in order to keep going. Its devices have to
 // be switched back and its conditions have to hold again, and so do those of the steps that see to
 // it.
-import ./chains { Budget, Chain, Wiring, comes_back }
+import ./budgets { Budget }
+import ./chains { Chain, Wiring, comes_back }
 import ./rehearsal
 import ./rules { Cause, DeviceState, RuleId, Step }
 import ./week { WeekSecond, Window }

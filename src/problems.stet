@@ -1,5 +1,6 @@
 // Searches a home's rules for loops and conflicts.
-import ./chains { Budget, Chain, TooManyChains, Wiring }
+import ./budgets { Allowance, Budget, TooManyChains }
+import ./chains { Chain, Wiring }
 import ./chases { Chase }
 import ./clusters
 import ./conflicts { Clash, Conflict }
@@ -8,12 +9,6 @@ import ./rules { Cause, DeviceId, Rule, RuleId, Step }
 
 // Enough for a change to pass through three devices, and back again the other way up.
 const longest_chain = 6
-
-// The work allowed for each length of chain in each cluster of rules, which takes about a second.
-const allowance = 2_000_000
-
-// Finding what the loops need gets about as long again, but counts its work in smaller units.
-const lap_work_ratio = 4
 
 pub type Finding = cycle(Lap) | chase(Chase) | conflict(Conflict)
 
@@ -136,7 +131,7 @@ pub data Search {
 
 // Each cluster has its own allowance, and is searched one step deeper at a time, so that a tangle
 // can hide only its own longer chains. If the work runs out, all that was found is kept.
-pub fn search(home_rules: [Rule], work: Int = allowance) -> Search {
+pub fn search(home_rules: [Rule], work: Int = budgets.usual_work) -> Search {
   claim if result.tangles.is_empty() {
     longest_chain >= 6 and Found.add_chains never failed and Found.add_two_rounds never failed
   }
@@ -207,34 +202,36 @@ data Found {
 
 // Adds the findings whose longest chain has `length` steps.
 fn Found.add_chains(edit self, steps: [Step], wiring: Wiring, length: Int, work: Int) {
-  var budget = Budget { left: work }, lap_budget = Budget { left: work * lap_work_ratio }
-  var timed = List<Frozen<Chain>>()
+  var allowance = Allowance(work), timed = List<Frozen<Chain>>()
   for cause in wiring.causes() {
-    from_cause = chains.shared(wiring.chains_from(cause, length, edit budget))
+    from_cause = chains.shared(wiring.chains_from(cause, length, edit allowance.chains))
     for chain in from_cause {
-      if chain.steps.size < length { continue }
-      for lap in laps.around(chain, wiring, edit lap_budget) { file(:cycle(lap), edit @loops) }
+      if chain.steps.size == length { @add_laps(chain, wiring, edit allowance.laps) }
     }
 
-    @add_clashes(conflicts.among(from_cause, edit budget), length)
+    @add_clashes(conflicts.among(from_cause, edit allowance.chains), length)
     if cause is :clock(_) { timed += from_cause }
   }
 
-  @add_clashes(conflicts.across_times(timed, edit budget), length)
+  @add_clashes(conflicts.across_times(timed, edit allowance.chains), length)
 
-  // Chases get an allowance of their own, so as to take none from the rest.
-  budget.left = work
+  // Chases get a budget of their own, so as to take none from the rest.
+  var budget = Budget { left: work }
   for chase in chases.among(steps, length, edit budget) { file(:chase(chase), edit @chases) }
 }
 
 // Adds the loops of `length` steps that take two rounds, one for each way that a toggle goes.
 fn Found.add_two_rounds(edit self, wiring: Wiring, length: Int, work: Int) {
-  var budget = Budget { left: work }, lap_budget = Budget { left: work * lap_work_ratio }
+  var allowance = Allowance(work)
   for cause in wiring.causes() {
-    for chain in wiring.two_rounds_from(cause, length, edit budget) {
-      for lap in laps.around(chain, wiring, edit lap_budget) { file(:cycle(lap), edit @loops) }
+    for chain in wiring.two_rounds_from(cause, length, edit allowance.chains) {
+      @add_laps(chain, wiring, edit allowance.laps)
     }
   }
+}
+
+fn Found.add_laps(edit self, chain: Chain, wiring: Wiring, edit budget: Budget) {
+  for lap in laps.around(chain, wiring, edit budget) { file(:cycle(lap), edit @loops) }
 }
 
 fn Found.add_clashes(edit self, take clashes: List<Clash>, length: Int) {

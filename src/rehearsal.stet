@@ -1,6 +1,7 @@
 // Runs a loop's rules, and no others, to find out whether they can keep it going.
 import ./backdrops { Backdrop }
-import ./chains { Budget, Chain }
+import ./budgets { Budget }
+import ./chains { Chain }
 import ./rules {
   CallId, Cause, Command, DeviceId, DeviceState, Mode, Rule, RuleId, State, Step, Trigger,
 }

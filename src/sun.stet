@@ -1,6 +1,6 @@
 // The sun's times can't be worked out, but every rule of a quick loop has the same sun. A sky is a
 // way that has just some answers about it.
-import ./chains { Budget }
+import ./budgets { Budget }
 import ./rules { Step }
 import ./ways { Way }
 
