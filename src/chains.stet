@@ -59,7 +59,7 @@ pub fn Chain.timed(self, start: Duration) -> List<(read Step, Duration)> {
 }
 
 // A chain that has no steps yet.
-fn Chain.new(cause: Cause) -> Chain {
+pub fn Chain.new(cause: Cause) -> Chain {
   window = match cause {
     :change(_) => week.always()
     :clock(second) => week.daily_at(second)
@@ -68,20 +68,14 @@ fn Chain.new(cause: Cause) -> Chain {
   Chain { cause, steps: [], delay: 0s, window, assumes: [] }
 }
 
-// No rule orders the same state twice in a chain. But one that chooses its orders by its trigger
-// does the work of several rules.
+// No rule orders the same state twice in one round, though a second round may repeat the first (see
+// two_rounds.stet). A rule that chooses its orders by its trigger does the work of several.
 fn Chain.would_repeat(self, step: Step) -> Bool {
   @steps.any(earlier => {
     earlier.rule_id == step.rule_id
       and earlier.effect.state == step.effect.state
       and (earlier.trigger.id == step.trigger.id or earlier.order_index == step.order_index)
   })
-}
-
-// The changes that it makes twice, as one that takes two rounds does.
-pub fn Chain.repeats(self) -> List<DeviceState> {
-  changes = @steps.map(step => step.effect)
-  Set.of(changes).keys().filter(change => changes.count(each => each == change) > 1)
 }
 
 pub fn Chain.has_branches(self) -> Bool { @steps.any(step => step.is_in_branch()) }
@@ -146,7 +140,7 @@ pub fn Wiring.new(steps: [Step]) -> Wiring {
   }
 }
 
-fn Wiring.steps_from(self, cause: Cause) -> [Step] { @by_cause.get(cause) else [] }
+pub fn Wiring.steps_from(self, cause: Cause) -> [Step] { @by_cause.get(cause) else [] }
 
 pub fn Wiring.steps_to(self, change: DeviceState) -> [Step] { @by_effect.get(change) else [] }
 
@@ -191,7 +185,7 @@ fn Wiring.longer(self, chain: Chain, cause: Cause, edit budget: Budget) -> List<
 
 // Returns none if the step can't happen there: its rule's window is closed, one of its conditions
 // is false, or its device is already as it orders, so that nothing changes.
-fn Wiring.followed_by(self, chain: Chain, step: Step, edit budget: Budget) -> Chain? {
+pub fn Wiring.followed_by(self, chain: Chain, step: Step, edit budget: Budget) -> Chain? {
   proved require step.trigger.cause == event(chain.cause, chain.steps, chain.steps.size)
   claim if succeeds and result is some(longer) {
     longer.cause == chain.cause and longer.steps == chain.steps + [step]
@@ -245,63 +239,6 @@ fn Wiring.may_have_changed(
   test.delay > 0s
     and known.since < tested_at
     and not (known.is_ordered and @steps_to(need).is_empty())
-}
-
-// A chain may come to a toggle that undoes its cause, and then go round again until the same change
-// toggles that back. Returns those that have `length` steps in all, each followed from every step
-// of its first round.
-pub fn Wiring.two_rounds_from(self, cause: Cause, length: Int, edit budget: Budget) -> List<Chain> {
-  :change(change) = cause else return []
-  if not @steps_to(change).any(step => step.flips()) { return [] }
-
-  var found = List<Chain>()
-  for first in @chains_from(cause, length - 2, edit budget) {
-    if first.last().effect != change.opposite() or not first.last().flips() { continue }
-    for whole in @second_rounds(first, length, edit budget) {
-      for at in 0..first.steps.size {
-        steps = whole.steps[at..] + whole.steps[..at]
-        found.push(
-          @followed_by_all(Chain(steps[0].trigger.cause), steps, edit budget) else continue
-        )
-      }
-    }
-  }
-
-  found
-}
-
-// The second round may repeat the first one's changes and orders, but not its own changes.
-fn Wiring.second_rounds(self, first: Chain, length: Int, edit budget: Budget) -> List<Chain> {
-  flip = first.last()
-  var found = List<Chain>(), pending: List<Chain> = [first]
-  while pending.pop() is some(chain) {
-    is_last = chain.steps.size + 1 >= length
-    for step in @steps_from(:change(chain.last().effect)) {
-      budget.spend()
-      fits = if is_last {
-        step.flips()
-          and step.trigger.cause == flip.trigger.cause
-          and step.effect == flip.effect.opposite()
-      } else {
-        step.effect.device != flip.effect.device
-          and chain.steps[first.steps.size..].all(earlier => earlier.effect != step.effect)
-      }
-
-      if not fits { continue }
-      longer = @followed_by(chain, step, edit budget) else continue
-      if is_last { found.push(longer) } else { pending.push(longer) }
-    }
-  }
-
-  found
-}
-
-// Returns none unless the steps can all happen after the chain, in this order.
-fn Wiring.followed_by_all(self, chain: Chain, steps: [Step], edit budget: Budget) -> Chain? {
-  next = steps.first() else return chain
-  latest = if chain.steps.is_empty() { chain.cause } else { Cause.change(chain.last().effect) }
-  if next.trigger.cause != latest { panic("each step sets off the next") }
-  @followed_by_all(try @followed_by(chain, next, edit budget), steps[1..], edit budget)
 }
 
 // Returns the chains that go from `cause` round `length` devices and back to it. They take no

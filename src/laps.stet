@@ -5,10 +5,12 @@ import ./budgets { Budget }
 import ./chains { Chain, Wiring, comes_back }
 import ./rehearsal
 import ./rules { Cause, DeviceState, RuleId, Step }
+import ./two_rounds
 import ./week { WeekSecond, Window }
 
-// One time round a loop. `steps` has the chain's own and those that it needs, each after the one
-// that sets it off. The last is the chain's last.
+// All that a loop does before it's back where it began. That's one time round its rules, or two if
+// it goes through a toggle (see two_rounds.stet). `steps` has the chain's own and those that it
+// needs, each after one that sets it off. The last is the chain's last.
 pub type Lap {
   pub readonly chain: Chain,
   pub readonly steps: List<Step>,
@@ -111,7 +113,7 @@ pub fn around(chain: Chain, wiring: Wiring, edit budget: Budget) -> List<Lap> {
     match assess(steps, chain, wiring, edit budget) {
       :complete(lap) => {
         enough.push((rule_ids, steps.filter(step => step.is_in_branch())))
-        laps.push(with_each_undoing(lap, steps, wiring, edit budget))
+        laps.push(two_rounds.with_each_undoing(lap, steps, wiring, edit budget))
       }
 
       // Steps that need no new rule go first, so the sets of rules are tried smallest first.
@@ -128,37 +130,16 @@ pub fn around(chain: Chain, wiring: Wiring, edit budget: Budget) -> List<Lap> {
   laps
 }
 
-// A change that comes in both of a chain's rounds is undone in both. One of those steps is enough
-// to find the rules, and this adds the other, if their runs give that order anyway.
-fn with_each_undoing(take lap: Lap, steps: [Step], wiring: Wiring, edit budget: Budget) -> Lap {
-  proved require comes_back(lap.chain) and lap.chain.steps.is_prefix_of(steps)
-
-  for change in undone_once(steps, lap.chain) {
-    for way in ways_to(change, steps, lap.chain, wiring, edit budget) {
-      is_given = steps.any(step => {
-        (step.rule_id, step.trigger) == (way.rule_id, way.trigger) and step.must_take(way.way())
-      })
-
-      more = steps + [way]
-      if is_given and assess(more, lap.chain, wiring, edit budget) is :complete(fuller) {
-        return with_each_undoing(fuller, more, wiring, edit budget)
-      }
-    }
-  }
-
-  lap
-}
-
-type Progress = complete(Lap) | needs_one_of(List<Step>)
+pub type Progress = complete(Lap) | needs_one_of(List<Step>)
 
 // `steps` are the chain's, and then the helpers that have been chosen so far.
-fn assess(steps: [Step], chain: Chain, wiring: Wiring, edit budget: Budget) -> Progress {
+pub fn assess(steps: [Step], chain: Chain, wiring: Wiring, edit budget: Budget) -> Progress {
   proved require comes_back(chain) and chain.steps.is_prefix_of(steps)
   claim if succeeds and result is :complete(lap) { lap.chain == chain }
 
   // Only the latest helper can lack a cause, since that's seen to before anything else.
   if steps[steps.size - 1].trigger.cause is :change(cause) and not makes(steps, cause) {
-    return :needs_one_of(ways_to(cause, steps, chain, wiring, edit budget))
+    return :needs_one_of(helpers_for(cause, steps, chain, wiring, edit budget))
   }
 
   helpers = steps[chain.steps.size..]
@@ -169,10 +150,10 @@ fn assess(steps: [Step], chain: Chain, wiring: Wiring, edit budget: Budget) -> P
 
   // Starting with the change that's hardest to come by finds a dead end soonest.
   upset = upset_needs(steps, chain)
-  ways = (steps.map(step => step.effect.opposite()) + upset)
+  choices = (steps.map(step => step.effect.opposite()) + upset)
     .filter(change => not makes(steps, change))
-    .map(change => ways_to(change, steps, chain, wiring, edit budget))
-  if ways.min_by(each => each.size) is some(fewest) { return :needs_one_of(fewest) }
+    .map(change => helpers_for(change, steps, chain, wiring, edit budget))
+  if choices.min_by(each => each.size) is some(fewest) { return :needs_one_of(fewest) }
 
   prove every step in steps { makes(steps, step.effect.opposite()) }
   prove every need in upset { makes(steps, need) }
@@ -203,8 +184,8 @@ fn assess(steps: [Step], chain: Chain, wiring: Wiring, edit budget: Budget) -> P
   })
 
   :needs_one_of(
-    (mended_once + unmended + undone_once(steps, chain)).flat_map(
-      need => ways_to(need, steps, chain, wiring, edit budget)
+    (mended_once + unmended + two_rounds.undone_once(steps, chain)).flat_map(
+      need => helpers_for(need, steps, chain, wiring, edit budget)
     )
   )
 }
@@ -253,18 +234,8 @@ fn upsets(steps: [Step], need: DeviceState, lap_time: Duration) -> Bool {
   )
 }
 
-// The changes that undo one which the chain makes twice, if just one step makes them, and the chain
-// doesn't set that off twice.
-fn undone_once(steps: [Step], chain: Chain) -> List<DeviceState> {
-  repeats = chain.repeats()
-  repeats.map(change => change.opposite()).filter(change => {
-    steps.filter(step => step.effect == change) is [only]
-      and not (only.trigger.cause is :change(cause) and repeats.has(cause))
-  })
-}
-
 // Returns the further steps that could make a change, with the likeliest last.
-fn ways_to(
+pub fn helpers_for(
   change: DeviceState,
   steps: [Step],
   chain: Chain,
@@ -272,21 +243,21 @@ fn ways_to(
   edit budget: Budget,
 ) -> List<Step> {
   var ready = List<Step>(), indirect = List<Step>()
-  for way in wiring.steps_to(change) {
+  for helper in wiring.steps_to(change) {
     budget.spend()
-    :change(cause) = way.trigger.cause else continue
-    if not rehearsal.is_in_time(way.delay, chain) or steps.any(step => step.is_same(way)) {
+    :change(cause) = helper.trigger.cause else continue
+    if not rehearsal.is_in_time(helper.delay, chain) or steps.any(step => step.is_same(helper)) {
       continue
     }
 
-    if makes(steps, cause) { ready.push(way) } else { indirect.push(way) }
+    if makes(steps, cause) { ready.push(helper) } else { indirect.push(helper) }
   }
 
   // A rule that the steps already set off has no need of its other triggers, which may be many.
   indirect.retain(
-    way => ready.all(
-      other => other.rule_id != way.rule_id
-        or other.trigger.id != way.trigger.id
+    helper => ready.all(
+      other => other.rule_id != helper.rule_id
+        or other.trigger.id != helper.trigger.id
         or other.is_in_branch()
     )
   )

@@ -6,6 +6,7 @@ import ./clusters
 import ./conflicts { Clash, Conflict }
 import ./laps { Lap }
 import ./rules { Cause, DeviceId, Rule, RuleId, Step }
+import ./two_rounds
 
 // Enough for a change to pass through three devices, and back again the other way up.
 const longest_chain = 6
@@ -147,8 +148,8 @@ pub fn search(home_rules: [Rule], work: Int = budgets.usual_work) -> Search {
       }
     }
 
-    // These come last, so that they can't cut the others short. A round has two steps or more.
-    for length in 4..=max_steps {
+    // These come last, so that they can't cut the others short.
+    for length in two_rounds.shortest_chain..=max_steps {
       found.add_two_rounds(wiring, length, work) catch TooManyChains {} {
         max_steps = length - 1
         break
@@ -224,7 +225,7 @@ fn Found.add_chains(edit self, steps: [Step], wiring: Wiring, length: Int, work:
 fn Found.add_two_rounds(edit self, wiring: Wiring, length: Int, work: Int) {
   var allowance = Allowance(work)
   for cause in wiring.causes() {
-    for chain in wiring.two_rounds_from(cause, length, edit allowance.chains) {
+    for chain in two_rounds.chains_from(cause, length, wiring, edit allowance.chains) {
       @add_laps(chain, wiring, edit allowance.laps)
     }
   }

@@ -413,24 +413,36 @@ fn Play.take_cue(self, edit scene: Scene, take run: Run) -> Size? {
       @carry_on(edit scene, run)
       none
     }
-    :order(device, command) => {
-      steps = cue.steps.filter(at => run.may_take(@steps[at].way()))
-      passes_lead = run.leads and steps.has(scene.link)
-      @carry_on(edit scene, Run { ..run, leads: run.leads and not passes_lead })
-
-      // A toggle does as its step says, if it can.
-      effects = steps.map(at => @steps[at].effect)
-        + command.outcomes().map(state => DeviceState { device, state })
-      effect = try effects.first_where(each => not scene.known.has(each))
-      link = scene.link
-      if passes_lead { scene.link = (link + 1) % @chain.steps.size }
-      @change(edit scene, effect, passes_lead)
-
-      // A chain that takes two rounds may have the same step in both.
-      if passes_lead and @steps[link].effect == effect { return link }
-      steps.first_where(at => @steps[at].effect == effect)
-    }
+    :order(device, command) => @give_order(edit scene, run, device, command)
   }
+}
+
+fn Play.give_order(
+  self,
+  edit scene: Scene,
+  take run: Run,
+  device: DeviceId,
+  command: Command,
+) -> Size? {
+  steps = @cue(run).steps.filter(at => run.may_take(@steps[at].way()))
+  link = scene.link
+  passes_lead = run.leads and steps.has(link)
+  @carry_on(edit scene, Run { ..run, leads: run.leads and not passes_lead })
+
+  // A toggle does as its step says, if it can.
+  effects = steps.map(at => @steps[at].effect)
+    + command.outcomes().map(state => DeviceState { device, state })
+  effect = try effects.first_where(each => not scene.known.has(each))
+  if passes_lead { scene.link = (link + 1) % @chain.steps.size }
+  @change(edit scene, effect, passes_lead)
+  @maker_of(effect, steps, whose_turn: if passes_lead { link } else { none })
+}
+
+// Which of a cue's steps a change counts for. A chain may have the same step twice, so the one
+// whose turn it is comes first.
+fn Play.maker_of(self, change: DeviceState, steps: [Size], whose_turn: Size?) -> Size? {
+  if whose_turn is some(at) and @steps[at].effect == change { return at }
+  steps.first_where(at => @steps[at].effect == change)
 }
 
 // Begins the run's rule, or one of its scripts, if the mode allows.
