@@ -3,6 +3,7 @@ import ./budgets { Budget }
 import ./rules { Cause, DeviceId, DeviceState, RuleId, State, Step }
 import ./ways { Point, Test }
 import ./week { WeekSecond, Window }
+import ./wirings { Wiring }
 
 // Each step is set off by the change that the one before it made.
 pub type Chain {
@@ -70,7 +71,7 @@ pub fn Chain.new(cause: Cause) -> Chain {
 
 // No rule orders the same state twice in one round, though a second round may repeat the first (see
 // two_rounds.stet). A rule that chooses its orders by its trigger does the work of several.
-fn Chain.would_repeat(self, step: Step) -> Bool {
+pub fn Chain.would_repeat(self, step: Step) -> Bool {
   @steps.any(earlier => {
     earlier.rule_id == step.rule_id
       and earlier.effect.state == step.effect.state
@@ -110,8 +111,8 @@ pub fn Chain.parts_from(self, other: Chain) -> Bool {
   })
 }
 
-// Returns none if the step's window is closed by then.
-fn Chain.then(self, step: Step) -> Chain? {
+// Adds a step, whatever state the devices are in. Returns none if its window is closed by then.
+pub fn Chain.then(self, step: Step) -> Chain? {
   proved require step.trigger.cause == event(@cause, @steps, @steps.size)
   claim if result is some(longer) { longer.cause == @cause and longer.steps == @steps + [step] }
 
@@ -127,37 +128,23 @@ pub fn shared(take all: List<Chain>) -> List<Frozen<Chain>> {
   frozen
 }
 
-// Every step of some rules, by what sets it off and by the change that it makes.
-pub type Wiring { by_cause: Map<Cause, List<Step>>, by_effect: Map<DeviceState, List<Step>> }
-  claim every cause, steps in @by_cause {
-    every step in steps { step.trigger.cause == cause }
-  }
-
-pub fn Wiring.new(steps: [Step]) -> Wiring {
-  Wiring {
-    by_cause: steps.group_by(step => step.trigger.cause),
-    by_effect: steps.group_by(step => step.effect),
-  }
-}
-
-pub fn Wiring.steps_from(self, cause: Cause) -> [Step] { @by_cause.get(cause) else [] }
-
-pub fn Wiring.steps_to(self, change: DeviceState) -> [Step] { @by_effect.get(change) else [] }
-
-pub fn Wiring.causes(self) -> List<Cause> { @by_cause.keys() }
-
 // Returns the chains of up to `max_steps` steps that begin with `cause`, shortest first. A chain
 // ends where it repeats a change, and no rule gives the same order twice in it.
-pub fn Wiring.chains_from(self, cause: Cause, max_steps: Int, edit budget: Budget) -> List<Chain> {
+pub fn starting_with(
+  cause: Cause,
+  max_steps: Int,
+  wiring: Wiring,
+  edit budget: Budget,
+) -> List<Chain> {
   claim if succeeds {
     every chain in result { chain.cause == cause and not chain.steps.is_empty() }
   }
 
-  var chains = @longer(Chain(cause), cause, edit budget), next = 0
+  var chains = Chain(cause).each_longer(cause, wiring, edit budget), next = 0
   while next < chains.size and chains[next].steps.size < max_steps {
     change = Cause.change(chains[next].last().effect)
     if not chains[next].steps.any(step => step.trigger.cause == change) {
-      chains += @longer(chains[next], change, edit budget)
+      chains += chains[next].each_longer(change, wiring, edit budget)
     }
 
     next += 1
@@ -166,18 +153,19 @@ pub fn Wiring.chains_from(self, cause: Cause, max_steps: Int, edit budget: Budge
   chains
 }
 
-fn Wiring.longer(self, chain: Chain, cause: Cause, edit budget: Budget) -> List<Chain> {
-  proved require cause == event(chain.cause, chain.steps, chain.steps.size)
+// Returns the chain with each step that can come next. `latest` is the last of its events.
+fn Chain.each_longer(self, latest: Cause, wiring: Wiring, edit budget: Budget) -> List<Chain> {
+  proved require latest == event(@cause, @steps, @steps.size)
   claim if succeeds {
-    every each in result { each.cause == chain.cause and not each.steps.is_empty() }
+    every each in result { each.cause == @cause and not each.steps.is_empty() }
   }
 
   var chains = List<Chain>()
-  for step in @steps_from(cause) {
-    if chain.would_repeat(step) { continue }
+  for step in wiring.steps_from(latest) {
+    if @would_repeat(step) { continue }
 
     budget.spend()
-    if @followed_by(chain, step, edit budget) is some(longer) { chains.push(longer) }
+    if @followed_by(step, wiring, edit budget) is some(longer) { chains.push(longer) }
   }
 
   chains
@@ -185,18 +173,18 @@ fn Wiring.longer(self, chain: Chain, cause: Cause, edit budget: Budget) -> List<
 
 // Returns none if the step can't happen there: its rule's window is closed, one of its conditions
 // is false, or its device is already as it orders, so that nothing changes.
-pub fn Wiring.followed_by(self, chain: Chain, step: Step, edit budget: Budget) -> Chain? {
-  proved require step.trigger.cause == event(chain.cause, chain.steps, chain.steps.size)
+pub fn Chain.followed_by(self, step: Step, wiring: Wiring, edit budget: Budget) -> Chain? {
+  proved require step.trigger.cause == event(@cause, @steps, @steps.size)
   claim if succeeds and result is some(longer) {
-    longer.cause == chain.cause and longer.steps == chain.steps + [step]
+    longer.cause == @cause and longer.steps == @steps + [step]
   }
 
   // Each of a chain's own steps has a run to itself, so only its help can be in another branch.
-  if chain.loses_help_to(step) { return none }
-  var longer = try chain.then(step)
+  if @loses_help_to(step) { return none }
+  var longer = try @then(step)
   for need in step.rule.needs {
     if last_known(longer.steps, :triggered, need.device) is some(known) {
-      longer.leans_on += try @help_for(longer, need, known, :triggered, edit budget)
+      longer.leans_on += try help_for(wiring, longer, need, known, :triggered, edit budget)
     } else {
       longer.assumes.push(need)
     }
@@ -206,8 +194,8 @@ pub fn Wiring.followed_by(self, chain: Chain, step: Step, edit budget: Budget) -
     need = test.need() else continue
     stage = Stage.at(test.point())
     if last_known(longer.steps, stage, need.device) is some(known) {
-      if @may_have_changed(need, known, test, tested_at: longer.time_of(stage)) { continue }
-      longer.leans_on += try @help_for(longer, need, known, stage, edit budget)
+      if may_have_changed(wiring, need, known, test, tested_at: longer.time_of(stage)) { continue }
+      longer.leans_on += try help_for(wiring, longer, need, known, stage, edit budget)
     } else {
       longer.assumes.push(need)
     }
@@ -216,21 +204,21 @@ pub fn Wiring.followed_by(self, chain: Chain, step: Step, edit budget: Budget) -
   stage = Stage.at(step.point())
   known = last_known(longer.steps, stage, step.effect.device) else return longer
   before = step.effect.opposite()
-  if @help_for(longer, before, known, stage, edit budget) is some(helpers) {
+  if help_for(wiring, longer, before, known, stage, edit budget) is some(helpers) {
     longer.leans_on += helpers
     return longer
   }
 
-  if chain.cause != :change(step.effect) { return none }
-  longer.leans_on += try @help_for(longer, before, known, stage, edit budget, lap: :next)
+  if @cause != :change(step.effect) { return none }
+  longer.leans_on += try help_for(wiring, longer, before, known, stage, edit budget, lap: :next)
   longer.needs_lap_before = true
   longer
 }
 
 // A rule that waits before it tests a device expects that to change by itself. But one that the
 // chain has switched stays so, unless some rule can switch it back.
-fn Wiring.may_have_changed(
-  self,
+fn may_have_changed(
+  wiring: Wiring,
   need: DeviceState,
   known: Known,
   test: Test,
@@ -238,37 +226,7 @@ fn Wiring.may_have_changed(
 ) -> Bool {
   test.delay > 0s
     and known.since < tested_at
-    and not (known.is_ordered and @steps_to(need).is_empty())
-}
-
-// Returns the chains that go from `cause` round `length` devices and back to it. They take no
-// account of the devices' states, since another chain may be switching those back.
-pub fn Wiring.rings_from(self, cause: Cause, length: Int, edit budget: Budget) -> List<Chain> {
-  claim if succeeds {
-    every ring in result { comes_back(ring) }
-  }
-
-  var rings = List<Chain>(), pending: List<(Chain, Cause)> = [(Chain(cause), cause)]
-  while pending.pop() is some((chain, latest)) {
-    invariant every (each, end) in pending {
-      each.cause == cause and end == event(cause, each.steps, each.steps.size)
-    }
-
-    for step in @steps_from(latest) {
-      if chain.would_repeat(step) { continue }
-
-      budget.spend()
-      if chain.steps.any(earlier => earlier.effect.device == step.effect.device) { continue }
-      change = Cause.change(step.effect)
-      if chain.steps.size + 1 < length {
-        pending.push((chain.then(step) else continue, change))
-      } else if change == cause {
-        rings.push(chain.then(step) else continue)
-      }
-    }
-  }
-
-  rings
+    and not (known.is_ordered and wiring.steps_to(need).is_empty())
 }
 
 // How far a chain's last rule has got.
@@ -338,8 +296,8 @@ type WhichLap = first | next
 // and those set off others. So a device may be in a state that it wasn't last known to be in, if
 // such an order can have landed since. Returns none if it can't, and otherwise the help that it
 // takes from branches, if any.
-fn Wiring.help_for(
-  self,
+fn help_for(
+  wiring: Wiring,
   chain: Chain,
   wanted: DeviceState,
   known: Known,
@@ -356,7 +314,7 @@ fn Wiring.help_for(
   var pending = Deque<(read Step, Duration, List<Step>)>()
   var elapsed = if lap is :first { 0s } else { -chain.delay }
   for at, step in chain.steps {
-    for other in @steps_from(step.trigger.cause) {
+    for other in wiring.steps_from(step.trigger.cause) {
       if other.rule_id == step.rule_id and other.trigger.id == step.trigger.id {
         is_under_way = lap is :first and at == chain.steps.size - 1
         if other.order_index == step.order_index or (is_under_way and other.point() > limit) {
@@ -385,7 +343,7 @@ fn Wiring.help_for(
     change = Cause.change(step.effect)
     if lands_at > now or (followed.has(change) and not is_wanted) { continue }
     if chain.window.overlap(step.window_for_cause(caused_at)).is_empty() { continue }
-    if step.needs().any(need => @rules_out(chain, need)) or chain.bars(step) { continue }
+    if step.needs().any(need => rules_out(wiring, chain, need)) or chain.bars(step) { continue }
     taken = if step.is_in_branch() { branches + [step] } else { branches }
     if is_wanted {
       if taken.is_empty() { return [] }
@@ -400,7 +358,7 @@ fn Wiring.help_for(
       followed.add(change)
     }
 
-    for next in @steps_from(change) { pending.push_back((next, lands_at, taken)) }
+    for next in wiring.steps_from(change) { pending.push_back((next, lands_at, taken)) }
   }
 
   if help.is_empty() { none } else { [help] }
@@ -421,6 +379,6 @@ fn is_covered(earlier: Step, step: Step, until: Point) -> Bool {
 }
 
 // The chain takes the opposite for granted, and no rule changes that.
-fn Wiring.rules_out(self, chain: Chain, need: DeviceState) -> Bool {
-  chain.assumes.has(need.opposite()) and @steps_to(need).is_empty()
+fn rules_out(wiring: Wiring, chain: Chain, need: DeviceState) -> Bool {
+  chain.assumes.has(need.opposite()) and wiring.steps_to(need).is_empty()
 }

@@ -4,9 +4,12 @@ import ./shorthand
 // Returns the changes of each chain that begins with `cause`.
 fn chains(cause: Str, lines: [Str], max_steps: Int = 6) -> List<Text> {
   var budget = Budget { left: 1000 }
-  Wiring(rules.steps_of(shorthand.parse(lines)))
-    .chains_from(shorthand.cause(cause), max_steps, edit budget)
-    .map(chain => shorthand.effects(chain.steps))
+  starting_with(
+    shorthand.cause(cause),
+    max_steps,
+    Wiring(rules.steps_of(shorthand.parse(lines))),
+    edit budget,
+  ).map(chain => shorthand.effects(chain.steps))
 }
 
 test "a change sets off the rules that wait for it, and no others" {
@@ -47,8 +50,8 @@ test "a rule that can't run at the same time doesn't make a condition true" {
 test "a search stops when its budget is spent" {
   wiring = Wiring(rules.steps_of(shorthand.parse(["a+ -> b+ c+ d+"])))
   var enough = Budget { left: 3 }, too_little = Budget { left: 2 }
-  expect wiring.chains_from(shorthand.cause("a+"), 6, edit enough).size == 3
-  expect wiring.chains_from(shorthand.cause("a+"), 6, edit too_little) fails TooManyChains {}
+  expect starting_with(shorthand.cause("a+"), 6, wiring, edit enough).size == 3
+  expect starting_with(shorthand.cause("a+"), 6, wiring, edit too_little) fails TooManyChains {}
 }
 
 test "a rule whose conditions the chain rules out doesn't make a condition true" {

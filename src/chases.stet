@@ -1,9 +1,10 @@
 // Finds devices that copy each other. They usually settle, but real devices are slow, so after a
 // quick flick an "on" and an "off" can follow each other round them forever.
 import ./budgets { Budget }
-import ./chains { Chain, Wiring }
-import ./rules { DeviceState, Step }
+import ./chains { Chain }
+import ./rules { Cause, DeviceState, Step }
 import ./sun
+import ./wirings { Wiring }
 
 // Two chains that each come back to their cause, and make the opposite changes. Each may begin at
 // any of the devices.
@@ -42,7 +43,7 @@ pub fn among(steps: [Step], length: Int, edit budget: Budget) -> List<Chase> {
   for cause in wiring.causes() {
     invariant are_filed(by_route)
 
-    for ring in wiring.rings_from(cause, length, edit budget) {
+    for ring in rings_from(cause, length, wiring, edit budget) {
       by_route.get_or_insert(route(ring), []).push(ring)
     }
   }
@@ -66,6 +67,36 @@ pub fn among(steps: [Step], length: Int, edit budget: Budget) -> List<Chase> {
   }
 
   found
+}
+
+// Returns the chains that go from `cause` round `length` devices and back to it. They take no
+// account of the devices' states, since another chain may be switching those back.
+fn rings_from(cause: Cause, length: Int, wiring: Wiring, edit budget: Budget) -> List<Chain> {
+  claim if succeeds {
+    every ring in result { chains.comes_back(ring) }
+  }
+
+  var rings = List<Chain>(), pending: List<(Chain, Cause)> = [(Chain(cause), cause)]
+  while pending.pop() is some((chain, latest)) {
+    invariant every (each, end) in pending {
+      each.cause == cause and end == chains.event(cause, each.steps, each.steps.size)
+    }
+
+    for step in wiring.steps_from(latest) {
+      if chain.would_repeat(step) { continue }
+
+      budget.spend()
+      if chain.steps.any(earlier => earlier.effect.device == step.effect.device) { continue }
+      change = Cause.change(step.effect)
+      if chain.steps.size + 1 < length {
+        pending.push((chain.then(step) else continue, change))
+      } else if change == cause {
+        rings.push(chain.then(step) else continue)
+      }
+    }
+  }
+
+  rings
 }
 
 spec fn are_filed(by_route: Map<List<DeviceState>, List<Chain>>) -> Bool {

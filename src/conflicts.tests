@@ -1,5 +1,6 @@
-import ./chains { Wiring }
+import ./chains
 import ./shorthand
+import ./wirings { Wiring }
 
 fn conflicts_in(clashes: [Clash]) -> List<Conflict> {
   clashes.filter_map(clash => if clash is :conflict(conflict) { copy conflict } else { none })
@@ -9,7 +10,7 @@ fn conflicts_in(clashes: [Clash]) -> List<Conflict> {
 fn found(cause: Str, lines: [Str]) -> List<Text> {
   var budget = Budget { left: 1000 }
   wiring = Wiring(rules.steps_of(shorthand.parse(lines)))
-  from_cause = wiring.chains_from(shorthand.cause(cause), 6, edit budget)
+  from_cause = chains.starting_with(shorthand.cause(cause), 6, wiring, edit budget)
   conflicts_in(among(chains.shared(from_cause), edit budget)).map(conflict => {
     "{if conflict.is_race() { "race" } else { "undo" }} {shorthand.effects(conflict.steps())}"
   })
@@ -92,7 +93,7 @@ fn found_across_times(lines: [Str]) -> List<Text> {
   wiring = Wiring(rules.steps_of(shorthand.parse(lines)))
   timed = wiring.causes()
     .filter(cause => cause is :clock(_))
-    .flat_map(cause => wiring.chains_from(cause, 6, edit budget))
+    .flat_map(cause => chains.starting_with(cause, 6, wiring, edit budget))
   conflicts_in(across_times(chains.shared(timed), edit budget))
     .map(conflict => shorthand.effects(conflict.steps()))
 }

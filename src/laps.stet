@@ -2,11 +2,12 @@
 // be switched back and its conditions have to hold again, and so do those of the steps that see to
 // it.
 import ./budgets { Budget }
-import ./chains { Chain, Wiring, comes_back }
+import ./chains { Chain, comes_back }
 import ./rehearsal
 import ./rules { Cause, DeviceState, RuleId, Step }
 import ./two_rounds
 import ./week { WeekSecond, Window }
+import ./wirings { Wiring }
 
 // All that a loop does before it's back where it began. That's one time round its rules, or two if
 // it goes through a toggle (see two_rounds.stet). `steps` has the chain's own and those that it

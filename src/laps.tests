@@ -9,7 +9,7 @@ import ./ways { Way }
 fn laps_of(changes: Str, lines: [Str]) -> List<Text> {
   var budget = Budget { left: 10_000 }
   wiring = Wiring(rules.steps_of(shorthand.parse(lines)))
-  chain = wiring.chains_from(shorthand.cause(changes[changes.size - 2..]), 6, edit budget)
+  chain = chains.starting_with(shorthand.cause(changes[changes.size - 2..]), 6, wiring, edit budget)
       .first_where(each => shorthand.effects(each.steps) == changes)
     else panic("expected that chain")
   around(chain, wiring, edit budget)

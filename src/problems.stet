@@ -1,12 +1,13 @@
 // Searches a home's rules for loops and conflicts.
 import ./budgets { Allowance, Budget, TooManyChains }
-import ./chains { Chain, Wiring }
+import ./chains { Chain }
 import ./chases { Chase }
 import ./clusters
 import ./conflicts { Clash, Conflict }
 import ./laps { Lap }
 import ./rules { Cause, DeviceId, Rule, RuleId, Step }
 import ./two_rounds
+import ./wirings { Wiring }
 
 // Enough for a change to pass through three devices, and back again the other way up.
 const longest_chain = 6
@@ -205,7 +206,7 @@ data Found {
 fn Found.add_chains(edit self, steps: [Step], wiring: Wiring, length: Int, work: Int) {
   var allowance = Allowance(work), timed = List<Frozen<Chain>>()
   for cause in wiring.causes() {
-    from_cause = chains.shared(wiring.chains_from(cause, length, edit allowance.chains))
+    from_cause = chains.shared(chains.starting_with(cause, length, wiring, edit allowance.chains))
     for chain in from_cause {
       if chain.steps.size == length { @add_laps(chain, wiring, edit allowance.laps) }
     }

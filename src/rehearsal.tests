@@ -1,14 +1,16 @@
-import ./chains { Wiring }
 import ./shorthand
+import ./wirings { Wiring }
 
 // `changes` picks the chain, as in "b+ a+", and the first order of each other rule is a helper.
 fn goes_on(changes: Str, lines: [Str]) -> Bool {
   home = shorthand.parse(lines)
   var budget = Budget { left: 10_000 }
-  chain = Wiring(rules.steps_of(home))
-      .chains_from(shorthand.cause(changes[changes.size - 2..]), 6, edit budget)
-      .first_where(each => shorthand.effects(each.steps) == changes)
-    else panic("expected that chain")
+  chain = chains.starting_with(
+    shorthand.cause(changes[changes.size - 2..]),
+    6,
+    Wiring(rules.steps_of(home)),
+    edit budget,
+  ).first_where(each => shorthand.effects(each.steps) == changes) else panic("expected that chain")
   helpers = rules.steps_of(home).filter(step => {
     step.order_index == 0 and chain.steps.all(link => link.rule_id != step.rule_id)
   })

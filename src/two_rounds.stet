@@ -7,16 +7,17 @@
 //
 // The ordinary search can't find that, since it never lets a rule give the same order twice. So
 // this one joins two rounds into one chain, which is one lap. It's then rehearsed and looked for in
-// the history like any other, and these are all the places that allow for its repeats:
+// the history like any other, though these places have to allow for its repeats:
 // - problems.stet runs this search last, so that it can't cut the others short.
 // - "Plug on" comes twice, so it has to be undone twice. laps.stet asks `undone_once` and
 //   `with_each_undoing` for the second helper.
 // - One step may be in both rounds, so `Play.maker_of` in rehearsal.stet asks whose turn it is.
 // - One cause may be in both rounds, so history.stet has a step follow the latest (see `Origin`).
 import ./budgets { Budget }
-import ./chains { Chain, Wiring, comes_back }
+import ./chains { Chain, comes_back }
 import ./laps { Lap }
 import ./rules { Cause, DeviceState, Step }
+import ./wirings { Wiring }
 
 // The toggle, and the step that sets it off again.
 const shortest_round = 2
@@ -33,7 +34,7 @@ pub fn chains_from(cause: Cause, length: Int, wiring: Wiring, edit budget: Budge
   if not wiring.steps_to(change).any(step => step.flips()) { return [] }
 
   var found = List<Chain>()
-  for first in wiring.chains_from(cause, length - shortest_round, edit budget) {
+  for first in chains.starting_with(cause, length - shortest_round, wiring, edit budget) {
     if first.last().effect != change.opposite() or not first.last().flips() { continue }
     for whole in second_rounds(first, length, wiring, edit budget) {
       for at in 0..first.steps.size {
@@ -65,7 +66,7 @@ fn second_rounds(first: Chain, length: Int, wiring: Wiring, edit budget: Budget)
       }
 
       if not fits { continue }
-      longer = wiring.followed_by(chain, step, edit budget) else continue
+      longer = chain.followed_by(step, wiring, edit budget) else continue
       if is_last { found.push(longer) } else { pending.push(longer) }
     }
   }
@@ -78,7 +79,7 @@ fn followed_by_all(chain: Chain, steps: [Step], wiring: Wiring, edit budget: Bud
   next = steps.first() else return chain
   latest = if chain.steps.is_empty() { chain.cause } else { Cause.change(chain.last().effect) }
   if next.trigger.cause != latest { panic("each step sets off the next") }
-  longer = try wiring.followed_by(chain, next, edit budget)
+  longer = try chain.followed_by(next, wiring, edit budget)
   followed_by_all(longer, steps[1..], wiring, edit budget)
 }
 
