@@ -1,7 +1,8 @@
 // Follows a cause from rule to rule, keeping only the chains whose steps can all happen.
 import ./budgets { Budget }
-import ./rules { Cause, DeviceId, DeviceState, RuleId, State, Step }
-import ./ways { Point, Test }
+import ./help { Help }
+import ./rules { Cause, DeviceState, Step }
+import ./states { Stage, last_known }
 import ./week { WeekSecond, Window }
 import ./wirings { Wiring }
 
@@ -22,9 +23,6 @@ pub type Chain {
   claim every at, step in @steps { step.trigger.cause == event(@cause, @steps, at) }
   claim @delay == duration_of(@steps)
   claim every start: WeekSecond { @window.has(start) == can_begin_at(start, @cause, @steps) }
-
-// Each route by which a device could be switched, as the steps on it that are in branches.
-type Help = List<List<Step>>
 
 // A chain's events are its cause, and then each step's change.
 pub spec fn event(cause: Cause, steps: [Step], at: Int) -> Cause {
@@ -88,13 +86,13 @@ pub fn Chain.openings(self) -> List<Bool> {
 }
 
 // Whether a step needs a run to take a branch that this chain needs it not to.
-fn Chain.bars(self, step: Step) -> Bool {
+pub fn Chain.bars(self, step: Step) -> Bool {
   step.is_in_branch() and (@steps.any(own => own.excludes(step)) or @loses_help_to(step))
 }
 
 fn Chain.loses_help_to(self, step: Step) -> Bool {
-  step.is_in_branch() and @leans_on.any(help => {
-    help.all(route => route.any(helper => helper.excludes(step)))
+  step.is_in_branch() and @leans_on.any(routes => {
+    routes.all(route => route.any(helper => helper.excludes(step)))
   })
 }
 
@@ -106,8 +104,8 @@ pub fn Chain.parts_from(self, other: Chain) -> Bool {
     }
   }
 
-  other.steps.any(step => @bars(step)) or (@leans_on + other.leans_on).any(help => {
-    help.all(route => route.any(step => @bars(step) or other.bars(step)))
+  other.steps.any(step => @bars(step)) or (@leans_on + other.leans_on).any(routes => {
+    routes.all(route => route.any(step => @bars(step) or other.bars(step)))
   })
 }
 
@@ -184,7 +182,7 @@ pub fn Chain.followed_by(self, step: Step, wiring: Wiring, edit budget: Budget) 
   var longer = try @then(step)
   for need in step.rule.needs {
     if last_known(longer.steps, :triggered, need.device) is some(known) {
-      longer.leans_on += try help_for(wiring, longer, need, known, :triggered, edit budget)
+      longer.leans_on += try help.towards(need, known, :triggered, longer, wiring, edit budget)
     } else {
       longer.assumes.push(need)
     }
@@ -194,8 +192,8 @@ pub fn Chain.followed_by(self, step: Step, wiring: Wiring, edit budget: Budget) 
     need = test.need() else continue
     stage = Stage.at(test.point())
     if last_known(longer.steps, stage, need.device) is some(known) {
-      if may_have_changed(wiring, need, known, test, tested_at: longer.time_of(stage)) { continue }
-      longer.leans_on += try help_for(wiring, longer, need, known, stage, edit budget)
+      if known.may_have_changed(need, test, states.time_of(stage, longer), wiring) { continue }
+      longer.leans_on += try help.towards(need, known, stage, longer, wiring, edit budget)
     } else {
       longer.assumes.push(need)
     }
@@ -204,181 +202,13 @@ pub fn Chain.followed_by(self, step: Step, wiring: Wiring, edit budget: Budget) 
   stage = Stage.at(step.point())
   known = last_known(longer.steps, stage, step.effect.device) else return longer
   before = step.effect.opposite()
-  if help_for(wiring, longer, before, known, stage, edit budget) is some(helpers) {
+  if help.towards(before, known, stage, longer, wiring, edit budget) is some(helpers) {
     longer.leans_on += helpers
     return longer
   }
 
   if @cause != :change(step.effect) { return none }
-  longer.leans_on += try help_for(wiring, longer, before, known, stage, edit budget, lap: :next)
+  longer.leans_on += try help.towards(before, known, stage, longer, wiring, edit budget, lap: :next)
   longer.needs_lap_before = true
   longer
-}
-
-// A rule that waits before it tests a device expects that to change by itself. But one that the
-// chain has switched stays so, unless some rule can switch it back.
-fn may_have_changed(
-  wiring: Wiring,
-  need: DeviceState,
-  known: Known,
-  test: Test,
-  tested_at: Duration,
-) -> Bool {
-  test.delay > 0s
-    and known.since < tested_at
-    and not (known.is_ordered and wiring.steps_to(need).is_empty())
-}
-
-// How far a chain's last rule has got.
-type Stage = triggered | at(Point)
-
-// How long after the chain's cause its last rule gets that far.
-fn Chain.time_of(self, stage: Stage) -> Duration {
-  runs_at = @delay - @last().way().delay
-  if stage is :at((delay, _)) { runs_at + delay } else { runs_at }
-}
-
-// `since` counts from the chain's cause. Unless one of its rules ordered the state, it was only
-// seen.
-data Known { state: State, since: Duration, is_ordered: Bool }
-
-// Returns the latest that the steps' own triggers, conditions and orders tell us about a device.
-fn last_known(steps: [Step], stage: Stage, device: DeviceId) -> Known? {
-  var known: Known? = none, elapsed = 0s
-  for at, step in steps {
-    runs_at = elapsed + step.trigger.hold
-    if step.trigger.cause is :change(change) and change.device == device {
-      known = Known { state: change.state, since: runs_at, is_ordered: at > 0 }
-    }
-
-    reached = if at < steps.size - 1 { Stage.at(step.point()) } else { stage }
-    :at(limit) = reached else break
-
-    if step.rule.needs.first_where(need => need.device == device) is some(need) {
-      known = seen(need.state, runs_at, known)
-    }
-
-    var latest: Point = (0s, -1)
-    for test in step.way().tests {
-      if test.need() is some(need) and need.device == device and latest < test.point() < limit {
-        latest = test.point()
-        known = seen(need.state, runs_at + test.delay, known)
-      }
-    }
-
-    for index, order in step.earlier_orders() {
-      if order.device != device { continue }
-      for way in order.ways {
-        if not (latest < way.point_of(index) < limit and step.must_take(way)) { continue }
-        latest = way.point_of(index)
-        known = match order.command {
-          :turn(state) => Known { state, since: runs_at + way.delay, is_ordered: true }
-          :toggle => none
-        }
-      }
-    }
-
-    elapsed += step.delay
-  }
-
-  known
-}
-
-fn seen(state: State, since: Duration, before: Known?) -> Known {
-  is_ordered = before is some(earlier) and earlier.is_ordered and earlier.state == state
-  Known { state, since, is_ordered }
-}
-
-// In a chain that comes back to its cause, orders that are too late for one lap land in the next.
-type WhichLap = first | next
-
-// A chain's changes also set off orders that aren't part of it, such as one that resets a relay,
-// and those set off others. So a device may be in a state that it wasn't last known to be in, if
-// such an order can have landed since. Returns none if it can't, and otherwise the help that it
-// takes from branches, if any.
-fn help_for(
-  wiring: Wiring,
-  chain: Chain,
-  wanted: DeviceState,
-  known: Known,
-  stage: Stage,
-  edit budget: Budget,
-  lap: WhichLap = :first,
-) -> List<Help>? {
-  if known.state == wanted.state { return [] }
-  now = chain.time_of(stage)
-  limit = if stage is :at(point) { point } else { chain.last().point() }
-
-  // Each step that the first lap may run, when its cause happens, and the branches that lead to
-  // that.
-  var pending = Deque<(read Step, Duration, List<Step>)>()
-  var elapsed = if lap is :first { 0s } else { -chain.delay }
-  for at, step in chain.steps {
-    for other in wiring.steps_from(step.trigger.cause) {
-      if other.rule_id == step.rule_id and other.trigger.id == step.trigger.id {
-        is_under_way = lap is :first and at == chain.steps.size - 1
-        if other.order_index == step.order_index or (is_under_way and other.point() > limit) {
-          continue
-        }
-
-        // A run's own order can't be what lets it start.
-        if other.point() < step.point() and other.effect == wanted {
-          if is_under_way and stage is :triggered { continue }
-          if is_covered(other, step, if is_under_way { limit } else { step.point() }) { continue }
-        }
-      }
-
-      pending.push_back((other, elapsed, []))
-    }
-
-    elapsed += step.delay
-  }
-
-  var followed = Set.of(chain.steps.map(step => step.trigger.cause))
-  var help: Help = [], tried = Set<(Cause, RuleId, Size, Size)>()
-  while pending.pop_front() is some((step, caused_at, branches)) {
-    budget.spend()
-    lands_at = caused_at + step.delay
-    is_wanted = step.effect == wanted and lands_at >= known.since
-    change = Cause.change(step.effect)
-    if lands_at > now or (followed.has(change) and not is_wanted) { continue }
-    if chain.window.overlap(step.window_for_cause(caused_at)).is_empty() { continue }
-    if step.needs().any(need => rules_out(wiring, chain, need)) or chain.bars(step) { continue }
-    taken = if step.is_in_branch() { branches + [step] } else { branches }
-    if is_wanted {
-      if taken.is_empty() { return [] }
-      help.push(taken)
-      continue
-    }
-
-    // A change that comes by way of a branch is followed again for each other branch.
-    if taken.last() is some(last) {
-      if not tried.add((change, last.rule_id, last.order_index, last.way_index)) { continue }
-    } else {
-      followed.add(change)
-    }
-
-    for next in wiring.steps_from(change) { pending.push_back((next, lands_at, taken)) }
-  }
-
-  if help.is_empty() { none } else { [help] }
-}
-
-// Whether what's known of a device at some point in `step`'s run already covers an earlier order,
-// since the run is sure to give that or a later one, or has tested the device since.
-fn is_covered(earlier: Step, step: Step, until: Point) -> Bool {
-  (device, from) = (earlier.effect.device, earlier.point())
-  for index, order in step.earlier_orders() {
-    if order.device != device { continue }
-    if order.ways.any(way => from <= way.point_of(index) < until and step.must_take(way)) {
-      return true
-    }
-  }
-
-  step.way().tests.any(test => test.need()?.device == device and from < test.point() < until)
-}
-
-// The chain takes the opposite for granted, and no rule changes that.
-fn rules_out(wiring: Wiring, chain: Chain, need: DeviceState) -> Bool {
-  chain.assumes.has(need.opposite()) and wiring.steps_to(need).is_empty()
 }
