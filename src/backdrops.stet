@@ -74,7 +74,7 @@ pub fn Backdrop.resolve(
     if @as_fixed(test, rule_id, trigger) is some(fixed) {
       if @answers.denies(fixed) { return none }
       if not @answers.ensures(fixed) { unanswered.push(fixed) }
-    } else if test.point() != (0s, 0) or trigger.cause != Cause.change(test.need() else continue) {
+    } else if not test.comes_first() or trigger.cause != Cause.change(test.need() else continue) {
       left.tests.push(test)
     }
   }

@@ -3,9 +3,9 @@
 // such an order can have landed since.
 import ./budgets { Budget }
 import ./chains { Chain }
+import ./points { Point }
 import ./rules { Cause, DeviceState, RuleId, Step }
 import ./states { Known, Stage }
-import ./ways { Point }
 import ./wirings { Wiring }
 
 // Each route by which a device could be switched, as the steps on it that are in branches.

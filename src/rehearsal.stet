@@ -2,10 +2,11 @@
 import ./backdrops { Backdrop }
 import ./budgets { Budget }
 import ./chains { Chain }
+import ./points { Point }
 import ./rules {
   CallId, Cause, Command, DeviceId, DeviceState, Mode, Rule, RuleId, State, Step, Trigger,
 }
-import ./ways { Point, Test, Way }
+import ./ways { Test, Way }
 
 // An order that takes longer than two laps is a timer. It neither keeps a loop going nor stops it.
 pub fn is_in_time(delay: Duration, chain: Chain) -> Bool { delay <= chain.delay * 2 }
@@ -65,7 +66,7 @@ data Cue {
   within: CallId? = none,  // the script that it's in
 }
 
-fn Cue.delay(self) -> Duration { @point.0 }
+fn Cue.delay(self) -> Duration { @point.delay }
 
 // What one rule does about one of its triggers. `modes` has the rule's own under none, and those of
 // the scripts that it calls.
@@ -118,14 +119,18 @@ fn roles_for(chain: Chain, steps: [Step], edit backdrop: Backdrop) -> List<Role>
     for trigger in Set.of(triggers) {
       var role = Role { rule_id, rule, trigger }
       if trigger.hold > 0s or not rule.needs.is_empty() or rule.mode is not :parallel {
-        role.cues.push(Cue { point: (trigger.hold, -1), act: :check(rule.needs) })
+        role.cues.push(Cue {
+          point: points.start().later_by(trigger.hold),
+          act: :check(rule.needs),
+        })
+
         role.add_mode(none, rule.mode, steps, edit backdrop)
       }
 
       role.add_orders(steps, chain, edit backdrop)
       role.add_calls(scripts, steps, chain, edit backdrop)
       role.cues.retain(cue => is_in_time(cue.delay(), chain))
-      role.cues.sort_by(cue => (cue.point, cue.act is :call(_)))
+      role.cues.sort_by(cue => cue.point)
       if not role.cues.is_empty() { roles.push(role) }
     }
   }
@@ -146,9 +151,9 @@ fn Role.add_orders(edit self, steps: [Step], chain: Chain, edit backdrop: Backdr
   for index, order in rule.orders {
     if not backdrop.devices.has(order.device) { continue }
     for ways in take @arrivals(order.ways, steps, chain, edit backdrop, is_welcome: false) {
-      (delay, rank) = ways[0].point_of(index)
+      delay = ways[0].delay
       @cues.push(Cue {
-        point: (@trigger.hold + delay, rank),
+        point: points.of_order(@trigger.hold + delay, index),
         act: :order(order.device, order.command),
         steps: @positions(steps, step => step.order_index == index and step.way().delay == delay),
         ways,
@@ -177,7 +182,7 @@ fn Role.add_calls(
     call = rule.calls[id]
     @add_mode(id, call.mode, steps, edit backdrop)
     for ways in take @arrivals(call.ways, steps, chain, edit backdrop, is_welcome: true) {
-      point = (@trigger.hold + ways[0].delay, 2 * call.after)
+      point = points.of_call(@trigger.hold + ways[0].delay, call.after)
       @cues.push(Cue { point, act: :call(id), ways, within: call.caller })
     }
   }
@@ -218,7 +223,7 @@ fn Role.add_tests(edit self, ways: [Way], steps: [Step]) {
       }) + steps.flat_map(step => step.needs() + [step.effect.opposite()])
 
       expected = wishes.first_where(wish => wish.device == need.device) else need.opposite()
-      point = (@trigger.hold + test.delay, test.point().1)
+      point = test.point().later_by(@trigger.hold)
       @cues.push(Cue { point, act: :test(test, expected), ways: [way], steps: askers })
     }
   }

@@ -1,6 +1,7 @@
 // Automation rules, in one form for both services, with groups and scenes already expanded.
 import ./devices { Service }
-import ./ways { Point, Test, Way }
+import ./points { Point }
+import ./ways { Test, Way }
 import ./week { DaySecond, WeekSecond, Window }
 
 pub type State = on | off

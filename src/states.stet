@@ -1,7 +1,8 @@
 // Works out what a chain's own steps say about a device's state, at some stage of its last rule.
 import ./chains { Chain }
+import ./points { Point }
 import ./rules { DeviceId, DeviceState, State, Step }
-import ./ways { Point, Test }
+import ./ways { Test }
 import ./wirings { Wiring }
 
 // How far a chain's last rule has got.
@@ -10,7 +11,7 @@ pub type Stage = triggered | at(Point)
 // How long after the chain's cause its last rule gets that far.
 pub fn time_of(stage: Stage, chain: Chain) -> Duration {
   runs_at = chain.delay - chain.last().way().delay
-  if stage is :at((delay, _)) { runs_at + delay } else { runs_at }
+  if stage is :at(point) { runs_at + point.delay } else { runs_at }
 }
 
 // `since` counts from the chain's cause. Unless one of its rules ordered the state, it was only
@@ -33,7 +34,7 @@ pub fn last_known(steps: [Step], stage: Stage, device: DeviceId) -> Known? {
       known = seen(need.state, runs_at, known)
     }
 
-    var latest: Point = (0s, -1)
+    var latest = points.start()
     for test in step.way().tests {
       if test.need() is some(need) and need.device == device and latest < test.point() < limit {
         latest = test.point()

@@ -1,4 +1,5 @@
 // The ways by which a run of a rule can come to one of its actions, through its branches.
+import ./points { Point }
 import ./rules { DeviceId, DeviceState }
 import ./week { WeekSecond, Window }
 
@@ -54,12 +55,12 @@ pub fn Test.hours(self) -> read Window? {
 
 pub fn Test.is_time_limit(self) -> Bool { @has_unread_times or @question is :hours(_) }
 
-// When something happens in a run, and its rank among all that happens at that instant.
-pub type Point = (Duration, Int)
-
 pub fn Test.point(self) -> Point {
-  (@delay, if @question is :state(_, after) { 2 * after } else { 0 })
+  points.of_test(@delay, if @question is :state(_, after) { after } else { 0 })
 }
+
+// Whether it comes before any delay, and before any order that could change its answer.
+pub fn Test.comes_first(self) -> Bool { @point() == points.of_test(0s, orders_before: 0) }
 
 // Whether the two ask about the same thing at the same point, whatever answers they want.
 pub fn Test.asks_like(self, other: Test) -> Bool {
@@ -106,7 +107,7 @@ pub spec fn contradict(one: Test, other: Test) -> Bool {
 pub data Way { trigger_id: Size = 0, delay: Duration = 0s, tests: List<Test> = [] }
 
 // Where the rule's order at this position comes, in a run that takes this way to it.
-pub fn Way.point_of(self, order_index: Size) -> Point { (@delay, 2 * order_index + 1) }
+pub fn Way.point_of(self, order_index: Size) -> Point { points.of_order(@delay, order_index) }
 
 pub fn Way.needs(self) -> List<DeviceState> {
   claim every need: DeviceState { result.has(need) == tests_for(self, need) }
