@@ -1,24 +1,25 @@
 // A loop's rules may have branches that ask about things which the loop leaves alone: the hour,
 // another device, or a condition that can't be read. A rehearsal needs one answer to each of these.
+import ./answers { Answers, Asker, Fact }
 import ./budgets { Budget }
 import ./chains { Chain }
 import ./rules { Cause, DeviceId, Rule, RuleId, Step, Trigger }
 import ./sun
 import ./ways { Test, Way }
 
-// The rehearsal follows the states of `devices`, and takes everything else from `answers`. `open`
-// has the tests that were met on some way, but have no answer yet.
+// The rehearsal follows the states of `devices`, and takes everything else as `given`. `open`
+// has the facts that were asked about on some way, but have no answer yet.
 pub type Backdrop {
   chain: read Chain,
   steps: [Step],
   pub readonly devices: List<DeviceId>,
-  answers: Way,
-  pub readonly open: List<Test> = [],
+  given: Answers,
+  pub readonly open: List<Fact> = [],
   pub readonly work: Size = 0,
 }
 
-pub fn Backdrop.new(chain: Chain, steps: [Step], take answers: Way) -> Backdrop {
-  Backdrop { chain, steps, devices: followed_devices(steps), answers }
+pub fn Backdrop.new(chain: Chain, steps: [Step], take given: Answers) -> Backdrop {
+  Backdrop { chain, steps, devices: followed_devices(steps), given }
 }
 
 // A rule may name a large group, so this leaves out the devices that the steps have no use for. But
@@ -44,12 +45,14 @@ fn followed_devices(steps: [Step]) -> List<DeviceId> {
 
 // The answers that the steps' own ways need, under each sky that they can have. It's empty if they
 // disagree.
-pub fn Backdrop.least_answers(self, edit budget: Budget) -> List<Way> {
-  needed = @steps.flat_map(step => {
-    step.way().tests.filter_map(test => @as_fixed(test, step.rule_id, step.trigger))
+pub fn least_answers(chain: Chain, steps: [Step], edit budget: Budget) -> List<Answers> {
+  blank = Backdrop(chain, steps, Answers(sun.any_sky()))
+  needed = steps.flat_map(step => {
+    step.way().tests.filter_map(test => blank.as_fact(test, step.rule_id, step.trigger))
   })
 
-  sun.skies_for(@chain.steps, @helpers(), edit budget).filter_map(sky => sky.passing(needed))
+  skies = sun.skies_for(chain.steps, blank.helpers(), edit budget)
+  skies.filter_map(sky => Answers(sky).with_facts(needed))
 }
 
 fn Backdrop.helpers(self) -> [Step] { @steps[@chain.steps.size..] }
@@ -69,33 +72,40 @@ pub fn Backdrop.resolve(
   @work += way.tests.size
   _ = try rule.run_by(trigger, way)
 
-  var left = Way { ..way, tests: [] }, unanswered = List<Test>()
+  var left = Way { ..way, tests: [] }, unanswered = List<Fact>()
   for test in way.tests {
-    if @as_fixed(test, rule_id, trigger) is some(fixed) {
-      if @answers.denies(fixed) { return none }
-      if not @answers.ensures(fixed) { unanswered.push(fixed) }
+    if @as_fact(test, rule_id, trigger) is some(fact) {
+      if @given.denies(fact) { return none }
+      if not @given.ensures(fact) { unanswered.push(fact) }
     } else if not test.comes_first() or trigger.cause != Cause.change(test.need() else continue) {
       left.tests.push(test)
     }
   }
 
-  for test in unanswered { @open.push_unique(test) }
+  for fact in unanswered { @open.push_unique(fact) }
   if is_welcome or unanswered.is_empty() { left } else { none }
 }
 
 // Puts a test so that it can be compared with those of other runs, with its hours counted from the
 // chain's cause. Returns none for a device that the rehearsal follows.
-fn Backdrop.as_fixed(self, test: Test, rule_id: RuleId, trigger: Trigger) -> Test? {
+fn Backdrop.as_fact(self, test: Test, rule_id: RuleId, trigger: Trigger) -> Fact? {
   is_just_the_sun =
     test.sun is some(asked) and asked.if_passed is not none and asked.if_failed is not none
-  if is_just_the_sun and sun.stands_still(@chain.steps, @helpers()) { return test.of_the_sun() }
+  if is_just_the_sun and sun.stands_still(@chain.steps, @helpers()) {
+    return Fact { test: try test.of_the_sun() }
+  }
 
-  Test {
-    question: match test.question {
-      :state(need, _) => if @devices.has(need.device) { return none } else { :state(need, 0) }
-      :hours(hours) => :hours(hours.shifted(-(@due(trigger.cause) + trigger.hold + test.delay)))
-      :unread(words, holds) => :unread("{rule_id} {trigger} {words}", holds)
-    },
+  match test.question {
+    :state(need, _) if @devices.has(need.device) => none
+    :state(need, _) => Fact { test: Test { question: :state(need, 0) } }
+    :hours(hours) => {
+      reached_after = @due(trigger.cause) + trigger.hold + test.delay
+      Fact { test: Test { question: :hours(hours.shifted(-reached_after)) } }
+    }
+    :unread(_, _) => Fact {
+      test: Test { question: test.question },
+      asker: Asker { rule_id, trigger },
+    }
   }
 }
 
@@ -118,23 +128,22 @@ pub fn Backdrop.is_wide_open(self) -> Bool { @open.size > 12 }
 
 // Returns the answers to try next, with the likeliest last. What isn't one of the loop's steps can
 // only get in its way, so a test is simply failed unless that would open some other way.
-pub fn Backdrop.next_answers(self) -> List<Way> {
-  harmless = @open.filter(test => {
-    test.hours() is none and not @open.any(other => other.denies(test))
+pub fn Backdrop.next_answers(self) -> List<Answers> {
+  harmless = @open.filter(fact => {
+    fact.test.hours() is none and not @open.any(other => other.denies(fact))
   })
 
-  choices: List<List<Test>> = if harmless.is_empty() {
+  choices: List<List<Fact>> = if harmless.is_empty() {
     [[@open[0]], [@open[0].opposite()]]
   } else {
-    [harmless.map(test => test.opposite())]
+    [harmless.map(fact => fact.opposite())]
   }
 
-  choices.filter_map(tests => @answers.passing(tests)).filter(each => @allows_two_laps(each))
+  choices.filter_map(facts => @given.with_facts(facts)).filter(each => @allows_two_laps(each))
 }
 
-fn Backdrop.allows_two_laps(self, answers: Way) -> Bool {
-  var window =
-    copy answers.tests.first_where(test => test.hours() is not none)?.hours() else return true
+fn Backdrop.allows_two_laps(self, chosen: Answers) -> Bool {
+  var window = copy chosen.hours() else return true
   for step in @steps {
     window = window.overlap(step.window_for_cause(@due(step.trigger.cause)))
   }

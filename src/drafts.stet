@@ -7,6 +7,7 @@ import ./rules {
   Brightness, Call, CallId, Command, DeviceId, DeviceState, Gap, Mode, Order, Part, Rule, State,
   Trigger,
 }
+import ./sun
 import ./ways { Way }
 import ./week { DaySecond, Window }
 
@@ -212,9 +213,7 @@ pub fn Draft.restrict_the_sun(edit self, condition: Condition) {
   var flow = Flow()
   _ = flow.test(condition, [])
   if flow.is_cut_short { return }
-  @rule.skies = ways.merged(
-    flow.ways.filter_map(way => Way {}.passing(way.tests.filter_map(test => test.of_the_sun())))
-  )
+  @rule.skies = sun.skies_over(flow.ways)
 }
 
 // Devices take a moment to answer, so a run that's this near its end may be over by the time that

@@ -1,4 +1,5 @@
 // Runs a loop's rules, and no others, to find out whether they can keep it going.
+import ./answers { Answers }
 import ./backdrops { Backdrop }
 import ./budgets { Budget }
 import ./chains { Chain }
@@ -17,9 +18,9 @@ pub fn keeps_going(chain: Chain, helpers: [Step], edit budget: Budget) -> Bool {
   claim if succeeds and result { can_go_on(chain, helpers) }
 
   steps = chain.steps + helpers
-  var pending = Backdrop(chain, steps, Way {}).least_answers(edit budget)
-  while pending.pop() is some(answers) {
-    play = Play(chain, helpers, answers)
+  var pending = backdrops.least_answers(chain, steps, edit budget)
+  while pending.pop() is some(given) {
+    play = Play(chain, helpers, given)
     budget.spend(play.work)
     if play.other_answers is some(others) {
       // A loop that stalls with none of the open branches in its way isn't worth many more tries.
@@ -85,16 +86,16 @@ data Play {
   chain: read Chain,
   steps: List<Step>,
   roles: List<Role>,
-  other_answers: List<Way>?,
+  other_answers: List<Answers>?,
   is_wide_open: Bool,
   work: Size,
 }
 
-fn Play.new(chain: Chain, helpers: [Step], answers: Way) -> Play {
+fn Play.new(chain: Chain, helpers: [Step], given: Answers) -> Play {
   claim result.steps == chain.steps + helpers
 
   steps = chain.steps + helpers
-  var backdrop = Backdrop(chain, steps, answers)
+  var backdrop = Backdrop(chain, steps, given)
   roles = roles_for(chain, steps, edit backdrop)
   other_answers = if backdrop.open.is_empty() { none } else { backdrop.next_answers() }
   (is_wide_open, work) = (backdrop.is_wide_open(), backdrop.work)
@@ -245,13 +246,13 @@ fn Role.positions(self, steps: [Step], is_wanted: fn(Step) -> Bool) -> List<Size
 type Turns = first_come | chain_last
 
 // A role that's been set off, and comes to its cue `next` after `wait`. The one that `leads` is
-// to take the chain's next step. `found` has the tests that it has passed.
+// to take the chain's next step. `passed` has the tests that it has passed so far.
 data Run {
   role: Size,
   next: Size,
   wait: Duration,
   leads: Bool,
-  found: Way = Way {},
+  passed: List<Test> = [],
   calls: List<CallId> = [],    // the scripts that it has begun, and that haven't been cancelled
   is_cancelled: Bool = false,  // though the scripts that it started may go on
 }
@@ -262,10 +263,13 @@ fn Run.is_in(self, call: CallId?) -> Bool {
 
 fn Run.reaches(self, cue: Cue) -> Bool {
   if cue.act is :test(_, _) { return cue.ways.any(way => @may_take(way)) }
-  @is_in(cue.within) and cue.ways.any(way => way.tests.all(test => @found.ensures(test)))
+  @is_in(cue.within)
+    and cue.ways.any(way => way.tests.all(test => @passed.any(own => own.implies(test))))
 }
 
-fn Run.may_take(self, way: Way) -> Bool { not way.tests.any(test => @found.denies(test)) }
+fn Run.may_take(self, way: Way) -> Bool {
+  not way.tests.any(test => @passed.any(own => own.denies(test)))
+}
 
 // What has a mode. Several rules may share a script.
 type Runner = rule(RuleId) | script(Text)
@@ -413,7 +417,7 @@ fn Play.take_cue(self, edit scene: Scene, take run: Run) -> Size? {
     :test(test, expected) => {
       actual = if scene.known.has(expected.opposite()) { expected.opposite() } else { expected }
       scene.set(actual)
-      run.found.tests.push(if test.need() == actual { copy test } else { test.opposite() })
+      run.passed.push(if test.need() == actual { copy test } else { test.opposite() })
       @keep_busy(edit scene, run)
       @carry_on(edit scene, run)
       none
@@ -527,10 +531,10 @@ fn Play.change(self, edit scene: Scene, change: DeviceState, passes_lead: Bool) 
 pub spec fn can_go_on(chain: Chain, helpers: [Step]) -> Bool {
   opaque
 
-  helpers.size <= Size.max_items() and any answers: Way {
-    Play(chain, helpers, answers) returns _
-      and Play(chain, helpers, answers).other_answers is none
-      and any record: Record { repeats(Play(chain, helpers, answers), record) }
+  helpers.size <= Size.max_items() and any given: Answers {
+    Play(chain, helpers, given) returns _
+      and Play(chain, helpers, given).other_answers is none
+      and any record: Record { repeats(Play(chain, helpers, given), record) }
   }
 }
 

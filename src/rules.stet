@@ -1,6 +1,7 @@
 // Automation rules, in one form for both services, with groups and scenes already expanded.
 import ./devices { Service }
 import ./points { Point }
+import ./sun { Sky }
 import ./ways { Test, Way }
 import ./week { DaySecond, WeekSecond, Window }
 
@@ -97,7 +98,7 @@ pub data Rule {
   trigger_ids: List<Text> = [],  // only if a condition asks which trigger fired
   window: Window = week.always(),
   has_unread_times: Bool = false,
-  skies: List<Way> = [Way {}],  // its own conditions need the sun to be as one of these has it
+  skies: List<Sky> = [sun.any_sky()],  // its own conditions only hold under one of these
   needs: List<DeviceState> = [],
   has_unread_conditions: Bool = false,
   orders: List<Order> = [],

@@ -72,7 +72,7 @@ pub fn Test.asks_like(self, other: Test) -> Bool {
   }
 }
 
-fn Test.implies(self, other: Test) -> Bool {
+pub fn Test.implies(self, other: Test) -> Bool {
   if @delay != other.delay { return false }
   if @question == other.question { return true }
   @question is :hours(mine)
@@ -153,22 +153,30 @@ pub fn Way.parts_from(self, other: Way) -> Bool {
 // Returns none if a run can't pass these tests as well.
 pub fn Way.passing(take self, tests: [Test]) -> Way? {
   for test in tests {
-    if @denies(test) { return none }
-    if test.question is :hours(window) {
-      if window.is_empty() { return none }
-      if window.complement().is_empty() { continue }
-    }
-
-    if @tests.find_where(mine => mine.asks_like(test)) is some(at) {
-      if @tests[at].question is :hours(mine) and test.question is :hours(theirs) {
-        @tests[at].question = :hours(mine.overlap(theirs))
-      }
-    } else {
-      @tests.push(test)
-    }
+    if not pass(test, edit @tests) { return none }
   }
 
   self
+}
+
+// Adds a test to some that have been passed, so that still no two of them ask alike. Returns false
+// if they rule it out.
+pub fn pass(test: Test, edit passed: List<Test>) -> Bool {
+  if passed.any(mine => mine.denies(test)) { return false }
+  if test.question is :hours(window) {
+    if window.is_empty() { return false }
+    if window.complement().is_empty() { return true }
+  }
+
+  if passed.find_where(mine => mine.asks_like(test)) is some(at) {
+    if passed[at].question is :hours(mine) and test.question is :hours(theirs) {
+      passed[at].question = :hours(mine.overlap(theirs))
+    }
+  } else {
+    passed.push(test)
+  }
+
+  true
 }
 
 // Returns ways that let just the same runs through at the same delays, without the tests that make
