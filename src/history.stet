@@ -4,6 +4,7 @@ import zone { Zone }
 import ./chains { Chain }
 import ./chases { Chase }
 import ./conflicts { Conflict }
+import ./devices { Service }
 import ./laps { Lap }
 import ./problems { Finding, Problem }
 import ./rules { Cause, DeviceId, DeviceState, State, Step, slack }
@@ -11,28 +12,35 @@ import ./timeline { Sample, Timeline }
 import ./ways { Test }
 import ./week { DaySecond, WeekSecond }
 
-// If both services saw a device change, one account believes the first and the other the last. If
-// one believed both, an on and an off that they recorded a moment apart would read as on, off, on,
-// off.
+// If both services saw a device change, each account believes the one that it's named for. If one
+// believed both, an on and an off that they recorded a moment apart would read as on, off, on, off.
 pub type History {
-  first: Account,
-  last: Account,
+  home_assistant: Account,
+  openhab: Account,
   disputed: Set<DeviceId>,  // the devices on which the two may differ
 }
 
 // What happened, going by one service for each device.
 type Account {
+  preferred: Service,
   zone: Zone,
   clocks: Map<DaySecond, List<Moment>>,        // when each time of day came, oldest first
   timelines: Map<DeviceId, Frozen<Timeline>>,  // for the devices that some service has a history of
 }
 
 pub fn History.new(zone: Zone) -> History {
-  empty = Account { zone, clocks: Map(), timelines: Map() }
-  History { first: empty, last: empty, disputed: Set() }
+  History {
+    home_assistant: Account(:home_assistant, zone),
+    openhab: Account(:openhab, zone),
+    disputed: Set(),
+  }
 }
 
-pub fn History.covers(self, device: DeviceId) -> Bool { @first.timelines.has(device) }
+fn Account.new(preferred: Service, zone: Zone) -> Account {
+  Account { preferred, zone, clocks: Map(), timelines: Map() }
+}
+
+pub fn History.covers(self, device: DeviceId) -> Bool { @home_assistant.timelines.has(device) }
 
 spec fn samples_of(account: Account, device: DeviceId) -> [Sample] {
   if account.timelines.get(device) is some(known) { known.samples } else { [] }
@@ -51,23 +59,32 @@ fn Account.times_of(self, cause: Cause) -> [Moment] {
   }
 }
 
-// Takes Home Assistant's samples before openHAB's.
-pub fn History.record(edit self, device: DeviceId, samples: [Sample]) {
-  claim keeps_or_takes(old @first, @first, device, samples)
-  claim keeps_or_takes(old @last, @last, device, samples)
+// Takes one service's history of a device. It makes no difference which service's comes first.
+pub fn History.record(edit self, service: Service, device: DeviceId, samples: [Sample]) {
+  claim keeps_or_takes(old @home_assistant, @home_assistant, device, samples)
+  claim keeps_or_takes(old @openhab, @openhab, device, samples)
 
+  if samples.all(each => each.state is none) { return }
   recorded = Frozen.of(Timeline(samples))
-  is_news =
-    recorded.has_changes() or (not @covers(device) and samples.any(each => each.state is not none))
-  if not is_news { return }
-
-  if @first.timelines.get(device) is some(earlier) and earlier.has_changes() {
+  if recorded.has_changes()
+      and @home_assistant.timelines.get(device) is some(other)
+      and other.has_changes() {
     @disputed.add(device)
-  } else {
-    @first.timelines[device] = recorded
   }
 
-  @last.timelines[device] = recorded
+  if @home_assistant.believes(service, device, recorded) {
+    @home_assistant.timelines[device] = recorded
+  }
+
+  if @openhab.believes(service, device, recorded) { @openhab.timelines[device] = recorded }
+}
+
+// Whether to go by this service's timeline, in place of any that the other gave. One with changes
+// beats one with none, and if neither has any, every account goes by Home Assistant's.
+fn Account.believes(self, service: Service, device: DeviceId, offered: Timeline) -> Bool {
+  other = @timelines.get(device) else return true
+  if offered.has_changes() != other.has_changes() { return offered.has_changes() }
+  service == if offered.has_changes() { @preferred } else { :home_assistant }
 }
 
 // Every device has the samples that it had, except that this one may have just these instead.
@@ -86,12 +103,16 @@ spec fn keeps_or_takes(
 
 // Records each time that the home's clock read `second`, on the days from `from` to `to`.
 pub fn History.record_clock(edit self, second: DaySecond, from: Moment, to: Moment) {
-  claim @first.timelines == old @first.timelines and @last.timelines == old @last.timelines
+  claim @home_assistant.timelines == old @home_assistant.timelines
+    and @openhab.timelines == old @openhab.timelines
 
   clock = time.TimeOfDay.from_ms_since_midnight(second * 1000)
-  days = @first.zone.to_local(from).date.through(@first.zone.to_local(to).date)
+  days = @home_assistant.zone.to_local(from).date.through(@home_assistant.zone.to_local(to).date)
   times = days.flat_map(date => {
-    moments: List<Moment> = match @first.zone.to_moment(zone.LocalTime { date, time: clock }) {
+    moments: List<Moment> = match @home_assistant.zone.to_moment(zone.LocalTime {
+      date,
+      time: clock,
+    }) {
       :unique(moment) => [moment]
       :ambiguous(first, again) => [first, again]
       :skipped(_, _) => []
@@ -100,8 +121,8 @@ pub fn History.record_clock(edit self, second: DaySecond, from: Moment, to: Mome
     moments
   })
 
-  @first.clocks[second] = times
-  @last.clocks[second] = times
+  @home_assistant.clocks[second] = times
+  @openhab.clocks[second] = times
 }
 
 fn Account.week_second(self, moment: Moment) -> WeekSecond {
@@ -112,17 +133,18 @@ fn Account.week_second(self, moment: Moment) -> WeekSecond {
 // `times` has the time of each of the finding's events.
 pub data Sighting { finding: Finding, times: List<Moment> }
 
-// Returns the latest occurrence of the first of the problem's findings that the history shows.
+// Returns the latest occurrence of the first of the problem's findings that the history shows,
+// going by Home Assistant's account if that shows any.
 pub fn History.sighting(self, problem: Problem) -> Sighting? {
   claim if result is some(seen) { problem.findings.has(seen.finding) and shows(self, seen) }
 
   for finding in problem.findings {
-    if @first.latest(finding) is some(times) { return Sighting { finding, times } }
+    if @home_assistant.latest(finding) is some(times) { return Sighting { finding, times } }
   }
 
   for finding in problem.findings {
     if not (finding.devices() + finding.tested_devices()).any(id => @disputed.has(id)) { continue }
-    if @last.latest(finding) is some(times) { return Sighting { finding, times } }
+    if @openhab.latest(finding) is some(times) { return Sighting { finding, times } }
   }
 
   none
@@ -133,7 +155,7 @@ pub fn History.sighting(self, problem: Problem) -> Sighting? {
 pub spec fn shows(history: History, seen: Sighting) -> Bool {
   opaque
 
-  has_happened(history.first, seen) or has_happened(history.last, seen)
+  has_happened(history.home_assistant, seen) or has_happened(history.openhab, seen)
 }
 
 // Both sides of a race have to follow from one occurrence of its cause, or from two times of day
@@ -146,7 +168,7 @@ spec fn has_happened(account: Account, seen: Sighting) -> Bool {
       account, conflict.first, conflict.second, seen.times,
     ) and seen.times[conflict.first.steps.size + 1] == seen.times[0] + conflict.lag
     :conflict(conflict) =>
-      has_run(account, conflict.first.cause, conflict.steps(), seen.times, :first)
+      has_run(account, conflict.first.cause, conflict.steps(), seen.times, :earliest)
     :cycle(lap) => has_run(account, lap.chain.cause, lap.steps, seen.times, :latest)
       and goes_back(lap, seen.times)
     :chase(chase) =>
@@ -208,7 +230,7 @@ spec fn has_run(
         step.trigger.cause == chains.event(cause, steps, earlier)
           and answers(account, step, times[earlier], times[at + 1])
           and every later in earlier + 1..=at {
-            origin is :first or step.trigger.cause != chains.event(cause, steps, later)
+            origin is :earliest or step.trigger.cause != chains.event(cause, steps, later)
           }
       }
     }
@@ -274,7 +296,7 @@ fn Account.latest(self, finding: Finding) -> List<Moment>? {
     // slow.
     :chase(chase) => @latest_chase(chase, :quick) else @latest_chase(chase, :slow)
     :conflict(conflict) if conflict.lag != 0s => @latest_collision(conflict)
-    :conflict(conflict) => @runs(conflict.first.cause, conflict.steps(), origin: :first)
+    :conflict(conflict) => @runs(conflict.first.cause, conflict.steps(), origin: :earliest)
       .last_where(run => {
         start = @week_second(run[0])
         conflict.first.window.has(start) and conflict.second.window.has(start)
@@ -350,8 +372,8 @@ fn is_switched_back(lap: Lap, run: [Moment]) -> Bool {
 type Pace = quick | slow
 
 // Which of a run's events sets off a step, if its cause is there twice. A loop goes on from the
-// latest, but both sides of a race begin at the first.
-type Origin = first | latest
+// latest, but both sides of a race begin at the earliest.
+type Origin = earliest | latest
 
 // For each occurrence of `cause` that all the steps followed, returns its time and theirs. Each
 // step is set off by `cause` or by an earlier step.
@@ -446,13 +468,13 @@ fn event(cause: Cause, steps: [Step], at: Size) -> Cause {
 fn source(cause: Cause, steps: [Step], at: Size, origin: Origin) -> Size {
   claim result <= at and event(cause, steps, result) == steps[at].trigger.cause
   claim every later in result + 1..=at {
-    origin is :first or chains.event(cause, steps, later) != steps[at].trigger.cause
+    origin is :earliest or chains.event(cause, steps, later) != steps[at].trigger.cause
   }
 
   var found: Size? = none
   for earlier in 0..at + 1 {
     if event(cause, steps, earlier) != steps[at].trigger.cause { continue }
-    if origin is :first { return earlier }
+    if origin is :earliest { return earlier }
     found = earlier
   }
 

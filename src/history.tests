@@ -9,11 +9,11 @@ const monday = Moment.epoch() + 96h
 // a device was the other way. "a?10" is a's service losing touch with it.
 fn history_of(events: Str) -> History {
   var history = History(Zone.new_utc())
-  history.record_events(events)
+  history.record_events(:home_assistant, events)
   history
 }
 
-fn History.record_events(edit self, events: Str) {
+fn History.record_events(edit self, service: Service, events: Str) {
   for device, words in events.words().list().group_by(word => word[0] - 'a') {
     before = Sample { at: monday - 1h, state: shorthand.device_state(words[0]).state.opposite() }
     samples = words.map(word => Sample {
@@ -21,7 +21,7 @@ fn History.record_events(edit self, events: Str) {
       state: if word[1] == '?' { none } else { shorthand.device_state(word).state },
     })
 
-    @record(device, [before] + samples)
+    @record(service, device, [before] + samples)
   }
 }
 
@@ -69,7 +69,10 @@ test "a repeated state, or one after a device was out of touch, isn't a change" 
 
 test "one change that both services recorded isn't counted twice" {
   var history = history_of("a+1 a-2")
-  history.record(0, [Sample { at: monday, state: :off }, Sample { at: monday + 3s, state: :on }])
+  history.record(:openhab, 0, [
+    Sample { at: monday, state: :off },
+    Sample { at: monday + 3s, state: :on },
+  ])
   expect seen_in(history, flicker) is none
 }
 
@@ -112,7 +115,7 @@ test "when the clocks change, 02:30 is skipped or comes twice" {
   (day, count) = each(("2027-03-28", 0), ("2027-10-31", 2))
   noon = time.parse("{day}T12:00:00Z") else panic("a valid time")
   history.record_clock(9000, noon, noon)
-  expect history.first.times_of(:clock(9000)).size == count
+  expect history.home_assistant.times_of(:clock(9000)).size == count
 }
 
 type Gap = Int where 0 <= it <= 12
@@ -285,7 +288,7 @@ test "a moment's place in the week is by the home's clock" {
     ("2027-01-10T22:00:07Z", 6, 23),
   )
   moment = time.parse(utc) else panic("a valid time")
-  expect history.first.week_second(moment) == (day * 24 + hour) * 3600 + 7
+  expect history.home_assistant.week_second(moment) == (day * 24 + hour) * 3600 + 7
 }
 
 // ## Chases
@@ -366,18 +369,27 @@ test "a problem is seen just if it is with one service's changes preferred, or e
   for _ in 0..20 {
     [ours, theirs] = [0, 1].map(_ => ["a", "b"].map(device => draw_changes(edit rng, device)))
       else panic("two services")
-    var history = history_of(ours.join(" "))
-    history.record_events(theirs.join(" "))
     expected = seen(lines, preferring(ours, theirs)) else seen(lines, preferring(theirs, ours))
-    expect (ours, theirs, seen_in(history, lines)) == (ours, theirs, expected)
+    for first in Service.all {
+      var history = History(Zone.new_utc())
+      for service in [first, first.other()] {
+        history.record_events(service, [ours, theirs][Int(service)].join(" "))
+      }
+
+      expect (ours, theirs, seen_in(history, lines)) == (ours, theirs, expected)
+    }
   }
 }
 
-test "a condition is looked up in the first service's history if the second shows no change" {
+test "a condition is looked up in Home Assistant's history if openHAB's shows no change" {
   var history = history_of("a+0")
-  history.record(25, [Sample { at: monday, state: :off }])
-  history.record_events("a+100 a-101 a+102")
-  history.record(25, [Sample { at: monday, state: :on }])
+  history.record_events(:openhab, "a+100 a-101 a+102")
+  first = each(Service.all)
+  for service in [first, first.other()] {
+    state: State = if service is :home_assistant { :off } else { :on }
+    history.record(service, 25, [Sample { at: monday, state }])
+  }
+
   expect seen_in(history, flicker) is not none
   expect seen_in(history, ["a+ if z+ -> a-", "a- -> a+"]) is none
 }

@@ -112,7 +112,7 @@ fn add_history(edit report: Report, services: Services, now: Moment) {
 
     for (device, reply) in replies {
       match reply {
-        :samples(samples) => report.history.record(device, samples)
+        :samples(samples) => report.history.record(service, device, samples)
         :failed(reason) => report.history_failures.push(HistoryFailure { service, device, reason })
       }
     }

@@ -42,7 +42,7 @@ fn flips(count: Int) -> List<Sample> {
 
 test "an observed loop is told step by step" {
   var report = report_on(["a+ if b- 22..6 -> a-", "a- -> 2s a~"])
-  report.history.record(0, flips(3))
+  report.history.record(:home_assistant, 0, flips(3))
   expect report.printed() == """
     Home Assistant has 4 on/off devices and 1 enabled rule. openHAB has 3 on/off devices and 1 enabled rule. They share 1 device.
     Found 1 loop and 0 conflicts.
@@ -74,7 +74,7 @@ test "a history that shows nothing is told apart from no history" {
   var report = report_on(["a+ -> a-", "a- -> a+"])
   expect report.printed().contains(`No history could be found for "Lamp"`)
 
-  report.history.record(0, flips(2))
+  report.history.record(:home_assistant, 0, flips(2))
   expect report.printed().contains("1. Possible loop across both services")
   expect report.printed()
     .contains("The history of the last 24 hours doesn't show every step in order.")
@@ -82,7 +82,7 @@ test "a history that shows nothing is told apart from no history" {
 
 test "observed problems come first, and then those across both services" {
   var report = report_on(["c~ -> c~", "@22 -> b+ e+", "@22 -> b- e-", "a~ -> a~"])
-  report.history.record(0, flips(3))
+  report.history.record(:home_assistant, 0, flips(3))
   text = report.printed()
   expect text.lines().filter(line => line.get(1) == '.') == [
     "1. Observed loop within openHAB",
@@ -242,7 +242,7 @@ test "a ring of copies is one observed loop if a flick never settles, and is fin
   report.search = problems.search(report.home.rules)
   for at, of_device in samples {
     expect not report.is_all_clear() and report.verdict().reported.is_empty()
-    report.history.record(ring_devices[at], of_device)
+    report.history.record(:home_assistant, ring_devices[at], of_device)
   }
 
   expect report.printed().contains("1 loop and 0 conflicts.\n\n1. Observed loop") == never_settles
@@ -255,7 +255,10 @@ test "devices that copy each other are told once, however many rules do the copy
   expect report.printed().count("A chase couldn't be ruled out") == 1
 
   ring: Ring = List.filled(2, Member { lag: 2, waits: false, is_inverted: false })
-  for device, samples in flick_ring(ring, 1s).0 { report.history.record(device, samples) }
+  for device, samples in flick_ring(ring, 1s).0 {
+    report.history.record(:home_assistant, device, samples)
+  }
+
   expect report.printed().contains("Found 1 loop and 0 conflicts.")
   expect report.printed().count("  When ") == 4
 }
@@ -344,10 +347,10 @@ test "each device of a conflict is told if it's sure or was seen, and otherwise 
   })
 
   var report = report_on(["b+ -> {orders.join(" ")}", "b+ if 0..1 -> a- c- e-"])
-  report.history.record(1, flips(1))
+  report.history.record(:home_assistant, 1, flips(1))
   for at, contest in contests {
     later = flips(2).map(sample => Sample { ..sample, at: sample.at + 1s })
-    if contest.is_in_history { report.history.record(contested[at], later) }
+    if contest.is_in_history { report.history.record(:home_assistant, contested[at], later) }
   }
 
   for at, contest in contests {
@@ -366,9 +369,10 @@ test "each device of a conflict is told if it's sure or was seen, and otherwise 
 test "a device that's only in a form that's in doubt gets the line, though the conflict is told" {
   var report = report_on(["b+ c+ -> ( c- ? a+ : ?sun a+ )", "b+ c+ if 0..1 -> a-"])
   if each(false, true) {
-    report.history.record(1, flips(1))
-    report.history.record(2, [Sample { at: Moment.epoch() - 1h, state: :off }])
-    report.history.record(0, flips(2).map(sample => Sample { ..sample, at: sample.at + 1s }))
+    report.history.record(:home_assistant, 1, flips(1))
+    report.history.record(:home_assistant, 2, [Sample { at: Moment.epoch() - 1h, state: :off }])
+    report.history.record(:home_assistant, 0, flips(2)
+      .map(sample => Sample { ..sample, at: sample.at + 1s }))
   }
 
   for text in [report.printed(), report.printed_for(0), report.printed_for(1)] {
@@ -392,7 +396,9 @@ test "once the rule that a report suggests is disabled, that chain is gone" (see
     report.home.rules = shorthand.draw(edit rng)
     report.search = problems.search(report.home.rules, work: 2000)
     report.history = History(report.home.zone)
-    for device in 0..rng.below(4) { report.history.record(device, flips(rng.below(8))) }
+    for device in 0..rng.below(4) {
+      report.history.record(:home_assistant, device, flips(rng.below(8)))
+    }
 
     verdict = report.verdict()
     adviser = Adviser(verdict.reported.map(entry => entry.problem))
@@ -475,7 +481,9 @@ test "a device's report has just the paragraphs that tell of it, and the loops t
     report.home.rules = shorthand.draw(edit rng)
     report.search = problems.search(report.home.rules, work: 2000)
     report.history = History(report.home.zone)
-    for device in 0..rng.below(4) { report.history.record(device, flips(rng.below(8))) }
+    for device in 0..rng.below(4) {
+      report.history.record(:home_assistant, device, flips(rng.below(8)))
+    }
 
     report.expect_each_device_to_get_its_problems()
   }
@@ -496,7 +504,10 @@ test "that holds however far a flicker is passed on, from a loop or from a chase
 
   var report = report_on(lines.map(line => line[..]))
   ring: Ring = List.filled(2, Member { lag: 2, waits: false, is_inverted: false })
-  for device, samples in flick_ring(ring, 1s).0 { report.history.record(device, samples) }
+  for device, samples in flick_ring(ring, 1s).0 {
+    report.history.record(:home_assistant, device, samples)
+  }
+
   expect report.printed().contains("Observed loop")
   report.expect_each_device_to_get_its_problems()
 }
@@ -563,7 +574,7 @@ test "a history that failed is kept for its device, and for those whose problems
 test "a chase that can't be ruled out has a line for each of its devices" {
   mirrored: [Str] = ["a+ -> b+", "b+ -> a+", "a- -> b-", "b- -> a-"]
   var report = report_on(mirrored + ["a+ -> c+", "c+ -> a+", "a- -> c-", "c- -> a-", "a+ -> e+"])
-  for device in [1, 2] { report.history.record(device, flips(0)) }
+  for device in [1, 2] { report.history.record(:home_assistant, device, flips(0)) }
   expect report.keepers_of("A chase couldn't") == "ac"
   expect report.printed_for(1).contains(`since rules make "Lamp" and "Door" copy each other`)
 }

@@ -59,7 +59,7 @@ test "loops that only share the rule that switches them back are both told" {
 test "of the rules that could switch a loop back, the one that the history shows is told" {
   (hour, helper) = each((12, 1), (23, 2))
   var history = History(Zone.new_utc())
-  history.record(0, List.filled_by(4, at => Sample {
+  history.record(:home_assistant, 0, List.filled_by(4, at => Sample {
     at: Moment.epoch() + 1h * hour + 1s * at,
     state: if at % 2 == 0 { :off } else { :on },
   }))
@@ -73,7 +73,7 @@ test "of the rules that could switch a loop back, the one that the history shows
 test "a chase isn't told if some of its rules are an observed loop by themselves" {
   var history = History(Zone.new_utc())
   for device in [0, 1] {
-    history.record(device, List.filled_by(9, at => Sample {
+    history.record(:home_assistant, device, List.filled_by(9, at => Sample {
       at: Moment.epoch() + 2s * at + 1s * device,
       state: if at % 2 == 0 { :off } else { :on },
     }))
@@ -209,7 +209,7 @@ fn ring_history(stops: [Stop], first: Int, count: Int) -> History {
     if not stop.is_toggled() { seen.push(Sample { at: now + 1s, state: state.opposite() }) }
   }
 
-  for device, of_device in samples { history.record(device, of_device) }
+  for device, of_device in samples { history.record(:home_assistant, device, of_device) }
   history
 }
 
