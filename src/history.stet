@@ -143,7 +143,7 @@ pub fn History.sighting(self, problem: Problem) -> Sighting? {
   }
 
   for finding in problem.findings {
-    if not (finding.devices() + finding.tested_devices()).any(id => @disputed.has(id)) { continue }
+    if not finding.witnesses().any(id => @disputed.has(id)) { continue }
     if @openhab.latest(finding) is some(times) { return Sighting { finding, times } }
   }
 

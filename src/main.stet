@@ -103,7 +103,7 @@ fn add_history(edit report: Report, services: Services, now: Moment) {
     if event is :clock(second) { report.history.record_clock(second, from, now) }
   }
 
-  involved = Set.of(findings.flat_map(finding => finding.devices() + finding.tested_devices()))
+  involved = Set.of(findings.flat_map(finding => finding.witnesses()))
   for service in Service.all {
     keys = involved.filter_map(id => (id, copy (try report.home.devices[id].listing(service)).key))
     replies = tasks.map(keys, max_tasks: api.calls_at_once, ((id, key)) => {

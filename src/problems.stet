@@ -87,9 +87,10 @@ pub fn Finding.devices(self) -> List<DeviceId> {
   involved
 }
 
-// The devices in its rules' conditions, and in those of the branches that it takes.
-pub fn Finding.tested_devices(self) -> List<DeviceId> {
-  @steps().flat_map(step => step.needs().map(need => need.device))
+// The devices whose histories decide whether it happened. Those are its own, and the ones in the
+// conditions of its rules and of the branches that it takes.
+pub fn Finding.witnesses(self) -> List<DeviceId> {
+  @devices() + @steps().flat_map(step => step.needs().map(need => need.device))
 }
 
 // All the findings that involve just these rules. There are several if the rules name a group, and

@@ -24,7 +24,7 @@ pub fn around(device: DeviceId, home_rules: [Rule], search: Search) -> Scope {
   followers = Followers(home_rules)
   own = (search.problems + search.chases).filter(problem => involves(problem, device, followers))
   findings = own.flat_map(problem => problem.findings)
-  witnesses = Set.of(findings.flat_map(finding => finding.devices() + finding.tested_devices()))
+  witnesses = Set.of(findings.flat_map(finding => finding.witnesses()))
   :one_device(Focus { device, followers, nearby: nearby(device, home_rules), witnesses })
 }
 
