@@ -19,7 +19,7 @@ pub fn settle(problem: Problem, sighting: Sighting?, recent: History) -> Settled
     problem.findings.has(seen.finding) and history.shows(recent, seen)
   }
 
-  claim problem.findings.is_empty() or result.told is not none or result.doubtful is not none
+  claim result.told is not none or result.doubtful is not none
   claim if result.told is some(told) {
     (if sighting is some(seen) { told.findings.has(seen.finding) })
       and every finding in told.findings {
@@ -30,22 +30,22 @@ pub fn settle(problem: Problem, sighting: Sighting?, recent: History) -> Settled
   }
 
   shown = if sighting is some(seen) { borne_out(problem, seen, recent) } else { Set() }
-  var told = List<Frozen<Finding>>(), left = List<Frozen<Finding>>(), named = Set<DeviceId>()
-  for finding in problem.findings {
-    conflict = conflict_in(finding)
-    if is_in_doubt(conflict) and not shown.has(conflict.device()) {
-      left.push(finding)
-    } else {
-      told.push(finding)
-      named.add(conflict.device())
-    }
+  told = problem.findings.filter(each => not stays_in_doubt(each, shown))
+  if told.is_empty() {
+    return Settled { told: none, covered: none, doubtful: problem }
   }
 
+  named = Set.of(told.map(each => conflict_in(each).device()))
+  left = problem.findings.filter(each => stays_in_doubt(each, shown))
   Settled {
-    told: if_any(problem, told),
+    told: problem.with_just(told),
     covered: if_any(problem, left.filter(each => named.has(conflict_in(each).device()))),
     doubtful: if_any(problem, left.filter(each => not named.has(conflict_in(each).device()))),
   }
+}
+
+fn stays_in_doubt(finding: Finding, shown: Set<DeviceId>) -> Bool {
+  finding is :conflict(conflict) and is_in_doubt(conflict) and not shown.has(conflict.device())
 }
 
 fn conflict_in(finding: Finding) -> read Conflict {

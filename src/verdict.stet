@@ -77,8 +77,8 @@ pub fn Verdict.new(search: Search, history: History) -> Verdict {
 
 // A plain loop is reported whether or not the history shows it.
 fn loop_entry(problem: Problem, recent: History) -> Entry {
-  require problem.findings.all(finding => finding is :cycle(_))
-  claim rests_on(result, recent)
+  require not problem.findings.is_empty() and problem.findings.all(each => each is :cycle(_))
+  claim rests_on(result, recent) and not result.problem.findings.is_empty()
 
   Entry { problem, sighting: recent.sighting(problem) }
 }
