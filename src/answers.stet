@@ -13,7 +13,7 @@ pub data Fact { test: Test, asker: Asker? = none }
 
 pub fn Fact.opposite(self) -> Fact { Fact { test: @test.opposite(), asker: @asker } }
 
-pub fn Fact.denies(self, other: Fact) -> Bool { @asker == other.asker and @test.denies(other.test) }
+pub fn Fact.denies(self, other: Fact) -> Bool { @test.denies(other.test) and @asker == other.asker }
 
 // Facts that can all hold together.
 pub type Answers { common: List<Test> = [], by_asker: Map<Asker, List<Test>> = Map() }
