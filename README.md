@@ -1,19 +1,23 @@
 # Why the Lights Keep Flickering
 
-`flicker` reads a home's automation rules from Home Assistant and openHAB, and links the devices that
-the two share. It finds loops and conflicts, checks whether the recent history shows them happening,
-and suggests a rule to disable for each.
+`flicker` is for a support team whose customer has a lamp that keeps switching itself. The home's
+automation rules may be split between Home Assistant and openHAB, so that neither service can see
+the trouble alone.
 
-## Running it
-Build it with `stet release -o out/flicker`, and keep the files in out/ together. Each token has to
-be an administrator's. A token is only sent over https, or to this machine, so reach a plain http hub
-through a tunnel.
+The command reads the rules from both, and links the devices that the two share. It looks for
+*loops*, in which rules keep setting each other off, and *conflicts*, in which two rules give one
+device opposite orders at about the same time. It checks whether the recent history shows each of
+them happening, and suggests a rule to disable. It changes nothing in the home.
 
-    export HOME_ASSISTANT_URL=https://home.example HOME_ASSISTANT_TOKEN=...
-    export OPENHAB_URL=https://hub.example OPENHAB_TOKEN=...
-    out/flicker --hours 48
+## How to run it
+### Without a hub
+You need `stet`, and Python 3.10 or later. From the top of the project, build the command and run it
+against a made-up home, which a script serves on this machine for as long as the command runs:
 
-`--hours` is how much history to check, and is 24 by default. A report looks like this:
+    stet build -o out/flicker
+    python3 test/demo.py out/flicker
+
+That prints this report, with today's date and times, and exits with 1:
 
     Home Assistant has 3 on/off devices and 1 enabled rule. openHAB has 3 on/off devices and 1 enabled rule. They share 3 devices.
     Found 1 loop and 0 conflicts.
@@ -29,28 +33,58 @@ through a tunnel.
         21:38:15 "Lamp 1" turns on
       Suggestion: disable the openHAB rule "Keep lit" ("rule0").
 
-A loop's steps include those that only switch a device back, or make a condition true again. A loop
-through a toggle may have to go round twice, and is then told with the steps of both rounds.
-A problem that the history doesn't show is called possible. Devices that only copy each other are
-never a possible loop, but they're an observed one if the history shows an "on" and an "off" chasing
-each other round them.
+### In a customer's home
+Build it with `stet release -o out/flicker`, and keep the files in out/ together. Each token has to
+be an administrator's. A token is only sent over https, or to this machine, so reach a plain http hub
+through a tunnel.
+
+    export HOME_ASSISTANT_URL=https://home.example HOME_ASSISTANT_TOKEN=...
+    export OPENHAB_URL=https://hub.example OPENHAB_TOKEN=...
+    out/flicker --hours 48
+
+`--hours` is how much history to check, and is 24 by default.
 
 The exit code is 0 if no problems were found, 1 if some were, 2 for a bad option or setting, and 3 if
 there's no report because a service couldn't be read or the output was lost.
 
-### Asking about one device
-    out/flicker --device "Lamp 1"
+### Reading the report
+A problem is called *observed* if the history shows every step of it, and *possible* otherwise.
 
-This takes an on/off device's exact name or id in either service, and an id wins over a name. If that
-fits no device, or several, there's no report and the exit code is 2. The message lists the ids of
-those that fit.
+A *step* is a rule answering a change or a time of day by switching a device. In a *chain*, each step
+sets off the next. A loop's steps also include those that only switch a device back, or make a
+condition true again. A loop through a toggle may have to go round twice, and is then told with the
+steps of both rounds.
+
+An automation is one rule, with all the orders of its branches and scripts. A step's sentence names
+the script that holds its order, and gives the conditions of one way to it:
+
+    When "Lamp" turns on, the Home Assistant rule "Save" turns "Lamp" off in the script "All off", if "Plug" is off.
+
+Devices that only copy each other are never a possible loop. But they're an observed one if the
+history shows a *chase*, in which an "on" and an "off" follow each other round them.
+
+Whatever the program couldn't read or follow is listed at the end, under "What couldn't be checked".
+Those lines don't affect the count, the suggestions or the exit code. With no problems and no such
+lines, the report gives the *plain all-clear*, "Found no loops or conflicts." If it has such lines, it
+adds "in what could be checked".
+
+### Asking about one device
+
+    python3 test/demo.py out/flicker --device "Lamp 2"
+
+The made-up home's loop leaves that lamp alone, so this prints the following, and exits with 0:
+
+    Home Assistant has 3 on/off devices and 1 enabled rule. openHAB has 3 on/off devices and 1 enabled rule. They share 3 devices.
+    Found no loops or conflicts for "Lamp 2".
+    1 other problem doesn't involve it.
+
+`--device` takes an on/off device's exact name or id in either service, and an id wins over a name. If
+that fits no device, or several, there's no report and the exit code is 2. The message lists the ids
+of those that fit.
 
 A problem is told if the device's change sets off one of its steps, or a step switches it. A condition
 doesn't count. Each is printed as in the full report, apart from its number, and only those that are
-told count for the exit code:
-
-    Found 1 loop and 0 conflicts for "Lamp 1".
-    2 other problems don't involve it.
+told count for the exit code.
 
 A loop, or an observed chase, is also told if the device *flickers with it*. That's so if changes of
 the loop's devices, or of others that flicker with it, trigger rules that between them order the device

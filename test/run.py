@@ -1,9 +1,15 @@
 #!/usr/bin/env python3
 # Runs the built program, $PROGRAM, over a real socket, against the fake services of hubs.py on
-# $PORT. It's for what the simulated tests can't show: a full disk, and how the program copes with
-# thousands of devices, long histories, tangled rules and the most branches that it follows.
+# $PORT. It's for what the simulated tests can't show: README.md's examples, a full disk, and how
+# the program copes with thousands of devices, long histories, tangled rules and the most branches
+# that it follows.
 import os
+import pathlib
+import re
+import shlex
 import subprocess
+import sys
+import textwrap
 import time
 
 import hubs
@@ -24,6 +30,23 @@ def check(title, home, exit_code, *expected, seconds=None, device=None, stdout=s
         assert text in (run.stderr if exit_code >= 2 else run.stdout), text
     return run.stdout
 
+
+# ## README.md's examples
+
+def without_times(report):
+    return re.sub(r"\d{4}-\d\d-\d\d \(\w+\)|\d\d:\d\d:\d\d", "", report).strip()
+
+
+# Each is a command, a sentence that ends with its exit code, and what it prints.
+project = pathlib.Path(__file__).resolve().parent.parent
+examples = re.findall(r"    python3 (test/demo.py) out/flicker(.*)\n\n.*exits with (\d):\n\n((?:    .*\n|\n)+)",
+                      (project / "README.md").read_text())
+assert len(examples) == 2, examples
+for demo, options, exit_code, shown in examples:
+    run = subprocess.run([sys.executable, project / demo, os.environ["PROGRAM"], *shlex.split(options)],
+                         capture_output=True, text=True)
+    assert run.returncode == int(exit_code), run
+    assert without_times(run.stdout) == without_times(textwrap.dedent(shown)), run.stdout
 
 # ## A small home
 
