@@ -100,63 +100,142 @@ device. NOTES.md says just which lines stay.
 If the device isn't linked, one more line names the unlinked devices that the other service's rules
 use, and that no identifier tells apart from it. That's so even if no rule uses the device itself.
 
-## What it understands
-It follows devices that are on or off: lights, switches, fans and two-state sensors.
-- **Triggers:** a device or a group changing, perhaps for some time, and a time of day.
-- **Conditions:** a device being on or off, hours of the day and days of the week. Hours and days may
-  be joined by `and`, `or` and `not`. In Home Assistant, also which trigger fired, except
-  inside a script.
-- **Actions:** turning on, turning off and toggling devices, groups and areas, scenes, and delays.
-- **Branches and scripts,** in Home Assistant: `if`, `choose`, `sequence`, `stop`, a condition as a
-  step, and scripts that are called by name or by `script.turn_on`, nested in any way.
+## What it can't see or gets wrong
+**It hasn't been run against a real Home Assistant or openHAB.** The clients were written without
+access to either, and are tested against fakes that share their beliefs about the two APIs.
 
-An automation is one rule, with all the orders of its branches and scripts. A step's sentence names
-the script that holds its order, and gives the conditions on the way to it:
+**An all-clear doesn't prove that nothing flickers.** The program promises that no home or device is
+called fine on the strength of something that couldn't be read. That promise stands, but the first six
+known limits below fall short of it. NOTES.md has the finer rules, and the limits that follow from them.
 
-    When "Lamp" turns on, the Home Assistant rule "Save" turns "Lamp" off in the script "All off", if "Plug" is off.
+### Known limits that give a plain all-clear
+These fall short of the promise:
+- If a rule tests a condition that can't be read, such as who's home, and tests it again after a
+  delay, the orders that need the other answer are missed. `--device` can then call their device fine,
+  so read any such rule that the full report lists.
+- If Home Assistant shows a device as something else, such as a valve or a siren, `--device` doesn't
+  connect it with the unread rules that use it in that form. Look for those in the full report.
+- If an action reaches a scene through an area, and also reaches something else, the scene is lost with
+  no line. Check by hand the scenes of any area that a rule turns on.
+- A script that's a member of a group is ignored with no line, so check by hand what it switches if a
+  rule turns that group on.
+- An item whose name begins a later line of an openHAB script condition isn't seen, so `--device` leaves
+  out the line about that rule. Look for it in the full report.
+- A Home Assistant `device` condition inside an `or` isn't seen to name its device, so `--device` leaves
+  out the line about that rule too. Look for it in the full report.
 
-Other parts of a rule, such as templates, blueprints, waits, `repeat`, `parallel`, the sun and
-openHAB's scripts, are listed at the end of the report under "What couldn't be checked". So is a
-script that's missing or calls itself. NOTES.md has the finer rules.
+In these, the rules were read, but the problem is missed:
+- A scene that sets a light to on with a brightness of 0 is read as turning it on. Check such a scene
+  by hand, as one that turns the light off.
+- A rule that blinks its own trigger can loop without being reported, as when it turns a plug off and
+  on some time after it turns off, and a second rule turns the plug straight back on. Suspect any rule
+  that switches the device that triggers it.
+- A loop of more than 6 steps gets no line. Four lamps that follow each other in a ring, with one doing
+  the opposite, are already too many, so trace a longer ring by hand.
+- A loop that takes one branch on one lap and the other on the next may be missed, as when only one of
+  them has a delay. Trace by hand a rule whose `if` tests a device that it switches.
+- Two rules with opposite conditions aren't a conflict, even if the first one's order makes the second
+  one's condition true a few seconds later. Compare by hand the rules that share a trigger, if one
+  runs while the lamp is off and the other while it's on.
+- A conflict needs two rules, so it's missed if one automation gives both orders for different
+  triggers. Run the command again with that automation split in two.
+- A conflict is left out if its rules are all in one loop, even a loop on another device, and `--device`
+  then calls the conflict's device fine. Mend the full report's loops, and run the command again.
+- A light with no identifier gets no line if openHAB's rules use only linked devices. So if a rule
+  switches a room's light that doesn't list its members, check by hand whether the lamp is one of them.
+- Two entries for one device in the same service are taken for two devices, as with a plug that's also
+  shown as a light, or a bulb's switch and dimmer channels. Check whether rules use both entries.
+- Rules that fight over a lamp's colour get no line, so compare by hand the rules that set it.
 
-**The limit on branches** is 256 ways to any one step, for each trigger's id. An `if` adds none for
-what follows it unless its sides have different delays or one may stop, but eight that each add a
-delay make 256. A rule may also have 10,000 steps and tests in its branches and scripts, where each
-counts once for every way to it and every call of its script, and a condition counts for both of its
-answers. Past either limit, what was followed is kept, and a line names the rule.
+### Other known limits
+These hide a problem, though the report has a line that points at it:
+- If openHAB lists a read-only item before a lamp's own item on one channel, the lamp's loop is missed.
+  If a line says that "only one of them can be switched", check that lamp's rules by hand.
+- Rules that switch a group of about 25 lamps on any member's change can stop the search at one step,
+  and so hide a loop or a chase on one of those lamps. If a line says that the rules are too tangled,
+  disable the first ones that it names, and run the command again.
 
-These also get a line under that heading, which doesn't affect the count, the suggestions or the exit
-code:
-- devices that copy each other, if one of them has no history
-- a clash that a delay carries from one rule's window into another's, though the windows don't overlap
-- rules that may fight over a brightness
-- the time zone that was assumed for openHAB, if it gave none and its rules use the clock
-- rules that are too tangled to search in full or have too many ways through them, and devices whose history couldn't be read
+These call a problem possible though it's happening, so look at the device's history yourself:
+- Only the first of the openHAB items on a channel is asked for its history. If the report says that
+  none could be found, look under the lamp's other items.
+- A loop whose rules each switch two devices in turn, one of which is the rule's own trigger, may be
+  said not to be in the history, even if that's full of it.
+- So may a slow loop whose automation has `mode: restart`, and gives the same order before and after
+  its delay. It's told through the first order, without the delay.
+- A possible loop of fewer rules can hide the one that's happening, if it goes through a branch that
+  isn't being taken. If its condition was false at the time, look for another rule that does that step.
+
+These report a problem that isn't there, so check the rules before you follow the suggestion:
+- An openHAB trigger whose state is a number, and not text, is read as any change. Compare each step's
+  "When" with the trigger itself.
+- A condition on a device that was unavailable isn't taken to be false, so a loop may be called
+  observed though one of its rules couldn't run. Look at the history of the devices after "if".
+- A rule that needs one device to be both on and off is still reported in a conflict, and the rule
+  that works may be the one suggested. If a step says both, mend that rule's conditions instead.
+
+These cost the report, or time:
+- One Home Assistant automation with an empty id ends the run with exit code 3, and a message that a
+  value in its path is empty. Give it an id, and run the command again.
+- A group of 20 or more lamps that has flickered all day can take minutes to check, if some of its rules
+  have hours or conditions. Give a smaller `--hours`.
+
+### What it reads
+It only follows devices that are on or off, which are lights, switches, fans and two-state sensors.
+- A **trigger** may be a device or a group changing, perhaps for some time, or a time of day.
+- A **condition** may ask whether a device is on or off, or for hours of the day and days of the week.
+  Hours and days may be joined by `and`, `or` and `not`. In Home Assistant, a condition may also ask
+  which trigger fired, except inside a script.
+- An **action** may be a scene or a delay, or may turn on, turn off or toggle a device, a group or an
+  area.
+- In Home Assistant, it follows **branches and scripts**, nested in any way. That covers `if`,
+  `choose`, `sequence`, `stop`, a condition as a step, and scripts that are called by name or by
+  `script.turn_on`.
+
+It follows up to 256 ways to any one step, for each trigger's id. An `if` adds none for what follows it
+unless its sides have different delays or one may stop, but eight that each add a delay make 256. A
+rule may also have 10,000 steps and tests in its branches and scripts, where each counts once for every
+way to it and every call of its script, and a condition counts for both of its answers. Past either
+limit, what was followed is kept, and a line names the rule.
+
+### What gets a line under "What couldn't be checked"
+Any other part of a rule gets one, such as a template, a blueprint, a wait, `repeat`, `parallel`, the
+sun or an openHAB script. So does a script that's missing or calls itself. There's also a line if:
+- devices copy each other, and one of them has no history
+- a delay carries a clash from one rule's *window* into another's, though the windows don't overlap. A
+  window is the hours and days when a rule may run.
+- rules may fight over a brightness
+- openHAB gave no time zone, so that one was assumed, and its rules use the clock
+- rules are too tangled to search in full
+- a device's history couldn't be read
 
 A device with no identifier can't be linked, so a problem through it may be missed. When each
-service's rules use some device that isn't linked, those with no identifier are listed there too, and
-so are any that their identifiers don't tell apart.
+service's rules use some device that isn't linked, those with no identifier are listed too, and so are
+any that their identifiers don't tell apart.
 
-Some time limits can't be read:
+### Times that can't be read
+The program can't tell which times these allow:
 - the sun, also as the state of `sun.sun`
 - the state of a `schedule` entity
 - the state of a time-of-day sensor, which is a binary sensor with both `after` and `before`
   attributes. Its state counts as an ordinary condition too.
-- a template whose text has `now(`, `today_at(` or `sun.sun`. No other template is taken for a time
-  limit, so a rule that one keeps to the night can still be reported as a conflict with a day rule.
+- a template whose text has `now(`, `today_at(` or `sun.sun`
 - a time taken from an entity, and openHAB's ephemeris conditions
 - a time that shares an `or` or `not` with another kind of condition
 
-In a branch, such a limit counts for both sides. If one of a conflict's steps has one, and another
-rule's step has any time limit, it's only reported if the history shows every step. So is one between
-two branches of a rule that each have a time limit that the other lacks. Otherwise it gets one line
-under "What couldn't be checked", and doesn't affect the count, the suggestions or the exit code.
-That's judged for each device, whatever else the same rules conflict over.
+No other template is taken for a time limit, even one that names a schedule. So a rule that one keeps
+to the night can still be reported as a conflict with a day rule, and you should read the template
+before you follow the suggestion.
 
-**The limit on the sun.** A loop whose delays add up to less than an hour isn't reported if it needs
-`sun.sun` both below and above the horizon, or one `sun` condition, with the same settings, both to hold
-and to fail. Other sun conditions aren't compared. So a rule for after sunset can still be reported as a
-loop with one for before sunset, or with one that asks about `sun.sun`, its elevation or a template.
+A conflict is *in doubt* if one of its steps has such a limit, and another rule's step has any time
+limit. So is one between two branches of a rule that each have a time limit that the other lacks. In a
+branch, such a limit counts for both sides. A conflict in doubt is only reported if the history shows
+every step, and otherwise it gets one line under "What couldn't be checked". That's judged for each
+device, whatever else the same rules conflict over.
+
+A loop whose delays add up to less than an hour isn't reported if it needs `sun.sun` both below and
+above the horizon, or one `sun` condition, with the same settings, both to hold and to fail. Other sun
+conditions aren't compared. So a rule for after sunset can still be reported as a loop with one for
+before sunset, or with one that asks about `sun.sun`, its elevation or a template.
 
 ## What's proved, and what's only tested
 The proofs start from the rules, identifiers and history as the program read them. These jobs are only
@@ -164,7 +243,7 @@ tested, so every rule below depends on them:
 - reading the two services, which includes noticing what can't be read and which devices it's about
 - working out the ways through a rule's branches and scripts
 - finding every problem that there is. **An all-clear doesn't prove that nothing flickers.** The search
-  stops at 6 steps, and misses some shorter loops too, as NOTES.md and REVIEWS.md describe.
+  stops at 6 steps, and misses some shorter loops too, as NOTES.md and the known limits describe.
 
 A *step* is a rule answering a change or a time of day by switching a device. In a *chain*, each step
 sets off the next. A rule's *window* is the hours and days when it may run, and a step in a branch also
@@ -210,6 +289,3 @@ or switch a device in a part of a rule that was read.
 | Each service's rules use an unlinked device, and no address or serial number tells those two apart. | It's one of the two, even if no rule uses it, or the other is only named in a part that couldn't be read. |
 
 The proofs don't rule out a panic, which ends the program with no report.
-
-**It hasn't been run against a real Home Assistant or openHAB.** The clients were written without
-access to either, and are tested against fakes that share their beliefs about the two APIs.
