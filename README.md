@@ -238,54 +238,123 @@ conditions aren't compared. So a rule for after sunset can still be reported as 
 before sunset, or with one that asks about `sun.sun`, its elevation or a template.
 
 ## What's proved, and what's only tested
-The proofs start from the rules, identifiers and history as the program read them. These jobs are only
-tested, so every rule below depends on them:
-- reading the two services, which includes noticing what can't be read and which devices it's about
-- working out the ways through a rule's branches and scripts
-- finding every problem that there is. **An all-clear doesn't prove that nothing flickers.** The search
-  stops at 6 steps, and misses some shorter loops too, as NOTES.md and the known limits describe.
+`stet prove` checks the proofs, and `stet test --scripts` runs the tests.
 
-A *step* is a rule answering a change or a time of day by switching a device. In a *chain*, each step
-sets off the next. A rule's *window* is the hours and days when it may run, and a step in a branch also
-has to be within that branch's hours. A *chase* is an "on" and an "off" following each other round
-devices that copy each other. A conflict is *in doubt* if one step has a time limit that can't be read,
-and another rule's step has any time limit.
+The proofs start from the rules, identifiers and history as the program read them. Reading the two
+services is only tested, and that includes noticing what can't be read and which devices it's about.
+Working out the ways through a rule's branches and scripts is only tested too. Everything below depends
+on those two jobs.
 
-The rules about "Observed" cover the steps that a problem's paragraph prints. They don't cover the
-devices after "The same rules do this with", or one that only flickers with a loop, even if `--device`
-asks about one of those.
+It isn't proved that the search finds every problem. It stops at 6 steps, and misses some shorter loops
+too, as the known limits and NOTES.md describe. Nor do the proofs rule out a panic, which ends the
+program with no report.
 
-| Proved | Only tested |
-|-|-|
-| **Devices.** Two are linked only if they share an identifier. No rule is read as switching a sensor. | That they're linked when they should be, and that a rule's names lead to the right ones. |
-| **Windows.** One that's built from hours or days, or is combined, inverted or shifted, has exactly the times that it should. | Reading a condition as a window, and the difference between the services' clocks. |
-| **Conflicts.** The windows of any two of a conflict's steps overlap. At some time of the week, both chains can run within their windows, and two rules' opposite orders then land within 5 seconds. | That the chains' other conditions can hold together. |
-| A conflict that's in doubt is only part of a reported problem if the history shows a conflict over the same device. | Which devices "The same rules do this with" names. That a conflict in doubt otherwise gets a line under "What couldn't be checked", unless its rules are all in a loop or are told for that device anyway. |
-| **Branches.** A conflict's two sides, or a loop's steps, never need both answers to a question that one run of a rule asks just once. | The same for chases, and for rules that a conflict relies on but doesn't name. Branches that exclude each other because the rule switches a device between two questions. |
-| **Loops,** apart from chases. A loop's steps switch each device back, and its windows leave time to go round twice. If its rules are sure to make one of their own conditions false within two laps, a step makes it true again. | That it names as few rules as will do, which orders in branches are sure to be given, and that it doesn't need the sun two ways. |
-| Before it reports such a loop, the program checks it by simulating just its rules. They have to come back to an earlier state, with every step making its change on the way. | That the simulation does what the services would, with their modes and branches. |
-| **Chases.** One is only reported if the history shows both changes going all the way round, each beginning before the other ends. | That its rules could keep it going, and that the same devices are told once. |
-| **History.** A problem is headed "Observed" only if the history has its cause and every step's change. Each change comes after its own cause, which in a loop is the latest step to bring that about. It's within 10 seconds of when it's due, and with its rule inside its window. No change counts twice. | That what's in the history is found, turning its times into local days and hours, and the list of times that's printed. |
-| A step doesn't count if the history shows that its trigger's state didn't last, or that one of its conditions was false, allowing 10 seconds either way. In a loop that isn't a chase, the first device is switched back before the last step. A conflict between two times of day is seen on one occasion, and not pieced together from two. | Fetching and keeping the right device's history. |
-| A device only counts as changing if its history has the new state, and the opposite one no later. In a sighting, all of one device's changes come from one service. | Ignoring repeats, and returns from being unavailable. That Home Assistant's changes are tried first, and then openHAB's. |
-| **Suggestions.** Each problem's paragraph has a sentence for every step. The rule that it suggests disabling is in the chain itself, and doesn't just help it along. | The wording, putting the paragraphs into the report, the choice among those rules, and that the chain is no longer found without that rule. |
-| **All-clear.** The plain "Found no loops or conflicts." is only printed if the search found none, and none of the blind spots below applies. | The lines about brightness and shared names, that tangled rules don't shorten the search among others, ignoring an identifier's case and punctuation, and the exit code. |
-| **One device.** `--device` fits just the devices that have that id, or if none does, that name. It chooses just those problems of the full report in which the device's change sets off a step, or a step switches it, and the loops that it flickers with. | Which names and ids a device has, and that they all give one report. Listing the orders that each device's changes set off, from which flickering is worked out. That each problem is printed as in the full report, the counts and the exit code. |
-| A device only gets the plain all-clear if the full report has no such problem, and none of the blind spots below applies to it. That's less than the home's all-clear says: the search may have found a conflict over the device that the full report leaves out. | Keeping the lines about nearby devices and their histories, and dropping the rest. |
-| **Failures.** No report is printed if reading either service, or fetching its scripts, failed. | That a failed request counts as such a failure. |
-| **Access.** Every request is a GET, apart from the one that has Home Assistant render a template. | That each token goes only to its own service, which is also enforced at run time. |
+### Devices and windows
+It's proved that two devices are linked only if they share an identifier, and that no rule is read as
+switching a sensor. It's only tested that they're linked when they should be, and that a rule's names
+lead to the right ones.
 
-These are the blind spots that are proved to prevent a plain all-clear. "Use" here means to watch, test
-or switch a device in a part of a rule that was read.
+It's proved that a window has exactly the times that it should, when it's built from hours or days, or
+is combined, inverted or shifted. Reading a condition as a window is only tested, and so is allowing
+for the difference between the services' clocks.
 
-| For the home | For one device |
-|-|-|
-| The rules were too tangled to search in full. | One of those rules uses it. |
-| A conflict is listed as in doubt, or a delay carries a clash from one window into another. | One of the rules involved uses it. |
-| Part of a rule couldn't be read. | That rule uses it, or that part names it. Or the part could be about any device, and isn't a condition. |
-| A history that was asked for couldn't be read. | It's the device's own. |
-| A device in a possible chase has no history. | The chase involves it. |
-| openHAB's time zone was assumed, and one of its rules has a window or a time of day. | That rule uses it. |
-| Each service's rules use an unlinked device, and no address or serial number tells those two apart. | It's one of the two, even if no rule uses it, or the other is only named in a part that couldn't be read. |
+### Conflicts
+It's proved that the windows of any two of a conflict's steps overlap, where a step in a branch also
+has to be within that branch's hours. At some time of the week, both chains can run within their
+windows, and two rules' opposite orders then land within 5 seconds. It's only tested that the chains'
+other conditions can hold together.
 
-The proofs don't rule out a panic, which ends the program with no report.
+It's proved that a conflict in doubt is only part of a reported problem if the history shows a conflict
+over the same device. It's only tested that it otherwise gets a line, unless its rules are all in a loop
+or are told for that device anyway. Which devices "The same rules do this with" names is only tested.
+
+### Branches
+It's proved that a conflict's two sides, or a loop's steps, never need both answers to a question that
+one run of a rule asks just once. The same is only tested for chases, and for rules that a conflict
+relies on but doesn't name. It's also only tested for branches that exclude each other because the rule
+switches a device between two questions.
+
+### Loops and chases
+For a loop that isn't a chase, it's proved that its steps switch each device back, and that its windows
+leave time to go round twice. If its rules are sure to make one of their own conditions false within
+two laps, a step makes it true again. It's only tested that the loop names as few rules as will do, and
+that it doesn't need the sun two ways. Telling which orders in branches are sure to be given is only
+tested.
+
+It's proved that the program checks every such loop before it reports it, by simulating just its rules.
+They have to come back to an earlier state, with every step making its change on the way. It's only
+tested that the simulation does what the services would, with their modes and branches.
+
+It's proved that a chase is only reported if the history shows both changes going all the way round,
+each beginning before the other ends. It's only tested that its rules could keep it going, and that the
+same devices are told once.
+
+### History
+It's proved that a problem is headed "Observed" only if all of these hold:
+- The history has its cause and every step's change, and no change counts twice.
+- Each change comes after its own cause, which in a loop is the latest step to bring that about. It's
+  within 10 seconds of when it's due, and its rule is inside its window.
+- The history doesn't show that a trigger's state didn't last, or that one of a step's conditions was
+  false, allowing 10 seconds either way.
+- In a loop that isn't a chase, the first device is switched back before the last step.
+- A conflict between two times of day is seen on one occasion, and isn't pieced together from two.
+- A device only counts as changing if its history has the new state, and the opposite one no later.
+- All of one device's changes come from one service.
+
+That covers the steps that a problem's paragraph prints. It doesn't cover the devices after "The same
+rules do this with", or one that only flickers with a loop, even if `--device` asks about one of those.
+
+It's only tested that the right device's history is fetched and kept, that what's in it is found, and
+that Home Assistant's changes are tried before openHAB's. Ignoring repeats and returns from being
+unavailable is only tested. So are turning the history's times into local days and hours, and the list
+of times that's printed.
+
+### Suggestions
+It's proved that each problem's paragraph has a sentence for every step. The rule that it suggests
+disabling is proved to be in the chain itself, and not just to help it along. The wording, the choice
+among those rules and putting the paragraphs into the report are only tested. It's also only tested
+that the chain is no longer found without that rule.
+
+### The all-clear
+It's proved that a home only gets the plain all-clear if the search found no problem, and none of the
+blind spots below applies.
+
+It's proved that a device only gets it if the full report has no problem that involves the device, and
+none of the blind spots applies to it. That's less than the home's all-clear says, since the search may
+have found a conflict over the device that the full report leaves out.
+
+In this list, to *use* a device is to watch, test or switch it in a part of a rule that was read.
+- The rules were too tangled to search in full. That applies to a device if one of those rules uses it.
+- A conflict is listed as in doubt, or a delay carries a clash from one window into another. That
+  applies to a device if one of the rules involved uses it.
+- Part of a rule couldn't be read. That applies to a device if the rule uses it or the part names it,
+  or if the part could be about any device and isn't a condition.
+- A history that was asked for couldn't be read. That applies to the device whose history it is.
+- A device in a possible chase has no history. That applies to each device that the chase involves.
+- openHAB's time zone was assumed, and one of its rules has a window or a time of day. That applies to
+  a device if that rule uses it.
+- Each service's rules use an unlinked device, and no address or serial number tells those two apart.
+  That applies to either of the two, even if no rule uses it, or if the other is only named in a part
+  that couldn't be read.
+
+The lines about brightness and shared names are only tested, and so is the exit code. It's also only
+tested that tangled rules don't shorten the search among others, and that comparing identifiers ignores
+their case and punctuation.
+
+### One device
+It's proved that `--device` fits just the devices that have that id, or if none does, that name. It's
+proved to choose just those problems of the full report in which the device's change sets off a step or
+a step switches it, and the loops that it flickers with.
+
+It's only tested which names and ids a device has, and that they all give one report. Flickering is
+worked out from a list of the orders that each device's changes set off, and making that list is only
+tested. It's only tested that each problem is printed as in the full report, with the right counts and
+exit code. Keeping the lines about nearby devices and their histories, and dropping the rest, is only
+tested too.
+
+### Failures and access
+It's proved that no report is printed if reading either service, or fetching its scripts, failed. It's
+only tested that a failed request counts as such a failure.
+
+It's proved that every request is a GET, apart from the one that has Home Assistant render a template.
+That each token goes only to its own service is only tested, and is also enforced at run time.
