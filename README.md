@@ -124,7 +124,7 @@ These fall short of the promise:
 - A Home Assistant `device` condition inside an `or` isn't seen to name its device, so `--device` leaves
   out the line about that rule too. Look for it in the full report.
 
-In these, the rules were read, but the problem is missed:
+These miss a problem for other reasons:
 - A scene that sets a light to on with a brightness of 0 is read as turning it on. Check such a scene
   by hand, as one that turns the light off.
 - A rule that blinks its own trigger can loop without being reported, as when it turns a plug off and
@@ -138,7 +138,7 @@ In these, the rules were read, but the problem is missed:
   one's condition true a few seconds later. Compare by hand the rules that share a trigger, if one
   runs while the lamp is off and the other while it's on.
 - A conflict needs two rules, so it's missed if one automation gives both orders for different
-  triggers. Run the command again with that automation split in two.
+  triggers. Check by hand whether one of an automation's orders leads back to another of its triggers.
 - A conflict is left out if its rules are all in one loop, even a loop on another device, and `--device`
   then calls the conflict's device fine. Mend the full report's loops, and run the command again.
 - A light with no identifier gets no line if openHAB's rules use only linked devices. So if a rule
