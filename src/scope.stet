@@ -117,19 +117,19 @@ spec fn has_all_of(changing: Set<DeviceId>, problem: Problem) -> Bool {
 // those that could be hiding one of its problems. A chase's line goes by `has_problem`.
 
 // A line that names these rules.
-pub fn Scope.keeps_rules(self, rule_ids: [RuleId], within: Home) -> Bool {
-  self is :whole_home or rule_ids.any(id => @has_rule(within.rules[id]))
+pub fn Scope.keeps_rules(self, rule_ids: [RuleId], home: Home) -> Bool {
+  self is :whole_home or rule_ids.any(id => @has_rule(home.rules[id]))
 }
 
 // The conflicts that get a line for being in doubt. Those that an entry covers need none where it's
 // told, but a device may be in just those forms, and so not be told it.
-pub fn Scope.kept_doubts(self, verdict: Verdict, within: Home) -> List<Problem> {
+pub fn Scope.kept_doubts(self, verdict: Verdict, home: Home) -> List<Problem> {
   uncovered = verdict.reported.filter_map(entry => {
     forms = try entry.covered
     if @has_problem(forms) and not @has_problem(entry.problem) { copy forms } else { none }
   })
 
-  verdict.doubtful.filter(problem => @keeps_rules(problem.rule_ids, within)) + uncovered
+  verdict.doubtful.filter(problem => @keeps_rules(problem.rule_ids, home)) + uncovered
 }
 
 // An unread condition is taken to go either way, but any other unread part could hide a problem.
@@ -149,13 +149,13 @@ pub fn Scope.keeps_history_of(self, id: DeviceId) -> Bool {
 
 // A device with no identifier is nearby itself, or the other service has a nearby one that it could
 // be.
-pub fn Scope.keeps_unidentified(self, id: DeviceId, service: Service, within: Home) -> Bool {
-  claim if may_be_nearby(within, self, id, service) { result }
+pub fn Scope.keeps_unidentified(self, id: DeviceId, service: Service, home: Home) -> Bool {
+  claim if may_be_nearby(home, self, id, service) { result }
 
   :one_device(focus) = self else return true
   @is_near(id)
     or (focus.nearby.keys() + [focus.device]).any(
-      near => within.devices[near].is_only_in(service.other())
+      near => home.devices[near].is_only_in(service.other())
     )
 }
 
