@@ -8,7 +8,7 @@ import ./ways { Test }
 import ./week { WeekSecond }
 
 // Each of a conflict's forms is in just one of these. It's `told` if it isn't in doubt, or if the
-// history shows one that is over the same device. The rest stay in doubt. They're `covered` if
+// history shows a form in doubt over the same device. The rest stay in doubt. They're `covered` if
 // their device is told of anyway, and otherwise `doubtful`.
 pub data Settled { told: Problem?, covered: Problem?, doubtful: Problem? }
 
